@@ -1,0 +1,35 @@
+// recall-check --listen HOST:PORT
+//
+// A hotline that decides whether an appliance is recalled. README.md describes its dialogue.
+import cli
+import net
+import system
+import tasks
+import server/listener
+import server/saved_state
+import ./state { database }
+import ./talk
+
+data Options is cli.Cli {
+  listen: net.Address,  // where operators connect
+}
+
+// The exit code is 2 for a bad setting, 3 if the data is in use, 4 if it's damaged, and 1 for any
+// other failure.
+fn main() {
+  system.private_file_modes()  // Cases have callers' names and addresses.
+  options = cli.read<Options>("recall-check")
+  with saved_state.Store = database.open() { database.upkeep().run(() => serve(options.listen)) }
+}
+
+fn serve(address: net.Address) {
+  has_listened = listener.serve(
+    address.host,
+    address.port,
+    talk.options,
+    port => Console.line("listening on {address.line_with_port(port)}"),
+    connection => talk.handle_connection(edit connection),
+    talk.send_goodbye,
+  )
+  if not has_listened { tasks.quit(1) }
+}
