@@ -1,10 +1,11 @@
-// recall-check --listen HOST:PORT
+// TOKENS=name:token,... recall-check --listen HOST:PORT
 //
 // A hotline that decides whether an appliance is recalled. README.md describes its dialogue.
 import cli
 import net
 import system
 import tasks
+import server/config
 import server/listener
 import server/saved_state
 import ./state { database }
@@ -19,16 +20,19 @@ data Options is cli.Cli {
 fn main() {
   system.private_file_modes()  // Cases have callers' names and addresses.
   options = cli.read<Options>("recall-check")
-  with saved_state.Store = database.open() { database.upkeep().run(() => serve(options.listen)) }
+  tokens = config.tokens_from_env("TOKENS")
+  with saved_state.Store = database.open() {
+    database.upkeep().run(() => serve(options.listen, tokens))
+  }
 }
 
-fn serve(address: net.Address) {
+fn serve(address: net.Address, tokens: config.Tokens) {
   has_listened = listener.serve(
     address.host,
     address.port,
     talk.options,
     port => Console.line("listening on {address.line_with_port(port)}"),
-    connection => talk.handle_connection(edit connection),
+    connection => talk.handle_connection(edit connection, tokens),
     talk.send_goodbye,
   )
   if not has_listened { tasks.quit(1) }

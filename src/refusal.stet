@@ -1,0 +1,8 @@
+// Why a request was refused. The operator gets "ERR", the case's name and its advice.
+pub table Refusal | advice: Str {
+  unknown         | "That isn't a command."
+  sign_in         | "Begin with LOGIN and your token."
+  try_later       | "There have been too many wrong tokens. Try again later."
+}
+
+pub fn Refusal.reply(self) -> Text { "ERR {@name} {@advice}\n" }
