@@ -3,6 +3,7 @@ pub table Refusal | advice: Str {
   unknown         | "That isn't a command."
   sign_in         | "Begin with LOGIN and your token."
   try_later       | "There have been too many wrong tokens. Try again later."
+  notation        | "Use up to 32 marks: letters, digits, ?, (8) or [38], and at most one *."
 }
 
 pub fn Refusal.reply(self) -> Text { "ERR {@name} {@advice}\n" }

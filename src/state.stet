@@ -1,11 +1,12 @@
 // The stored cases, and the rules that every change to them has to follow.
 import server/saved_state
 import server/store
+import ./reading { Reading }
 
 // Cases count from 1, so that a number is easy to read out to a caller. It isn't a secret.
 pub type CaseId = distinct Int
 
-pub data Case { label: Text }
+pub data Case { label: Reading }
 
 pub type State { cases: store.Table<CaseId, Case> = store.Table() }
 

@@ -4,6 +4,7 @@ import server/auth_throttle
 import server/config
 import server/listener
 import server/rules
+import ./reading
 import ./refusal { Refusal }
 import ./state { Case, database }
 
@@ -27,8 +28,13 @@ pub fn handle_connection(edit connection: listener.Connection, tokens: config.To
   loop {
     connection.mark_idle()
     line = connection.read_line(max_line_size).utf8_lossy()
-    label = line.strip_prefix("NEW ") else {
+    notation = line.strip_prefix("NEW ") else {
       connection.send(Refusal.unknown.reply())
+      continue
+    }
+
+    label = reading.parse(notation) else {
+      connection.send(Refusal.notation.reply())
       continue
     }
 

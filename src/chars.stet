@@ -1,0 +1,41 @@
+// The characters that serial numbers and model names are made of.
+import bytes { Bytes }
+
+pub const alphabet = "0123456789ABCDEFGHIJKLMNOPQRSTUVWXYZ"
+
+// The most letters and digits in a serial number or a model name.
+pub const max_size = 32
+
+pub type Symbol = u8 where it is '0'..='9' | 'A'..='Z'
+
+// Case and separators mean nothing, so "kt-24 01" is the same as "KT2401".
+pub fn normalize(text: Str) -> List<u8> {
+  text.upper_ascii().bytes.filter(c => c is not ' ' | '-' | '/' | '.')
+}
+
+// Bit 0 stands for '0', and the others follow in ASCII order, up to 'Z'.
+pub data CharSet { bits: u64 }
+
+pub fn CharSet.has(self, c: u8) -> Bool { '0' <= c <= 'Z' and ((@bits >> (c - '0')) & 1) == 1 }
+
+pub fn CharSet.everything() -> CharSet { CharSet { bits: u64.max_value() } }
+
+pub fn CharSet.only(symbol: Symbol) -> CharSet {
+  claim every c: u8 { result.has(c) == (c == symbol) }
+
+  CharSet { bits: u64(1) << (symbol - '0') }
+}
+
+pub fn CharSet.union(self, other: CharSet) -> CharSet { CharSet { bits: @bits | other.bits } }
+
+pub fn CharSet.intersection(self, other: CharSet) -> CharSet {
+  claim every c: u8 { result.has(c) == (@has(c) and other.has(c)) }
+
+  CharSet { bits: @bits & other.bits }
+}
+
+pub CharSet is Bytes
+
+pub CharSet is Shown {
+  fn text(self) -> Text { alphabet.bytes.filter(c => @has(c)).utf8_lossy() }
+}

@@ -1,0 +1,106 @@
+// What can be read of a serial number or a model name, in the operator's notation:
+//
+//     7      a character that's clear          (7)   a doubtful guess
+//     [38]   one of these, for certain         ?     one character that can't be read
+//     *      a missing stretch of any length, at most once
+import bytes { Bytes }
+import ./chars { CharSet, Symbol }
+
+pub type Mark = clear(Symbol) | one_of(CharSet) | doubtful(Symbol) | unreadable
+
+pub spec fn Mark.allows(self, c: u8) -> Bool {
+  match self {
+    :clear(symbol) => c == symbol
+    :one_of(set) => set.has(c)
+    :doubtful(_) | :unreadable => true
+  }
+}
+
+pub fn Mark.possible_chars(self) -> CharSet {
+  claim every c: Symbol { result.has(c) == @allows(c) }
+
+  match self {
+    :clear(symbol) => CharSet.only(symbol)
+    :one_of(set) => set
+    // A guess rules nothing out, since a wrong one could clear a recalled appliance.
+    :doubtful(_) | :unreadable => CharSet.everything()
+  }
+}
+
+pub Mark is Bytes
+
+pub Mark is Shown {
+  fn text(self) -> Text {
+    match self {
+      :clear(symbol) => "{Char(symbol)}"
+      :one_of(set) => "[{set}]"
+      :doubtful(symbol) => "({Char(symbol)})"
+      :unreadable => "?"
+    }
+  }
+}
+
+// If the label is torn, `head` is before the missing stretch and `tail` is after it.
+pub data Reading { head: List<Mark>, is_torn: Bool, tail: List<Mark> }
+  where is_torn or tail.is_empty()
+
+pub fn Reading.fits_size(self, size: Size) -> Bool {
+  if @is_torn { size >= @head.size + @tail.size } else { size == @head.size }
+}
+
+// The mark that falls on this index of a text with `size` characters.
+pub fn Reading.mark_at(self, index: Size, size: Size) -> Mark {
+  @head.get(index) else @tail.get(index + @tail.size - size) else :unreadable
+}
+
+pub fn Reading.matches(self, text: [u8]) -> Bool {
+  @fits_size(text.size)
+    and every index, c in text { @mark_at(index, text.size).possible_chars().has(c) }
+}
+
+pub Reading is Bytes
+
+pub Reading is Shown {
+  fn text(self) -> Text {
+    "{spell(@head)}{if @is_torn { "*" } else { "" }}{spell(@tail)}"
+  }
+}
+
+fn spell(marks: [Mark]) -> Text { marks.map(mark => "{mark}").join("") }
+
+pub fn parse(text: Str) -> Reading? {
+  notation = chars.normalize(text)
+  if notation.is_empty() { return none }
+  (before, after) = notation.cut('*')
+  head = try parse_marks(before)
+  tail = try parse_marks(after else [])
+  if head.size + tail.size > chars.max_size { return none }
+  Reading { head, is_torn: after is not none, tail }
+}
+
+fn parse_marks(notation: [u8]) -> List<Mark>? {
+  var marks = List<Mark>(), at = 0
+  while at < notation.size {
+    (mark, size) = try first_mark(notation[at..])
+    marks.push(mark)
+    at += size
+  }
+
+  marks
+}
+
+// Also returns how many bytes the mark takes.
+fn first_mark(notation: [u8]) -> (Mark, Size)? {
+  match notation {
+    [] => none
+    ['?', ..] => (:unreadable, 1)
+    ['(', guess, ')', ..] => (:doubtful(try Symbol.of(guess)), 3)
+    ['[', first, ..] => {
+      var set = CharSet.only(try Symbol.of(first))
+      end = try notation.find(']')
+      for c in notation[1..end] { set = set.union(CharSet.only(try Symbol.of(c))) }
+      (:one_of(set), end + 1)
+    }
+    [c, ..] => (:clear(try Symbol.of(c)), 1)
+  }
+}
