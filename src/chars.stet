@@ -13,6 +13,13 @@ pub fn normalize(text: Str) -> List<u8> {
   text.upper_ascii().bytes.filter(c => c is not ' ' | '-' | '/' | '.')
 }
 
+// Reads a whole serial number or model name.
+pub fn parse_name(text: Str) -> Text? {
+  name = normalize(text)
+  is_valid = 1 <= name.size <= max_size and name.all(c => alphabet.bytes.has(c))
+  if is_valid { name.into_text() } else { none }
+}
+
 // Bit 0 stands for '0', and the others follow in ASCII order, up to 'Z'.
 pub data CharSet { bits: u64 }
 
