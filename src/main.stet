@@ -1,18 +1,22 @@
-// TOKENS=name:token,... recall-check --listen HOST:PORT
+// TOKENS=name:token,... recall-check --listen HOST:PORT --catalog FILE
 //
 // A hotline that decides whether an appliance is recalled. README.md describes its dialogue.
 import cli
 import net
+import settings
 import system
 import tasks
 import server/config
 import server/listener
 import server/saved_state
+import ./catalog { Catalog }
+import ./catalog_file { CatalogFile }
 import ./state { database }
 import ./talk
 
 data Options is cli.Cli {
   listen: net.Address,  // where operators connect
+  catalog: cli.File,    // the production runs and the recalls, in JSON
 }
 
 // The exit code is 2 for a bad setting, 3 if the data is in use, 4 if it's damaged, and 1 for any
@@ -21,8 +25,17 @@ fn main() {
   system.private_file_modes()  // Cases have callers' names and addresses.
   options = cli.read<Options>("recall-check")
   tokens = config.tokens_from_env("TOKENS")
+  catalog = load_catalog(options.catalog.path())
+  Log.line("loaded {catalog.runs.size} runs and {catalog.recalls.size} recalls")
   with saved_state.Store = database.open() {
     database.upkeep().run(() => serve(options.listen, tokens))
+  }
+}
+
+fn load_catalog(path: Path) -> Catalog {
+  file = settings.json_file<CatalogFile>(path)
+  file.to_catalog() catch mistake {
+    fail config.exit_error(2, "in the catalog, {mistake.place} {mistake.problem}")
   }
 }
 

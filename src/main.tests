@@ -1,12 +1,18 @@
 // These tests run the real main on a simulated network, disk and clock.
 import server/scenarios { power_loss, start, write_bytes }
+import ./samples { kettles_json }
 
 with scenarios
 
 const tokens = "TOKENS=ann:ann-0123456789abcdef,bob:bob-0123456789abcdef"
 
 fn with_server(scenario: fn()) {
-  scenarios.run(main, settings: ["--listen", "127.0.0.1:8090", tokens], scenario)
+  scenarios.run(
+    main,
+    settings: ["--listen", "127.0.0.1:8090", "--catalog", "catalog.json", tokens],
+    files: [("catalog.json", kettles_json.bytes)],
+    scenario,
+  )
 }
 
 // Sends a line on the named connection, which stays open. The reply is empty if there wasn't one.

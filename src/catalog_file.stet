@@ -1,0 +1,115 @@
+// The catalog as it's supplied. A slip in it could clear a recalled appliance, so anything that
+// looks like one is refused.
+import json { Json }
+import ./catalog { Catalog, Feature, Recall, RecalledRange, Run }
+import ./chars
+import ./serials { Range }
+import ./words { Line, Word }
+
+const max_features = 20
+const max_choices = 50
+const max_runs = 10_000
+const max_ranges = 10_000
+
+pub data CatalogFile {
+  features: List<FeatureEntry> = [],
+  runs: List<RunEntry>,
+  recalls: List<RecallEntry>,
+}
+
+pub CatalogFile is Json
+
+pub data FeatureEntry { name: Word, question: Line, choices: List<Word> }
+pub data RunEntry { model: Text, first: Text, last: Text, features: Map<Text, List<Text>> = Map() }
+pub data RecallEntry { id: Word, remedy: Word, advice: Line, ranges: List<RangeEntry> }
+pub data RangeEntry { model: Text? = none, first: Text, last: Text }
+
+// `place` is a path in the file, such as "runs[2]".
+pub data Mistake { place: Text, problem: Text }
+
+pub fn CatalogFile.to_catalog(self) -> Catalog {
+  check_count("features", @features.size, 0, max_features)
+  check_count("runs", @runs.size, 1, max_runs)
+  check_count("recalls[].ranges", @recalls.sum(recall => recall.ranges.size), 0, max_ranges)
+  check_distinct("features", @features.map(feature => "{feature.name}"))
+  check_distinct("recalls", @recalls.map(recall => "{recall.id}"))
+
+  var features = List<Feature>(), runs = List<Run>()
+  for index, entry in @features { features.push(entry.to_feature("features[{index}]")) }
+  for index, entry in @runs { runs.push(entry.to_run("runs[{index}]", features)) }
+
+  var recalls = List<Recall>(), ranges = List<RecalledRange>()
+  for recall, entry in @recalls {
+    check_count("recalls[{recall}].ranges", entry.ranges.size, 1, max_ranges)
+    recalls.push(Recall { id: entry.id, remedy: entry.remedy, advice: entry.advice })
+    for index, range in entry.ranges {
+      ranges.push(range.to_range("recalls[{recall}].ranges[{index}]", recall, runs))
+    }
+  }
+
+  Catalog(features, runs, recalls, ranges) catch _ {
+    fail Mistake { place: "recalls", problem: "cut the runs into over {catalog.max_lots} pieces" }
+  }
+}
+
+fn FeatureEntry.to_feature(self, place: Str) -> Feature {
+  if @name is "serial" | "model" { fail Mistake { place, problem: "can't be named {@name}" } }
+  choices = @choices.map(choice => "{choice}")
+  check_count("{place}.choices", choices.size, 1, max_choices)
+  check_distinct("{place}.choices", choices)
+  Feature { name: @name, question: @question, choices }
+}
+
+fn RunEntry.to_run(self, place: Str, declared: [Feature]) -> Run {
+  for name, _ in @features {
+    if not declared.any(feature => feature.name == name) {
+      fail Mistake { place, problem: "has the unknown feature {name}" }
+    }
+  }
+
+  var features = Map<Text, List<Text>>()
+  for feature in declared {
+    choices = @features.get(feature.name) else feature.choices  // What wasn't recorded may be any.
+    check_count("{place}.features.{feature.name}", choices.size, 1, max_choices)
+    if choices.first_where(choice => not feature.choices.has(choice)) is some(unknown) {
+      fail Mistake { place, problem: "has the unknown {feature.name} {unknown}" }
+    }
+
+    features[feature.name] = feature.choices.filter(choice => choices.has(choice))
+  }
+
+  Run { model: read_model(place, @model), serials: read_range(place, @first, @last), features }
+}
+
+fn RangeEntry.to_range(self, place: Str, recall: Size, runs: [Run]) -> RecalledRange {
+  model = @model.map(name => read_model(place, name))
+  range = RecalledRange { recall, model, serials: read_range(place, @first, @last) }
+  if not runs.any(run => range.overlaps(run)) {
+    fail Mistake { place, problem: "covers no unit of any production run" }
+  }
+
+  range
+}
+
+fn read_model(place: Str, name: Str) -> Text {
+  problem = "needs a model of 1 to {chars.max_size} letters and digits"
+  chars.parse_name(name) else fail Mistake { place, problem }
+}
+
+fn read_range(place: Str, first: Str, last: Str) -> Range {
+  problem = "needs two serial numbers that are in order and differ only in their digits"
+  serials.parse_range(first, last) else fail Mistake { place, problem }
+}
+
+fn check_count(place: Str, count: Int, least: Int, most: Int) {
+  if not least <= count <= most {
+    fail Mistake { place, problem: "needs {least} to {most} entries" }
+  }
+}
+
+fn check_distinct(place: Str, names: [Text]) {
+  var seen = Set<Text>()
+  for name in names {
+    if not seen.add(name) { fail Mistake { place, problem: "has {name} twice" } }
+  }
+}
