@@ -29,6 +29,9 @@ fn parse_serial(text: Str) -> (Shape, Number)? {
 // The serial number that has this shape and these digits.
 pub spec fn spelled(shape: [u8], number: Int) -> [u8] {
   claim result.size == shape.size
+  claim every index, c in shape {
+    if c == '#' { result[index].is_digit() } else { result[index] == c }
+  }
 
   last = shape.last() else return []
   rest = shape[..shape.size - 1]
@@ -59,6 +62,7 @@ data Rank { below: Int, is_allowed: Bool }
 fn rank(shape: [u8], allowed: [CharSet], number: Int) -> Rank {
   require shape.size <= allowed.size, number >= 0
 
+  claim terminates
   claim result.below == count_below(shape, allowed, number)
   claim result.is_allowed == is_allowed(spelled(shape, number), allowed)
 

@@ -1,0 +1,135 @@
+// Finds the units on record that a caller's appliance could be.
+import ./answers { Answer }
+import ./catalog { Catalog, Lot, Run, divides, is_recalled }
+import ./chars { CharSet, Symbol }
+import ./serials { is_allowed, spelled }
+
+// Whether all the answers could be true of the run's unit with this number.
+pub spec fn could_be(said: [Answer], run: Run, number: Int) -> Bool {
+  run.serials.first <= number <= run.serials.last
+    and every answer in said { answer.is_true_of(run, spelled(run.serials.shape, number)) }
+    and every answer in said {
+      every other in said { not answer.clashes_with(other) }
+    }
+}
+
+// Whether the appliance could be a unit on record that's recalled, or one that isn't.
+pub spec fn could_be_one(said: [Answer], records: Catalog, recalled: Bool) -> Bool {
+  any run in records.runs { could_be_in(said, run, records, recalled) }
+}
+
+pub spec fn could_be_in(said: [Answer], run: Run, records: Catalog, recalled: Bool) -> Bool {
+  any number: Int {
+    could_be(said, run, number) and is_recalled(run, number, records.ranges) == recalled
+  }
+}
+
+// A lot in which at least one unit fits the answers. `run` is an index in the catalog, and
+// `allowed` has the characters that the answers allow at each position of the serial number.
+pub data Match { run: Size, lot: Lot, allowed: List<CharSet>, units: Int }
+
+pub spec fn has_one(matches: [Match], recalled: Bool) -> Bool {
+  any found in matches { found.lot.is_recalled() == recalled }
+}
+
+pub fn find_matches(records: Catalog, said: [Answer]) -> List<Match> {
+  claim every recalled: Bool {
+    has_one(result, recalled) == could_be_one(said, records, recalled)
+  }
+
+  if said.any(answer => said.any(other => answer.clashes_with(other))) { return [] }
+  var matches = List<Match>()
+  for index in 0..records.runs.size {
+    invariant every recalled: Bool {
+      has_one(matches, recalled)
+        == any done in 0..index { could_be_in(said, records.runs[done], records, recalled) }
+    }
+
+    matches.append(matches_in_run(records, index, said))
+  }
+
+  matches
+}
+
+fn matches_in_run(records: Catalog, index: Size, said: [Answer]) -> List<Match> {
+  require index < records.runs.size
+  proved require every answer in said {
+    every other in said { not answer.clashes_with(other) }
+  }
+
+  claim every recalled: Bool {
+    has_one(result, recalled) == could_be_in(said, records.runs[index], records, recalled)
+  }
+
+  run = records.runs[index]
+  if not said.all(answer => answer.admits(run)) { return [] }
+  allowed = allowed_chars(said, run.serials.shape.size)
+  prove every number in run.serials.first..=run.serials.last {
+    could_be(said, run, number) == is_allowed(spelled(run.serials.shape, number), allowed)
+  } by {
+    characters_decide(said, run, spelled(run.serials.shape, number), allowed)
+  }
+
+  lots = records.lots[index]
+  prove divides(lots, run, records.ranges)
+  var matches = List<Match>()
+  for at, lot in lots {
+    invariant every recalled: Bool {
+      has_one(matches, recalled) == any done in 0..at {
+        lots[done].is_recalled() == recalled and has_allowed(lots[done], allowed)
+      }
+    }
+
+    units = lot.serials.count_allowed(allowed)
+    if units > 0 { matches.push(Match { run: index, lot, allowed, units }) }
+  }
+
+  matches
+}
+
+spec fn has_allowed(lot: Lot, allowed: [CharSet]) -> Bool {
+  any number in lot.serials.first..=lot.serials.last {
+    is_allowed(spelled(lot.serials.shape, number), allowed)
+  }
+}
+
+// Each set has the characters that every answer allows at its position.
+spec fn sums_up(allowed: [CharSet], said: [Answer], size: Size) -> Bool {
+  allowed.size == size and every index in 0..size {
+    every c: Symbol {
+      allowed[index].has(c) == every answer in said { answer.mark_at(index, size).allows(c) }
+    }
+  }
+}
+
+fn allowed_chars(said: [Answer], size: Size) -> List<CharSet> {
+  claim sums_up(result, said, size)
+
+  List.filled_by(size, index => allowed_at(said, index, size))
+}
+
+fn allowed_at(said: [Answer], index: Size, size: Size) -> CharSet {
+  claim every c: Symbol {
+    result.has(c) == every answer in said { answer.mark_at(index, size).allows(c) }
+  }
+
+  var allowed = CharSet.everything()
+  for at, answer in said {
+    invariant every c: Symbol {
+      allowed.has(c) == every done in said[..at] { done.mark_at(index, size).allows(c) }
+    }
+
+    allowed = allowed.intersection(answer.mark_at(index, size).possible_chars())
+  }
+
+  allowed
+}
+
+// Once the answers admit a run, it's only a unit's characters that can rule it out.
+proof fn characters_decide(said: [Answer], run: Run, serial: [u8], allowed: [CharSet]) {
+  require serial.size == run.serials.shape.size, sums_up(allowed, said, run.serials.shape.size)
+  require every c in serial { c is '0'..='9' | 'A'..='Z' }
+  require every answer in said { answer.admits(run) }
+
+  claim is_allowed(serial, allowed) == every answer in said { answer.is_true_of(run, serial) }
+}
