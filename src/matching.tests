@@ -1,7 +1,4 @@
-import ./reading { Reading }
-import ./samples { kettles }
-
-fn label(notation: Str) -> Reading { reading.parse(notation) else panic("bad notation") }
+import ./samples { kettles, label }
 
 // Returns how many of the example's units fit, and how many of those are recalled.
 fn units_for(said: [Answer]) -> (Int, Int) {

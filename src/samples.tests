@@ -1,7 +1,8 @@
-// The example catalog, for other tests to share.
+// The example catalog and a few helpers, for other tests to share.
 import json
 import ./catalog { Catalog }
 import ./catalog_file { CatalogFile }
+import ./reading { Reading }
 
 pub const kettles_json: Str = embed "../example/catalog.json"
 
@@ -10,3 +11,5 @@ pub fn load(text: Str) -> Catalog { json.decode_strict<CatalogFile>(text).to_cat
 pub fn kettles() -> Catalog {
   load(kettles_json) catch _ { panic("the example is invalid") }
 }
+
+pub fn label(notation: Str) -> Reading { reading.parse(notation) else panic("bad notation") }

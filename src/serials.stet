@@ -59,6 +59,7 @@ pub fn Range.count_allowed(self, allowed: [CharSet]) -> Int {
 // Where a number stands among the allowed ones: how many are smaller, and whether it's one itself.
 data Rank { below: Int, is_allowed: Bool }
 
+// allow(deep-input): it goes one level down for each character of a serial number.
 fn rank(shape: [u8], allowed: [CharSet], number: Int) -> Rank {
   require shape.size <= allowed.size, number >= 0
 

@@ -1,0 +1,98 @@
+// Decides where a case stands, from nothing but the catalog and the answers as they are now.
+import ./answers { Answer }
+import ./catalog { Catalog, Run }
+import ./matching { Match, could_be_one, find_matches }
+import ./serials { spelled }
+
+pub type Outcome = affected(List<Notice>) | unaffected | unresolved(Reason)
+
+// A recall of one of the matching units. It's certain if it covers all of them.
+pub data Notice { recall: Text, is_certain: Bool }
+
+// These hold indexes of answers.
+pub type Reason =
+  | no_record(Size)            // No unit on record fits this answer, even by itself.
+  | contradiction(List<Size>)  // No unit fits all of these, but some do if any is left out.
+  | ambiguous                  // Both recalled and other units fit.
+
+pub fn assess(records: Catalog, said: [Answer]) -> Outcome {
+  spec could_be_recalled = could_be_one(said, records, true)
+  spec could_be_safe = could_be_one(said, records, false)
+
+  claim (result is :unaffected) == (could_be_safe and not could_be_recalled)
+  claim (result is :affected(_)) == (could_be_recalled and not could_be_safe)
+  claim (result is :unresolved(:no_record(_) | :contradiction(_)))
+    == not (could_be_safe or could_be_recalled)
+
+  matches = find_matches(records, said)
+  if matches.is_empty() { return :unresolved(why_nothing_matches(records, said)) }
+  if matches.all(found => not found.lot.is_recalled()) { return :unaffected }
+  if matches.all(found => found.lot.is_recalled()) { return :affected(notices(records, matches)) }
+  :unresolved(:ambiguous)
+}
+
+// However little they can read, a caller who says nothing false about a recalled appliance isn't
+// told that it's unaffected.
+pub proof fn recalled_unit_is_never_cleared(
+  records: Catalog,
+  said: [Answer],
+  run: Run,
+  number: Int,
+) {
+  require records.runs.has(run), run.serials.first <= number <= run.serials.last
+  require any range in records.ranges { range.covers(run, number) }
+  require every answer in said { answer.is_true_of(run, spelled(run.serials.shape, number)) }
+
+  claim assess(records, said) is not :unaffected
+}
+
+// If no appliance could make both of two answers true, no other answer can bring a verdict.
+pub proof fn contradiction_is_unresolved(
+  records: Catalog,
+  said: [Answer],
+  first: Size,
+  second: Size,
+) {
+  require first < said.size, second < said.size
+  require said[first].clashes_with(said[second]) or every run in records.runs {
+    every number: Int {
+      serial = spelled(run.serials.shape, number)
+      not (said[first].is_true_of(run, serial) and said[second].is_true_of(run, serial))
+    }
+  }
+
+  claim if assess(records, said) returns outcome { outcome is :unresolved(_) }
+}
+
+fn notices(records: Catalog, matches: [Match]) -> List<Notice> {
+  var lots_covered = List.filled(records.recalls.size, 0)
+  for found in matches {
+    for recall in found.lot.recalls { lots_covered[recall] += 1 }
+  }
+
+  var listed = List<Notice>()
+  for recall, count in lots_covered {
+    if count == 0 { continue }
+    listed.push(Notice { recall: records.recalls[recall].id, is_certain: count == matches.size })
+  }
+
+  listed
+}
+
+// Finds answers that match nothing together, none of which is spare. Each round adds the one that
+// ends the shortest start of `said` that matches nothing, along with those already found.
+fn why_nothing_matches(records: Catalog, said: [Answer]) -> Reason {
+  var culprits = List<Size>()
+  loop {
+    blamed = culprits.map(index => said[index])
+    if find_matches(records, blamed).is_empty() { break }
+    suspects = List.filled_by(culprits.first() else said.size, index => index)
+    culprit = suspects.partition_point(last => {
+      not find_matches(records, said[..last + 1] + copy blamed).is_empty()
+    })
+
+    culprits.insert(0, culprit)
+  }
+
+  if culprits is [only] { :no_record(only) } else { :contradiction(culprits) }
+}

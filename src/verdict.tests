@@ -1,0 +1,46 @@
+import ./samples { kettles, label }
+
+fn outcome(notation: Str, more: [Answer] = []) -> Outcome {
+  var said: List<Answer> = [:serial(label(notation))]
+  said.extend(more)
+  assess(kettles(), said)
+}
+
+const handle: Notice = Notice { recall: "handle", is_certain: true }
+
+test "a recall's first and last units are affected, and their neighbours aren't" {
+  expect outcome(each("KT25-0500", "KT25-1499")) is :affected(_)
+  expect outcome(each("KT25-0499", "KT25-1500")) == :unaffected
+}
+
+test "a partial reading is enough if all that it fits agree" {
+  expect outcome(each("TS*", "KT24-[0125]???", "*9999")) == :unaffected
+  expect outcome("KT24-3*") == :affected([handle])
+}
+
+test "one recalled unit among the matches is enough to withhold an all-clear" {
+  expect outcome("KT24-[012356789]000") is not :unaffected | :affected(_)
+}
+
+test "a doubtful character can't clear an appliance" {
+  expect outcome("KT24-8123") == :unaffected
+  expect outcome("KT24-(8)123") is not :unaffected | :affected(_)
+}
+
+test "a recall that covers only some of the matches isn't certain" {
+  expect outcome("KT24-4*") == :affected([handle, Notice { recall: "cord", is_certain: false }])
+}
+
+test "a serial number that isn't on record isn't unaffected" {
+  expect outcome(each("KT25-2000", "ZZ*", "KT24-123")) == :unresolved(:no_record(0))
+  expect outcome("TS*", [:model(label("X9"))]) == :unresolved(:no_record(1))
+}
+
+test "a contradiction names just the answers that make it" {
+  white = Answer.feature("colour", "white")
+  black = Answer.feature("colour", "black")
+  eu = Answer.feature("plug", "eu")
+  expect outcome("TS*", [white, eu, black]) == :unresolved(:contradiction([1, 3]))
+  expect outcome("KT24-3123", [:unknown(:model), black]) == :unresolved(:contradiction([0, 2]))
+  expect outcome("K*", [white, :unknown(:model), eu]) == :unresolved(:contradiction([0, 1, 3]))
+}
