@@ -87,6 +87,10 @@ pub fn Catalog.new(
   Catalog { features, runs, recalls, ranges, lots }
 }
 
+pub fn Catalog.feature(self, name: Str) -> read Feature? {
+  @features.first_where(feature => feature.name == name)
+}
+
 fn divide(run: Run, ranges: [RecalledRange]) -> List<Lot> {
   claim divides(result, run, ranges)
 

@@ -4,6 +4,9 @@ pub table Refusal | advice: Str {
   sign_in         | "Begin with LOGIN and your token."
   try_later       | "There have been too many wrong tokens. Try again later."
   notation        | "Use up to 32 marks: letters, digits, ?, (8) or [38], and at most one *."
+  topic           | "A topic is serial, model, one of the catalog's features, or a position such as #5 or #-2."
+  choice          | "Give one of the feature's choices, or other, or ? if the caller can't tell."
+  one_mark        | "Give one letter or digit, (8) or [38], or ? if the caller can't tell."
 }
 
 pub fn Refusal.reply(self) -> Text { "ERR {@name} {@advice}\n" }

@@ -1,0 +1,58 @@
+// How an operator types topics and answers, and how they're shown back.
+import ./answers { Answer, Ordinal, Topic }
+import ./catalog { Catalog }
+import ./reading
+import ./refusal { Refusal }
+
+pub fn parse_topic(records: Catalog, text: Str) -> Topic? {
+  name = text.lower_ascii()
+  if name == "serial" { return :serial }
+  if name == "model" { return :model }
+  if name.strip_prefix("#-") is some(n) { return :character(:from_end(try parse_ordinal(n))) }
+  if name.strip_prefix("#") is some(n) { return :character(:from_start(try parse_ordinal(n))) }
+  :feature((try records.feature(name)).name)
+}
+
+fn parse_ordinal(text: Str) -> Ordinal? { Ordinal.of(try text.parse_digits(10)) }
+
+pub fn show_topic(topic: Topic) -> Text {
+  match topic {
+    :serial => "serial"
+    :model => "model"
+    :feature(name) => name
+    :character(:from_start(n)) => "#{n}"
+    :character(:from_end(n)) => "#-{n}"
+  }
+}
+
+pub fn parse_answer(records: Catalog, topic: Topic, text: Str) -> Answer {
+  if text == "?" { return :unknown(topic) }
+  match topic {
+    :serial => :serial(reading.parse(text) else fail Refusal.notation)
+    :model => :model(reading.parse(text) else fail Refusal.notation)
+    :feature(name) => {
+      feature = records.feature(name) else fail Refusal.topic
+      choice = text.lower_ascii()
+
+      // With "other", a caller needn't pick a choice that's untrue. It matches no run.
+      if choice != "other" and not feature.choices.has(choice) { fail Refusal.choice }
+      :feature(name, choice)
+    }
+    :character(position) => {
+      label = reading.parse(text) else fail Refusal.one_mark
+      if label.is_torn or label.head.size != 1 { fail Refusal.one_mark }
+      :character(position, label.head[0])
+    }
+  }
+}
+
+pub fn show_answer(answer: Answer) -> Text {
+  value = match answer {
+    :serial(label) | :model(label) => "{label}"
+    :feature(_, choice) => choice
+    :character(_, mark) => "{mark}"
+    :unknown(_) => "?"
+  }
+
+  "{show_topic(answer.topic())} {value}"
+}
