@@ -25,10 +25,10 @@ fn main() {
   system.private_file_modes()  // Cases have callers' names and addresses.
   options = cli.read<Options>("recall-check")
   tokens = config.tokens_from_env("TOKENS")
-  catalog = load_catalog(options.catalog.path())
-  Log.line("loaded {catalog.runs.size} runs and {catalog.recalls.size} recalls")
+  records = load_catalog(options.catalog.path())
+  Log.line("loaded {records.runs.size} runs and {records.recalls.size} recalls")
   with saved_state.Store = database.open() {
-    database.upkeep().run(() => serve(options.listen, tokens))
+    database.upkeep().run(() => serve(options.listen, tokens, records))
   }
 }
 
@@ -39,13 +39,13 @@ fn load_catalog(path: Path) -> Catalog {
   }
 }
 
-fn serve(address: net.Address, tokens: config.Tokens) {
+fn serve(address: net.Address, tokens: config.Tokens, records: Catalog) {
   has_listened = listener.serve(
     address.host,
     address.port,
     talk.options,
     port => Console.line("listening on {address.line_with_port(port)}"),
-    connection => talk.handle_connection(edit connection, tokens),
+    connection => talk.handle_connection(edit connection, tokens, records),
     talk.send_goodbye,
   )
   if not has_listened { tasks.quit(1) }

@@ -37,13 +37,61 @@ test "nothing runs on a connection that doesn't begin with a valid token" {
   })
 }
 
-test "a case's number isn't used again after a power failure" {
+// Starts the server, with Ann signed in.
+fn with_operator(scenario: fn()) {
   with_server(() => {
     sign_in("ann")
-    expect send("ann", "NEW KT0100") == "CASE 1\nOK"
+    scenario()
+  })
+}
+
+fn say(line: Str) -> Text { send("ann", line) }
+
+test "what's known of the model can settle a worn label" {
+  with_operator(() => {
+    _ = say("new kt24-[38]1*")
+    expect say("tell  colour  White\r") == """
+      CASE 1
+      SAID 1 serial KT24[38]1*
+      SAID 2 colour white
+      VERDICT affected
+      RECALL handle certain replacement The handle can come off. Stop using the kettle.
+      OK
+      """
+
+    _ = say("NEW *3100")
+    expect say("TELL model T1?")
+      == "CASE 2\nSAID 1 serial *3100\nSAID 2 model T1?\nVERDICT unaffected\nOK"
+    expect say("NEW KT26-0001")
+      .ends_with("VERDICT unresolved\nREASON no_record No unit on record fits answer 1.\nOK")
+  })
+}
+
+test "after a refused NEW or OPEN, answers don't go into the previous case" {
+  with_operator(() => {
+    first = say("NEW TS-0001")
+    expect say(each("NEW **", "OPEN 7", "OPEN x")).starts_with("ERR")
+    expect say("TELL colour steel").starts_with("ERR no_case")
+    expect say("OPEN 1") == first
+  })
+}
+
+test "a case can be taken up after a power failure, and its number isn't used again" {
+  with_operator(() => {
+    _ = say("NEW KT24*")
+    before = say("TELL colour black")
     power_loss()
     start([])
     sign_in("bob", "bob")
-    expect send("bob", "NEW KT0100") == "CASE 2\nOK"
+    expect send("bob", "OPEN 1") == before
+    expect send("bob", "NEW *").starts_with("CASE 2\n")
+  })
+}
+
+test "QUIT or a line that's too long ends the connection" {
+  with_operator(() => {
+    (line, farewell) = each(("QUIT", "OK\n"), ("?".repeat(2_000), "BYE The line was too long.\n"))
+    reply = write_bytes("ann", "{line}\nHELP\n", 5s)
+    expect reply.bytes() == farewell and reply.is_closed()
   })
 }

@@ -1,12 +1,17 @@
 // Why a request was refused. The operator gets "ERR", the case's name and its advice.
 pub table Refusal | advice: Str {
-  unknown         | "That isn't a command."
+  unknown         | "That isn't a command. HELP lists them."
   sign_in         | "Begin with LOGIN and your token."
   try_later       | "There have been too many wrong tokens. Try again later."
   notation        | "Use up to 32 marks: letters, digits, ?, (8) or [38], and at most one *."
   topic           | "A topic is serial, model, one of the catalog's features, or a position such as #5 or #-2."
   choice          | "Give one of the feature's choices, or other, or ? if the caller can't tell."
   one_mark        | "Give one letter or digit, (8) or [38], or ? if the caller can't tell."
+  number          | "That isn't a number."
+  no_case         | "There's no such case. Start one with NEW, or take one up with OPEN."
+  too_many        | "The case has as many answers as it can hold."
+  not_saved       | "That couldn't be saved. Try again later."
+  maybe_saved     | "That may or may not have been saved. OPEN the case to see."
 }
 
 pub fn Refusal.reply(self) -> Text { "ERR {@name} {@advice}\n" }

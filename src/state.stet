@@ -1,12 +1,11 @@
 // The stored cases, and the rules that every change to them has to follow.
 import server/saved_state
 import server/store
-import ./reading { Reading }
+import ./cases { Case }
+import ./refusal { Refusal }
 
 // Cases count from 1, so that a number is easy to read out to a caller. It isn't a secret.
 pub type CaseId = distinct Int
-
-pub data Case { label: Reading }
 
 pub type State { cases: store.Table<CaseId, Case> = store.Table() }
 
@@ -25,4 +24,12 @@ pub fn State.add_case(edit self, take case: Case) -> CaseId {
   id = CaseId(@cases.size() + 1)
   @cases.insert(id, case)
   id
+}
+
+// Returns the case as it is afterward.
+pub fn State.update_case(edit self, id: CaseId, make_edit: fn(edit Case) fails Refusal) -> Case {
+  var case = @cases.get(id) else fail Refusal.no_case
+  make_edit(edit case)
+  @cases.put(id, case)
+  case
 }

@@ -1,12 +1,13 @@
 // Handles one operator's connection. A change gets its reply only once it's on disk.
+import error
 import net
 import server/auth_throttle
 import server/config
 import server/listener
-import server/rules
-import ./reading
+import ./catalog { Catalog }
+import ./protocol { Request }
 import ./refusal { Refusal }
-import ./state { Case, database }
+import ./session { Session }
 
 const max_line_size = 1_024
 
@@ -16,7 +17,11 @@ pub const options: listener.Options = listener.Options {
   files_per_connection: 0,
 }
 
-pub fn handle_connection(edit connection: listener.Connection, tokens: config.Tokens) {
+pub fn handle_connection(
+  edit connection: listener.Connection,
+  tokens: config.Tokens,
+  records: Catalog,
+) {
   // A bad first line closes the connection, since the client may be speaking another protocol.
   connection.mark_idle()
   first_line = connection.read_line(max_line_size)
@@ -25,26 +30,33 @@ pub fn handle_connection(edit connection: listener.Connection, tokens: config.To
   }
 
   connection.send("HELLO {operator}\nOK\n")
+  var session = Session()
   loop {
-    connection.mark_idle()
-    line = connection.read_line(max_line_size).utf8_lossy()
-    notation = line.strip_prefix("NEW ") else {
-      connection.send(Refusal.unknown.reply())
+    connection.mark_idle()  // A shutdown doesn't wait for a connection that is between requests.
+    line = connection.read_line(max_line_size)
+    request = protocol.parse(line) catch reason {
+      connection.send(reason.reply())
       continue
     }
 
-    label = reading.parse(notation) else {
-      connection.send(Refusal.notation.reply())
-      continue
-    }
-
-    id = database.change(rules.no_caller(), (state, _) => state.add_case(Case { label })) catch e {
-      Log.line("can't save a change: {e}")
-      return connection.send("ERR down\n")
-    }
-
-    connection.send("CASE {id}\nOK\n")
+    connection.send(respond(edit session, records, request))
+    if request is :quit { return }
   }
+}
+
+fn respond(edit session: Session, records: Catalog, request: Request) -> Text {
+  lines = session.run(records, request) catch e {
+    match e {
+      Refusal(reason) => return reason.reply()
+      error.Error(failure) => {
+        Log.line("can't save a change: {failure}")
+        reason = if failure.had_no_effect() { Refusal.not_saved } else { Refusal.maybe_saved }
+        return reason.reply()
+      }
+    }
+  }
+
+  lines.map(line => "{line}\n").join("") + "OK\n"
 }
 
 // Returns the operator's name.

@@ -1,0 +1,39 @@
+// Splits a line from an operator into a command and its arguments. What those mean can depend on
+// the case, so they're left for the session to read.
+import ./refusal { Refusal }
+
+pub type Request =
+  | help
+  | quit
+  | new(serial: Text)
+  | open(case: Text)
+  | tell(topic: Text, value: Text)
+
+pub const help = """
+  HELP NEW serial          Start a case. Write ? for an unreadable character, (8) for a doubtful
+  HELP                     one, [38] for one of several, and * for a missing stretch.
+  HELP TELL topic value    Add what's known of the serial, the model, a feature or a character.
+  HELP OPEN case           Take up a case again.
+  HELP QUIT                Close the connection.
+  """
+
+pub fn parse(line: [u8]) -> Request {
+  (verb, rest) = split_word(line.utf8() else fail Refusal.unknown)
+  (first, value) = split_word(rest)
+  match verb.upper_ascii() {
+    "HELP" if rest == "" => :help
+    "QUIT" if rest == "" => :quit
+    "NEW" => :new(rest)
+    "OPEN" => :open(rest)
+    "TELL" => :tell(first, value)
+    else => fail Refusal.unknown
+  }
+}
+
+// Returns the first word, and what follows it.
+fn split_word(text: Str) -> (Str, Str) {
+  (word, rest) = text.trim().cut(' ')
+  (word, (rest else "").trim())
+}
+
+pub fn parse_number(text: Str) -> Int { text.parse_digits(10) else fail Refusal.number }

@@ -1,0 +1,57 @@
+// Carries out an operator's requests. Each one that touches a case is one change to the store, and
+// its reply shows the case as that change left it.
+import server/rules
+import ./cases { Case }
+import ./catalog { Catalog }
+import ./notation { parse_answer, parse_topic }
+import ./protocol { Request, parse_number }
+import ./refusal { Refusal }
+import ./replies
+import ./state { CaseId, database }
+
+pub type Session { case: CaseId? = none }
+
+pub fn Session.new() -> Session { Session {} }
+
+// Returns the lines of the reply.
+pub fn Session.run(edit self, records: Catalog, request: Request) -> List<Text> {
+  match request {
+    :help => [protocol.help]
+    :quit => []
+    :new(serial) => {
+      @leave_case()
+      case = Case(records, parse_answer(records, :serial, serial))
+      id = database.change(rules.no_caller(), (state, _) => state.add_case(case))
+      @present(records, id, case)
+    }
+    :open(number) => {
+      @leave_case()
+      @case = CaseId(parse_number(number))
+      @update(records, case => case.reassess(records))
+    }
+    :tell(name, value) => {
+      topic = parse_topic(records, name) else fail Refusal.topic
+      answer = parse_answer(records, topic, value)
+      @update(records, case => case.add(records, answer))
+    }
+  }
+}
+
+// Even if a NEW or an OPEN is refused, the next caller's answers mustn't go into the last one's
+// case.
+fn Session.leave_case(edit self) { @case = none }
+
+fn Session.update(
+  edit self,
+  records: Catalog,
+  make_edit: pure fn(edit Case) fails Refusal uses nothing,
+) -> List<Text> {
+  id = @case else fail Refusal.no_case
+  case = database.change(rules.no_caller(), (state, _) => state.update_case(id, make_edit))
+  @present(records, id, case)
+}
+
+fn Session.present(edit self, records: Catalog, id: CaseId, case: Case) -> List<Text> {
+  @case = id
+  replies.show_case(records, id, case)
+}
