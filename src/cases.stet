@@ -30,6 +30,16 @@ pub fn Case.add(edit self, records: Catalog, take answer: Answer) {
   @reassess(records)
 }
 
+// The outcome is then just what it would be if this had been the answer all along.
+pub fn Case.correct(edit self, records: Catalog, index: Size, take answer: Answer) {
+  require index < @said.size
+
+  claim @said == (old @said).with_item_at(index, answer) and @outcome == assess(records, @said)
+
+  @said[index] = answer
+  @reassess(records)
+}
+
 // The catalog may have changed since the case was saved.
 pub fn Case.reassess(edit self, records: Catalog) {
   claim @said == old @said and @outcome == assess(records, @said)

@@ -1,4 +1,5 @@
 // These tests run the real main on a simulated network, disk and clock.
+import tasks
 import server/scenarios { power_loss, start, write_bytes }
 import ./samples { kettles_json }
 
@@ -64,6 +65,44 @@ test "what's known of the model can settle a worn label" {
       == "CASE 2\nSAID 1 serial *3100\nSAID 2 model T1?\nVERDICT unaffected\nOK"
     expect say("NEW KT26-0001")
       .ends_with("VERDICT unresolved\nREASON no_record No unit on record fits answer 1.\nOK")
+  })
+}
+
+test "correcting an answer leaves the case as if it had been right at the start" {
+  with_operator(() => {
+    _ = say("NEW KT24-3123")
+    expect say("TELL colour black")
+      .contains("REASON contradiction No unit on record fits answers 1 and 2 together.\n")
+    corrected = say("CORRECT 1 KT24-8123")
+    expect corrected.contains("VERDICT unaffected")
+
+    _ = say("NEW KT24-8123")
+    expect say("TELL colour black") == corrected.replace("CASE 1", "CASE 2")
+  })
+}
+
+test "an answer can be taken back, and a refused correction changes nothing" {
+  with_operator(() => {
+    _ = say("NEW KT24-3123")
+    before = say("TELL colour black")
+    expect say("CORRECT {each(0, 3)} white").starts_with("ERR no_answer")
+    expect say("CORRECT 99999999999999999999 white").starts_with("ERR number")
+    expect say("CORRECT 2 whte").starts_with("ERR choice")
+    expect say("OPEN 1") == before
+    expect say("CORRECT 2 ?").contains("SAID 2 colour ?\nVERDICT affected\n")
+  })
+}
+
+test "when two operators add to a case at once, the verdict takes in both answers" {
+  with_operator(() => {
+    sign_in("bob", "bob")
+    _ = say("NEW KT24*")
+    _ = send("bob", "OPEN 1")
+    _ = simulate(only: [], () => {
+      tasks.all(() => say("TELL colour black"), () => send("bob", "TELL colour white"))
+    })
+
+    expect say("OPEN 1").contains("REASON contradiction No unit on record fits answers 2 and 3")
   })
 }
 

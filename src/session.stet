@@ -34,6 +34,13 @@ pub fn Session.run(edit self, records: Catalog, request: Request) -> List<Text> 
       answer = parse_answer(records, topic, value)
       @update(records, case => case.add(records, answer))
     }
+    :correct(number, value) => {
+      index = parse_number(number) - 1
+      @update(records, case => {
+        earlier = case.said.get(index) else fail Refusal.no_answer
+        case.correct(records, index, parse_answer(records, earlier.topic(), value))
+      })
+    }
   }
 }
 
