@@ -68,6 +68,36 @@ test "what's known of the model can settle a worn label" {
   })
 }
 
+test "the hotline asks until it has a verdict" {
+  with_operator(() => {
+    expect say("NEW KT24-(8)123")
+      .ends_with("ASK #5 Counting letters and digits, what is character 5?\nOK")
+    expect say("ANSWER [38]")
+      .ends_with("ASK colour What colour is the body? (white, black, steel, other)\nOK")
+    expect say("ANSWER green").starts_with("ERR choice")
+
+    (colour, verdict) = each(
+      ("white", "VERDICT affected\n"),
+      ("black", "VERDICT unaffected\n"),
+      ("steel", "VERDICT unresolved\nREASON contradiction"),
+      ("other", "VERDICT unresolved\nREASON no_record"),
+      ("?", "VERDICT unresolved\nREASON ambiguous"),
+    )
+    expect say("ANSWER {colour}").contains("SAID 2 #5 [38]\nSAID 3 colour {colour}\n{verdict}")
+    expect say("ANSWER white").starts_with("ERR no_question")
+  })
+}
+
+test "an answer is to the question that its operator saw" {
+  with_operator(() => {
+    expect say("NEW KT24-????").contains("ASK #5")
+    sign_in("bob", "bob")
+    _ = send("bob", "OPEN 1")
+    expect send("bob", "CORRECT 1 KT25-0???").contains("ASK #6")
+    expect say("ANSWER 0").contains("SAID 2 #5 0\nASK #6")
+  })
+}
+
 test "correcting an answer leaves the case as if it had been right at the start" {
   with_operator(() => {
     _ = say("NEW KT24-3123")

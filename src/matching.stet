@@ -1,7 +1,7 @@
 // Finds the units on record that a caller's appliance could be.
-import ./answers { Answer }
+import ./answers { Answer, Topic }
 import ./catalog { Catalog, Lot, Run, divides, is_recalled }
-import ./chars { CharSet, Symbol }
+import ./chars { CharSet, Symbol, alphabet }
 import ./serials { is_allowed, spelled }
 
 // Whether all the answers could be true of the run's unit with this number.
@@ -27,6 +27,32 @@ pub spec fn could_be_in(said: [Answer], run: Run, records: Catalog, recalled: Bo
 // A lot in which at least one unit fits the answers. `run` is an index in the catalog, and
 // `allowed` has the characters that the answers allow at each position of the serial number.
 pub data Match { run: Size, lot: Lot, allowed: List<CharSet>, units: Int }
+
+// Visits each reply that the owner of one of these units could give, with the number of units that
+// would give it. A run that has several choices for a feature is taken to be evenly divided.
+pub fn Match.for_each_reply(self, records: Catalog, topic: Topic, visit: fn(Str, F64)) {
+  run = records.runs[@run]
+  match topic {
+    :serial => panic("the whole serial number is never asked for")
+    :model => visit(run.model, F64(@units))
+    :feature(name) => {
+      choices = run.features.get(name) else panic("a run has each of the catalog's features")
+      for choice in choices { visit(choice, F64(@units) / F64(choices.size)) }
+    }
+    :character(position) => {
+      index = position.index_in(@allowed.size) else panic("a match has each position that was read")
+      in_shape = run.serials.shape[index]
+      var narrowed = copy @allowed
+      for at, c in alphabet.bytes {
+        fits_shape = if c.is_digit() { in_shape == '#' } else { in_shape == c }
+        if not (fits_shape and @allowed[index].has(c)) { continue }
+        narrowed[index] = CharSet.only(c)
+        units = @lot.serials.count_allowed(narrowed)
+        if units > 0 { visit(alphabet[at..at + 1], F64(units)) }
+      }
+    }
+  }
+}
 
 pub spec fn has_one(matches: [Match], recalled: Bool) -> Bool {
   any found in matches { found.lot.is_recalled() == recalled }

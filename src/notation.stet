@@ -4,6 +4,9 @@ import ./catalog { Catalog }
 import ./reading
 import ./refusal { Refusal }
 
+// Every feature accepts this too, so that a caller needn't pick a choice that's untrue.
+pub const other = "other"
+
 pub fn parse_topic(records: Catalog, text: Str) -> Topic? {
   name = text.lower_ascii()
   if name == "serial" { return :serial }
@@ -33,9 +36,7 @@ pub fn parse_answer(records: Catalog, topic: Topic, text: Str) -> Answer {
     :feature(name) => {
       feature = records.feature(name) else fail Refusal.topic
       choice = text.lower_ascii()
-
-      // With "other", a caller needn't pick a choice that's untrue. It matches no run.
-      if choice != "other" and not feature.choices.has(choice) { fail Refusal.choice }
+      if choice != other and not feature.choices.has(choice) { fail Refusal.choice }
       :feature(name, choice)
     }
     :character(position) => {

@@ -8,11 +8,13 @@ pub type Request =
   | new(serial: Text)
   | open(case: Text)
   | tell(topic: Text, value: Text)
+  | answer(value: Text)
   | correct(answer: Text, value: Text)
 
 pub const help = """
   HELP NEW serial          Start a case. Write ? for an unreadable character, (8) for a doubtful
   HELP                     one, [38] for one of several, and * for a missing stretch.
+  HELP ANSWER value        Answer the question. A lone ? means that the caller can't tell.
   HELP TELL topic value    Add what's known of the serial, the model, a feature or a character.
   HELP CORRECT n value     Replace answer n. A lone ? takes it back.
   HELP OPEN case           Take up a case again.
@@ -28,6 +30,7 @@ pub fn parse(line: [u8]) -> Request {
     "NEW" => :new(rest)
     "OPEN" => :open(rest)
     "TELL" => :tell(first, value)
+    "ANSWER" => :answer(rest)
     "CORRECT" => :correct(first, value)
     else => fail Refusal.unknown
   }

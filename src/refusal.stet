@@ -10,6 +10,7 @@ pub table Refusal | advice: Str {
   number          | "That isn't a number."
   no_case         | "There's no such case. Start one with NEW, or take one up with OPEN."
   no_answer       | "The case has no answer with that number."
+  no_question     | "No question is waiting. TELL adds an answer that wasn't asked for."
   too_many        | "The case has as many answers as it can hold."
   not_saved       | "That couldn't be saved. Try again later."
   maybe_saved     | "That may or may not have been saved. OPEN the case to see."

@@ -1,7 +1,8 @@
 // What the operator is shown. Each line begins with a word that says what it is.
+import ./answers { Topic }
 import ./cases { Case }
 import ./catalog { Catalog }
-import ./notation { show_answer }
+import ./notation { show_answer, show_topic }
 import ./state { CaseId }
 import ./verdict { Notice, Reason }
 
@@ -11,6 +12,7 @@ pub fn show_case(records: Catalog, id: CaseId, case: Case) -> List<Text> {
   for index, answer in case.said { lines.push("SAID {index + 1} {show_answer(answer)}") }
 
   match case.outcome {
+    :asking(topic) => lines.push("ASK {show_topic(topic)} {word_question(records, topic)}")
     :affected(notices) => {
       lines.push("VERDICT affected")
       for notice in notices { lines.push(show_notice(records, notice)) }
@@ -23,6 +25,22 @@ pub fn show_case(records: Catalog, id: CaseId, case: Case) -> List<Text> {
   }
 
   lines
+}
+
+fn word_question(records: Catalog, topic: Topic) -> Text {
+  match topic {
+    :serial => "What is the serial number?"
+    :model => "What is the model? Part of its name may be enough."
+    :feature(name) => {
+      feature = records.feature(name) else panic("the case was assessed against another catalog")
+      var choices = copy feature.choices
+      choices.push_unique(notation.other)
+      "{feature.question} ({choices.join(", ")})"
+    }
+    :character(:from_start(n)) => "Counting letters and digits, what is character {n}?"
+    :character(:from_end(n)) =>
+      "Counting letters and digits back from the end, what is character {n}?"
+  }
 }
 
 fn show_notice(records: Catalog, notice: Notice) -> Text {

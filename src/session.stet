@@ -1,6 +1,7 @@
 // Carries out an operator's requests. Each one that touches a case is one change to the store, and
 // its reply shows the case as that change left it.
 import server/rules
+import ./answers { Topic }
 import ./cases { Case }
 import ./catalog { Catalog }
 import ./notation { parse_answer, parse_topic }
@@ -9,7 +10,13 @@ import ./refusal { Refusal }
 import ./replies
 import ./state { CaseId, database }
 
-pub type Session { case: CaseId? = none }
+pub type Session {
+  case: CaseId? = none,
+
+  // The question that this operator was last shown. It's the one that ANSWER is about, even if
+  // another operator has moved the case on since.
+  question: Topic? = none,
+}
 
 pub fn Session.new() -> Session { Session {} }
 
@@ -29,11 +36,9 @@ pub fn Session.run(edit self, records: Catalog, request: Request) -> List<Text> 
       @case = CaseId(parse_number(number))
       @update(records, case => case.reassess(records))
     }
-    :tell(name, value) => {
-      topic = parse_topic(records, name) else fail Refusal.topic
-      answer = parse_answer(records, topic, value)
-      @update(records, case => case.add(records, answer))
-    }
+    :tell(topic, value) =>
+      @add_answer(records, parse_topic(records, topic) else fail Refusal.topic, value)
+    :answer(value) => @add_answer(records, @question else fail Refusal.no_question, value)
     :correct(number, value) => {
       index = parse_number(number) - 1
       @update(records, case => {
@@ -46,7 +51,12 @@ pub fn Session.run(edit self, records: Catalog, request: Request) -> List<Text> 
 
 // Even if a NEW or an OPEN is refused, the next caller's answers mustn't go into the last one's
 // case.
-fn Session.leave_case(edit self) { @case = none }
+fn Session.leave_case(edit self) { self = Session() }
+
+fn Session.add_answer(edit self, records: Catalog, topic: Topic, value: Str) -> List<Text> {
+  answer = parse_answer(records, topic, value)
+  @update(records, case => case.add(records, answer))
+}
 
 fn Session.update(
   edit self,
@@ -60,5 +70,6 @@ fn Session.update(
 
 fn Session.present(edit self, records: Catalog, id: CaseId, case: Case) -> List<Text> {
   @case = id
+  @question = if case.outcome is :asking(topic) { topic } else { none }
   replies.show_case(records, id, case)
 }

@@ -1,19 +1,20 @@
 // Decides where a case stands, from nothing but the catalog and the answers as they are now.
-import ./answers { Answer }
+import ./answers { Answer, Topic }
 import ./catalog { Catalog, Run }
 import ./matching { Match, could_be_one, find_matches }
+import ./questions { next_question }
 import ./serials { spelled }
 
-pub type Outcome = affected(List<Notice>) | unaffected | unresolved(Reason)
+pub type Outcome = asking(Topic) | affected(List<Notice>) | unaffected | unresolved(Reason)
 
 // A recall of one of the matching units. It's certain if it covers all of them.
 pub data Notice { recall: Text, is_certain: Bool }
 
 // These hold indexes of answers.
 pub type Reason =
-  | no_record(Size)            // No unit on record fits this answer, even by itself.
+  | no_record(Size)  // No unit on record fits this answer, even by itself.
   | contradiction(List<Size>)  // No unit fits all of these, but some do if any is left out.
-  | ambiguous                  // Both recalled and other units fit.
+  | ambiguous  // Both recalled and other units fit, and no question could settle it.
 
 pub fn assess(records: Catalog, said: [Answer]) -> Outcome {
   spec could_be_recalled = could_be_one(said, records, true)
@@ -28,7 +29,7 @@ pub fn assess(records: Catalog, said: [Answer]) -> Outcome {
   if matches.is_empty() { return :unresolved(why_nothing_matches(records, said)) }
   if matches.all(found => not found.lot.is_recalled()) { return :unaffected }
   if matches.all(found => found.lot.is_recalled()) { return :affected(notices(records, matches)) }
-  :unresolved(:ambiguous)
+  :asking(next_question(records, said, matches) else return :unresolved(:ambiguous))
 }
 
 // However little they can read, a caller who says nothing false about a recalled appliance isn't
@@ -43,7 +44,7 @@ pub proof fn recalled_unit_is_never_cleared(
   require any range in records.ranges { range.covers(run, number) }
   require every answer in said { answer.is_true_of(run, spelled(run.serials.shape, number)) }
 
-  claim assess(records, said) is not :unaffected
+  claim if assess(records, said) returns outcome { outcome is not :unaffected }
 }
 
 // If no appliance could make both of two answers true, no other answer can bring a verdict.

@@ -19,12 +19,12 @@ test "a partial reading is enough if all that it fits agree" {
 }
 
 test "one recalled unit among the matches is enough to withhold an all-clear" {
-  expect outcome("KT24-[012356789]000") is not :unaffected | :affected(_)
+  expect outcome("KT24-[012356789]000") is :asking(_)
 }
 
 test "a doubtful character can't clear an appliance" {
   expect outcome("KT24-8123") == :unaffected
-  expect outcome("KT24-(8)123") is not :unaffected | :affected(_)
+  expect outcome("KT24-(8)123") is :asking(_)
 }
 
 test "a recall that covers only some of the matches isn't certain" {

@@ -1,0 +1,71 @@
+// Chooses what to ask when both recalled and other units fit the answers so far.
+import ./answers { Answer, Position, Topic }
+import ./catalog { Catalog }
+import ./chars
+import ./matching { Match }
+
+// Returns none if no question could settle the case.
+pub fn next_question(records: Catalog, said: [Answer], matches: [Match]) -> Topic? {
+  // The sort is stable, so a tie goes to the question that's easier to answer.
+  ranked = open_topics(records, said)
+    .map(topic => weigh(records, matches, topic))
+    .sorted_by(split => (-split.settled, split.confusion))
+
+  best = try ranked.first()
+  if best.settled > 0.0 { best.topic } else { none }
+}
+
+// What hasn't been answered yet, easiest first. Nobody is asked about a missing stretch of the
+// label.
+fn open_topics(records: Catalog, said: [Answer]) -> List<Topic> {
+  var topics: List<Topic> = [:model]
+  for feature in records.features { topics.push(:feature(feature.name)) }
+  for position in unclear_positions(said) { topics.push(:character(position)) }
+
+  topics.filter(topic => said.all(answer => answer.topic() != topic))
+}
+
+// Lists them from left to right.
+fn unclear_positions(said: [Answer]) -> List<Position> {
+  var positions = List<Position>()
+  for answer in said {
+    :serial(label) = answer else continue
+    for index, mark in label.head {
+      if mark is not :clear(_) { positions.push_unique(:from_start(index + 1)) }
+    }
+
+    for index, mark in label.tail {
+      if mark is not :clear(_) { positions.push_unique(:from_end(label.tail.size - index)) }
+    }
+  }
+
+  positions.sorted_by(position => position.index_in(chars.max_size) else panic("it's an Ordinal"))
+}
+
+// How well a question separates the recalled units from the rest.
+data Split {
+  topic: Topic,
+  settled: F64,    // The units whose reply would bring a verdict at once.
+  confusion: F64,  // How mixed the others would still be, as a Gini impurity.
+}
+
+data Tally { recalled: F64 = 0.0, safe: F64 = 0.0 }
+
+fn weigh(records: Catalog, matches: [Match], topic: Topic) -> Split {
+  var tallies = Map<Text, Tally>()
+  for found in matches {
+    found.for_each_reply(records, topic, (reply, units) => {
+      edit tally = tallies.get_or_insert(reply, Tally {})
+      if found.lot.is_recalled() { tally.recalled += units } else { tally.safe += units }
+    })
+  }
+
+  var split = Split { topic, settled: 0.0, confusion: 0.0 }
+  for _, tally in tallies {
+    units = tally.recalled + tally.safe
+    if tally.recalled == 0.0 or tally.safe == 0.0 { split.settled += units }
+    split.confusion += tally.recalled * tally.safe / units
+  }
+
+  split
+}
