@@ -2,17 +2,48 @@
 import ./answers { Answer, Position, Topic }
 import ./catalog { Catalog }
 import ./chars
+import ./lookahead
 import ./matching { Match }
 
 // Returns none if no question could settle the case.
-pub fn next_question(records: Catalog, said: [Answer], matches: [Match]) -> Topic? {
-  // The sort is stable, so a tie goes to the question that's easier to answer.
-  ranked = open_topics(records, said)
+pub fn next_question(
+  records: Catalog,
+  said: [Answer],
+  matches: [Match],
+  max_steps: Int = lookahead.max_steps,
+) -> Topic? {
+  splits = open_topics(records, said)
     .map(topic => weigh(records, matches, topic))
-    .sorted_by(split => (-split.settled, split.confusion))
+    .filter(split => split.replies > 1)
 
+  // The sort is stable, so a tie goes to the question that's easier to answer.
+  ranked = splits.sorted_by(split => (-split.settled, split.confusion))
   best = try ranked.first()
-  if best.settled > 0.0 { best.topic } else { none }
+  if best.settled > 0.0 { return best.topic }
+
+  topics = without_second_names(splits.map(split => split.topic), matches)
+  best_first = ranked.map(split => split.topic)
+  needed = lookahead.settling_topics(
+    records,
+    matches,
+    topics,
+    best_first.reversed(),
+    max_steps,
+  ) catch _ {
+    return best.topic  // It's better to ask one question too many than to give up too soon.
+  }
+
+  best_first.first_where(topic => needed.has(topic))
+}
+
+// Two readings of a label can count the same character from opposite ends, and the lookahead would
+// take that for two characters.
+fn without_second_names(topics: [Topic], matches: [Match]) -> List<Topic> {
+  sizes = Set.of(matches.map(found => found.allowed.size))
+  topics.filter(topic => {
+    :character(:from_end(n)) = topic else return true
+    not sizes.any(size => topics.has(:character(:from_start(size - n + 1))))
+  })
 }
 
 // What hasn't been answered yet, easiest first. Nobody is asked about a missing stretch of the
@@ -45,6 +76,7 @@ fn unclear_positions(said: [Answer]) -> List<Position> {
 // How well a question separates the recalled units from the rest.
 data Split {
   topic: Topic,
+  replies: Size,   // How many different replies it could get.
   settled: F64,    // The units whose reply would bring a verdict at once.
   confusion: F64,  // How mixed the others would still be, as a Gini impurity.
 }
@@ -60,7 +92,7 @@ fn weigh(records: Catalog, matches: [Match], topic: Topic) -> Split {
     })
   }
 
-  var split = Split { topic, settled: 0.0, confusion: 0.0 }
+  var split = Split { topic, replies: tallies.size, settled: 0.0, confusion: 0.0 }
   for _, tally in tallies {
     units = tally.recalled + tally.safe
     if tally.recalled == 0.0 or tally.safe == 0.0 { split.settled += units }

@@ -1,6 +1,6 @@
 import ./matching { find_matches }
 import ./notation { show_topic }
-import ./samples { kettles, label }
+import ./samples { kettles, label, load }
 
 fn question(records: Catalog, serial: Str, more: [Answer] = []) -> Text {
   var said: List<Answer> = [:serial(label(serial))]
@@ -25,4 +25,43 @@ test "what the caller can't tell isn't asked again" {
 
 test "a question that only narrows the units down isn't asked" {
   expect question(kettles(), "KT25*??") == "none"
+}
+
+test "two characters that only settle it together are asked for in turn" {
+  expect question(kettles(), "??25-????") == "#5"
+  expect question(kettles(), "??25-????", [:character(:from_start(5), :clear('1'))]) == "#6"
+}
+
+test "if one of the two can't be read, the other isn't asked for" {
+  expect question(kettles(), "KT25-????", [:unknown(:character(:from_start(each(5, 6))))]) == "none"
+}
+
+test "a long serial number's digits aren't tried one by one" {
+  zeros = "0".repeat(17)
+  nines = "9".repeat(17)
+  records = load("""
+    \{"runs": [\{"model": "A", "first": "0{zeros}", "last": "9{nines}"}],
+     "recalls": [\{"id": "r", "remedy": "refund", "advice": "Stop.",
+                  "ranges": [\{"first": "5{zeros}", "last": "9{nines}"}]}]}
+    """)
+  expect question(records, "*" + "?".repeat(17)) == "none"
+}
+
+test "a search that runs out of steps asks, and doesn't give up" {
+  said: List<Answer> = [:serial(label("KT25*???"))]
+  matches = find_matches(kettles(), said)
+  expect next_question(kettles(), said, matches) is none
+  expect next_question(kettles(), said, matches, max_steps: 5) == :character(:from_end(3))
+}
+
+test "a character that's counted from both ends is still one character" {
+  // 00 to 09 are in a recalled run and in another, and no model can be read to tell them apart.
+  records = load("""
+    \{"runs": [\{"model": "A", "first": "00", "last": "09"},
+              \{"model": "B", "first": "00", "last": "04"},
+              \{"model": "B", "first": "05", "last": "09"}],
+     "recalls": [\{"id": "r", "remedy": "refund", "advice": "Stop.",
+                  "ranges": [\{"model": "A", "first": "00", "last": "09"}]}]}
+    """)
+  expect question(records, "0?", [:serial(label("*?")), :unknown(:model)]) == "none"
 }

@@ -26,6 +26,23 @@ fn parse_serial(text: Str) -> (Shape, Number)? {
   (try Shape.of(shape), try Number.of(try digits.parse_digits(10)))
 }
 
+// Cuts the range at round numbers, so that within a part, each digit varies whatever the others
+// are. For example, 08 to 31 becomes 08 to 09, 10 to 29 and 30 to 31.
+pub fn Range.round_parts(self) -> List<Range> {
+  var parts = List<Range>(), first = Int(@first)
+  while first <= @last {
+    remaining = @last - first + 1
+    var step = 1
+    while step <= remaining / 10 and first % (step * 10) == 0 { step *= 10 }
+
+    size = step * min(remaining / step, 10 - first / step % 10)
+    parts.push(Range { shape: @shape, first, last: first + size - 1 })
+    first += size
+  }
+
+  parts
+}
+
 // The serial number that has this shape and these digits.
 pub spec fn spelled(shape: [u8], number: Int) -> [u8] {
   claim result.size == shape.size

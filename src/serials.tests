@@ -21,6 +21,14 @@ test "a range needs two serial numbers of one shape, in order" {
   expect parse_range("0".repeat(19), "0".repeat(19)) is none
 }
 
+fn parts_of(first: Str, last: Str) -> Text {
+  range = parse_range(first, last) else panic("bad range")
+  range.round_parts().map(part => "{part.first}-{part.last}").join(" ")
+}
+
+expect parts_of("088", "312") == "88-89 90-99 100-299 300-309 310-312"
+expect parts_of("0".repeat(18), "9".repeat(18)) == "0-{"9".repeat(18)}"
+
 type ThreeDigits = Int where 0 <= it <= 999
 
 test "a count agrees with trying each number" (a: ThreeDigits, b: ThreeDigits, left_out: [u16; 3]) {
