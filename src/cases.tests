@@ -1,0 +1,244 @@
+// Plays whole calls in small generated worlds. Each step is compared with a slow model, which is a
+// plain list of every unit that the caller could have.
+import ./catalog_file { CatalogFile, FeatureEntry, RangeEntry, RecallEntry, RunEntry }
+import ./notation { parse_answer, show_topic }
+import ./samples { kettles, label }
+
+// ## A world
+
+type Prefix = a | b | ab
+type Model = m1 | m2
+type Colours = white | black | both
+
+// A run has the numbers from one of `ends` to the other, each taken modulo 100.
+data Batch { prefix: Prefix, model: Model, colours: Colours, ends: [u8; 2], recalled: [u8; 2]? }
+
+// A serial number that was made in two colours is two Units, each with half the weight.
+data Unit { serial: Text, model: Text, colour: Text, is_recalled: Bool, weight: Int }
+
+fn Batch.first(self) -> Int { min(@ends[0] % 100, 99 - @ends[1] % 100) }
+fn Batch.last(self) -> Int { max(@ends[0] % 100, 99 - @ends[1] % 100) }
+fn Batch.serial(self, number: Int) -> Text { "{@prefix.name}{number.zero_pad(2)}" }
+
+fn Batch.colour_names(self) -> List<Text> {
+  if @colours is :both { ["white", "black"] } else { [@colours.name] }
+}
+
+// Returns the first and the last serial number that are recalled.
+fn Batch.recalled_serials(self) -> (Text, Text)? {
+  numbers = (try @recalled).map(n => @first() + Int(n) * 7 % (@last() - @first() + 1)).sorted()
+  (@serial(numbers[0]), @serial(numbers[1]))
+}
+
+fn catalog_of(batches: [Batch]) -> Catalog {
+  var file = CatalogFile {
+    features: [FeatureEntry { name: "colour", question: "Colour?", choices: ["white", "black"] }],
+    runs: [],
+    recalls: [],
+  }
+
+  for index, batch in batches {
+    file.runs.push(RunEntry {
+      model: batch.model.name,
+      first: batch.serial(batch.first()),
+      last: batch.serial(batch.last()),
+      features: Map.of_pairs([("colour", batch.colour_names())]),
+    })
+
+    (first, last) = batch.recalled_serials() else continue
+    ranges: List<RangeEntry> = [RangeEntry { model: batch.model.name, first, last }]
+    file.recalls.push(RecallEntry { id: "r{index}", remedy: "refund", advice: "Stop.", ranges })
+  }
+
+  file.to_catalog()
+}
+
+// ## The model
+
+fn units_of(batches: [Batch]) -> List<Unit> {
+  var units = List<Unit>()
+  for batch in batches {
+    weight = if batch.colours is :both { 1 } else { 2 }
+    for number in batch.first()..=batch.last() {
+      serial = batch.serial(number)
+      is_recalled = batches.any(other => {
+        other.model == batch.model
+          and other.prefix == batch.prefix
+          and other.recalled_serials() is some((first, last))
+          and first <= serial <= last
+      })
+
+      for colour in batch.colour_names() {
+        units.push(Unit { serial, model: batch.model.name, colour, is_recalled, weight })
+      }
+    }
+  }
+
+  units
+}
+
+fn Unit.reply(self, topic: Str) -> Text {
+  if topic == "model" { return @model }
+  if topic == "colour" { return @colour }
+  n = topic[1..].to_int() else panic("not a position")
+  "{Char(@serial[if n > 0 { n - 1 } else { @serial.size + n }])}"
+}
+
+// For each unit, whether its replies on these topics would settle the matter.
+fn settled_by(units: [Unit], topics: [Text]) -> List<Bool> {
+  rows = units.map(unit => (topics.map(topic => unit.reply(topic)).join(" "), unit.is_recalled))
+  seen = Set.of(rows)
+  rows.map(((replies, is_recalled)) => not seen.has((replies, not is_recalled)))
+}
+
+fn weight_settled(units: [Unit], topic: Str) -> Int {
+  var total = 0
+  for index, is_settled in settled_by(units, [topic]) {
+    if is_settled { total += units[index].weight }
+  }
+
+  total
+}
+
+// Whether the topic would ever make the difference, after replies to any of the others.
+fn could_settle(units: [Unit], topic: Str, open: [Text]) -> Bool {
+  var subsets: List<List<Text>> = [[]]
+  for other in open.filter(each => each != topic) {
+    subsets.append(subsets.map(subset => subset + [other]))
+  }
+
+  subsets.any(subset => settled_by(units, subset) != settled_by(units, subset + [topic]))
+}
+
+// ## A caller
+
+type Wear = scratched | misread | smudged | legible
+
+// If the label is torn, `tear` gives the two edges of the missing stretch.
+data Caller { unit: u16, wear: [Wear; 4], tear: [u8; 2]?, cannot_tell: List<Subject> }
+
+table Subject | topics: Str {
+  model       | "model"
+  colour      | "colour"
+  first       | "#1 #-3"
+  second      | "#2 #-2"
+  third       | "#3 #-1"
+}
+
+fn Caller.reply(self, unit: Unit, topic: Str) -> Text {
+  if @cannot_tell.any(subject => subject.topics.words().has(topic)) {
+    "?"
+  } else {
+    unit.reply(topic)
+  }
+}
+
+// What the caller reads out, the units that it could describe, and what can still be asked.
+data Opening { notation: Text, units: List<Unit>, open: List<Text> }
+
+fn Caller.read_label(self, serial: Str, units: [Unit]) -> Opening {
+  size = serial.size
+  edges = (@tear else [u8(size), u8(size)]).map(edge => Int(edge) % (size + 1)).sorted()
+  shortest = size - (edges[1] - edges[0])
+  var opening = Opening {
+    notation: "",
+    units: units.filter(unit => if @tear is none {
+      unit.serial.size == size
+    } else {
+      unit.serial.size >= shortest
+    }),
+    open: ["model", "colour"],
+  }
+
+  for index in 0..=size {
+    if @tear is not none and index == edges[0] { opening.notation += "*" }
+    if index == size or edges[0] <= index < edges[1] { continue }
+    topic = "#{if index < edges[0] { index + 1 } else { index - size }}"
+    c = serial[index..index + 1]
+    if @wear[index] is not :legible { opening.open.push(topic) }
+    match @wear[index] {
+      :scratched => opening.notation += "?"
+      :misread => opening.notation += "(8)"
+      :smudged => {
+        opening.notation += "[{c}5]"
+        opening.units.retain(unit => unit.reply(topic) == c or unit.reply(topic) == "5")
+      }
+      :legible => {
+        opening.notation += c
+        opening.units.retain(unit => unit.reply(topic) == c)
+      }
+    }
+  }
+
+  opening
+}
+
+// ## The tests
+
+test "every question and verdict agrees with the model" (batches: [Batch; 3], caller: Caller) {
+  records = catalog_of(batches)
+  all_units = units_of(batches)
+  mine = all_units[Int(caller.unit) % all_units.size]
+  opening = caller.read_label(mine.serial, all_units)
+  var units = copy opening.units, open = copy opening.open
+  var case = Case(records, :serial(label(opening.notation)))
+  while case.outcome is :asking(asked) {
+    topic = show_topic(asked)
+    expect open.has(topic) and could_settle(units, topic, open)
+    expect weight_settled(units, topic) == open.map(each => weight_settled(units, each)).max()
+
+    reply = caller.reply(mine, topic)
+    case.add(records, parse_answer(records, asked, reply))
+    units.retain(unit => reply == "?" or unit.reply(topic) == reply)
+    open.retain(each => each != topic)
+  }
+
+  if units.all(unit => unit.is_recalled) {
+    expect case.outcome is :affected(_)
+  } else if units.all(unit => not unit.is_recalled) {
+    expect case.outcome == :unaffected
+  } else {
+    expect case.outcome == :unresolved(:ambiguous)
+    expect not settled_by(units, open).has(true)
+  }
+}
+
+fn Caller.finish_call(self, edit case: Case, records: Catalog, unit: Unit) {
+  while case.outcome is :asking(topic) {
+    case.add(records, parse_answer(records, topic, @reply(unit, show_topic(topic))))
+  }
+}
+
+test "a call that began with the wrong digits ends the same way once they're corrected" (
+  batches: [Batch; 3],
+  caller: Caller,
+  wrong_number: u8,
+) {
+  records = catalog_of(batches)
+  units = units_of(batches)
+  mine = units[Int(caller.unit) % units.size]
+  right = label(caller.read_label(mine.serial, []).notation)
+  misheard = "{mine.serial[..mine.serial.size - 2]}{(wrong_number % 100).zero_pad(2)}"
+  wrong = label(caller.read_label(misheard, []).notation)
+
+  var straight = Case(records, :serial(right))
+  caller.finish_call(edit straight, records, mine)
+
+  var corrected = Case(records, :serial(wrong))
+  caller.finish_call(edit corrected, records, mine)
+  corrected.correct(records, 0, :serial(right))
+  caller.finish_call(edit corrected, records, mine)
+
+  expect (corrected.outcome is :affected(_)) == (straight.outcome is :affected(_))
+  expect (corrected.outcome is :unaffected) == (straight.outcome is :unaffected)
+}
+
+test "a case holds 100 answers, which can still be corrected" {
+  records = kettles()
+  var case = Case(records, :serial(label("TS*")))
+  for _ in 1..100 { case.add(records, :unknown(:model)) }
+
+  expect case.add(records, :unknown(:model)) fails :too_many
+  case.correct(records, 99, :model(label("K200")))
+  expect case.outcome == :unresolved(:contradiction([0, 99]))
+}
