@@ -3,12 +3,23 @@
 import server/store
 import ./answers { Answer }
 import ./catalog { Catalog }
+import ./forms { Field, Form }
 import ./refusal { Refusal }
 import ./verdict { Outcome, assess }
+import ./words { Line }
 
 const max_answers = 100
 
-pub type Case { pub readonly said: List<Answer>, pub readonly outcome: Outcome }
+pub type Case {
+  pub readonly said: List<Answer>,
+  pub readonly outcome: Outcome,
+  pub readonly form: Form = Form {},
+}
+  // A form is only ever submitted for an affected appliance, and that's never undone or redone.
+  claim every method {
+    @form.submitted_for == old @form.submitted_for
+      or (not old @form.is_submitted() and @outcome is :affected(_))
+  }
 
 pub Case is store.Row
 
@@ -45,4 +56,32 @@ pub fn Case.reassess(edit self, records: Catalog) {
   claim @said == old @said and @outcome == assess(records, @said)
 
   @outcome = assess(records, @said)
+}
+
+// ## The remedy form
+
+// This works after the form is submitted too, so that a wrong address can be mended.
+pub fn Case.fill_in(edit self, records: Catalog, field: Field, take value: Line) {
+  claim succeeds == (@outcome is :affected(_))
+  claim @said == old @said and @outcome == assess(records, @said)
+
+  @reassess(records)
+  if @outcome is not :affected(_) { fail Refusal.no_form }
+  @form.set(field, value)
+}
+
+pub fn Case.submit(edit self, records: Catalog) {
+  spec before = old @form
+  spec is_complete =
+    before.name is not none and before.contact is not none and before.address is not none
+
+  claim succeeds == (@outcome is :affected(_) and is_complete and not before.is_submitted())
+  claim @form.is_submitted() == (succeeds or before.is_submitted())
+  claim @said == old @said and @outcome == assess(records, @said)
+
+  @reassess(records)
+  if @outcome is not :affected(_) { fail Refusal.no_form }
+  if @form.is_submitted() { fail Refusal.submitted }
+  if not @form.missing().is_empty() { fail Refusal.incomplete }
+  @form.submitted_for = @outcome.recalls()
 }

@@ -57,6 +57,7 @@ test "what's known of the model can settle a worn label" {
       SAID 2 colour white
       VERDICT affected
       RECALL handle certain replacement The handle can come off. Stop using the kettle.
+      FORM needs name contact address
       OK
       """
 
@@ -162,5 +163,67 @@ test "QUIT or a line that's too long ends the connection" {
     (line, farewell) = each(("QUIT", "OK\n"), ("?".repeat(2_000), "BYE The line was too long.\n"))
     reply = write_bytes("ann", "{line}\nHELP\n", 5s)
     expect reply.bytes() == farewell and reply.is_closed()
+  })
+}
+
+// ## The remedy form
+
+fn fill_in_form() {
+  _ = say("NEW KT25-0777")
+  _ = say("FORM name Zoë Park")
+  _ = say("FORM contact 555 0100")
+  expect say("FORM address 4 Mill Lane").contains("FORM ready\n")
+}
+
+test "an affected appliance's form is submitted once it's complete, and can still be mended" {
+  with_operator(() => {
+    _ = say("NEW KT25-0777")
+    expect say("FORM name Ann").ends_with("FORM needs contact address\nFIELD name Ann\nOK")
+    expect say("SUBMIT").starts_with("ERR incomplete")
+    expect say("FORM age 40").starts_with("ERR field")
+    expect say(each("FORM name", "FORM name a\rOK")).starts_with("ERR text")
+
+    fill_in_form()
+    expect say("SUBMIT") == """
+      CASE 2
+      SAID 1 serial KT250777
+      VERDICT affected
+      RECALL cord certain repair The cord can overheat. Unplug the kettle.
+      FORM submitted
+      FIELD name Zoë Park
+      FIELD contact 555 0100
+      FIELD address 4 Mill Lane
+      OK
+      """
+    expect say("FORM address 5 Mill Lane").ends_with("FIELD address 5 Mill Lane\nOK")
+    expect say("SUBMIT").starts_with("ERR submitted")
+  })
+}
+
+test "no other case has a form, even if one was filled in before a correction" {
+  with_operator(() => {
+    fill_in_form()
+    expect not say("CORRECT 1 {each("TS-0001", "KT25-0?77", "KT25*", "X1")}").contains("FORM")
+    expect say(each("SUBMIT", "FORM name Ann")).starts_with("ERR no_form")
+  })
+}
+
+test "a submitted form is held while a correction leaves the appliance unaffected" {
+  with_operator(() => {
+    fill_in_form()
+    submitted = say("SUBMIT")
+    expect say("CORRECT 1 KT25-0111").contains("VERDICT unaffected\nFORM held\n")
+    expect say("CORRECT 1 KT25-0777") == submitted
+  })
+}
+
+test "when two operators submit a form at once, only one does" {
+  with_operator(() => {
+    fill_in_form()
+    sign_in("bob", "bob")
+    _ = send("bob", "OPEN 1")
+    replies = simulate(only: [], () => tasks.map(["ann", "bob"], name => send(name, "SUBMIT")))
+    expect replies.count(reply => reply.contains("FORM submitted")) == 1
+    expect replies.count(reply => reply.starts_with("ERR submitted")) == 1
   })
 }

@@ -10,6 +10,8 @@ pub type Request =
   | tell(topic: Text, value: Text)
   | answer(value: Text)
   | correct(answer: Text, value: Text)
+  | form(field: Text, value: Text)
+  | submit
 
 pub const help = """
   HELP NEW serial          Start a case. Write ? for an unreadable character, (8) for a doubtful
@@ -17,6 +19,8 @@ pub const help = """
   HELP ANSWER value        Answer the question. A lone ? means that the caller can't tell.
   HELP TELL topic value    Add what's known of the serial, the model, a feature or a character.
   HELP CORRECT n value     Replace answer n. A lone ? takes it back.
+  HELP FORM field text     Fill in the remedy form's name, contact or address.
+  HELP SUBMIT              Submit the remedy form.
   HELP OPEN case           Take up a case again.
   HELP QUIT                Close the connection.
   """
@@ -32,6 +36,8 @@ pub fn parse(line: [u8]) -> Request {
     "TELL" => :tell(first, value)
     "ANSWER" => :answer(rest)
     "CORRECT" => :correct(first, value)
+    "FORM" => :form(first, value)
+    "SUBMIT" if rest == "" => :submit
     else => fail Refusal.unknown
   }
 }

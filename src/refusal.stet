@@ -12,6 +12,11 @@ pub table Refusal | advice: Str {
   no_answer       | "The case has no answer with that number."
   no_question     | "No question is waiting. TELL adds an answer that wasn't asked for."
   too_many        | "The case has as many answers as it can hold."
+  field           | "The form's fields are name, contact and address."
+  text            | "Give some text of up to 500 bytes, with no control characters."
+  no_form         | "Only an affected appliance has a remedy form."
+  incomplete      | "The form needs a name, a contact and an address."
+  submitted       | "The form has already been submitted."
   not_saved       | "That couldn't be saved. Try again later."
   maybe_saved     | "That may or may not have been saved. OPEN the case to see."
 }

@@ -2,6 +2,7 @@
 import ./answers { Topic }
 import ./cases { Case }
 import ./catalog { Catalog }
+import ./forms { Field }
 import ./notation { show_answer, show_topic }
 import ./state { CaseId }
 import ./verdict { Notice, Reason }
@@ -22,6 +23,23 @@ pub fn show_case(records: Catalog, id: CaseId, case: Case) -> List<Text> {
       lines.push("VERDICT unresolved")
       lines.push("REASON {explain(reason)}")
     }
+  }
+
+  lines + show_form(case)
+}
+
+fn show_form(case: Case) -> List<Text> {
+  missing = case.form.missing().map(field => field.name)
+  status = match (case.outcome is :affected(_), case.form.is_submitted()) {
+    (false, false) => return []
+    (false, true) => "held"
+    (true, true) => "submitted"
+    (true, false) => if missing.is_empty() { "ready" } else { "needs {missing.join(" ")}" }
+  }
+
+  var lines: List<Text> = ["FORM {status}"]
+  for field in Field.all {
+    if case.form.get(field) is some(value) { lines.push("FIELD {field.name} {value}") }
   }
 
   lines

@@ -4,11 +4,13 @@ import server/rules
 import ./answers { Topic }
 import ./cases { Case }
 import ./catalog { Catalog }
+import ./forms { Field }
 import ./notation { parse_answer, parse_topic }
 import ./protocol { Request, parse_number }
 import ./refusal { Refusal }
 import ./replies
 import ./state { CaseId, database }
+import ./words { Line }
 
 pub type Session {
   case: CaseId? = none,
@@ -46,6 +48,12 @@ pub fn Session.run(edit self, records: Catalog, request: Request) -> List<Text> 
         case.correct(records, index, parse_answer(records, earlier.topic(), value))
       })
     }
+    :form(name, value) => {
+      field = Field.from_name(name.lower_ascii()) else fail Refusal.field
+      line = Line.of(value) else fail Refusal.text
+      @update(records, case => case.fill_in(records, field, line))
+    }
+    :submit => @update(records, case => case.submit(records))
   }
 }
 

@@ -16,6 +16,10 @@ pub type Reason =
   | contradiction(List<Size>)  // No unit fits all of these, but some do if any is left out.
   | ambiguous  // Both recalled and other units fit, and no question could settle it.
 
+pub fn Outcome.recalls(self) -> List<Text> {
+  if self is :affected(listed) { listed.map(notice => notice.recall) } else { [] }
+}
+
 pub fn assess(records: Catalog, said: [Answer]) -> Outcome {
   spec could_be_recalled = could_be_one(said, records, true)
   spec could_be_safe = could_be_one(said, records, false)

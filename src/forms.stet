@@ -1,0 +1,31 @@
+// The remedy form, which says whom a repair, a replacement or a refund is for.
+import ./words { Line }
+
+pub type Field = name | contact | address
+
+pub data Form {
+  name: Line? = none,
+  contact: Line? = none,
+  address: Line? = none,
+  submitted_for: List<Text>? = none,  // The case's recalls when the form was submitted.
+}
+
+pub fn Form.get(self, field: Field) -> Line? {
+  match field {
+    :name => @name
+    :contact => @contact
+    :address => @address
+  }
+}
+
+pub fn Form.set(edit self, field: Field, take value: Line) {
+  match field {
+    :name => @name = value
+    :contact => @contact = value
+    :address => @address = value
+  }
+}
+
+pub fn Form.missing(self) -> List<Field> { Field.all.filter(field => @get(field) is none) }
+
+pub fn Form.is_submitted(self) -> Bool { @submitted_for is not none }
