@@ -10,10 +10,13 @@ import ./words { Line }
 
 const max_answers = 100
 
+pub data Review { operator: Text, note: Line }
+
 pub type Case {
   pub readonly said: List<Answer>,
   pub readonly outcome: Outcome,
   pub readonly form: Form = Form {},
+  pub readonly review: Review? = none,  // It lapses when an answer or the outcome changes.
 }
   // A form is only ever submitted for an affected appliance, and that's never undone or redone.
   claim every method {
@@ -21,10 +24,18 @@ pub type Case {
       or (not old @form.is_submitted() and @outcome is :affected(_))
   }
 
+  // An unresolved case that has just changed is waiting for review, even if it had one before.
+  claim every method {
+    if @outcome is :unresolved(_) and (@said != old @said or @outcome != old @outcome) {
+      @needs_review()
+    }
+  }
+
 pub Case is store.Row
 
 pub fn Case.new(records: Catalog, take first: Answer) -> Case {
   claim result.said == [first] and result.outcome == assess(records, result.said)
+  claim if result.outcome is :unresolved(_) { result.needs_review() }
 
   said: List<Answer> = [first]
   Case { outcome: assess(records, said), said }
@@ -38,6 +49,7 @@ pub fn Case.add(edit self, records: Catalog, take answer: Answer) {
 
   if @said.size >= max_answers { fail Refusal.too_many }
   @said.push(answer)
+  @review = none
   @reassess(records)
 }
 
@@ -48,6 +60,7 @@ pub fn Case.correct(edit self, records: Catalog, index: Size, take answer: Answe
   claim @said == (old @said).with_item_at(index, answer) and @outcome == assess(records, @said)
 
   @said[index] = answer
+  @review = none
   @reassess(records)
 }
 
@@ -55,7 +68,9 @@ pub fn Case.correct(edit self, records: Catalog, index: Size, take answer: Answe
 pub fn Case.reassess(edit self, records: Catalog) {
   claim @said == old @said and @outcome == assess(records, @said)
 
-  @outcome = assess(records, @said)
+  outcome = assess(records, @said)
+  if outcome != @outcome { @review = none }
+  @outcome = outcome
 }
 
 // ## The remedy form
@@ -84,4 +99,23 @@ pub fn Case.submit(edit self, records: Catalog) {
   if @form.is_submitted() { fail Refusal.submitted }
   if not @form.missing().is_empty() { fail Refusal.incomplete }
   @form.submitted_for = @outcome.recalls()
+}
+
+pub fn Case.is_owed_remedy(self) -> Bool { @form.is_submitted() and @outcome is :affected(_) }
+
+// ## Review
+
+// If a case's recalls change after its form is submitted, the wrong remedy may be on its way.
+pub fn Case.needs_review(self) -> Bool {
+  form_is_stale =
+    @form.submitted_for is some(recalls) and Set.of(recalls) != Set.of(@outcome.recalls())
+  @review is none and (@outcome is :unresolved(_) or form_is_stale)
+}
+
+// A review takes the case off the list. Only the answers can change its verdict.
+pub fn Case.mark_reviewed(edit self, take review: Review) {
+  claim @said == old @said and @outcome == old @outcome
+
+  if not @needs_review() { fail Refusal.no_review }
+  @review = review
 }

@@ -64,8 +64,9 @@ test "what's known of the model can settle a worn label" {
     _ = say("NEW *3100")
     expect say("TELL model T1?")
       == "CASE 2\nSAID 1 serial *3100\nSAID 2 model T1?\nVERDICT unaffected\nOK"
-    expect say("NEW KT26-0001")
-      .ends_with("VERDICT unresolved\nREASON no_record No unit on record fits answer 1.\nOK")
+    expect say("NEW KT26-0001").ends_with(
+      "VERDICT unresolved\nREASON no_record No unit on record fits answer 1.\nREVIEW waiting\nOK"
+    )
   })
 }
 
@@ -225,5 +226,61 @@ test "when two operators submit a form at once, only one does" {
     replies = simulate(only: [], () => tasks.map(["ann", "bob"], name => send(name, "SUBMIT")))
     expect replies.count(reply => reply.contains("FORM submitted")) == 1
     expect replies.count(reply => reply.starts_with("ERR submitted")) == 1
+  })
+}
+
+// ## Review
+
+test "contradictory answers wait for review until one is corrected" {
+  with_operator(() => {
+    _ = say("NEW TS-0001")
+    expect say("REVIEWS") == "OK"
+    expect say("TELL model K200").ends_with("REVIEW waiting\nOK")
+    expect say("REVIEWS")
+      == "ITEM 1 unresolved contradiction No unit on record fits answers 1 and 2 together.\nOK"
+
+    _ = say("CORRECT 2 T10")
+    expect say("REVIEWS") == "OK"
+    expect say("REVIEWED Fine.").starts_with("ERR no_review")
+  })
+}
+
+test "a review leaves the verdict alone, and lapses if an answer changes" {
+  with_operator(() => {
+    waiting = say("NEW KT25*")
+    expect say("REVIEWED Sent for a photo.")
+      == waiting.replace("waiting", "done ann Sent for a photo.")
+    expect say("OPEN 1").contains("REVIEW done")
+    expect say("REVIEWS") == "OK"
+
+    _ = say(each("TELL plug eu", "CORRECT 1 KT25*7"))
+    expect say("REVIEWS").starts_with("ITEM 1 unresolved ambiguous")
+  })
+}
+
+test "a submitted form goes to review if a correction changes its recalls" {
+  with_operator(() => {
+    fill_in_form()
+    expect say("FORMS") == "OK"
+    _ = say("SUBMIT")
+    expect say("FORMS") == "ITEM 1 affected cord\nOK" and say("REVIEWS") == "OK"
+
+    _ = say("CORRECT 1 KT25-0111")
+    expect say("FORMS") == "OK" and say("REVIEWS") == "ITEM 1 unaffected\nOK"
+
+    _ = say("CORRECT 1 KT24-3111")
+    expect say(each("FORMS", "REVIEWS")) == "ITEM 1 affected handle\nOK"
+  })
+}
+
+test "a long list comes in pages" {
+  with_operator(() => {
+    for _ in 0..101 { _ = say("NEW X1") }
+
+    first_page = say("REVIEWS")
+    expect first_page.count("ITEM") == 100 and first_page.ends_with("MORE 100\nOK")
+    expect not say("REVIEWS 1").contains("MORE")
+    expect say("REVIEWS 100")
+      == "ITEM 101 unresolved no_record No unit on record fits answer 1.\nOK"
   })
 }

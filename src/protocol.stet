@@ -1,6 +1,7 @@
 // Splits a line from an operator into a command and its arguments. What those mean can depend on
 // the case, so they're left for the session to read.
 import ./refusal { Refusal }
+import ./state { Worklist }
 
 pub type Request =
   | help
@@ -12,6 +13,8 @@ pub type Request =
   | correct(answer: Text, value: Text)
   | form(field: Text, value: Text)
   | submit
+  | list(worklist: Worklist, after: Text)
+  | reviewed(note: Text)
 
 pub const help = """
   HELP NEW serial          Start a case. Write ? for an unreadable character, (8) for a doubtful
@@ -22,6 +25,9 @@ pub const help = """
   HELP FORM field text     Fill in the remedy form's name, contact or address.
   HELP SUBMIT              Submit the remedy form.
   HELP OPEN case           Take up a case again.
+  HELP REVIEWS [after]     List the cases that are waiting for review.
+  HELP REVIEWED note       Take this case off that list.
+  HELP FORMS [after]       List the affected cases whose forms are submitted.
   HELP QUIT                Close the connection.
   """
 
@@ -38,6 +44,9 @@ pub fn parse(line: [u8]) -> Request {
     "CORRECT" => :correct(first, value)
     "FORM" => :form(first, value)
     "SUBMIT" if rest == "" => :submit
+    "REVIEWS" => :list(:reviews, rest)
+    "FORMS" => :list(:forms, rest)
+    "REVIEWED" => :reviewed(rest)
     else => fail Refusal.unknown
   }
 }

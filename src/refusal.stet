@@ -17,6 +17,7 @@ pub table Refusal | advice: Str {
   no_form         | "Only an affected appliance has a remedy form."
   incomplete      | "The form needs a name, a contact and an address."
   submitted       | "The form has already been submitted."
+  no_review       | "The case isn't waiting for review."
   not_saved       | "That couldn't be saved. Try again later."
   maybe_saved     | "That may or may not have been saved. OPEN the case to see."
 }

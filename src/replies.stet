@@ -5,7 +5,9 @@ import ./catalog { Catalog }
 import ./forms { Field }
 import ./notation { show_answer, show_topic }
 import ./state { CaseId }
-import ./verdict { Notice, Reason }
+import ./verdict { Notice, Outcome, Reason }
+
+pub const page_size = 100
 
 // The case must have been assessed against this catalog.
 pub fn show_case(records: Catalog, id: CaseId, case: Case) -> List<Text> {
@@ -25,7 +27,27 @@ pub fn show_case(records: Catalog, id: CaseId, case: Case) -> List<Text> {
     }
   }
 
-  lines + show_form(case)
+  lines.append(show_form(case))
+  if case.needs_review() { lines.push("REVIEW waiting") }
+  if case.review is some(review) { lines.push("REVIEW done {review.operator} {review.note}") }
+  lines
+}
+
+// Shows a page. If there are more cases than fit, the last line says where to go on from.
+pub fn show_list(listed: [(CaseId, Case)]) -> List<Text> {
+  var lines =
+    listed.first_items(page_size).map(((id, case)) => "ITEM {id} {summarize(case.outcome)}")
+  if listed.size > page_size { lines.push("MORE {listed[page_size - 1].0}") }
+  lines
+}
+
+fn summarize(outcome: Outcome) -> Text {
+  match outcome {
+    :asking(topic) => "asking {show_topic(topic)}"
+    :affected(_) => "affected {outcome.recalls().join(" ")}"
+    :unaffected => "unaffected"
+    :unresolved(reason) => "unresolved {explain(reason)}"
+  }
 }
 
 fn show_form(case: Case) -> List<Text> {

@@ -2,7 +2,7 @@
 // its reply shows the case as that change left it.
 import server/rules
 import ./answers { Topic }
-import ./cases { Case }
+import ./cases { Case, Review }
 import ./catalog { Catalog }
 import ./forms { Field }
 import ./notation { parse_answer, parse_topic }
@@ -13,6 +13,7 @@ import ./state { CaseId, database }
 import ./words { Line }
 
 pub type Session {
+  operator: Text,
   case: CaseId? = none,
 
   // The question that this operator was last shown. It's the one that ANSWER is about, even if
@@ -20,7 +21,7 @@ pub type Session {
   question: Topic? = none,
 }
 
-pub fn Session.new() -> Session { Session {} }
+pub fn Session.new(take operator: Text) -> Session { Session { operator } }
 
 // Returns the lines of the reply.
 pub fn Session.run(edit self, records: Catalog, request: Request) -> List<Text> {
@@ -35,8 +36,7 @@ pub fn Session.run(edit self, records: Catalog, request: Request) -> List<Text> 
     }
     :open(number) => {
       @leave_case()
-      @case = CaseId(parse_number(number))
-      @update(records, case => case.reassess(records))
+      @update_case(records, CaseId(parse_number(number)), case => case.reassess(records))
     }
     :tell(topic, value) =>
       @add_answer(records, parse_topic(records, topic) else fail Refusal.topic, value)
@@ -54,24 +54,33 @@ pub fn Session.run(edit self, records: Catalog, request: Request) -> List<Text> 
       @update(records, case => case.fill_in(records, field, line))
     }
     :submit => @update(records, case => case.submit(records))
+    :list(worklist, number) => {
+      after = CaseId(if number == "" { 0 } else { parse_number(number) })
+      replies.show_list(database.state().cases_on(worklist, after, replies.page_size + 1))
+    }
+    :reviewed(note) => {
+      review = Review { operator: @operator, note: Line.of(note) else fail Refusal.text }
+      @update(records, case => case.mark_reviewed(review))
+    }
   }
 }
 
 // Even if a NEW or an OPEN is refused, the next caller's answers mustn't go into the last one's
 // case.
-fn Session.leave_case(edit self) { self = Session() }
+fn Session.leave_case(edit self) { self = Session(@operator) }
 
 fn Session.add_answer(edit self, records: Catalog, topic: Topic, value: Str) -> List<Text> {
   answer = parse_answer(records, topic, value)
   @update(records, case => case.add(records, answer))
 }
 
-fn Session.update(
-  edit self,
-  records: Catalog,
-  make_edit: pure fn(edit Case) fails Refusal uses nothing,
-) -> List<Text> {
-  id = @case else fail Refusal.no_case
+type Edit = pure fn(edit Case) fails Refusal uses nothing
+
+fn Session.update(edit self, records: Catalog, make_edit: Edit) -> List<Text> {
+  @update_case(records, @case else fail Refusal.no_case, make_edit)
+}
+
+fn Session.update_case(edit self, records: Catalog, id: CaseId, make_edit: Edit) -> List<Text> {
   case = database.change(rules.no_caller(), (state, _) => state.update_case(id, make_edit))
   @present(records, id, case)
 }

@@ -7,7 +7,19 @@ import ./refusal { Refusal }
 // Cases count from 1, so that a number is easy to read out to a caller. It isn't a secret.
 pub type CaseId = distinct Int
 
-pub type State { cases: store.Table<CaseId, Case> = store.Table() }
+// The lists of cases that someone has to act on.
+pub type Worklist = reviews | forms
+
+data CaseIndexes { worklist: store.Index<Text> }
+
+CaseIndexes is store.Indexes<CaseId, Case> {
+  fn add_keys(edit self, _id: CaseId, case: Case) {
+    if case.needs_review() { @worklist.add(Worklist.reviews.name) }
+    if case.is_owed_remedy() { @worklist.add(Worklist.forms.name) }
+  }
+}
+
+pub type State { cases: store.Table<CaseId, Case, store.InMemory, CaseIndexes> = store.Table() }
 
 pub State is store.Tables
 
@@ -32,4 +44,14 @@ pub fn State.update_case(edit self, id: CaseId, make_edit: fn(edit Case) fails R
   make_edit(edit case)
   @cases.put(id, case)
   case
+}
+
+// Returns the oldest first.
+pub fn State.cases_on(
+  self,
+  worklist: Worklist,
+  after: CaseId,
+  limit: Size,
+) -> List<(CaseId, Case)> {
+  @cases.all_with_key(it => it.worklist, worklist.name).after(after).limit(limit).to_list()
 }

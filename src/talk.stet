@@ -30,7 +30,7 @@ pub fn handle_connection(
   }
 
   connection.send("HELLO {operator}\nOK\n")
-  var session = Session()
+  var session = Session(operator)
   loop {
     connection.mark_idle()  // A shutdown doesn't wait for a connection that is between requests.
     line = connection.read_line(max_line_size)
