@@ -1,6 +1,8 @@
 // These tests run the real main on a simulated network, disk and clock.
 import tasks
-import server/scenarios { power_loss, start, write_bytes }
+import server/scenarios {
+  power_loss, run_command, send_sigterm, set_disk_fault, start, write_bytes, write_file,
+}
 import ./samples { kettles_json }
 
 with scenarios
@@ -282,5 +284,77 @@ test "a long list comes in pages" {
     expect not say("REVIEWS 1").contains("MORE")
     expect say("REVIEWS 100")
       == "ITEM 101 unresolved no_record No unit on record fits answer 1.\nOK"
+  })
+}
+
+// ## Restarts and failures
+
+test "a catalog with a mistake stops the server from starting" {
+  (spoiled, place) = each(("KT25-1499", "recalls[1].ranges[1]"), ("ranges", `"bad.json":17`))
+  catalog = kettles_json.replace(spoiled, "oops")
+  scenarios.run(
+    main,
+    autostart: false,
+    settings: [tokens],
+    files: [("bad.json", catalog.bytes)],
+    () => {
+      result = run_command("--listen 127.0.0.1:8090 --catalog bad.json")
+      expect result.exit_code == 2 and result.stderr.contains(place)
+    },
+  )
+}
+
+test "a case that's opened after a recall has grown gets the new verdict" {
+  with_operator(() => {
+    expect say("NEW KT25-1600").contains("VERDICT unaffected")
+    send_sigterm()
+    expect write_bytes("ann", "", 1s).bytes() == "BYE The hotline is shutting down.\n"
+
+    write_file("catalog.json", kettles_json.replace("KT25-1499", "KT25-1699"))
+    start([])
+    sign_in("later")
+    expect send("later", "OPEN 1").contains("VERDICT affected")
+  })
+}
+
+test "a case can be opened after its recall and its features have been renamed" {
+  with_operator(() => {
+    _ = say("NEW KT24-3*")
+    _ = say("TELL colour white")
+    send_sigterm()
+    write_file("catalog.json", kettles_json.replace("colour", "color").replace("handle", "grip"))
+    start([])
+
+    sign_in("later")
+    expect send("later", "OPEN 1").contains("REASON no_record No unit on record fits answer 2.")
+    expect send("later", "CORRECT 2 ?").contains("RECALL grip certain")
+  })
+}
+
+test "an answer that can't be saved isn't confirmed, and can be given again" {
+  with_operator(() => {
+    _ = say("NEW KT24-?123")
+    set_disk_fault(:full)
+    expect say("ANSWER 8").starts_with("ERR not_saved")
+    set_disk_fault(:ok)
+    expect say("ANSWER 8") == "CASE 1\nSAID 1 serial KT24?123\nSAID 2 #5 8\nVERDICT unaffected\nOK"
+  })
+}
+
+test "whatever fails, a change is saved whole or not at all, and a confirmed one is kept" {
+  with_operator(() => {
+    fill_in_form()
+    before = say("OPEN 1")
+    (request, after) = each(
+      ("SUBMIT", before.replace("FORM ready", "FORM submitted")),
+      ("CORRECT 1 TS-0001", "CASE 1\nSAID 1 serial TS0001\nVERDICT unaffected\nOK"),
+    )
+    reply = simulate(() => say(request))
+
+    sign_in("later")
+    saved = send("later", "OPEN 1")
+    expect saved == after or (saved == before and not reply.ends_with("OK"))
+    expect saved == before or not reply.starts_with("ERR not_saved")
+    expect send("later", "FORMS").contains("ITEM 1") == saved.contains("FORM submitted")
   })
 }
