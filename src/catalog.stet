@@ -2,10 +2,10 @@
 import ./serials { Number, Range }
 
 // Something that a caller can see for themselves, such as the colour or the kind of plug.
-pub data Feature { name: Text, question: Text, choices: List<Text> }
+pub data Feature { name: Text, question: Text, choices: Frozen<List<Text>> }
 
 // `features` has an entry for each of the catalog's, with every choice that a unit may have.
-pub data Run { model: Text, serials: Range, features: Map<Text, List<Text>> }
+pub data Run { model: Text, serials: Range, features: Map<Text, Frozen<List<Text>>> }
 
 pub data Recall { id: Text, remedy: Text, advice: Text }
 

@@ -57,7 +57,7 @@ fn FeatureEntry.to_feature(self, place: Str) -> Feature {
   choices = @choices.map(choice => "{choice}")
   check_count("{place}.choices", choices.size, 1, max_choices)
   check_distinct("{place}.choices", choices)
-  Feature { name: @name, question: @question, choices }
+  Feature { name: @name, question: @question, choices: Frozen.of(choices) }
 }
 
 fn RunEntry.to_run(self, place: Str, declared: [Feature]) -> Run {
@@ -67,15 +67,19 @@ fn RunEntry.to_run(self, place: Str, declared: [Feature]) -> Run {
     }
   }
 
-  var features = Map<Text, List<Text>>()
+  var features = Map<Text, Frozen<List<Text>>>()
   for feature in declared {
-    choices = @features.get(feature.name) else feature.choices  // What wasn't recorded may be any.
+    choices = @features.get(feature.name) else {
+      features[feature.name] = feature.choices  // What wasn't recorded may be any of them.
+      continue
+    }
+
     check_count("{place}.features.{feature.name}", choices.size, 1, max_choices)
     if choices.first_where(choice => not feature.choices.has(choice)) is some(unknown) {
       fail Mistake { place, problem: "has the unknown {feature.name} {unknown}" }
     }
 
-    features[feature.name] = feature.choices.filter(choice => choices.has(choice))
+    features[feature.name] = Frozen.of(feature.choices.filter(choice => choices.has(choice)))
   }
 
   Run { model: read_model(place, @model), serials: read_range(place, @first, @last), features }

@@ -5,7 +5,7 @@ import ./catalog { Catalog, Lot }
 import ./matching { Match }
 
 // The search can take exponential time, so it may look at only this many blocks.
-pub const max_steps = 1_000_000
+pub const max_steps = 2_000_000
 
 // A block takes memory, so making one counts as this many steps.
 const steps_per_block = 10
@@ -23,7 +23,13 @@ pub fn settling_topics(
   steps: Int,
 ) -> List<Topic> {
   var search = Search { records, steps_left: steps }
-  for found in matches { search.add_blocks(found) }
+
+  // Only digits can depend on each other, so with fewer than two to ask for, a match is a block.
+  if topics.count(topic => topic is :character(_)) < 2 {
+    search.blocks = copy matches
+  } else {
+    for found in matches { search.add_blocks(found) }
+  }
 
   everything: List<Size> = List.filled_by(search.blocks.size, index => index)
   var replies = search.settle(everything, topics) else return []

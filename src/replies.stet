@@ -73,7 +73,7 @@ fn word_question(records: Catalog, topic: Topic) -> Text {
     :model => "What is the model? Part of its name may be enough."
     :feature(name) => {
       feature = records.feature(name) else panic("the case was assessed against another catalog")
-      var choices = copy feature.choices
+      var choices = copy feature.choices[..]
       choices.push_unique(notation.other)
       "{feature.question} ({choices.join(", ")})"
     }

@@ -1,0 +1,121 @@
+#!/usr/bin/env python3
+"""Runs the built server on the largest catalog that it allows, with the vaguest labels, the most
+answers and many operators at once. The test runner sets PROGRAM and PORT."""
+import json
+import os
+import socket
+import subprocess
+import time
+from concurrent.futures import ThreadPoolExecutor
+from contextlib import contextmanager
+
+PORT = int(os.environ["PORT"])
+TOKEN = "0123456789abcdef0123"
+RUNS, RECALLS, FEATURES, CHOICES = 10_000, 200, 20, 50
+LETTERS = "ABCDEFGHIJKLMN"
+
+
+def serial(batch, unit):
+    """Has 32 characters, of which 18 are digits."""
+    return f"{LETTERS}{batch:04}{unit:014}"
+
+
+def write_catalog():
+    """Two models share each batch's serial numbers, and two ranges cut each run into five lots."""
+    ones = 11_111_111_111_111
+    choices = [f"c{n}" for n in range(CHOICES)]
+    features = [{"name": f"f{n}", "question": "Which?", "choices": choices} for n in range(FEATURES)]
+    runs = [
+        {"model": f"M{n}", "first": serial(n // 2, 1), "last": serial(n // 2, 8 * ones)}
+        for n in range(RUNS)
+    ]
+    ranges = [
+        {"first": serial(batch, start * ones), "last": serial(batch, (start + 1) * ones)}
+        for batch in range(RUNS // 2)
+        for start in (2, 5)
+    ]
+    recalls = [
+        {"id": f"r{n}", "remedy": "refund", "advice": "Stop.", "ranges": ranges[n::RECALLS]}
+        for n in range(RECALLS)
+    ]
+    with open("catalog.json", "w") as file:
+        json.dump({"features": features, "runs": runs, "recalls": recalls}, file)
+
+
+@contextmanager
+def running_server():
+    command = [os.environ["PROGRAM"], "--listen", f"127.0.0.1:{PORT}", "--catalog", "catalog.json"]
+    environment = {**os.environ, "TOKENS": f"ann:{TOKEN}", "DATA": "data"}
+    with subprocess.Popen(command, env=environment, stdout=subprocess.PIPE) as server:
+        try:
+            with timed("starting"):
+                assert server.stdout.readline().startswith(b"listening"), "the server didn't start"
+            yield server
+        finally:
+            server.kill()
+
+
+@contextmanager
+def timed(what):
+    start = time.monotonic()
+    yield
+    print(f"{time.monotonic() - start:6.2f} s  {what}")
+
+
+class Operator:
+    def __init__(self):
+        self.stream = socket.create_connection(("127.0.0.1", PORT), timeout=60).makefile("rw")
+        self.expect(f"LOGIN {TOKEN}", "HELLO ann")
+
+    def expect(self, request, wanted):
+        print(request, file=self.stream, flush=True)
+        reply = ""
+        for line in self.stream:
+            reply += line
+            if line.startswith(("OK", "ERR")):
+                break
+        assert wanted in reply, f"{request} got {reply!r}"
+        return reply
+
+
+def make_hard_calls():
+    operator = Operator()
+    with timed("no character is readable"):
+        operator.expect("NEW " + "?" * 32, "ASK #19")
+    with timed("the whole label is missing"):
+        operator.expect("NEW *", "REASON ambiguous")
+    with timed("the lookahead runs out of steps"):
+        operator.expect("NEW *???", "ASK")
+    with timed("only the batch is left"):
+        operator.expect(f"NEW {LETTERS}0007*", "REASON ambiguous")
+    with timed("a hundred answers"):
+        operator.expect(f"NEW {LETTERS}????7*", "VERDICT unaffected")
+        for n in range(98):
+            operator.expect(f"TELL f{n % FEATURES} c49", "VERDICT unaffected")
+    with timed("finding the two that contradict each other"):
+        operator.expect("TELL #19 2", "fits answers 1 and 100 together")
+
+
+def claim_remedy(batch):
+    operator = Operator()
+    operator.expect(f"NEW {LETTERS}{batch:04}(7)5*", "ASK #19")
+    operator.expect("ANSWER 2", f"RECALL r{2 * batch % RECALLS} certain")
+    for field in ("name", "contact", "address"):
+        operator.expect(f"FORM {field} {'x' * 500}", f"FIELD {field}")
+    return operator.expect("SUBMIT", "FORM submitted")
+
+
+write_catalog()
+with running_server() as server:
+    make_hard_calls()
+    with timed("a hundred calls at once"), ThreadPoolExecutor(100) as pool:
+        submitted = list(pool.map(claim_remedy, range(100)))
+
+# That server was killed, and the next one has all that it confirmed.
+with running_server() as server:
+    operator = Operator()
+    assert operator.expect("FORMS", "OK").count("ITEM") == 100
+    for reply in submitted:
+        operator.expect(f"OPEN {reply.split()[1]}", reply)
+    server.terminate()
+    assert server.wait(10) == 0, "the server didn't stop cleanly"
