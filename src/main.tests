@@ -336,6 +336,7 @@ test "an answer that can't be saved isn't confirmed, and can be given again" {
     _ = say("NEW KT24-?123")
     set_disk_fault(:full)
     expect say("ANSWER 8").starts_with("ERR not_saved")
+    expect say("OPEN 1").contains("SAID 1 serial KT24?123\nASK #5")
     set_disk_fault(:ok)
     expect say("ANSWER 8") == "CASE 1\nSAID 1 serial KT24?123\nSAID 2 #5 8\nVERDICT unaffected\nOK"
   })

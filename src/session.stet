@@ -1,5 +1,6 @@
-// Carries out an operator's requests. Each one that touches a case is one change to the store, and
+// Carries out an operator's requests. Each one that changes a case is one change to the store, and
 // its reply shows the case as that change left it.
+import cores
 import server/rules
 import ./answers { Topic }
 import ./cases { Case, Review }
@@ -30,7 +31,8 @@ pub fn Session.run(edit self, records: Catalog, request: Request) -> List<Text> 
     :quit => []
     :new(serial) => {
       @leave_case()
-      case = Case(records, parse_answer(records, :serial, serial))
+      label = parse_answer(records, :serial, serial)
+      case = cores.compute(() => Case(records, label)) else fail Refusal.not_saved
       id = database.change(rules.no_caller(), (state, _) => state.add_case(case))
       @present(records, id, case)
     }
@@ -80,9 +82,21 @@ fn Session.update(edit self, records: Catalog, make_edit: Edit) -> List<Text> {
   @update_case(records, @case else fail Refusal.no_case, make_edit)
 }
 
+// A vague label can take a second to assess against a large catalog. So the edit is made to a copy,
+// on another thread, and is made again if another operator has changed the case meanwhile.
 fn Session.update_case(edit self, records: Catalog, id: CaseId, make_edit: Edit) -> List<Text> {
-  case = database.change(rules.no_caller(), (state, _) => state.update_case(id, make_edit))
-  @present(records, id, case)
+  loop {
+    before = database.state().case(id) else fail Refusal.no_case
+    after = cores.compute(() => {
+      var case = copy before
+      make_edit(edit case)
+      case
+    }) else fail Refusal.not_saved
+
+    is_saved = after == before
+      or database.change(rules.no_caller(), (state, _) => state.replace_case(id, before, after))
+    if is_saved { return @present(records, id, after) }
+  }
 }
 
 fn Session.present(edit self, records: Catalog, id: CaseId, case: Case) -> List<Text> {

@@ -2,7 +2,6 @@
 import server/saved_state
 import server/store
 import ./cases { Case }
-import ./refusal { Refusal }
 
 // Cases count from 1, so that a number is easy to read out to a caller. It isn't a secret.
 pub type CaseId = distinct Int
@@ -38,12 +37,13 @@ pub fn State.add_case(edit self, take case: Case) -> CaseId {
   id
 }
 
-// Returns the case as it is afterward.
-pub fn State.update_case(edit self, id: CaseId, make_edit: fn(edit Case) fails Refusal) -> Case {
-  var case = @cases.get(id) else fail Refusal.no_case
-  make_edit(edit case)
-  @cases.put(id, case)
-  case
+pub fn State.case(self, id: CaseId) -> Case? { @cases.get(id) }
+
+// Returns false, and changes nothing, if the case is no longer as it was `before`.
+pub fn State.replace_case(edit self, id: CaseId, before: Case, take after: Case) -> Bool {
+  if @cases.get(id) != before { return false }
+  @cases.put(id, after)
+  true
 }
 
 // Returns the oldest first.

@@ -108,6 +108,8 @@ def claim_remedy(batch):
 write_catalog()
 with running_server() as server:
     make_hard_calls()
+    with timed("eight unreadable labels at once"), ThreadPoolExecutor(8) as pool:
+        list(pool.map(lambda _: Operator().expect("NEW " + "?" * 32, "ASK #19"), range(8)))
     with timed("a hundred calls at once"), ThreadPoolExecutor(100) as pool:
         submitted = list(pool.map(claim_remedy, range(100)))
 
