@@ -97,7 +97,7 @@ test "an answer is to the question that its operator saw" {
     expect say("NEW KT24-????").contains("ASK #5")
     sign_in("bob", "bob")
     _ = send("bob", "OPEN 1")
-    expect send("bob", "CORRECT 1 KT25-0???").contains("ASK #6")
+    expect send("bob", "CORRECT 1 serial KT25-0???").contains("ASK #6")
     expect say("ANSWER 0").contains("SAID 2 #5 0\nASK #6")
   })
 }
@@ -107,7 +107,7 @@ test "correcting an answer leaves the case as if it had been right at the start"
     _ = say("NEW KT24-3123")
     expect say("TELL colour black")
       .contains("REASON contradiction No unit on record fits answers 1 and 2 together.\n")
-    corrected = say("CORRECT 1 KT24-8123")
+    corrected = say("CORRECT 1 serial KT24-8123")
     expect corrected.contains("VERDICT unaffected")
 
     _ = say("NEW KT24-8123")
@@ -115,15 +115,23 @@ test "correcting an answer leaves the case as if it had been right at the start"
   })
 }
 
+test "if an answer was put under the wrong topic, correcting it reopens that question" {
+  with_operator(() => {
+    _ = say("NEW KT25-??00")
+    _ = say("TELL #5 1")
+    expect say("CORRECT 2 #6 1").contains("SAID 2 #6 1\nASK #5")
+  })
+}
+
 test "an answer can be taken back, and a refused correction changes nothing" {
   with_operator(() => {
     _ = say("NEW KT24-3123")
     before = say("TELL colour black")
-    expect say("CORRECT {each(0, 3)} white").starts_with("ERR no_answer")
-    expect say("CORRECT 99999999999999999999 white").starts_with("ERR number")
-    expect say("CORRECT 2 whte").starts_with("ERR choice")
+    expect say("CORRECT {each(0, 3)} colour white").starts_with("ERR no_answer")
+    expect say("CORRECT 99999999999999999999 colour white").starts_with("ERR number")
+    expect say("CORRECT 2 colour whte").starts_with("ERR choice")
     expect say("OPEN 1") == before
-    expect say("CORRECT 2 ?").contains("SAID 2 colour ?\nVERDICT affected\n")
+    expect say("CORRECT 2 colour ?").contains("SAID 2 colour ?\nVERDICT affected\n")
   })
 }
 
@@ -206,7 +214,8 @@ test "an affected appliance's form is submitted once it's complete, and can stil
 test "no other case has a form, even if one was filled in before a correction" {
   with_operator(() => {
     fill_in_form()
-    expect not say("CORRECT 1 {each("TS-0001", "KT25-0?77", "KT25*", "X1")}").contains("FORM")
+    expect not say("CORRECT 1 serial {each("TS-0001", "KT25-0?77", "KT25*", "X1")}")
+      .contains("FORM")
     expect say(each("SUBMIT", "FORM name Ann")).starts_with("ERR no_form")
   })
 }
@@ -215,8 +224,8 @@ test "a submitted form is held while a correction leaves the appliance unaffecte
   with_operator(() => {
     fill_in_form()
     submitted = say("SUBMIT")
-    expect say("CORRECT 1 KT25-0111").contains("VERDICT unaffected\nFORM held\n")
-    expect say("CORRECT 1 KT25-0777") == submitted
+    expect say("CORRECT 1 serial KT25-0111").contains("VERDICT unaffected\nFORM held\n")
+    expect say("CORRECT 1 serial KT25-0777") == submitted
   })
 }
 
@@ -241,7 +250,7 @@ test "contradictory answers wait for review until one is corrected" {
     expect say("REVIEWS")
       == "ITEM 1 unresolved contradiction No unit on record fits answers 1 and 2 together.\nOK"
 
-    _ = say("CORRECT 2 T10")
+    _ = say("CORRECT 2 model T10")
     expect say("REVIEWS") == "OK"
     expect say("REVIEWED Fine.").starts_with("ERR no_review")
   })
@@ -255,7 +264,7 @@ test "a review leaves the verdict alone, and lapses if an answer changes" {
     expect say("OPEN 1").contains("REVIEW done")
     expect say("REVIEWS") == "OK"
 
-    _ = say(each("TELL plug eu", "CORRECT 1 KT25*7"))
+    _ = say(each("TELL plug eu", "CORRECT 1 serial KT25*7"))
     expect say("REVIEWS").starts_with("ITEM 1 unresolved ambiguous")
   })
 }
@@ -267,10 +276,10 @@ test "a submitted form goes to review if a correction changes its recalls" {
     _ = say("SUBMIT")
     expect say("FORMS") == "ITEM 1 affected cord\nOK" and say("REVIEWS") == "OK"
 
-    _ = say("CORRECT 1 KT25-0111")
+    _ = say("CORRECT 1 serial KT25-0111")
     expect say("FORMS") == "OK" and say("REVIEWS") == "ITEM 1 unaffected\nOK"
 
-    _ = say("CORRECT 1 KT24-3111")
+    _ = say("CORRECT 1 serial KT24-3111")
     expect say(each("FORMS", "REVIEWS")) == "ITEM 1 affected handle\nOK"
   })
 }
@@ -327,7 +336,7 @@ test "a case can be opened after its recall and its features have been renamed" 
 
     sign_in("later")
     expect send("later", "OPEN 1").contains("REASON no_record No unit on record fits answer 2.")
-    expect send("later", "CORRECT 2 ?").contains("RECALL grip certain")
+    expect send("later", "CORRECT 2 color white").contains("RECALL grip certain")
   })
 }
 
@@ -348,7 +357,7 @@ test "whatever fails, a change is saved whole or not at all, and a confirmed one
     before = say("OPEN 1")
     (request, after) = each(
       ("SUBMIT", before.replace("FORM ready", "FORM submitted")),
-      ("CORRECT 1 TS-0001", "CASE 1\nSAID 1 serial TS0001\nVERDICT unaffected\nOK"),
+      ("CORRECT 1 serial TS-0001", "CASE 1\nSAID 1 serial TS0001\nVERDICT unaffected\nOK"),
     )
     reply = simulate(() => say(request))
 

@@ -7,7 +7,12 @@ import ./refusal { Refusal }
 // Every feature accepts this too, so that a caller needn't pick a choice that's untrue.
 pub const other = "other"
 
-pub fn parse_topic(records: Catalog, text: Str) -> Topic? {
+// Reads an answer that comes with its topic, such as "colour" and "white".
+pub fn parse_statement(records: Catalog, topic: Str, value: Str) -> Answer {
+  parse_answer(records, parse_topic(records, topic) else fail Refusal.topic, value)
+}
+
+fn parse_topic(records: Catalog, text: Str) -> Topic? {
   name = text.lower_ascii()
   if name == "serial" { return :serial }
   if name == "model" { return :model }

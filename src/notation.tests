@@ -1,8 +1,6 @@
 import ./samples { kettles }
 
-fn parse(topic: Str, value: Str) -> Answer {
-  parse_answer(kettles(), parse_topic(kettles(), topic) else fail Refusal.topic, value)
-}
+fn parse(topic: Str, value: Str) -> Answer { parse_statement(kettles(), topic, value) }
 
 test "each kind of answer is read, and shown in its usual spelling" {
   expect show_answer(parse("Serial", "kt24-(8)*")) == "serial KT24(8)*"

@@ -10,25 +10,25 @@ pub type Request =
   | open(case: Text)
   | tell(topic: Text, value: Text)
   | answer(value: Text)
-  | correct(answer: Text, value: Text)
+  | correct(answer: Text, topic: Text, value: Text)
   | form(field: Text, value: Text)
   | submit
   | list(worklist: Worklist, after: Text)
   | reviewed(note: Text)
 
 pub const help = """
-  HELP NEW serial          Start a case. Write ? for an unreadable character, (8) for a doubtful
-  HELP                     one, [38] for one of several, and * for a missing stretch.
-  HELP ANSWER value        Answer the question. A lone ? means that the caller can't tell.
-  HELP TELL topic value    Add what's known of the serial, the model, a feature or a character.
-  HELP CORRECT n value     Replace answer n. A lone ? takes it back.
-  HELP FORM field text     Fill in the remedy form's name, contact or address.
-  HELP SUBMIT              Submit the remedy form.
-  HELP OPEN case           Take up a case again.
-  HELP REVIEWS [after]     List the cases that are waiting for review.
-  HELP REVIEWED note       Take this case off that list.
-  HELP FORMS [after]       List the affected cases whose forms are submitted.
-  HELP QUIT                Close the connection.
+  HELP NEW serial             Start a case. Write ? for an unreadable character, (8) for a doubtful
+  HELP                        one, [38] for one of several, and * for a missing stretch.
+  HELP ANSWER value           Answer the question. A lone ? means that the caller can't tell.
+  HELP TELL topic value       Add what's known of the serial, the model, a feature or a character.
+  HELP CORRECT n topic value  Replace answer n.
+  HELP FORM field text        Fill in the remedy form's name, contact or address.
+  HELP SUBMIT                 Submit the remedy form.
+  HELP OPEN case              Take up a case again.
+  HELP REVIEWS [after]        List the cases that are waiting for review.
+  HELP REVIEWED note          Take this case off that list.
+  HELP FORMS [after]          List the affected cases whose forms are submitted.
+  HELP QUIT                   Close the connection.
   """
 
 pub fn parse(line: [u8]) -> Request {
@@ -41,7 +41,10 @@ pub fn parse(line: [u8]) -> Request {
     "OPEN" => :open(rest)
     "TELL" => :tell(first, value)
     "ANSWER" => :answer(rest)
-    "CORRECT" => :correct(first, value)
+    "CORRECT" => {
+      (topic, replacement) = split_word(value)
+      :correct(first, topic, replacement)
+    }
     "FORM" => :form(first, value)
     "SUBMIT" if rest == "" => :submit
     "REVIEWS" => :list(:reviews, rest)

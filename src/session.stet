@@ -2,11 +2,11 @@
 // its reply shows the case as that change left it.
 import cores
 import server/rules
-import ./answers { Topic }
+import ./answers { Answer, Topic }
 import ./cases { Case, Review }
 import ./catalog { Catalog }
 import ./forms { Field }
-import ./notation { parse_answer, parse_topic }
+import ./notation { parse_answer, parse_statement }
 import ./protocol { Request, parse_number }
 import ./refusal { Refusal }
 import ./replies
@@ -40,14 +40,17 @@ pub fn Session.run(edit self, records: Catalog, request: Request) -> List<Text> 
       @leave_case()
       @update_case(records, CaseId(parse_number(number)), case => case.reassess(records))
     }
-    :tell(topic, value) =>
-      @add_answer(records, parse_topic(records, topic) else fail Refusal.topic, value)
-    :answer(value) => @add_answer(records, @question else fail Refusal.no_question, value)
-    :correct(number, value) => {
+    :tell(topic, value) => @add_answer(records, parse_statement(records, topic, value))
+    :answer(value) => {
+      topic = @question else fail Refusal.no_question
+      @add_answer(records, parse_answer(records, topic, value))
+    }
+    :correct(number, topic, value) => {
       index = parse_number(number) - 1
+      answer = parse_statement(records, topic, value)
       @update(records, case => {
-        earlier = case.said.get(index) else fail Refusal.no_answer
-        case.correct(records, index, parse_answer(records, earlier.topic(), value))
+        if not 0 <= index < case.said.size { fail Refusal.no_answer }
+        case.correct(records, index, answer)
       })
     }
     :form(name, value) => {
@@ -71,8 +74,7 @@ pub fn Session.run(edit self, records: Catalog, request: Request) -> List<Text> 
 // case.
 fn Session.leave_case(edit self) { self = Session(@operator) }
 
-fn Session.add_answer(edit self, records: Catalog, topic: Topic, value: Str) -> List<Text> {
-  answer = parse_answer(records, topic, value)
+fn Session.add_answer(edit self, records: Catalog, answer: Answer) -> List<Text> {
   @update(records, case => case.add(records, answer))
 }
 
