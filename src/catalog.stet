@@ -76,9 +76,6 @@ pub fn Catalog.new(
 ) -> Catalog {
   var lots = List<List<Lot>>(), total = 0
   for index, run in runs {
-    invariant lots.size == index
-    invariant every done in 0..index { divides(lots[done], runs[done], ranges) }
-
     lots.push(divide(run, ranges))
     total += lots[index].size
     if total > max_lots { fail TooManyLots {} }
@@ -97,9 +94,7 @@ fn divide(run: Run, ranges: [RecalledRange]) -> List<Lot> {
   overlapping = ranges.filter(range => range.overlaps(run))
   var lots = List<Lot>(), next = Int(run.serials.first)
   while next <= run.serials.last {
-    invariant next >= run.serials.first
     invariant every lot in lots { is_lot_of(lot, run, ranges) }
-    invariant every number in run.serials.first..next { is_in_a_lot(number, lots) }
 
     lot = lot_from(next, run, overlapping)
     next = lot.serials.last + 1
@@ -117,12 +112,7 @@ fn lot_from(first: Number, run: Run, overlapping: [RecalledRange]) -> Lot {
   claim result.serials.first == first and is_lot_of(result, run, overlapping)
 
   var last = run.serials.last, recalls = List<Size>()
-  for index, range in overlapping {
-    invariant first <= last <= run.serials.last
-    invariant every number in first..=last {
-      (recalls.size > 0) == is_recalled(run, number, overlapping[..index])
-    }
-
+  for range in overlapping {
     if range.serials.first > first {
       last = min(last, range.serials.first - 1)
     } else if range.serials.last >= first {

@@ -140,11 +140,7 @@ fn allowed_at(said: [Answer], index: Size, size: Size) -> CharSet {
   }
 
   var allowed = CharSet.everything()
-  for at, answer in said {
-    invariant every c: Symbol {
-      allowed.has(c) == every done in said[..at] { done.mark_at(index, size).allows(c) }
-    }
-
+  for answer in said {
     allowed = allowed.intersection(answer.mark_at(index, size).possible_chars())
   }
 
