@@ -176,6 +176,20 @@ fn Caller.read_label(self, serial: Str, units: [Unit]) -> Opening {
 // ## The tests
 
 test "every question and verdict agrees with the model" (batches: [Batch; 3], caller: Caller) {
+  compare_with_model(batches, caller)
+}
+
+test "once the colour is known, a run that was made in two counts for half" {
+  batches = [
+    Batch { prefix: :b, model: :m2, colours: :black, ends: [171, 171], recalled: [29, 0] },
+    Batch { prefix: :a, model: :m1, colours: :both, ends: [0, 0], recalled: none },
+    Batch { prefix: :b, model: :m1, colours: :white, ends: [0, 0], recalled: none },
+  ]
+  wear: [Wear; 4] = [:misread, :legible, :scratched, :scratched]
+  compare_with_model(batches, Caller { unit: 22, wear, tear: none, cannot_tell: [:model] })
+}
+
+fn compare_with_model(batches: [Batch], caller: Caller) {
   records = catalog_of(batches)
   all_units = units_of(batches)
   mine = all_units[Int(caller.unit) % all_units.size]

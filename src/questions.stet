@@ -1,6 +1,6 @@
 // Chooses what to ask when both recalled and other units fit the answers so far.
 import ./answers { Answer, Position, Topic }
-import ./catalog { Catalog }
+import ./catalog { Catalog, Run }
 import ./chars
 import ./lookahead
 import ./matching { Match }
@@ -12,8 +12,9 @@ pub fn next_question(
   matches: [Match],
   max_steps: Int = lookahead.max_steps,
 ) -> Topic? {
+  shares = matches.map(found => share_with_features(records.runs[found.run], said))
   splits = open_topics(records, said)
-    .map(topic => weigh(records, matches, topic))
+    .map(topic => weigh(records, matches, shares, topic))
     .filter(split => split.replies > 1)
 
   // The sort is stable, so a tie goes to the question that's easier to answer.
@@ -83,10 +84,23 @@ data Split {
 
 data Tally { recalled: F64 = 0.0, safe: F64 = 0.0 }
 
-fn weigh(records: Catalog, matches: [Match], topic: Topic) -> Split {
+// If a run was made in two colours and the caller has named one, about half of its units are left.
+fn share_with_features(run: Run, said: [Answer]) -> F64 {
+  var share = 1.0
+  for name, choices in run.features {
+    is_known = said.any(answer => answer is :feature(answered, _) and answered == name)
+    if is_known { share /= F64(choices.size) }
+  }
+
+  share
+}
+
+// `shares` has the `share_with_features` of each match.
+fn weigh(records: Catalog, matches: [Match], shares: [F64], topic: Topic) -> Split {
   var tallies = Map<Text, Tally>()
-  for found in matches {
-    found.for_each_reply(records, topic, (reply, units) => {
+  for index, found in matches {
+    found.for_each_reply(records, topic, (reply, count) => {
+      units = count * shares[index]
       edit tally = tallies.get_or_insert(reply, Tally {})
       if found.lot.is_recalled() { tally.recalled += units } else { tally.safe += units }
     })
