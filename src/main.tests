@@ -92,6 +92,22 @@ test "the hotline asks until it has a verdict" {
   })
 }
 
+test "a label that has lost its start is counted from the end" {
+  with_operator(() => {
+    _ = say("NEW *??00")
+    expect say("TELL model K200")
+      .contains("ASK #-4 Counting letters and digits back from the end, what is character 4?")
+    expect say("ANSWER 4").contains("Stop using the kettle.\nRECALL cord possible repair")
+  })
+}
+
+test "HELP lists the commands, and a line that isn't text is refused" {
+  with_operator(() => {
+    expect write_bytes("ann", [0xff, '\n'], 1s).bytes().starts_with("ERR unknown")
+    expect say("help").starts_with("HELP NEW serial")
+  })
+}
+
 test "an answer is to the question that its operator saw" {
   with_operator(() => {
     expect say("NEW KT24-????").contains("ASK #5")
