@@ -2,6 +2,9 @@
 
 ## Open questions
 - **How far can a doubtful character be trusted?** Not at all, for now. It may be any character, since a wrong guess could clear a recalled appliance. An operator who can narrow it down writes `[38]`.
+- **Should a correction withdraw the answers that came after it?** They stand, since each is still something that the caller said of the appliance. That includes "character 5 is a 3" after the serial number is retyped.
+- **Should earlier callers be checked again when a recall grows?** A case meets a new catalog only when it's next opened. Until then, the lists go by its old verdict.
+- **Can a recalled range cover units that have no production record?** Only units in a run count, so an exact serial number outside every run is unresolved. A range that touches no run is taken for a typing mistake, and the server won't start.
 
 ## What must always hold
 1. I'm told that my appliance is unaffected only if production records match what I said, and none of them is recalled.
@@ -11,3 +14,14 @@
 5. I'm asked only questions that could settle the matter, and the hotline doesn't give up while there is one.
 6. Only an affected appliance gets a remedy form, and a case submits it only once.
 7. An answer or a form that the hotline has confirmed is never lost.
+
+## Other rules
+- The best question is the one whose answer would settle the case for the most units. If none would alone, it's one of a set that would together, with none to spare. Ties go to the question that leaves the units least mixed, and then to the model, the features and the characters from left to right.
+- Rule 5 has two exceptions. If the search for such a set runs out of steps, which takes a very large or tangled catalog, the hotline asks a question that only narrows the units down. And if two readings of a label count what may be one character from opposite ends, that search uses only the count from the start.
+- A topic isn't asked about once it has an answer, even a partial one or "can't tell". Nor is a clear character or a missing stretch.
+- A second answer on a topic is added to the first, and has to agree with it. Only CORRECT replaces one. A case holds 100 answers.
+- Answers that each fit some unit, but no unit together, count as contradictory.
+- Every unresolved case goes to review. So does one whose recalls are no longer those that its form was submitted for. A review never changes the verdict, and its note lapses when an answer or the outcome changes.
+- While a case isn't affected, its submitted form is held and left out of FORMS, and an unsubmitted one is hidden. A submitted form's fields can be mended while it's affected.
+- After a refused NEW or OPEN, the connection has no current case.
+- A connection is closed after 30 idle minutes, or a line of over 1,024 bytes.
