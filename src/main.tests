@@ -193,6 +193,69 @@ test "QUIT or a line that's too long ends the connection" {
   })
 }
 
+// ## Spans in brackets
+
+test "a span that takes in a recalled kettle doesn't clear it" {
+  with_operator(() => {
+    expect say("NEW KT24-[2-5]123").contains("SAID 1 serial KT24[2345]123\nASK #5 ")
+    expect say("ANSWER [3-4]") == """
+      CASE 1
+      SAID 1 serial KT24[2345]123
+      SAID 2 #5 [34]
+      VERDICT affected
+      RECALL handle certain replacement The handle can come off. Stop using the kettle.
+      FORM needs name contact address
+      OK
+      """
+  })
+}
+
+test "a correction can widen a span" {
+  with_operator(() => {
+    expect say("NEW KT24-[5 - 9]123").contains("SAID 1 serial KT24[56789]123\nVERDICT unaffected\n")
+    expect say("CORRECT 1 serial KT24-[0-9]123")
+      .contains("SAID 1 serial KT24[0123456789]123\nASK #5 ")
+  })
+}
+
+test "brackets hold spans of letters or of digits, and single characters" {
+  with_operator(() => {
+    (typed, shown, verdict) = each(
+      ("k[r-u]24-[3-3]123", "K[RSTU]24[3]123", "affected"),
+      ("KT24-[0-27]123", "KT24[0127]123", "unaffected"),
+      ("KT24-[2/5]123", "KT24[25]123", "unaffected"),
+      ("KT24-[2 5]123", "KT24[25]123", "unaffected"),
+    )
+    expect say("NEW {typed}").contains("SAID 1 serial {shown}\nVERDICT {verdict}\n")
+  })
+}
+
+test "a stray hyphen or a full stop in brackets is refused, and starts no case" {
+  with_operator(() => {
+    for listed in ["5-2", "2-", "-5", "2--5", "2/-5", "2-B", "1-3-5", "2..5"] {
+      expect say("NEW KT24-[{listed}]123").starts_with("ERR notation ")
+    }
+
+    expect say("OPEN 1").starts_with("ERR no_case ")
+  })
+}
+
+test "a span is one mark, and a refused one adds no answer" {
+  with_operator(() => {
+    _ = say("NEW KT24-?123")
+    expect say("ANSWER [5-2]").starts_with("ERR one_mark ")
+    expect say(each("TELL #5 [2-5]", "ANSWER [2-5]")).contains("SAID 2 #5 [2345]\nASK colour ")
+  })
+}
+
+test "a model can have a span" {
+  with_operator(() => {
+    _ = say("NEW KT2?-0700")
+    expect say("ANSWER K[2-4]00").contains("SAID 2 model K[234]00\nASK colour ")
+    expect say("CORRECT 2 model *300").contains("VERDICT affected\nRECALL cord certain ")
+  })
+}
+
 // ## The remedy form
 
 fn fill_in_form() {
