@@ -1,3 +1,4 @@
+import ./chars { alphabet }
 import ./samples { kettles }
 
 fn parse(topic: Str, value: Str) -> Answer { parse_statement(kettles(), topic, value) }
@@ -20,4 +21,69 @@ test "a typing mistake is refused" {
   expect parse("colour", each("whte", "uk", "")) fails :choice
   expect parse("#1", each("12", "1*", "*", "[")) fails :one_mark
   expect parse(each("serial", "model"), "**") fails :notation
+}
+
+// ## Brackets
+
+// A slow model of what brackets hold: each character that's named or spanned, in order. Returns
+// none if they should be refused.
+fn spell_out(typed: Str) -> Text? {
+  listed = typed.upper_ascii().replace(" ", "")
+  var named = List<u8>()
+  for at, c in listed.bytes {
+    if c == '-' {
+      first = try listed.get(at - 1)
+      last = try listed.get(at + 1)
+      are_alike = (first.is_digit() and last.is_digit()) or (first.is_letter() and last.is_letter())
+      if not are_alike or first > last or listed.get(at + 2) == '-' { return none }
+      named.append(alphabet.bytes.filter(between => first <= between <= last))
+    } else if alphabet.bytes.has(c) {
+      named.push(c)
+    } else if c != '/' {
+      return none
+    }
+  }
+
+  if named.is_empty() { none } else { alphabet.bytes.filter(c => named.has(c)).utf8_lossy() }
+}
+
+// Types this in brackets, in each place that takes them.
+fn expect_as_spelled_out(records: Catalog, typed: Str) {
+  places = [("serial", "k-", ".1"), ("serial", "[7]-*", ""), ("model", "k", "00"), ("#5", "", "")]
+  spelled = spell_out(typed)
+  for (topic, before, after) in places {
+    value = "{before}[{typed}]{after}"
+    if spelled is some(named) {
+      answer = parse_statement(records, topic, value)
+      expect answer == parse_statement(records, topic, "{before}[{named}]{after}")
+      expect show_answer(answer).contains("[{named}]")
+    } else if topic == "#5" {
+      expect parse_statement(records, topic, value) fails :one_mark
+    } else {
+      expect parse_statement(records, topic, value) fails :notation
+    }
+  }
+}
+
+test "a hyphen between any two characters is refused, or is the same as typing the span out" {
+  records = kettles()
+  for first in alphabet.chars {
+    for last in alphabet.chars { expect_as_spelled_out(records, "{first}-{last}") }
+  }
+}
+
+test "whatever is in brackets is refused, or keeps just what it names and spans" (picks: List<u8>) {
+  pieces: List<Text> = [
+    "0", "4", "9", "a", "M", "z", "1-3", "5 - 8", "c-K", "-", "/", " ", ".", "*", "–",
+  ]
+  records = kettles()
+  typed = picks.map(pick => pieces[Int(pick) % pieces.size])
+
+  // Long mixtures are nearly all refused, so try their short stretches too.
+  expect_as_spelled_out(records, typed.join(""))
+  for start in 0..typed.size {
+    for size in 1..=5 {
+      expect_as_spelled_out(records, typed[start..].first_items(size).join(""))
+    }
+  }
 }
