@@ -14,6 +14,8 @@
 5. I'm asked only questions that could settle the matter, and the hotline doesn't give up while there is one.
 6. Only an affected appliance gets a remedy form, and a case submits it only once.
 7. An answer or a form that the hotline has confirmed is never lost.
+8. A span gets the same reply as typing out each of its characters in the brackets.
+9. What I type in brackets is either refused, or keeps every character that it names or spans as a possibility.
 
 ## Other rules
 - The best question is the one whose answer would settle the case for the most units. If none would alone, it's one of a set that would together, with none to spare. Ties go to the question that leaves the units least mixed, and then to the model, the features and the characters from left to right.
@@ -23,5 +25,7 @@
 - Answers that each fit some unit, but no unit together, count as contradictory.
 - Every unresolved case goes to review. So does one whose recalls are no longer those that its form was submitted for. A review never changes the verdict, and its note lapses when an answer or the outcome changes.
 - While a case isn't affected, its submitted form is held and left out of FORMS, and an unsubmitted one is hidden. A submitted form's fields can be mended while it's affected.
+- Spans may overlap if each has its own two ends, so `[1-3 3-5]` is 1 to 5. Brackets that name no character are refused.
+- A saved answer means what its SAID line shows, however it was typed.
 - After a refused NEW or OPEN, the connection has no current case.
 - A connection is closed after 30 idle minutes, or a line of over 1,024 bytes.

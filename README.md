@@ -46,15 +46,18 @@ Connect with a line client, such as `nc 127.0.0.1 9000`. Here the operator types
 
 ## The dialogue
 
-A serial number or a model is typed with these marks. Case, spaces, `-`, `/` and `.` are ignored.
+A serial number or a model is typed with these marks. Case and spaces are ignored, and so are `-`, `/` and `.` outside square brackets.
 
 | Mark | Meaning |
 |-|-|
 | `7` | A clear character |
 | `[38]` | Certainly one of these |
+| `[2-5]` | A span, which is the same as `[2345]` |
 | `(8)` | A doubtful guess, which is noted but rules nothing out |
 | `?` | One unreadable character. As a whole answer, it means that the caller can't tell |
 | `*` | A missing stretch of any length, at most once |
+
+A span runs between two digits or two letters, and its first end may not come after its second. Spans and single characters can be mixed, so `[0-27]` is 0, 1, 2 or 7, and `[3/8]` is 3 or 8. Any other hyphen in square brackets is refused, as are two spans that share an end (`[1-3-5]`) and any full stop.
 
 | Command | What it does |
 |-|-|
@@ -98,6 +101,7 @@ For any catalog and any answers, whenever a case gets an outcome:
 ## What's only tested
 
 - Reading the catalog and the operator's lines, lining marks up with a serial number's characters, and wording the replies.
+- That a span is the same as typing its characters out, and that brackets are refused or keep all that they name. They're compared with a model that spells them out.
 - Which recalls are named, and which answers are blamed for a contradiction.
 - That each question could settle the case and is the best one, and that none is left when the hotline gives up. Whole calls are compared with a model that lists every unit. NOTES.md has two rare exceptions.
 - Signing in, the two lists, operators acting at once, and that what was confirmed survives a crash, a power failure or a bad disk.

@@ -8,14 +8,12 @@ pub const max_size = 32
 
 pub type Symbol = u8 where it is '0'..='9' | 'A'..='Z'
 
-// Case and separators mean nothing, so "kt-24 01" is the same as "KT2401".
-pub fn normalize(text: Str) -> List<u8> {
-  text.upper_ascii().bytes.filter(c => c is not ' ' | '-' | '/' | '.')
-}
+pub fn is_separator(c: u8) -> Bool { c is ' ' | '-' | '/' | '.' }
 
-// Reads a whole serial number or model name.
+// Reads a whole serial number or model name. Case and separators mean nothing, so "kt-24 01" is the
+// same as "KT2401".
 pub fn parse_name(text: Str) -> Text? {
-  name = normalize(text)
+  name = text.upper_ascii().bytes.filter(c => not is_separator(c))
   is_valid = 1 <= name.size <= max_size and name.all(c => alphabet.bytes.has(c))
   if is_valid { name.into_text() } else { none }
 }
@@ -25,12 +23,23 @@ pub data CharSet { bits: u64 }
 
 pub fn CharSet.has(self, c: u8) -> Bool { '0' <= c <= 'Z' and ((@bits >> (c - '0')) & 1) == 1 }
 
+pub fn CharSet.empty() -> CharSet { CharSet { bits: 0 } }
+
 pub fn CharSet.everything() -> CharSet { CharSet { bits: u64.max_value() } }
 
 pub fn CharSet.only(symbol: Symbol) -> CharSet {
   claim every c: u8 { result.has(c) == (c == symbol) }
 
   CharSet { bits: u64(1) << (symbol - '0') }
+}
+
+// Includes both ends. Returns none unless they're two digits or two letters, in order.
+pub fn CharSet.span(first: Symbol, last: Symbol) -> CharSet? {
+  if first > last or first.is_digit() != last.is_digit() { return none }
+  var set = CharSet.empty()
+  for c in first..=last { set = set.union(CharSet.only(c)) }
+
+  set
 }
 
 pub fn CharSet.union(self, other: CharSet) -> CharSet { CharSet { bits: @bits | other.bits } }

@@ -104,7 +104,8 @@ test "a label that has lost its start is counted from the end" {
 test "HELP lists the commands, and a line that isn't text is refused" {
   with_operator(() => {
     expect write_bytes("ann", [0xff, '\n'], 1s).bytes().starts_with("ERR unknown")
-    expect say("help").starts_with("HELP NEW serial")
+    help = say("help")
+    expect help.starts_with("HELP NEW serial") and help.contains("[2-5]")
   })
 }
 

@@ -2,7 +2,7 @@
 //
 //     7      a character that's clear          (7)   a doubtful guess
 //     [38]   one of these, for certain         ?     one character that can't be read
-//     *      a missing stretch of any length, at most once
+//     [2-5]  the same as [2345]                *     a missing stretch of any length, at most once
 import bytes { Bytes }
 import ./chars { CharSet, Symbol }
 
@@ -69,13 +69,25 @@ pub Reading is Shown {
 fn spell(marks: [Mark]) -> Text { marks.map(mark => "{mark}").join("") }
 
 pub fn parse(text: Str) -> Reading? {
-  notation = chars.normalize(text)
+  notation = normalize(text)
   if notation.is_empty() { return none }
   (before, after) = notation.cut('*')
   head = try parse_marks(before)
   tail = try parse_marks(after else [])
   if head.size + tail.size > chars.max_size { return none }
   Reading { head, is_torn: after is not none, tail }
+}
+
+// Case and spaces mean nothing. Nor do the other separators, except inside brackets.
+fn normalize(text: Str) -> List<u8> {
+  var notation = List<u8>(), is_in_brackets = false
+  for c in text.upper_ascii().bytes {
+    if c is '[' | ']' { is_in_brackets = c == '[' }
+    is_ignored = if is_in_brackets { c == ' ' } else { chars.is_separator(c) }
+    if not is_ignored { notation.push(c) }
+  }
+
+  notation
 }
 
 fn parse_marks(notation: [u8]) -> List<Mark>? {
@@ -95,12 +107,27 @@ fn first_mark(notation: [u8]) -> (Mark, Size)? {
     [] => none
     ['?', ..] => (:unreadable, 1)
     ['(', guess, ')', ..] => (:doubtful(try Symbol.of(guess)), 3)
-    ['[', first, ..] => {
-      var set = CharSet.only(try Symbol.of(first))
+    ['[', ..] => {
       end = try notation.find(']')
-      for c in notation[1..end] { set = set.union(CharSet.only(try Symbol.of(c))) }
-      (:one_of(set), end + 1)
+      (:one_of(try parse_set(notation[1..end])), end + 1)
     }
     [c, ..] => (:clear(try Symbol.of(c)), 1)
   }
+}
+
+// Reads what's between a pair of brackets.
+fn parse_set(listed: [u8]) -> CharSet? {
+  var set = CharSet.empty(), at = 0
+  while at < listed.size {
+    (named, size) = match listed[at..] {
+      ['/', ..] => (CharSet.empty(), 1)
+      [first, '-', last, ..] => (try CharSet.span(try Symbol.of(first), try Symbol.of(last)), 3)
+      else => (CharSet.only(try Symbol.of(listed[at])), 1)
+    }
+
+    set = set.union(named)
+    at += size
+  }
+
+  if set == CharSet.empty() { none } else { set }
 }

@@ -7,6 +7,10 @@ test "case and separators are ignored" {
   expect not could_be("KT2401", "KT2402")
 }
 
+test "separators are ignored around brackets, and in a doubtful guess" {
+  expect "{parse("1-3[4]-[6]./7-9(-8.)") else panic("bad notation")}" == "13[4][6]79(8)"
+}
+
 test "an unreadable or a doubtful mark stands for any one character" {
   notation = each("K?1", "K(8)1")
   expect could_be(notation, each("K81", "K01", "KZ1"))
@@ -26,8 +30,9 @@ test "a missing stretch has any length, but the marks on its two sides can't ove
 
 test "bad notation is refused" {
   expect parse(each("", " - ", "*1*", "[]", "[38", "[3?]", "(12)", "()", "(1", "1]", "é")) is none
-  expect parse("1".repeat(32)) is not none
-  expect parse("1".repeat(33)) is none
+  mark = each("1", "[0-9A-Z]")
+  expect parse(mark.repeat(32)) is not none
+  expect parse(mark.repeat(33)) is none
 }
 
 test "a reading is shown in notation that reads back the same" (picks: List<u8>) {
