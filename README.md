@@ -98,10 +98,12 @@ For any catalog and any answers, whenever a case gets an outcome:
 - A correction replaces just that answer, and gives the same outcome as a case that had those answers from the start.
 - A form can be filled in exactly when the appliance is affected, and submitted exactly when it's also complete and hasn't been submitted before.
 
+If what's between a pair of square brackets is accepted, it stands for exactly the characters that it names or spans. Finding the brackets in the operator's line, and which contents are refused, are only tested.
+
 ## What's only tested
 
 - Reading the catalog and the operator's lines, lining marks up with a serial number's characters, and wording the replies.
-- That a span is the same as typing its characters out, and that brackets are refused or keep all that they name. They're compared with a model that spells them out.
+- That a whole answer with a span is the same as one with its characters typed out. Brackets are compared with a model that spells them out.
 - Which recalls are named, and which answers are blamed for a contradiction.
 - That each question could settle the case and is the best one, and that none is left when the hotline gives up. Whole calls are compared with a model that lists every unit. NOTES.md has two rare exceptions.
 - Signing in, the two lists, operators acting at once, and that what was confirmed survives a crash, a power failure or a bad disk.

@@ -35,14 +35,27 @@ pub fn CharSet.only(symbol: Symbol) -> CharSet {
 
 // Includes both ends. Returns none unless they're two digits or two letters, in order.
 pub fn CharSet.span(first: Symbol, last: Symbol) -> CharSet? {
+  claim (result is not none) == ('0' <= first <= last <= '9' or 'A' <= first <= last <= 'Z')
+  claim if result is some(spanned) {
+    every c: u8 { spanned.has(c) == (first <= c <= last) }
+  }
+
   if first > last or first.is_digit() != last.is_digit() { return none }
   var set = CharSet.empty()
-  for c in first..=last { set = set.union(CharSet.only(c)) }
+  for next in first..last + 1 {
+    invariant every c: u8 { set.has(c) == (first <= c < next) }
+
+    set = set.union(CharSet.only(next))
+  }
 
   set
 }
 
-pub fn CharSet.union(self, other: CharSet) -> CharSet { CharSet { bits: @bits | other.bits } }
+pub fn CharSet.union(self, other: CharSet) -> CharSet {
+  claim every c: u8 { result.has(c) == (@has(c) or other.has(c)) }
+
+  CharSet { bits: @bits | other.bits }
+}
 
 pub fn CharSet.intersection(self, other: CharSet) -> CharSet {
   claim every c: u8 { result.has(c) == (@has(c) and other.has(c)) }

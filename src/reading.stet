@@ -115,10 +115,30 @@ fn first_mark(notation: [u8]) -> (Mark, Size)? {
   }
 }
 
+// Whether this byte of what's in brackets is `c`, or is a hyphen whose span takes `c` in.
+spec fn stands_for(listed: [u8], index: Int, c: u8) -> Bool {
+  0 <= index < listed.size
+    and if listed[index] == '-' {
+      0 < index < listed.size - 1 and listed[index - 1] <= c <= listed[index + 1]
+    } else {
+      listed[index] == c
+    }
+}
+
 // Reads what's between a pair of brackets.
 fn parse_set(listed: [u8]) -> CharSet? {
+  claim if result is some(kept) {
+    every c: Symbol {
+      kept.has(c) == any index in 0..listed.size { stands_for(listed, index, c) }
+    }
+  }
+
   var set = CharSet.empty(), at = 0
   while at < listed.size {
+    invariant every c: Symbol {
+      set.has(c) == any index in 0..at { stands_for(listed, index, c) }
+    }
+
     (named, size) = match listed[at..] {
       ['/', ..] => (CharSet.empty(), 1)
       [first, '-', last, ..] => (try CharSet.span(try Symbol.of(first), try Symbol.of(last)), 3)
