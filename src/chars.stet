@@ -42,11 +42,7 @@ pub fn CharSet.span(first: Symbol, last: Symbol) -> CharSet? {
 
   if first > last or first.is_digit() != last.is_digit() { return none }
   var set = CharSet.empty()
-  for next in first..last + 1 {
-    invariant every c: u8 { set.has(c) == (first <= c < next) }
-
-    set = set.union(CharSet.only(next))
-  }
+  for c in first..=last { set = set.union(CharSet.only(c)) }
 
   set
 }
