@@ -72,6 +72,14 @@ test "what's known of the model can settle a worn label" {
   })
 }
 
+test "the model question says how to write part of a name, since without * it's the whole name" {
+  with_operator(() => {
+    expect say("NEW KT2?-0700")
+      .ends_with("\nASK model What is the model? Write * for a part that's missing.\nOK")
+    expect say("ANSWER 300").contains("VERDICT unresolved\nREASON no_record ")
+  })
+}
+
 test "the hotline asks until it has a verdict" {
   with_operator(() => {
     expect say("NEW KT24-(8)123")
