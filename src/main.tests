@@ -80,6 +80,21 @@ test "the model question says how to write part of a name, since without * it's 
   })
 }
 
+test "whichever part of a model is missing, answering as the question says gets the true verdict" {
+  with_operator(() => {
+    (model, colour, verdict) = each(("K200", "white", "unaffected"), ("K300", "steel", "affected"))
+    for from in 0..model.size {
+      for to in from + 1..=model.size {
+        // This operator knows only the notation that the question gives.
+        gap = if say("NEW KT2?-0700").contains("*") { "*" } else { "" }
+        var reply = say("ANSWER {model[..from]}{gap}{model[to..]}")
+        if reply.contains("ASK colour ") { reply = say("ANSWER {colour}") }
+        expect reply.contains("VERDICT {verdict}\n")
+      }
+    }
+  })
+}
+
 test "the hotline asks until it has a verdict" {
   with_operator(() => {
     expect say("NEW KT24-(8)123")
