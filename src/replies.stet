@@ -70,7 +70,7 @@ fn show_form(case: Case) -> List<Text> {
 fn word_question(records: Catalog, topic: Topic) -> Text {
   match topic {
     :serial => "What is the serial number?"
-    :model => "What is the model? Part of its name may be enough."
+    :model => "What is the model? Write * for a part that's missing."
     :feature(name) => {
       feature = records.feature(name) else panic("the case was assessed against another catalog")
       var choices = copy feature.choices[..]
