@@ -1,10 +1,7 @@
 # Notes
 
 ## Open questions
-- **How far can a doubtful character be trusted?** Not at all, for now. It may be any character, since a wrong guess could clear a recalled appliance. An operator who can narrow it down writes `[38]`.
-- **Should a correction withdraw the answers that came after it?** They stand, since each is still something that the caller said of the appliance. That includes "character 5 is a 3" after the serial number is retyped.
-- **Should earlier callers be checked again when a recall grows?** A case meets a new catalog only when it's next opened. Until then, the lists go by its old verdict.
-- **Can a recalled range cover units that have no production record?** Only units in a run count, so an exact serial number outside every run is unresolved. A range that touches no run is taken for a typing mistake, and the server won't start.
+None.
 
 ## What must always hold
 1. I'm told that my appliance is unaffected only if production records match what I said, and none of them is recalled.
@@ -18,6 +15,10 @@
 9. What I type in brackets is either refused, or keeps every character that it names or spans as a possibility.
 
 ## Other rules
+- A doubtful character rules nothing out, since a wrong guess could clear a recalled appliance.
+- Later answers stand after a correction. That includes "character 5 is a 3" after the serial number is retyped.
+- A case meets a changed catalog when it's next opened. Until then, the lists go by its old verdict.
+- Only units in a production run count, so an exact serial number outside every run is unresolved. A recalled range that touches no run is refused, and the server won't start.
 - The best question is the one whose answer would settle the case for the most units. If none would alone, it's one of a set that would together, with none to spare. Ties go to the question that leaves the units least mixed, and then to the model, the features and the characters from left to right.
 - Rule 5 has two exceptions. If the search for such a set runs out of steps, which takes a very large or tangled catalog, the hotline asks a question that only narrows the units down. And if two readings of a label count what may be one character from opposite ends, that search uses only the count from the start.
 - A topic isn't asked about once it has an answer, even a partial one or "can't tell". Nor is a clear character or a missing stretch.
@@ -28,4 +29,4 @@
 - Spans may overlap if each has its own two ends, so `[1-3 3-5]` is 1 to 5. Brackets that name no character are refused.
 - A saved answer means what its SAID line shows, however it was typed.
 - After a refused NEW or OPEN, the connection has no current case.
-- A connection is closed after 30 idle minutes, or a line of over 1,024 bytes.
+- A connection is closed after 30 idle minutes, or a line of over 1,024 bytes. That counts what was typed, so spans can fit where their characters typed out wouldn't.

@@ -86,7 +86,9 @@ See [example/catalog.json](example/catalog.json). It's read at startup.
 - `features` are what a caller can be asked to look at. If a run leaves one out, its units may have any of the choices.
 - `recalls` have ranges, which apply to every model unless they name one.
 
-It may have 10,000 runs and 10,000 ranges that cut them into 50,000 pieces, and 20 features of 50 choices. A serial number may have 32 characters, of which 1 to 18 are digits. At those limits, a wholly unreadable label takes about two seconds, and a mostly readable one under 10 ms.
+**The runs must be complete.** Only units in a run count, so a worn label from a run that was left out can be cleared by the other units that it fits, even if the appliance is recalled. A recalled range that touches no run is refused, but the server can't otherwise tell that a run is missing.
+
+The catalog may have 10,000 runs and 10,000 ranges that cut them into 50,000 pieces, and 20 features of 50 choices. A serial number may have 32 characters, of which 1 to 18 are digits. At those limits, a wholly unreadable label takes about two seconds, and a mostly readable one under 10 ms.
 
 ## What's proved
 
