@@ -82,6 +82,12 @@ def make_hard_calls():
     operator = Operator()
     with timed("no character is readable"):
         operator.expect("NEW " + "?" * 32, "ASK #19")
+    with timed("every character is the widest span"):
+        spans = "[0-9A-Z]" * 32
+        operator.expect(f"NEW {spans}", "ASK #19")
+        operator.expect("ANSWER [" + "0-9" * 338 + "]", "SAID 2 #19 [0123456789]")
+        operator.expect(f"TELL serial {spans}", "SAID 3 serial [0123")
+        operator.expect(f"CORRECT 2 serial {spans}", "ASK #19")
     with timed("the whole label is missing"):
         operator.expect("NEW *", "REASON ambiguous")
     with timed("the lookahead runs out of steps"):
