@@ -100,7 +100,7 @@ For any catalog and any answers, whenever a case gets an outcome:
 - A correction replaces just that answer, and gives the same outcome as a case that had those answers from the start.
 - A form can be filled in exactly when the appliance is affected, and submitted exactly when it's also complete and hasn't been submitted before.
 
-If what's between a pair of square brackets is accepted, it stands for exactly the characters that it names or spans. Finding the brackets in the operator's line, and which contents are refused, are only tested.
+If what's between a pair of square brackets is accepted, it stands for exactly the characters that it names or spans. Getting that text out of the operator's line, with its hyphens kept and its spaces dropped, is only tested, and so is which texts are refused.
 
 ## What's only tested
 
