@@ -36,18 +36,27 @@ pub fn Answer.topic(self) -> Topic {
   }
 }
 
-// What an answer means: whether it could be true of the run's unit with this serial number.
+// What an answer means: whether it could be true of the run's unit with this serial number. The
+// verdict's claims rest on this, so it mustn't call the code that they judge.
 pub spec fn Answer.is_true_of(self, run: Run, serial: [u8]) -> Bool {
-  size = run.serials.shape.size
   match self {
-    :serial(label) => label.fits_size(size)
-      and every index, c in serial { index < size and label.mark_at(index, size).allows(c) }
-    :model(name) => name.matches(run.model)
+    :serial(label) => label.describes(serial)
+    :model(name) => name.describes(run.model)
     :feature(name, choice) => run.features.get(name) is some(choices) and choices.has(choice)
-    :character(position, mark) => {
-      position.index_in(size) is some(index) and serial.get(index) is some(c) and mark.allows(c)
-    }
+    :character(:from_start(n), mark) => n <= serial.size and mark.allows(serial[n - 1])
+    :character(:from_end(n), mark) => n <= serial.size and mark.allows(serial[serial.size - n])
     :unknown(_) => true
+  }
+}
+
+// A run may have been made in two colours, but one appliance can't have both.
+pub spec fn has_one_choice_each(said: [Answer]) -> Bool {
+  every answer in said {
+    every other in said {
+      if answer is :feature(name, choice) and other is :feature(other_name, other_choice) {
+        if name == other_name { choice == other_choice }
+      }
+    }
   }
 }
 
@@ -71,7 +80,7 @@ pub fn Answer.mark_at(self, index: Size, size: Size) -> Mark {
   }
 }
 
-// A run may have been made in two colours, but one appliance can't have both.
+// Whether the two give different choices for one feature.
 pub fn Answer.clashes_with(self, other: Answer) -> Bool {
   self is :feature(name, choice)
     and other is :feature(other_name, other_choice)

@@ -1,16 +1,17 @@
 // The production runs and the recalls that a label is checked against.
+import ./chars { Name }
 import ./serials { Number, Range }
 
 // Something that a caller can see for themselves, such as the colour or the kind of plug.
 pub data Feature { name: Text, question: Text, choices: Frozen<List<Text>> }
 
 // `features` has an entry for each of the catalog's, with every choice that a unit may have.
-pub data Run { model: Text, serials: Range, features: Map<Text, Frozen<List<Text>>> }
+pub data Run { model: Name, serials: Range, features: Map<Text, Frozen<List<Text>>> }
 
 pub data Recall { id: Text, remedy: Text, advice: Text }
 
 // `recall` is an index in the catalog's recalls. With no model, the range applies to all of them.
-pub data RecalledRange { recall: Size, model: Text?, serials: Range }
+pub data RecalledRange { recall: Size, model: Name?, serials: Range }
 
 pub spec fn RecalledRange.covers(self, run: Run, number: Int) -> Bool {
   (@model is none or @model == run.model)

@@ -2,7 +2,7 @@ fn between(first: Str, last: Str) -> Range {
   serials.parse_range(first, last) else panic("bad range")
 }
 
-fn recalled(recall: Size, first: Str, last: Str, take model: Text? = none) -> RecalledRange {
+fn recalled(recall: Size, first: Str, last: Str, take model: Name? = none) -> RecalledRange {
   RecalledRange { recall, model, serials: between(first, last) }
 }
 

@@ -95,7 +95,7 @@ fn RangeEntry.to_range(self, place: Str, recall: Size, runs: [Run]) -> RecalledR
   range
 }
 
-fn read_model(place: Str, name: Str) -> Text {
+fn read_model(place: Str, name: Str) -> chars.Name {
   problem = "needs a model of 1 to {chars.max_size} letters and digits"
   chars.parse_name(name) else fail Mistake { place, problem }
 }

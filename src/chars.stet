@@ -8,14 +8,16 @@ pub const max_size = 32
 
 pub type Symbol = u8 where it is '0'..='9' | 'A'..='Z'
 
+// A serial number or a model, in upper case and without its separators.
+pub type Name = Text where every c in it.bytes { c is '0'..='9' | 'A'..='Z' }
+
 pub fn is_separator(c: u8) -> Bool { c is ' ' | '-' | '/' | '.' }
 
 // Reads a whole serial number or model name. Case and separators mean nothing, so "kt-24 01" is the
 // same as "KT2401".
-pub fn parse_name(text: Str) -> Text? {
+pub fn parse_name(text: Str) -> Name? {
   name = text.upper_ascii().bytes.filter(c => not is_separator(c))
-  is_valid = 1 <= name.size <= max_size and name.all(c => alphabet.bytes.has(c))
-  if is_valid { name.into_text() } else { none }
+  if 1 <= name.size <= max_size { Name.of(try name.into_text()) } else { none }
 }
 
 // Bit 0 stands for '0', and the others follow in ASCII order, up to 'Z'.

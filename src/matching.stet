@@ -1,5 +1,5 @@
 // Finds the units on record that a caller's appliance could be.
-import ./answers { Answer, Topic }
+import ./answers { Answer, Topic, has_one_choice_each }
 import ./catalog { Catalog, Lot, Run, divides, is_recalled }
 import ./chars { CharSet, Symbol, alphabet }
 import ./serials { is_allowed, spelled }
@@ -8,9 +8,7 @@ import ./serials { is_allowed, spelled }
 pub spec fn could_be(said: [Answer], run: Run, number: Int) -> Bool {
   run.serials.first <= number <= run.serials.last
     and every answer in said { answer.is_true_of(run, spelled(run.serials.shape, number)) }
-    and every answer in said {
-      every other in said { not answer.clashes_with(other) }
-    }
+    and has_one_choice_each(said)
 }
 
 // Whether the appliance could be a unit on record that's recalled, or one that isn't.
@@ -79,9 +77,7 @@ pub fn find_matches(records: Catalog, said: [Answer]) -> List<Match> {
 
 fn matches_in_run(records: Catalog, index: Size, said: [Answer]) -> List<Match> {
   require index < records.runs.size
-  proved require every answer in said {
-    every other in said { not answer.clashes_with(other) }
-  }
+  proved require has_one_choice_each(said)
 
   claim every recalled: Bool {
     has_one(result, recalled) == could_be_in(said, records.runs[index], records, recalled)

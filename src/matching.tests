@@ -15,6 +15,7 @@ test "each kind of answer narrows the units down" {
   expect units_for([:feature("colour", "white")]) == (13_000, 2_000)
   expect units_for([:character(:from_end(4), :clear('9'))]) == (1_000, 0)
   expect units_for([:character(:from_start(8), :clear('0'))]) == (1_200, 300)
+  expect units_for([:character(:from_end(8), :doubtful('0'))]) == (12_000, 3_000)
 }
 
 test "answers that can't both be true match nothing" {

@@ -44,6 +44,15 @@ pub Mark is Shown {
 pub data Reading { head: List<Mark>, is_torn: Bool, tail: List<Mark> }
   where is_torn or tail.is_empty()
 
+// What a reading means: its head is at the start of the text, its tail is at the end, and only a
+// torn label has anything between them.
+pub spec fn Reading.describes(self, text: [u8]) -> Bool {
+  tail_start = text.size - @tail.size
+  (tail_start == @head.size or (@is_torn and tail_start > @head.size))
+    and every index, mark in @head { mark.allows(text[index]) }
+    and every index, mark in @tail { mark.allows(text[tail_start + index]) }
+}
+
 pub fn Reading.fits_size(self, size: Size) -> Bool {
   if @is_torn { size >= @head.size + @tail.size } else { size == @head.size }
 }
@@ -54,6 +63,8 @@ pub fn Reading.mark_at(self, index: Size, size: Size) -> Mark {
 }
 
 pub fn Reading.matches(self, text: [u8]) -> Bool {
+  claim if every c in text { c is '0'..='9' | 'A'..='Z' } { result == @describes(text) }
+
   @fits_size(text.size)
     and every index, c in text { @mark_at(index, text.size).possible_chars().has(c) }
 }

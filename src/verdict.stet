@@ -1,5 +1,5 @@
 // Decides where a case stands, from nothing but the catalog and the answers as they are now.
-import ./answers { Answer, Topic }
+import ./answers { Answer, Topic, has_one_choice_each }
 import ./catalog { Catalog, Run }
 import ./matching { Match, could_be_one, find_matches }
 import ./questions { next_question }
@@ -59,7 +59,7 @@ pub proof fn contradiction_is_unresolved(
   second: Size,
 ) {
   require first < said.size, second < said.size
-  require said[first].clashes_with(said[second]) or every run in records.runs {
+  require not has_one_choice_each([said[first], said[second]]) or every run in records.runs {
     every number: Int {
       serial = spelled(run.serials.shape, number)
       not (said[first].is_true_of(run, serial) and said[second].is_true_of(run, serial))
