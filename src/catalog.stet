@@ -58,10 +58,20 @@ pub spec fn is_lot_of(lot: Lot, run: Run, ranges: [RecalledRange]) -> Bool {
     and every number in lot.serials.first..=lot.serials.last {
       lot.is_recalled() == is_recalled(run, number, ranges)
     }
+    and every number in lot.serials.first..=lot.serials.last {
+      every recall: Size {
+        lot.recalls.has(recall) == is_under(recall, run, number, ranges)
+      }
+    }
+    and every recall: Size { lot.recalls.count_of(recall) <= 1 }
 }
 
 pub spec fn is_recalled(run: Run, number: Int, ranges: [RecalledRange]) -> Bool {
   any range in ranges { range.covers(run, number) }
+}
+
+pub spec fn is_under(recall: Int, run: Run, number: Int, ranges: [RecalledRange]) -> Bool {
+  any range in ranges { range.recall == recall and range.covers(run, number) }
 }
 
 // The work for each answer grows with the number of lots.
@@ -113,7 +123,12 @@ fn lot_from(first: Number, run: Run, overlapping: [RecalledRange]) -> Lot {
   claim result.serials.first == first and is_lot_of(result, run, overlapping)
 
   var last = run.serials.last, recalls = List<Size>()
-  for range in overlapping {
+  for at, range in overlapping {
+    invariant every recall: Size { recalls.count_of(recall) <= 1 }
+    invariant every recall: Size {
+      recalls.has(recall) == is_under(recall, run, first, overlapping[..at])
+    }
+
     if range.serials.first > first {
       last = min(last, range.serials.first - 1)
     } else if range.serials.last >= first {

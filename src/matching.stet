@@ -1,6 +1,6 @@
 // Finds the units on record that a caller's appliance could be.
 import ./answers { Answer, Topic, has_one_choice_each }
-import ./catalog { Catalog, Lot, Run, divides, is_recalled }
+import ./catalog { Catalog, Lot, Run, divides, is_lot_of, is_recalled, is_under }
 import ./chars { CharSet, Symbol, alphabet }
 import ./serials { is_allowed, spelled }
 
@@ -19,6 +19,15 @@ pub spec fn could_be_one(said: [Answer], records: Catalog, recalled: Bool) -> Bo
 pub spec fn could_be_in(said: [Answer], run: Run, records: Catalog, recalled: Bool) -> Bool {
   any number: Int {
     could_be(said, run, number) and is_recalled(run, number, records.ranges) == recalled
+  }
+}
+
+// Whether the appliance could be a unit on record that this recall covers, or one that it doesn't.
+pub spec fn could_be_under(said: [Answer], records: Catalog, recall: Int, covered: Bool) -> Bool {
+  any run in records.runs {
+    any number: Int {
+      could_be(said, run, number) and is_under(recall, run, number, records.ranges) == covered
+    }
   }
 }
 
@@ -52,11 +61,36 @@ pub fn Match.for_each_reply(self, records: Catalog, topic: Topic, visit: fn(Str,
   }
 }
 
+// Whether these are all the lots with a unit that the appliance could be, and no others.
+pub spec fn are_matches(matches: [Match], records: Catalog, said: [Answer]) -> Bool {
+  every found in matches { found.is_sound(records, said) }
+    and every index in 0..records.runs.size { miss_nothing(matches, records, index, said) }
+}
+
+pub spec fn Match.is_sound(self, records: Catalog, said: [Answer]) -> Bool {
+  records.runs.get(@run) is some(run)
+    and is_lot_of(@lot, run, records.ranges)
+    and any number in @lot.serials.first..=@lot.serials.last { could_be(said, run, number) }
+}
+
+pub spec fn miss_nothing(matches: [Match], records: Catalog, index: Int, said: [Answer]) -> Bool {
+  records.runs.get(index) is some(run) and every number: Int {
+    if could_be(said, run, number) {
+      any found in matches { found.holds(index, number) }
+    }
+  }
+}
+
+pub spec fn Match.holds(self, run: Int, number: Int) -> Bool {
+  @run == run and @lot.serials.first <= number <= @lot.serials.last
+}
+
 pub spec fn has_one(matches: [Match], recalled: Bool) -> Bool {
   any found in matches { found.lot.is_recalled() == recalled }
 }
 
 pub fn find_matches(records: Catalog, said: [Answer]) -> List<Match> {
+  claim are_matches(result, records, said)
   claim every recalled: Bool {
     has_one(result, recalled) == could_be_one(said, records, recalled)
   }
@@ -64,10 +98,8 @@ pub fn find_matches(records: Catalog, said: [Answer]) -> List<Match> {
   if said.any(answer => said.any(other => answer.clashes_with(other))) { return [] }
   var matches = List<Match>()
   for index in 0..records.runs.size {
-    invariant every recalled: Bool {
-      has_one(matches, recalled)
-        == any done in 0..index { could_be_in(said, records.runs[done], records, recalled) }
-    }
+    invariant every found in matches { found.is_sound(records, said) }
+    invariant every done in 0..index { miss_nothing(matches, records, done, said) }
 
     matches.append(matches_in_run(records, index, said))
   }
@@ -79,9 +111,8 @@ fn matches_in_run(records: Catalog, index: Size, said: [Answer]) -> List<Match> 
   require index < records.runs.size
   proved require has_one_choice_each(said)
 
-  claim every recalled: Bool {
-    has_one(result, recalled) == could_be_in(said, records.runs[index], records, recalled)
-  }
+  claim every found in result { found.is_sound(records, said) }
+  claim miss_nothing(result, records, index, said)
 
   run = records.runs[index]
   if not said.all(answer => answer.admits(run)) { return [] }
@@ -96,9 +127,10 @@ fn matches_in_run(records: Catalog, index: Size, said: [Answer]) -> List<Match> 
   prove divides(lots, run, records.ranges)
   var matches = List<Match>()
   for at, lot in lots {
-    invariant every recalled: Bool {
-      has_one(matches, recalled) == any done in 0..at {
-        lots[done].is_recalled() == recalled and has_allowed(lots[done], allowed)
+    invariant every found in matches { found.is_sound(records, said) }
+    invariant every done in 0..at {
+      if has_allowed(lots[done], allowed) {
+        any found in matches { found.run == index and found.lot == lots[done] }
       }
     }
 

@@ -1,7 +1,7 @@
 // Decides where a case stands, from nothing but the catalog and the answers as they are now.
 import ./answers { Answer, Topic, has_one_choice_each }
 import ./catalog { Catalog, Run }
-import ./matching { Match, could_be_one, find_matches }
+import ./matching { Match, are_matches, could_be, could_be_one, could_be_under, find_matches }
 import ./questions { next_question }
 import ./serials { spelled }
 
@@ -20,6 +20,23 @@ pub fn Outcome.recalls(self) -> List<Text> {
   if self is :affected(listed) { listed.map(notice => notice.recall) } else { [] }
 }
 
+// Whether these are just the notices that the caller should get.
+pub spec fn are_due(listed: [Notice], records: Catalog, said: [Answer]) -> Bool {
+  every index in 0..records.recalls.size {
+    if due_notice(records, said, index) is some(notice) { listed.has(notice) }
+  }
+    and every notice in listed {
+      any index in 0..records.recalls.size { due_notice(records, said, index) == notice }
+    }
+}
+
+// A recall is named if it covers a unit that fits, and is certain if it covers all of them.
+spec fn due_notice(records: Catalog, said: [Answer], index: Int) -> Notice? {
+  recall = records.recalls.get(index) else return none
+  if not could_be_under(said, records, index, true) { return none }
+  Notice { recall: recall.id, is_certain: not could_be_under(said, records, index, false) }
+}
+
 pub fn assess(records: Catalog, said: [Answer]) -> Outcome {
   spec could_be_recalled = could_be_one(said, records, true)
   spec could_be_safe = could_be_one(said, records, false)
@@ -28,11 +45,15 @@ pub fn assess(records: Catalog, said: [Answer]) -> Outcome {
   claim (result is :affected(_)) == (could_be_recalled and not could_be_safe)
   claim (result is :unresolved(:no_record(_) | :contradiction(_)))
     == not (could_be_safe or could_be_recalled)
+  claim if result is :affected(listed) { are_due(listed, records, said) }
 
   matches = find_matches(records, said)
   if matches.is_empty() { return :unresolved(why_nothing_matches(records, said)) }
   if matches.all(found => not found.lot.is_recalled()) { return :unaffected }
-  if matches.all(found => found.lot.is_recalled()) { return :affected(notices(records, matches)) }
+  if matches.all(found => found.lot.is_recalled()) {
+    return :affected(notices(records, matches, proof_only(said)))
+  }
+
   :asking(next_question(records, said, matches) else return :unresolved(:ambiguous))
 }
 
@@ -49,6 +70,30 @@ pub proof fn recalled_unit_is_never_cleared(
   require every answer in said { answer.is_true_of(run, spelled(run.serials.shape, number)) }
 
   claim if assess(records, said) returns outcome { outcome is not :unaffected }
+}
+
+// An affected caller whose answers are true hears of each recall of their own unit, and is never
+// told that a recall is certain unless their unit is under it.
+pub proof fn remedy_suits_the_unit(records: Catalog, said: [Answer], run: Run, number: Int) {
+  require records.runs.has(run), could_be(said, run, number)
+
+  claim if assess(records, said) returns :affected(listed) {
+    every range in records.ranges {
+      if range.covers(run, number) and records.recalls.get(range.recall) is some(recall) {
+        any notice in listed { notice.recall == recall.id }
+      }
+    }
+  }
+
+  claim if assess(records, said) returns :affected(listed) {
+    every notice in listed {
+      if notice.is_certain {
+        any range in records.ranges {
+          range.covers(run, number) and records.recalls.get(range.recall)?.id == notice.recall
+        }
+      }
+    }
+  }
 }
 
 // If no appliance could make both of two answers true, no other answer can bring a verdict.
@@ -69,14 +114,53 @@ pub proof fn contradiction_is_unresolved(
   claim if assess(records, said) returns outcome { outcome is :unresolved(_) }
 }
 
-fn notices(records: Catalog, matches: [Match]) -> List<Notice> {
+// All the units of a lot have the same recalls, so it's enough to look at the lots.
+proof fn lots_decide(
+  records: Catalog,
+  said: [Answer],
+  matches: [Match],
+  recall: Size,
+  covered: Bool,
+) {
+  require are_matches(matches, records, said)
+
+  claim could_be_under(said, records, recall, covered)
+    == any found in matches { found.lot.recalls.has(recall) == covered }
+}
+
+fn notices(records: Catalog, matches: [Match], said: ProofOnly<List<Answer>>) -> List<Notice> {
+  proved require are_matches(matches, records, said)
+
+  claim are_due(result, records, said)
+
   var lots_covered = List.filled(records.recalls.size, 0)
-  for found in matches {
-    for recall in found.lot.recalls { lots_covered[recall] += 1 }
+  for at, found in matches {
+    invariant every index, count in lots_covered {
+      count == matches[..at].count(each => each.lot.recalls.has(index))
+    }
+
+    spec before = lots_covered
+    for done, recall in found.lot.recalls {
+      invariant every index, count in lots_covered {
+        count == before[index] + found.lot.recalls[..done].count_of(index)
+      }
+
+      lots_covered[recall] += 1
+    }
   }
 
   var listed = List<Notice>()
   for recall, count in lots_covered {
+    invariant every index in 0..recall {
+      if due_notice(records, said, index) is some(notice) { listed.has(notice) }
+    }
+
+    invariant every notice in listed {
+      any index in 0..recall { due_notice(records, said, index) == notice }
+    }
+
+    proof lots_decide(records, said, matches, recall, true)
+    proof lots_decide(records, said, matches, recall, false)
     if count == 0 { continue }
     listed.push(Notice { recall: records.recalls[recall].id, is_certain: count == matches.size })
   }
