@@ -35,6 +35,7 @@ pub Case is store.Row
 
 pub fn Case.new(records: Catalog, take first: Answer) -> Case {
   claim result.said == [first] and result.outcome == assess(records, result.said)
+  claim result.form == Form {} and result.review is none
   claim if result.outcome is :unresolved(_) { result.needs_review() }
 
   said: List<Answer> = [first]
@@ -78,6 +79,7 @@ pub fn Case.reassess(edit self, records: Catalog) {
 // This works after the form is submitted too, so that a wrong address can be mended.
 pub fn Case.fill_in(edit self, records: Catalog, field: Field, take value: Line) {
   claim succeeds == (@outcome is :affected(_))
+  claim @form == if succeeds { (old @form).with_field(field, value) } else { old @form }
   claim @said == old @said and @outcome == assess(records, @said)
 
   @reassess(records)
@@ -92,6 +94,8 @@ pub fn Case.submit(edit self, records: Catalog) {
 
   claim succeeds == (@outcome is :affected(_) and is_complete and not before.is_submitted())
   claim @form.is_submitted() == (succeeds or before.is_submitted())
+  claim @form
+    == if succeeds { Form { ..before, submitted_for: @outcome.recalls() } } else { before }
   claim @said == old @said and @outcome == assess(records, @said)
 
   @reassess(records)

@@ -18,7 +18,23 @@ pub fn Form.get(self, field: Field) -> Line? {
   }
 }
 
+pub spec fn Form.with_field(self, field: Field, value: Line) -> Form {
+  match field {
+    :name => Form { ..self, name: value }
+    :contact => Form { ..self, contact: value }
+    :address => Form { ..self, address: value }
+  }
+}
+
+// Filling in a field can't lose another one, or make the value show up under the wrong name.
+pub proof fn field_reads_back(form: Form, field: Field, value: Line, asked: Field) {
+  claim form.with_field(field, value).get(asked)
+    == if asked == field { value } else { form.get(asked) }
+}
+
 pub fn Form.set(edit self, field: Field, take value: Line) {
+  claim self == (old self).with_field(field, value)
+
   match field {
     :name => @name = value
     :contact => @contact = value

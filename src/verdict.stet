@@ -16,7 +16,13 @@ pub type Reason =
   | contradiction(List<Size>)  // No unit fits all of these, but some do if any is left out.
   | ambiguous  // Both recalled and other units fit, and no question could settle it.
 
+pub spec fn Outcome.names(self, id: Text) -> Bool {
+  self is :affected(listed) and any notice in listed { notice.recall == id }
+}
+
 pub fn Outcome.recalls(self) -> List<Text> {
+  claim every id: Text { result.has(id) == @names(id) }
+
   if self is :affected(listed) { listed.map(notice => notice.recall) } else { [] }
 }
 
