@@ -110,7 +110,15 @@ pub fn Case.is_owed_remedy(self) -> Bool { @form.is_submitted() and @outcome is 
 // ## Review
 
 // If a case's recalls change after its form is submitted, the wrong remedy may be on its way.
+pub spec fn Case.is_due_for_review(self) -> Bool {
+  has_other_recalls = @form.submitted_for is some(ids)
+    and any id: Text { ids.has(id) != @outcome.names(id) }
+  @review is none and (@outcome is :unresolved(_) or has_other_recalls)
+}
+
 pub fn Case.needs_review(self) -> Bool {
+  claim result == @is_due_for_review()
+
   form_is_stale =
     @form.submitted_for is some(recalls) and Set.of(recalls) != Set.of(@outcome.recalls())
   @review is none and (@outcome is :unresolved(_) or form_is_stale)

@@ -9,10 +9,21 @@ pub type CaseId = distinct Int
 // The lists of cases that someone has to act on.
 pub type Worklist = reviews | forms
 
+spec fn Worklist.should_hold(self, case: Case) -> Bool {
+  match self {
+    :reviews => case.is_due_for_review()
+    :forms => case.outcome is :affected(_) and case.form.submitted_for is not none
+  }
+}
+
 data CaseIndexes { worklist: store.Index<Text> }
 
 CaseIndexes is store.Indexes<CaseId, Case> {
   fn add_keys(edit self, _id: CaseId, case: Case) {
+    claim every list: Worklist {
+      @worklist.has(list.name) == ((old @worklist).has(list.name) or list.should_hold(case))
+    }
+
     if case.needs_review() { @worklist.add(Worklist.reviews.name) }
     if case.is_owed_remedy() { @worklist.add(Worklist.forms.name) }
   }
@@ -53,5 +64,29 @@ pub fn State.cases_on(
   after: CaseId,
   limit: Size,
 ) -> List<(CaseId, Case)> {
-  @cases.all_with_key(it => it.worklist, worklist.name).after(after).limit(limit).to_list()
+  // These are the cases that `add_keys` has put on the list.
+  spec held = @cases.rows_with(it => it.worklist, worklist.name)
+
+  claim result.size <= limit and every at in 1..result.size { result[at - 1].0 < result[at].0 }
+  claim every (id, case) in result {
+    id > after and @cases.row(id) == case and worklist.should_hold(case)
+  }
+
+  // A case is left out only if the page is full of earlier ones.
+  claim every id: CaseId {
+    if id > after and held.has(id) and not any item in result { item.0 == id } {
+      result.size == limit and every item in result { item.0 < id }
+    }
+  }
+
+  later = @cases.all_with_key(it => it.worklist, worklist.name).after(after)
+  prove every id: CaseId {
+    if later.plan.rows.has(id) { id > after }
+  }
+
+  prove every id: CaseId {
+    if held.has(id) and id > after { later.plan.rows.has(id) }
+  }
+
+  later.limit(limit).to_list()
 }
