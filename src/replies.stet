@@ -9,32 +9,109 @@ import ./verdict { Notice, Outcome, Reason }
 
 pub const page_size = 100
 
+// Whether the VERDICT and RECALL lines give this outcome, all of it and nothing else.
+spec fn report(lines: [Text], outcome: Outcome, records: Catalog) -> Bool {
+  (outcome is :asking(_) or any line in lines { states(line, outcome) })
+    and every line in lines {
+      if is_of_verdict(line) { belongs(line, outcome, records) }
+    }
+    and if outcome is :affected(listed) {
+      every notice in listed {
+        any line in lines { announces(line, notice, records) }
+      }
+    }
+}
+
+spec fn is_of_verdict(line: Str) -> Bool {
+  line.starts_with("VERDICT") or line.starts_with("RECALL")
+}
+
+spec fn have_no_verdict(lines: [Text]) -> Bool {
+  every line in lines { not is_of_verdict(line) }
+}
+
+spec fn belongs(line: Str, outcome: Outcome, records: Catalog) -> Bool {
+  states(line, outcome)
+    or (outcome is :affected(listed) and any notice in listed { announces(line, notice, records) })
+}
+
+spec fn states(line: Str, outcome: Outcome) -> Bool {
+  match outcome {
+    :asking(_) => false
+    :affected(_) => line == "VERDICT affected"
+    :unaffected => line == "VERDICT unaffected"
+    :unresolved(_) => line == "VERDICT unresolved"
+  }
+}
+
+// Whether the line gives the notice, with the remedy that the catalog has for its recall.
+spec fn announces(line: Str, notice: Notice, records: Catalog) -> Bool {
+  certainty = if notice.is_certain { "certain" } else { "possible" }
+  any recall in records.recalls {
+    recall.id == notice.recall
+      and line == "RECALL {recall.id} {certainty} {recall.remedy} {recall.advice}"
+  }
+}
+
 // The case must have been assessed against this catalog.
 pub fn show_case(records: Catalog, id: CaseId, case: Case) -> List<Text> {
-  var lines: List<Text> = ["CASE {id}"]
-  for index, answer in case.said { lines.push("SAID {index + 1} {show_answer(answer)}") }
+  claim result.first() == "CASE {id}"
 
-  match case.outcome {
-    :asking(topic) => lines.push("ASK {show_topic(topic)} {word_question(records, topic)}")
-    :affected(notices) => {
-      lines.push("VERDICT affected")
-      for notice in notices { lines.push(show_notice(records, notice)) }
-    }
-    :unaffected => lines.push("VERDICT unaffected")
-    :unresolved(reason) => {
-      lines.push("VERDICT unresolved")
-      lines.push("REASON {explain(reason)}")
-    }
+  // These are the numbers that CORRECT goes by.
+  claim every index, answer in case.said {
+    result.get(index + 1) == "SAID {index + 1} {show_answer(answer)}"
   }
 
+  claim report(result, case.outcome, records)
+
+  var lines: List<Text> = ["CASE {id}"]
+  for index, answer in case.said {
+    invariant have_no_verdict(lines)
+
+    lines.push("SAID {index + 1} {show_answer(answer)}")
+  }
+
+  lines.append(show_outcome(records, case.outcome))
   lines.append(show_form(case))
   if case.needs_review() { lines.push("REVIEW waiting") }
   if case.review is some(review) { lines.push("REVIEW done {review.operator} {review.note}") }
   lines
 }
 
+fn show_outcome(records: Catalog, outcome: Outcome) -> List<Text> {
+  claim report(result, outcome, records)
+
+  match outcome {
+    :asking(topic) => ["ASK {show_topic(topic)} {word_question(records, topic)}"]
+    :affected(notices) => {
+      var lines: List<Text> = ["VERDICT affected"]
+      for at, notice in notices {
+        invariant lines.size == at + 1 and lines[0] == "VERDICT affected"
+        invariant every done in 0..at { announces(lines[done + 1], notices[done], records) }
+        invariant every done in 1..lines.size { announces(lines[done], notices[done - 1], records) }
+
+        lines.push(show_notice(records, notice))
+      }
+
+      lines
+    }
+    :unaffected => ["VERDICT unaffected"]
+    :unresolved(reason) => ["VERDICT unresolved", "REASON {explain(reason)}"]
+  }
+}
+
 // Shows a page. If there are more cases than fit, the last line says where to go on from.
 pub fn show_list(listed: [(CaseId, Case)]) -> List<Text> {
+  claim result.size == min(listed.size, page_size + 1)
+  claim every at, line in result {
+    line
+      == if at < page_size {
+        "ITEM {listed[at].0} {summarize(listed[at].1.outcome)}"
+      } else {
+        "MORE {listed[at - 1].0}"
+      }
+  }
+
   var lines =
     listed.first_items(page_size).map(((id, case)) => "ITEM {id} {summarize(case.outcome)}")
   if listed.size > page_size { lines.push("MORE {listed[page_size - 1].0}") }
@@ -51,6 +128,8 @@ fn summarize(outcome: Outcome) -> Text {
 }
 
 fn show_form(case: Case) -> List<Text> {
+  claim have_no_verdict(result)
+
   missing = case.form.missing().map(field => field.name)
   status = match (case.outcome is :affected(_), case.form.is_submitted()) {
     (false, false) => return []
@@ -61,6 +140,8 @@ fn show_form(case: Case) -> List<Text> {
 
   var lines: List<Text> = ["FORM {status}"]
   for field in Field.all {
+    invariant have_no_verdict(lines)
+
     if case.form.get(field) is some(value) { lines.push("FIELD {field.name} {value}") }
   }
 
@@ -84,6 +165,8 @@ fn word_question(records: Catalog, topic: Topic) -> Text {
 }
 
 fn show_notice(records: Catalog, notice: Notice) -> Text {
+  claim announces(result, notice, records)
+
   recall = records.recalls.first_where(each => each.id == notice.recall)
     else panic("the case was assessed against another catalog")
   certainty = if notice.is_certain { "certain" } else { "possible" }
