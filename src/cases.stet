@@ -33,6 +33,11 @@ pub type Case {
 
 pub Case is store.Row
 
+// Whether the outcome is the one that these answers get from this catalog.
+pub spec fn Case.is_assessed(self, records: Catalog) -> Bool {
+  if assess(records, @said) returns outcome { outcome == @outcome }
+}
+
 pub fn Case.new(records: Catalog, take first: Answer) -> Case {
   claim result.said == [first] and result.outcome == assess(records, result.said)
   claim result.form == Form {} and result.review is none
@@ -48,6 +53,8 @@ pub fn Case.add(edit self, records: Catalog, take answer: Answer) {
     @said == old @said + [answer] and @outcome == assess(records, @said)
   }
 
+  claim @form == old @form
+
   if @said.size >= max_answers { fail Refusal.too_many }
   @said.push(answer)
   @review = none
@@ -59,6 +66,7 @@ pub fn Case.correct(edit self, records: Catalog, index: Size, take answer: Answe
   require index < @said.size
 
   claim @said == (old @said).with_item_at(index, answer) and @outcome == assess(records, @said)
+  claim @form == old @form
 
   @said[index] = answer
   @review = none
@@ -68,6 +76,7 @@ pub fn Case.correct(edit self, records: Catalog, index: Size, take answer: Answe
 // The catalog may have changed since the case was saved.
 pub fn Case.reassess(edit self, records: Catalog) {
   claim @said == old @said and @outcome == assess(records, @said)
+  claim @form == old @form
 
   outcome = assess(records, @said)
   if outcome != @outcome { @review = none }
@@ -126,7 +135,9 @@ pub fn Case.needs_review(self) -> Bool {
 
 // A review takes the case off the list. Only the answers can change its verdict.
 pub fn Case.mark_reviewed(edit self, take review: Review) {
-  claim @said == old @said and @outcome == old @outcome
+  claim @said == old @said and @outcome == old @outcome and @form == old @form
+  claim succeeds == old @is_due_for_review()
+  claim if succeeds { @review == review }
 
   if not @needs_review() { fail Refusal.no_review }
   @review = review

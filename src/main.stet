@@ -11,8 +11,14 @@ import server/listener
 import server/saved_state
 import ./catalog { Catalog }
 import ./catalog_file { CatalogFile }
+import ./session { Session }
 import ./state { database }
 import ./talk
+
+// A case is saved only by `Session.run`, whose claims say what each command may save.
+claim never uses saved_state.Database.change except [state.save_new, state.save_edit]
+claim never uses state.save_new except [Session.run]
+claim never uses state.save_edit except [Session.run]
 
 data Options is cli.Cli {
   listen: net.Address,  // where operators connect

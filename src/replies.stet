@@ -9,11 +9,21 @@ import ./verdict { Notice, Outcome, Reason }
 
 pub const page_size = 100
 
-// Whether the VERDICT and RECALL lines give this outcome, all of it and nothing else.
+// Whether the lines give the case's number, its answers under the numbers that CORRECT goes by, and
+// its outcome.
+pub spec fn are_about(lines: [Text], records: Catalog, id: CaseId, case: Case) -> Bool {
+  lines.first() == "CASE {id}"
+    and every index, answer in case.said {
+      if show_answer(answer) returns shown { lines.get(index + 1) == "SAID {index + 1} {shown}" }
+    }
+    and report(lines, case.outcome, records)
+}
+
+// Whether the ASK, VERDICT and RECALL lines give this outcome, all of it and nothing else.
 spec fn report(lines: [Text], outcome: Outcome, records: Catalog) -> Bool {
-  (outcome is :asking(_) or any line in lines { states(line, outcome) })
+  any line in lines { states(line, outcome) }
     and every line in lines {
-      if is_of_verdict(line) { belongs(line, outcome, records) }
+      if is_of_outcome(line) { belongs(line, outcome, records) }
     }
     and if outcome is :affected(listed) {
       every notice in listed {
@@ -22,12 +32,12 @@ spec fn report(lines: [Text], outcome: Outcome, records: Catalog) -> Bool {
     }
 }
 
-spec fn is_of_verdict(line: Str) -> Bool {
-  line.starts_with("VERDICT") or line.starts_with("RECALL")
+spec fn is_of_outcome(line: Str) -> Bool {
+  line.starts_with("ASK") or line.starts_with("VERDICT") or line.starts_with("RECALL")
 }
 
-spec fn have_no_verdict(lines: [Text]) -> Bool {
-  every line in lines { not is_of_verdict(line) }
+spec fn have_no_outcome(lines: [Text]) -> Bool {
+  every line in lines { not is_of_outcome(line) }
 }
 
 spec fn belongs(line: Str, outcome: Outcome, records: Catalog) -> Bool {
@@ -37,7 +47,7 @@ spec fn belongs(line: Str, outcome: Outcome, records: Catalog) -> Bool {
 
 spec fn states(line: Str, outcome: Outcome) -> Bool {
   match outcome {
-    :asking(_) => false
+    :asking(topic) => line.starts_with("ASK {show_topic(topic)} ")
     :affected(_) => line == "VERDICT affected"
     :unaffected => line == "VERDICT unaffected"
     :unresolved(_) => line == "VERDICT unresolved"
@@ -55,18 +65,11 @@ spec fn announces(line: Str, notice: Notice, records: Catalog) -> Bool {
 
 // The case must have been assessed against this catalog.
 pub fn show_case(records: Catalog, id: CaseId, case: Case) -> List<Text> {
-  claim result.first() == "CASE {id}"
-
-  // These are the numbers that CORRECT goes by.
-  claim every index, answer in case.said {
-    result.get(index + 1) == "SAID {index + 1} {show_answer(answer)}"
-  }
-
-  claim report(result, case.outcome, records)
+  claim are_about(result, records, id, case)
 
   var lines: List<Text> = ["CASE {id}"]
   for index, answer in case.said {
-    invariant have_no_verdict(lines)
+    invariant have_no_outcome(lines)
 
     lines.push("SAID {index + 1} {show_answer(answer)}")
   }
@@ -128,7 +131,7 @@ fn summarize(outcome: Outcome) -> Text {
 }
 
 fn show_form(case: Case) -> List<Text> {
-  claim have_no_verdict(result)
+  claim have_no_outcome(result)
 
   missing = case.form.missing().map(field => field.name)
   status = match (case.outcome is :affected(_), case.form.is_submitted()) {
@@ -140,7 +143,7 @@ fn show_form(case: Case) -> List<Text> {
 
   var lines: List<Text> = ["FORM {status}"]
   for field in Field.all {
-    invariant have_no_verdict(lines)
+    invariant have_no_outcome(lines)
 
     if case.form.get(field) is some(value) { lines.push("FIELD {field.name} {value}") }
   }

@@ -1,16 +1,16 @@
 // Carries out an operator's requests. Each one that changes a case is one change to the store, and
 // its reply shows the case as that change left it.
 import cores
-import server/rules
 import ./answers { Answer, Topic }
 import ./cases { Case, Review }
 import ./catalog { Catalog }
-import ./forms { Field }
+import ./edits { Edit }
+import ./forms { Field, Form }
 import ./notation { parse_answer, parse_statement }
 import ./protocol { Request, parse_number }
 import ./refusal { Refusal }
 import ./replies
-import ./state { CaseId, database }
+import ./state { CaseId, State, database }
 import ./words { Line }
 
 pub type Session {
@@ -26,6 +26,38 @@ pub fn Session.new(take operator: Text) -> Session { Session { operator } }
 
 // Returns the lines of the reply.
 pub fn Session.run(edit self, records: Catalog, request: Request) -> List<Text> {
+  // A request saves just what it asks for.
+  claim before state.save_new(case) { starts(records, request, case) }
+  claim before Session.update_case(_, _, id, change) {
+    (old self).target(request) == id and (old self).asks_for(records, request, change)
+  }
+
+  claim never uses state.save_edit except [Session.update_case]
+  claim state.save_new.calls.size + Session.update_case.calls.size <= 1
+
+  // The reply shows what was saved.
+  claim if succeeds and (old self).target(request) is some(id) {
+    @case == id and last Session.update_case returned lines and lines == result
+  }
+
+  claim if succeeds and request is :new(_) {
+    last state.save_new(case) returned id and @shows(records, id, case, result)
+  }
+
+  claim if succeeds and request is :list(asked, number) {
+    last State.cases_on(_, worklist, after, limit) returned page
+      and worklist == asked
+      and Int(after) == (number.parse_digits(10) else 0)
+      and limit == replies.page_size + 1
+      and last replies.show_list(listed) returned lines
+      and listed == page
+      and lines == result
+  }
+
+  // Only NEW and OPEN change which case is the current one.
+  claim if fails and request is :new(_) | :open(_) { @case is none and @question is none }
+  claim if request is not :new(_) | :open(_) { @case == old @case }
+
   match request {
     :help => [protocol.help]
     :quit => []
@@ -33,39 +65,35 @@ pub fn Session.run(edit self, records: Catalog, request: Request) -> List<Text> 
       @leave_case()
       label = parse_answer(records, :serial, serial)
       case = cores.compute(() => Case(records, label)) else fail Refusal.not_saved
-      id = database.change(rules.no_caller(), (state, _) => state.add_case(case))
+      id = state.save_new(case)
       @present(records, id, case)
     }
     :open(number) => {
       @leave_case()
-      @update_case(records, CaseId(parse_number(number)), case => case.reassess(records))
+      @update_case(records, CaseId(parse_number(number)), :reassess)
     }
-    :tell(topic, value) => @add_answer(records, parse_statement(records, topic, value))
+    :tell(topic, value) => @update(records, :add(parse_statement(records, topic, value)))
     :answer(value) => {
       topic = @question else fail Refusal.no_question
-      @add_answer(records, parse_answer(records, topic, value))
+      @update(records, :add(parse_answer(records, topic, value)))
     }
     :correct(number, topic, value) => {
       index = parse_number(number) - 1
-      answer = parse_statement(records, topic, value)
-      @update(records, case => {
-        if not 0 <= index < case.said.size { fail Refusal.no_answer }
-        case.correct(records, index, answer)
-      })
+      @update(records, :correct(index, parse_statement(records, topic, value)))
     }
     :form(name, value) => {
       field = Field.from_name(name.lower_ascii()) else fail Refusal.field
       line = Line.of(value) else fail Refusal.text
-      @update(records, case => case.fill_in(records, field, line))
+      @update(records, :fill_in(field, line))
     }
-    :submit => @update(records, case => case.submit(records))
+    :submit => @update(records, :submit)
     :list(worklist, number) => {
       after = CaseId(if number == "" { 0 } else { parse_number(number) })
       replies.show_list(database.state().cases_on(worklist, after, replies.page_size + 1))
     }
     :reviewed(note) => {
       review = Review { operator: @operator, note: Line.of(note) else fail Refusal.text }
-      @update(records, case => case.mark_reviewed(review))
+      @update(records, :mark_reviewed(review))
     }
   }
 }
@@ -74,35 +102,93 @@ pub fn Session.run(edit self, records: Catalog, request: Request) -> List<Text> 
 // case.
 fn Session.leave_case(edit self) { self = Session(@operator) }
 
-fn Session.add_answer(edit self, records: Catalog, answer: Answer) -> List<Text> {
-  @update(records, case => case.add(records, answer))
-}
-
-type Edit = pure fn(edit Case) fails Refusal uses nothing
-
-fn Session.update(edit self, records: Catalog, make_edit: Edit) -> List<Text> {
-  @update_case(records, @case else fail Refusal.no_case, make_edit)
+fn Session.update(edit self, records: Catalog, change: Edit) -> List<Text> {
+  @update_case(records, @case else fail Refusal.no_case, change)
 }
 
 // A vague label can take a second to assess against a large catalog. So the edit is made to a copy,
 // on another thread, and is made again if another operator has changed the case meanwhile.
-fn Session.update_case(edit self, records: Catalog, id: CaseId, make_edit: Edit) -> List<Text> {
+fn Session.update_case(edit self, records: Catalog, id: CaseId, change: Edit) -> List<Text> {
+  claim before state.save_edit(key, was, now) { key == id and change.turns(records, was, now) }
+
+  // However often it's tried, the edit is saved at most once.
+  claim before state.save_edit {
+    not state.save_edit returned true and state.save_edit never failed
+  }
+
+  // The reply shows the edited case, and only once it's saved or was found to be saved already.
+  claim if succeeds {
+    (last state.save_edit(_, _, now) returned true and @shows(records, id, now, result))
+      or (last State.case(_, key) returned some(case)
+        and key == id
+        and change.turns(records, case, case)
+        and @shows(records, id, case, result))
+  }
+
+  claim if fails { self == old self }
+
   loop {
     before = database.state().case(id) else fail Refusal.no_case
-    after = cores.compute(() => {
-      var case = copy before
-      make_edit(edit case)
-      case
-    }) else fail Refusal.not_saved
-
-    is_saved = after == before
-      or database.change(rules.no_caller(), (state, _) => state.replace_case(id, before, after))
-    if is_saved { return @present(records, id, after) }
+    after = cores.compute(() => change.applied_to(records, before)) else fail Refusal.not_saved
+    prove if after == before { identical(after, before) }
+    prove change.turns(records, before, after)
+    prove if after == before { change.turns(records, before, before) }
+    prove last State.case(_, id) returned some(case) and identical(case, before)
+    if after == before or state.save_edit(id, before, after) { return @present(records, id, after) }
   }
 }
 
 fn Session.present(edit self, records: Catalog, id: CaseId, case: Case) -> List<Text> {
+  claim @shows(records, id, case, result)
+
   @case = id
   @question = if case.outcome is :asking(topic) { topic } else { none }
   replies.show_case(records, id, case)
+}
+
+// ## What a request means
+
+// The saved case that the request is about, if it's about one.
+spec fn Session.target(self, request: Request) -> CaseId? {
+  match request {
+    :help | :quit | :new(_) | :list(_, _) => none
+    :open(number) => CaseId(try number.parse_digits(10))
+    :tell(_, _) | :answer(_) | :correct(_, _, _) | :form(_, _) | :submit | :reviewed(_) => @case
+  }
+}
+
+spec fn Session.asks_for(self, records: Catalog, request: Request, change: Edit) -> Bool {
+  match (request, change) {
+    (:open(_), :reassess) | (:submit, :submit) => true
+    (:tell(topic, value), :add(answer)) =>
+      parse_statement(records, topic, value) returns meant and meant == answer
+    (:answer(value), :add(answer)) => @question is some(topic)
+      and parse_answer(records, topic, value) returns meant
+      and meant == answer
+    (:correct(number, topic, value), :correct(index, answer)) => {
+      number.parse_digits(10) == index + 1
+        and parse_statement(records, topic, value) returns meant
+        and meant == answer
+    }
+    (:form(name, text), :fill_in(field, value)) =>
+      name.lower_ascii() == field.name and value == text
+    (:reviewed(note), :mark_reviewed(review)) =>
+      review.operator == @operator and review.note == note
+    else => false
+  }
+}
+
+spec fn starts(records: Catalog, request: Request, case: Case) -> Bool {
+  request is :new(serial)
+    and parse_answer(records, :serial, serial) returns answer
+    and case.said == [answer]
+    and case.form == Form {}
+    and case.is_assessed(records)
+}
+
+// Whether the lines show the case, and the operator's next request will be about what they show.
+spec fn Session.shows(self, records: Catalog, id: CaseId, case: Case, lines: [Text]) -> Bool {
+  replies.are_about(lines, records, id, case)
+    and @case == id
+    and if case.outcome is :asking(topic) { @question == topic } else { @question is none }
 }

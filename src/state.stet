@@ -1,4 +1,5 @@
 // The stored cases, and the rules that every change to them has to follow.
+import server/rules
 import server/saved_state
 import server/store
 import ./cases { Case }
@@ -42,16 +43,49 @@ pub State is saved_state.Stored {
   }
 }
 
-pub fn State.add_case(edit self, take case: Case) -> CaseId {
+// These two return once the case is on disk.
+pub fn save_new(case: Case) -> CaseId {
+  claim before State.add_case(_, added) { added == case }
+  claim if succeeds {
+    any State.add_case(_, _) returned id { id == result }
+  }
+
+  database.change(rules.no_caller(), (state, _) => state.add_case(case))
+}
+
+pub fn save_edit(id: CaseId, before: Case, after: Case) -> Bool {
+  claim before State.replace_case(_, key, was, now) { key == id and was == before and now == after }
+  claim if succeeds {
+    any State.replace_case(_, _, _, _) returned is_saved { is_saved == result }
+  }
+
+  database.change(rules.no_caller(), (state, _) => state.replace_case(id, before, after))
+}
+
+fn State.add_case(edit self, take case: Case) -> CaseId {
+  claim (old @cases).row(result) is none
+  claim @cases.row(result) == case and @cases.differs_only_at(old @cases, result)
+
   id = CaseId(@cases.size() + 1)
   @cases.insert(id, case)
   id
 }
 
-pub fn State.case(self, id: CaseId) -> Case? { @cases.get(id) }
+pub fn State.case(self, id: CaseId) -> Case? {
+  claim result == @cases.row(id)
+
+  @cases.get(id)
+}
 
 // Returns false, and changes nothing, if the case is no longer as it was `before`.
-pub fn State.replace_case(edit self, id: CaseId, before: Case, take after: Case) -> Bool {
+fn State.replace_case(edit self, id: CaseId, before: Case, take after: Case) -> Bool {
+  claim result == ((old @cases).row(id) == before)
+  claim if result {
+    @cases.row(id) == after and @cases.differs_only_at(old @cases, id)
+  } else {
+    identical(self, old self)
+  }
+
   if @cases.get(id) != before { return false }
   @cases.put(id, after)
   true

@@ -1,0 +1,68 @@
+// The changes that an operator can make to a saved case, and what each one must do to it.
+import ./answers { Answer }
+import ./cases { Case, Review }
+import ./catalog { Catalog }
+import ./forms { Field, Form }
+import ./refusal { Refusal }
+import ./words { Line }
+
+pub type Edit =
+  | reassess
+  | add(Answer)
+  | correct(index: Int, answer: Answer)
+  | fill_in(field: Field, value: Line)
+  | submit
+  | mark_reviewed(Review)
+
+// Whether the edit turns the case `was` into `now`.
+pub spec fn Edit.turns(self, records: Catalog, was: Case, now: Case) -> Bool {
+  has_answers = match self {
+    :add(answer) => now.said == was.said + [answer]
+    :correct(index, answer) =>
+      0 <= index < was.said.size and now.said == was.said.with_item_at(index, answer)
+    else => now.said == was.said
+  }
+
+  has_outcome = match self {
+    :mark_reviewed(_) => now.outcome == was.outcome
+    else => now.is_assessed(records)
+  }
+
+  has_form = match self {
+    :fill_in(field, value) =>
+      now.outcome is :affected(_) and now.form == was.form.with_field(field, value)
+    :submit => now.outcome is :affected(_)
+      and was.form.submitted_for is none
+      and now.form == Form { ..was.form, submitted_for: now.outcome.recalls() }
+    else => now.form == was.form
+  }
+
+  has_review = match self {
+    :mark_reviewed(review) => now.review == review
+    :add(_) | :correct(_, _) => now.review is none
+    else => if now.outcome == was.outcome { now.review == was.review } else { now.review is none }
+  }
+
+  has_answers and has_outcome and has_form and has_review
+}
+
+pub fn Edit.applied_to(self, records: Catalog, was: Case) -> Case {
+  claim if succeeds { @turns(records, was, result) }
+  claim if self is :reassess { succeeds }
+  claim if self is :correct(index, _) { succeeds == (0 <= index < was.said.size) }
+
+  var case = copy was
+  match self {
+    :reassess => case.reassess(records)
+    :add(answer) => case.add(records, answer)
+    :correct(index, answer) => {
+      if not 0 <= index < case.said.size { fail Refusal.no_answer }
+      case.correct(records, index, answer)
+    }
+    :fill_in(field, value) => case.fill_in(records, field, value)
+    :submit => case.submit(records)
+    :mark_reviewed(review) => case.mark_reviewed(review)
+  }
+
+  case
+}
