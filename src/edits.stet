@@ -51,6 +51,17 @@ pub fn Edit.applied_to(self, records: Catalog, was: Case) -> Case {
   claim if self is :reassess { succeeds }
   claim if self is :correct(index, _) { succeeds == (0 <= index < was.said.size) }
 
+  // Whatever edits are added, none loses an answer or a field, or undoes or repeats a submission.
+  claim if succeeds {
+    every at, answer in was.said {
+      result.said.get(at) == answer or (self is :correct(index, _) and index == at)
+    }
+      and every field: Field {
+        was.form.get(field) is none or result.form.get(field) is not none
+      }
+      and (was.form.submitted_for is none or result.form.submitted_for == was.form.submitted_for)
+  }
+
   var case = copy was
   match self {
     :reassess => case.reassess(records)

@@ -39,7 +39,8 @@ pub const database = saved_state.Database<State>.new()
 pub State is saved_state.Stored {
   fn rules(before: State, after: State, edit tx: saved_state.Tx) {
     cases_stay = after.cases.all_changes(before.cases, (_, _, case) => case is not none)
-    tx.guard_rule("a case is never removed", cases_stay)
+    kept_cases_stay = tx.keeps_rule("a case is never removed", cases_stay)
+    proved require kept_cases_stay
   }
 }
 
