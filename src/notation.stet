@@ -34,7 +34,9 @@ pub fn show_topic(topic: Topic) -> Text {
 }
 
 pub fn parse_answer(records: Catalog, topic: Topic, text: Str) -> Answer {
-  if text == "?" { return :unknown(topic) }
+  // As a reading, "?." would say that there's exactly one character, and yet be shown as "?".
+  cannot_tell = if topic is :feature(_) { text == "?" } else { reading.is_question_mark(text) }
+  if cannot_tell { return :unknown(topic) }
   match topic {
     :serial => :serial(reading.parse(text) else fail Refusal.notation)
     :model => :model(reading.parse(text) else fail Refusal.notation)

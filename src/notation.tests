@@ -16,6 +16,27 @@ test "a lone ? means that the caller can't tell" {
   expect parse(each("serial", "model", "plug", "#1"), "?") is :unknown(_)
 }
 
+test "a ? with only separators beside it is shown as a lone ?, and means the same" {
+  topic = each("serial", "model", "#9")
+  answer = parse(topic, each("?.", "-?", "/ ?"))
+  expect show_answer(answer) == "{topic} ?"
+  expect answer == parse(topic, "?")
+}
+
+test "an answer means what its SAID line shows" (picks: List<u8>) {
+  pieces: List<Text> = ["k", "7", "?", "*", "[8-9]", "(b)", "-", "."]
+  records = kettles()
+  typed = picks.map(pick => pieces[Int(pick) % pieces.size])
+  for topic in ["serial", "model", "#2", "#-2"] {
+    for size in 1..=typed.size {
+      answer = parse_statement(records, topic, typed[..size].join("")) catch _ { continue }
+      shown = show_answer(answer)
+      (shown_topic, value) = shown.cut(' ')
+      expect parse_statement(records, shown_topic, value else "") == answer
+    }
+  }
+}
+
 test "a typing mistake is refused" {
   expect parse(each("color", "#0", "#33", "#--1", "#"), "1") fails :topic
   expect parse("colour", each("whte", "uk", "")) fails :choice

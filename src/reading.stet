@@ -89,6 +89,8 @@ pub fn parse(text: Str) -> Reading? {
   Reading { head, is_torn: after is not none, tail }
 }
 
+pub fn is_question_mark(text: Str) -> Bool { normalize(text) == "?" }
+
 // Case and spaces mean nothing. Nor do the other separators, except inside brackets.
 fn normalize(text: Str) -> List<u8> {
   var notation = List<u8>(), is_in_brackets = false
