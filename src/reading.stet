@@ -5,6 +5,7 @@
 //     [2-5]  the same as [2345]                *     a missing stretch of any length, at most once
 import bytes { Bytes }
 import ./chars { CharSet, Symbol }
+import ./grammar { all_mean, is_in_place, is_mark, pieces, significant_at, stands_for }
 
 pub type Mark = clear(Symbol) | one_of(CharSet) | doubtful(Symbol) | unreadable
 
@@ -80,6 +81,9 @@ pub Reading is Shown {
 fn spell(marks: [Mark]) -> Text { marks.map(mark => "{mark}").join("") }
 
 pub fn parse(text: Str) -> Reading? {
+  claim (result is not none) == grammar.is_reading(text)
+  claim if result is some(label) { grammar.reads_as(text, label) }
+
   notation = normalize(text)
   if notation.is_empty() { return none }
   (before, after) = notation.cut('*')
@@ -93,8 +97,13 @@ pub fn is_question_mark(text: Str) -> Bool { normalize(text) == "?" }
 
 // Case and spaces mean nothing. Nor do the other separators, except inside brackets.
 fn normalize(text: Str) -> List<u8> {
+  claim result == grammar.significant(text)
+
   var notation = List<u8>(), is_in_brackets = false
-  for c in text.upper_ascii().bytes {
+  for at, c in text.upper_ascii().bytes {
+    invariant is_in_brackets == grammar.is_in_brackets(text, at)
+    invariant notation == range_list(0, at).flat_map(done => significant_at(text, done))
+
     if c is '[' | ']' { is_in_brackets = c == '[' }
     is_ignored = if is_in_brackets { c == ' ' } else { chars.is_separator(c) }
     if not is_ignored { notation.push(c) }
@@ -104,10 +113,18 @@ fn normalize(text: Str) -> List<u8> {
 }
 
 fn parse_marks(notation: [u8]) -> List<Mark>? {
+  claim (result is not none) == every piece in pieces(notation) { is_mark(piece) }
+  claim if result is some(parsed) { all_mean(pieces(notation), parsed) }
+
   var marks = List<Mark>(), at = 0
+  spec var done = List<List<u8>>()
   while at < notation.size {
+    invariant at <= notation.size and pieces(notation) == done + pieces(notation[at..])
+    invariant all_mean(done, marks) and every piece in done { is_mark(piece) }
+
     (mark, size) = try first_mark(notation[at..])
     marks.push(mark)
+    spec done = done + [copy notation[at..][..size]]
     at += size
   }
 
@@ -116,6 +133,13 @@ fn parse_marks(notation: [u8]) -> List<Mark>? {
 
 // Also returns how many bytes the mark takes.
 fn first_mark(notation: [u8]) -> (Mark, Size)? {
+  claim (result is not none) == (pieces(notation).first() is some(piece) and is_mark(piece))
+  claim if result is some((mark, size)) {
+    size <= notation.size
+      and grammar.means(notation[..size], mark)
+      and pieces(notation) == [copy notation[..size]] + pieces(notation[size..])
+  }
+
   match notation {
     [] => none
     ['?', ..] => (:unreadable, 1)
@@ -128,26 +152,19 @@ fn first_mark(notation: [u8]) -> (Mark, Size)? {
   }
 }
 
-// Whether this byte of what's in brackets is `c`, or is a hyphen whose span takes `c` in.
-spec fn stands_for(listed: [u8], index: Int, c: u8) -> Bool {
-  0 <= index < listed.size
-    and if listed[index] == '-' {
-      0 < index < listed.size - 1 and listed[index - 1] <= c <= listed[index + 1]
-    } else {
-      listed[index] == c
-    }
-}
-
 // Reads what's between a pair of brackets.
 fn parse_set(listed: [u8]) -> CharSet? {
+  claim (result is not none) == grammar.is_listing(listed)
   claim if result is some(kept) {
-    every c: Symbol {
-      kept.has(c) == any index in 0..listed.size { stands_for(listed, index, c) }
-    }
+    every c: Symbol { kept.has(c) == grammar.lists(listed, c) }
   }
 
   var set = CharSet.empty(), at = 0
   while at < listed.size {
+    invariant at <= listed.size
+    invariant listed.get(at) == '-' or every index in 0..at { is_in_place(listed, index) }
+    invariant if listed.get(at) == '-' { not grammar.is_listing(listed) }
+    invariant set == CharSet.empty() or any c in listed { c is '0'..='9' | 'A'..='Z' }
     invariant every c: Symbol {
       set.has(c) == any index in 0..at { stands_for(listed, index, c) }
     }
