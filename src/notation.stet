@@ -1,6 +1,7 @@
 // How an operator types topics and answers, and how they're shown back.
 import ./answers { Answer, Ordinal, Topic }
 import ./catalog { Catalog }
+import ./grammar
 import ./reading
 import ./refusal { Refusal }
 
@@ -9,10 +10,14 @@ pub const other = "other"
 
 // Reads an answer that comes with its topic, such as "colour" and "white".
 pub fn parse_statement(records: Catalog, topic: Str, value: Str) -> Answer {
+  claim if succeeds { is_statement(topic, value, result) }
+
   parse_answer(records, parse_topic(records, topic) else fail Refusal.topic, value)
 }
 
 fn parse_topic(records: Catalog, text: Str) -> Topic? {
+  claim if result is some(topic) { names(text, topic) }
+
   name = text.lower_ascii()
   if name == "serial" { return :serial }
   if name == "model" { return :model }
@@ -34,6 +39,9 @@ pub fn show_topic(topic: Topic) -> Text {
 }
 
 pub fn parse_answer(records: Catalog, topic: Topic, text: Str) -> Answer {
+  claim if succeeds { is_about(result, topic) and says(text, result) }
+  claim if topic is :serial | :model and grammar.is_reading(text) { succeeds }
+
   // As a reading, "?." would say that there's exactly one character, and yet be shown as "?".
   cannot_tell = if topic is :feature(_) { text == "?" } else { reading.is_question_mark(text) }
   if cannot_tell { return :unknown(topic) }
@@ -63,4 +71,41 @@ pub fn show_answer(answer: Answer) -> Text {
   }
 
   "{show_topic(answer.topic())} {value}"
+}
+
+// ## What the operator means
+
+pub spec fn is_statement(topic: Str, value: Str, answer: Answer) -> Bool {
+  any named: Topic { names(topic, named) and is_about(answer, named) } and says(value, answer)
+}
+
+spec fn names(text: Str, topic: Topic) -> Bool {
+  name = text.lower_ascii()
+  match topic {
+    :serial => name == "serial"
+    :model => name == "model"
+    :feature(feature) => name == feature
+    :character(:from_start(n)) => name.starts_with("#") and name.bytes[1..].parse_digits(10) == n
+    :character(:from_end(n)) => name.starts_with("#-") and name.bytes[2..].parse_digits(10) == n
+  }
+}
+
+pub spec fn is_about(answer: Answer, topic: Topic) -> Bool {
+  match answer {
+    :serial(_) => topic is :serial
+    :model(_) => topic is :model
+    :feature(name, _) => topic == :feature(name)
+    :character(position, _) => topic == :character(position)
+    :unknown(asked) => topic == asked
+  }
+}
+
+pub spec fn says(text: Str, answer: Answer) -> Bool {
+  typed = grammar.significant(text)
+  match answer {
+    :serial(label) | :model(label) => typed != "?" and grammar.reads_as(text, label)
+    :feature(_, choice) => choice == text.lower_ascii()
+    :character(_, mark) => typed != "?" and grammar.all_mean(grammar.pieces(typed), [mark])
+    :unknown(_) => typed == "?"
+  }
 }

@@ -32,7 +32,43 @@ pub const help = """
   HELP QUIT                   Close the connection.
   """
 
+// Whether the line makes this request. The last argument is all the rest of the line, as typed.
+pub spec fn Request.is_typed_as(self, line: [u8]) -> Bool {
+  (command, rest) = first_word(line)
+  (second, after_second) = first_word(rest)
+  (verb, has_arguments) = match self {
+    :help => ("HELP", rest.is_empty())
+    :quit => ("QUIT", rest.is_empty())
+    :new(serial) => ("NEW", serial == rest)
+    :open(case) => ("OPEN", case == rest)
+    :tell(topic, value) => ("TELL", topic == second and value == after_second)
+    :answer(value) => ("ANSWER", value == rest)
+    :correct(answer, topic, value) => {
+      (third, after_third) = first_word(after_second)
+      ("CORRECT", answer == second and topic == third and value == after_third)
+    }
+    :form(field, value) => ("FORM", field == second and value == after_second)
+    :submit => ("SUBMIT", rest.is_empty())
+    :list(:reviews, after) => ("REVIEWS", after == rest)
+    :list(:forms, after) => ("FORMS", after == rest)
+    :reviewed(note) => ("REVIEWED", note == rest)
+  }
+
+  command.map(c => c.upper_ascii()) == verb and has_arguments
+}
+
+spec fn first_word(text: [u8]) -> ([u8], [u8]) {
+  trimmed = text.trim()
+  end = trimmed.find_or_end(' ')
+  (trimmed[..end], trimmed[min(end + 1, trimmed.size)..].trim())
+}
+
 pub fn parse(line: [u8]) -> Request {
+  claim if succeeds { result.is_typed_as(line) }
+  claim if fails and line.utf8() is not none {
+    every request: Request { not request.is_typed_as(line) }
+  }
+
   (verb, rest) = split_word(line.utf8() else fail Refusal.unknown)
   (first, value) = split_word(rest)
   match verb.upper_ascii() {

@@ -6,7 +6,7 @@ import ./cases { Case, Review }
 import ./catalog { Catalog }
 import ./edits { Edit }
 import ./forms { Field, Form }
-import ./notation { parse_answer, parse_statement }
+import ./notation { is_about, is_statement, parse_answer, parse_statement, says }
 import ./protocol { Request, parse_number }
 import ./refusal { Refusal }
 import ./replies
@@ -29,7 +29,7 @@ pub fn Session.run(edit self, records: Catalog, request: Request) -> List<Text> 
   // A request saves just what it asks for.
   claim before state.save_new(case) { starts(records, request, case) }
   claim before Session.update_case(_, _, id, change) {
-    (old self).target(request) == id and (old self).asks_for(records, request, change)
+    (old self).target(request) == id and (old self).asks_for(request, change)
   }
 
   claim never uses state.save_edit except [Session.update_case]
@@ -157,19 +157,14 @@ spec fn Session.target(self, request: Request) -> CaseId? {
   }
 }
 
-spec fn Session.asks_for(self, records: Catalog, request: Request, change: Edit) -> Bool {
+spec fn Session.asks_for(self, request: Request, change: Edit) -> Bool {
   match (request, change) {
     (:open(_), :reassess) | (:submit, :submit) => true
-    (:tell(topic, value), :add(answer)) =>
-      parse_statement(records, topic, value) returns meant and meant == answer
-    (:answer(value), :add(answer)) => @question is some(topic)
-      and parse_answer(records, topic, value) returns meant
-      and meant == answer
-    (:correct(number, topic, value), :correct(index, answer)) => {
-      number.parse_digits(10) == index + 1
-        and parse_statement(records, topic, value) returns meant
-        and meant == answer
-    }
+    (:tell(topic, value), :add(answer)) => is_statement(topic, value, answer)
+    (:answer(value), :add(answer)) =>
+      @question is some(topic) and is_about(answer, topic) and says(value, answer)
+    (:correct(number, topic, value), :correct(index, answer)) =>
+      number.parse_digits(10) == index + 1 and is_statement(topic, value, answer)
     (:form(name, text), :fill_in(field, value)) =>
       name.lower_ascii() == field.name and value == text
     (:reviewed(note), :mark_reviewed(review)) =>
@@ -180,8 +175,9 @@ spec fn Session.asks_for(self, records: Catalog, request: Request, change: Edit)
 
 spec fn starts(records: Catalog, request: Request, case: Case) -> Bool {
   request is :new(serial)
-    and parse_answer(records, :serial, serial) returns answer
-    and case.said == [answer]
+    and case.said is [answer]
+    and is_about(answer, :serial)
+    and says(serial, answer)
     and case.form == Form {}
     and case.is_assessed(records)
 }

@@ -22,6 +22,11 @@ pub fn handle_connection(
   tokens: config.Tokens,
   records: Catalog,
 ) {
+  claim before Session.run { sign_in returned _ }
+  claim before respond(_, _, request) {
+    last listener.Connection.read_line returned line and request.is_typed_as(line)
+  }
+
   // A bad first line closes the connection, since the client may be speaking another protocol.
   connection.mark_idle()
   first_line = connection.read_line(max_line_size)
