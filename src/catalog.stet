@@ -85,6 +85,12 @@ pub fn Catalog.new(
   take recalls: List<Recall>,
   take ranges: List<RecalledRange>,
 ) -> Catalog {
+  claim if succeeds {
+    identical(result.runs, old runs)
+      and result.recalls == old recalls
+      and result.ranges == old ranges
+  }
+
   var lots = List<List<Lot>>(), total = 0
   for index, run in runs {
     lots.push(divide(run, ranges))

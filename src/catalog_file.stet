@@ -28,6 +28,17 @@ pub data RangeEntry { model: Text? = none, first: Text, last: Text }
 pub data Mistake { place: Text, problem: Text }
 
 pub fn CatalogFile.to_catalog(self) -> Catalog {
+  // No run or recalled range is lost, changed or made up.
+  claim if succeeds { are_runs(@runs, result.runs, @features) }
+  claim if succeeds { are_recalls(@recalls, result.recalls) }
+  claim if succeeds {
+    every range in result.ranges { is_listed(range, @recalls) }
+  }
+
+  claim if succeeds {
+    every recall, entry in @recalls { are_kept(entry.ranges, recall, result.ranges) }
+  }
+
   check_count("features", @features.size, 0, max_features)
   check_count("runs", @runs.size, 1, max_runs)
   check_count("recalls[].ranges", @recalls.sum(recall => recall.ranges.size), 0, max_ranges)
@@ -35,14 +46,34 @@ pub fn CatalogFile.to_catalog(self) -> Catalog {
   check_distinct("recalls", @recalls.map(recall => "{recall.id}"))
 
   var features = List<Feature>(), runs = List<Run>()
-  for index, entry in @features { features.push(entry.to_feature("features[{index}]")) }
-  for index, entry in @runs { runs.push(entry.to_run("runs[{index}]", features)) }
+  for index, entry in @features {
+    invariant features.size == index and every done, feature in features {
+      feature.name == @features[done].name
+        and feature.choices[..] == @features[done].choices.map(choice => "{choice}")
+    }
+
+    features.push(entry.to_feature("features[{index}]"))
+  }
+
+  for index, entry in @runs {
+    invariant are_runs(@runs[..index], runs, @features)
+
+    runs.push(entry.to_run("runs[{index}]", features))
+  }
 
   var recalls = List<Recall>(), ranges = List<RecalledRange>()
   for recall, entry in @recalls {
+    invariant are_recalls(@recalls[..recall], recalls)
+    invariant every kept in ranges { is_listed(kept, @recalls) }
+    invariant every done in 0..recall { are_kept(@recalls[done].ranges, done, ranges) }
+
     check_count("recalls[{recall}].ranges", entry.ranges.size, 1, max_ranges)
     recalls.push(Recall { id: entry.id, remedy: entry.remedy, advice: entry.advice })
     for index, range in entry.ranges {
+      invariant every kept in ranges { is_listed(kept, @recalls) }
+      invariant every done in 0..recall { are_kept(@recalls[done].ranges, done, ranges) }
+      invariant are_kept(entry.ranges[..index], recall, ranges)
+
       ranges.push(range.to_range("recalls[{recall}].ranges[{index}]", recall, runs))
     }
   }
@@ -61,6 +92,15 @@ fn FeatureEntry.to_feature(self, place: Str) -> Feature {
 }
 
 fn RunEntry.to_run(self, place: Str, declared: [Feature]) -> Run {
+  proved require every later in 0..declared.size {
+    every earlier in 0..later { declared[earlier].name != declared[later].name }
+  }
+
+  claim if succeeds { @describes(result) }
+  claim if succeeds {
+    every feature in declared { @has_choices(result, feature.name, feature.choices) }
+  }
+
   for name, _ in @features {
     if not declared.any(feature => feature.name == name) {
       fail Mistake { place, problem: "has the unknown feature {name}" }
@@ -86,6 +126,8 @@ fn RunEntry.to_run(self, place: Str, declared: [Feature]) -> Run {
 }
 
 fn RangeEntry.to_range(self, place: Str, recall: Size, runs: [Run]) -> RecalledRange {
+  claim if succeeds { result.recall == recall and @describes(result) }
+
   model = @model.map(name => read_model(place, name))
   range = RecalledRange { recall, model, serials: read_range(place, @first, @last) }
   if not runs.any(run => range.overlaps(run)) {
@@ -112,8 +154,66 @@ fn check_count(place: Str, count: Int, least: Int, most: Int) {
 }
 
 fn check_distinct(place: Str, names: [Text]) {
+  claim if succeeds {
+    every later in 0..names.size {
+      every earlier in 0..later { names[earlier] != names[later] }
+    }
+  }
+
   var seen = Set<Text>()
   for name in names {
     if not seen.add(name) { fail Mistake { place, problem: "has {name} twice" } }
   }
+}
+
+// ## What the file means
+
+spec fn are_runs(entries: [RunEntry], runs: [Run], features: [FeatureEntry]) -> Bool {
+  entries.size == runs.size and every index, entry in entries {
+    entry.describes(runs[index]) and every feature in features {
+      entry.has_choices(runs[index], feature.name, feature.choices.map(choice => "{choice}"))
+    }
+  }
+}
+
+// The run has the choices that the entry records for the feature, or else all of them.
+spec fn RunEntry.has_choices(self, run: Run, feature: Str, all: [Text]) -> Bool {
+  run.features.get(feature) is some(kept) and every choice: Text {
+    kept.has(choice)
+      == if @features.get(feature) is some(recorded) {
+        recorded.has(choice)
+      } else {
+        all.has(choice)
+      }
+  }
+}
+
+spec fn RunEntry.describes(self, run: Run) -> Bool {
+  run.model == chars.plain(@model) and run.serials.has_ends(@first, @last)
+}
+
+spec fn are_recalls(entries: [RecallEntry], recalls: [Recall]) -> Bool {
+  entries.size == recalls.size and every index, entry in entries {
+    recalls[index] == Recall { id: entry.id, remedy: entry.remedy, advice: entry.advice }
+  }
+}
+
+spec fn is_listed(range: RecalledRange, entries: [RecallEntry]) -> Bool {
+  entries.get(range.recall) is some(recall)
+    and any entry in recall.ranges { entry.describes(range) }
+}
+
+spec fn are_kept(entries: [RangeEntry], recall: Int, ranges: [RecalledRange]) -> Bool {
+  every entry in entries {
+    any range in ranges { range.recall == recall and entry.describes(range) }
+  }
+}
+
+spec fn RangeEntry.describes(self, range: RecalledRange) -> Bool {
+  range.serials.has_ends(@first, @last)
+    and if @model is some(name) {
+      range.model is some(model) and model == chars.plain(name)
+    } else {
+      range.model is none
+    }
 }

@@ -13,9 +13,16 @@ pub type Name = Text where every c in it.bytes { c is '0'..='9' | 'A'..='Z' }
 
 pub fn is_separator(c: u8) -> Bool { c is ' ' | '-' | '/' | '.' }
 
+// The text in upper case, and without its separators.
+pub spec fn plain(text: Str) -> [u8] {
+  text.upper_ascii().bytes.filter(c => c is not ' ' | '-' | '/' | '.')
+}
+
 // Reads a whole serial number or model name. Case and separators mean nothing, so "kt-24 01" is the
 // same as "KT2401".
 pub fn parse_name(text: Str) -> Name? {
+  claim if result is some(parsed) { parsed == plain(text) }
+
   name = text.upper_ascii().bytes.filter(c => not is_separator(c))
   if 1 <= name.size <= max_size { Name.of(try name.into_text()) } else { none }
 }

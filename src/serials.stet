@@ -11,19 +11,45 @@ pub type Shape = List<u8> where every c in it { c is '#' | 'A'..='Z' }
 
 pub data Range { shape: Shape, first: Number, last: Number } where first <= last
 
+pub spec fn Range.has_ends(self, first: Str, last: Str) -> Bool {
+  is_split(chars.plain(first), @shape, @first) and is_split(chars.plain(last), @shape, @last)
+}
+
+// Whether these are the serial number's shape, and its digits read as one number.
+spec fn is_split(serial: [u8], shape: [u8], number: Int) -> Bool {
+  spelled(shape, number) == serial
+    and number == value_of_digits(serial.filter(c => c.is_digit()), 10)
+}
+
 // Returns none unless both are serial numbers of the same shape, and they're in order.
 pub fn parse_range(first_serial: Str, last_serial: Str) -> Range? {
+  claim if result is some(range) { range.has_ends(first_serial, last_serial) }
+
   (shape, first) = try parse_serial(first_serial)
   (last_shape, last) = try parse_serial(last_serial)
   if shape == last_shape and first <= last { Range { shape, first, last } } else { none }
 }
 
 fn parse_serial(text: Str) -> (Shape, Number)? {
+  claim if result is some(parts) { is_split(chars.plain(text), parts.0, parts.1) }
+
   name = try chars.parse_name(text)
+  proof spells_back(name.bytes)
   digits = name.bytes.filter(c => c.is_digit())
   if digits.size > max_digits { return none }
   shape = name.bytes.map(c => if c.is_digit() { u8('#') } else { c })
   (try Shape.of(shape), try Number.of(try digits.parse_digits(10)))
+}
+
+proof fn spells_back(serial: [u8]) {
+  require not serial.has('#')
+
+  claim spelled(
+    serial.map(c => if c.is_digit() { u8('#') } else { c }),
+    value_of_digits(serial.filter(c => c.is_digit()), 10),
+  ) == serial
+
+  if not serial.is_empty() { spells_back(serial[..serial.size - 1]) }
 }
 
 // Cuts the range at round numbers, so that within a part, each digit varies whatever the others
