@@ -26,7 +26,19 @@ pub type Answer =
   | character(position: Position, mark: Mark)
   | unknown(Topic)  // The caller can't tell.
 
+pub spec fn Answer.is_about(self, topic: Topic) -> Bool {
+  match self {
+    :serial(_) => topic is :serial
+    :model(_) => topic is :model
+    :feature(name, _) => topic == :feature(name)
+    :character(position, _) => topic == :character(position)
+    :unknown(asked) => topic == asked
+  }
+}
+
 pub fn Answer.topic(self) -> Topic {
+  claim every topic: Topic { (topic == result) == @is_about(topic) }
+
   match self {
     :serial(_) => :serial
     :model(_) => :model

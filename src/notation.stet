@@ -39,7 +39,7 @@ pub fn show_topic(topic: Topic) -> Text {
 }
 
 pub fn parse_answer(records: Catalog, topic: Topic, text: Str) -> Answer {
-  claim if succeeds { is_about(result, topic) and says(text, result) }
+  claim if succeeds { result.is_about(topic) and says(text, result) }
   claim if topic is :serial | :model and grammar.is_reading(text) { succeeds }
 
   // As a reading, "?." would say that there's exactly one character, and yet be shown as "?".
@@ -76,7 +76,7 @@ pub fn show_answer(answer: Answer) -> Text {
 // ## What the operator means
 
 pub spec fn is_statement(topic: Str, value: Str, answer: Answer) -> Bool {
-  any named: Topic { names(topic, named) and is_about(answer, named) } and says(value, answer)
+  any named: Topic { names(topic, named) and answer.is_about(named) } and says(value, answer)
 }
 
 spec fn names(text: Str, topic: Topic) -> Bool {
@@ -87,16 +87,6 @@ spec fn names(text: Str, topic: Topic) -> Bool {
     :feature(feature) => name == feature
     :character(:from_start(n)) => name.starts_with("#") and name.bytes[1..].parse_digits(10) == n
     :character(:from_end(n)) => name.starts_with("#-") and name.bytes[2..].parse_digits(10) == n
-  }
-}
-
-pub spec fn is_about(answer: Answer, topic: Topic) -> Bool {
-  match answer {
-    :serial(_) => topic is :serial
-    :model(_) => topic is :model
-    :feature(name, _) => topic == :feature(name)
-    :character(position, _) => topic == :character(position)
-    :unknown(asked) => topic == asked
   }
 }
 

@@ -4,6 +4,31 @@ import ./catalog { Catalog, Run }
 import ./chars
 import ./lookahead
 import ./matching { Match }
+import ./reading { Mark }
+
+// A topic is open until it has an answer. A character is one only if a reading has a mark for it
+// that isn't clear.
+pub spec fn is_open(topic: Topic, records: Catalog, said: [Answer]) -> Bool {
+  every answer in said { not answer.is_about(topic) } and match topic {
+    :serial => false
+    :model => true
+    :feature(name) => any feature in records.features { feature.name == name }
+    :character(position) => is_unclear(position, said)
+  }
+}
+
+spec fn is_unclear(position: Position, said: [Answer]) -> Bool {
+  any answer in said {
+    answer is :serial(label) and is_unclear_in(position, label.head, label.tail)
+  }
+}
+
+spec fn is_unclear_in(position: Position, head: [Mark], tail: [Mark]) -> Bool {
+  match position {
+    :from_start(n) => n <= head.size and head[n - 1] is not :clear(_)
+    :from_end(n) => n <= tail.size and tail[tail.size - n] is not :clear(_)
+  }
+}
 
 // Returns none if no question could settle the case.
 pub fn next_question(
@@ -12,6 +37,8 @@ pub fn next_question(
   matches: [Match],
   max_steps: Int = lookahead.max_steps,
 ) -> Topic? {
+  claim if result is some(topic) { is_open(topic, records, said) }
+
   shares = matches.map(found => share_with_features(records.runs[found.run], said))
   splits = open_topics(records, said)
     .map(topic => weigh(records, matches, shares, topic))
@@ -50,28 +77,55 @@ fn without_second_names(topics: [Topic], matches: [Match]) -> List<Topic> {
 // What hasn't been answered yet, easiest first. Nobody is asked about a missing stretch of the
 // label.
 fn open_topics(records: Catalog, said: [Answer]) -> List<Topic> {
-  var topics: List<Topic> = [:model]
-  for feature in records.features { topics.push(:feature(feature.name)) }
-  for position in unclear_positions(said) { topics.push(:character(position)) }
+  claim every topic: Topic { result.has(topic) == is_open(topic, records, said) }
 
+  var topics: List<Topic> = [:model]
+  topics.append(records.features.map(feature => Topic.feature(feature.name)))
+  topics.append(unclear_positions(said).map(position => Topic.character(position)))
   topics.filter(topic => said.all(answer => answer.topic() != topic))
 }
 
 // Lists them from left to right.
 fn unclear_positions(said: [Answer]) -> List<Position> {
+  claim every position: Position { result.has(position) == is_unclear(position, said) }
+
   var positions = List<Position>()
-  for answer in said {
-    :serial(label) = answer else continue
-    for index, mark in label.head {
-      if mark is not :clear(_) { positions.push_unique(:from_start(index + 1)) }
+  for at, answer in said {
+    invariant every position: Position {
+      positions.has(position) == is_unclear(position, said[..at])
     }
 
-    for index, mark in label.tail {
-      if mark is not :clear(_) { positions.push_unique(:from_end(label.tail.size - index)) }
-    }
+    if answer is :serial(label) { add_unclear(edit positions, label.head, label.tail) }
   }
 
   positions.sorted_by(position => position.index_in(chars.max_size) else panic("it's an Ordinal"))
+}
+
+fn add_unclear(edit positions: List<Position>, head: [Mark], tail: [Mark]) {
+  claim every position: Position {
+    positions.has(position)
+      == ((old positions).has(position) or is_unclear_in(position, head, tail))
+  }
+
+  for index, mark in head {
+    invariant every position: Position {
+      positions.has(position)
+        == ((old positions).has(position) or is_unclear_in(position, head[..index], []))
+    }
+
+    if mark is not :clear(_) { positions.push_unique(:from_start(index + 1)) }
+  }
+
+  for index, mark in tail {
+    invariant every position: Position {
+      is_to_come = position is :from_end(n) and n <= tail.size - index
+      positions.has(position)
+        == ((old positions).has(position)
+          or (is_unclear_in(position, head, tail) and not is_to_come))
+    }
+
+    if mark is not :clear(_) { positions.push_unique(:from_end(tail.size - index)) }
+  }
 }
 
 // How well a question separates the recalled units from the rest.
@@ -97,6 +151,8 @@ fn share_with_features(run: Run, said: [Answer]) -> F64 {
 
 // `shares` has the `share_with_features` of each match.
 fn weigh(records: Catalog, matches: [Match], shares: [F64], topic: Topic) -> Split {
+  claim result.topic == topic
+
   var tallies = Map<Text, Tally>()
   for index, found in matches {
     found.for_each_reply(records, topic, (reply, count) => {

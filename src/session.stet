@@ -6,7 +6,7 @@ import ./cases { Case, Review }
 import ./catalog { Catalog }
 import ./edits { Edit }
 import ./forms { Field, Form }
-import ./notation { is_about, is_statement, parse_answer, parse_statement, says }
+import ./notation { is_statement, parse_answer, parse_statement, says }
 import ./protocol { Request, parse_number }
 import ./refusal { Refusal }
 import ./replies
@@ -162,7 +162,7 @@ spec fn Session.asks_for(self, request: Request, change: Edit) -> Bool {
     (:open(_), :reassess) | (:submit, :submit) => true
     (:tell(topic, value), :add(answer)) => is_statement(topic, value, answer)
     (:answer(value), :add(answer)) =>
-      @question is some(topic) and is_about(answer, topic) and says(value, answer)
+      @question is some(topic) and answer.is_about(topic) and says(value, answer)
     (:correct(number, topic, value), :correct(index, answer)) =>
       number.parse_digits(10) == index + 1 and is_statement(topic, value, answer)
     (:form(name, text), :fill_in(field, value)) =>
@@ -176,7 +176,7 @@ spec fn Session.asks_for(self, request: Request, change: Edit) -> Bool {
 spec fn starts(records: Catalog, request: Request, case: Case) -> Bool {
   request is :new(serial)
     and case.said is [answer]
-    and is_about(answer, :serial)
+    and answer.is_about(:serial)
     and says(serial, answer)
     and case.form == Form {}
     and case.is_assessed(records)

@@ -2,7 +2,7 @@
 import ./answers { Answer, Topic, has_one_choice_each }
 import ./catalog { Catalog, Run }
 import ./matching { Match, are_matches, could_be, could_be_one, could_be_under, find_matches }
-import ./questions { next_question }
+import ./questions { is_open, next_question }
 import ./serials { spelled }
 
 pub type Outcome = asking(Topic) | affected(List<Notice>) | unaffected | unresolved(Reason)
@@ -52,6 +52,7 @@ pub fn assess(records: Catalog, said: [Answer]) -> Outcome {
   claim (result is :unresolved(:no_record(_) | :contradiction(_)))
     == not (could_be_safe or could_be_recalled)
   claim if result is :affected(listed) { are_due(listed, records, said) }
+  claim if result is :asking(topic) { is_open(topic, records, said) }
 
   matches = find_matches(records, said)
   if matches.is_empty() { return :unresolved(why_nothing_matches(records, said)) }
