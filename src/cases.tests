@@ -3,6 +3,7 @@
 import ./catalog_file { CatalogFile, FeatureEntry, RangeEntry, RecallEntry, RunEntry }
 import ./notation { parse_answer, show_topic }
 import ./samples { kettles, label }
+import ./model { Unit, could_settle, settled_by, units_of, weight_settled }
 
 // ## A world
 
@@ -12,9 +13,6 @@ type Colours = white | black | both
 
 // A run has the numbers from one of `ends` to the other, each taken modulo 100.
 data Batch { prefix: Prefix, model: Model, colours: Colours, ends: [u8; 2], recalled: [u8; 2]? }
-
-// A serial number that was made in two colours is two Units, each with half the weight.
-data Unit { serial: Text, model: Text, colour: Text, is_recalled: Bool, weight: Int }
 
 fn Batch.first(self) -> Int { min(@ends[0] % 100, 99 - @ends[1] % 100) }
 fn Batch.last(self) -> Int { max(@ends[0] % 100, 99 - @ends[1] % 100) }
@@ -30,7 +28,7 @@ fn Batch.recalled_serials(self) -> (Text, Text)? {
   (@serial(numbers[0]), @serial(numbers[1]))
 }
 
-fn catalog_of(batches: [Batch]) -> Catalog {
+fn file_of(batches: [Batch]) -> CatalogFile {
   var file = CatalogFile {
     features: [FeatureEntry { name: "colour", question: "Colour?", choices: ["white", "black"] }],
     runs: [],
@@ -50,64 +48,7 @@ fn catalog_of(batches: [Batch]) -> Catalog {
     file.recalls.push(RecallEntry { id: "r{index}", remedy: "refund", advice: "Stop.", ranges })
   }
 
-  file.to_catalog()
-}
-
-// ## The model
-
-fn units_of(batches: [Batch]) -> List<Unit> {
-  var units = List<Unit>()
-  for batch in batches {
-    weight = if batch.colours is :both { 1 } else { 2 }
-    for number in batch.first()..=batch.last() {
-      serial = batch.serial(number)
-      is_recalled = batches.any(other => {
-        other.model == batch.model
-          and other.prefix == batch.prefix
-          and other.recalled_serials() is some((first, last))
-          and first <= serial <= last
-      })
-
-      for colour in batch.colour_names() {
-        units.push(Unit { serial, model: batch.model.name, colour, is_recalled, weight })
-      }
-    }
-  }
-
-  units
-}
-
-fn Unit.reply(self, topic: Str) -> Text {
-  if topic == "model" { return @model }
-  if topic == "colour" { return @colour }
-  n = topic[1..].to_int() else panic("not a position")
-  "{Char(@serial[if n > 0 { n - 1 } else { @serial.size + n }])}"
-}
-
-// For each unit, whether its replies on these topics would settle the matter.
-fn settled_by(units: [Unit], topics: [Text]) -> List<Bool> {
-  rows = units.map(unit => (topics.map(topic => unit.reply(topic)).join(" "), unit.is_recalled))
-  seen = Set.of(rows)
-  rows.map(((replies, is_recalled)) => not seen.has((replies, not is_recalled)))
-}
-
-fn weight_settled(units: [Unit], topic: Str) -> Int {
-  var total = 0
-  for index, is_settled in settled_by(units, [topic]) {
-    if is_settled { total += units[index].weight }
-  }
-
-  total
-}
-
-// Whether the topic would ever make the difference, after replies to any of the others.
-fn could_settle(units: [Unit], topic: Str, open: [Text]) -> Bool {
-  var subsets: List<List<Text>> = [[]]
-  for other in open.filter(each => each != topic) {
-    subsets.append(subsets.map(subset => subset + [other]))
-  }
-
-  subsets.any(subset => settled_by(units, subset) != settled_by(units, subset + [topic]))
+  file
 }
 
 // ## A caller
@@ -176,7 +117,7 @@ fn Caller.read_label(self, serial: Str, units: [Unit]) -> Opening {
 // ## The tests
 
 test "every question and verdict agrees with the model" (batches: [Batch; 3], caller: Caller) {
-  compare_with_model(batches, caller)
+  compare_with_model(file_of(batches), caller)
 }
 
 test "once the colour is known, a run that was made in two counts for half" {
@@ -186,12 +127,12 @@ test "once the colour is known, a run that was made in two counts for half" {
     Batch { prefix: :b, model: :m1, colours: :white, ends: [0, 0], recalled: none },
   ]
   wear: [Wear; 4] = [:misread, :legible, :scratched, :scratched]
-  compare_with_model(batches, Caller { unit: 22, wear, tear: none, cannot_tell: [:model] })
+  compare_with_model(file_of(batches), Caller { unit: 22, wear, tear: none, cannot_tell: [:model] })
 }
 
-fn compare_with_model(batches: [Batch], caller: Caller) {
-  records = catalog_of(batches)
-  all_units = units_of(batches)
+fn compare_with_model(file: CatalogFile, caller: Caller) {
+  records = file.to_catalog()
+  all_units = units_of(file)
   mine = all_units[Int(caller.unit) % all_units.size]
   opening = caller.read_label(mine.serial, all_units)
   var units = copy opening.units, open = copy opening.open
@@ -207,9 +148,9 @@ fn compare_with_model(batches: [Batch], caller: Caller) {
     open.retain(each => each != topic)
   }
 
-  if units.all(unit => unit.is_recalled) {
+  if units.all(unit => unit.is_recalled()) {
     expect case.outcome is :affected(_)
-  } else if units.all(unit => not unit.is_recalled) {
+  } else if units.all(unit => not unit.is_recalled()) {
     expect case.outcome == :unaffected
   } else {
     expect case.outcome == :unresolved(:ambiguous)
@@ -228,8 +169,8 @@ test "a call that began with the wrong digits ends the same way once they're cor
   caller: Caller,
   wrong_number: u8,
 ) {
-  records = catalog_of(batches)
-  units = units_of(batches)
+  records = file_of(batches).to_catalog()
+  units = units_of(file_of(batches))
   mine = units[Int(caller.unit) % units.size]
   right = label(caller.read_label(mine.serial, []).notation)
   misheard = "{mine.serial[..mine.serial.size - 2]}{(wrong_number % 100).zero_pad(2)}"

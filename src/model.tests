@@ -1,0 +1,110 @@
+// A slow model of a catalog, which is a plain list of its units. It's made from the file, and calls
+// none of the code that it's compared with.
+import ./catalog_file { CatalogFile, RangeEntry, RunEntry }
+
+// A serial number that was made in two colours is two Units, each with half the weight.
+pub data Unit {
+  serial: Text,
+  model: Text,
+  features: List<(Text, Text)>,
+  recalls: List<Text>,
+  weight: Int,
+}
+
+// This can be shared evenly by three features of up to three choices each.
+const whole_weight = 6 * 6 * 6
+
+pub fn Unit.is_recalled(self) -> Bool { not @recalls.is_empty() }
+
+pub fn Unit.reply(self, topic: Str) -> Text {
+  if topic == "model" { return @model }
+  if @features.first_where(((name, _)) => name == topic) is some((_, choice)) { return choice }
+  n = topic[1..].to_int() else panic("not a position")
+  "{Char(@serial.get(if n > 0 { n - 1 } else { @serial.size + n }) else return "")}"
+}
+
+// The file's serial numbers must have no separators, and be all in one case.
+pub fn units_of(file: CatalogFile) -> List<Unit> {
+  var units = List<Unit>()
+  for run in file.runs {
+    var serial = copy run.first
+    loop {
+      units.append(variants(file, run, serial))
+      if serial == run.last { break }
+      serial = next_serial(serial)
+    }
+  }
+
+  units
+}
+
+fn next_serial(serial: Str) -> Text {
+  var next = copy serial.bytes
+  for index in reverse 0..next.size {
+    if not next[index].is_digit() { continue }
+    next[index] = if next[index] == '9' { '0' } else { next[index] + 1 }
+    if next[index] != '0' { break }
+  }
+
+  next.utf8_lossy()
+}
+
+fn variants(file: CatalogFile, run: RunEntry, serial: Str) -> List<Unit> {
+  var recalls = List<Text>()
+  for recall in file.recalls {
+    if recall.ranges.any(range => takes_in(range, run.model, serial)) { recalls.push(recall.id) }
+  }
+
+  var units: List<Unit> = [
+    Unit { serial, model: run.model, features: [], recalls, weight: whole_weight },
+  ]
+  for feature in file.features {
+    choices = copy run.features.get(feature.name) else feature.choices.map(choice => "{choice}")
+    units = units.flat_map(unit => choices.map(choice => {
+      var variant = copy unit
+      variant.features.push((feature.name, choice))
+      variant.weight /= choices.size
+      variant
+    }))
+  }
+
+  units
+}
+
+fn takes_in(range: RangeEntry, model: Str, serial: Str) -> Bool {
+  (range.model is none or range.model == model)
+    and range.first <= serial <= range.last
+    and serial.size == range.first.size
+    and every index, c in range.first.bytes {
+      serial[index] == c or (serial[index].is_digit() and c.is_digit())
+    }
+}
+
+// ## Questions
+
+// For each unit, whether its replies on these topics would settle the matter.
+pub fn settled_by(units: [Unit], topics: [Text]) -> List<Bool> {
+  rows = units.map(unit => (topics.map(topic => unit.reply(topic)).join(" "), unit.is_recalled()))
+  seen = Set.of(rows)
+  rows.map(((replies, is_recalled)) => not seen.has((replies, not is_recalled)))
+}
+
+pub fn weight_settled(units: [Unit], topic: Str) -> Int {
+  var total = 0
+  for index, is_settled in settled_by(units, [topic]) {
+    if is_settled { total += units[index].weight }
+  }
+
+  total
+}
+
+// Whether the topic would ever make the difference, after replies to any of the others.
+pub fn could_settle(units: [Unit], topic: Str, open: [Text]) -> Bool {
+  var subsets: List<List<Text>> = [[]]
+  for other in open.filter(each => each != topic) {
+    subsets.append(subsets.map(subset => subset + [other]))
+  }
+
+  subsets.sort_by(subset => subset.size)  // A small one usually does.
+  subsets.any(subset => settled_by(units, subset) != settled_by(units, subset + [topic]))
+}
