@@ -1,11 +1,14 @@
-// Plays whole calls in small generated worlds. Each step is compared with a slow model, which is a
+// Plays whole calls in generated worlds. Each step is compared with a slow model, which is a
 // plain list of every unit that the caller could have.
+import random { Rng }
 import ./catalog_file { CatalogFile, FeatureEntry, RangeEntry, RecallEntry, RunEntry }
 import ./notation { parse_answer, show_topic }
 import ./samples { kettles, label }
-import ./model { Unit, could_settle, settled_by, units_of, weight_settled }
+import ./verdict { Notice }
+import ./worlds { draw_file, pick }
+import ./model { Unit, best_topic, could_settle, settled_by, units_of, weight_settled }
 
-// ## A world
+// ## A small world
 
 type Prefix = a | b | ab
 type Model = m1 | m2
@@ -56,7 +59,7 @@ fn file_of(batches: [Batch]) -> CatalogFile {
 type Wear = scratched | misread | smudged | legible
 
 // If the label is torn, `tear` gives the two edges of the missing stretch.
-data Caller { unit: u16, wear: [Wear; 4], tear: [u8; 2]?, cannot_tell: List<Subject> }
+data Caller { unit: u16, wear: [Wear; 6], tear: [u8; 2]?, cannot_tell: List<Subject> }
 
 table Subject | topics: Str {
   model       | "model"
@@ -64,6 +67,11 @@ table Subject | topics: Str {
   first       | "#1 #-3"
   second      | "#2 #-2"
   third       | "#3 #-1"
+  plug        | "plug"
+  lid         | "lid"
+  fourth      | "#4 #-6"
+  fifth       | "#5 #-5"
+  sixth       | "#6 #-4"
 }
 
 fn Caller.reply(self, unit: Unit, topic: Str) -> Text {
@@ -71,6 +79,20 @@ fn Caller.reply(self, unit: Unit, topic: Str) -> Text {
     "?"
   } else {
     unit.reply(topic)
+  }
+}
+
+fn draw_caller(edit rng: Rng) -> Caller {
+  var wear: [Wear; 6] = [:scratched; 6]
+  for edit each in wear {
+    if rng.chance(0.6) { each = pick(edit rng, Wear.all) }
+  }
+
+  Caller {
+    unit: u16.wrap(rng.next()),
+    wear,
+    tear: if rng.chance(0.4) { [u8.wrap(rng.next()), u8.wrap(rng.next())] } else { none },
+    cannot_tell: rng.sample(Subject.all, rng.below(7)),
   }
 }
 
@@ -88,9 +110,10 @@ fn Caller.read_label(self, serial: Str, units: [Unit]) -> Opening {
     } else {
       unit.serial.size >= shortest
     }),
-    open: ["model", "colour"],
+    open: ["model"],
   }
 
+  if units.first() is some(unit) { opening.open.append(unit.features.map(((name, _)) => name)) }
   for index in 0..=size {
     if @tear is not none and index == edges[0] { opening.notation += "*" }
     if index == size or edges[0] <= index < edges[1] { continue }
@@ -120,14 +143,31 @@ test "every question and verdict agrees with the model" (batches: [Batch; 3], ca
   compare_with_model(file_of(batches), caller)
 }
 
+test "every question and verdict agrees with the model in a tangled catalog" (seed: u64) {
+  set_time_limit(120s)
+  var rng = random.new(seed)
+  file = draw_file(edit rng)
+  for _ in 0..3 { compare_with_model(file, draw_caller(edit rng)) }
+}
+
 test "once the colour is known, a run that was made in two counts for half" {
   batches = [
     Batch { prefix: :b, model: :m2, colours: :black, ends: [171, 171], recalled: [29, 0] },
     Batch { prefix: :a, model: :m1, colours: :both, ends: [0, 0], recalled: none },
     Batch { prefix: :b, model: :m1, colours: :white, ends: [0, 0], recalled: none },
   ]
-  wear: [Wear; 4] = [:misread, :legible, :scratched, :scratched]
+  wear: [Wear; 6] = [:misread, :legible, :scratched, :scratched, :legible, :legible]
   compare_with_model(file_of(batches), Caller { unit: 22, wear, tear: none, cannot_tell: [:model] })
+}
+
+test "a tie between two characters goes to the first, however their mixtures are rounded" {
+  batches = [
+    Batch { prefix: :a, model: :m1, colours: :black, ends: [6, 3], recalled: [21, 1] },
+    Batch { prefix: :a, model: :m2, colours: :both, ends: [3, 28], recalled: none },
+    Batch { prefix: :b, model: :m1, colours: :black, ends: [0, 0], recalled: none },
+  ]
+  wear: [Wear; 6] = [:scratched, :scratched, :legible, :legible, :legible, :legible]
+  compare_with_model(file_of(batches), Caller { unit: 26, wear, tear: none, cannot_tell: [] })
 }
 
 fn compare_with_model(file: CatalogFile, caller: Caller) {
@@ -141,6 +181,7 @@ fn compare_with_model(file: CatalogFile, caller: Caller) {
     topic = show_topic(asked)
     expect open.has(topic) and could_settle(units, topic, open)
     expect weight_settled(units, topic) == open.map(each => weight_settled(units, each)).max()
+    if best_topic(units, open) is some(best) { expect topic == best }
 
     reply = caller.reply(mine, topic)
     case.add(records, parse_answer(records, asked, reply))
@@ -149,7 +190,13 @@ fn compare_with_model(file: CatalogFile, caller: Caller) {
   }
 
   if units.all(unit => unit.is_recalled()) {
-    expect case.outcome is :affected(_)
+    named = file.recalls.filter(recall => units.any(unit => unit.recalls.has(recall.id)))
+    notices = named.map(recall => Notice {
+      recall: recall.id,
+      is_certain: units.all(unit => unit.recalls.has(recall.id)),
+    })
+
+    expect case.outcome == :affected(notices)
   } else if units.all(unit => not unit.is_recalled()) {
     expect case.outcome == :unaffected
   } else {

@@ -98,6 +98,33 @@ pub fn weight_settled(units: [Unit], topic: Str) -> Int {
   total
 }
 
+// The topic that settles the most, then the one that leaves the units least mixed, and then the
+// first. Returns none if no topic settles anything alone.
+pub fn best_topic(units: [Unit], open: [Text]) -> Text? {
+  weights = open.map(topic => (topic, weight_settled(units, topic)))
+  most = try weights.map(((_, weight)) => weight).max()
+  if most == 0 { return none }
+  tied = weights
+    .filter(((_, weight)) => weight == most)
+    .map(((topic, _)) => (topic, mixture(units, topic)))
+  least = (try tied.min_by(((_, mixed)) => mixed)).1
+
+  // The weights are exact, but equal mixtures may have been added up in different orders.
+  (try tied.first_where(((_, mixed)) => mixed <= least * (1.0 + 1e-12))).0
+}
+
+// The Gini impurity of what each reply leaves, weighted by how much that is.
+fn mixture(units: [Unit], topic: Str) -> F64 {
+  var total = 0.0
+  for _, group in units.group_by(unit => unit.reply(topic)) {
+    weight = group.sum(unit => unit.weight)
+    recalled = group.sum(unit => if unit.is_recalled() { unit.weight } else { 0 })
+    total += F64(recalled * (weight - recalled)) / F64(weight)
+  }
+
+  total
+}
+
 // Whether the topic would ever make the difference, after replies to any of the others.
 pub fn could_settle(units: [Unit], topic: Str, open: [Text]) -> Bool {
   var subsets: List<List<Text>> = [[]]

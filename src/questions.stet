@@ -45,7 +45,9 @@ pub fn next_question(
     .filter(split => split.replies > 1)
 
   // The sort is stable, so a tie goes to the question that's easier to answer.
-  ranked = splits.sorted_by(split => (-split.settled, split.confusion))
+  ranked = with_exact_ties(splits).sorted_by(split => (-split.settled, split.confusion))
+  prove every split in splits { is_open(split.topic, records, said) }
+  prove every split in ranked { is_open(split.topic, records, said) }
   best = try ranked.first()
   if best.settled > 0.0 { return best.topic }
 
@@ -134,6 +136,28 @@ data Split {
   replies: Size,   // How many different replies it could get.
   settled: F64,    // The units whose reply would bring a verdict at once.
   confusion: F64,  // How mixed the others would still be, as a Gini impurity.
+}
+
+// Equal scores can be rounded differently, since they're added up from different parts. So each is
+// replaced by the first one that's within rounding of it.
+fn with_exact_ties(splits: [Split]) -> List<Split> {
+  claim result.size == splits.size and every at, split in result { split.topic == splits[at].topic }
+
+  settled = splits.map(split => split.settled)
+  confusion = splits.map(split => split.confusion)
+  splits.map(split => Split {
+    ..split,
+    settled: first_alike(settled, split.settled),
+    confusion: first_alike(confusion, split.confusion),
+  })
+}
+
+// Adding up the most lots that a catalog can have may lose about this share of a score.
+const rounding_error = 1e-11
+
+fn first_alike(scores: [F64], score: F64) -> F64 {
+  scores.first_where(other => (other - score).abs() <= score * rounding_error)
+    else panic("a score is like itself")
 }
 
 data Tally { recalled: F64 = 0.0, safe: F64 = 0.0 }

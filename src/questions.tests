@@ -17,6 +17,20 @@ test "the question that settles the most units is asked" {
 
 test "a tie goes to the model before the label" { expect question(kettles(), "?*3000") == "model" }
 
+test "a tie goes to the model before a feature, however the feature's shares are rounded" {
+  for last in 10..100 {
+    records = load("""
+      \{"features": [\{"name": "lid", "question": "Lid?", "choices": ["a", "b", "c", "d"]}],
+       "runs": [\{"model": "A", "first": "00", "last": "00", "features": \{"lid": ["a"]}},
+                \{"model": "B", "first": "01", "last": "{last}",
+                 "features": \{"lid": ["b", "c", "d"]}}],
+       "recalls": [\{"id": "r", "remedy": "refund", "advice": "Stop.",
+                    "ranges": [\{"first": "00", "last": "00"}]}]}
+      """)
+    expect question(records, "*") == "model"
+  }
+}
+
 test "what the caller can't tell isn't asked again" {
   no_digit = Answer.unknown(:character(:from_start(5)))
   expect question(kettles(), "KT24-????", [no_digit]) == "colour"

@@ -1,0 +1,77 @@
+// Draws tangled catalogs. Their runs overlap, cross round numbers and have several shapes, and
+// their recalls overlap too, and reach from one run into another.
+import random { Rng }
+import ./catalog_file { CatalogFile, FeatureEntry, RangeEntry, RecallEntry, RunEntry }
+
+const shapes: List<Text> = ["a####", "b####", "ab###", "##a##", "a##b##", "####", "###c", "a#####"]
+const models: List<Text> = ["m1", "m2", "m10"]
+
+const features: List<FeatureEntry> = [
+  FeatureEntry { name: "colour", question: "Colour?", choices: ["white", "black", "steel"] },
+  FeatureEntry { name: "plug", question: "Plug?", choices: ["uk", "eu"] },
+  FeatureEntry { name: "lid", question: "Lid?", choices: ["flat", "domed", "hinged"] },
+]
+
+pub fn draw_file(edit rng: Rng) -> CatalogFile {
+  var file = CatalogFile { features, runs: [], recalls: [] }
+  used_shapes = rng.sample(shapes, rng.between(1, 3))
+  for _ in 0..rng.between(2, 10) {
+    file.runs.push(draw_run(edit rng, pick(edit rng, used_shapes)))
+  }
+
+  for index in 0..rng.between(1, 4) {
+    var ranges = List<RangeEntry>()
+    for _ in 0..rng.between(1, 2) { ranges.push(draw_range(edit rng, pick(edit rng, file.runs))) }
+
+    file.recalls.push(RecallEntry { id: "r{index}", remedy: "refund", advice: "Stop.", ranges })
+  }
+
+  file
+}
+
+fn draw_run(edit rng: Rng, shape: Str) -> RunEntry {
+  round_number = 10.pow(shape.count("#") - 1) * rng.between(1, 2)
+  first = round_number - rng.between(-10, 60)
+  size = if rng.chance(0.1) { rng.between(100, 220) } else { rng.between(1, 60) }
+  var run = RunEntry {
+    model: pick(edit rng, models),
+    first: spell(shape, first),
+    last: spell(shape, first + size - 1),
+  }
+
+  for feature in features {
+    if rng.chance(0.15) { continue }
+    choices = rng.sample(feature.choices, if rng.chance(0.2) { 2 } else { 1 })
+    run.features[feature.name] = choices.map(choice => "{choice}")
+  }
+
+  run
+}
+
+// The range takes in at least one unit of the run.
+fn draw_range(edit rng: Rng, run: RunEntry) -> RangeEntry {
+  inside = rng.between(number_in(run.first), number_in(run.last))
+  RangeEntry {
+    model: if rng.chance(0.5) { run.model } else { none },
+    first: spell(run.first, inside - rng.below(30)),
+    last: spell(run.first, inside + rng.below(30)),
+  }
+}
+
+pub fn pick<T: Copy>(edit rng: Rng, items: [T]) -> T { rng.choice(items) else panic("no items") }
+
+// Writes the number over the #s or the digits of the pattern.
+fn spell(pattern: Str, number: Int) -> Text {
+  var serial = copy pattern.bytes, rest = number
+  for index in reverse 0..serial.size {
+    if serial[index].is_letter() { continue }
+    serial[index] = u8('0' + rest % 10)
+    rest /= 10
+  }
+
+  serial.utf8_lossy()
+}
+
+fn number_in(serial: Str) -> Int {
+  serial.bytes.filter(c => c.is_digit()).parse_digits(10) else panic("no digits")
+}
