@@ -2,7 +2,7 @@
 // plain list of every unit that the caller could have.
 import random { Rng }
 import ./catalog_file { CatalogFile, FeatureEntry, RangeEntry, RecallEntry, RunEntry }
-import ./notation { parse_answer, show_topic }
+import ./notation { parse_answer, parse_statement, show_topic }
 import ./samples { kettles, label }
 import ./verdict { Notice }
 import ./worlds { draw_file, pick }
@@ -203,6 +203,50 @@ fn compare_with_model(file: CatalogFile, caller: Caller) {
     expect case.outcome == :unresolved(:ambiguous)
     expect not settled_by(units, open).has(true)
   }
+}
+
+test "answers about different appliances are blamed if no unit fits them, with none to spare" (
+  seed: u64,
+) {
+  set_time_limit(120s)
+  var rng = random.new(seed)
+  file = draw_file(edit rng)
+  records = file.to_catalog()
+  units = units_of(file)
+  topics: List<Text> = ["model", "colour", "plug", "lid", "#1", "#3", "#4", "#-1", "#-2", "#-4"]
+  var said: List<(Text, Text)> = [("serial", "?")]
+  var case = Case(records, :unknown(:serial))
+  for _ in 0..8 {
+    topic = pick(edit rng, topics)
+    reply = if topic == "model" and rng.chance(0.2) {
+      "m9"
+    } else {
+      pick(edit rng, units).reply(topic)
+    }
+
+    said.push((topic, reply))
+    case.add(records, parse_statement(records, topic, reply))
+
+    blamed: List<Size> = match case.outcome {
+      :unresolved(:no_record(index)) => [index]
+      :unresolved(:contradiction(indexes)) => indexes
+      else => []
+    }
+
+    expect blamed.is_empty() == some_unit_fits(units, said)
+    expect (blamed.size > 1) == (case.outcome is :unresolved(:contradiction(_)))
+    expect blamed.is_empty() == some_unit_fits(units, blamed.map(index => said[index]))
+    for spared in blamed {
+      expect some_unit_fits(
+        units,
+        blamed.filter(index => index != spared).map(index => said[index]),
+      )
+    }
+  }
+}
+
+fn some_unit_fits(units: [Unit], said: [(Text, Text)]) -> Bool {
+  units.any(unit => said.all(((topic, reply)) => reply == "?" or unit.reply(topic) == reply))
 }
 
 fn Caller.finish_call(self, edit case: Case, records: Catalog, unit: Unit) {
