@@ -1,9 +1,12 @@
 // These tests run the real main on a simulated network, disk and clock.
+import random { Rng }
 import tasks
 import server/scenarios {
   power_loss, run_command, send_sigterm, set_disk_fault, start, write_bytes, write_file,
 }
+import ./forms { Field }
 import ./samples { kettles_json }
+import ./worlds { pick }
 
 with scenarios
 
@@ -469,5 +472,174 @@ test "whatever fails, a change is saved whole or not at all, and a confirmed one
     expect saved == after or (saved == before and not reply.ends_with("OK"))
     expect saved == before or not reply.starts_with("ERR not_saved")
     expect send("later", "FORMS").contains("ITEM 1") == saved.contains("FORM submitted")
+  })
+}
+
+// ## Against a plain list of cases
+
+// Each serial number is whole, so a case's verdict can be looked up here.
+table Kettle | serial: Str | verdict: Str | recalls: Str {
+  bad_cord   | "KT250777"  | "affected"   | "cord"
+  bad_both   | "KT244777"  | "affected"   | "handle cord"
+  sound      | "TS0001"    | "unaffected" | ""
+  unrecorded | "X1"        | "unresolved" | ""
+}
+
+type Desk = ann | bob
+type Few = Int where 1 <= it <= 3
+
+type Command =
+  | new(Kettle)
+  | open(Few)
+  | tell(Kettle)
+  | correct(answer: Few, kettle: Kettle)
+  | form(field: Field, value: Few)
+  | submit
+  | reviewed
+
+fn Command.line(self) -> Text {
+  match self {
+    :new(kettle) => "NEW {kettle.serial}"
+    :open(number) => "OPEN {number}"
+    :tell(kettle) => "TELL serial {kettle.serial}"
+    :correct(number, kettle) => "CORRECT {number} serial {kettle.serial}"
+    :form(field, value) => "FORM {field.name} {value}"
+    :submit => "SUBMIT"
+    :reviewed => "REVIEWED Seen."
+  }
+}
+
+// The odds favour filling in a form, since it takes four commands to submit one.
+fn draw_command(edit rng: Rng) -> Command {
+  kettle = if rng.chance(0.5) { Kettle.bad_cord } else { pick(edit rng, Kettle.all) }
+  number = if rng.chance(0.6) { 1 } else { rng.between(2, 3) }
+  match rng.below(24) {
+    0 => :new(kettle)
+    1..=3 => :open(number)
+    4 => :tell(kettle)
+    5..=9 => :correct(number, kettle)
+    10..=18 => :form(pick(edit rng, Field.all), number)
+    19..=21 => :submit
+    else => :reviewed
+  }
+}
+
+data PlainCase {
+  said: List<Kettle>,
+  fields: [Few?; 3] = [none; 3],
+  submitted_for: Kettle? = none,
+  reviewer: Desk? = none,
+}
+
+// No unit has two serial numbers.
+fn PlainCase.kettle(self) -> Kettle {
+  if @said.all(kettle => kettle == @said[0]) { @said[0] } else { :unrecorded }
+}
+
+fn PlainCase.is_affected(self) -> Bool { @kettle().verdict == "affected" }
+
+fn PlainCase.is_on(self, list: Str) -> Bool {
+  if list == "FORMS" { return @is_affected() and @submitted_for is not none }
+  is_stale = @submitted_for is some(kettle) and kettle != @kettle()
+  @reviewer is none and (@kettle() is :unrecorded or is_stale)
+}
+
+// Returns the refusal, if there is one.
+fn PlainCase.run(edit self, desk: Desk, command: Command) -> Text? {
+  match command {
+    :new(_) | :open(_) => {}
+    :tell(kettle) => @said.push(kettle)
+    :correct(number, _) if number > @said.size => return "no_answer"
+    :correct(number, kettle) => @said[number - 1] = kettle
+    :form(_, _) | :submit if not @is_affected() => return "no_form"
+    :form(field, value) => @fields[Int(field)] = value
+    :submit if @submitted_for is not none => return "submitted"
+    :submit if @fields.has(none) => return "incomplete"
+    :submit => @submitted_for = @kettle()
+    :reviewed if not @is_on("REVIEWS") => return "no_review"
+    :reviewed => @reviewer = desk
+  }
+
+  if command is :tell(_) | :correct(_, _) { @reviewer = none }
+  none
+}
+
+// How each line of the reply starts.
+fn PlainCase.lines(self, number: Int) -> List<Text> {
+  var lines: List<Text> = ["CASE {number}"]
+  for index, kettle in @said { lines.push("SAID {index + 1} serial {kettle.serial}") }
+
+  lines.push("VERDICT {@kettle().verdict}")
+  for recall in @kettle().recalls.words() { lines.push("RECALL {recall} certain") }
+
+  if @kettle() is :unrecorded { lines.push("REASON") }
+  if @submitted_for is not none {
+    lines.push(if @is_affected() { "FORM submitted" } else { "FORM held" })
+  } else if @is_affected() {
+    lines.push(if @fields.has(none) { "FORM needs" } else { "FORM ready" })
+  }
+
+  has_form = @is_affected() or @submitted_for is not none
+  for field in Field.all {
+    if has_form and @fields[Int(field)] is some(value) { lines.push("FIELD {field.name} {value}") }
+  }
+
+  if @is_on("REVIEWS") { lines.push("REVIEW waiting") }
+  if @reviewer is some(desk) { lines.push("REVIEW done {desk.name} Seen.") }
+  lines + ["OK"]
+}
+
+data PlainHotline { cases: List<PlainCase> = [], current: [Int; 2] = [0; 2] }
+
+fn PlainHotline.run(edit self, desk: Desk, command: Command) -> List<Text> {
+  edit number = @current[Int(desk)]
+  if command is :open(wanted) {
+    number = if wanted <= @cases.size { wanted } else { 0 }
+  }
+
+  if command is :new(kettle) {
+    @cases.push(PlainCase { said: [kettle] })
+    number = @cases.size
+  }
+
+  if number == 0 { return ["ERR no_case"] }
+  edit case = @cases[number - 1]
+  if case.run(desk, command) is some(refusal) { ["ERR {refusal}"] } else { case.lines(number) }
+}
+
+fn PlainHotline.list(self, name: Str) -> List<Text> {
+  var lines = List<Text>()
+  for index, case in @cases {
+    summary = "{case.kettle().verdict} {case.kettle().recalls}"
+    if case.is_on(name) { lines.push("ITEM {index + 1} {summary.trim()}") }
+  }
+
+  lines + ["OK"]
+}
+
+fn expect_starts(reply: Str, starts: [Text]) {
+  expect reply.lines().size == starts.size
+  for index, line in reply.lines() { expect "{line} ".starts_with("{starts[index]} ") }
+}
+
+test "two operators' commands agree with a plain list of cases, across power failures" (seed: u64) {
+  set_time_limit(120s)
+  var rng = random.new(seed), model = PlainHotline {}
+  with_server(() => {
+    for shift in 0..3 {
+      for desk in Desk.all { sign_in("{desk.name}{shift}", desk.name) }
+
+      for step in 0..30 {
+        desk = pick(edit rng, Desk.all)
+        command = if step == 0 { Command.new(:bad_cord) } else { draw_command(edit rng) }
+        connection = "{desk.name}{shift}"
+        expect_starts(send(connection, command.line()), model.run(desk, command))
+        for list in ["REVIEWS", "FORMS"] { expect_starts(send(connection, list), model.list(list)) }
+      }
+
+      power_loss()
+      start([])
+      model.current = [0; 2]
+    }
   })
 }
