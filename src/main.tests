@@ -220,6 +220,23 @@ test "QUIT or a line that's too long ends the connection" {
   })
 }
 
+test "a line may have 1,024 bytes, and no more" {
+  with_operator(() => {
+    expect say("NEW TS-0001".pad_end(1_024)).contains("VERDICT unaffected")
+    expect say("NEW TS-0001".pad_end(1_025)) == "BYE The line was too long."
+  })
+}
+
+test "a connection is closed after 30 idle minutes, and not before" {
+  with_operator(() => {
+    scenarios.wait(29m)
+    expect say("NEW TS-0001").starts_with("CASE 1\n")
+    scenarios.wait(31m)
+    reply = write_bytes("ann", "", 1s)
+    expect reply.bytes() == "BYE The connection was idle for too long.\n" and reply.is_closed()
+  })
+}
+
 // ## Spans in brackets
 
 test "a span that takes in a recalled kettle doesn't clear it" {
@@ -346,6 +363,35 @@ test "when two operators submit a form at once, only one does" {
   })
 }
 
+test "a form that's submitted during a correction and a change of address loses neither" {
+  with_operator(() => {
+    fill_in_form()
+    for connection in ["second", "third"] {
+      sign_in(connection, "bob")
+      _ = send(connection, "OPEN 1")
+    }
+
+    (submitted, corrected, moved) = simulate(
+      only: [],
+      () => tasks.all(
+        () => say("SUBMIT"),
+        () => send("second", "CORRECT 1 serial KT25-0111"),
+        () => send("third", "FORM address 5 Mill Lane"),
+      ),
+    )
+    expect corrected.contains("VERDICT unaffected")
+    for reply in [submitted, moved] {
+      expect reply.contains("VERDICT affected") or reply.starts_with("ERR no_form")
+    }
+
+    expect say("FORMS") == "OK"
+    expect say("REVIEWS").contains("ITEM 1") == submitted.ends_with("OK")
+    restored = say("CORRECT 1 serial KT25-0777")
+    expect restored.contains("FORM submitted") == submitted.ends_with("OK")
+    expect restored.contains("5 Mill Lane") == moved.ends_with("OK")
+  })
+}
+
 // ## Review
 
 test "contradictory answers wait for review until one is corrected" {
@@ -387,6 +433,16 @@ test "a submitted form goes to review if a correction changes its recalls" {
 
     _ = say("CORRECT 1 serial KT24-3111")
     expect say(each("FORMS", "REVIEWS")) == "ITEM 1 affected handle\nOK"
+  })
+}
+
+test "a submitted form is held for review while a correction has reopened the questions" {
+  with_operator(() => {
+    fill_in_form()
+    _ = say("SUBMIT")
+    expect say("CORRECT 1 serial KT25-0?77").contains("FORM held\n")
+    expect say(each("REVIEWED", "REVIEWED a\rVERDICT unaffected")).starts_with("ERR text")
+    expect say("FORMS") == "OK" and say("REVIEWS") == "ITEM 1 asking #6\nOK"
   })
 }
 
@@ -446,6 +502,27 @@ test "a case can be opened after its recall and its features have been renamed" 
   })
 }
 
+test "the lists go by a case's old verdict until it's opened, and its review lapses then" {
+  with_operator(() => {
+    fill_in_form()
+    _ = say("SUBMIT")
+    _ = say("NEW KT25-2000")
+    _ = say("REVIEWED Not ours.")
+    send_sigterm()
+    write_file(
+      "catalog.json",
+      kettles_json.replace("KT25-0500", "KT25-0800").replace("KT25-1999", "KT25-2999"),
+    )
+    start([])
+
+    sign_in("later")
+    expect send("later", "FORMS") == "ITEM 1 affected cord\nOK" and send("later", "REVIEWS") == "OK"
+    expect send("later", "OPEN 1").contains("VERDICT unaffected\nFORM held\n")
+    expect send("later", "FORMS") == "OK" and send("later", "REVIEWS") == "ITEM 1 unaffected\nOK"
+    expect send("later", "OPEN 2") == "CASE 2\nSAID 1 serial KT252000\nVERDICT unaffected\nOK"
+  })
+}
+
 test "an answer that can't be saved isn't confirmed, and can be given again" {
   with_operator(() => {
     _ = say("NEW KT24-?123")
@@ -472,6 +549,19 @@ test "whatever fails, a change is saved whole or not at all, and a confirmed one
     expect saved == after or (saved == before and not reply.ends_with("OK"))
     expect saved == before or not reply.starts_with("ERR not_saved")
     expect send("later", "FORMS").contains("ITEM 1") == saved.contains("FORM submitted")
+  })
+}
+
+test "whatever fails, a confirmed case is kept, and its number isn't given to another" {
+  with_operator(() => {
+    reply = simulate(() => say("NEW TS-0001"))
+
+    sign_in("later")
+    saved = send("later", "OPEN 1")
+    is_saved = saved == "CASE 1\nSAID 1 serial TS0001\nVERDICT unaffected\nOK"
+    expect is_saved or (saved.starts_with("ERR no_case") and not reply.ends_with("OK"))
+    expect not (is_saved and reply.starts_with("ERR not_saved"))
+    expect send("later", "NEW X1").starts_with(if is_saved { "CASE 2\n" } else { "CASE 1\n" })
   })
 }
 

@@ -42,3 +42,25 @@ test "a count agrees with trying each number" (a: ThreeDigits, b: ThreeDigits, l
 
   expect range.count_allowed(allowed) == expected
 }
+
+// The lookahead relies on this, and the catalogs that are drawn for it have at most five digits.
+test "round parts fill the range, and each has every combination of its digits" (
+  a: Number,
+  b: Number,
+) {
+  range = Range { shape: copy "#".repeat(18).bytes, first: min(a, b), last: max(a, b) }
+  var next = Int(range.first)
+  for part in range.round_parts() {
+    (first, last) = (part.first.zero_pad(18), part.last.zero_pad(18))
+    var combinations = 1
+    for index in 0..18 {
+      expect first[index] <= last[index]
+      combinations *= Int(last[index] - first[index]) + 1
+    }
+
+    expect part.first == next and part.last - part.first + 1 == combinations
+    next = part.last + 1
+  }
+
+  expect next == range.last + 1
+}
