@@ -129,12 +129,7 @@ fn lot_from(first: Number, run: Run, overlapping: [RecalledRange]) -> Lot {
   claim result.serials.first == first and is_lot_of(result, run, overlapping)
 
   var last = run.serials.last, recalls = List<Size>()
-  for at, range in overlapping {
-    invariant every recall: Size { recalls.count_of(recall) <= 1 }
-    invariant every recall: Size {
-      recalls.has(recall) == is_under(recall, run, first, overlapping[..at])
-    }
-
+  for range in overlapping {
     if range.serials.first > first {
       last = min(last, range.serials.first - 1)
     } else if range.serials.last >= first {

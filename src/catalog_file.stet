@@ -65,12 +65,10 @@ pub fn CatalogFile.to_catalog(self) -> Catalog {
   for recall, entry in @recalls {
     invariant are_recalls(@recalls[..recall], recalls)
     invariant every kept in ranges { is_listed(kept, @recalls) }
-    invariant every done in 0..recall { are_kept(@recalls[done].ranges, done, ranges) }
 
     check_count("recalls[{recall}].ranges", entry.ranges.size, 1, max_ranges)
     recalls.push(Recall { id: entry.id, remedy: entry.remedy, advice: entry.advice })
     for index, range in entry.ranges {
-      invariant every kept in ranges { is_listed(kept, @recalls) }
       invariant every done in 0..recall { are_kept(@recalls[done].ranges, done, ranges) }
       invariant are_kept(entry.ranges[..index], recall, ranges)
 

@@ -124,10 +124,8 @@ fn matches_in_run(records: Catalog, index: Size, said: [Answer]) -> List<Match> 
   }
 
   lots = records.lots[index]
-  prove divides(lots, run, records.ranges)
   var matches = List<Match>()
   for at, lot in lots {
-    invariant every found in matches { found.is_sound(records, said) }
     invariant every done in 0..at {
       if has_allowed(lots[done], allowed) {
         any found in matches { found.run == index and found.lot == lots[done] }

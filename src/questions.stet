@@ -46,7 +46,6 @@ pub fn next_question(
 
   // The sort is stable, so a tie goes to the question that's easier to answer.
   ranked = with_exact_ties(splits).sorted_by(split => (-split.settled, split.confusion))
-  prove every split in splits { is_open(split.topic, records, said) }
   prove every split in ranked { is_open(split.topic, records, said) }
   best = try ranked.first()
   if best.settled > 0.0 { return best.topic }
@@ -110,11 +109,6 @@ fn add_unclear(edit positions: List<Position>, head: [Mark], tail: [Mark]) {
   }
 
   for index, mark in head {
-    invariant every position: Position {
-      positions.has(position)
-        == ((old positions).has(position) or is_unclear_in(position, head[..index], []))
-    }
-
     if mark is not :clear(_) { positions.push_unique(:from_start(index + 1)) }
   }
 

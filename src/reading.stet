@@ -102,7 +102,6 @@ fn normalize(text: Str) -> List<u8> {
   var notation = List<u8>(), is_in_brackets = false
   for at, c in text.upper_ascii().bytes {
     invariant is_in_brackets == grammar.is_in_brackets(text, at)
-    invariant notation == range_list(0, at).flat_map(done => significant_at(text, done))
 
     if c is '[' | ']' { is_in_brackets = c == '[' }
     is_ignored = if is_in_brackets { c == ' ' } else { chars.is_separator(c) }
@@ -117,14 +116,9 @@ fn parse_marks(notation: [u8]) -> List<Mark>? {
   claim if result is some(parsed) { all_mean(pieces(notation), parsed) }
 
   var marks = List<Mark>(), at = 0
-  spec var done = List<List<u8>>()
   while at < notation.size {
-    invariant at <= notation.size and pieces(notation) == done + pieces(notation[at..])
-    invariant all_mean(done, marks) and every piece in done { is_mark(piece) }
-
     (mark, size) = try first_mark(notation[at..])
     marks.push(mark)
-    spec done = done + [copy notation[at..][..size]]
     at += size
   }
 
@@ -161,7 +155,6 @@ fn parse_set(listed: [u8]) -> CharSet? {
 
   var set = CharSet.empty(), at = 0
   while at < listed.size {
-    invariant at <= listed.size
     invariant listed.get(at) == '-' or every index in 0..at { is_in_place(listed, index) }
     invariant if listed.get(at) == '-' { not grammar.is_listing(listed) }
     invariant set == CharSet.empty() or any c in listed { c is '0'..='9' | 'A'..='Z' }

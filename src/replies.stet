@@ -88,13 +88,7 @@ fn show_outcome(records: Catalog, outcome: Outcome) -> List<Text> {
     :asking(topic) => ["ASK {show_topic(topic)} {word_question(records, topic)}"]
     :affected(notices) => {
       var lines: List<Text> = ["VERDICT affected"]
-      for at, notice in notices {
-        invariant lines.size == at + 1 and lines[0] == "VERDICT affected"
-        invariant every done in 0..at { announces(lines[done + 1], notices[done], records) }
-        invariant every done in 1..lines.size { announces(lines[done], notices[done - 1], records) }
-
-        lines.push(show_notice(records, notice))
-      }
+      for notice in notices { lines.push(show_notice(records, notice)) }
 
       lines
     }
@@ -143,8 +137,6 @@ fn show_form(case: Case) -> List<Text> {
 
   var lines: List<Text> = ["FORM {status}"]
   for field in Field.all {
-    invariant have_no_outcome(lines)
-
     if case.form.get(field) is some(value) { lines.push("FIELD {field.name} {value}") }
   }
 

@@ -130,10 +130,7 @@ fn Session.update_case(edit self, records: Catalog, id: CaseId, change: Edit) ->
   loop {
     before = database.state().case(id) else fail Refusal.no_case
     after = cores.compute(() => change.applied_to(records, before)) else fail Refusal.not_saved
-    prove if after == before { identical(after, before) }
     prove change.turns(records, before, after)
-    prove if after == before { change.turns(records, before, before) }
-    prove last State.case(_, id) returned some(case) and identical(case, before)
     if after == before or state.save_edit(id, before, after) { return @present(records, id, after) }
   }
 }

@@ -162,10 +162,7 @@ fn notices(records: Catalog, matches: [Match], said: ProofOnly<List<Answer>>) ->
       if due_notice(records, said, index) is some(notice) { listed.has(notice) }
     }
 
-    invariant every notice in listed {
-      any index in 0..recall { due_notice(records, said, index) == notice }
-    }
-
+    // One lot under the recall gets it named, and one outside it makes it uncertain.
     proof lots_decide(records, said, matches, recall, true)
     proof lots_decide(records, said, matches, recall, false)
     if count == 0 { continue }
