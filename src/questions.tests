@@ -31,6 +31,23 @@ test "a tie goes to the model before a feature, however the feature's shares are
   }
 }
 
+test "a run that was made in two colours and with two plugs counts for a quarter once both are known" {
+  // The model would settle the first run's 30 units, and the first character the second run's 10.
+  records = load("""
+    \{"features": [\{"name": "colour", "question": "Colour?", "choices": ["white", "black"]},
+                  \{"name": "plug", "question": "Plug?", "choices": ["uk", "eu"]}],
+     "runs": [\{"model": "A", "first": "X00", "last": "X29"},
+              \{"model": "B", "first": "Y00", "last": "Y09",
+               "features": \{"colour": ["white"], "plug": ["uk"]}},
+              \{"model": "B", "first": "X50", "last": "X51"}],
+     "recalls": [\{"id": "r", "remedy": "refund", "advice": "Stop.",
+                  "ranges": [\{"first": "X50", "last": "X50"}]}]}
+    """)
+  white = Answer.feature("colour", "white")
+  expect question(records, "?*", [white]) == "model"
+  expect question(records, "?*", [white, :feature("plug", "uk")]) == "#1"
+}
+
 test "what the caller can't tell isn't asked again" {
   no_digit = Answer.unknown(:character(:from_start(5)))
   expect question(kettles(), "KT24-????", [no_digit]) == "colour"
