@@ -101,7 +101,7 @@ pub fn Case.submit(edit self, records: Catalog) {
   spec is_complete =
     before.name is not none and before.contact is not none and before.address is not none
 
-  claim succeeds == (@outcome is :affected(_) and is_complete and not before.is_submitted())
+  claim succeeds == (@outcome is :affected(_) and is_complete and before.submitted_for is none)
   claim @form.is_submitted() == (succeeds or before.is_submitted())
   claim @form
     == if succeeds { Form { ..before, submitted_for: @outcome.recalls() } } else { before }

@@ -58,6 +58,11 @@ pub fn Session.run(edit self, records: Catalog, request: Request) -> List<Text> 
   claim if fails and request is :new(_) | :open(_) { @case is none and @question is none }
   claim if request is not :new(_) | :open(_) { @case == old @case }
 
+  // If the reply doesn't show a case, ANSWER is still about the last question that was shown.
+  claim if request is not :new(_) | :open(_) and (fails or (old self).target(request) is none) {
+    @question == old @question
+  }
+
   match request {
     :help => [protocol.help]
     :quit => []

@@ -51,6 +51,8 @@ pub fn save_new(case: Case) -> CaseId {
     any State.add_case(_, _) returned id { id == result }
   }
 
+  claim if succeeds { saved_state.Database.change returned _ }
+
   database.change(rules.no_caller(), (state, _) => state.add_case(case))
 }
 
@@ -59,6 +61,8 @@ pub fn save_edit(id: CaseId, before: Case, after: Case) -> Bool {
   claim if succeeds {
     any State.replace_case(_, _, _, _) returned is_saved { is_saved == result }
   }
+
+  claim if succeeds { saved_state.Database.change returned _ }
 
   database.change(rules.no_caller(), (state, _) => state.replace_case(id, before, after))
 }

@@ -22,6 +22,7 @@ pub fn handle_connection(
   tokens: config.Tokens,
   records: Catalog,
 ) {
+  claim never uses Session.run except [respond]
   claim before Session.run { sign_in returned _ }
   claim before respond(_, _, request) {
     last listener.Connection.read_line returned line and request.is_typed_as(line)
@@ -50,6 +51,8 @@ pub fn handle_connection(
 }
 
 fn respond(edit session: Session, records: Catalog, request: Request) -> Text {
+  claim before Session.run(_, _, asked) { asked == request and not Session.run called }
+
   lines = session.run(records, request) catch e {
     match e {
       Refusal(reason) => return reason.reply()
