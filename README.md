@@ -92,22 +92,47 @@ The catalog may have 10,000 runs and 10,000 ranges that cut them into 50,000 pie
 
 ## What's proved
 
-For any catalog and any answers, whenever a case gets an outcome:
+These hold for any catalog, any saved cases and anything that an operator types.
+
+**The verdict**
 
 - It's unaffected exactly when some unit on record fits all the answers and no recalled unit does. So true answers about a recalled unit on record never clear it.
 - It's affected exactly when some unit fits and all that fit are recalled.
 - If no unit fits, as when two answers contradict each other, it's unresolved. An unresolved case is marked for review when it's new, and again whenever its answers or its outcome change.
-- A correction replaces just that answer, and gives the same outcome as a case that had those answers from the start.
-- A form can be filled in exactly when the appliance is affected, and submitted exactly when it's also complete and hasn't been submitted before.
+- An affected case names exactly the recalls that cover a unit that fits, and one is certain exactly when it covers them all. So an affected caller whose answers are true of a unit on record hears of each of its recalls, and no other is called certain.
+- A question is asked only while both recalled and other units fit. It's about the model, a feature or a character that a reading marked as unclear, and never about a topic that has an answer.
 
-If what's between a pair of square brackets is accepted, it stands for exactly the characters that it names or spans. Getting that text out of the operator's line, with its hyphens kept and its spaces dropped, is only tested, and so is which texts are refused.
+**What's typed and supplied**
+
+- A serial number or a model is accepted exactly when it follows the notation above and has at most 32 marks besides a `*`. It gets just the marks that were typed. Square brackets stand for exactly the characters that they name or span.
+- The answer that's saved has the topic and the value of the operator's line. For ANSWER, the topic is the question that this connection was last shown.
+- Once its JSON is read, a catalog that's accepted has exactly the file's runs, with their choices of features, and its recalls and their ranges.
+
+**The commands**
+
+- A command saves at most one case, once, and nothing else saves one. Only NEW and OPEN change which case is the current one, and there's none after either is refused.
+- TELL and ANSWER add one answer to the current case. `CORRECT n` replaces just its answer n. The form stays as it was, and any review lapses.
+- The outcome that's saved and shown is worked out from the case's answers as they now are, so a correction gives the same outcome as a case that had those answers from the start. REVIEWED alone keeps the outcome that was saved.
+- A change is saved only over the very case that it was made from, so it can't overwrite another operator's. The reply is made only once the store has the case.
+- A reply's CASE and SAID lines number that case and its answers. Its ASK, VERDICT and RECALL lines give that case's outcome and no other, with the catalog's remedy for each recall.
+- A form can be filled in exactly when the appliance is affected, and submitted exactly when it's also complete and hasn't been submitted before. FORM changes just the field that it names.
+- No command removes a case, drops an answer, empties a field or undoes a submission.
+- REVIEWS holds exactly the cases without a review that are unresolved, or whose recalls aren't those that their form was submitted for. FORMS holds exactly the affected cases with a submitted form. A page has the first 100 after the number given, and MORE if there are others.
+
+### Where the proofs stop
+
+- They don't show that a request finishes without a panic, or that a valid one is carried out. They cover what's saved, and the reply to a request that succeeds. Where they say "exactly when" something is accepted, that's of the label's parser and of the case, and the server may still fail to save it.
+- They take the store's word that it keeps what it's given, and that its index has each case under the lists that it was filed under.
+- They end at a reply's lines, before those are joined and sent.
 
 ## What's only tested
 
-- Reading the catalog and the operator's lines, lining marks up with a serial number's characters, and wording the replies.
-- That a whole answer with a span is the same as one with its characters typed out. Brackets are compared with a model that spells them out.
-- Which recalls are named, and which answers are blamed for a contradiction.
-- That each question could settle the case and is the best one, and that none is left when the hotline gives up. Whole calls are compared with a model that lists every unit. NOTES.md has two rare exceptions.
-- Signing in, the two lists, operators acting at once, and that what was confirmed survives a crash, a power failure or a bad disk.
+- That each question could settle the case and is the best one, how ties go, and that none is left when the hotline gives up. Whole calls are compared with a model that lists every unit, in catalogs of up to ten runs, five digits, three features and four overlapping recalls. Where no question would settle the case alone, the model accepts any that could with others. NOTES.md has two rare exceptions.
+- Which answers are blamed for a contradiction, and that recalls are named once each and in the catalog's order. These are compared with the same model.
+- That valid commands are accepted, and which refusal the others get. Two operators' commands are compared with a plain list of cases.
+- That a whole reply to a span is the same as one to its characters typed out, and that a SAID line means what was saved.
+- The rest of a reply's wording, including how it spells topics and answers, its FORM and REVIEW lines and an ITEM's summary, and that outside text can't start a line of its own.
+- Reading the catalog's JSON, and which catalogs are refused.
+- Checking tokens, the limits on a connection, operators acting at once, and that what was confirmed survives a crash, a power failure or a bad disk.
 
-That no case is removed is checked on every change.
+That no case is removed is also checked on every change.
