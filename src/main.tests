@@ -22,8 +22,8 @@ fn with_server(scenario: fn()) {
 }
 
 // Sends a line on the named connection, which stays open. The reply is empty if there wasn't one.
-fn send(connection: Str, line: Str) -> Text {
-  write_bytes(connection, "{line}\n", 10s).bytes().utf8_lossy().trim_end()
+fn send(connection: Str, line: [u8]) -> Text {
+  write_bytes(connection, concat([line, "\n"]), 10s).bytes().utf8_lossy().trim_end()
 }
 
 fn sign_in(connection: Str, operator: Str = "ann") {
@@ -51,7 +51,7 @@ fn with_operator(scenario: fn()) {
   })
 }
 
-fn say(line: Str) -> Text { send("ann", line) }
+fn say(line: [u8]) -> Text { send("ann", line) }
 
 test "what's known of the model can settle a worn label" {
   with_operator(() => {
@@ -196,6 +196,17 @@ test "after a refused NEW or OPEN, answers don't go into the previous case" {
     first = say("NEW TS-0001")
     expect say(each("NEW **", "OPEN 7", "OPEN x")).starts_with("ERR")
     expect say("TELL colour steel").starts_with("ERR no_case")
+    expect say("OPEN 1") == first
+  })
+}
+
+test "after a NEW with a pasted dash or a tab, the next caller's answer doesn't clear the last one" {
+  with_operator(() => {
+    first = say("NEW KT24-?123")
+    windows_dash: List<u8> = [0x96]
+    garbled = each(concat(["NEW KT25", windows_dash, "0777"]), copy "NEW\tKT25-0777".bytes)
+    expect say(garbled).starts_with("ERR unknown")
+    expect say("TELL colour black").starts_with("ERR no_case")
     expect say("OPEN 1") == first
   })
 }
