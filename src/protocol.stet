@@ -63,7 +63,18 @@ spec fn first_word(text: [u8]) -> ([u8], [u8]) {
   (trimmed[..end], trimmed[min(end + 1, trimmed.size)..].trim())
 }
 
+// Whether the request ends the operator's work on the current case, even if it's refused.
+pub spec fn Request.leaves_case(self) -> Bool { self is :new(_) | :open(_) }
+
+spec fn begins_with(line: [u8], verb: [u8]) -> Bool {
+  line.trim().map(c => c.upper_ascii()).starts_with(verb)
+}
+
 pub fn parse(line: [u8]) -> Request {
+  // Whatever bytes follow NEW or OPEN, the next caller's answers stay out of the last one's case.
+  claim (succeeds and result.leaves_case())
+    == (begins_with(line, "NEW") or begins_with(line, "OPEN"))
+
   claim if succeeds { result.is_typed_as(line) }
   claim if fails and line.utf8() is not none {
     every request: Request { not request.is_typed_as(line) }

@@ -55,11 +55,11 @@ pub fn Session.run(edit self, records: Catalog, request: Request) -> List<Text> 
   }
 
   // Only NEW and OPEN change which case is the current one.
-  claim if fails and request is :new(_) | :open(_) { @case is none and @question is none }
-  claim if request is not :new(_) | :open(_) { @case == old @case }
+  claim if fails and request.leaves_case() { @case is none and @question is none }
+  claim if not request.leaves_case() { @case == old @case }
 
   // If the reply doesn't show a case, ANSWER is still about the last question that was shown.
-  claim if request is not :new(_) | :open(_) and (fails or (old self).target(request) is none) {
+  claim if not request.leaves_case() and (fails or (old self).target(request) is none) {
     @question == old @question
   }
 
