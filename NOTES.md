@@ -28,5 +28,5 @@ None.
 - While a case isn't affected, its submitted form is held and left out of FORMS, and an unsubmitted one is hidden. A submitted form's fields can be mended while it's affected.
 - Spans may overlap if each has its own two ends, so `[1-3 3-5]` is 1 to 5. Brackets that name no character are refused.
 - A saved answer means what its SAID line shows, however it was typed. So for a serial number, a model or a character, `?.` means "can't tell", as `?` does.
-- After a refused NEW or OPEN, the connection has no current case.
+- After a refused NEW or OPEN, the connection has no current case. That goes for any line that begins with those letters, however garbled the rest is.
 - A connection is closed after 30 idle minutes, or a line of over 1,024 bytes. That counts what was typed, so spans can fit where their characters typed out wouldn't.

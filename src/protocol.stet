@@ -8,6 +8,7 @@ pub type Request =
   | quit
   | new(serial: Text)
   | open(case: Text)
+  | garbled  // The line begins with NEW or OPEN, but can't be read as either.
   | tell(topic: Text, value: Text)
   | answer(value: Text)
   | correct(answer: Text, topic: Text, value: Text)
@@ -41,6 +42,8 @@ pub spec fn Request.is_typed_as(self, line: [u8]) -> Bool {
     :quit => ("QUIT", rest.is_empty())
     :new(serial) => ("NEW", serial == rest)
     :open(case) => ("OPEN", case == rest)
+    :garbled => return is_for_another_case(line)
+      and (line.utf8() is none or command.map(c => c.upper_ascii()) is not "NEW" | "OPEN")
     :tell(topic, value) => ("TELL", topic == second and value == after_second)
     :answer(value) => ("ANSWER", value == rest)
     :correct(answer, topic, value) => {
@@ -64,23 +67,22 @@ spec fn first_word(text: [u8]) -> ([u8], [u8]) {
 }
 
 // Whether the request ends the operator's work on the current case, even if it's refused.
-pub spec fn Request.leaves_case(self) -> Bool { self is :new(_) | :open(_) }
+pub spec fn Request.leaves_case(self) -> Bool { self is :new(_) | :open(_) | :garbled }
 
-spec fn begins_with(line: [u8], verb: [u8]) -> Bool {
-  line.trim().map(c => c.upper_ascii()).starts_with(verb)
+spec fn is_for_another_case(line: [u8]) -> Bool {
+  line.trim().map(c => c.upper_ascii()) is ['N', 'E', 'W', ..] | ['O', 'P', 'E', 'N', ..]
 }
 
 pub fn parse(line: [u8]) -> Request {
   // Whatever bytes follow NEW or OPEN, the next caller's answers stay out of the last one's case.
-  claim (succeeds and result.leaves_case())
-    == (begins_with(line, "NEW") or begins_with(line, "OPEN"))
+  claim (succeeds and result.leaves_case()) == is_for_another_case(line)
 
   claim if succeeds { result.is_typed_as(line) }
   claim if fails and line.utf8() is not none {
     every request: Request { not request.is_typed_as(line) }
   }
 
-  (verb, rest) = split_word(line.utf8() else fail Refusal.unknown)
+  (verb, rest) = split_word(line.utf8() else return parse_unknown(line))
   (first, value) = split_word(rest)
   match verb.upper_ascii() {
     "HELP" if rest == "" => :help
@@ -98,8 +100,15 @@ pub fn parse(line: [u8]) -> Request {
     "REVIEWS" => :list(:reviews, rest)
     "FORMS" => :list(:forms, rest)
     "REVIEWED" => :reviewed(rest)
-    else => fail Refusal.unknown
+    else => parse_unknown(line)
   }
+}
+
+// A garbled NEW or OPEN is for the session to refuse, since it has to leave the current case.
+fn parse_unknown(line: [u8]) -> Request {
+  typed = line.trim().upper_ascii()
+  if typed.starts_with("NEW") or typed.starts_with("OPEN") { return :garbled }
+  fail Refusal.unknown
 }
 
 // Returns the first word, and what follows it.

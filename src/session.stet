@@ -56,6 +56,7 @@ pub fn Session.run(edit self, records: Catalog, request: Request) -> List<Text> 
 
   // Only NEW and OPEN change which case is the current one.
   claim if fails and request.leaves_case() { @case is none and @question is none }
+  claim if request is :garbled { fails }
   claim if not request.leaves_case() { @case == old @case }
 
   // If the reply doesn't show a case, ANSWER is still about the last question that was shown.
@@ -76,6 +77,10 @@ pub fn Session.run(edit self, records: Catalog, request: Request) -> List<Text> 
     :open(number) => {
       @leave_case()
       @update_case(records, CaseId(parse_number(number)), :reassess)
+    }
+    :garbled => {
+      @leave_case()
+      fail Refusal.unknown
     }
     :tell(topic, value) => @update(records, :add(parse_statement(records, topic, value)))
     :answer(value) => {
@@ -153,7 +158,7 @@ fn Session.present(edit self, records: Catalog, id: CaseId, case: Case) -> List<
 // The saved case that the request is about, if it's about one.
 spec fn Session.target(self, request: Request) -> CaseId? {
   match request {
-    :help | :quit | :new(_) | :list(_, _) => none
+    :help | :quit | :new(_) | :garbled | :list(_, _) => none
     :open(number) => CaseId(try number.parse_digits(10))
     :tell(_, _) | :answer(_) | :correct(_, _, _) | :form(_, _) | :submit | :reviewed(_) => @case
   }
