@@ -432,6 +432,21 @@ test "a review leaves the verdict alone, and lapses if an answer changes" {
   })
 }
 
+test "a contradiction isn't taken off the list by a reviewer who hasn't seen it" {
+  with_operator(() => {
+    _ = say("NEW KT25*")
+    sign_in("bob", "bob")
+    expect send("bob", "OPEN 1").contains("REASON ambiguous")
+    expect say("TELL colour white").contains("REASON contradiction")
+
+    expect send("bob", "REVIEWED Sent for a photo.").starts_with("ERR changed")
+    expect say("REVIEWS").starts_with("ITEM 1 unresolved contradiction")
+
+    _ = send("bob", "OPEN 1")
+    expect send("bob", "REVIEWED Not our kettle.").ends_with("REVIEW done bob Not our kettle.\nOK")
+  })
+}
+
 test "a submitted form goes to review if a correction changes its recalls" {
   with_operator(() => {
     fill_in_form()
