@@ -660,8 +660,8 @@ fn PlainCase.is_on(self, list: Str) -> Bool {
   @reviewer is none and (@kettle() is :unrecorded or is_stale)
 }
 
-// Returns the refusal, if there is one.
-fn PlainCase.run(edit self, desk: Desk, command: Command) -> Text? {
+// Returns the refusal, if there is one. `seen` has the answers that this desk was last shown.
+fn PlainCase.run(edit self, desk: Desk, seen: [Kettle], command: Command) -> Text? {
   match command {
     :new(_) | :open(_) => {}
     :tell(kettle) => @said.push(kettle)
@@ -673,6 +673,7 @@ fn PlainCase.run(edit self, desk: Desk, command: Command) -> Text? {
     :submit if @fields.has(none) => return "incomplete"
     :submit => @submitted_for = @kettle()
     :reviewed if not @is_on("REVIEWS") => return "no_review"
+    :reviewed if seen != @said => return "changed"
     :reviewed => @reviewer = desk
   }
 
@@ -705,7 +706,11 @@ fn PlainCase.lines(self, number: Int) -> List<Text> {
   lines + ["OK"]
 }
 
-data PlainHotline { cases: List<PlainCase> = [], current: [Int; 2] = [0; 2] }
+data PlainHotline {
+  cases: List<PlainCase> = [],
+  current: [Int; 2] = [0; 2],
+  seen: List<List<Kettle>> = [[], []],
+}
 
 fn PlainHotline.run(edit self, desk: Desk, command: Command) -> List<Text> {
   edit number = @current[Int(desk)]
@@ -720,7 +725,9 @@ fn PlainHotline.run(edit self, desk: Desk, command: Command) -> List<Text> {
 
   if number == 0 { return ["ERR no_case"] }
   edit case = @cases[number - 1]
-  if case.run(desk, command) is some(refusal) { ["ERR {refusal}"] } else { case.lines(number) }
+  if case.run(desk, @seen[Int(desk)], command) is some(refusal) { return ["ERR {refusal}"] }
+  @seen[Int(desk)] = case.said
+  case.lines(number)
 }
 
 fn PlainHotline.list(self, name: Str) -> List<Text> {
