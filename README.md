@@ -70,7 +70,7 @@ A span runs between two digits or two letters, and its first end may not come af
 | `SUBMIT` | Submits the form |
 | `OPEN case` | Takes up a case again |
 | `REVIEWS [after]` | Lists the cases that are waiting for review |
-| `REVIEWED note` | Takes this case off that list |
+| `REVIEWED note` | Takes this case off that list, unless its answers have changed since you were shown them |
 | `FORMS [after]` | Lists the affected cases whose forms are submitted |
 | `HELP`, `QUIT` | |
 

@@ -133,12 +133,14 @@ pub fn Case.needs_review(self) -> Bool {
   @review is none and (@outcome is :unresolved(_) or form_is_stale)
 }
 
-// A review takes the case off the list. Only the answers can change its verdict.
-pub fn Case.mark_reviewed(edit self, take review: Review) {
+// A review takes the case off the list. Only the answers can change its verdict. `seen` has the
+// answers that the reviewer was shown.
+pub fn Case.mark_reviewed(edit self, take review: Review, seen: [Answer]) {
   claim @said == old @said and @outcome == old @outcome and @form == old @form
-  claim succeeds == old @is_due_for_review()
+  claim succeeds == (old @is_due_for_review() and @said == seen)
   claim if succeeds { @review == review }
 
   if not @needs_review() { fail Refusal.no_review }
+  if @said != seen { fail Refusal.changed }
   @review = review
 }

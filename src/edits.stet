@@ -12,7 +12,7 @@ pub type Edit =
   | correct(index: Int, answer: Answer)
   | fill_in(field: Field, value: Line)
   | submit
-  | mark_reviewed(Review)
+  | mark_reviewed(review: Review, seen: List<Answer>)
 
 // Whether the edit turns the case `was` into `now`.
 pub spec fn Edit.turns(self, records: Catalog, was: Case, now: Case) -> Bool {
@@ -24,7 +24,7 @@ pub spec fn Edit.turns(self, records: Catalog, was: Case, now: Case) -> Bool {
   }
 
   has_outcome = match self {
-    :mark_reviewed(_) => now.outcome == was.outcome
+    :mark_reviewed(_, _) => now.outcome == was.outcome
     else => now.is_assessed(records)
   }
 
@@ -38,7 +38,7 @@ pub spec fn Edit.turns(self, records: Catalog, was: Case, now: Case) -> Bool {
   }
 
   has_review = match self {
-    :mark_reviewed(review) => now.review == review
+    :mark_reviewed(review, seen) => now.review == review and now.said == seen
     :add(_) | :correct(_, _) => now.review is none
     else => if now.outcome == was.outcome { now.review == was.review } else { now.review is none }
   }
@@ -72,7 +72,7 @@ pub fn Edit.applied_to(self, records: Catalog, was: Case) -> Case {
     }
     :fill_in(field, value) => case.fill_in(records, field, value)
     :submit => case.submit(records)
-    :mark_reviewed(review) => case.mark_reviewed(review)
+    :mark_reviewed(review, seen) => case.mark_reviewed(review, seen)
   }
 
   case

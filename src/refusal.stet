@@ -18,6 +18,7 @@ pub table Refusal | advice: Str {
   incomplete      | "The form needs a name, a contact and an address."
   submitted       | "The form has already been submitted."
   no_review       | "The case isn't waiting for review."
+  changed         | "The case's answers have changed since you saw them. OPEN it again."
   not_saved       | "That couldn't be saved. Try again later."
   maybe_saved     | "That may or may not have been saved. OPEN the case to see."
 }

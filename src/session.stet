@@ -20,6 +20,9 @@ pub type Session {
   // The question that this operator was last shown. It's the one that ANSWER is about, even if
   // another operator has moved the case on since.
   question: Topic? = none,
+
+  // The answers that this operator was last shown. REVIEWED vouches for no others.
+  seen: List<Answer> = [],
 }
 
 pub fn Session.new(take operator: Text) -> Session { Session { operator } }
@@ -59,9 +62,9 @@ pub fn Session.run(edit self, records: Catalog, request: Request) -> List<Text> 
   claim if request is :garbled { fails }
   claim if not request.leaves_case() { @case == old @case }
 
-  // If the reply doesn't show a case, ANSWER is still about the last question that was shown.
+  // If the reply doesn't show a case, ANSWER and REVIEWED are still about the last one that did.
   claim if not request.leaves_case() and (fails or (old self).target(request) is none) {
-    @question == old @question
+    @question == old @question and @seen == old @seen
   }
 
   match request {
@@ -103,7 +106,7 @@ pub fn Session.run(edit self, records: Catalog, request: Request) -> List<Text> 
     }
     :reviewed(note) => {
       review = Review { operator: @operator, note: Line.of(note) else fail Refusal.text }
-      @update(records, :mark_reviewed(review))
+      @update(records, :mark_reviewed(review, @seen))
     }
   }
 }
@@ -149,6 +152,7 @@ fn Session.present(edit self, records: Catalog, id: CaseId, case: Case) -> List<
   claim @shows(records, id, case, result)
 
   @case = id
+  @seen = case.said
   @question = if case.outcome is :asking(topic) { topic } else { none }
   replies.show_case(records, id, case)
 }
@@ -174,8 +178,8 @@ spec fn Session.asks_for(self, request: Request, change: Edit) -> Bool {
       number.parse_digits(10) == index + 1 and is_statement(topic, value, answer)
     (:form(name, text), :fill_in(field, value)) =>
       name.lower_ascii() == field.name and value == text
-    (:reviewed(note), :mark_reviewed(review)) =>
-      review.operator == @operator and review.note == note
+    (:reviewed(note), :mark_reviewed(review, seen)) =>
+      review.operator == @operator and review.note == note and seen == @seen
     else => false
   }
 }
@@ -193,5 +197,6 @@ spec fn starts(records: Catalog, request: Request, case: Case) -> Bool {
 spec fn Session.shows(self, records: Catalog, id: CaseId, case: Case, lines: [Text]) -> Bool {
   replies.are_about(lines, records, id, case)
     and @case == id
+    and @seen == case.said
     and if case.outcome is :asking(topic) { @question == topic } else { @question is none }
 }
