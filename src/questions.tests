@@ -96,3 +96,16 @@ test "a character that's counted from both ends is still one character" {
     """)
   expect question(records, "0?", [:serial(label("*?")), :unknown(:model)]) == "none"
 }
+
+test "a character from the end is asked for, though a shorter serial number has it under #2" {
+  // Only X95 has a 9 second and a 5 last, and neither of those says anything alone.
+  records = load("""
+    \{"runs": [\{"model": "A", "first": "00", "last": "99"},
+              \{"model": "A", "first": "X80", "last": "X99"}],
+     "recalls": [\{"id": "r", "remedy": "refund", "advice": "Stop.",
+                  "ranges": [\{"first": "32", "last": "59"}, \{"first": "X85", "last": "X99"}]}]}
+    """)
+  said: List<Answer> = [:serial(label("*?")), :unknown(:character(:from_start(1)))]
+  expect question(records, "??*", said) is "#2" | "#-1"
+  expect question(records, "??*", said + [:character(:from_start(2), :clear('9'))]) == "#-1"
+}
