@@ -5,7 +5,7 @@ import ./catalog_file { CatalogFile, FeatureEntry, RangeEntry, RecallEntry, RunE
 import ./notation { parse_answer, parse_statement, show_topic }
 import ./samples { kettles, label }
 import ./verdict { Notice }
-import ./worlds { draw_file, pick }
+import ./worlds { draw_file, draw_uneven_file, pick }
 import ./model { Unit, best_topic, could_settle, settled_by, units_of, weight_settled }
 
 // ## A small world
@@ -91,10 +91,12 @@ fn draw_caller(edit rng: Rng) -> Caller {
   Caller {
     unit: u16.wrap(rng.next()),
     wear,
-    tear: if rng.chance(0.4) { [u8.wrap(rng.next()), u8.wrap(rng.next())] } else { none },
+    tear: if rng.chance(0.4) { draw_tear(edit rng) } else { none },
     cannot_tell: rng.sample(Subject.all, rng.below(7)),
   }
 }
+
+fn draw_tear(edit rng: Rng) -> [u8; 2] { [u8.wrap(rng.next()), u8.wrap(rng.next())] }
 
 // What the caller reads out, the units that it could describe, and what can still be asked.
 data Opening { notation: Text, units: List<Unit>, open: List<Text> }
@@ -150,6 +152,19 @@ test "every question and verdict agrees with the model in a tangled catalog" (se
   for _ in 0..3 { compare_with_model(file, draw_caller(edit rng)) }
 }
 
+test "every question and verdict agrees with the model if the label is read twice" (seed: u64) {
+  set_time_limit(120s)
+  var rng = random.new(seed)
+  tangled = draw_file(edit rng)
+  compare_with_model(tangled, draw_caller(edit rng), second_tear: draw_tear(edit rng))
+
+  uneven = draw_uneven_file(edit rng)
+  for _ in 0..20 {
+    caller = Caller { ..draw_caller(edit rng), wear: [:scratched; 6], tear: draw_tear(edit rng) }
+    compare_with_model(uneven, caller, second_tear: draw_tear(edit rng))
+  }
+}
+
 test "once the colour is known, a run that was made in two counts for half" {
   batches = [
     Batch { prefix: :b, model: :m2, colours: :black, ends: [171, 171], recalled: [29, 0] },
@@ -170,13 +185,29 @@ test "a tie between two characters goes to the first, however their mixtures are
   compare_with_model(file_of(batches), Caller { unit: 26, wear, tear: none, cannot_tell: [] })
 }
 
-fn compare_with_model(file: CatalogFile, caller: Caller) {
+// The model and the features come first, and then the characters from left to right.
+fn place_in_ties(topic: Str) -> (Bool, Int) {
+  n = topic.strip_prefix("#")?.to_int() else 0
+  (n < 0, n)
+}
+
+// With `second_tear`, the caller also reads out the label as if it were torn there.
+fn compare_with_model(file: CatalogFile, caller: Caller, second_tear: [u8; 2]? = none) {
   records = file.to_catalog()
   all_units = units_of(file)
   mine = all_units[Int(caller.unit) % all_units.size]
   opening = caller.read_label(mine.serial, all_units)
   var units = copy opening.units, open = copy opening.open
   var case = Case(records, :serial(label(opening.notation)))
+  if second_tear is some(tear) {
+    second = Caller { ..caller, tear }.read_label(mine.serial, units)
+    case.add(records, :serial(label(second.notation)))
+    units = second.units
+    for topic in second.open { open.push_unique(topic) }
+
+    open.sort_by(topic => place_in_ties(topic))
+  }
+
   while case.outcome is :asking(asked) {
     topic = show_topic(asked)
     expect open.has(topic) and could_settle(units, topic, open)

@@ -29,6 +29,26 @@ pub fn draw_file(edit rng: Rng) -> CatalogFile {
   file
 }
 
+// Has only short serial numbers of several lengths, so it takes their characters to tell them
+// apart.
+pub fn draw_uneven_file(edit rng: Rng) -> CatalogFile {
+  var file = CatalogFile { runs: [], recalls: [] }
+  for index, shape in rng.sample(["##", "###", "a##", "#a#", "a###"], rng.between(2, 3)) {
+    first = rng.between(30, 50)
+    run = RunEntry {
+      model: "m1",
+      first: spell(shape, first),
+      last: spell(shape, first + rng.between(10, 20)),
+    }
+
+    ranges: List<RangeEntry> = [draw_range(edit rng, run, max_reach: 10)]
+    file.runs.push(run)
+    file.recalls.push(RecallEntry { id: "r{index}", remedy: "refund", advice: "Stop.", ranges })
+  }
+
+  file
+}
+
 fn draw_run(edit rng: Rng, shape: Str) -> RunEntry {
   round_number = 10.pow(shape.count("#") - 1) * rng.between(1, 2)
   first = round_number - rng.between(-10, 60)
@@ -49,12 +69,12 @@ fn draw_run(edit rng: Rng, shape: Str) -> RunEntry {
 }
 
 // The range takes in at least one unit of the run.
-fn draw_range(edit rng: Rng, run: RunEntry) -> RangeEntry {
+fn draw_range(edit rng: Rng, run: RunEntry, max_reach: Int = 30) -> RangeEntry {
   inside = rng.between(number_in(run.first), number_in(run.last))
   RangeEntry {
     model: if rng.chance(0.5) { run.model } else { none },
-    first: spell(run.first, inside - rng.below(30)),
-    last: spell(run.first, inside + rng.below(30)),
+    first: spell(run.first, inside - rng.below(max_reach)),
+    last: spell(run.first, inside + rng.below(max_reach)),
   }
 }
 
