@@ -20,7 +20,7 @@ None.
 - A case meets a changed catalog when it's next opened. Until then, the lists go by its old verdict.
 - Only units in a production run count, so an exact serial number outside every run is unresolved. A recalled range that touches no run is refused, and the server won't start.
 - The best question is the one whose answer would settle the case for the most units. If none would alone, it's one of a set that would together, with none to spare. Ties go to the question that leaves the units least mixed, and then to the model, the features and the characters from left to right. Scores that agree to 11 digits are tied.
-- Rule 5 has two exceptions. If the search for such a set runs out of steps, which takes a very large or tangled catalog, the hotline asks a question that only narrows the units down. And if two readings of a label count what may be one character from opposite ends, that search uses only the count from the start.
+- Rule 5 has one exception. If the search for such a set runs out of steps, which takes a very large or tangled catalog, the hotline asks a question that only narrows the units down.
 - A topic isn't asked about once it has an answer, even a partial one or "can't tell". Nor is a clear character or a missing stretch.
 - A second answer on a topic is added to the first, and has to agree with it. Only CORRECT replaces one. A case holds 100 answers.
 - Answers that each fit some unit, but no unit together, count as contradictory.

@@ -127,7 +127,7 @@ These hold for any catalog, any saved cases and anything that an operator types.
 
 ## What's only tested
 
-- That each question could settle the case and is the best one, how ties go, and that none is left when the hotline gives up. Whole calls are compared with a model that lists every unit, in catalogs of up to ten runs, five digits, three features and four overlapping recalls. Where no question would settle the case alone, the model accepts any that could with others. NOTES.md has two rare exceptions.
+- That each question could settle the case and is the best one, how ties go, and that none is left when the hotline gives up. Whole calls are compared with a model that lists every unit, in catalogs of up to ten runs, five digits, three features and four overlapping recalls. Where no question would settle the case alone, the model accepts any that could with others. NOTES.md has the one exception.
 - Which answers are blamed for a contradiction, and that recalls are named once each and in the catalog's order. These are compared with the same model.
 - That valid commands are accepted, and which refusal the others get. Two operators' commands are compared with a plain list of cases.
 - That a whole reply to a span is the same as one to its characters typed out, and that a SAID line means what was saved.

@@ -32,7 +32,7 @@ pub fn settling_topics(
   }
 
   everything: List<Size> = List.filled_by(search.blocks.size, index => index)
-  var replies = search.settle(everything, topics) else return []
+  var replies = search.settle(everything, topics, []) else return []
   for topic in worst_first {
     fewer = replies.filter(reply => reply.topic != topic)
     if fewer.size < replies.size and search.are_enough(everything, fewer) { replies = fewer }
@@ -43,9 +43,9 @@ pub fn settling_topics(
 
 data Reply { topic: Topic, value: Text }
 
-// A block is a part of a match in which each reply can go with any reply to another question. So
-// some unit gives several replies if one block gives each of them. A group is a list of indexes of
-// blocks.
+// A block is a part of a match in which each reply can go with any reply about something else. So
+// some unit gives several replies if one block gives each of them, and they don't differ about a
+// character. A group is a list of indexes of blocks.
 type Search { records: read Catalog, blocks: List<Match> = [], steps_left: Int }
 
 fn Search.spend(edit self, steps: Int) {
@@ -67,42 +67,65 @@ fn Search.is_settled(self, group: [Size]) -> Bool {
   recalled == 0 or recalled == group.size
 }
 
-// Returns the blocks that each reply would leave.
-fn Search.split(edit self, group: [Size], topic: Topic) -> Map<Text, List<Size>> {
+// Two readings of a label can count the same character from opposite ends.
+fn are_one_character(topic: Topic, other: Topic, size: Size) -> Bool {
+  topic is :character(position)
+    and other is :character(other_position)
+    and position.index_in(size) == other_position.index_in(size)
+}
+
+// Returns the blocks that each reply would leave, of a group that gives the `earlier` replies.
+fn Search.split(edit self, group: [Size], topic: Topic, earlier: [Reply]) -> Map<Text, List<Size>> {
   @spend(group.size)
   var groups = Map<Text, List<Size>>()
   for index in group {
-    @blocks[index].for_each_reply(
-      @records,
-      topic,
-      (reply, _) => groups.get_or_insert(reply, []).push(index),
-    )
+    block = @blocks[index]
+    same = earlier.first_where(reply => are_one_character(topic, reply.topic, block.allowed.size))
+    if same is some(reply) {
+      groups.get_or_insert(reply.value, []).push(index)
+    } else {
+      block.for_each_reply(
+        @records,
+        topic,
+        (value, _) => groups.get_or_insert(value, []).push(index),
+      )
+    }
   }
 
   groups
 }
 
+// Returns the `earlier` replies, followed by those that settle the group.
 // allow(may-not-terminate): it goes one level down for each topic.
-fn Search.settle(edit self, group: [Size], topics: [Topic]) -> List<Reply>? fails OutOfSteps {
-  if @is_settled(group) { return [] }
-  if topics.is_empty() { return none }
+fn Search.settle(edit self, group: [Size], topics: [Topic], earlier: [Reply]) -> List<Reply>?
+    fails OutOfSteps {
+  if @is_settled(group) { return copy earlier }
+  topic = try topics.first()
+  later = topics[1..]
 
   // Most replies leave the same blocks as another, and needn't be followed again.
   var tried = Set<List<Size>>()
-  for value, rest in @split(group, topics[0]) {
-    if not tried.add(rest) { continue }
-    var replies = @settle(rest, topics[1..]) else continue
-    replies.push(Reply { topic: topics[0], value })
-    return replies
+  for value, rest in @split(group, topic, earlier) {
+    if not tried.add(rest) and not @could_tell_sizes_apart(rest, topic, later) { continue }
+    return @settle(rest, later, earlier + [Reply { topic, value }]) else continue
   }
 
   none
 }
 
+// If a later topic is this character in only some of the blocks, a reply that differs from this one
+// would rule those out. So it matters which reply this was, and not just which blocks it left.
+fn Search.could_tell_sizes_apart(self, group: [Size], topic: Topic, later: [Topic]) -> Bool {
+  if topic is not :character(_) { return false }
+  sizes = Set.of(group.map(index => @blocks[index].allowed.size))
+  sizes.size > 1 and sizes.any(size => later.any(other => are_one_character(topic, other, size)))
+}
+
 fn Search.are_enough(edit self, group: [Size], replies: [Reply]) -> Bool {
   var rest = copy group
-  for reply in replies {
-    rest = @split(rest, reply.topic).get(reply.value) else panic("a unit gives all these replies")
+  for at, reply in replies {
+    rest = @split(rest, reply.topic, replies[..at]).get(reply.value)
+      else panic("a unit gives all these replies")
   }
 
   @is_settled(rest)

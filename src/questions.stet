@@ -50,7 +50,7 @@ pub fn next_question(
   best = try ranked.first()
   if best.settled > 0.0 { return best.topic }
 
-  topics = without_second_names(splits.map(split => split.topic), matches)
+  topics = splits.map(split => split.topic)
   best_first = ranked.map(split => split.topic)
   needed = lookahead.settling_topics(
     records,
@@ -63,16 +63,6 @@ pub fn next_question(
   }
 
   best_first.first_where(topic => needed.has(topic))
-}
-
-// Two readings of a label can count the same character from opposite ends, and the lookahead would
-// take that for two characters.
-fn without_second_names(topics: [Topic], matches: [Match]) -> List<Topic> {
-  sizes = Set.of(matches.map(found => found.allowed.size))
-  topics.filter(topic => {
-    :character(:from_end(n)) = topic else return true
-    not sizes.any(size => topics.has(:character(:from_start(size - n + 1))))
-  })
 }
 
 // What hasn't been answered yet, easiest first. Nobody is asked about a missing stretch of the
