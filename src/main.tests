@@ -345,6 +345,15 @@ test "an affected appliance's form is submitted once it's complete, and can stil
   })
 }
 
+test "an operator whose terminal doesn't send UTF-8 is told so" {
+  with_operator(() => {
+    _ = say("NEW KT25-0777")
+    latin_e: List<u8> = [0xeb]
+    expect say(concat(["FORM name Zo", latin_e])).contains("UTF-8")
+    expect not say("OPEN 1").contains("FIELD")
+  })
+}
+
 test "no other case has a form, even if one was filled in before a correction" {
   with_operator(() => {
     fill_in_form()
