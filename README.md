@@ -76,7 +76,7 @@ A span runs between two digits or two letters, and its first end may not come af
 
 A topic is `serial`, `model`, one of the catalog's features, or a character: `#5` is the fifth, and `#-2` the second from the end.
 
-A reply ends with `OK`, or is the one line `ERR code advice`. `BYE` comes before the server hangs up. A recall is `certain` if it covers every unit that fits, and otherwise `possible`. A case is unresolved because of `no_record`, `contradiction` or `ambiguous`. A list has up to 100 `ITEM` lines, and then `MORE n` if you should ask again after n.
+Lines are in UTF-8. A reply ends with `OK`, or is the one line `ERR code advice`. `BYE` comes before the server hangs up. A recall is `certain` if it covers every unit that fits, and otherwise `possible`. A case is unresolved because of `no_record`, `contradiction` or `ambiguous`. A list has up to 100 `ITEM` lines, and then `MORE n` if you should ask again after n.
 
 ## The catalog
 

@@ -1,6 +1,6 @@
 // Why a request was refused. The operator gets "ERR", the case's name and its advice.
 pub table Refusal | advice: Str {
-  unknown         | "That isn't a command. HELP lists them."
+  unknown         | "That isn't a command, or isn't in UTF-8. HELP lists the commands."
   sign_in         | "Begin with LOGIN and your token."
   try_later       | "There have been too many wrong tokens. Try again later."
   notation        | "Use up to 32 marks: letters, digits, ?, (8) or [38], and at most one *."
