@@ -110,14 +110,15 @@ These hold for any catalog, any saved cases and anything that an operator types.
 
 **The commands**
 
-- A command saves at most one case, once, and nothing else saves one. Only NEW and OPEN change which case is the current one, and there's none after either is refused.
+- A command saves at most one case, once, and nothing else saves one. Only NEW and OPEN change which case is the current one, and there's none after either is refused, however garbled the rest of its line is.
 - TELL and ANSWER add one answer to the current case. `CORRECT n` replaces just its answer n. The form stays as it was, and any review lapses.
 - The outcome that's saved and shown is worked out from the case's answers as they now are, so a correction gives the same outcome as a case that had those answers from the start. REVIEWED alone keeps the outcome that was saved.
-- A change is saved only over the very case that it was made from, so it can't overwrite another operator's. The reply is made only once the store has the case.
+- A change is made to the case as it's stored at that moment, so it keeps whatever else another operator has changed. If two correct the same answer or fill in the same field, the later one stands. The reply is made only once the store has the case.
+- A review is saved only if the case has just the answers that its operator was last shown.
 - A reply's CASE and SAID lines number that case and its answers. Its ASK, VERDICT and RECALL lines give that case's outcome and no other, with the catalog's remedy for each recall.
 - A form can be filled in exactly when the appliance is affected, and submitted exactly when it's also complete and hasn't been submitted before. FORM changes just the field that it names.
 - No command removes a case, drops an answer, empties a field or undoes a submission.
-- REVIEWS holds exactly the cases without a review that are unresolved, or whose recalls aren't those that their form was submitted for. FORMS holds exactly the affected cases with a submitted form. A page has the first 100 after the number given, and MORE if there are others.
+- REVIEWS holds exactly the cases without a review that are unresolved, or whose recalls aren't those that their form was submitted for. FORMS holds exactly the affected cases with a submitted form. Both go by each case's saved outcome, which may be from an earlier catalog until the case is opened. A page has the first 100 after the number given, and MORE if there are others.
 
 ### Where the proofs stop
 
@@ -127,7 +128,7 @@ These hold for any catalog, any saved cases and anything that an operator types.
 
 ## What's only tested
 
-- That each question could settle the case and is the best one, how ties go, and that none is left when the hotline gives up. Whole calls are compared with a model that lists every unit, in catalogs of up to ten runs, five digits, three features and four overlapping recalls. Where no question would settle the case alone, the model accepts any that could with others. NOTES.md has the one exception.
+- That each question could settle the case and is the best one, how ties go, and that none is left when the hotline gives up. Whole calls are compared with a model that lists every unit, in catalogs of up to ten runs, five digits, three features and four overlapping recalls, with the label read once or twice. Where no question would settle the case alone, the model accepts any that could with others. NOTES.md has the one exception.
 - Which answers are blamed for a contradiction, and that recalls are named once each and in the catalog's order. These are compared with the same model.
 - That valid commands are accepted, and which refusal the others get. Two operators' commands are compared with a plain list of cases.
 - That a whole reply to a span is the same as one to its characters typed out, and that a SAID line means what was saved.
