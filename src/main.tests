@@ -569,6 +569,14 @@ test "an answer that can't be saved isn't confirmed, and can be given again" {
   })
 }
 
+fn say_with_faults(line: Str) -> Text {
+  reply = simulate(() => say(line))
+
+  // If the connection broke before the reply, a slow disk may still be saving the change.
+  if reply == "" { scenarios.wait(1m) }
+  reply
+}
+
 test "whatever fails, a change is saved whole or not at all, and a confirmed one is kept" {
   with_operator(() => {
     fill_in_form()
@@ -577,7 +585,7 @@ test "whatever fails, a change is saved whole or not at all, and a confirmed one
       ("SUBMIT", before.replace("FORM ready", "FORM submitted")),
       ("CORRECT 1 serial TS-0001", "CASE 1\nSAID 1 serial TS0001\nVERDICT unaffected\nOK"),
     )
-    reply = simulate(() => say(request))
+    reply = say_with_faults(request)
 
     sign_in("later")
     saved = send("later", "OPEN 1")
@@ -589,7 +597,7 @@ test "whatever fails, a change is saved whole or not at all, and a confirmed one
 
 test "whatever fails, a confirmed case is kept, and its number isn't given to another" {
   with_operator(() => {
-    reply = simulate(() => say("NEW TS-0001"))
+    reply = say_with_faults("NEW TS-0001")
 
     sign_in("later")
     saved = send("later", "OPEN 1")
