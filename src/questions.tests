@@ -109,3 +109,18 @@ test "a character from the end is asked for, though a shorter serial number has 
   expect question(records, "??*", said) is "#2" | "#-1"
   expect question(records, "??*", said + [:character(:from_start(2), :clear('9'))]) == "#-1"
 }
+
+test "two replies that differ rule out the serial numbers in which they're one character" {
+  // Nothing tells A's three-digit units from B's. But 01 has a 1 under #2 and a 0 under #-2.
+  records = load("""
+    \{"runs": [\{"model": "A", "first": "00", "last": "09"},
+              \{"model": "A", "first": "000", "last": "099"},
+              \{"model": "B", "first": "000", "last": "099"}],
+     "recalls": [\{"id": "r", "remedy": "refund", "advice": "Stop.",
+                  "ranges": [\{"model": "A", "first": "00", "last": "09"},
+                             \{"model": "A", "first": "000", "last": "099"}]}]}
+    """)
+  no_last_digit = Answer.unknown(:character(:from_end(1)))
+  expect question(records, "0?*", [:serial(label("*??")), :unknown(:model), no_last_digit]) is "#2"
+    | "#-2"
+}
