@@ -4,12 +4,7 @@
 The spec is silent on these. Each gives what the hotline does today, and then the alternative.
 
 1. **Should a changed catalog reach the saved cases at once?** A case meets it only when it's next opened. So when a recall grows, a caller who was cleared appears on no list, and when one shrinks, FORMS still lists a form that's no longer owed. The server could reassess every case at startup, and send those whose verdict changes to review.
-2. **Should a recalled serial number that's in no run stop an all-clear?** It doesn't. If KT25-1500 to KT25-2499 are recalled and the run ends at KT25-1999, `KT25-?400` is unaffected. Such a case could go to review, at the cost of more reviews wherever a range spans a gap between runs.
-3. **Should answers about characters stand when the serial number is retyped?** They do. If the operator had put the smudge in the wrong place, the caller may have read out another character, and that can clear a recalled appliance. They could be asked again.
-4. **May one appliance have two forms?** A second case for the same serial number can submit its own, and FORMS lists both. It could go to review instead.
-5. **Should a mistyped command end the current case?** It doesn't, so after `NWE …` an operator who misses the ERR adds the next caller's answers to the last one's case. If it did, any typo would need an OPEN.
-6. **Should the hotline ask or give up when its search runs out of steps?** It asks, as rule 5's exception below says, so a caller may get a few questions that can't settle anything. Giving up would send some cases to review that could have been settled.
-7. **Should a call that ends partway go to review?** A case with a question waiting is on no list unless its form was submitted, though its appliance may be recalled.
+2. **Should a call that ends partway go to review?** A case with a question waiting is on no list unless its form was submitted, though its appliance may be recalled.
 
 ## What must always hold
 1. I'm told that my appliance is unaffected only if production records match what I said, and none of them is recalled.
@@ -26,7 +21,7 @@ The spec is silent on these. Each gives what the hotline does today, and then th
 - A doubtful character rules nothing out, since a wrong guess could clear a recalled appliance.
 - Later answers stand after a correction. That includes "character 5 is a 3" after the serial number is retyped.
 - A case meets a changed catalog when it's next opened. Until then, the lists go by its old verdict.
-- Only units in a production run count, so an exact serial number outside every run is unresolved. A recalled range that touches no run is refused, and the server won't start.
+- Only units in a production run count, so an exact serial number outside every run is unresolved, and a recalled one that's in no run doesn't stop an all-clear. A recalled range that touches no run is refused, and the server won't start.
 - The best question is the one whose answer would settle the case for the most units. If none would alone, it's one of a set that would together, with none to spare. Ties go to the question that leaves the units least mixed, and then to the model, the features and the characters from left to right. Scores that agree to 11 digits are tied.
 - Rule 5 has one exception. If the search for such a set runs out of steps, the hotline asks a question that only narrows the units down. That can happen if a label fits a few hundred partly recalled runs, or if two readings count about six unclear characters from both ends and fit serial numbers of several lengths.
 - A topic isn't asked about once it has an answer, even a partial one or "can't tell". Nor is a clear character or a missing stretch. `#5` and `#-4` are two topics even if they're one character, so with two readings a caller who can't tell one may be asked the other.
@@ -34,7 +29,8 @@ The spec is silent on these. Each gives what the hotline does today, and then th
 - Answers that each fit some unit, but no unit together, count as contradictory.
 - Every unresolved case goes to review. So does one whose recalls are no longer those that its form was submitted for. A review never changes the verdict, and its note lapses when the outcome changes, or an answer is added or corrected, even to what it was.
 - While a case isn't affected, its submitted form is held and left out of FORMS, and an unsubmitted one is hidden. A submitted form's fields can be mended while it's affected.
+- Two cases for one appliance may each submit a form, and FORMS lists both.
 - Spans may overlap if each has its own two ends, so `[1-3 3-5]` is 1 to 5. Brackets that name no character are refused.
 - A saved answer means what its SAID line shows, however it was typed. So for a serial number, a model or a character, `?.` means "can't tell", as `?` does. But a `?.` that an earlier build saved means exactly one character, though it's shown as `?`, until it's corrected.
-- After a refused NEW or OPEN, the connection has no current case. That goes for any line that begins with those letters, however garbled the rest is.
+- After a refused NEW or OPEN, the connection has no current case. That goes for any line that begins with those letters, however garbled the rest is. No other mistyped command ends the current case.
 - A connection is closed after 30 idle minutes, or a line of over 1,024 bytes. That counts what was typed, so spans can fit where their characters typed out wouldn't.

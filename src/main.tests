@@ -166,6 +166,14 @@ test "if an answer was put under the wrong topic, correcting it reopens that que
   })
 }
 
+test "an answer about a character stands when the serial number is retyped" {
+  with_operator(() => {
+    _ = say("NEW KT24-?123")
+    _ = say("ANSWER 8")
+    expect say("CORRECT 1 serial KT24-??23").ends_with("SAID 2 #5 8\nVERDICT unaffected\nOK")
+  })
+}
+
 test "an answer can be taken back, and a refused correction changes nothing" {
   with_operator(() => {
     _ = say("NEW KT24-3123")
@@ -208,6 +216,14 @@ test "after a NEW with a pasted dash or a tab, the next caller's answer doesn't 
     expect say(garbled).starts_with("ERR unknown")
     expect say("TELL colour black").starts_with("ERR no_case")
     expect say("OPEN 1") == first
+  })
+}
+
+test "any other mistyped command keeps the current case" {
+  with_operator(() => {
+    _ = say("NEW KT24-?123")
+    expect say("NWE TS-0001").starts_with("ERR unknown")
+    expect say("ANSWER 8").starts_with("CASE 1\n")
   })
 }
 
@@ -369,6 +385,18 @@ test "a submitted form is held while a correction leaves the appliance unaffecte
     submitted = say("SUBMIT")
     expect say("CORRECT 1 serial KT25-0111").contains("VERDICT unaffected\nFORM held\n")
     expect say("CORRECT 1 serial KT25-0777") == submitted
+  })
+}
+
+test "two cases for one appliance may each submit a form" {
+  with_operator(() => {
+    for _ in 0..2 {
+      fill_in_form()
+      _ = say("SUBMIT")
+    }
+
+    expect say("FORMS") == "ITEM 1 affected cord\nITEM 2 affected cord\nOK"
+    expect say("REVIEWS") == "OK"
   })
 }
 

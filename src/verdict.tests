@@ -44,3 +44,9 @@ test "a contradiction names just the answers that make it" {
   expect outcome("KT24-3123", [:unknown(:model), black]) == :unresolved(:contradiction([0, 2]))
   expect outcome("K*", [white, :unknown(:model), eu]) == :unresolved(:contradiction([0, 1, 3]))
 }
+
+test "a recalled serial number that's in no run doesn't stop an all-clear" {
+  past_the_run =
+    samples.kettles_json.replace("KT25-0500", "KT25-1500").replace("KT25-1499", "KT25-2499")
+  expect assess(samples.load(past_the_run), [:serial(label("KT25-?400"))]) == :unaffected
+}
