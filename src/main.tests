@@ -521,6 +521,19 @@ test "a long list comes in pages" {
   })
 }
 
+// ## Unfinished calls
+
+test "a call that drops with a question waiting, or before its form is submitted, can be found" {
+  with_operator(() => {
+    (serial, summary) = each(("KT24-[23]500", "asking #5"), ("KT24-4600", "affected handle cord"))
+    _ = say("NEW {serial}")
+    scenarios.close("ann")
+
+    sign_in("bob", "bob")
+    expect send("bob", "UNFINISHED") == "ITEM 1 {summary}\nOK"
+  })
+}
+
 // ## Restarts and failures
 
 test "a catalog with a mistake stops the server from starting" {
