@@ -25,6 +25,11 @@ CaseIndexes is store.Indexes<CaseId, Case> {
       @worklist.has(list.name) == ((old @worklist).has(list.name) or list.should_hold(case))
     }
 
+    // Nobody is forgotten unless they've been cleared or reviewed.
+    claim case.outcome is :unaffected
+      or case.review is not none
+      or any list: Worklist { @worklist.has(list.name) }
+
     if case.needs_review() { @worklist.add(Worklist.reviews.name) }
     if case.is_owed_remedy() { @worklist.add(Worklist.forms.name) }
   }
