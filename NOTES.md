@@ -4,7 +4,6 @@
 The spec is silent on these. Each gives what the hotline does today, and then the alternative.
 
 1. **Should a changed catalog reach the saved cases at once?** A case meets it only when it's next opened. So when a recall grows, a caller who was cleared appears on no list, and when one shrinks, FORMS still lists a form that's no longer owed. The server could reassess every case at startup, and send those whose verdict changes to review.
-2. **Should a call that ends partway go to review?** A case with a question waiting is on no list unless its form was submitted, though its appliance may be recalled.
 
 ## What must always hold
 1. I'm told that my appliance is unaffected only if production records match what I said, and none of them is recalled.
@@ -16,6 +15,7 @@ The spec is silent on these. Each gives what the hotline does today, and then th
 7. An answer or a form that the hotline has confirmed is never lost.
 8. A span gets the same reply as typing out each of its characters in the brackets.
 9. What I type in brackets is either refused, or keeps every character that it names or spans as a possibility.
+10. Unless my appliance is unaffected or my case has been reviewed, it's on at least one of the three lists.
 
 ## Other rules
 - A doubtful character rules nothing out, since a wrong guess could clear a recalled appliance.

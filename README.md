@@ -72,6 +72,7 @@ A span runs between two digits or two letters, and its first end may not come af
 | `REVIEWS [after]` | Lists the cases that are waiting for review |
 | `REVIEWED note` | Takes this case off that list, unless its answers have changed since you were shown them |
 | `FORMS [after]` | Lists the affected cases whose forms are submitted |
+| `UNFINISHED [after]` | Lists the cases that have a question waiting, or are affected and have no submitted form, even if the call is still going on or the case has been reviewed |
 | `HELP`, `QUIT` | |
 
 A topic is `serial`, `model`, one of the catalog's features, or a character: `#5` is the fifth, and `#-2` the second from the end.
@@ -118,7 +119,7 @@ These hold for any catalog, any saved cases and anything that an operator types.
 - A reply's CASE and SAID lines number that case and its answers. Its ASK, VERDICT and RECALL lines give that case's outcome and no other, with the catalog's remedy for each recall.
 - A form can be filled in exactly when the appliance is affected, and submitted exactly when it's also complete and hasn't been submitted before. FORM changes just the field that it names.
 - No command removes a case, drops an answer, empties a field or undoes a submission.
-- REVIEWS holds exactly the cases without a review that are unresolved, or whose recalls aren't those that their form was submitted for. FORMS holds exactly the affected cases with a submitted form. Both go by each case's saved outcome, which may be from an earlier catalog until the case is opened. A page has the first 100 after the number given, and MORE if there are others.
+- REVIEWS holds exactly the cases without a review that are unresolved, or whose recalls aren't those that their form was submitted for. FORMS holds exactly the affected cases with a submitted form. UNFINISHED holds exactly the other affected cases and those with a question waiting. Every case is on one of them, unless it's unaffected or has a review. They go by each case's saved outcome, which may be from an earlier catalog until the case is opened. A page has the first 100 after the number given, and MORE if there are others.
 
 ### Where the proofs stop
 

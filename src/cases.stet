@@ -116,6 +116,14 @@ pub fn Case.submit(edit self, records: Catalog) {
 
 pub fn Case.is_owed_remedy(self) -> Bool { @form.is_submitted() and @outcome is :affected(_) }
 
+pub fn Case.is_unfinished(self) -> Bool {
+  match @outcome {
+    :asking(_) => true
+    :affected(_) => not @form.is_submitted()
+    :unaffected | :unresolved(_) => false
+  }
+}
+
 // ## Review
 
 // If a case's recalls change after its form is submitted, the wrong remedy may be on its way.

@@ -132,6 +132,7 @@ test "HELP lists the commands, and a line that isn't text is refused" {
     expect write_bytes("ann", [0xff, '\n'], 1s).bytes().starts_with("ERR unknown")
     help = say("help")
     expect help.starts_with("HELP NEW serial") and help.contains("[2-5]")
+    expect help.contains("\nHELP UNFINISHED [after] ")
   })
 }
 
@@ -534,6 +535,42 @@ test "a call that drops with a question waiting, or before its form is submitted
   })
 }
 
+test "a call that's still going on is unfinished until its form is submitted" {
+  with_operator(() => {
+    _ = say("NEW KT24-[23]500")
+    expect say("unfinished") == "ITEM 1 asking #5\nOK"
+    for line in ["ANSWER 3", "FORM name Zoë", "FORM contact 555 0100", "FORM address 4 Mill Lane"] {
+      _ = say(line)
+      expect say("UNFINISHED") == "ITEM 1 affected handle\nOK"
+    }
+
+    _ = say("SUBMIT")
+    expect say("UNFINISHED") == "OK"
+  })
+}
+
+test "an unfinished case can be waiting for review too, and a review doesn't finish it" {
+  with_operator(() => {
+    fill_in_form()
+    _ = say("SUBMIT")
+    _ = say("CORRECT 1 serial KT25-0?77")
+    expect say(each("REVIEWS", "UNFINISHED")) == "ITEM 1 asking #6\nOK"
+
+    _ = say("REVIEWED Left a message.")
+    expect say("REVIEWS") == "OK" and say("UNFINISHED") == "ITEM 1 asking #6\nOK"
+  })
+}
+
+test "the unfinished cases come in pages" {
+  with_operator(() => {
+    for _ in 0..101 { _ = say("NEW KT24-[23]500") }
+
+    first_page = say("UNFINISHED")
+    expect first_page.count("ITEM") == 100 and first_page.ends_with("MORE 100\nOK")
+    expect say("UNFINISHED 100") == "ITEM 101 asking #5\nOK"
+  })
+}
+
 // ## Restarts and failures
 
 test "a catalog with a mistake stops the server from starting" {
@@ -651,12 +688,13 @@ test "whatever fails, a confirmed case is kept, and its number isn't given to an
 
 // ## Against a plain list of cases
 
-// Each serial number is whole, so a case's verdict can be looked up here.
-table Kettle | serial: Str | verdict: Str | recalls: Str {
-  bad_cord   | "KT250777"  | "affected"   | "cord"
-  bad_both   | "KT244777"  | "affected"   | "handle cord"
-  sound      | "TS0001"    | "unaffected" | ""
-  unrecorded | "X1"        | "unresolved" | ""
+// No unit fits two of these serial numbers, so a case's verdict can be looked up here.
+table Kettle | serial: Str   | verdict: Str | recalls: Str {
+  bad_cord   | "KT250777"    | "affected"   | "cord"
+  bad_both   | "KT244777"    | "affected"   | "handle cord"
+  sound      | "TS0001"      | "unaffected" | ""
+  worn       | "KT24[23]500" | "asking #5"  | ""
+  unrecorded | "X1"          | "unresolved" | ""
 }
 
 type Desk = ann | bob
@@ -712,7 +750,13 @@ fn PlainCase.kettle(self) -> Kettle {
 
 fn PlainCase.is_affected(self) -> Bool { @kettle().verdict == "affected" }
 
+fn PlainCase.is_asking(self) -> Bool { @kettle().verdict.starts_with("asking") }
+
 fn PlainCase.is_on(self, list: Str) -> Bool {
+  if list == "UNFINISHED" {
+    return @is_asking() or (@is_affected() and @submitted_for is none)
+  }
+
   if list == "FORMS" { return @is_affected() and @submitted_for is not none }
   is_stale = @submitted_for is some(kettle) and kettle != @kettle()
   @reviewer is none and (@kettle() is :unrecorded or is_stale)
@@ -744,7 +788,7 @@ fn PlainCase.lines(self, number: Int) -> List<Text> {
   var lines: List<Text> = ["CASE {number}"]
   for index, kettle in @said { lines.push("SAID {index + 1} serial {kettle.serial}") }
 
-  lines.push("VERDICT {@kettle().verdict}")
+  lines.push("VERDICT {@kettle().verdict}".replace("VERDICT asking", "ASK"))
   for recall in @kettle().recalls.words() { lines.push("RECALL {recall} certain") }
 
   if @kettle() is :unrecorded { lines.push("REASON") }
@@ -815,7 +859,9 @@ test "two operators' commands agree with a plain list of cases, across power fai
         command = if step == 0 { Command.new(:bad_cord) } else { draw_command(edit rng) }
         connection = "{desk.name}{shift}"
         expect_starts(send(connection, command.line()), model.run(desk, command))
-        for list in ["REVIEWS", "FORMS"] { expect_starts(send(connection, list), model.list(list)) }
+        for list in ["REVIEWS", "FORMS", "UNFINISHED"] {
+          expect_starts(send(connection, list), model.list(list))
+        }
       }
 
       power_loss()

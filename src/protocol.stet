@@ -30,6 +30,7 @@ pub const help = """
   HELP REVIEWS [after]        List the cases that are waiting for review.
   HELP REVIEWED note          Take this case off that list.
   HELP FORMS [after]          List the affected cases whose forms are submitted.
+  HELP UNFINISHED [after]     List the cases that have a question waiting or a form to submit.
   HELP QUIT                   Close the connection.
   """
 
@@ -54,6 +55,7 @@ pub spec fn Request.is_typed_as(self, line: [u8]) -> Bool {
     :submit => ("SUBMIT", rest.is_empty())
     :list(:reviews, after) => ("REVIEWS", after == rest)
     :list(:forms, after) => ("FORMS", after == rest)
+    :list(:unfinished, after) => ("UNFINISHED", after == rest)
     :reviewed(note) => ("REVIEWED", note == rest)
   }
 
@@ -99,6 +101,7 @@ pub fn parse(line: [u8]) -> Request {
     "SUBMIT" if rest == "" => :submit
     "REVIEWS" => :list(:reviews, rest)
     "FORMS" => :list(:forms, rest)
+    "UNFINISHED" => :list(:unfinished, rest)
     "REVIEWED" => :reviewed(rest)
     else => parse_unknown(line)
   }

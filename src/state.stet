@@ -8,12 +8,14 @@ import ./cases { Case }
 pub type CaseId = distinct Int
 
 // The lists of cases that someone has to act on.
-pub type Worklist = reviews | forms
+pub type Worklist = reviews | forms | unfinished
 
 spec fn Worklist.should_hold(self, case: Case) -> Bool {
   match self {
     :reviews => case.is_due_for_review()
     :forms => case.outcome is :affected(_) and case.form.submitted_for is not none
+    :unfinished => case.outcome is :asking(_)
+      or (case.outcome is :affected(_) and case.form.submitted_for is none)
   }
 }
 
@@ -32,6 +34,7 @@ CaseIndexes is store.Indexes<CaseId, Case> {
 
     if case.needs_review() { @worklist.add(Worklist.reviews.name) }
     if case.is_owed_remedy() { @worklist.add(Worklist.forms.name) }
+    if case.is_unfinished() { @worklist.add(Worklist.unfinished.name) }
   }
 }
 
