@@ -615,27 +615,6 @@ test "a case can be opened after its recall and its features have been renamed" 
   })
 }
 
-test "the lists go by a case's old verdict until it's opened, and its review lapses then" {
-  with_operator(() => {
-    fill_in_form()
-    _ = say("SUBMIT")
-    _ = say("NEW KT25-2000")
-    _ = say("REVIEWED Not ours.")
-    send_sigterm()
-    write_file(
-      "catalog.json",
-      kettles_json.replace("KT25-0500", "KT25-0800").replace("KT25-1999", "KT25-2999"),
-    )
-    start([])
-
-    sign_in("later")
-    expect send("later", "FORMS") == "ITEM 1 affected cord\nOK" and send("later", "REVIEWS") == "OK"
-    expect send("later", "OPEN 1").contains("VERDICT unaffected\nFORM held\n")
-    expect send("later", "FORMS") == "OK" and send("later", "REVIEWS") == "ITEM 1 unaffected\nOK"
-    expect send("later", "OPEN 2") == "CASE 2\nSAID 1 serial KT252000\nVERDICT unaffected\nOK"
-  })
-}
-
 test "an answer that can't be saved isn't confirmed, and can be given again" {
   with_operator(() => {
     _ = say("NEW KT24-?123")
@@ -683,6 +662,53 @@ test "whatever fails, a confirmed case is kept, and its number isn't given to an
     expect is_saved or (saved.starts_with("ERR no_case") and not reply.ends_with("OK"))
     expect not (is_saved and reply.starts_with("ERR not_saved"))
     expect send("later", "NEW X1").starts_with(if is_saved { "CASE 2\n" } else { "CASE 1\n" })
+  })
+}
+
+// ## A changed catalog
+
+// The handle recall covers KT24-2000 to KT24-3999.
+const moved_json: Text =
+  kettles_json.replace(`"KT24-3000", "last": "KT24-4999"`, `"KT24-2000", "last": "KT24-3999"`)
+
+// Ann is signed in again afterwards.
+fn restart_on(catalog: Str) {
+  scenarios.close("ann")
+  write_file("catalog.json", catalog)
+  start([])
+  sign_in("ann")
+}
+
+fn submit_form() {
+  for field in Field.all { _ = say("FORM {field.name} x") }
+
+  expect say("SUBMIT").contains("FORM submitted")
+}
+
+test "when a recall moves, a wrong all-clear and a form that isn't owed both wait for review" {
+  with_operator(() => {
+    _ = say("NEW KT24-2500")
+    _ = say("NEW KT24-4123")
+    submit_form()
+
+    restart_on(moved_json)
+    expect say("FORMS") == "OK"
+    expect say("REVIEWS") == "ITEM 1 affected handle\nITEM 2 unaffected\nOK"
+  })
+}
+
+test "a case that was reviewed waits again if a new run changes its verdict" {
+  with_operator(() => {
+    fill_in_form()
+    _ = say("SUBMIT")
+    _ = say("NEW KT25-2000")
+    _ = say("REVIEWED Not ours.")
+
+    restart_on(kettles_json.replace("KT25-0500", "KT25-0800").replace("KT25-1999", "KT25-2999"))
+    expect say("FORMS") == "OK" and say("REVIEWS") == "ITEM 1 unaffected\nITEM 2 unaffected\nOK"
+    expect say("OPEN 1").contains("VERDICT unaffected\nFORM held\n")
+    expect say("OPEN 2")
+      == "CASE 2\nSAID 1 serial KT252000\nVERDICT unaffected\nWAS unresolved\nREVIEW waiting\nOK"
   })
 }
 
