@@ -62,6 +62,12 @@ pub fn Edit.applied_to(self, records: Catalog, was: Case) -> Case {
       and (was.form.submitted_for is none or result.form.submitted_for == was.form.submitted_for)
   }
 
+  // If the verdict changes and no answer was given, the caller hasn't heard, so someone has to
+  // look.
+  claim if succeeds and self is not :add(_) | :correct(_, _) {
+    result.outcome.agrees_with(was.outcome) or result.is_due_for_review()
+  }
+
   var case = copy was
   match self {
     :reassess => case.reassess(records)

@@ -714,13 +714,45 @@ test "a case that was reviewed waits again if a new run changes its verdict" {
 
 // ## Against a plain list of cases
 
-// No unit fits two of these serial numbers, so a case's verdict can be looked up here.
-table Kettle | serial: Str   | verdict: Str | recalls: Str {
-  bad_cord   | "KT250777"    | "affected"   | "cord"
-  bad_both   | "KT244777"    | "affected"   | "handle cord"
-  sound      | "TS0001"      | "unaffected" | ""
-  worn       | "KT24[23]500" | "asking #5"  | ""
-  unrecorded | "X1"          | "unresolved" | ""
+// No unit fits two of these serial numbers.
+table Kettle | serial: Str {
+  bad_cord   | "KT250777"
+  bad_both   | "KT244777"
+  sound      | "TS0001"
+  worn       | "KT24[23]500"
+  unrecorded | "X1"
+}
+
+// The catalogs that the server may be started on.
+type Edition = example | moved | ids_swapped | toasters_recalled | toasters_renumbered
+
+fn Edition.json(self) -> Text {
+  match self {
+    :example => kettles_json
+    :moved => moved_json
+    :ids_swapped =>
+      kettles_json.replace("cord", "@").replace("handle", "cord").replace("@", "handle")
+    :toasters_recalled =>
+      kettles_json.replace("KT25-0500", "TS-0000").replace("KT25-1499", "TS-0999")
+    :toasters_renumbered => kettles_json.replace("TS-0000", "X0").replace("TS-7999", "X9")
+  }
+}
+
+// What a list says of a case that has just this serial number.
+table look_up(edition: Edition, kettle: Kettle) -> Str {
+  :moved               | :bad_both   => "affected cord"
+  :moved               | :worn       => "affected handle"
+  :ids_swapped         | :bad_cord   => "affected handle"
+  :ids_swapped         | :bad_both   => "affected cord handle"
+  :toasters_recalled   | :bad_cord   => "unaffected"
+  :toasters_recalled   | :sound      => "affected cord"
+  :toasters_renumbered | :sound      => "unresolved"
+  :toasters_renumbered | :unrecorded => "unaffected"
+  _                    | :bad_cord   => "affected cord"
+  _                    | :bad_both   => "affected handle cord"
+  _                    | :sound      => "unaffected"
+  _                    | :worn       => "asking #5"
+  _                    | :unrecorded => "unresolved"
 }
 
 type Desk = ann | bob
@@ -747,9 +779,13 @@ fn Command.line(self) -> Text {
   }
 }
 
+fn draw_kettle(edit rng: Rng) -> Kettle {
+  if rng.chance(0.5) { :bad_cord } else { pick(edit rng, Kettle.all) }
+}
+
 // The odds favour filling in a form, since it takes four commands to submit one.
 fn draw_command(edit rng: Rng) -> Command {
-  kettle = if rng.chance(0.5) { Kettle.bad_cord } else { pick(edit rng, Kettle.all) }
+  kettle = draw_kettle(edit rng)
   number = if rng.chance(0.6) { 1 } else { rng.between(2, 3) }
   match rng.below(24) {
     0 => :new(kettle)
@@ -763,20 +799,37 @@ fn draw_command(edit rng: Rng) -> Command {
 }
 
 data PlainCase {
+  edition: Edition,
   said: List<Kettle>,
   fields: [Few?; 3] = [none; 3],
-  submitted_for: Kettle? = none,
+  submitted_for: List<Text>? = none,
   reviewer: Desk? = none,
+  was_line: Text? = none,
 }
 
-// No unit has two serial numbers.
-fn PlainCase.kettle(self) -> Kettle {
-  if @said.all(kettle => kettle == @said[0]) { @said[0] } else { :unrecorded }
+// How the case's ITEM line goes on after its number.
+fn PlainCase.summary(self) -> Text {
+  for index, kettle in @said {
+    if look_up(@edition, kettle) == "unresolved" {
+      return "unresolved no_record No unit on record fits answer {index + 1}."
+    }
+
+    if kettle != @said[0] {
+      return "unresolved contradiction No unit on record fits answers 1 and {index + 1} together."
+    }
+  }
+
+  look_up(@edition, @said[0])
 }
 
-fn PlainCase.is_affected(self) -> Bool { @kettle().verdict == "affected" }
+fn PlainCase.verdict(self) -> Text { @summary().cut(' ').0 }
+fn PlainCase.is_affected(self) -> Bool { @verdict() == "affected" }
+fn PlainCase.is_asking(self) -> Bool { @verdict() == "asking" }
 
-fn PlainCase.is_asking(self) -> Bool { @kettle().verdict.starts_with("asking") }
+fn PlainCase.recalls(self) -> List<Text> {
+  summary = @summary()
+  (summary.strip_prefix("affected") else "").words().map(id => "{id}")
+}
 
 fn PlainCase.is_on(self, list: Str) -> Bool {
   if list == "UNFINISHED" {
@@ -784,8 +837,19 @@ fn PlainCase.is_on(self, list: Str) -> Bool {
   }
 
   if list == "FORMS" { return @is_affected() and @submitted_for is not none }
-  is_stale = @submitted_for is some(kettle) and kettle != @kettle()
-  @reviewer is none and (@kettle() is :unrecorded or is_stale)
+  is_stale = @submitted_for is some(ids) and ids.sorted() != @recalls().sorted()
+  @was_line is not none or (@reviewer is none and (@verdict() == "unresolved" or is_stale))
+}
+
+fn PlainCase.restart_on(edit self, edition: Edition) {
+  before = copy self
+  @edition = edition
+  if @summary() != before.summary() { @reviewer = none }
+  if @verdict() != before.verdict() or @recalls().sorted() != before.recalls().sorted() {
+    if @was_line is none {
+      @was_line = "WAS {before.verdict()} {before.recalls().join(" ")}".trim()
+    }
+  }
 }
 
 // Returns the refusal, if there is one. `seen` has the answers that this desk was last shown.
@@ -799,10 +863,13 @@ fn PlainCase.run(edit self, desk: Desk, seen: [Kettle], command: Command) -> Tex
     :form(field, value) => @fields[Int(field)] = value
     :submit if @submitted_for is not none => return "submitted"
     :submit if @fields.has(none) => return "incomplete"
-    :submit => @submitted_for = @kettle()
+    :submit => @submitted_for = @recalls()
     :reviewed if not @is_on("REVIEWS") => return "no_review"
     :reviewed if seen != @said => return "changed"
-    :reviewed => @reviewer = desk
+    :reviewed => {
+      @reviewer = desk
+      @was_line = none
+    }
   }
 
   if command is :tell(_) | :correct(_, _) { @reviewer = none }
@@ -814,10 +881,10 @@ fn PlainCase.lines(self, number: Int) -> List<Text> {
   var lines: List<Text> = ["CASE {number}"]
   for index, kettle in @said { lines.push("SAID {index + 1} serial {kettle.serial}") }
 
-  lines.push("VERDICT {@kettle().verdict}".replace("VERDICT asking", "ASK"))
-  for recall in @kettle().recalls.words() { lines.push("RECALL {recall} certain") }
+  lines.push(if @is_asking() { "ASK #5" } else { "VERDICT {@verdict()}" })
+  for recall in @recalls() { lines.push("RECALL {recall} certain") }
 
-  if @kettle() is :unrecorded { lines.push("REASON") }
+  if @verdict() == "unresolved" { lines.push("REASON") }
   if @submitted_for is not none {
     lines.push(if @is_affected() { "FORM submitted" } else { "FORM held" })
   } else if @is_affected() {
@@ -829,12 +896,14 @@ fn PlainCase.lines(self, number: Int) -> List<Text> {
     if has_form and @fields[Int(field)] is some(value) { lines.push("FIELD {field.name} {value}") }
   }
 
+  if @was_line is some(line) { lines.push(line) }
   if @is_on("REVIEWS") { lines.push("REVIEW waiting") }
   if @reviewer is some(desk) { lines.push("REVIEW done {desk.name} Seen.") }
   lines + ["OK"]
 }
 
 data PlainHotline {
+  edition: Edition = :example,
   cases: List<PlainCase> = [],
   current: [Int; 2] = [0; 2],
   seen: List<List<Kettle>> = [[], []],
@@ -847,7 +916,7 @@ fn PlainHotline.run(edit self, desk: Desk, command: Command) -> List<Text> {
   }
 
   if command is :new(kettle) {
-    @cases.push(PlainCase { said: [kettle] })
+    @cases.push(PlainCase { edition: @edition, said: [kettle] })
     number = @cases.size
   }
 
@@ -858,11 +927,16 @@ fn PlainHotline.run(edit self, desk: Desk, command: Command) -> List<Text> {
   case.lines(number)
 }
 
+fn PlainHotline.restart_on(edit self, edition: Edition) {
+  @edition = edition
+  @current = [0; 2]
+  for edit case in @cases { case.restart_on(edition) }
+}
+
 fn PlainHotline.list(self, name: Str) -> List<Text> {
   var lines = List<Text>()
   for index, case in @cases {
-    summary = "{case.kettle().verdict} {case.kettle().recalls}"
-    if case.is_on(name) { lines.push("ITEM {index + 1} {summary.trim()}") }
+    if case.is_on(name) { lines.push("ITEM {index + 1} {case.summary()}") }
   }
 
   lines + ["OK"]
@@ -875,14 +949,31 @@ fn expect_starts(reply: Str, starts: [Text]) {
 
 test "two operators' commands agree with a plain list of cases, across power failures" (seed: u64) {
   set_time_limit(120s)
+  compare_with_plain_list(seed, shifts: 3, steps: 30)
+}
+
+test "the cases and the lists agree with a plain list, however often the catalog changes" (
+  seed: u64,
+) {
+  set_time_limit(120s)
+  compare_with_plain_list(seed, shifts: 8, steps: 6)
+}
+
+// Each shift ends in a power failure, and the next may have another catalog.
+fn compare_with_plain_list(seed: u64, shifts: Int, steps: Int) {
   var rng = random.new(seed), model = PlainHotline {}
   with_server(() => {
-    for shift in 0..3 {
+    for shift in 0..shifts {
       for desk in Desk.all { sign_in("{desk.name}{shift}", desk.name) }
 
-      for step in 0..30 {
+      for step in 0..steps {
         desk = pick(edit rng, Desk.all)
-        command = if step == 0 { Command.new(:bad_cord) } else { draw_command(edit rng) }
+        command = if step == 0 {
+          Command.new(draw_kettle(edit rng))
+        } else {
+          draw_command(edit rng)
+        }
+
         connection = "{desk.name}{shift}"
         expect_starts(send(connection, command.line()), model.run(desk, command))
         for list in ["REVIEWS", "FORMS", "UNFINISHED"] {
@@ -891,8 +982,9 @@ test "two operators' commands agree with a plain list of cases, across power fai
       }
 
       power_loss()
+      model.restart_on(pick(edit rng, Edition.all))
+      write_file("catalog.json", model.edition.json())
       start([])
-      model.current = [0; 2]
     }
   })
 }

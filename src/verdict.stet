@@ -26,6 +26,16 @@ pub fn Outcome.recalls(self) -> List<Text> {
   if self is :affected(listed) { listed.map(notice => notice.recall) } else { [] }
 }
 
+// Whether the two have the same verdict and name the same recalls. Any question counts as one
+// verdict, and so does any reason.
+pub spec fn Outcome.agrees_with(self, other: Outcome) -> Bool {
+  match (self, other) {
+    (:affected(_), :affected(_)) => every id: Text { @names(id) == other.names(id) }
+    (:asking(_), :asking(_)) | (:unaffected, :unaffected) | (:unresolved(_), :unresolved(_)) => true
+    else => false
+  }
+}
+
 // Whether these are just the notices that the caller should get.
 pub spec fn are_due(listed: [Notice], records: Catalog, said: [Answer]) -> Bool {
   every index in 0..records.recalls.size {
