@@ -1,9 +1,7 @@
 # Notes
 
 ## Open questions
-The spec is silent on these. Each gives what the hotline does today, and then the alternative.
-
-1. **Should a changed catalog reach the saved cases at once?** A case meets it only when it's next opened. So when a recall grows, a caller who was cleared appears on no list, and when one shrinks, FORMS still lists a form that's no longer owed. The server could reassess every case at startup, and send those whose verdict changes to review.
+None.
 
 ## What must always hold
 1. I'm told that my appliance is unaffected only if production records match what I said, and none of them is recalled.
@@ -16,11 +14,15 @@ The spec is silent on these. Each gives what the hotline does today, and then th
 8. A span gets the same reply as typing out each of its characters in the brackets.
 9. What I type in brackets is either refused, or keeps every character that it names or spans as a possibility.
 10. Unless my appliance is unaffected or my case has been reviewed, it's on at least one of the three lists.
+11. What a list says of a case is what I'd see if I opened it. So a build that changes how outcomes or questions are chosen must also change `CatalogFile.digest`, to have the saved cases reassessed.
+12. If a changed catalog changes my verdict or my recalls, my case waits for review until someone has reviewed it.
 
 ## Other rules
 - A doubtful character rules nothing out, since a wrong guess could clear a recalled appliance.
 - Later answers stand after a correction. That includes "character 5 is a 3" after the serial number is retyped.
-- A case meets a changed catalog when it's next opened. Until then, the lists go by its old verdict.
+- If a start on a changed catalog can't save the cases, as on a full disk, the server exits and takes no calls.
+- A start that's cut short counts as a change of catalog for the cases that it had reached. They wait for review even if the next start is on the earlier catalog.
+- A case that an earlier build saved is compared with the outcome that it was last saved with. If that build's OPEN had already changed its verdict, it gets no WAS line for that.
 - Only units in a production run count, so an exact serial number outside every run is unresolved, and a recalled one that's in no run doesn't stop an all-clear. A recalled range that touches no run is refused, and the server won't start.
 - The best question is the one whose answer would settle the case for the most units. If none would alone, it's one of a set that would together, with none to spare. Ties go to the question that leaves the units least mixed, and then to the model, the features and the characters from left to right. Scores that agree to 11 digits are tied.
 - Rule 5 has one exception. If the search for such a set runs out of steps, the hotline asks a question that only narrows the units down. That can happen if a label fits a few hundred partly recalled runs, or if two readings count about six unclear characters from both ends and fit serial numbers of several lengths.

@@ -91,6 +91,24 @@ See [example/catalog.json](example/catalog.json). It's read at startup.
 
 The catalog may have 10,000 runs and 10,000 ranges that cut them into 50,000 pieces, and 20 features of 50 choices. A serial number may have 32 characters, of which 1 to 18 are digits. At those limits, a wholly unreadable label takes about two seconds, and a mostly readable one under 10 ms.
 
+### When the catalog changes
+
+Restart the server. It reassesses every saved case before it listens, so from the first reply, every case and every list goes by the new catalog.
+
+A case waits for review if that changes its verdict or its set of recalls, and having a question waiting counts as a verdict. Just above `REVIEW waiting`, it shows `WAS unaffected`, `WAS unresolved`, `WAS asking`, or `WAS affected` and its old recalls. Only REVIEWED ends the wait and removes the line. Until then the line stays as it first was, even if an answer or another catalog changes the verdict back. A lesser change, such as another question or reason, `possible` becoming `certain`, or the order of the recalls, only updates the case and lapses its review's note.
+
+**What it costs.** Each saved case takes about as long as a reply about it does, shared among the cores, and no operator can connect meanwhile. These were measured on four cores:
+
+| Catalog | Saved cases | Start on a changed catalog | On the same one |
+|-|-|-|-|
+| The example | 100,000, of which 20,000 change | 0.6 s | 0.1 s |
+| The largest | 5,000 mostly readable labels and 8 unreadable ones | 14 s | 0.2 s |
+| The largest | 64 wholly unreadable labels | 30 s, and 640 MB | 0.2 s |
+
+A slow disk adds to that, since up to 64 changed cases share a sync. Any edit to the catalog counts as a change, other than to its spacing, and so does the first start on cases that an earlier build saved. If such a start is cut short, what it saved stands, and the next one goes through all the cases again.
+
+Builds from before the WAS line can't open the data once this one has started on it, so back it up first if you may go back.
+
 ## What's proved
 
 These hold for any catalog, any saved cases and anything that an operator types.
@@ -111,7 +129,7 @@ These hold for any catalog, any saved cases and anything that an operator types.
 
 **The commands**
 
-- A command saves at most one case, once, and nothing else saves one. Only NEW and OPEN change which case is the current one, and there's none after either is refused, however garbled the rest of its line is.
+- A command saves at most one case, once, and nothing else saves one but a start on a changed catalog. Only NEW and OPEN change which case is the current one, and there's none after either is refused, however garbled the rest of its line is.
 - TELL and ANSWER add one answer to the current case. `CORRECT n` replaces just its answer n. The form stays as it was, and any review lapses.
 - The outcome that's saved and shown is worked out from the case's answers as they now are, so a correction gives the same outcome as a case that had those answers from the start. REVIEWED alone keeps the outcome that was saved.
 - A change is made to the case as it's stored at that moment, so it keeps whatever else another operator has changed. If two correct the same answer or fill in the same field, the later one stands. The reply is made only once the store has the case.
@@ -119,12 +137,19 @@ These hold for any catalog, any saved cases and anything that an operator types.
 - A reply's CASE and SAID lines number that case and its answers. Its ASK, VERDICT and RECALL lines give that case's outcome and no other, with the catalog's remedy for each recall.
 - A form can be filled in exactly when the appliance is affected, and submitted exactly when it's also complete and hasn't been submitted before. FORM changes just the field that it names.
 - No command removes a case, drops an answer, empties a field or undoes a submission.
-- REVIEWS holds exactly the cases without a review that are unresolved, or whose recalls aren't those that their form was submitted for. FORMS holds exactly the affected cases with a submitted form. UNFINISHED holds exactly the other affected cases and those with a question waiting. Every case is on one of them, unless it's unaffected or has a review. They go by each case's saved outcome, which may be from an earlier catalog until the case is opened. A page has the first 100 after the number given, and MORE if there are others.
+- REVIEWS holds exactly the cases without a review that are unresolved, that have a WAS line, or whose recalls aren't those that their form was submitted for. FORMS holds exactly the affected cases with a submitted form. UNFINISHED holds exactly the other affected cases and those with a question waiting. Every case is on one of them, unless it's unaffected or has a review. They go by each case's saved outcome. A page has the first 100 after the number given, and MORE if there are others.
+
+**A changed catalog**
+
+- No command runs until a start has found this catalog's digest in the store, or has reassessed every case, saved those that changed, and then saved the digest. The old digest is removed before any case is touched.
+- Reassessing keeps a case's answers and form. If it changes the verdict or the set of recalls, the case waits for review and keeps its old outcome, unless it's keeping one already. Nothing else makes a case keep one, and only REVIEWED changes what's kept.
+- A case that's keeping an old outcome ends its reply with its WAS line and `REVIEW waiting`.
 
 ### Where the proofs stop
 
 - They don't show that a request finishes without a panic, or that a valid one is carried out. They cover what's saved, and the reply to a request that succeeds. Where they say "exactly when" something is accepted, that's of the label's parser and of the case, and the server may still fail to save it.
 - They take the store's word that it keeps what it's given, and that its index has each case under the lists that it was filed under.
+- Each is about one run of the server, so they don't show that a digest from an earlier run means that the cases go by this catalog.
 - They end at a reply's lines, before those are joined and sent.
 
 ## What's only tested
@@ -132,8 +157,9 @@ These hold for any catalog, any saved cases and anything that an operator types.
 - That each question could settle the case and is the best one, how ties go, and that none is left when the hotline gives up. Whole calls are compared with a model that lists every unit, in catalogs of up to ten runs, five digits, three features and four overlapping recalls, with the label read once or twice. Where no question would settle the case alone, the model accepts any that could with others. NOTES.md has the one exception.
 - Which answers are blamed for a contradiction, and that recalls are named once each and in the catalog's order. These are compared with the same model.
 - That valid commands are accepted, and which refusal the others get. Two operators' commands are compared with a plain list of cases.
+- That the lists say what OPEN would, after any series of restarts. The same plain list is restarted on five catalogs.
 - That a whole reply to a span is the same as one to its characters typed out, and that a SAID line means what was saved.
-- The rest of a reply's wording, including how it spells topics and answers, its FORM and REVIEW lines and an ITEM's summary, and that outside text can't start a line of its own.
+- The rest of a reply's wording, including how it spells topics and answers, its FORM, WAS and REVIEW lines and an ITEM's summary, and that outside text can't start a line of its own.
 - Reading the catalog's JSON, and which catalogs are refused.
 - Checking tokens, the limits on a connection, operators acting at once, and that what was confirmed survives a crash, a power failure or a bad disk.
 

@@ -17,7 +17,19 @@ pub type Case {
   pub readonly outcome: Outcome,
   pub readonly form: Form = Form {},
   pub readonly review: Review? = none,  // It lapses when an answer or the outcome changes.
+
+  // The outcome from before a catalog first changed the verdict or the recalls, until it's
+  // reviewed.
+  pub readonly overturned: Outcome? = none,
 }
+  claim @overturned is none or @review is none
+
+  // Only a review ends that wait, and until then nothing changes what the case is said to have
+  // been.
+  claim every method {
+    old @overturned is none or @overturned == old @overturned or @review is not none
+  }
+
   // A form is only ever submitted for an affected appliance, and that's never undone or redone.
   claim every method {
     @form.submitted_for == old @form.submitted_for
@@ -27,7 +39,7 @@ pub type Case {
   // An unresolved case that has just changed is waiting for review, even if it had one before.
   claim every method {
     if @outcome is :unresolved(_) and (@said != old @said or @outcome != old @outcome) {
-      @needs_review()
+      @is_due_for_review()
     }
   }
 
@@ -40,7 +52,7 @@ pub spec fn Case.is_assessed(self, records: Catalog) -> Bool {
 
 pub fn Case.new(records: Catalog, take first: Answer) -> Case {
   claim result.said == [first] and result.outcome == assess(records, result.said)
-  claim result.form == Form {} and result.review is none
+  claim result.form == Form {} and result.review is none and result.overturned is none
   claim if result.outcome is :unresolved(_) { result.needs_review() }
 
   said: List<Answer> = [first]
@@ -58,7 +70,7 @@ pub fn Case.add(edit self, records: Catalog, take answer: Answer) {
   if @said.size >= max_answers { fail Refusal.too_many }
   @said.push(answer)
   @review = none
-  @reassess(records)
+  @outcome = assess(records, @said)
 }
 
 // The outcome is then just what it would be if this had been the answer all along.
@@ -70,7 +82,7 @@ pub fn Case.correct(edit self, records: Catalog, index: Size, take answer: Answe
 
   @said[index] = answer
   @review = none
-  @reassess(records)
+  @outcome = assess(records, @said)
 }
 
 // The catalog may have changed since the case was saved.
@@ -80,6 +92,7 @@ pub fn Case.reassess(edit self, records: Catalog) {
 
   outcome = assess(records, @said)
   if outcome != @outcome { @review = none }
+  if @overturned is none and outcome.overturns(@outcome) { @overturned = @outcome }
   @outcome = outcome
 }
 
@@ -130,7 +143,7 @@ pub fn Case.is_unfinished(self) -> Bool {
 pub spec fn Case.is_due_for_review(self) -> Bool {
   has_other_recalls = @form.submitted_for is some(ids)
     and any id: Text { ids.has(id) != @outcome.names(id) }
-  @review is none and (@outcome is :unresolved(_) or has_other_recalls)
+  @review is none and (@outcome is :unresolved(_) or has_other_recalls or @overturned is not none)
 }
 
 pub fn Case.needs_review(self) -> Bool {
@@ -138,10 +151,10 @@ pub fn Case.needs_review(self) -> Bool {
 
   form_is_stale =
     @form.submitted_for is some(recalls) and Set.of(recalls) != Set.of(@outcome.recalls())
-  @review is none and (@outcome is :unresolved(_) or form_is_stale)
+  @review is none and (@outcome is :unresolved(_) or form_is_stale or @overturned is not none)
 }
 
-// A review takes the case off the list. Only the answers can change its verdict. `seen` has the
+// A review takes the case off the list. It doesn't change the verdict. `seen` has the
 // answers that the reviewer was shown.
 pub fn Case.mark_reviewed(edit self, take review: Review, seen: [Answer]) {
   claim @said == old @said and @outcome == old @outcome and @form == old @form
@@ -151,4 +164,5 @@ pub fn Case.mark_reviewed(edit self, take review: Review, seen: [Answer]) {
   if not @needs_review() { fail Refusal.no_review }
   if @said != seen { fail Refusal.changed }
   @review = review
+  @overturned = none
 }

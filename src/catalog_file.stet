@@ -1,6 +1,7 @@
 // The catalog as it's supplied. A slip in it could clear a recalled appliance, so anything that
 // looks like one is refused.
 import json { Json }
+import sha256
 import ./catalog { Catalog, Feature, Recall, RecalledRange, Run }
 import ./chars
 import ./serials { Range }
@@ -23,6 +24,12 @@ pub data FeatureEntry { name: Word, question: Line, choices: List<Word> }
 pub data RunEntry { model: Text, first: Text, last: Text, features: Map<Text, List<Text>> = Map() }
 pub data RecallEntry { id: Word, remedy: Word, advice: Line, ranges: List<RangeEntry> }
 pub data RangeEntry { model: Text? = none, first: Text, last: Text }
+
+pub type Digest = [u8; 32]
+
+// A start reassesses the saved cases only if this has changed. So a build that gives the same
+// answers another outcome has to change it too, as by hashing a version number with the file.
+pub fn CatalogFile.digest(self) -> Digest { sha256.sha256(json.encode(self)) }
 
 // `place` is a path in the file, such as "runs[2]".
 pub data Mistake { place: Text, problem: Text }

@@ -43,7 +43,17 @@ pub spec fn Edit.turns(self, records: Catalog, was: Case, now: Case) -> Bool {
     else => if now.outcome == was.outcome { now.review == was.review } else { now.review is none }
   }
 
-  has_answers and has_outcome and has_form and has_review
+  has_overturned = match self {
+    :mark_reviewed(_, _) => now.overturned is none
+    :add(_) | :correct(_, _) => now.overturned == was.overturned
+    else => if was.overturned is none and not now.outcome.agrees_with(was.outcome) {
+      now.overturned == was.outcome
+    } else {
+      now.overturned == was.overturned
+    }
+  }
+
+  has_answers and has_outcome and has_form and has_review and has_overturned
 }
 
 pub fn Edit.applied_to(self, records: Catalog, was: Case) -> Case {

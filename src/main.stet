@@ -10,15 +10,26 @@ import server/config
 import server/listener
 import server/saved_state
 import ./catalog { Catalog }
-import ./catalog_file { CatalogFile }
+import ./catalog_file { CatalogFile, Digest }
 import ./session { Session }
+import ./startup
 import ./state { database }
 import ./talk
 
-// A case is saved only by `Session.run`, whose claims say what each command may save.
-claim never uses saved_state.Database.change except [state.save_new, state.save_edit]
+// A case is saved only by `Session.run`, whose claims say what each command may save, and by
+// `startup.reassess`.
+claim never uses saved_state.Database.change except [
+  state.save_new,
+  state.save_edit,
+  state.save_catalog,
+]
+
 claim never uses state.save_new except [Session.run]
-claim never uses state.save_edit except [Session.run]
+claim never uses state.save_edit except [Session.run, startup.reassess]
+claim never uses state.save_catalog except [startup.adopt_catalog]
+
+// No operator gets a reply while a case may go by another catalog.
+claim before Session.run { startup.adopt_catalog returned _ }
 
 data Options is cli.Cli {
   listen: net.Address,  // where operators connect
@@ -31,18 +42,23 @@ fn main() {
   system.private_file_modes()  // Cases have callers' names and addresses.
   options = cli.read<Options>("recall-check")
   tokens = config.tokens_from_env("TOKENS")
-  records = load_catalog(options.catalog.path())
+  (records, digest) = load_catalog(options.catalog.path())
   Log.line("loaded {records.runs.size} runs and {records.recalls.size} recalls")
   with saved_state.Store = database.open() {
-    database.upkeep().run(() => serve(options.listen, tokens, records))
+    database.upkeep().run(() => {
+      startup.adopt_catalog(records, digest)
+      serve(options.listen, tokens, records)
+    })
   }
 }
 
-fn load_catalog(path: Path) -> Catalog {
+fn load_catalog(path: Path) -> (Catalog, Digest) {
   file = settings.json_file<CatalogFile>(path)
-  file.to_catalog() catch mistake {
+  records = file.to_catalog() catch mistake {
     fail config.exit_error(2, "in the catalog, {mistake.place} {mistake.problem}")
   }
+
+  (records, file.digest())
 }
 
 fn serve(address: net.Address, tokens: config.Tokens, records: Catalog) {

@@ -66,6 +66,9 @@ spec fn announces(line: Str, notice: Notice, records: Catalog) -> Bool {
 // The case must have been assessed against this catalog.
 pub fn show_case(records: Catalog, id: CaseId, case: Case) -> List<Text> {
   claim are_about(result, records, id, case)
+  claim if case.overturned is some(earlier) {
+    result.last() == "REVIEW waiting" and result.get(result.size - 2) == show_overturned(earlier)
+  }
 
   var lines: List<Text> = ["CASE {id}"]
   for index, answer in case.said {
@@ -76,6 +79,7 @@ pub fn show_case(records: Catalog, id: CaseId, case: Case) -> List<Text> {
 
   lines.append(show_outcome(records, case.outcome))
   lines.append(show_form(case))
+  if case.overturned is some(earlier) { lines.push(show_overturned(earlier)) }
   if case.needs_review() { lines.push("REVIEW waiting") }
   if case.review is some(review) { lines.push("REVIEW done {review.operator} {review.note}") }
   lines
@@ -122,6 +126,10 @@ fn summarize(outcome: Outcome) -> Text {
     :unaffected => "unaffected"
     :unresolved(reason) => "unresolved {explain(reason)}"
   }
+}
+
+fn show_overturned(earlier: Outcome) -> Text {
+  "WAS {if earlier is :affected(_) { summarize(earlier) } else { earlier.verdict() }}"
 }
 
 fn show_form(case: Case) -> List<Text> {

@@ -3,6 +3,7 @@ import server/rules
 import server/saved_state
 import server/store
 import ./cases { Case }
+import ./catalog_file { Digest }
 
 // Cases count from 1, so that a number is easy to read out to a caller. It isn't a secret.
 pub type CaseId = distinct Int
@@ -38,7 +39,12 @@ CaseIndexes is store.Indexes<CaseId, Case> {
   }
 }
 
-pub type State { cases: store.Table<CaseId, Case, store.InMemory, CaseIndexes> = store.Table() }
+pub type State {
+  cases: store.Table<CaseId, Case, store.InMemory, CaseIndexes> = store.Table(),
+
+  // The catalog that every case goes by, if one is known to.
+  catalog_digest: Digest? = none,
+}
 
 pub State is store.Tables
 
@@ -52,7 +58,7 @@ pub State is saved_state.Stored {
   }
 }
 
-// These two return once the case is on disk.
+// These three return once the change is on disk.
 pub fn save_new(case: Case) -> CaseId {
   claim before State.add_case(_, added) { added == case }
   claim if succeeds {
@@ -73,6 +79,30 @@ pub fn save_edit(id: CaseId, before: Case, after: Case) -> Bool {
   claim if succeeds { saved_state.Database.change returned _ }
 
   database.change(rules.no_caller(), (state, _) => state.replace_case(id, before, after))
+}
+
+pub fn save_catalog(digest: Digest?) {
+  claim before State.set_catalog(_, saved) { saved == digest }
+  claim State.add_case never called and State.replace_case never called
+  claim if succeeds {
+    State.set_catalog returned _ and saved_state.Database.change returned _
+  }
+
+  database.change(rules.no_caller(), (state, _) => state.set_catalog(digest))
+}
+
+fn State.set_catalog(edit self, digest: Digest?) {
+  claim @catalog() == digest and identical(@cases, old @cases)
+
+  @catalog_digest = digest
+}
+
+pub fn State.catalog(self) -> Digest? { @catalog_digest }
+
+pub fn State.case_ids(self) -> List<CaseId> {
+  claim every id: CaseId { result.has(id) == (@cases.row(id) is not none) }
+
+  @cases.all().keys()
 }
 
 fn State.add_case(edit self, take case: Case) -> CaseId {

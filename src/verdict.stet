@@ -36,6 +36,21 @@ pub spec fn Outcome.agrees_with(self, other: Outcome) -> Bool {
   }
 }
 
+pub fn Outcome.overturns(self, earlier: Outcome) -> Bool {
+  claim result == not @agrees_with(earlier)
+
+  @verdict() != earlier.verdict() or Set.of(@recalls()) != Set.of(earlier.recalls())
+}
+
+pub fn Outcome.verdict(self) -> Text {
+  match self {
+    :asking(_) => "asking"
+    :affected(_) => "affected"
+    :unaffected => "unaffected"
+    :unresolved(_) => "unresolved"
+  }
+}
+
 // Whether these are just the notices that the caller should get.
 pub spec fn are_due(listed: [Notice], records: Catalog, said: [Answer]) -> Bool {
   every index in 0..records.recalls.size {

@@ -1,0 +1,59 @@
+// Brings the saved cases into line with the catalog, before any operator is let in.
+import cores
+import tasks
+import server/config
+import ./catalog { Catalog }
+import ./catalog_file { Digest }
+import ./edits { Edit }
+import ./state { CaseId, State, database }
+
+// These keep the cores busy, and their saves share a sync of the disk.
+const cases_at_once = 64
+
+// If this is cut short, the next start goes through the cases again, whichever catalog it has.
+pub fn adopt_catalog(records: Catalog, digest: Digest) {
+  // The store names no catalog while the cases may go by several.
+  claim before reassess { last state.save_catalog(saved) returned _ and saved is none }
+  claim before state.save_catalog(saved) {
+    saved is none or (saved == digest and reassess_all returned _)
+  }
+
+  claim if succeeds {
+    (last State.catalog returned found and found == digest)
+      or (last state.save_catalog(saved) returned _ and saved == digest)
+  }
+
+  if database.state().catalog() == digest { return }
+  state.save_catalog(none)
+  reassess_all(records)
+  state.save_catalog(digest)
+}
+
+fn reassess_all(records: Catalog) {
+  claim if succeeds {
+    last State.case_ids returned ids and every id in ids { reassess(_, id) returned _ }
+  }
+
+  ids = database.state().case_ids()
+  Log.line("reassessing {ids.size} cases against this catalog")
+  _ = tasks.map(ids, max_tasks: cases_at_once, id => reassess(records, id))
+}
+
+fn reassess(records: Catalog, id: CaseId) {
+  claim before state.save_edit(key, was, now) {
+    key == id and Edit.reassess.turns(records, was, now)
+  }
+
+  claim if succeeds {
+    state.save_edit returned true
+      or (last State.case(_, key) returned some(case) and key == id and case.is_assessed(records))
+  }
+
+  before = database.state().case(id) else panic("a case is never removed")
+  after = cores.compute(() => Edit.reassess.applied_to(records, before))
+    else fail config.exit_error(1, "stopped before every case was reassessed")
+  prove Edit.reassess.turns(records, before, after)
+  if after != before and not state.save_edit(id, before, after) {
+    panic("nobody else is changing cases yet")
+  }
+}
