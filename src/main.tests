@@ -712,6 +712,110 @@ test "a case that was reviewed waits again if a new run changes its verdict" {
   })
 }
 
+fn start_seven_cases() {
+  _ = say("NEW KT24-2500")
+  _ = say("NEW KT24-4123")
+  submit_form()
+  for serial in ["KT24-[12]500", "KT24-4600", "TS-0001", "ZZ1"] { _ = say("NEW {serial}") }
+
+  _ = say("REVIEWED seen")
+  _ = say("NEW KT24-[23]500")
+}
+
+fn expect_list(command: Str, items: [Str]) {
+  expect say(command) == items.map(item => "ITEM {item}\n").join("") + "OK"
+}
+
+fn expect_was(number: Int, was: Str) {
+  expect say("OPEN {number}").ends_with("\nWAS {was}\nREVIEW waiting\nOK")
+}
+
+fn expect_seven_as_started() {
+  expect_list("REVIEWS", [])
+  expect_list("FORMS", ["2 affected handle"])
+  expect_list("UNFINISHED", ["4 affected handle cord", "7 asking #5"])
+  expect_list("UNFINISHED 4", ["7 asking #5"])
+  expect say("UNFINISHED x") == say("REVIEWS x") and say("REVIEWS x").starts_with("ERR number")
+  for number in 1..=7 { expect not say("OPEN {number}").contains("WAS") }
+}
+
+fn expect_moved_lists() {
+  expect_list("FORMS", [])
+  expect_list("REVIEWS", [
+    "1 affected handle", "2 unaffected", "3 asking #5", "4 affected cord", "7 affected handle",
+  ])
+  expect_list("UNFINISHED", [
+    "1 affected handle", "3 asking #5", "4 affected cord", "7 affected handle",
+  ])
+}
+
+fn expect_later_was_lines() {
+  expect_was(2, "affected handle")
+  expect_was(3, "unaffected")
+  expect_was(4, "affected handle cord")
+  expect_was(7, "asking")
+}
+
+fn expect_seven_as_moved() {
+  expect_moved_lists()
+  expect_was(1, "unaffected")
+  expect_later_was_lines()
+  expect say("OPEN 2").contains("\nFORM held\n")
+  expect say("OPEN 5").ends_with("\nVERDICT unaffected\nOK")
+  expect say("OPEN 6").ends_with("fits answer 1.\nREVIEW done ann seen\nOK")
+  expect_moved_lists()
+}
+
+test "seven cases follow a recall that moves and moves back, and only REVIEWED ends a wait" {
+  with_operator(() => {
+    start_seven_cases()
+    expect_seven_as_started()
+    restart_on(kettles_json)
+    expect_seven_as_started()
+    restart_on(moved_json)
+    expect_seven_as_moved()
+
+    _ = say("OPEN 3")
+    expect say("ANSWER 1").ends_with("\nVERDICT unaffected\nWAS unaffected\nREVIEW waiting\nOK")
+    _ = say("OPEN 1")
+    expect say("REVIEWED told")
+      .ends_with("FORM needs name contact address\nREVIEW done ann told\nOK")
+    told = say("TELL colour white")
+    expect told.contains("VERDICT affected")
+      and told.ends_with("FORM needs name contact address\nOK")
+    expect_list("FORMS", [])
+    expect_list("REVIEWS", ["2 unaffected", "3 unaffected", "4 affected cord", "7 affected handle"])
+    expect_list("UNFINISHED", ["1 affected handle", "4 affected cord", "7 affected handle"])
+
+    restart_on(kettles_json)
+    expect_list("FORMS", ["2 affected handle"])
+    expect_list("REVIEWS", [
+      "1 unaffected",
+      "2 affected handle",
+      "3 unaffected",
+      "4 affected handle cord",
+      "7 asking #5",
+    ])
+    expect_was(1, "affected handle")
+    expect_later_was_lines()
+  })
+}
+
+// What the last build without a WAS line saved for `start_seven_cases`.
+const earlier_data = embed "../test/earlier-data/"
+
+test "the cases that an earlier build saved go by the catalog in use too" {
+  is_moved = each(false, true)
+  scenarios.run(main, autostart: false, settings: [tokens], () => {
+    for (name, contents) in earlier_data { write_file("data/{name}", contents) }
+
+    write_file("catalog.json", if is_moved { moved_json } else { kettles_json })
+    start(["--listen", "127.0.0.1:8090", "--catalog", "catalog.json"])
+    sign_in("ann")
+    if is_moved { expect_seven_as_moved() } else { expect_seven_as_started() }
+  })
+}
+
 // ## Against a plain list of cases
 
 // No unit fits two of these serial numbers.
