@@ -310,6 +310,25 @@ test "a call that began with the wrong digits ends the same way once they're cor
   expect (corrected.outcome is :unaffected) == (straight.outcome is :unaffected)
 }
 
+// A panic here would keep the server from starting.
+test "a case can be reassessed against a catalog that has nothing to do with its own" (seed: u64) {
+  set_time_limit(120s)
+  var rng = random.new(seed)
+  file = draw_file(edit rng)
+  records = file.to_catalog()
+  mine = pick(edit rng, units_of(file))
+  caller = draw_caller(edit rng)
+  var case = Case(records, :serial(label(caller.read_label(mine.serial, []).notation)))
+  if rng.chance(0.5) { caller.finish_call(edit case, records, mine) }
+
+  first = copy case.outcome
+  for other in [draw_file(edit rng), draw_uneven_file(edit rng), file] {
+    case.reassess(other.to_catalog())
+  }
+
+  expect case.outcome == first
+}
+
 test "a case holds 100 answers, which can still be corrected" {
   records = kettles()
   var case = Case(records, :serial(label("TS*")))

@@ -712,6 +712,89 @@ test "a case that was reviewed waits again if a new run changes its verdict" {
   })
 }
 
+test "another question, reason or certainty reaches the lists, and only lapses a review's note" {
+  with_operator(() => {
+    expect say("NEW KT24-[38]123").contains("ASK colour")
+    expect say("NEW KT24-4*").contains("RECALL cord possible")
+    _ = say("NEW KT25-0777")
+    expect say("TELL colour white").contains("REASON contradiction")
+    _ = say("REVIEWED seen")
+
+    restart_on(kettles_json.replace("colour", "color").replace("KT24-4500", "KT24-4000"))
+    expect_list("UNFINISHED", ["1 asking color", "2 affected handle cord"])
+    expect_list("REVIEWS", ["3 unresolved no_record No unit on record fits answer 2."])
+    expect say("OPEN 2").contains("RECALL cord certain")
+    for number in 1..=3 { expect not say("OPEN {number}").contains("WAS") }
+  })
+}
+
+test "a restart reassesses the cases only if more than the catalog's spacing has changed" {
+  with_operator(() => {
+    catalog = each(kettles_json, kettles_json.replace("\n", " "), moved_json)
+    since = scenarios.checkpoint()
+    restart_on(catalog)
+    expect since.was_logged("reassessing") == (catalog == moved_json)
+  })
+}
+
+test "whatever fails during a start on a changed catalog, no case misses the change" {
+  set_time_limit(120s)
+  with_operator(() => {
+    start_seven_cases()
+    scenarios.close("ann")
+    send_sigterm()
+    write_file("catalog.json", moved_json)
+    simulate(() => start([]))
+
+    sign_in("ann")
+    expect_seven_as_moved()
+  })
+}
+
+test "a start that can't save the changed cases takes no calls" {
+  with_operator(() => {
+    start_seven_cases()
+    send_sigterm()
+    write_file("catalog.json", moved_json)
+    set_disk_fault(:full)
+    result = run_command("--listen 127.0.0.1:8090 --catalog catalog.json")
+    expect result.exit_code == 1 and result.stdout == ""
+
+    set_disk_fault(:ok)
+    restart_on(moved_json)
+    expect_seven_as_moved()
+  })
+}
+
+test "after a start that changed only some cases, they all go by the next start's catalog" {
+  with_operator(() => {
+    for _ in 0..99 { _ = say("NEW KT24-2500") }
+
+    send_sigterm()
+    write_file("catalog.json", moved_json)
+    set_disk_fault(:slow(1s))
+    starting = scenarios.start_command("--listen 127.0.0.1:8090 --catalog catalog.json")
+    expect scenarios.becomes_true(1m, () => scenarios.count_writes_containing("handle") > 0)
+    starting.signal(:kill)
+    set_disk_fault(:ok)
+
+    (catalog, summary) = each((kettles_json, "unaffected"), (moved_json, "affected handle"))
+    restart_on(catalog)
+    reviews = say("REVIEWS")
+    waiting = reviews.count("ITEM")
+    expect reviews.count(" {summary}\n") == waiting
+    if catalog == moved_json {
+      expect waiting == 99 and say("UNFINISHED") == reviews
+    } else {
+      expect 0 < waiting < 99 and say("UNFINISHED") == "OK"
+    }
+
+    for number in 1..=99 {
+      expect say("OPEN {number}").contains("WAS unaffected\n") == reviews.contains("ITEM {number} ")
+    }
+  })
+}
+
 fn start_seven_cases() {
   _ = say("NEW KT24-2500")
   _ = say("NEW KT24-4123")
