@@ -158,6 +158,7 @@ These hold for any catalog, any saved cases and anything that an operator types.
 - Which answers are blamed for a contradiction, and that recalls are named once each and in the catalog's order. These are compared with the same model.
 - That valid commands are accepted, and which refusal the others get. Two operators' commands are compared with a plain list of cases.
 - That the lists say what OPEN would, after any series of restarts. The same plain list is restarted on five catalogs.
+- That a start which is cut short loses nothing, that one on the same catalog reassesses nothing, and that the last build's saved cases open and are reassessed.
 - That a whole reply to a span is the same as one to its characters typed out, and that a SAID line means what was saved.
 - The rest of a reply's wording, including how it spells topics and answers, its FORM, WAS and REVIEW lines and an ITEM's summary, and that outside text can't start a line of its own.
 - Reading the catalog's JSON, and which catalogs are refused.

@@ -1,6 +1,7 @@
 #!/usr/bin/env python3
 """Runs the built server on the largest catalog that it allows, with the vaguest labels, the most
-answers and many operators at once. The test runner sets PROGRAM and PORT."""
+answers and many operators at once, and then on a changed one. The test runner sets PROGRAM and PORT.
+"""
 import json
 import os
 import socket
@@ -20,7 +21,7 @@ def serial(batch, unit):
     return f"{LETTERS}{batch:04}{unit:014}"
 
 
-def write_catalog():
+def write_catalog(id_prefix="r"):
     """Two models share each batch's serial numbers, and two ranges cut each run into five lots."""
     ones = 11_111_111_111_111
     choices = [f"c{n}" for n in range(CHOICES)]
@@ -35,7 +36,7 @@ def write_catalog():
         for start in (2, 5)
     ]
     recalls = [
-        {"id": f"r{n}", "remedy": "refund", "advice": "Stop.", "ranges": ranges[n::RECALLS]}
+        {"id": f"{id_prefix}{n}", "remedy": "refund", "advice": "Stop.", "ranges": ranges[n::RECALLS]}
         for n in range(RECALLS)
     ]
     with open("catalog.json", "w") as file:
@@ -127,3 +128,12 @@ with running_server() as server:
         operator.expect(f"OPEN {reply.split()[1]}", reply)
     server.terminate()
     assert server.wait(10) == 0, "the server didn't stop cleanly"
+
+# Every recall is renamed, so each submitted form is for the wrong one.
+write_catalog(id_prefix="new")
+with running_server():
+    operator = Operator()
+    assert operator.expect("FORMS", "OK").count(" affected new") == 100
+    assert operator.expect("UNFINISHED", "OK").count(" asking ") == 11
+    for reply in submitted:
+        operator.expect(f"OPEN {reply.split()[1]}", "\nWAS affected r")
