@@ -141,7 +141,7 @@ These hold for any catalog, any saved cases and anything that an operator types.
 
 **A changed catalog**
 
-- No command runs until a start has found this catalog's digest in the store, or has reassessed every case, saved those that changed, and then saved the digest. The old digest is removed before any case is touched.
+- No command runs until a start has found this catalog's digest in the store, or has reassessed every case, saved those that changed, and then saved the digest. A start that finds the digest saves nothing, and any other removes the old one before it touches a case.
 - Reassessing keeps a case's answers and form. If it changes the verdict or the set of recalls, the case waits for review and keeps its old outcome, unless it's keeping one already. Nothing else makes a case keep one, and only REVIEWED changes what's kept.
 - A case that's keeping an old outcome ends its reply with its WAS line and `REVIEW waiting`.
 
@@ -149,7 +149,7 @@ These hold for any catalog, any saved cases and anything that an operator types.
 
 - They don't show that a request finishes without a panic, or that a valid one is carried out. They cover what's saved, and the reply to a request that succeeds. Where they say "exactly when" something is accepted, that's of the label's parser and of the case, and the server may still fail to save it.
 - They take the store's word that it keeps what it's given, and that its index has each case under the lists that it was filed under.
-- Each is about one run of the server, so they don't show that a digest from an earlier run means that the cases go by this catalog.
+- Each is about one run of the server, so they don't show that a digest from an earlier run means that the cases go by this catalog, or that the digest changes when the catalog does.
 - They end at a reply's lines, before those are joined and sent.
 
 ## What's only tested
@@ -158,7 +158,7 @@ These hold for any catalog, any saved cases and anything that an operator types.
 - Which answers are blamed for a contradiction, and that recalls are named once each and in the catalog's order. These are compared with the same model.
 - That valid commands are accepted, and which refusal the others get. Two operators' commands are compared with a plain list of cases.
 - That the lists say what OPEN would, after any series of restarts. The same plain list is restarted on five catalogs.
-- That a start which is cut short loses nothing, that one on the same catalog reassesses nothing, and that the last build's saved cases open and are reassessed.
+- That a start which is cut short loses nothing, and that an earlier build's saved cases open and are reassessed.
 - That a whole reply to a span is the same as one to its characters typed out, and that a SAID line means what was saved.
 - The rest of a reply's wording, including how it spells topics and answers, its FORM, WAS and REVIEW lines and an ITEM's summary, and that outside text can't start a line of its own.
 - Reading the catalog's JSON, and which catalogs are refused.

@@ -26,10 +26,14 @@ claim never uses saved_state.Database.change except [
 
 claim never uses state.save_new except [Session.run]
 claim never uses state.save_edit except [Session.run, startup.reassess]
+claim never uses startup.reassess except [startup.adopt_catalog]
+claim before startup.adopt_catalog { not serve called }
 claim never uses state.save_catalog except [startup.adopt_catalog]
 
 // No operator gets a reply while a case may go by another catalog.
-claim before Session.run { startup.adopt_catalog returned _ }
+claim before Session.run(_, used, _) {
+  last startup.adopt_catalog(adopted, _) returned _ and identical(adopted, used)
+}
 
 data Options is cli.Cli {
   listen: net.Address,  // where operators connect

@@ -190,6 +190,7 @@ spec fn starts(records: Catalog, request: Request, case: Case) -> Bool {
     and answer.is_about(:serial)
     and says(serial, answer)
     and case.form == Form {}
+    and case.overturned is none
     and case.is_assessed(records)
 }
 

@@ -12,6 +12,9 @@ const cases_at_once = 64
 
 // If this is cut short, the next start goes through the cases again, whichever catalog it has.
 pub fn adopt_catalog(records: Catalog, digest: Digest) {
+  // A restart on the same catalog saves nothing.
+  claim before state.save_catalog { last State.catalog returned found and found != digest }
+
   // The store names no catalog while the cases may go by several.
   claim before reassess { last state.save_catalog(saved) returned _ and saved is none }
   claim before state.save_catalog(saved) {
