@@ -13,16 +13,19 @@ None.
 7. An answer or a form that the hotline has confirmed is never lost.
 8. A span gets the same reply as typing out each of its characters in the brackets.
 9. What I type in brackets is either refused, or keeps every character that it names or spans as a possibility.
-10. Unless my appliance is unaffected or my case has been reviewed, it's on at least one of the three lists.
+10. Unless my appliance is unaffected or my case has been reviewed, it's on REVIEWS, FORMS or UNFINISHED.
 11. What a list says of a case is what I'd see if I opened it. So a build that changes how outcomes or questions are chosen must also change `CatalogFile.digest`, to have the saved cases reassessed.
 12. If a changed catalog changes my verdict or my recalls, my case waits for review until someone has reviewed it.
+13. Once I'm owed a call, I stay owed until an operator who has seen my present verdict records reaching me.
+14. While I'm owed a call, my case is on CALLBACKS or REVIEWS, unless it has been reviewed since it became unreachable.
+15. Taking my details or ringing me never changes my answers or my verdict, and never submits a form.
 
 ## Other rules
 - A doubtful character rules nothing out, since a wrong guess could clear a recalled appliance.
 - Later answers stand after a correction. That includes "character 5 is a 3" after the serial number is retyped.
 - If a start on a changed catalog can't save the cases, as on a full disk, the server exits and takes no calls.
-- A start that's cut short counts as a change of catalog for the cases that it had reached. They wait for review even if the next start is on the earlier catalog.
-- A case that an earlier build saved is compared with the outcome that it was last saved with. If that build's OPEN had already changed its verdict, it gets no WAS line for that.
+- A start that's cut short counts as a change of catalog for the cases that it had reached. They wait for review, and are owed a call, even if the next start is on the earlier catalog.
+- A case that an earlier build saved is compared with the outcome that it was last saved with. If that build's OPEN had already changed its verdict, it gets no WAS line for that, and is owed no call.
 - Only units in a production run count, so an exact serial number outside every run is unresolved, and a recalled one that's in no run doesn't stop an all-clear. A recalled range that touches no run is refused, and the server won't start.
 - The best question is the one whose answer would settle the case for the most units. If none would alone, it's one of a set that would together, with none to spare. Ties go to the question that leaves the units least mixed, and then to the model, the features and the characters from left to right. Scores that agree to 11 digits are tied.
 - Rule 5 has one exception. If the search for such a set runs out of steps, the hotline asks a question that only narrows the units down. That can happen if a label fits a few hundred partly recalled runs, or if two readings count about six unclear characters from both ends and fit serial numbers of several lengths.
@@ -30,7 +33,10 @@ None.
 - A second answer on a topic is added to the first, and has to agree with it. Only CORRECT replaces one. A case holds 100 answers.
 - Answers that each fit some unit, but no unit together, count as contradictory.
 - Every unresolved case goes to review. So does one whose recalls are no longer those that its form was submitted for. A review never changes the verdict, and its note lapses when the outcome changes, or an answer is added or corrected, even to what it was.
-- While a case isn't affected, its submitted form is held and left out of FORMS, and an unsubmitted one is hidden. A submitted form's fields can be mended while it's affected.
+- While a case isn't affected, its submitted form is held and left out of FORMS, and an unsubmitted one is hidden, apart from the caller's name and contact. A submitted form's address can be mended only while it's affected.
+- An answer or a correction never makes a call owed, or ends what's owed, even if it changes the verdict.
+- A promise is an entry, and sets the misses back to zero, even if a call is owed already.
+- Contacts are compared as typed, apart from the spaces around them. So `555 0101` is a change from `555-0101`.
 - Two cases for one appliance may each submit a form, and FORMS lists both.
 - Spans may overlap if each has its own two ends, so `[1-3 3-5]` is 1 to 5. Brackets that name no character are refused.
 - A saved answer means what its SAID line shows, however it was typed. So for a serial number, a model or a character, `?.` means "can't tell", as `?` does. But a `?.` that an earlier build saved means exactly one character, though it's shown as `?`, until it's corrected.
