@@ -106,8 +106,11 @@ pub fn Case.fill_in(edit self, records: Catalog, field: Field, take value: Line)
 
   @reassess(records)
   if @outcome is not :affected(_) { fail Refusal.no_form }
-  @form.set(field, value)
+  @set_field(field, value)
 }
+
+// The caller's details can be taken whatever the verdict.
+pub fn Case.set_field(edit self, field: Field, take value: Line) { @form.set(field, value) }
 
 pub fn Case.submit(edit self, records: Catalog) {
   spec before = old @form

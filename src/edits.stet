@@ -12,6 +12,7 @@ pub type Edit =
   | correct(index: Int, answer: Answer)
   | fill_in(field: Field, value: Line)
   | submit
+  | set_detail(field: Field, value: Line)
   | mark_reviewed(review: Review, seen: List<Answer>)
 
 // Whether the edit turns the case `was` into `now`.
@@ -24,7 +25,7 @@ pub spec fn Edit.turns(self, records: Catalog, was: Case, now: Case) -> Bool {
   }
 
   has_outcome = match self {
-    :mark_reviewed(_, _) => now.outcome == was.outcome
+    :mark_reviewed(_, _) | :set_detail(_, _) => now.outcome == was.outcome
     else => now.is_assessed(records)
   }
 
@@ -34,6 +35,7 @@ pub spec fn Edit.turns(self, records: Catalog, was: Case, now: Case) -> Bool {
     :submit => now.outcome is :affected(_)
       and was.form.submitted_for is none
       and now.form == Form { ..was.form, submitted_for: now.outcome.recalls() }
+    :set_detail(field, value) => now.form == was.form.with_field(field, value)
     else => now.form == was.form
   }
 
@@ -88,6 +90,7 @@ pub fn Edit.applied_to(self, records: Catalog, was: Case) -> Case {
     }
     :fill_in(field, value) => case.fill_in(records, field, value)
     :submit => case.submit(records)
+    :set_detail(field, value) => case.set_field(field, value)
     :mark_reviewed(review, seen) => case.mark_reviewed(review, seen)
   }
 

@@ -1,7 +1,11 @@
-// The remedy form, which says whom a repair, a replacement or a refund is for.
+// The remedy form, which says whom a repair, a replacement or a refund is for. It also holds the
+// caller's details in a case that has no remedy.
 import ./words { Line }
 
 pub type Field = name | contact | address
+
+// Whether it's one of the caller's details, which any case may have.
+pub fn Field.is_detail(self) -> Bool { self is :name | :contact }
 
 pub data Form {
   name: Line? = none,

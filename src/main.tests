@@ -132,7 +132,9 @@ test "HELP lists the commands, and a line that isn't text is refused" {
     expect write_bytes("ann", [0xff, '\n'], 1s).bytes().starts_with("ERR unknown")
     help = say("help")
     expect help.starts_with("HELP NEW serial") and help.contains("[2-5]")
-    expect help.contains("\nHELP UNFINISHED [after] ")
+    for usage in ["UNFINISHED [after]", "CALLER field text"] {
+      expect help.contains("\nHELP {usage} ")
+    }
   })
 }
 
@@ -571,6 +573,34 @@ test "the unfinished cases come in pages" {
   })
 }
 
+// ## The caller's details
+
+test "any case takes the caller's details, which become its form's" {
+  with_operator(() => {
+    before = say("NEW {each("TS-0001", "KT24-[23]500", "X1")}")
+    _ = say("caller CONTACT  555 0100 ")
+    details = "CALLER name Zoë Park\nCALLER contact 555 0100\n"
+    after = say("CALLER Name Zoë Park")
+    expect after.contains(details) and after.replace(details, "") == before
+    expect say("SUBMIT").starts_with("ERR no_form ")
+    expect say("CORRECT 1 serial KT25-0777")
+      .ends_with("kettle.\nFORM needs address\nFIELD name Zoë Park\nFIELD contact 555 0100\nOK")
+  })
+}
+
+test "CALLER is refused for its field, then its text, then for want of a case" {
+  with_operator(() => {
+    expect say(each("CALLER", "CALLER address", "CALLER age 40"))
+      == "ERR field CALLER takes name or contact, and then the text."
+    expect say("FORM age 40") == "ERR field The form's fields are name, contact and address."
+    for text in ["", "a\rOK", "x".repeat(501)] {
+      expect say("CALLER name {text}").starts_with("ERR text ")
+    }
+
+    expect say("CALLER name {"x".repeat(500)}").starts_with("ERR no_case ")
+  })
+}
+
 // ## Restarts and failures
 
 test "a catalog with a mistake stops the server from starting" {
@@ -640,7 +670,11 @@ test "whatever fails, a change is saved whole or not at all, and a confirmed one
     before = say("OPEN 1")
     (request, after) = each(
       ("SUBMIT", before.replace("FORM ready", "FORM submitted")),
-      ("CORRECT 1 serial TS-0001", "CASE 1\nSAID 1 serial TS0001\nVERDICT unaffected\nOK"),
+      (
+        "CORRECT 1 serial TS-0001",
+        "CASE 1\nSAID 1 serial TS0001\nVERDICT unaffected\n"
+          + "CALLER name Zoë Park\nCALLER contact 555 0100\nOK",
+      ),
     )
     reply = say_with_faults(request)
 
@@ -952,6 +986,7 @@ type Command =
   | correct(answer: Few, kettle: Kettle)
   | form(field: Field, value: Few)
   | submit
+  | caller(field: Field, value: Few)
   | reviewed
 
 fn Command.line(self) -> Text {
@@ -962,6 +997,7 @@ fn Command.line(self) -> Text {
     :correct(number, kettle) => "CORRECT {number} serial {kettle.serial}"
     :form(field, value) => "FORM {field.name} {value}"
     :submit => "SUBMIT"
+    :caller(field, value) => "CALLER {field.name} {value}"
     :reviewed => "REVIEWED Seen."
   }
 }
@@ -982,6 +1018,14 @@ fn draw_command(edit rng: Rng) -> Command {
     10..=18 => :form(pick(edit rng, Field.all), number)
     19..=21 => :submit
     else => :reviewed
+  }
+}
+
+fn draw_callback_command(edit rng: Rng) -> Command {
+  match rng.below(20) {
+    0 => :caller(:name, rng.between(1, 3))
+    1..=3 => :caller(:contact, rng.between(1, 2))
+    else => draw_command(edit rng)
   }
 }
 
@@ -1047,7 +1091,7 @@ fn PlainCase.run(edit self, desk: Desk, seen: [Kettle], command: Command) -> Tex
     :correct(number, _) if number > @said.size => return "no_answer"
     :correct(number, kettle) => @said[number - 1] = kettle
     :form(_, _) | :submit if not @is_affected() => return "no_form"
-    :form(field, value) => @fields[Int(field)] = value
+    :form(field, value) | :caller(field, value) => @fields[Int(field)] = value
     :submit if @submitted_for is not none => return "submitted"
     :submit if @fields.has(none) => return "incomplete"
     :submit => @submitted_for = @recalls()
@@ -1080,7 +1124,12 @@ fn PlainCase.lines(self, number: Int) -> List<Text> {
 
   has_form = @is_affected() or @submitted_for is not none
   for field in Field.all {
-    if has_form and @fields[Int(field)] is some(value) { lines.push("FIELD {field.name} {value}") }
+    value = @fields[Int(field)] else continue
+    if has_form {
+      lines.push("FIELD {field.name} {value}")
+    } else if field is not :address {
+      lines.push("CALLER {field.name} {value}")
+    }
   }
 
   if @was_line is some(line) { lines.push(line) }
@@ -1136,18 +1185,23 @@ fn expect_starts(reply: Str, starts: [Text]) {
 
 test "two operators' commands agree with a plain list of cases, across power failures" (seed: u64) {
   set_time_limit(120s)
-  compare_with_plain_list(seed, shifts: 3, steps: 30)
+  compare_with_plain_list(seed, shifts: 3, steps: 30, draw: draw_command)
 }
 
 test "the cases and the lists agree with a plain list, however often the catalog changes" (
   seed: u64,
 ) {
   set_time_limit(120s)
-  compare_with_plain_list(seed, shifts: 8, steps: 6)
+  compare_with_plain_list(seed, shifts: 8, steps: 6, draw: draw_command)
+}
+
+test "calling people back agrees with a plain list of cases" (seed: u64) {
+  set_time_limit(120s)
+  compare_with_plain_list(seed, shifts: 4, steps: 30, draw: draw_callback_command)
 }
 
 // Each shift ends in a power failure, and the next may have another catalog.
-fn compare_with_plain_list(seed: u64, shifts: Int, steps: Int) {
+fn compare_with_plain_list(seed: u64, shifts: Int, steps: Int, draw: fn(edit Rng) -> Command) {
   var rng = random.new(seed), model = PlainHotline {}
   with_server(() => {
     for shift in 0..shifts {
@@ -1155,11 +1209,7 @@ fn compare_with_plain_list(seed: u64, shifts: Int, steps: Int) {
 
       for step in 0..steps {
         desk = pick(edit rng, Desk.all)
-        command = if step == 0 {
-          Command.new(draw_kettle(edit rng))
-        } else {
-          draw_command(edit rng)
-        }
+        command = if step == 0 { Command.new(draw_kettle(edit rng)) } else { draw(edit rng) }
 
         connection = "{desk.name}{shift}"
         expect_starts(send(connection, command.line()), model.run(desk, command))

@@ -14,6 +14,7 @@ pub type Request =
   | correct(answer: Text, topic: Text, value: Text)
   | form(field: Text, value: Text)
   | submit
+  | caller(field: Text, value: Text)
   | list(worklist: Worklist, after: Text)
   | reviewed(note: Text)
 
@@ -26,6 +27,7 @@ pub const help = """
   HELP CORRECT n topic value  Replace answer n.
   HELP FORM field text        Fill in the remedy form's name, contact or address.
   HELP SUBMIT                 Submit the remedy form.
+  HELP CALLER field text      Take the caller's name or contact, whatever the verdict.
   HELP OPEN case              Take up a case again.
   HELP REVIEWS [after]        List the cases that are waiting for review.
   HELP REVIEWED note          Take this case off that list.
@@ -53,6 +55,7 @@ pub spec fn Request.is_typed_as(self, line: [u8]) -> Bool {
     }
     :form(field, value) => ("FORM", field == second and value == after_second)
     :submit => ("SUBMIT", rest.is_empty())
+    :caller(field, value) => ("CALLER", field == second and value == after_second)
     :list(:reviews, after) => ("REVIEWS", after == rest)
     :list(:forms, after) => ("FORMS", after == rest)
     :list(:unfinished, after) => ("UNFINISHED", after == rest)
@@ -99,6 +102,7 @@ pub fn parse(line: [u8]) -> Request {
     }
     "FORM" => :form(first, value)
     "SUBMIT" if rest == "" => :submit
+    "CALLER" => :caller(first, value)
     "REVIEWS" => :list(:reviews, rest)
     "FORMS" => :list(:forms, rest)
     "UNFINISHED" => :list(:unfinished, rest)

@@ -1,4 +1,4 @@
-// Why a request was refused. The operator gets "ERR", the case's name and its advice.
+// Why a request was refused. The operator gets "ERR", its code and its advice.
 pub table Refusal | advice: Str {
   unknown         | "That isn't a command, or isn't in UTF-8. HELP lists the commands."
   sign_in         | "Begin with LOGIN and your token."
@@ -13,6 +13,7 @@ pub table Refusal | advice: Str {
   no_question     | "No question is waiting. TELL adds an answer that wasn't asked for."
   too_many        | "The case has as many answers as it can hold."
   field           | "The form's fields are name, contact and address."
+  caller_field    | "CALLER takes name or contact, and then the text."
   text            | "Give some text of up to 500 bytes, with no control characters."
   no_form         | "Only an affected appliance has a remedy form."
   incomplete      | "The form needs a name, a contact and an address."
@@ -23,4 +24,12 @@ pub table Refusal | advice: Str {
   maybe_saved     | "That may or may not have been saved. OPEN the case to see."
 }
 
-pub fn Refusal.reply(self) -> Text { "ERR {@name} {@advice}\n" }
+// Some refusals share a code, and differ only in having advice that fits their command.
+fn Refusal.code(self) -> Str {
+  match self {
+    :caller_field => Refusal.field.name
+    else => @name
+  }
+}
+
+pub fn Refusal.reply(self) -> Text { "ERR {@code()} {@advice}\n" }

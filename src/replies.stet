@@ -2,7 +2,7 @@
 import ./answers { Topic }
 import ./cases { Case }
 import ./catalog { Catalog }
-import ./forms { Field }
+import ./forms { Field, Form }
 import ./notation { show_answer, show_topic }
 import ./state { CaseId }
 import ./verdict { Notice, Outcome, Reason }
@@ -137,7 +137,7 @@ fn show_form(case: Case) -> List<Text> {
 
   missing = case.form.missing().map(field => field.name)
   status = match (case.outcome is :affected(_), case.form.is_submitted()) {
-    (false, false) => return []
+    (false, false) => return show_details(case.form)
     (false, true) => "held"
     (true, true) => "submitted"
     (true, false) => if missing.is_empty() { "ready" } else { "needs {missing.join(" ")}" }
@@ -146,6 +146,19 @@ fn show_form(case: Case) -> List<Text> {
   var lines: List<Text> = ["FORM {status}"]
   for field in Field.all {
     if case.form.get(field) is some(value) { lines.push("FIELD {field.name} {value}") }
+  }
+
+  lines
+}
+
+fn show_details(form: Form) -> List<Text> {
+  claim have_no_outcome(result)
+
+  var lines = List<Text>()
+  for field in Field.all {
+    if field.is_detail() and form.get(field) is some(value) {
+      lines.push("CALLER {field.name} {value}")
+    }
   }
 
   lines

@@ -100,6 +100,12 @@ pub fn Session.run(edit self, records: Catalog, request: Request) -> List<Text> 
       @update(records, :fill_in(field, line))
     }
     :submit => @update(records, :submit)
+    :caller(name, value) => {
+      field = Field.from_name(name.lower_ascii()) else fail Refusal.caller_field
+      if not field.is_detail() { fail Refusal.caller_field }
+      line = Line.of(value) else fail Refusal.text
+      @update(records, :set_detail(field, line))
+    }
     :list(worklist, number) => {
       after = CaseId(if number == "" { 0 } else { parse_number(number) })
       replies.show_list(database.state().cases_on(worklist, after, replies.page_size + 1))
@@ -165,6 +171,7 @@ spec fn Session.target(self, request: Request) -> CaseId? {
     :help | :quit | :new(_) | :garbled | :list(_, _) => none
     :open(number) => CaseId(try number.parse_digits(10))
     :tell(_, _) | :answer(_) | :correct(_, _, _) | :form(_, _) | :submit | :reviewed(_) => @case
+    :caller(_, _) => @case
   }
 }
 
@@ -178,6 +185,8 @@ spec fn Session.asks_for(self, request: Request, change: Edit) -> Bool {
       number.parse_digits(10) == index + 1 and is_statement(topic, value, answer)
     (:form(name, text), :fill_in(field, value)) =>
       name.lower_ascii() == field.name and value == text
+    (:caller(name, text), :set_detail(field, value)) =>
+      name.lower_ascii() == field.name and field is :name | :contact and value == text
     (:reviewed(note), :mark_reviewed(review, seen)) =>
       review.operator == @operator and review.note == note and seen == @seen
     else => false
