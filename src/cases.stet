@@ -2,6 +2,7 @@
 // the answers works the outcome out again from all of them.
 import server/store
 import ./answers { Answer }
+import ./calls { Call, CallLog }
 import ./catalog { Catalog }
 import ./forms { Field, Form }
 import ./refusal { Refusal }
@@ -21,6 +22,9 @@ pub type Case {
   // The outcome from before a catalog first changed the verdict or the recalls, until it's
   // reviewed.
   pub readonly overturned: Outcome? = none,
+
+  pub readonly calls: CallLog = CallLog(),
+  pub readonly is_owed_call: Bool = false,
 }
   claim @overturned is none or @review is none
 
@@ -138,6 +142,20 @@ pub fn Case.is_unfinished(self) -> Bool {
     :affected(_) => not @form.is_submitted()
     :unaffected | :unresolved(_) => false
   }
+}
+
+// ## Calling back
+
+// `seen` and `seen_contact` are the answers and the contact that the operator was shown.
+pub fn Case.record_call(edit self, take call: Call, seen: [Answer], seen_contact: Line?) {
+  is_try = call.kind is :missed | :reached
+  if is_try and not @is_owed_call { fail Refusal.no_call }
+  if call.kind is not :reached and @form.contact is none { fail Refusal.no_contact }
+  if is_try and (@said != seen or @form.contact != seen_contact) { fail Refusal.call_changed }
+
+  // While a question is waiting, the caller has no verdict to hear.
+  @is_owed_call = call.kind is not :reached or @outcome is :asking(_)
+  @calls.add(call)
 }
 
 // ## Review

@@ -1,5 +1,6 @@
 // The changes that an operator can make to a saved case, and what each one must do to it.
 import ./answers { Answer }
+import ./calls { Call }
 import ./cases { Case, Review }
 import ./catalog { Catalog }
 import ./forms { Field, Form }
@@ -13,6 +14,7 @@ pub type Edit =
   | fill_in(field: Field, value: Line)
   | submit
   | set_detail(field: Field, value: Line)
+  | record_call(call: Call, seen: List<Answer>, seen_contact: Line?)
   | mark_reviewed(review: Review, seen: List<Answer>)
 
 // Whether the edit turns the case `was` into `now`.
@@ -25,7 +27,7 @@ pub spec fn Edit.turns(self, records: Catalog, was: Case, now: Case) -> Bool {
   }
 
   has_outcome = match self {
-    :mark_reviewed(_, _) | :set_detail(_, _) => now.outcome == was.outcome
+    :mark_reviewed(_, _) | :set_detail(_, _) | :record_call(_, _, _) => now.outcome == was.outcome
     else => now.is_assessed(records)
   }
 
@@ -91,6 +93,7 @@ pub fn Edit.applied_to(self, records: Catalog, was: Case) -> Case {
     :fill_in(field, value) => case.fill_in(records, field, value)
     :submit => case.submit(records)
     :set_detail(field, value) => case.set_field(field, value)
+    :record_call(call, seen, seen_contact) => case.record_call(call, seen, seen_contact)
     :mark_reviewed(review, seen) => case.mark_reviewed(review, seen)
   }
 

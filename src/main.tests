@@ -4,6 +4,7 @@ import tasks
 import server/scenarios {
   power_loss, run_command, send_sigterm, set_disk_fault, start, write_bytes, write_file,
 }
+import ./calls { CallKind }
 import ./forms { Field }
 import ./samples { kettles_json }
 import ./worlds { pick }
@@ -135,6 +136,8 @@ test "HELP lists the commands, and a line that isn't text is refused" {
     for usage in ["UNFINISHED [after]", "CALLER field text"] {
       expect help.contains("\nHELP {usage} ")
     }
+
+    for kind in CallKind.all { expect help.contains("\nHELP CALL {kind.name} note ") }
   })
 }
 
@@ -601,6 +604,70 @@ test "CALLER is refused for its field, then its text, then for want of a case" {
   })
 }
 
+// ## Calling back
+
+fn expect_end(line: Str, lines: [Str]) { expect say(line).ends_with("\n{lines.join("\n")}\nOK") }
+
+fn promise_call(serial: Str) {
+  _ = say("NEW {serial}")
+  _ = say("CALLER contact 555 0100")
+  expect say("call PROMISED  After six. ")
+    .contains("CALL 1 ann promised After six.\nCALLBACK due\n")
+}
+
+test "CALL gets the first refusal that applies, which changes nothing" {
+  with_operator(() => {
+    for line in ["CALL", "CALL rang", "CALL name x"] {
+      expect say(line) == "ERR field CALL takes promised, missed or reached, and then a note."
+    }
+
+    for note in ["", "a\rOK", "x".repeat(501)] {
+      expect say("CALL missed {note}").starts_with("ERR text ")
+    }
+
+    expect say("CALL missed x").starts_with("ERR no_case ")
+    before = say("NEW TS-0001")
+    expect say(each("CALL missed x", "CALL reached x")).starts_with("ERR no_call ")
+    expect say("CALL promised x").starts_with("ERR no_contact ")
+    expect say("OPEN 1") == before
+  })
+}
+
+test "a try is refused until its operator has seen a new answer or contact, but not a new name" {
+  with_operator(() => {
+    promise_call("TS-0001")
+    sign_in("bob", "bob")
+    _ = send("bob", "OPEN 1")
+    change = each("CALLER name Zoë", "CALLER contact 555 0199", "CORRECT 1 serial KT25-0777")
+    _ = say(change)
+
+    kind = each("missed", "reached")
+    if change != "CALLER name Zoë" {
+      for _ in 0..2 {
+        expect send("bob", "CALL {kind} x")
+          .starts_with("ERR changed The case's answers or contact ")
+      }
+
+      _ = send("bob", "OPEN 1")
+    }
+
+    expect send("bob", "CALL {kind} x").contains("\nCALL 2 bob {kind} x\n")
+  })
+}
+
+test "a case keeps its latest 20 calls, under the numbers that they were given" {
+  with_operator(() => {
+    _ = say("NEW TS-0001")
+    _ = say("CALLER contact 555 0100")
+    var entries = List<Text>()
+    for number in 1..=23 {
+      entries.push("CALL {number} ann promised n{number}")
+      shown = entries.last_items(20).join("\n")
+      expect_end("CALL promised n{number}", ["CALLER contact 555 0100", shown, "CALLBACK due"])
+    }
+  })
+}
+
 // ## Restarts and failures
 
 test "a catalog with a mistake stops the server from starting" {
@@ -987,6 +1054,7 @@ type Command =
   | form(field: Field, value: Few)
   | submit
   | caller(field: Field, value: Few)
+  | call(CallKind)
   | reviewed
 
 fn Command.line(self) -> Text {
@@ -998,6 +1066,7 @@ fn Command.line(self) -> Text {
     :form(field, value) => "FORM {field.name} {value}"
     :submit => "SUBMIT"
     :caller(field, value) => "CALLER {field.name} {value}"
+    :call(kind) => "CALL {kind.name} Rang."
     :reviewed => "REVIEWED Seen."
   }
 }
@@ -1025,6 +1094,10 @@ fn draw_callback_command(edit rng: Rng) -> Command {
   match rng.below(20) {
     0 => :caller(:name, rng.between(1, 3))
     1..=3 => :caller(:contact, rng.between(1, 2))
+    4..=5 => :call(:promised)
+    6..=13 => :call(:missed)
+    14 => :call(:reached)
+    15..=16 => :reviewed
     else => draw_command(edit rng)
   }
 }
@@ -1036,6 +1109,8 @@ data PlainCase {
   submitted_for: List<Text>? = none,
   reviewer: Desk? = none,
   was_line: Text? = none,
+  call_lines: List<Text> = [],
+  is_owed: Bool = false,
 }
 
 // How the case's ITEM line goes on after its number.
@@ -1056,6 +1131,8 @@ fn PlainCase.summary(self) -> Text {
 fn PlainCase.verdict(self) -> Text { @summary().cut(' ').0 }
 fn PlainCase.is_affected(self) -> Bool { @verdict() == "affected" }
 fn PlainCase.is_asking(self) -> Bool { @verdict() == "asking" }
+
+fn PlainCase.contact(self) -> Few? { @fields[Int(Field.contact)] }
 
 fn PlainCase.recalls(self) -> List<Text> {
   summary = @summary()
@@ -1083,8 +1160,8 @@ fn PlainCase.restart_on(edit self, edition: Edition) {
   }
 }
 
-// Returns the refusal, if there is one. `seen` has the answers that this desk was last shown.
-fn PlainCase.run(edit self, desk: Desk, seen: [Kettle], command: Command) -> Text? {
+// Returns the refusal, if there is one. `seen` is the case as this desk was last shown it.
+fn PlainCase.run(edit self, desk: Desk, seen: PlainCase, command: Command) -> Text? {
   match command {
     :new(_) | :open(_) => {}
     :tell(kettle) => @said.push(kettle)
@@ -1095,8 +1172,17 @@ fn PlainCase.run(edit self, desk: Desk, seen: [Kettle], command: Command) -> Tex
     :submit if @submitted_for is not none => return "submitted"
     :submit if @fields.has(none) => return "incomplete"
     :submit => @submitted_for = @recalls()
+    :call(:missed) | :call(:reached) if not @is_owed => return "no_call"
+    :call(:promised) | :call(:missed) if @contact() is none => return "no_contact"
+    :call(:missed) | :call(:reached) if seen.said != @said or seen.contact() != @contact() =>
+      return "changed"
+    :call(kind) => {
+      @call_lines.push("CALL {@call_lines.size + 1} {desk.name} {kind.name} Rang.")
+      if kind is :promised { @is_owed = true }
+      if kind is :reached and not @is_asking() { @is_owed = false }
+    }
     :reviewed if not @is_on("REVIEWS") => return "no_review"
-    :reviewed if seen != @said => return "changed"
+    :reviewed if seen.said != @said => return "changed"
     :reviewed => {
       @reviewer = desk
       @was_line = none
@@ -1132,6 +1218,8 @@ fn PlainCase.lines(self, number: Int) -> List<Text> {
     }
   }
 
+  lines.extend(@call_lines.last_items(20))
+  if @is_owed { lines.push("CALLBACK due") }
   if @was_line is some(line) { lines.push(line) }
   if @is_on("REVIEWS") { lines.push("REVIEW waiting") }
   if @reviewer is some(desk) { lines.push("REVIEW done {desk.name} Seen.") }
@@ -1142,7 +1230,7 @@ data PlainHotline {
   edition: Edition = :example,
   cases: List<PlainCase> = [],
   current: [Int; 2] = [0; 2],
-  seen: List<List<Kettle>> = [[], []],
+  seen: List<PlainCase> = List.filled(2, PlainCase { edition: :example, said: [] }),
 }
 
 fn PlainHotline.run(edit self, desk: Desk, command: Command) -> List<Text> {
@@ -1159,7 +1247,7 @@ fn PlainHotline.run(edit self, desk: Desk, command: Command) -> List<Text> {
   if number == 0 { return ["ERR no_case"] }
   edit case = @cases[number - 1]
   if case.run(desk, @seen[Int(desk)], command) is some(refusal) { return ["ERR {refusal}"] }
-  @seen[Int(desk)] = case.said
+  @seen[Int(desk)] = case
   case.lines(number)
 }
 

@@ -15,6 +15,7 @@ pub type Request =
   | form(field: Text, value: Text)
   | submit
   | caller(field: Text, value: Text)
+  | call(kind: Text, note: Text)
   | list(worklist: Worklist, after: Text)
   | reviewed(note: Text)
 
@@ -28,6 +29,10 @@ pub const help = """
   HELP FORM field text        Fill in the remedy form's name, contact or address.
   HELP SUBMIT                 Submit the remedy form.
   HELP CALLER field text      Take the caller's name or contact, whatever the verdict.
+  HELP CALL promised note     Record that the caller is owed a call.
+  HELP CALL missed note       Record a try that failed.
+  HELP CALL reached note      Record that we spoke to the caller. No call is owed after that,
+  HELP                        unless a question is waiting.
   HELP OPEN case              Take up a case again.
   HELP REVIEWS [after]        List the cases that are waiting for review.
   HELP REVIEWED note          Take this case off that list.
@@ -56,6 +61,7 @@ pub spec fn Request.is_typed_as(self, line: [u8]) -> Bool {
     :form(field, value) => ("FORM", field == second and value == after_second)
     :submit => ("SUBMIT", rest.is_empty())
     :caller(field, value) => ("CALLER", field == second and value == after_second)
+    :call(kind, note) => ("CALL", kind == second and note == after_second)
     :list(:reviews, after) => ("REVIEWS", after == rest)
     :list(:forms, after) => ("FORMS", after == rest)
     :list(:unfinished, after) => ("UNFINISHED", after == rest)
@@ -103,6 +109,7 @@ pub fn parse(line: [u8]) -> Request {
     "FORM" => :form(first, value)
     "SUBMIT" if rest == "" => :submit
     "CALLER" => :caller(first, value)
+    "CALL" => :call(first, value)
     "REVIEWS" => :list(:reviews, rest)
     "FORMS" => :list(:forms, rest)
     "UNFINISHED" => :list(:unfinished, rest)

@@ -14,12 +14,16 @@ pub table Refusal | advice: Str {
   too_many        | "The case has as many answers as it can hold."
   field           | "The form's fields are name, contact and address."
   caller_field    | "CALLER takes name or contact, and then the text."
+  call_kind       | "CALL takes promised, missed or reached, and then a note."
   text            | "Give some text of up to 500 bytes, with no control characters."
   no_form         | "Only an affected appliance has a remedy form."
   incomplete      | "The form needs a name, a contact and an address."
   submitted       | "The form has already been submitted."
   no_review       | "The case isn't waiting for review."
   changed         | "The case's answers have changed since you saw them. OPEN it again."
+  no_call         | "The case isn't owed a call. CALL promised records that it is."
+  no_contact      | "The case has no contact to ring. Give one with CALLER contact."
+  call_changed    | "The case's answers or contact have changed since you saw them. OPEN it again."
   not_saved       | "That couldn't be saved. Try again later."
   maybe_saved     | "That may or may not have been saved. OPEN the case to see."
 }
@@ -27,7 +31,8 @@ pub table Refusal | advice: Str {
 // Some refusals share a code, and differ only in having advice that fits their command.
 fn Refusal.code(self) -> Str {
   match self {
-    :caller_field => Refusal.field.name
+    :caller_field | :call_kind => Refusal.field.name
+    :call_changed => Refusal.changed.name
     else => @name
   }
 }

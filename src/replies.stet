@@ -79,6 +79,7 @@ pub fn show_case(records: Catalog, id: CaseId, case: Case) -> List<Text> {
 
   lines.append(show_outcome(records, case.outcome))
   lines.append(show_form(case))
+  lines.append(show_calls(case))
   if case.overturned is some(earlier) { lines.push(show_overturned(earlier)) }
   if case.needs_review() { lines.push("REVIEW waiting") }
   if case.review is some(review) { lines.push("REVIEW done {review.operator} {review.note}") }
@@ -161,6 +162,19 @@ fn show_details(form: Form) -> List<Text> {
     }
   }
 
+  lines
+}
+
+fn show_calls(case: Case) -> List<Text> {
+  claim have_no_outcome(result)
+
+  var lines = List<Text>()
+  for index, call in case.calls.latest {
+    number = case.calls.dropped + index + 1
+    lines.push("CALL {number} {call.operator} {call.kind.name} {call.note}")
+  }
+
+  if case.is_owed_call { lines.push("CALLBACK due") }
   lines
 }
 

@@ -2,6 +2,7 @@
 // its reply shows the case as that change left it.
 import cores
 import ./answers { Answer, Topic }
+import ./calls { Call, CallKind }
 import ./cases { Case, Review }
 import ./catalog { Catalog }
 import ./edits { Edit }
@@ -21,8 +22,9 @@ pub type Session {
   // another operator has moved the case on since.
   question: Topic? = none,
 
-  // The answers that this operator was last shown. REVIEWED vouches for no others.
+  // The answers that this operator was last shown. REVIEWED and a try vouch for no others.
   seen: List<Answer> = [],
+  seen_contact: Line? = none,
 }
 
 pub fn Session.new(take operator: Text) -> Session { Session { operator } }
@@ -62,9 +64,9 @@ pub fn Session.run(edit self, records: Catalog, request: Request) -> List<Text> 
   claim if request is :garbled { fails }
   claim if not request.leaves_case() { @case == old @case }
 
-  // If the reply doesn't show a case, ANSWER and REVIEWED are still about the last one that did.
+  // If the reply doesn't show a case, the next request is still about the last one that did.
   claim if not request.leaves_case() and (fails or (old self).target(request) is none) {
-    @question == old @question and @seen == old @seen
+    @question == old @question and @seen == old @seen and @seen_contact == old @seen_contact
   }
 
   match request {
@@ -105,6 +107,11 @@ pub fn Session.run(edit self, records: Catalog, request: Request) -> List<Text> 
       if not field.is_detail() { fail Refusal.caller_field }
       line = Line.of(value) else fail Refusal.text
       @update(records, :set_detail(field, line))
+    }
+    :call(name, note) => {
+      kind = CallKind.from_name(name.lower_ascii()) else fail Refusal.call_kind
+      call = Call { operator: @operator, kind, note: Line.of(note) else fail Refusal.text }
+      @update(records, :record_call(call, @seen, @seen_contact))
     }
     :list(worklist, number) => {
       after = CaseId(if number == "" { 0 } else { parse_number(number) })
@@ -159,6 +166,7 @@ fn Session.present(edit self, records: Catalog, id: CaseId, case: Case) -> List<
 
   @case = id
   @seen = case.said
+  @seen_contact = case.form.contact
   @question = if case.outcome is :asking(topic) { topic } else { none }
   replies.show_case(records, id, case)
 }
@@ -171,7 +179,7 @@ spec fn Session.target(self, request: Request) -> CaseId? {
     :help | :quit | :new(_) | :garbled | :list(_, _) => none
     :open(number) => CaseId(try number.parse_digits(10))
     :tell(_, _) | :answer(_) | :correct(_, _, _) | :form(_, _) | :submit | :reviewed(_) => @case
-    :caller(_, _) => @case
+    :caller(_, _) | :call(_, _) => @case
   }
 }
 
@@ -187,6 +195,11 @@ spec fn Session.asks_for(self, request: Request, change: Edit) -> Bool {
       name.lower_ascii() == field.name and value == text
     (:caller(name, text), :set_detail(field, value)) =>
       name.lower_ascii() == field.name and field is :name | :contact and value == text
+    (:call(name, note), :record_call(call, seen, seen_contact)) => call.operator == @operator
+      and name.lower_ascii() == call.kind.name
+      and call.note == note
+      and seen == @seen
+      and seen_contact == @seen_contact
     (:reviewed(note), :mark_reviewed(review, seen)) =>
       review.operator == @operator and review.note == note and seen == @seen
     else => false
@@ -208,5 +221,6 @@ spec fn Session.shows(self, records: Catalog, id: CaseId, case: Case, lines: [Te
   replies.are_about(lines, records, id, case)
     and @case == id
     and @seen == case.said
+    and @seen_contact == case.form.contact
     and if case.outcome is :asking(topic) { @question == topic } else { @question is none }
 }

@@ -1,0 +1,28 @@
+// What has been promised to a caller, and each try to ring them.
+import server/store
+import ./words { Line }
+
+const max_entries = 20
+
+pub type CallKind = promised | missed | reached
+
+pub data Call { operator: Text, kind: CallKind, note: Line }
+
+pub type CallLog {
+  pub readonly latest: List<Call> = [],
+  pub readonly dropped: Size = 0,  // How many calls came before those, which count in the numbers.
+}
+  claim @latest.size <= 20
+
+pub CallLog is store.Row
+
+pub fn CallLog.new() -> CallLog { CallLog {} }
+
+pub fn CallLog.add(edit self, take call: Call) {
+  if @latest.size == max_entries {
+    @latest.remove(0)
+    @dropped += 1
+  }
+
+  @latest.push(call)
+}
