@@ -4,6 +4,7 @@ import ./words { Line }
 
 const max_entries = 20
 
+pub type Callback = due | unreachable
 pub type CallKind = promised | missed | reached
 
 pub data Call { operator: Text, kind: CallKind, note: Line }

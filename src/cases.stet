@@ -2,7 +2,7 @@
 // the answers works the outcome out again from all of them.
 import server/store
 import ./answers { Answer }
-import ./calls { Call, CallLog }
+import ./calls { Call, CallLog, Callback }
 import ./catalog { Catalog }
 import ./forms { Field, Form }
 import ./refusal { Refusal }
@@ -10,6 +10,7 @@ import ./verdict { Outcome, assess }
 import ./words { Line }
 
 const max_answers = 100
+const misses_until_unreachable = 3
 
 pub data Review { operator: Text, note: Line }
 
@@ -25,6 +26,7 @@ pub type Case {
 
   pub readonly calls: CallLog = CallLog(),
   pub readonly is_owed_call: Bool = false,
+  pub readonly misses: Size = 0,
 }
   claim @overturned is none or @review is none
 
@@ -114,7 +116,10 @@ pub fn Case.fill_in(edit self, records: Catalog, field: Field, take value: Line)
 }
 
 // The caller's details can be taken whatever the verdict.
-pub fn Case.set_field(edit self, field: Field, take value: Line) { @form.set(field, value) }
+pub fn Case.set_field(edit self, field: Field, take value: Line) {
+  if field is :contact and @form.contact != value { @misses = 0 }
+  @form.set(field, value)
+}
 
 pub fn Case.submit(edit self, records: Catalog) {
   spec before = old @form
@@ -146,6 +151,16 @@ pub fn Case.is_unfinished(self) -> Bool {
 
 // ## Calling back
 
+pub spec fn Case.is_unreachable(self) -> Bool {
+  @is_owed_call and (@form.contact is none or @misses >= 3)
+}
+
+// Returns none if no call is owed.
+pub fn Case.callback(self) -> Callback? {
+  if not @is_owed_call { return none }
+  if @form.contact is none or @misses >= misses_until_unreachable { :unreachable } else { :due }
+}
+
 // `seen` and `seen_contact` are the answers and the contact that the operator was shown.
 pub fn Case.record_call(edit self, take call: Call, seen: [Answer], seen_contact: Line?) {
   is_try = call.kind is :missed | :reached
@@ -153,8 +168,12 @@ pub fn Case.record_call(edit self, take call: Call, seen: [Answer], seen_contact
   if call.kind is not :reached and @form.contact is none { fail Refusal.no_contact }
   if is_try and (@said != seen or @form.contact != seen_contact) { fail Refusal.call_changed }
 
+  was_unreachable = @callback() == :unreachable
+  @misses = if call.kind is :missed { @misses + 1 } else { 0 }
+
   // While a question is waiting, the caller has no verdict to hear.
   @is_owed_call = call.kind is not :reached or @outcome is :asking(_)
+  if @callback() == :unreachable and not was_unreachable { @review = none }
   @calls.add(call)
 }
 
@@ -164,7 +183,11 @@ pub fn Case.record_call(edit self, take call: Call, seen: [Answer], seen_contact
 pub spec fn Case.is_due_for_review(self) -> Bool {
   has_other_recalls = @form.submitted_for is some(ids)
     and any id: Text { ids.has(id) != @outcome.names(id) }
-  @review is none and (@outcome is :unresolved(_) or has_other_recalls or @overturned is not none)
+  @review is none
+    and (@outcome is :unresolved(_)
+      or has_other_recalls
+      or @overturned is not none
+      or @is_unreachable())
 }
 
 pub fn Case.needs_review(self) -> Bool {
@@ -172,7 +195,11 @@ pub fn Case.needs_review(self) -> Bool {
 
   form_is_stale =
     @form.submitted_for is some(recalls) and Set.of(recalls) != Set.of(@outcome.recalls())
-  @review is none and (@outcome is :unresolved(_) or form_is_stale or @overturned is not none)
+  @review is none
+    and (@outcome is :unresolved(_)
+      or form_is_stale
+      or @overturned is not none
+      or @callback() == :unreachable)
 }
 
 // A review takes the case off the list. It doesn't change the verdict. `seen` has the

@@ -133,7 +133,7 @@ test "HELP lists the commands, and a line that isn't text is refused" {
     expect write_bytes("ann", [0xff, '\n'], 1s).bytes().starts_with("ERR unknown")
     help = say("help")
     expect help.starts_with("HELP NEW serial") and help.contains("[2-5]")
-    for usage in ["UNFINISHED [after]", "CALLER field text"] {
+    for usage in ["UNFINISHED [after]", "CALLER field text", "CALLBACKS [after]"] {
       expect help.contains("\nHELP {usage} ")
     }
 
@@ -668,6 +668,62 @@ test "a case keeps its latest 20 calls, under the numbers that they were given" 
   })
 }
 
+fn miss_three_times() {
+  for _ in 0..2 { expect say("CALL missed x").contains("\nCALLBACK due\n") }
+
+  third = say("CALL missed x")
+  expect third.contains("\nCALLBACK unreachable\n") and third.ends_with("\nREVIEW waiting\nOK")
+}
+
+test "the third miss makes a case unreachable, until the count goes back to zero" {
+  with_operator(() => {
+    (serial, line) = each(
+      ("TS-0001", "CALL promised x"),
+      ("TS-0001", "CALLER contact 555-0100"),
+      ("KT25-0777", "FORM contact 555 0199"),
+      ("KT24-[23]500", "CALL reached x"),
+    )
+    promise_call(serial)
+    listed = say("CALLBACKS")
+    expect listed.starts_with("ITEM 1 ")
+    miss_three_times()
+    expect say("CALLBACKS") == "OK" and say("REVIEWS") == listed
+
+    expect_end(line, ["CALLBACK due"])
+    expect say("CALLBACKS") == listed and say("REVIEWS") == "OK"
+    miss_three_times()
+  })
+}
+
+test "nothing else makes it due again, and only an answer lapses its review" {
+  with_operator(() => {
+    promise_call("KT25-0777")
+    miss_three_times()
+    for line in [
+      "REVIEWED Wrote.",
+      "FORM contact 555 0100",
+      "CALLER name Zoë",
+      "FORM address x",
+      "SUBMIT",
+    ] {
+      expect_end(line, ["CALLBACK unreachable", "REVIEW done ann Wrote."])
+    }
+
+    expect_end("TELL plug eu", ["CALLBACK unreachable", "REVIEW waiting"])
+  })
+}
+
+test "the calls that are due come in pages" {
+  with_operator(() => {
+    for _ in 0..101 { promise_call("TS-0001") }
+
+    first_page = say("callbacks")
+    expect first_page.count("ITEM") == 100 and first_page.ends_with("MORE 100\nOK")
+    expect say("CALLBACKS 100") == "ITEM 101 unaffected\nOK"
+    expect say("CALLBACKS x") == say("REVIEWS x")
+  })
+}
+
 // ## Restarts and failures
 
 test "a catalog with a mistake stops the server from starting" {
@@ -1111,6 +1167,7 @@ data PlainCase {
   was_line: Text? = none,
   call_lines: List<Text> = [],
   is_owed: Bool = false,
+  misses: Int = 0,
 }
 
 // How the case's ITEM line goes on after its number.
@@ -1133,6 +1190,7 @@ fn PlainCase.is_affected(self) -> Bool { @verdict() == "affected" }
 fn PlainCase.is_asking(self) -> Bool { @verdict() == "asking" }
 
 fn PlainCase.contact(self) -> Few? { @fields[Int(Field.contact)] }
+fn PlainCase.is_unreachable(self) -> Bool { @is_owed and (@contact() is none or @misses >= 3) }
 
 fn PlainCase.recalls(self) -> List<Text> {
   summary = @summary()
@@ -1145,6 +1203,8 @@ fn PlainCase.is_on(self, list: Str) -> Bool {
   }
 
   if list == "FORMS" { return @is_affected() and @submitted_for is not none }
+  if list == "CALLBACKS" { return @is_owed and not @is_unreachable() }
+  if @is_unreachable() and @reviewer is none { return true }
   is_stale = @submitted_for is some(ids) and ids.sorted() != @recalls().sorted()
   @was_line is not none or (@reviewer is none and (@verdict() == "unresolved" or is_stale))
 }
@@ -1162,6 +1222,7 @@ fn PlainCase.restart_on(edit self, edition: Edition) {
 
 // Returns the refusal, if there is one. `seen` is the case as this desk was last shown it.
 fn PlainCase.run(edit self, desk: Desk, seen: PlainCase, command: Command) -> Text? {
+  before = copy self
   match command {
     :new(_) | :open(_) => {}
     :tell(kettle) => @said.push(kettle)
@@ -1190,6 +1251,9 @@ fn PlainCase.run(edit self, desk: Desk, seen: PlainCase, command: Command) -> Te
   }
 
   if command is :tell(_) | :correct(_, _) { @reviewer = none }
+  if command is :call(:missed) { @misses += 1 }
+  if command is :call(:promised) | :call(:reached) or @contact() != before.contact() { @misses = 0 }
+  if @is_unreachable() and not before.is_unreachable() { @reviewer = none }
   none
 }
 
@@ -1219,7 +1283,10 @@ fn PlainCase.lines(self, number: Int) -> List<Text> {
   }
 
   lines.extend(@call_lines.last_items(20))
-  if @is_owed { lines.push("CALLBACK due") }
+  if @is_owed {
+    lines.push(if @is_unreachable() { "CALLBACK unreachable" } else { "CALLBACK due" })
+  }
+
   if @was_line is some(line) { lines.push(line) }
   if @is_on("REVIEWS") { lines.push("REVIEW waiting") }
   if @reviewer is some(desk) { lines.push("REVIEW done {desk.name} Seen.") }
@@ -1301,7 +1368,7 @@ fn compare_with_plain_list(seed: u64, shifts: Int, steps: Int, draw: fn(edit Rng
 
         connection = "{desk.name}{shift}"
         expect_starts(send(connection, command.line()), model.run(desk, command))
-        for list in ["REVIEWS", "FORMS", "UNFINISHED"] {
+        for list in ["REVIEWS", "FORMS", "UNFINISHED", "CALLBACKS"] {
           expect_starts(send(connection, list), model.list(list))
         }
       }

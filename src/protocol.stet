@@ -38,6 +38,7 @@ pub const help = """
   HELP REVIEWED note          Take this case off that list.
   HELP FORMS [after]          List the affected cases whose forms are submitted.
   HELP UNFINISHED [after]     List the cases that have a question waiting or a form to submit.
+  HELP CALLBACKS [after]      List the cases that are owed a call, unless they're unreachable.
   HELP QUIT                   Close the connection.
   """
 
@@ -65,6 +66,7 @@ pub spec fn Request.is_typed_as(self, line: [u8]) -> Bool {
     :list(:reviews, after) => ("REVIEWS", after == rest)
     :list(:forms, after) => ("FORMS", after == rest)
     :list(:unfinished, after) => ("UNFINISHED", after == rest)
+    :list(:callbacks, after) => ("CALLBACKS", after == rest)
     :reviewed(note) => ("REVIEWED", note == rest)
   }
 
@@ -113,6 +115,7 @@ pub fn parse(line: [u8]) -> Request {
     "REVIEWS" => :list(:reviews, rest)
     "FORMS" => :list(:forms, rest)
     "UNFINISHED" => :list(:unfinished, rest)
+    "CALLBACKS" => :list(:callbacks, rest)
     "REVIEWED" => :reviewed(rest)
     else => parse_unknown(line)
   }

@@ -174,7 +174,7 @@ fn show_calls(case: Case) -> List<Text> {
     lines.push("CALL {number} {call.operator} {call.kind.name} {call.note}")
   }
 
-  if case.is_owed_call { lines.push("CALLBACK due") }
+  if case.callback() is some(callback) { lines.push("CALLBACK {callback.name}") }
   lines
 }
 

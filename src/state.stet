@@ -9,7 +9,7 @@ import ./catalog_file { Digest }
 pub type CaseId = distinct Int
 
 // The lists of cases that someone has to act on.
-pub type Worklist = reviews | forms | unfinished
+pub type Worklist = reviews | forms | unfinished | callbacks
 
 spec fn Worklist.should_hold(self, case: Case) -> Bool {
   match self {
@@ -17,6 +17,7 @@ spec fn Worklist.should_hold(self, case: Case) -> Bool {
     :forms => case.outcome is :affected(_) and case.form.submitted_for is not none
     :unfinished => case.outcome is :asking(_)
       or (case.outcome is :affected(_) and case.form.submitted_for is none)
+    :callbacks => case.is_owed_call and not case.is_unreachable()
   }
 }
 
@@ -31,11 +32,12 @@ CaseIndexes is store.Indexes<CaseId, Case> {
     // Nobody is forgotten unless they've been cleared or reviewed.
     claim case.outcome is :unaffected
       or case.review is not none
-      or any list: Worklist { @worklist.has(list.name) }
+      or any list: Worklist { list is not :callbacks and @worklist.has(list.name) }
 
     if case.needs_review() { @worklist.add(Worklist.reviews.name) }
     if case.is_owed_remedy() { @worklist.add(Worklist.forms.name) }
     if case.is_unfinished() { @worklist.add(Worklist.unfinished.name) }
+    if case.callback() == :due { @worklist.add(Worklist.callbacks.name) }
   }
 }
 
