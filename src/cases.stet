@@ -98,7 +98,12 @@ pub fn Case.reassess(edit self, records: Catalog) {
 
   outcome = assess(records, @said)
   if outcome != @outcome { @review = none }
-  if @overturned is none and outcome.overturns(@outcome) { @overturned = @outcome }
+  if outcome.overturns(@outcome) {
+    if @overturned is none { @overturned = @outcome }
+    @is_owed_call = true
+    @misses = 0
+  }
+
   @outcome = outcome
 }
 

@@ -865,7 +865,8 @@ test "a case that was reviewed waits again if a new run changes its verdict" {
     expect say("FORMS") == "OK" and say("REVIEWS") == "ITEM 1 unaffected\nITEM 2 unaffected\nOK"
     expect say("OPEN 1").contains("VERDICT unaffected\nFORM held\n")
     expect say("OPEN 2")
-      == "CASE 2\nSAID 1 serial KT252000\nVERDICT unaffected\nWAS unresolved\nREVIEW waiting\nOK"
+      == "CASE 2\nSAID 1 serial KT252000\nVERDICT unaffected\n"
+        + "CALLBACK unreachable\nWAS unresolved\nREVIEW waiting\nOK"
   })
 }
 
@@ -882,6 +883,33 @@ test "another question, reason or certainty reaches the lists, and only lapses a
     expect_list("REVIEWS", ["3 unresolved no_record No unit on record fits answer 2."])
     expect say("OPEN 2").contains("RECALL cord certain")
     for number in 1..=3 { expect not say("OPEN {number}").contains("WAS") }
+  })
+}
+
+test "each change of verdict owes a call and forgets the misses, even under an earlier WAS line" {
+  with_operator(() => {
+    promise_call("KT24-2500")
+    restart_on(moved_json)
+    _ = say("OPEN 1")
+    miss_three_times()
+    if each(false, true) { expect not say("CALL reached x").contains("CALLBACK") }
+    expect_list("CALLBACKS", [])
+
+    restart_on(kettles_json)
+    expect_list("CALLBACKS", ["1 unaffected"])
+    expect_end("OPEN 1", ["CALLBACK due", "WAS unaffected", "REVIEW waiting"])
+  })
+}
+
+test "a lesser change of catalog owes no call, and keeps the misses" {
+  with_operator(() => {
+    expect say("NEW KT24-4*").contains("RECALL cord possible")
+    promise_call("KT24-4*")
+    miss_three_times()
+
+    restart_on(kettles_json.replace("KT24-4500", "KT24-4000"))
+    expect say("OPEN 1").contains("RECALL cord certain") and not say("OPEN 1").contains("CALLBACK")
+    expect_end("OPEN 2", ["CALLBACK unreachable", "REVIEW waiting"])
   })
 }
 
@@ -1016,13 +1044,17 @@ test "seven cases follow a recall that moves and moves back, and only REVIEWED e
     expect_seven_as_moved()
 
     _ = say("OPEN 3")
-    expect say("ANSWER 1").ends_with("\nVERDICT unaffected\nWAS unaffected\nREVIEW waiting\nOK")
+    expect say("ANSWER 1")
+      .ends_with("\nVERDICT unaffected\nCALLBACK unreachable\nWAS unaffected\nREVIEW waiting\nOK")
     _ = say("OPEN 1")
     expect say("REVIEWED told")
-      .ends_with("FORM needs name contact address\nREVIEW done ann told\nOK")
+      .ends_with("FORM needs name contact address\nCALLBACK unreachable\nREVIEW done ann told\nOK")
     told = say("TELL colour white")
     expect told.contains("VERDICT affected")
-      and told.ends_with("FORM needs name contact address\nOK")
+      and told.ends_with(
+        "FORM needs name contact address\nCALLBACK unreachable\nREVIEW waiting\nOK"
+      )
+    expect_end("CALLER contact 555 0100", ["FIELD contact 555 0100", "CALLBACK due"])
     expect_list("FORMS", [])
     expect_list("REVIEWS", ["2 unaffected", "3 unaffected", "4 affected cord", "7 affected handle"])
     expect_list("UNFINISHED", ["1 affected handle", "4 affected cord", "7 affected handle"])
@@ -1214,6 +1246,8 @@ fn PlainCase.restart_on(edit self, edition: Edition) {
   @edition = edition
   if @summary() != before.summary() { @reviewer = none }
   if @verdict() != before.verdict() or @recalls().sorted() != before.recalls().sorted() {
+    @is_owed = true
+    @misses = 0
     if @was_line is none {
       @was_line = "WAS {before.verdict()} {before.recalls().join(" ")}".trim()
     }
