@@ -49,7 +49,32 @@ pub type Case {
     }
   }
 
-pub Case is store.Row
+pub Case is store.Row {
+  version = 2
+
+  // A case with a WAS line is owed a call, though the build that saved it couldn't record that.
+  fn upgrade(take saved: CaseV1) -> Case {
+    Case {
+      said: saved.said,
+      outcome: saved.outcome,
+      form: saved.form,
+      review: saved.review,
+      is_owed_call: saved.overturned is not none,
+      overturned: saved.overturned,
+    }
+  }
+}
+
+// A case as the builds before CALL saved it.
+data CaseV1 {
+  said: List<Answer>,
+  outcome: Outcome,
+  form: Form = Form {},
+  review: Review? = none,
+  overturned: Outcome? = none,
+} where overturned is none or review is none
+
+pub CaseV1 is store.Row
 
 // Whether the outcome is the one that these answers get from this catalog.
 pub spec fn Case.is_assessed(self, records: Catalog) -> Bool {

@@ -1076,15 +1076,53 @@ test "seven cases follow a recall that moves and moves back, and only REVIEWED e
 // What the last build without a WAS line saved for `start_seven_cases`.
 const earlier_data = embed "../test/earlier-data/"
 
-test "the cases that an earlier build saved go by the catalog in use too" {
-  is_moved = each(false, true)
+fn with_saved_data(files: [(Str, [u8])], catalog: Str, scenario: fn()) {
   scenarios.run(main, autostart: false, settings: [tokens], () => {
-    for (name, contents) in earlier_data { write_file("data/{name}", contents) }
+    for (name, contents) in files { write_file("data/{name}", contents) }
 
-    write_file("catalog.json", if is_moved { moved_json } else { kettles_json })
+    write_file("catalog.json", catalog)
     start(["--listen", "127.0.0.1:8090", "--catalog", "catalog.json"])
     sign_in("ann")
+    scenario()
+  })
+}
+
+test "the cases that an earlier build saved go by the catalog in use too" {
+  is_moved = each(false, true)
+  with_saved_data(earlier_data, if is_moved { moved_json } else { kettles_json }, () => {
     if is_moved { expect_seven_as_moved() } else { expect_seven_as_started() }
+    expect say("CALLBACKS") == if is_moved { "ITEM 2 unaffected\nOK" } else { "OK" }
+  })
+}
+
+// What the last build without CALL saved for four cases, after a restart on the moved catalog.
+const overturned_data = embed "../test/overturned-data/"
+
+test "a case that an earlier build saved with a WAS line is owed a call" {
+  with_saved_data(overturned_data, moved_json, () => {
+    expect_list("CALLBACKS", ["1 unaffected", "3 unaffected"])
+    expect_end("OPEN 2", ["CALLBACK unreachable", "WAS unaffected", "REVIEW waiting"])
+    expect say("OPEN 3") == """
+      CASE 3
+      SAID 1 serial KT244124
+      VERDICT unaffected
+      CALLER contact 555-0106
+      CALLBACK due
+      WAS affected handle
+      REVIEW waiting
+      OK
+      """
+    expect say("OPEN 4") == "CASE 4\nSAID 1 serial TS0001\nVERDICT unaffected\nOK"
+  })
+}
+
+test "that call is owed just once, and stays owed after its WAS line is reviewed" {
+  with_saved_data(overturned_data, moved_json, () => {
+    for line in ["OPEN 1", "CALL reached told", "OPEN 3", "REVIEWED seen"] { _ = say(line) }
+
+    restart_on(moved_json)
+    expect_list("CALLBACKS", ["3 unaffected"])
+    expect_end("OPEN 1", ["CALL 1 ann reached told", "WAS affected handle", "REVIEW waiting"])
   })
 }
 

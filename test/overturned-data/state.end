@@ -1,0 +1,2 @@
+
+1312384314 2994 9 3 2464
