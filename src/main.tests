@@ -713,6 +713,42 @@ test "nothing else makes it due again, and only an answer lapses its review" {
   })
 }
 
+test "three misses that are recorded at once all count" {
+  with_operator(() => {
+    promise_call("TS-0001")
+    for connection in ["second", "third"] {
+      sign_in(connection, "bob")
+      _ = send(connection, "OPEN 1")
+    }
+
+    replies = simulate(only: [], () => {
+      tasks.map(["ann", "second", "third"], name => send(name, "CALL missed {name}"))
+    })
+
+    expect replies.map(reply => reply.count(" missed ")).sorted() == [1, 2, 3]
+    expect say("CALLBACKS") == "OK" and say("REVIEWS") == "ITEM 1 unaffected\nOK"
+  })
+}
+
+test "a caller who's reached during a correction stays owed, unless the call was saved first" {
+  with_operator(() => {
+    promise_call("TS-0001")
+    sign_in("bob", "bob")
+    _ = send("bob", "OPEN 1")
+    (reached, corrected) = simulate(only: [], () => {
+      tasks.all(
+        () => say("CALL reached All clear."),
+        () => send("bob", "CORRECT 1 serial KT25-0777"),
+      )
+    })
+
+    is_owed = corrected.contains("CALLBACK due")
+    expect reached.contains(if is_owed { "ERR changed " } else { "\nVERDICT unaffected\n" })
+    expect corrected.contains("\nVERDICT affected\n") and say("OPEN 1") == corrected
+    expect say("CALLBACKS") == if is_owed { "ITEM 1 affected cord\nOK" } else { "OK" }
+  })
+}
+
 test "the calls that are due come in pages" {
   with_operator(() => {
     for _ in 0..101 { promise_call("TS-0001") }
@@ -819,6 +855,33 @@ test "whatever fails, a confirmed case is kept, and its number isn't given to an
     expect is_saved or (saved.starts_with("ERR no_case") and not reply.ends_with("OK"))
     expect not (is_saved and reply.starts_with("ERR not_saved"))
     expect send("later", "NEW X1").starts_with(if is_saved { "CASE 2\n" } else { "CASE 1\n" })
+  })
+}
+
+test "whatever fails, a try or a contact is saved with all that follows from it, or not at all" {
+  set_time_limit(120s)
+  with_operator(() => {
+    promise_call("TS-0001")
+    _ = say("CALL missed x")
+    before = say("CALL missed x")
+    (request, replaced, replacement) = each(
+      (
+        "CALL missed x",
+        "CALLBACK due",
+        "CALL 4 ann missed x\nCALLBACK unreachable\nREVIEW waiting",
+      ),
+      ("CALL reached x", "CALLBACK due", "CALL 4 ann reached x"),
+      ("CALLER contact 555 0199", "555 0100", "555 0199"),
+    )
+    reply = say_with_faults(request)
+
+    sign_in("later")
+    saved = send("later", "OPEN 1")
+    expect saved == before.replace(replaced, replacement)
+      or (saved == before and not reply.ends_with("OK"))
+    expect saved == before or not reply.starts_with("ERR not_saved")
+    expect send("later", "CALLBACKS").contains("ITEM 1") == saved.contains("CALLBACK due")
+    expect send("later", "REVIEWS").contains("ITEM 1") == saved.contains("CALLBACK unreachable")
   })
 }
 
