@@ -112,6 +112,15 @@ def claim_remedy(batch):
     return operator.expect("SUBMIT", "FORM submitted")
 
 
+def ring_back(case):
+    """Fills the case's log with the longest notes, and leaves it due."""
+    operator = Operator()
+    operator.expect(f"OPEN {case}", "CALLBACK due")
+    operator.expect(f"CALLER contact {'y' * 500}", "FIELD contact y")
+    for number, kind in enumerate(["missed", "reached", "promised"] * 7, start=1):
+        operator.expect(f"CALL {kind} {'z' * 500}", f"CALL {number} ann {kind} z")
+
+
 write_catalog()
 with running_server() as server:
     make_hard_calls()
@@ -137,3 +146,6 @@ with running_server():
     assert operator.expect("UNFINISHED", "OK").count(" asking ") == 11
     for reply in submitted:
         operator.expect(f"OPEN {reply.split()[1]}", "\nWAS affected r")
+    with timed("ringing a hundred callers at once"), ThreadPoolExecutor(100) as pool:
+        list(pool.map(ring_back, (reply.split()[1] for reply in submitted)))
+    assert operator.expect("CALLBACKS", "OK").count(" affected new") == 100
