@@ -19,7 +19,16 @@ pub CallLog is store.Row
 
 pub fn CallLog.new() -> CallLog { CallLog {} }
 
+// Whether this is the `earlier` log with one more call, cut down to the latest 20.
+pub spec fn CallLog.follows(self, earlier: CallLog, call: Call) -> Bool {
+  all = earlier.latest + [call]
+  excess = max(all.size - 20, 0)
+  @latest == all[excess..] and @dropped == earlier.dropped + excess
+}
+
 pub fn CallLog.add(edit self, take call: Call) {
+  claim @follows(old self, call)
+
   if @latest.size == max_entries {
     @latest.remove(0)
     @dropped += 1

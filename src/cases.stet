@@ -18,7 +18,9 @@ pub type Case {
   pub readonly said: List<Answer>,
   pub readonly outcome: Outcome,
   pub readonly form: Form = Form {},
-  pub readonly review: Review? = none,  // It lapses when an answer or the outcome changes.
+
+  // It lapses when an answer or the outcome changes, or the caller becomes unreachable.
+  pub readonly review: Review? = none,
 
   // The outcome from before a catalog first changed the verdict or the recalls, until it's
   // reviewed.
@@ -26,7 +28,7 @@ pub type Case {
 
   pub readonly calls: CallLog = CallLog(),
   pub readonly is_owed_call: Bool = false,
-  pub readonly misses: Size = 0,
+  pub readonly misses: Size = 0,  // Those that count towards being unreachable.
 }
   claim @overturned is none or @review is none
 
@@ -46,6 +48,21 @@ pub type Case {
   claim every method {
     if @outcome is :unresolved(_) and (@said != old @said or @outcome != old @outcome) {
       @is_due_for_review()
+    }
+  }
+
+  // A review from before the caller became unreachable doesn't keep them off the list.
+  claim every method {
+    if @is_unreachable() and not old @is_unreachable() { @is_due_for_review() }
+  }
+
+  // A caller stays owed until they've been reached with a verdict to hear.
+  claim every method {
+    if old @is_owed_call and not @is_owed_call {
+      @calls.latest.last() is some(call)
+        and call.kind is :reached
+        and @calls.follows(old @calls, call)
+        and @outcome is not :asking(_)
     }
   }
 
@@ -187,12 +204,22 @@ pub spec fn Case.is_unreachable(self) -> Bool {
 
 // Returns none if no call is owed.
 pub fn Case.callback(self) -> Callback? {
+  claim (result is not none) == @is_owed_call and (result == :unreachable) == @is_unreachable()
+
   if not @is_owed_call { return none }
   if @form.contact is none or @misses >= misses_until_unreachable { :unreachable } else { :due }
 }
 
 // `seen` and `seen_contact` are the answers and the contact that the operator was shown.
 pub fn Case.record_call(edit self, take call: Call, seen: [Answer], seen_contact: Line?) {
+  spec has_seen = old @said == seen and old @form.contact == seen_contact
+
+  claim succeeds == match call.kind {
+    :promised => @form.contact is not none
+    :missed => old @is_owed_call and @form.contact is not none and has_seen
+    :reached => old @is_owed_call and has_seen
+  }
+
   is_try = call.kind is :missed | :reached
   if is_try and not @is_owed_call { fail Refusal.no_call }
   if call.kind is not :reached and @form.contact is none { fail Refusal.no_contact }

@@ -44,6 +44,7 @@ pub spec fn Edit.turns(self, records: Catalog, was: Case, now: Case) -> Bool {
   has_review = match self {
     :mark_reviewed(review, seen) => now.review == review and now.said == seen
     :add(_) | :correct(_, _) => now.review is none
+    :record_call(_, _, _) if now.is_unreachable() and not was.is_unreachable() => now.review is none
     else => if now.outcome == was.outcome { now.review == was.review } else { now.review is none }
   }
 
@@ -57,12 +58,35 @@ pub spec fn Edit.turns(self, records: Catalog, was: Case, now: Case) -> Bool {
     }
   }
 
-  has_answers and has_outcome and has_form and has_review and has_overturned
+  has_answers
+    and has_outcome
+    and has_form
+    and has_review
+    and has_overturned
+    and @turns_calls(was, now)
+}
+
+// Whether the edit leaves `now` with the right calls, what's owed and the count of misses.
+spec fn Edit.turns_calls(self, was: Case, now: Case) -> Bool {
+  if self is :record_call(call, seen, seen_contact) {
+    may_try = was.is_owed_call and was.said == seen and was.form.contact == seen_contact
+    return now.calls.follows(was.calls, call) and match call.kind {
+      :promised => now.is_owed_call and now.misses == 0
+      :missed => may_try and now.is_owed_call and now.misses == was.misses + 1
+      :reached => may_try and now.is_owed_call == (was.outcome is :asking(_)) and now.misses == 0
+    }
+  }
+
+  is_overturned = self is not :add(_) | :correct(_, _) and not now.outcome.agrees_with(was.outcome)
+  now.calls == was.calls
+    and now.is_owed_call == (was.is_owed_call or is_overturned)
+    and now.misses
+      == if is_overturned or now.form.contact != was.form.contact { 0 } else { was.misses }
 }
 
 pub fn Edit.applied_to(self, records: Catalog, was: Case) -> Case {
   claim if succeeds { @turns(records, was, result) }
-  claim if self is :reassess { succeeds }
+  claim if self is :reassess | :set_detail(_, _) { succeeds }
   claim if self is :correct(index, _) { succeeds == (0 <= index < was.said.size) }
 
   // Whatever edits are added, none loses an answer or a field, or undoes or repeats a submission.
@@ -77,9 +101,22 @@ pub fn Edit.applied_to(self, records: Catalog, was: Case) -> Case {
   }
 
   // If the verdict changes and no answer was given, the caller hasn't heard, so someone has to
-  // look.
+  // look, and to ring them.
   claim if succeeds and self is not :add(_) | :correct(_, _) {
-    result.outcome.agrees_with(was.outcome) or result.is_due_for_review()
+    result.outcome.agrees_with(was.outcome) or (result.is_due_for_review() and result.is_owed_call)
+  }
+
+  // Whatever edits are added, a caller stays owed until someone who has seen their answers has
+  // reached them.
+  claim if succeeds and was.is_owed_call and not result.is_owed_call {
+    self is :record_call(call, seen, _) and call.kind is :reached and seen == result.said
+  }
+
+  // Taking a caller's details or ringing them changes no answer or verdict, and submits no form.
+  claim if succeeds and self is :set_detail(_, _) | :record_call(_, _, _) {
+    result.said == was.said
+      and result.outcome == was.outcome
+      and result.form.submitted_for == was.form.submitted_for
   }
 
   var case = copy was

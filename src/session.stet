@@ -2,7 +2,7 @@
 // its reply shows the case as that change left it.
 import cores
 import ./answers { Answer, Topic }
-import ./calls { Call, CallKind }
+import ./calls { Call, CallKind, CallLog }
 import ./cases { Case, Review }
 import ./catalog { Catalog }
 import ./edits { Edit }
@@ -213,6 +213,8 @@ spec fn starts(records: Catalog, request: Request, case: Case) -> Bool {
     and says(serial, answer)
     and case.form == Form {}
     and case.overturned is none
+    and case.calls == CallLog()
+    and not case.is_owed_call
     and case.is_assessed(records)
 }
 

@@ -34,6 +34,13 @@ CaseIndexes is store.Indexes<CaseId, Case> {
       or case.review is not none
       or any list: Worklist { list is not :callbacks and @worklist.has(list.name) }
 
+    // Nor is anyone who's owed a call, unless they're unreachable and that has been reviewed.
+    claim if case.is_owed_call {
+      @worklist.has(Worklist.callbacks.name)
+        or @worklist.has(Worklist.reviews.name)
+        or (case.is_unreachable() and case.review is not none)
+    }
+
     if case.needs_review() { @worklist.add(Worklist.reviews.name) }
     if case.is_owed_remedy() { @worklist.add(Worklist.forms.name) }
     if case.is_unfinished() { @worklist.add(Worklist.unfinished.name) }
