@@ -1,7 +1,7 @@
 # Notes
 
 ## Open questions
-None.
+- Should REVIEWED be refused if the case became unreachable after its operator last saw it? For now it's accepted, since the ticket says "as usual", and only changed answers refuse it. Its reply shows `CALLBACK unreachable`, and the case is then on neither CALLBACKS nor REVIEWS.
 
 ## What must always hold
 1. I'm told that my appliance is unaffected only if production records match what I said, and none of them is recalled.

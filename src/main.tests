@@ -713,6 +713,17 @@ test "nothing else makes it due again, and only an answer lapses its review" {
   })
 }
 
+test "a review counts even if the case became unreachable after its operator last saw it" {
+  with_operator(() => {
+    promise_call("X1")
+    sign_in("bob", "bob")
+    _ = send("bob", "OPEN 1")
+    miss_three_times()
+    expect send("bob", "REVIEWED x").ends_with("\nCALLBACK unreachable\nREVIEW done bob x\nOK")
+    expect_lists()
+  })
+}
+
 test "three misses that are recorded at once all count" {
   with_operator(() => {
     promise_call("TS-0001")
