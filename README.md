@@ -1,6 +1,6 @@
 # Worn Label Recall Check
 
-A TCP hotline dialogue that decides whether an appliance is recalled from a partly readable serial number. It asks only questions that could settle the matter, ends with affected, unaffected or unresolved, and opens a remedy form for an affected appliance.
+A TCP hotline dialogue that decides whether an appliance is recalled from a partly readable serial number. It asks only questions that could settle the matter, ends with affected, unaffected or unresolved, and opens a remedy form for an affected appliance. It also keeps track of who's owed a call.
 
 ## Running it
 
@@ -68,16 +68,49 @@ A span runs between two digits or two letters, and its first end may not come af
 | `CORRECT n topic value` | Replaces answer n |
 | `FORM field text` | Fills in the remedy form's `name`, `contact` or `address` |
 | `SUBMIT` | Submits the form |
+| `CALLER name text`, `CALLER contact text` | Takes the caller's details, whatever the verdict |
+| `CALL promised note` | Records that the caller is owed a call |
+| `CALL missed note` | Records a try that failed |
+| `CALL reached note` | Records that we spoke to the caller, who may have rung us |
 | `OPEN case` | Takes up a case again |
 | `REVIEWS [after]` | Lists the cases that are waiting for review |
 | `REVIEWED note` | Takes this case off that list, unless its answers have changed since you were shown them |
 | `FORMS [after]` | Lists the affected cases whose forms are submitted |
 | `UNFINISHED [after]` | Lists the cases that have a question waiting, or are affected and have no submitted form, even if the call is still going on or the case has been reviewed |
+| `CALLBACKS [after]` | Lists the cases that are owed a call, unless they're unreachable |
 | `HELP`, `QUIT` | |
 
 A topic is `serial`, `model`, one of the catalog's features, or a character: `#5` is the fifth, and `#-2` the second from the end.
 
 Lines are in UTF-8. A reply ends with `OK`, or is the one line `ERR code advice`. `BYE` comes before the server hangs up. A recall is `certain` if it covers every unit that fits, and otherwise `possible`. A case is unresolved because of `no_record`, `contradiction` or `ambiguous`. A list has up to 100 `ITEM` lines, and then `MORE n` if you should ask again after n.
+
+### Calling people back
+
+    > CALL promised After six.
+    CASE 2
+    SAID 1 serial KT24[23]500
+    ASK #5 Counting letters and digits, what is character 5?
+    CALLER contact 555-0102
+    CALL 1 ann promised After six.
+    CALLBACK due
+    OK
+
+A case has one name and one contact, which are also its form's, even if that's submitted or held. They're shown as FIELD lines if the reply has a FORM line, and otherwise as CALLER lines. Each CALL adds a numbered entry, and a case keeps its latest 20.
+
+A call becomes owed by `CALL promised`, and each time a changed catalog changes the case's verdict or its set of recalls. Only `CALL reached` ends that, and only if no question is waiting. It doesn't count as a review.
+
+A case that's owed a call shows `CALLBACK unreachable` if it has no contact or at least three misses, and otherwise `CALLBACK due`. The misses go back to zero on `promised`, on `reached`, on another such change of catalog, and when the contact changes. An unreachable case waits for review, and becoming unreachable lapses an earlier review's note. REVIEWED takes it off REVIEWS, and leaves it unreachable.
+
+CALLER and CALL get the first of these refusals that applies:
+
+| Code | When |
+|-|-|
+| `field` | The second word isn't one that the command takes |
+| `text` | The text or note is blank, is over 500 bytes or has control characters |
+| `no_case` | There's no current case |
+| `no_call` | `missed` or `reached`, when no call is owed |
+| `no_contact` | `promised` or `missed`, when there's no contact |
+| `changed` | `missed` or `reached`, when the answers or the contact aren't those that you were last shown |
 
 ## The catalog
 
@@ -95,7 +128,7 @@ The catalog may have 10,000 runs and 10,000 ranges that cut them into 50,000 pie
 
 Restart the server. It reassesses every saved case before it listens, so from the first reply, every case and every list goes by the new catalog.
 
-A case waits for review if that changes its verdict or its set of recalls, and having a question waiting counts as a verdict. Just above `REVIEW waiting`, it shows `WAS unaffected`, `WAS unresolved`, `WAS asking`, or `WAS affected` and its old recalls. Only REVIEWED ends the wait and removes the line. Until then the line stays as it first was, even if an answer or another catalog changes the verdict back. A lesser change, such as another question or reason, `possible` becoming `certain`, or the order of the recalls, only updates the case and lapses its review's note.
+A case waits for review, and is owed a call, if that changes its verdict or its set of recalls, and having a question waiting counts as a verdict. Just above `REVIEW waiting`, it shows `WAS unaffected`, `WAS unresolved`, `WAS asking`, or `WAS affected` and its old recalls. Only REVIEWED ends the wait and removes the line. Until then the line stays as it first was, even if an answer or another catalog changes the verdict back. A lesser change, such as another question or reason, `possible` becoming `certain`, or the order of the recalls, only updates the case and lapses its review's note.
 
 **What it costs.** Each saved case takes about as long as a reply about it does, shared among the cores, and no operator can connect meanwhile. These were measured on four cores:
 
@@ -105,9 +138,9 @@ A case waits for review if that changes its verdict or its set of recalls, and h
 | The largest | 5,000 mostly readable labels and 8 unreadable ones | 14 s | 0.2 s |
 | The largest | 64 wholly unreadable labels | 30 s, and 640 MB | 0.2 s |
 
-A slow disk adds to that, since up to 64 changed cases share a sync. Any edit to the catalog counts as a change, other than to its spacing, and so does the first start on cases that an earlier build saved. If such a start is cut short, what it saved stands, and the next one goes through all the cases again.
+A slow disk adds to that, since up to 64 changed cases share a sync. Any edit to the catalog counts as a change, other than to its spacing, and so does the first start on cases that a build from before the WAS line saved. If such a start is cut short, what it saved stands, and the next one goes through all the cases again.
 
-Builds from before the WAS line can't open the data once this one has started on it, so back it up first if you may go back.
+A case that a build from before CALL saved with a WAS line is owed a call too. Those builds can't open the data once this one has started on it, so back it up first if you may go back.
 
 ## What's proved
 
@@ -131,13 +164,21 @@ These hold for any catalog, any saved cases and anything that an operator types.
 
 - A command saves at most one case, once, and nothing else saves one but a start on a changed catalog. Only NEW and OPEN change which case is the current one, and there's none after either is refused, however garbled the rest of its line is.
 - TELL and ANSWER add one answer to the current case. `CORRECT n` replaces just its answer n. The form stays as it was, and any review lapses.
-- The outcome that's saved and shown is worked out from the case's answers as they now are, so a correction gives the same outcome as a case that had those answers from the start. REVIEWED alone keeps the outcome that was saved.
+- The outcome that's saved and shown is worked out from the case's answers as they now are, so a correction gives the same outcome as a case that had those answers from the start. Only REVIEWED, CALLER and CALL keep the outcome that was saved.
 - A change is made to the case as it's stored at that moment, so it keeps whatever else another operator has changed. If two correct the same answer or fill in the same field, the later one stands. The reply is made only once the store has the case.
 - A review is saved only if the case has just the answers that its operator was last shown.
 - A reply's CASE and SAID lines number that case and its answers. Its ASK, VERDICT and RECALL lines give that case's outcome and no other, with the catalog's remedy for each recall.
 - A form can be filled in exactly when the appliance is affected, and submitted exactly when it's also complete and hasn't been submitted before. FORM changes just the field that it names.
 - No command removes a case, drops an answer, empties a field or undoes a submission.
-- REVIEWS holds exactly the cases without a review that are unresolved, that have a WAS line, or whose recalls aren't those that their form was submitted for. FORMS holds exactly the affected cases with a submitted form. UNFINISHED holds exactly the other affected cases and those with a question waiting. Every case is on one of them, unless it's unaffected or has a review. They go by each case's saved outcome. A page has the first 100 after the number given, and MORE if there are others.
+- REVIEWS holds exactly the cases without a review that are unresolved, that have a WAS line, that are unreachable, or whose recalls aren't those that their form was submitted for. FORMS holds exactly the affected cases with a submitted form. UNFINISHED holds exactly the other affected cases and those with a question waiting. Every case is on one of them, unless it's unaffected or has a review. CALLBACKS holds exactly the cases that are due. The lists go by each case's saved outcome. A page has the first 100 after the number given, and MORE if there are others.
+
+**Calling back**
+
+- A case becomes owed a call by a promise, or a reassessment that changes its verdict or its recalls, and by no other command. It stays owed until `CALL reached` is saved with no question waiting, from a connection that was last shown its present answers and contact.
+- A case that's owed a call is on CALLBACKS or REVIEWS, unless it has been reviewed since it became unreachable.
+- CALLER and CALL change no answer or outcome, and submit no form. CALLER changes just the field that it names.
+- A CALL is accepted exactly when none of `no_call`, `no_contact` and `changed` applies. It adds one entry with its operator, kind and note, and drops only what's older than the latest 20. No other command touches the entries.
+- Misses are counted and go back to zero just as described above.
 
 **A changed catalog**
 
@@ -149,7 +190,7 @@ These hold for any catalog, any saved cases and anything that an operator types.
 
 - They don't show that a request finishes without a panic, or that a valid one is carried out. They cover what's saved, and the reply to a request that succeeds. Where they say "exactly when" something is accepted, that's of the label's parser and of the case, and the server may still fail to save it.
 - They take the store's word that it keeps what it's given, and that its index has each case under the lists that it was filed under.
-- Each is about one run of the server, so they don't show that a digest from an earlier run means that the cases go by this catalog, or that the digest changes when the catalog does.
+- Each is about one run of the server, so they don't show that a digest from an earlier run means that the cases go by this catalog, or that the digest changes when the catalog does. That an operator who has seen a case's answers has seen its verdict rests on those.
 - They end at a reply's lines, before those are joined and sent.
 
 ## What's only tested
@@ -158,9 +199,9 @@ These hold for any catalog, any saved cases and anything that an operator types.
 - Which answers are blamed for a contradiction, and that recalls are named once each and in the catalog's order. These are compared with the same model.
 - That valid commands are accepted, and which refusal the others get. Two operators' commands are compared with a plain list of cases.
 - That the lists say what OPEN would, after any series of restarts. The same plain list is restarted on five catalogs.
-- That a start which is cut short loses nothing, and that an earlier build's saved cases open and are reassessed.
+- That a start which is cut short loses nothing, and that an earlier build's saved cases open, are reassessed, and are owed a call if they have a WAS line.
 - That a whole reply to a span is the same as one to its characters typed out, and that a SAID line means what was saved.
-- The rest of a reply's wording, including how it spells topics and answers, its FORM, WAS and REVIEW lines and an ITEM's summary, and that outside text can't start a line of its own.
+- The rest of a reply's wording, including how it spells topics and answers, its FORM, CALLER, CALL, CALLBACK, WAS and REVIEW lines and an ITEM's summary, and that outside text can't start a line of its own.
 - Reading the catalog's JSON, and which catalogs are refused.
 - Checking tokens, the limits on a connection, operators acting at once, and that what was confirmed survives a crash, a power failure or a bad disk.
 
