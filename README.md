@@ -140,7 +140,7 @@ A case waits for review, and is owed a call, if that changes its verdict or its 
 
 A slow disk adds to that, since up to 64 changed cases share a sync. Any edit to the catalog counts as a change, other than to its spacing, and so does the first start on cases that a build from before the WAS line saved. If such a start is cut short, what it saved stands, and the next one goes through all the cases again.
 
-A case that a build from before CALL saved with a WAS line is owed a call too. Those builds can't open the data once this one has started on it, so back it up first if you may go back.
+A case that a build from before CALL saved with a WAS line is owed a call too. Those builds can't open the data once this one has saved a case, as a start may, so back it up first if you may go back.
 
 ## What's proved
 
