@@ -1,7 +1,7 @@
 # Notes
 
 ## Open questions
-- Should REVIEWED be refused if the case became unreachable after its operator last saw it? For now it's accepted, since the ticket says "as usual", and only changed answers refuse it. Its reply shows `CALLBACK unreachable`, and the case is then on neither CALLBACKS nor REVIEWS.
+- Should a typed O or I still fit a real letter O or I in the catalog? For now it fits the letter as well as the digit. Taking it as the digit alone would clear a recalled KO-15 if K0-15 were sound, against rules 1 and 9. But then nobody can say "the letter, not the digit", so if only that tells a recalled unit from a sound one, the case is unresolved and goes to review. Is a way to say it wanted?
 
 ## What must always hold
 1. I'm told that my appliance is unaffected only if production records match what I said, and none of them is recalled.
@@ -19,9 +19,13 @@
 13. Once I'm owed a call, I stay owed until an operator who has seen my present verdict records reaching me.
 14. While I'm owed a call, my case is on CALLBACKS or REVIEWS, unless it has been reviewed since it became unreachable.
 15. Taking my details or ringing me never changes my answers or my verdict, and never submits a form.
+16. Saying O for a zero, or I for a one, never rules out my own appliance.
+17. An unreachable case is reviewed only by an operator who was shown that it's unreachable.
 
 ## Other rules
 - A doubtful character rules nothing out, since a wrong guess could clear a recalled appliance.
+- A span that takes in O or I, such as `[A-Z]`, allows 0 or 1 too, by rule 8. A typed 0 or 1 never fits a letter.
+- An O or an I that's typed by itself is a clear character, so it isn't asked about, even if both the letter and the digit fit. Questions are ranked as if each caller will answer with just what's on their label.
 - Later answers stand after a correction. That includes "character 5 is a 3" after the serial number is retyped.
 - If a start on a changed catalog can't save the cases, as on a full disk, the server exits and takes no calls.
 - A start that's cut short counts as a change of catalog for the cases that it had reached. They wait for review, and are owed a call, even if the next start is on the earlier catalog.
@@ -33,6 +37,7 @@
 - A second answer on a topic is added to the first, and has to agree with it. Only CORRECT replaces one. A case holds 100 answers.
 - Answers that each fit some unit, but no unit together, count as contradictory.
 - Every unresolved case goes to review. So does one whose recalls are no longer those that its form was submitted for. A review never changes the verdict, and its note lapses when the outcome changes, or an answer is added or corrected, even to what it was.
+- REVIEWED goes by the last reply that showed the case on this connection, and a list doesn't count. If that showed it as unreachable, it doesn't matter that the case has been due in between.
 - While a case isn't affected, its submitted form is held and left out of FORMS, and an unsubmitted one is hidden, apart from the caller's name and contact. A submitted form's address can be mended only while it's affected.
 - An answer or a correction never makes a call owed, or ends what's owed, even if it changes the verdict.
 - A promise is an entry, and sets the misses back to zero, even if a call is owed already.
