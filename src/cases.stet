@@ -260,14 +260,16 @@ pub fn Case.needs_review(self) -> Bool {
 }
 
 // A review takes the case off the list. It doesn't change the verdict. `seen` has the
-// answers that the reviewer was shown.
-pub fn Case.mark_reviewed(edit self, take review: Review, seen: [Answer]) {
+// answers that the reviewer was shown, and `seen_unreachable` is whether it was unreachable then.
+pub fn Case.mark_reviewed(edit self, take review: Review, seen: [Answer], seen_unreachable: Bool) {
   claim @said == old @said and @outcome == old @outcome and @form == old @form
-  claim succeeds == (old @is_due_for_review() and @said == seen)
+  claim succeeds
+    == (old @is_due_for_review() and @said == seen and (seen_unreachable or not @is_unreachable()))
   claim if succeeds { @review == review }
 
   if not @needs_review() { fail Refusal.no_review }
   if @said != seen { fail Refusal.changed }
+  if @callback() == :unreachable and not seen_unreachable { fail Refusal.now_unreachable }
   @review = review
   @overturned = none
 }

@@ -15,7 +15,7 @@ pub type Edit =
   | submit
   | set_detail(field: Field, value: Line)
   | record_call(call: Call, seen: List<Answer>, seen_contact: Line?)
-  | mark_reviewed(review: Review, seen: List<Answer>)
+  | mark_reviewed(review: Review, seen: List<Answer>, seen_unreachable: Bool)
 
 // Whether the edit turns the case `was` into `now`.
 pub spec fn Edit.turns(self, records: Catalog, was: Case, now: Case) -> Bool {
@@ -27,7 +27,8 @@ pub spec fn Edit.turns(self, records: Catalog, was: Case, now: Case) -> Bool {
   }
 
   has_outcome = match self {
-    :mark_reviewed(_, _) | :set_detail(_, _) | :record_call(_, _, _) => now.outcome == was.outcome
+    :mark_reviewed(_, _, _) | :set_detail(_, _) | :record_call(_, _, _) =>
+      now.outcome == was.outcome
     else => now.is_assessed(records)
   }
 
@@ -42,14 +43,15 @@ pub spec fn Edit.turns(self, records: Catalog, was: Case, now: Case) -> Bool {
   }
 
   has_review = match self {
-    :mark_reviewed(review, seen) => now.review == review and now.said == seen
+    :mark_reviewed(review, seen, seen_unreachable) =>
+      now.review == review and now.said == seen and (seen_unreachable or not now.is_unreachable())
     :add(_) | :correct(_, _) => now.review is none
     :record_call(_, _, _) if now.is_unreachable() and not was.is_unreachable() => now.review is none
     else => if now.outcome == was.outcome { now.review == was.review } else { now.review is none }
   }
 
   has_overturned = match self {
-    :mark_reviewed(_, _) => now.overturned is none
+    :mark_reviewed(_, _, _) => now.overturned is none
     :add(_) | :correct(_, _) => now.overturned == was.overturned
     else => if was.overturned is none and not now.outcome.agrees_with(was.outcome) {
       now.overturned == was.outcome
@@ -112,6 +114,12 @@ pub fn Edit.applied_to(self, records: Catalog, was: Case) -> Case {
     self is :record_call(call, seen, _) and call.kind is :reached and seen == result.said
   }
 
+  // Whatever edits are added, a caller who's owed a call drops off both CALLBACKS and REVIEWS only
+  // at the hands of a reviewer who knew that they were unreachable.
+  claim if succeeds and result.is_unreachable() and not result.is_due_for_review() {
+    (was.is_unreachable() and result.review == was.review) or self is :mark_reviewed(_, _, true)
+  }
+
   // Taking a caller's details or ringing them changes no answer or verdict, and submits no form.
   claim if succeeds and self is :set_detail(_, _) | :record_call(_, _, _) {
     result.said == was.said
@@ -131,7 +139,8 @@ pub fn Edit.applied_to(self, records: Catalog, was: Case) -> Case {
     :submit => case.submit(records)
     :set_detail(field, value) => case.set_field(field, value)
     :record_call(call, seen, seen_contact) => case.record_call(call, seen, seen_contact)
-    :mark_reviewed(review, seen) => case.mark_reviewed(review, seen)
+    :mark_reviewed(review, seen, seen_unreachable) =>
+      case.mark_reviewed(review, seen, seen_unreachable)
   }
 
   case

@@ -713,14 +713,55 @@ test "nothing else makes it due again, and only an answer lapses its review" {
   })
 }
 
-test "a review counts even if the case became unreachable after its operator last saw it" {
+const now_unreachable =
+  "ERR changed The caller has become unreachable since you saw the case. OPEN it again."
+
+test "a review is refused until its operator has been shown that the case is unreachable" {
+  with_operator(() => {
+    promise_call(each("X1", "TS-0001"))
+    sign_in("bob", "bob")
+    _ = send("bob", "OPEN 1")
+    miss_three_times()
+    before = say("OPEN 1")
+    for _ in 0..2 {
+      expect send("bob", "REVIEWED x") == now_unreachable
+      expect send("bob", "REVIEWS").starts_with("ITEM 1 ") and say("OPEN 1") == before
+    }
+
+    _ = send("bob", each("OPEN 1", "CALL missed x", "CALLER name Zoë"))
+    expect send("bob", "REVIEWED x").ends_with("\nCALLBACK unreachable\nREVIEW done bob x\nOK")
+    expect_lists()
+  })
+}
+
+test "REVIEWED's other refusals come before that one" {
   with_operator(() => {
     promise_call("X1")
     sign_in("bob", "bob")
     _ = send("bob", "OPEN 1")
     miss_three_times()
-    expect send("bob", "REVIEWED x").ends_with("\nCALLBACK unreachable\nREVIEW done bob x\nOK")
-    expect_lists()
+    expect send("bob", "REVIEWED").starts_with("ERR text ")
+    _ = say("REVIEWED Wrote.")
+    expect send("bob", "REVIEWED x").starts_with("ERR no_review ")
+    _ = say("TELL plug eu")
+    expect send("bob", "REVIEWED x").starts_with("ERR changed The case's answers have changed ")
+  })
+}
+
+test "a review that races the third miss leaves the case waiting, whichever is saved first" {
+  with_operator(() => {
+    promise_call("X1")
+    for _ in 0..2 { _ = say("CALL missed x") }
+
+    sign_in("bob", "bob")
+    _ = send("bob", "OPEN 1")
+    (_, reviewed) = simulate(only: [], () => {
+      tasks.all(() => say("CALL missed x"), () => send("bob", "REVIEWED x"))
+    })
+
+    expect reviewed == now_unreachable
+      or reviewed.ends_with("\nCALLBACK due\nREVIEW done bob x\nOK")
+    expect_lists(reviews: [1])
   })
 }
 
@@ -1549,6 +1590,7 @@ fn PlainCase.run(edit self, desk: Desk, seen: PlainCase, command: Command) -> Te
     }
     :reviewed if not @is_on("REVIEWS") => return "no_review"
     :reviewed if seen.said != @said => return "changed"
+    :reviewed if @is_unreachable() and not seen.is_unreachable() => return "changed"
     :reviewed => {
       @reviewer = desk
       @was_line = none

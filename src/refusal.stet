@@ -21,6 +21,7 @@ pub table Refusal | advice: Str {
   submitted       | "The form has already been submitted."
   no_review       | "The case isn't waiting for review."
   changed         | "The case's answers have changed since you saw them. OPEN it again."
+  now_unreachable | "The caller has become unreachable since you saw the case. OPEN it again."
   no_call         | "The case isn't owed a call. CALL promised records that it is."
   no_contact      | "The case has no contact to ring. Give one with CALLER contact."
   call_changed    | "The case's answers or contact have changed since you saw them. OPEN it again."
@@ -32,7 +33,7 @@ pub table Refusal | advice: Str {
 fn Refusal.code(self) -> Str {
   match self {
     :caller_field | :call_kind => Refusal.field.name
-    :call_changed => Refusal.changed.name
+    :call_changed | :now_unreachable => Refusal.changed.name
     else => @name
   }
 }

@@ -22,9 +22,10 @@ pub type Session {
   // another operator has moved the case on since.
   question: Topic? = none,
 
-  // The answers that this operator was last shown. REVIEWED and a try vouch for no others.
+  // What this operator was last shown of the case. REVIEWED and a try vouch for nothing else.
   seen: List<Answer> = [],
   seen_contact: Line? = none,
+  seen_unreachable: Bool = false,
 }
 
 pub fn Session.new(take operator: Text) -> Session { Session { operator } }
@@ -66,7 +67,10 @@ pub fn Session.run(edit self, records: Catalog, request: Request) -> List<Text> 
 
   // If the reply doesn't show a case, the next request is still about the last one that did.
   claim if not request.leaves_case() and (fails or (old self).target(request) is none) {
-    @question == old @question and @seen == old @seen and @seen_contact == old @seen_contact
+    @question == old @question
+      and @seen == old @seen
+      and @seen_contact == old @seen_contact
+      and @seen_unreachable == old @seen_unreachable
   }
 
   match request {
@@ -119,7 +123,7 @@ pub fn Session.run(edit self, records: Catalog, request: Request) -> List<Text> 
     }
     :reviewed(note) => {
       review = Review { operator: @operator, note: Line.of(note) else fail Refusal.text }
-      @update(records, :mark_reviewed(review, @seen))
+      @update(records, :mark_reviewed(review, @seen, @seen_unreachable))
     }
   }
 }
@@ -167,6 +171,7 @@ fn Session.present(edit self, records: Catalog, id: CaseId, case: Case) -> List<
   @case = id
   @seen = case.said
   @seen_contact = case.form.contact
+  @seen_unreachable = case.callback() == :unreachable
   @question = if case.outcome is :asking(topic) { topic } else { none }
   replies.show_case(records, id, case)
 }
@@ -200,8 +205,11 @@ spec fn Session.asks_for(self, request: Request, change: Edit) -> Bool {
       and call.note == note
       and seen == @seen
       and seen_contact == @seen_contact
-    (:reviewed(note), :mark_reviewed(review, seen)) =>
-      review.operator == @operator and review.note == note and seen == @seen
+    (:reviewed(note), :mark_reviewed(review, seen, seen_unreachable)) => review.operator
+        == @operator
+      and review.note == note
+      and seen == @seen
+      and seen_unreachable == @seen_unreachable
     else => false
   }
 }
@@ -224,5 +232,6 @@ spec fn Session.shows(self, records: Catalog, id: CaseId, case: Case, lines: [Te
     and @case == id
     and @seen == case.said
     and @seen_contact == case.form.contact
+    and @seen_unreachable == case.is_unreachable()
     and if case.outcome is :asking(topic) { @question == topic } else { @question is none }
 }
