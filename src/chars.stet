@@ -68,6 +68,19 @@ pub fn CharSet.intersection(self, other: CharSet) -> CharSet {
   CharSet { bits: @bits & other.bits }
 }
 
+// Callers say "oh" for zero, and a worn 1 looks like an I. The letters stay in the set, since a
+// serial number or a model may really have them.
+pub fn CharSet.with_lookalike_digits(self) -> CharSet {
+  claim every c: u8 {
+    result.has(c) == (@has(c) or (c == '0' and @has('O')) or (c == '1' and @has('I')))
+  }
+
+  var set = self
+  if @has('O') { set = set.union(CharSet.only('0')) }
+  if @has('I') { set = set.union(CharSet.only('1')) }
+  set
+}
+
 pub CharSet is Bytes
 
 pub CharSet is Shown {

@@ -1400,6 +1400,68 @@ test "four callers are owed calls, missed and reached, as a recall moves and mov
   })
 }
 
+// ## O for zero, and I for one
+
+fn read_out_letters_for_digits() {
+  expect say("NEW KT24-41O3") == """
+    CASE 1
+    SAID 1 serial KT2441O3
+    VERDICT affected
+    RECALL handle certain replacement The handle can come off. Stop using the kettle.
+    FORM needs name contact address
+    OK
+    """
+  expect_list("REVIEWS", [])
+
+  expect_end("NEW kt24-i2oo", ["SAID 1 serial KT24I2OO", "VERDICT unaffected"])
+  expect say("NEW KT24-4L23").contains("\nVERDICT unresolved\nREASON no_record ")
+  expect say("NEW KT24-(O)123").contains("\nSAID 1 serial KT24(O)123\nASK #5 ")
+  expect say("NEW KT24-[O-5]123").starts_with("ERR notation ")
+}
+
+fn answer_with_letters_for_digits() {
+  cord = "VERDICT affected\nRECALL cord certain "
+  expect say("NEW KT25-1[O5]00").contains("\nSAID 1 serial KT251[5O]00\nASK #6 ")
+  expect say("ANSWER o").contains("\nSAID 2 #6 O\n{cord}")
+  expect say("TELL #6 0").contains("\nSAID 3 #6 0\n{cord}")
+  expect say("CORRECT 3 #6 I").contains("\nSAID 3 #6 I\nVERDICT unresolved\nREASON contradiction ")
+
+  expect say("NEW KT2?-0700").contains("\nASK model ")
+  expect say("ANSWER K3OO").contains("\nSAID 2 model K3OO\n{cord}")
+}
+
+fn review_a_caller_who_has_become_unreachable() {
+  expect say("NEW ZZ1").starts_with("CASE 7\n")
+  for line in ["CALLER contact 555-0107", "CALL promised x"] { _ = say(line) }
+
+  sign_in("second")
+  _ = send("second", "OPEN 7")
+  for _ in 0..3 { _ = send("second", "CALL missed x") }
+
+  expect say("REVIEWED seen") == now_unreachable and numbers_on("REVIEWS") == [3, 5, 7]
+  _ = say("OPEN 7")
+  expect send("second", "CALL missed x").contains("\nCALL 5 ann missed x\n")
+  expect_end("REVIEWED wrote", ["CALLBACK unreachable", "REVIEW done ann wrote"])
+}
+
+test "callers who say O and I get their verdicts, and then a review crosses a third miss" {
+  with_operator(() => {
+    read_out_letters_for_digits()
+    answer_with_letters_for_digits()
+    review_a_caller_who_has_become_unreachable()
+  })
+}
+
+test "O and I aren't digits in a feature's choice, a position or a case's number" {
+  with_operator(() => {
+    restart_on(kettles_json.replace(`"uk"`, `"110"`))
+    _ = say("NEW KT24*")
+    expect say("TELL plug iio").starts_with("ERR choice ")
+    expect say("TELL #I K").starts_with("ERR topic ")
+    expect say("OPEN I").starts_with("ERR number ")
+  })
+}
+
 // ## Against a plain list of cases
 
 // No unit fits two of these serial numbers.

@@ -3,6 +3,8 @@
 //     7      a character that's clear          (7)   a doubtful guess
 //     [38]   one of these, for certain         ?     one character that can't be read
 //     [2-5]  the same as [2345]                *     a missing stretch of any length, at most once
+//
+// A mark keeps the letter that was typed, though an O allows a 0 too, and an I allows a 1.
 import bytes { Bytes }
 import ./chars { CharSet, Symbol }
 import ./grammar { all_mean, is_in_place, is_mark, pieces, significant_at, stands_for }
@@ -10,6 +12,12 @@ import ./grammar { all_mean, is_in_place, is_mark, pieces, significant_at, stand
 pub type Mark = clear(Symbol) | one_of(CharSet) | doubtful(Symbol) | unreadable
 
 pub spec fn Mark.allows(self, c: u8) -> Bool {
+  @allows_as_typed(c)
+    or (c == '0' and @allows_as_typed('O'))
+    or (c == '1' and @allows_as_typed('I'))
+}
+
+spec fn Mark.allows_as_typed(self, c: u8) -> Bool {
   match self {
     :clear(symbol) => c == symbol
     :one_of(set) => set.has(c)
@@ -21,8 +29,8 @@ pub fn Mark.possible_chars(self) -> CharSet {
   claim every c: Symbol { result.has(c) == @allows(c) }
 
   match self {
-    :clear(symbol) => CharSet.only(symbol)
-    :one_of(set) => set
+    :clear(symbol) => CharSet.only(symbol).with_lookalike_digits()
+    :one_of(set) => set.with_lookalike_digits()
     // A guess rules nothing out, since a wrong one could clear a recalled appliance.
     :doubtful(_) | :unreadable => CharSet.everything()
   }

@@ -22,6 +22,22 @@ test "brackets allow only the characters in them" {
   expect not could_be("K[38b]", "K0")
 }
 
+test "O also allows 0, and I also allows 1, but no other character allows another" {
+  for typed in chars.alphabet.chars {
+    for real in chars.alphabet.chars {
+      fits = typed == real or (typed, real) is ('O', '0') | ('I', '1')
+      for notation in ["{typed}", "[{typed}]", "*{typed.lower_ascii()}"] {
+        expect could_be(notation, "{real}") == fits
+      }
+    }
+  }
+}
+
+test "a span that takes in O or I allows its digit" {
+  expect could_be("[H-J][n-p]", each("10", "IO", "HP"))
+  expect not could_be("[A-HJ-NP-Z]", each("0", "1"))
+}
+
 test "a missing stretch has any length, but the marks on its two sides can't overlap" {
   expect could_be("K1*12", each("K112", "K1X12", "K100012"))
   expect not could_be("K1*12", each("K12", "K1121", "XK112"))

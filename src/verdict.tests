@@ -27,6 +27,23 @@ test "a doubtful character can't clear an appliance" {
   expect outcome("KT24-(8)123") is :asking(_)
 }
 
+test "a letter O or I in the catalog still fits, so a recalled unit that has one isn't cleared" {
+  records = samples.load("""
+    \{"runs": [\{"model": "MI", "first": "KO-10", "last": "KO-29"},
+              \{"model": "M1", "first": "K0-20", "last": "K0-39"}],
+     "recalls": [\{"id": "handle", "remedy": "refund", "advice": "Stop.",
+                  "ranges": [\{"first": "KO-10", "last": "KO-29"}]}]}
+    """)
+  expect assess(records, [:serial(label(each("KO-15", "KO-I5")))]) == :affected([handle])
+  expect assess(records, [:serial(label(each("KO-35", "K0-25")))]) == :unaffected
+  expect assess(records, [:serial(label("K0-15"))]) == :unresolved(:no_record(0))
+
+  either = Answer.serial(label("KO-25"))
+  expect assess(records, [either]) == :asking(:model)
+  expect assess(records, [either, :model(label("M1"))]) == :unaffected
+  expect assess(records, [either, :model(label("MI"))]) == :unresolved(:ambiguous)
+}
+
 test "a recall that covers only some of the matches isn't certain" {
   expect outcome("KT24-4*") == :affected([handle, Notice { recall: "cord", is_certain: false }])
 }
