@@ -27,9 +27,11 @@ pub data RangeEntry { model: Text? = none, first: Text, last: Text }
 
 pub type Digest = [u8; 32]
 
-// A start reassesses the saved cases only if this has changed. So a build that gives the same
-// answers another outcome has to change it too, as by hashing a version number with the file.
-pub fn CatalogFile.digest(self) -> Digest { sha256.sha256(json.encode(self)) }
+// A build that gives the same answers another outcome has to raise this.
+const rules_version = 2
+
+// A start reassesses the saved cases only if this has changed.
+pub fn CatalogFile.digest(self) -> Digest { sha256.sha256("{rules_version} {json.encode(self)}") }
 
 // `place` is a path in the file, such as "runs[2]".
 pub data Mistake { place: Text, problem: Text }

@@ -1462,6 +1462,23 @@ test "O and I aren't digits in a feature's choice, a position or a case's number
   })
 }
 
+// What the last build that took O as just a letter saved on the example catalog, for KT25-1[O5]00
+// with a contact, KT24-41O3 and KT24-2500.
+const lookalike_data = embed "../test/lookalike-data/"
+
+test "an O that an earlier build saved is taken for zero, though the catalog hasn't changed" {
+  with_saved_data(lookalike_data, kettles_json, () => {
+    expect_list("CALLBACKS", ["1 asking #6"])
+    for list in ["REVIEWS", "UNFINISHED"] {
+      expect_list(list, ["1 asking #6", "2 affected handle"])
+    }
+
+    expect_end("OPEN 1", ["CALLBACK due", "WAS unaffected", "REVIEW waiting"])
+    expect_end("OPEN 2", ["CALLBACK unreachable", "WAS unresolved", "REVIEW waiting"])
+    expect say("OPEN 3") == "CASE 3\nSAID 1 serial KT242500\nVERDICT unaffected\nOK"
+  })
+}
+
 // ## Against a plain list of cases
 
 // No unit fits two of these serial numbers.
