@@ -5,7 +5,7 @@ import ./catalog_file { CatalogFile, FeatureEntry, RangeEntry, RecallEntry, RunE
 import ./notation { parse_answer, parse_statement, show_topic }
 import ./samples { kettles, label }
 import ./verdict { Notice }
-import ./worlds { draw_file, draw_uneven_file, pick }
+import ./worlds { draw_file, draw_lookalike_file, draw_uneven_file, pick }
 import ./model { Unit, best_topic, could_settle, settled_by, units_of, weight_settled }
 
 // ## A small world
@@ -59,7 +59,13 @@ fn file_of(batches: [Batch]) -> CatalogFile {
 type Wear = scratched | misread | smudged | legible
 
 // If the label is torn, `tear` gives the two edges of the missing stretch.
-data Caller { unit: u16, wear: [Wear; 6], tear: [u8; 2]?, cannot_tell: List<Subject> }
+data Caller {
+  unit: u16,
+  wear: [Wear; 6],
+  tear: [u8; 2]?,
+  cannot_tell: List<Subject>,
+  says_letters: Bool = false,  // They say O for each zero, and I for each one.
+}
 
 table Subject | topics: Str {
   model       | "model"
@@ -78,8 +84,12 @@ fn Caller.reply(self, unit: Unit, topic: Str) -> Text {
   if @cannot_tell.any(subject => subject.topics.words().has(topic)) {
     "?"
   } else {
-    unit.reply(topic)
+    @say(unit.reply(topic))
   }
+}
+
+fn Caller.say(self, text: Str) -> Text {
+  if @says_letters { text.replace("0", "o").replace("1", "i") } else { text }
 }
 
 fn draw_caller(edit rng: Rng) -> Caller {
@@ -93,6 +103,7 @@ fn draw_caller(edit rng: Rng) -> Caller {
     wear,
     tear: if rng.chance(0.4) { draw_tear(edit rng) } else { none },
     cannot_tell: rng.sample(Subject.all, rng.below(7)),
+    says_letters: rng.chance(0.3),
   }
 }
 
@@ -120,18 +131,18 @@ fn Caller.read_label(self, serial: Str, units: [Unit]) -> Opening {
     if @tear is not none and index == edges[0] { opening.notation += "*" }
     if index == size or edges[0] <= index < edges[1] { continue }
     topic = "#{if index < edges[0] { index + 1 } else { index - size }}"
-    c = serial[index..index + 1]
+    c = @say(serial[index..index + 1])
     if @wear[index] is not :legible { opening.open.push(topic) }
     match @wear[index] {
       :scratched => opening.notation += "?"
       :misread => opening.notation += "(8)"
       :smudged => {
         opening.notation += "[{c}5]"
-        opening.units.retain(unit => unit.reply(topic) == c or unit.reply(topic) == "5")
+        opening.units.retain(unit => unit.fits(topic, c) or unit.fits(topic, "5"))
       }
       :legible => {
         opening.notation += c
-        opening.units.retain(unit => unit.reply(topic) == c)
+        opening.units.retain(unit => unit.fits(topic, c))
       }
     }
   }
@@ -162,6 +173,17 @@ test "every question and verdict agrees with the model if the label is read twic
   for _ in 0..20 {
     caller = Caller { ..draw_caller(edit rng), wear: [:scratched; 6], tear: draw_tear(edit rng) }
     compare_with_model(uneven, caller, second_tear: draw_tear(edit rng))
+  }
+}
+
+test "every question and verdict agrees with the model if the catalog has O and I too" (seed: u64) {
+  set_time_limit(120s)
+  var rng = random.new(seed)
+  file = draw_lookalike_file(edit rng)
+  for _ in 0..5 {
+    caller = draw_caller(edit rng)
+    compare_with_model(file, caller)
+    compare_with_model(file, Caller { ..caller, wear: [:scratched; 6] }, draw_tear(edit rng))
   }
 }
 
@@ -216,7 +238,7 @@ fn compare_with_model(file: CatalogFile, caller: Caller, second_tear: [u8; 2]? =
 
     reply = caller.reply(mine, topic)
     case.add(records, parse_answer(records, asked, reply))
-    units.retain(unit => reply == "?" or unit.reply(topic) == reply)
+    units.retain(unit => reply == "?" or unit.fits(topic, reply))
     open.retain(each => each != topic)
   }
 

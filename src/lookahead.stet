@@ -2,6 +2,7 @@
 // recalled out of 0000 to 1999, neither of the first two digits says anything without the other.
 import ./answers { Topic }
 import ./catalog { Catalog, Lot }
+import ./lookalikes
 import ./matching { Match }
 
 // The search can take exponential time, so it may look at only this many blocks.
@@ -74,6 +75,11 @@ fn are_one_character(topic: Topic, other: Topic, size: Size) -> Bool {
     and position.index_in(size) == other_position.index_in(size)
 }
 
+fn has_digit(block: Match, topic: Topic) -> Bool {
+  shape = block.lot.serials.shape
+  topic is :character(position) and position.index_in(shape.size) is some(at) and shape[at] == '#'
+}
+
 // Returns the blocks that each reply would leave, of a group that gives the `earlier` replies.
 fn Search.split(edit self, group: [Size], topic: Topic, earlier: [Reply]) -> Map<Text, List<Size>> {
   @spend(group.size)
@@ -82,7 +88,9 @@ fn Search.split(edit self, group: [Size], topic: Topic, earlier: [Reply]) -> Map
     block = @blocks[index]
     same = earlier.first_where(reply => are_one_character(topic, reply.topic, block.allowed.size))
     if same is some(reply) {
-      groups.get_or_insert(reply.value, []).push(index)
+      // If the block has a digit there, an earlier O or I stood for it.
+      value = if has_digit(block, topic) { lookalikes.as_digits(reply.value) } else { reply.value }
+      groups.get_or_insert(value, []).push(index)
     } else {
       block.for_each_reply(
         @records,
@@ -90,6 +98,27 @@ fn Search.split(edit self, group: [Size], topic: Topic, earlier: [Reply]) -> Map
         (value, _) => groups.get_or_insert(value, []).push(index),
       )
     }
+  }
+
+  @with_lookalikes(topic, groups)
+}
+
+// Adds to the blocks that give each reply those that give one that it could stand for.
+fn Search.with_lookalikes(
+  edit self,
+  topic: Topic,
+  take groups: Map<Text, List<Size>>,
+) -> Map<Text, List<Size>> {
+  replies = groups.keys()
+  var others = List.filled(replies.size, List<Size>())
+  lookalikes.for_each_pair(topic, replies, (said, meant) => {
+    blocks = groups.get(replies[meant]) else panic("it's one of the keys")
+    @spend(blocks.size)
+    others[said].extend(blocks)
+  })
+
+  for said, blocks in others {
+    if not blocks.is_empty() { groups.get_or_insert(replies[said], []).extend(blocks) }
   }
 
   groups

@@ -23,7 +23,22 @@ pub fn Unit.reply(self, topic: Str) -> Text {
   "{Char(@serial.get(if n > 0 { n - 1 } else { @serial.size + n }) else return "")}"
 }
 
-// The file's serial numbers must have no separators, and be all in one case.
+pub fn Unit.fits(self, topic: Str, reply: Str) -> Bool { meanings(topic, reply).has(@reply(topic)) }
+
+// Except in a feature, an o may be the letter or a zero, and an i may be the letter or a one.
+fn meanings(topic: Str, reply: Str) -> List<Text> {
+  var meant: List<Text> = [reply]
+  if topic != "model" and not topic.starts_with("#") { return meant }
+  for at, c in reply.bytes {
+    if c is not 'o' | 'i' { continue }
+    digit = if c == 'o' { 0 } else { 1 }
+    meant.append(meant.map(text => "{text[..at]}{digit}{text[at + 1..]}"))
+  }
+
+  meant
+}
+
+// The file's serial numbers must have no separators, and be all in lower case.
 pub fn units_of(file: CatalogFile) -> List<Unit> {
   var units = List<Unit>()
   for run in file.runs {
@@ -84,9 +99,15 @@ fn takes_in(range: RangeEntry, model: Str, serial: Str) -> Bool {
 
 // For each unit, whether its replies on these topics would settle the matter.
 pub fn settled_by(units: [Unit], topics: [Text]) -> List<Bool> {
-  rows = units.map(unit => (topics.map(topic => unit.reply(topic)).join(" "), unit.is_recalled()))
-  seen = Set.of(rows)
-  rows.map(((replies, is_recalled)) => not seen.has((replies, not is_recalled)))
+  seen = Set.of(units.map(unit => (topics.map(topic => unit.reply(topic)), unit.is_recalled())))
+  units.map(unit => {
+    var rows: List<List<Text>> = [[]]
+    for topic in topics {
+      rows = meanings(topic, unit.reply(topic)).flat_map(meant => rows.map(row => row + [meant]))
+    }
+
+    not rows.any(row => seen.has((row, not unit.is_recalled())))
+  })
 }
 
 pub fn weight_settled(units: [Unit], topic: Str) -> Int {
@@ -113,13 +134,15 @@ pub fn best_topic(units: [Unit], open: [Text]) -> Text? {
   (try tied.first_where(((_, mixed)) => mixed <= least * (1.0 + 1e-12))).0
 }
 
-// The Gini impurity of what each reply leaves, weighted by how much that is.
+// The Gini impurity of what each reply leaves, weighted by the units that would give it.
 fn mixture(units: [Unit], topic: Str) -> F64 {
   var total = 0.0
-  for _, group in units.group_by(unit => unit.reply(topic)) {
-    weight = group.sum(unit => unit.weight)
-    recalled = group.sum(unit => if unit.is_recalled() { unit.weight } else { 0 })
-    total += F64(recalled * (weight - recalled)) / F64(weight)
+  for reply, group in units.group_by(unit => unit.reply(topic)) {
+    left = units.filter(unit => unit.fits(topic, reply))
+    weight = left.sum(unit => unit.weight)
+    recalled = left.sum(unit => if unit.is_recalled() { unit.weight } else { 0 })
+    impurity = F64(recalled * (weight - recalled)) / F64(weight * weight)
+    total += F64(group.sum(unit => unit.weight)) * impurity
   }
 
   total

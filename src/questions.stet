@@ -3,6 +3,7 @@ import ./answers { Answer, Position, Topic }
 import ./catalog { Catalog, Run }
 import ./chars
 import ./lookahead
+import ./lookalikes
 import ./matching { Match }
 import ./reading { Mark }
 
@@ -146,6 +147,8 @@ fn first_alike(scores: [F64], score: F64) -> F64 {
 
 data Tally { recalled: F64 = 0.0, safe: F64 = 0.0 }
 
+fn Tally.units(self) -> F64 { @recalled + @safe }
+
 // If a run was made in two colours and the caller has named one, about half of its units are left.
 fn share_with_features(run: Run, said: [Answer]) -> F64 {
   var share = 1.0
@@ -170,11 +173,19 @@ fn weigh(records: Catalog, matches: [Match], shares: [F64], topic: Topic) -> Spl
     })
   }
 
+  // For each reply, the units whose owners would give it, and the units that it would leave.
+  giving = tallies.values()
+  var leaving = copy giving
+  lookalikes.for_each_pair(topic, tallies.keys(), (said, meant) => {
+    leaving[said].recalled += giving[meant].recalled
+    leaving[said].safe += giving[meant].safe
+  })
+
   var split = Split { topic, replies: tallies.size, settled: 0.0, confusion: 0.0 }
-  for _, tally in tallies {
-    units = tally.recalled + tally.safe
-    if tally.recalled == 0.0 or tally.safe == 0.0 { split.settled += units }
-    split.confusion += tally.recalled * tally.safe / units
+  for index, left in leaving {
+    units = giving[index].units()
+    if left.recalled == 0.0 or left.safe == 0.0 { split.settled += units }
+    split.confusion += left.recalled * left.safe / left.units() * (units / left.units())
   }
 
   split

@@ -124,3 +124,35 @@ test "two replies that differ rule out the serial numbers in which they're one c
   expect question(records, "0?*", [:serial(label("*??")), :unknown(:model), no_last_digit]) is "#2"
     | "#-2"
 }
+
+// A's units are recalled, and B's aren't.
+fn with_a_run_of(first: Str, last: Str) -> Catalog {
+  load("""
+    \{"runs": [\{"model": "A", "first": "00", "last": "09"},
+              \{"model": "B", "first": "00", "last": "09"},
+              \{"model": "B", "first": "{first}", "last": "{last}"}],
+     "recalls": [\{"id": "r", "remedy": "refund", "advice": "Stop.",
+                  "ranges": [\{"model": "A", "first": "00", "last": "09"}]}]}
+    """)
+}
+
+test "a character isn't asked for if only an O would settle it, since that may be a zero" {
+  expect question(with_a_run_of("X0", "X9"), "??", [:unknown(:model)]) == "#1"
+  expect question(with_a_run_of("O0", "O9"), "??", [:unknown(:model)]) == "none"
+}
+
+test "an O and a 0 for one character, counted from both ends, leave the units that have a zero" {
+  // If they ruled out 000 to 009, they'd seem to settle it for 00.
+  records = load("""
+    \{"runs": [\{"model": "A", "first": "00", "last": "00"},
+              \{"model": "A", "first": "000", "last": "009"},
+              \{"model": "B", "first": "000", "last": "009"},
+              \{"model": "B", "first": "0O0", "last": "0O9"}],
+     "recalls": [\{"id": "r", "remedy": "refund", "advice": "Stop.",
+                  "ranges": [\{"model": "A", "first": "00", "last": "00"},
+                             \{"model": "A", "first": "000", "last": "009"}]}]}
+    """)
+  no_last_digit = Answer.unknown(:character(:from_end(1)))
+  said: List<Answer> = [:serial(label("*??")), :unknown(:model), no_last_digit]
+  expect question(records, "0?*", said) == "none"
+}

@@ -49,6 +49,27 @@ pub fn draw_uneven_file(edit rng: Rng) -> CatalogFile {
   file
 }
 
+// Has an o or an i in some serial numbers and models just where others have a zero or a one.
+pub fn draw_lookalike_file(edit rng: Rng) -> CatalogFile {
+  var file = CatalogFile { runs: [], recalls: [] }
+  for index in 0..rng.between(3, 7) {
+    shape = pick(edit rng, ["###", "###", "o##", "i##", "#o#", "#i#", "oi#", "##o", "##", "o#"])
+    model = pick(edit rng, ["m10", "mi0", "m1o", "mio"])
+    first = rng.below(2)
+    last = rng.between(first, if shape.count("#") == 1 { 9 } else { 25 })
+    file.runs.push(RunEntry { model, first: spell(shape, first), last: spell(shape, last) })
+    if rng.chance(0.4) { continue }
+
+    from = if rng.chance(0.5) { first } else { rng.between(first, last) }
+    ranges: List<RangeEntry> = [
+      RangeEntry { model, first: spell(shape, from), last: spell(shape, last) },
+    ]
+    file.recalls.push(RecallEntry { id: "r{index}", remedy: "refund", advice: "Stop.", ranges })
+  }
+
+  file
+}
+
 fn draw_run(edit rng: Rng, shape: Str) -> RunEntry {
   round_number = 10.pow(shape.count("#") - 1) * rng.between(1, 2)
   first = round_number - rng.between(-10, 60)

@@ -1,0 +1,30 @@
+// A reply that has an O or an I also fits the units that have a 0 or a 1 in its place. So if the
+// catalog has both, it leaves more units than those whose owners would give it.
+import ./answers { Topic }
+
+pub fn as_digits(reply: Str) -> Text { reply.replace("O", "0").replace("I", "1") }
+
+// Visits the index of each reply with that of each other reply that it could stand for.
+pub fn for_each_pair<E>(topic: Topic, replies: [Text], visit: fn(Size, Size) fails E) {
+  if topic is :feature(_) or replies.all(reply => letter_places(reply) == 0) { return }
+  places = replies.map(reply => letter_places(reply))
+  indexes: List<Size> = List.filled_by(replies.size, index => index)
+  for _, alike in indexes.group_by(index => as_digits(replies[index])) {
+    for said in alike {
+      for meant in alike {
+        // A digit never stands for a letter.
+        if meant != said and (places[meant] & ~places[said]) == 0 { visit(said, meant) }
+      }
+    }
+  }
+}
+
+// Has a bit set for each O or I in a model or a character.
+fn letter_places(reply: Str) -> u64 {
+  var places: u64 = 0
+  for at, c in reply.bytes {
+    if c is 'O' | 'I' { places |= u64(1) << at }
+  }
+
+  places
+}
