@@ -61,6 +61,15 @@ pub spec fn Answer.is_true_of(self, run: Run, serial: [u8]) -> Bool {
   }
 }
 
+// Whether this is the `exact` answer, except that it may have O for any zero and I for any one.
+pub spec fn Answer.is_said_for(self, exact: Answer) -> Bool {
+  match (self, exact) {
+    (:serial(said), :serial(label)) | (:model(said), :model(label)) => said.is_said_for(label)
+    (:character(at, said), :character(position, mark)) => at == position and said.is_said_for(mark)
+    else => self == exact
+  }
+}
+
 // A run may have been made in two colours, but one appliance can't have both.
 pub spec fn has_one_choice_each(said: [Answer]) -> Bool {
   every answer in said {

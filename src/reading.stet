@@ -25,6 +25,20 @@ spec fn Mark.allows_as_typed(self, c: u8) -> Bool {
   }
 }
 
+// Whether this is the `exact` mark, except that it may have O for a zero and I for a one.
+pub spec fn Mark.is_said_for(self, exact: Mark) -> Bool {
+  match (self, exact) {
+    (:clear(said), :clear(c)) | (:doubtful(said), :doubtful(c)) =>
+      said == c or (said == 'O' and c == '0') or (said == 'I' and c == '1')
+    (:one_of(said), :one_of(set)) => every c: u8 {
+      if set.has(c) {
+        said.has(c) or (said.has('O') and c == '0') or (said.has('I') and c == '1')
+      }
+    }
+    else => self == exact
+  }
+}
+
 pub fn Mark.possible_chars(self) -> CharSet {
   claim every c: Symbol { result.has(c) == @allows(c) }
 
@@ -60,6 +74,14 @@ pub spec fn Reading.describes(self, text: [u8]) -> Bool {
   (tail_start == @head.size or (@is_torn and tail_start > @head.size))
     and every index, mark in @head { mark.allows(text[index]) }
     and every index, mark in @tail { mark.allows(text[tail_start + index]) }
+}
+
+pub spec fn Reading.is_said_for(self, exact: Reading) -> Bool {
+  @is_torn == exact.is_torn and are_said_for(@head, exact.head) and are_said_for(@tail, exact.tail)
+}
+
+spec fn are_said_for(said: [Mark], exact: [Mark]) -> Bool {
+  said.size == exact.size and every at, mark in said { mark.is_said_for(exact[at]) }
 }
 
 pub fn Reading.fits_size(self, size: Size) -> Bool {

@@ -66,6 +66,7 @@ spec fn announces(line: Str, notice: Notice, records: Catalog) -> Bool {
 // The case must have been assessed against this catalog.
 pub fn show_case(records: Catalog, id: CaseId, case: Case) -> List<Text> {
   claim are_about(result, records, id, case)
+  claim if case.is_unreachable() { result.has("CALLBACK unreachable") }
   claim if case.overturned is some(earlier) {
     result.last() == "REVIEW waiting" and result.get(result.size - 2) == show_overturned(earlier)
   }
@@ -167,6 +168,7 @@ fn show_details(form: Form) -> List<Text> {
 
 fn show_calls(case: Case) -> List<Text> {
   claim have_no_outcome(result)
+  claim if case.is_unreachable() { result.has("CALLBACK unreachable") }
 
   var lines = List<Text>()
   for index, call in case.calls.latest {

@@ -233,5 +233,6 @@ spec fn Session.shows(self, records: Catalog, id: CaseId, case: Case, lines: [Te
     and @seen == case.said
     and @seen_contact == case.form.contact
     and @seen_unreachable == case.is_unreachable()
+    and (not @seen_unreachable or lines.has("CALLBACK unreachable"))
     and if case.outcome is :asking(topic) { @question == topic } else { @question is none }
 }

@@ -1,6 +1,6 @@
 // Decides where a case stands, from nothing but the catalog and the answers as they are now.
 import ./answers { Answer, Topic, has_one_choice_each }
-import ./catalog { Catalog, Run }
+import ./catalog { Catalog, Run, is_recalled }
 import ./matching { Match, are_matches, could_be, could_be_one, could_be_under, find_matches }
 import ./questions { is_open, next_question }
 import ./serials { spelled }
@@ -124,6 +124,29 @@ pub proof fn remedy_suits_the_unit(records: Catalog, said: [Answer], run: Run, n
           range.covers(run, number) and records.recalls.get(range.recall)?.id == notice.recall
         }
       }
+    }
+  }
+}
+
+// A caller who says O for any of their zeros, or I for any of their ones, still has their own unit
+// among those that fit. So they never get the wrong verdict for it, or hear that nothing fits.
+pub proof fn letters_for_digits_keep_the_unit(
+  records: Catalog,
+  said: [Answer],
+  exact: [Answer],
+  run: Run,
+  number: Int,
+) {
+  require records.runs.has(run), could_be(exact, run, number)
+  require said.size == exact.size, every at, answer in said { answer.is_said_for(exact[at]) }
+
+  claim could_be(said, run, number)
+  claim if assess(records, said) returns outcome {
+    match outcome {
+      :affected(_) => is_recalled(run, number, records.ranges)
+      :unaffected => not is_recalled(run, number, records.ranges)
+      :unresolved(reason) => reason is :ambiguous
+      :asking(_) => true
     }
   }
 }
