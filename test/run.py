@@ -95,6 +95,8 @@ def make_hard_calls():
         operator.expect("NEW *???", "ASK")
     with timed("only the batch is left"):
         operator.expect(f"NEW {LETTERS}0007*", "REASON ambiguous")
+    with timed("every digit is read as a letter"):
+        operator.expect(f"NEW {LETTERS}OOOI{'OI' * 7}", "VERDICT unaffected")
     with timed("a hundred answers"):
         operator.expect(f"NEW {LETTERS}????7*", "VERDICT unaffected")
         for n in range(98):
