@@ -14,7 +14,7 @@
 8. A span gets the same reply as typing out each of its characters in the brackets.
 9. What I type in brackets is either refused, or keeps every character that it names or spans as a possibility.
 10. Unless my appliance is unaffected or my case has been reviewed, it's on REVIEWS, FORMS or UNFINISHED.
-11. What a list says of a case is what I'd see if I opened it. So a build that changes how outcomes or questions are chosen must also change `CatalogFile.digest`, to have the saved cases reassessed.
+11. What a list says of a case is what I'd see if I opened it. So a build that changes how outcomes or questions are chosen must also raise `catalog_file.rules_version`, to have the saved cases reassessed.
 12. If a changed catalog changes my verdict or my recalls, my case waits for review until someone has reviewed it.
 13. Once I'm owed a call, I stay owed until an operator who has seen my present verdict records reaching me.
 14. While I'm owed a call, my case is on CALLBACKS or REVIEWS, unless it has been reviewed since it became unreachable.
@@ -32,7 +32,7 @@
 - A case that an earlier build saved is compared with the outcome that it was last saved with. If that build's OPEN had already changed its verdict, it gets no WAS line for that, and is owed no call.
 - Only units in a production run count, so an exact serial number outside every run is unresolved, and a recalled one that's in no run doesn't stop an all-clear. A recalled range that touches no run is refused, and the server won't start.
 - The best question is the one whose answer would settle the case for the most units. If none would alone, it's one of a set that would together, with none to spare. Ties go to the question that leaves the units least mixed, and then to the model, the features and the characters from left to right. Scores that agree to 11 digits are tied.
-- Rule 5 has one exception. If the search for such a set runs out of steps, the hotline asks a question that only narrows the units down. That can happen if a label fits a few hundred partly recalled runs, or if two readings count about six unclear characters from both ends and fit serial numbers of several lengths.
+- Rule 5 has one exception. If the search for such a set runs out of steps, the hotline asks a question that only narrows the units down. That can happen if a label fits a few hundred partly recalled runs, or very many models that differ only in O for 0 or I for 1, or if two readings count about six unclear characters from both ends and fit serial numbers of several lengths.
 - A topic isn't asked about once it has an answer, even a partial one or "can't tell". Nor is a clear character or a missing stretch. `#5` and `#-4` are two topics even if they're one character, so with two readings a caller who can't tell one may be asked the other.
 - A second answer on a topic is added to the first, and has to agree with it. Only CORRECT replaces one. A case holds 100 answers.
 - Answers that each fit some unit, but no unit together, count as contradictory.

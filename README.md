@@ -59,6 +59,8 @@ A serial number or a model is typed with these marks. Case and spaces are ignore
 
 A span runs between two digits or two letters, and its first end may not come after its second. Spans and single characters can be mixed, so `[0-27]` is 0, 1, 2 or 7, and `[3/8]` is 3 or 8. Any other hyphen in square brackets is refused, as are two spans that share an end (`[1-3-5]`) and any full stop.
 
+**O is taken for 0, and I for 1,** in any answer about the serial number, one of its characters or the model. That holds in square brackets too, even within a span. So `KT24-41O3` finds KT24-4103, and its SAID line still shows the O. No other letter is taken for a digit, and as the end of a span they're still letters, so `[O-5]` is refused. If the catalog really has an O or an I there, the letter fits that unit as well.
+
 | Command | What it does |
 |-|-|
 | `LOGIN token` | Has to come first, or the connection is closed |
@@ -74,7 +76,7 @@ A span runs between two digits or two letters, and its first end may not come af
 | `CALL reached note` | Records that we spoke to the caller, who may have rung us |
 | `OPEN case` | Takes up a case again |
 | `REVIEWS [after]` | Lists the cases that are waiting for review |
-| `REVIEWED note` | Takes this case off that list, unless its answers have changed since you were shown them |
+| `REVIEWED note` | Takes this case off that list, unless its answers have changed, or it has become unreachable, since you were last shown it |
 | `FORMS [after]` | Lists the affected cases whose forms are submitted |
 | `UNFINISHED [after]` | Lists the cases that have a question waiting, or are affected and have no submitted form, even if the call is still going on or the case has been reviewed |
 | `CALLBACKS [after]` | Lists the cases that are owed a call, unless they're unreachable |
@@ -99,7 +101,7 @@ A case has one name and one contact, which are also its form's, even if that's s
 
 A call becomes owed by `CALL promised`, and each time a changed catalog changes the case's verdict or its set of recalls. Only `CALL reached` ends that, and only if no question is waiting. It doesn't count as a review.
 
-A case that's owed a call shows `CALLBACK unreachable` if it has no contact or at least three misses, and otherwise `CALLBACK due`. The misses go back to zero on `promised`, on `reached`, on another such change of catalog, and when the contact changes. An unreachable case waits for review, and becoming unreachable lapses an earlier review's note. REVIEWED takes it off REVIEWS, and leaves it unreachable.
+A case that's owed a call shows `CALLBACK unreachable` if it has no contact or at least three misses, and otherwise `CALLBACK due`. The misses go back to zero on `promised`, on `reached`, on another such change of catalog, and when the contact changes. An unreachable case waits for review, and becoming unreachable lapses an earlier review's note. REVIEWED takes it off REVIEWS, and leaves it unreachable. If it wasn't unreachable when you were last shown it, and no other refusal applies, you get `ERR changed` and have to OPEN it again.
 
 CALLER and CALL get the first of these refusals that applies:
 
@@ -138,7 +140,7 @@ A case waits for review, and is owed a call, if that changes its verdict or its 
 | The largest | 5,000 mostly readable labels and 8 unreadable ones | 14 s | 0.2 s |
 | The largest | 64 wholly unreadable labels | 30 s, and 640 MB | 0.2 s |
 
-A slow disk adds to that, since up to 64 changed cases share a sync. Any edit to the catalog counts as a change, other than to its spacing, and so does the first start on cases that a build from before the WAS line saved. If such a start is cut short, what it saved stands, and the next one goes through all the cases again.
+A slow disk adds to that, since up to 64 changed cases share a sync. Any edit to the catalog counts as a change, other than to its spacing, and so does the first start on cases that a build from before O and I were taken for digits saved. So their answers go by that rule too, with a WAS line and a call owed if it changes the verdict or the recalls. If such a start is cut short, what it saved stands, and the next one goes through all the cases again.
 
 A case that a build from before CALL saved with a WAS line is owed a call too. Those builds can't open the data once this one has saved a case, as a start may, so back it up first if you may go back.
 
@@ -150,6 +152,7 @@ These hold for any catalog, any saved cases and anything that an operator types.
 
 - It's unaffected exactly when some unit on record fits all the answers and no recalled unit does. So true answers about a recalled unit on record never clear it.
 - It's affected exactly when some unit fits and all that fit are recalled.
+- A unit that fits the answers still fits if any of their zeros are given as O, or any of their ones as I. So that never gets it the opposite verdict, `no_record` or `contradiction`.
 - If no unit fits, as when two answers contradict each other, it's unresolved. An unresolved case is marked for review when it's new, and again whenever its answers or its outcome change.
 - An affected case names exactly the recalls that cover a unit that fits, and one is certain exactly when it covers them all. So an affected caller whose answers are true of a unit on record hears of each of its recalls, and no other is called certain.
 - A question is asked only while both recalled and other units fit. It's about the model, a feature or a character that a reading marked as unclear, and never about a topic that has an answer.
@@ -166,7 +169,7 @@ These hold for any catalog, any saved cases and anything that an operator types.
 - TELL and ANSWER add one answer to the current case. `CORRECT n` replaces just its answer n. The form stays as it was, and any review lapses.
 - The outcome that's saved and shown is worked out from the case's answers as they now are, so a correction gives the same outcome as a case that had those answers from the start. Only REVIEWED, CALLER and CALL keep the outcome that was saved.
 - A change is made to the case as it's stored at that moment, so it keeps whatever else another operator has changed. If two correct the same answer or fill in the same field, the later one stands. The reply is made only once the store has the case.
-- A review is saved only if the case has just the answers that its operator was last shown.
+- A review is saved only if the case has just the answers that its operator was last shown. If the case is unreachable, that reply must also have had `CALLBACK unreachable`.
 - A reply's CASE and SAID lines number that case and its answers. Its ASK, VERDICT and RECALL lines give that case's outcome and no other, with the catalog's remedy for each recall.
 - A form can be filled in exactly when the appliance is affected, and submitted exactly when it's also complete and hasn't been submitted before. FORM changes just the field that it names.
 - No command removes a case, drops an answer, empties a field or undoes a submission.
@@ -195,13 +198,13 @@ These hold for any catalog, any saved cases and anything that an operator types.
 
 ## What's only tested
 
-- That each question could settle the case and is the best one, how ties go, and that none is left when the hotline gives up. Whole calls are compared with a model that lists every unit, in catalogs of up to ten runs, five digits, three features and four overlapping recalls, with the label read once or twice. Where no question would settle the case alone, the model accepts any that could with others. NOTES.md has the one exception.
+- That each question could settle the case and is the best one, how ties go, and that none is left when the hotline gives up. Whole calls are compared with a model that lists every unit, in catalogs of up to ten runs, five digits, three features and four overlapping recalls, with the label read once or twice. Some callers say O and I for digits, and some catalogs have those letters. Where no question would settle the case alone, the model accepts any that could with others. NOTES.md has the one exception.
 - Which answers are blamed for a contradiction, and that recalls are named once each and in the catalog's order. These are compared with the same model.
 - That valid commands are accepted, and which refusal the others get. Two operators' commands are compared with a plain list of cases.
 - That the lists say what OPEN would, after any series of restarts. The same plain list is restarted on five catalogs.
-- That a start which is cut short loses nothing, and that an earlier build's saved cases open, are reassessed, and are owed a call if they have a WAS line.
+- That a start which is cut short loses nothing, and that an earlier build's saved cases open, are reassessed even on the same catalog, and are owed a call if they have a WAS line.
 - That a whole reply to a span is the same as one to its characters typed out, and that a SAID line means what was saved.
-- The rest of a reply's wording, including how it spells topics and answers, its FORM, CALLER, CALL, CALLBACK, WAS and REVIEW lines and an ITEM's summary, and that outside text can't start a line of its own.
+- The rest of a reply's wording, including how it spells topics and answers, its FORM, CALLER, CALL, `CALLBACK due`, WAS and REVIEW lines and an ITEM's summary, and that outside text can't start a line of its own.
 - Reading the catalog's JSON, and which catalogs are refused.
 - Checking tokens, the limits on a connection, operators acting at once, and that what was confirmed survives a crash, a power failure or a bad disk.
 
