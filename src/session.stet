@@ -205,11 +205,10 @@ spec fn Session.asks_for(self, request: Request, change: Edit) -> Bool {
       and call.note == note
       and seen == @seen
       and seen_contact == @seen_contact
-    (:reviewed(note), :mark_reviewed(review, seen, seen_unreachable)) => review.operator
-        == @operator
-      and review.note == note
-      and seen == @seen
+    (:reviewed(note), :mark_reviewed(review, seen, seen_unreachable)) => seen == @seen
       and seen_unreachable == @seen_unreachable
+      and review.operator == @operator
+      and review.note == note
     else => false
   }
 }
