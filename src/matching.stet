@@ -96,27 +96,36 @@ pub fn find_matches(records: Catalog, said: [Answer]) -> List<Match> {
   }
 
   if said.any(answer => said.any(other => answer.clashes_with(other))) { return [] }
-  var matches = List<Match>()
+  var matches = List<Match>(), allowed = List<CharSet>()
   for index in 0..records.runs.size {
+    invariant sums_up(allowed, said, allowed.size)
     invariant every found in matches { found.is_sound(records, said) }
     invariant every done in 0..index { miss_nothing(matches, records, done, said) }
 
-    matches.append(matches_in_run(records, index, said))
+    matches.append(matches_in_run(records, index, said, edit allowed))
   }
 
   matches
 }
 
-fn matches_in_run(records: Catalog, index: Size, said: [Answer]) -> List<Match> {
+// `allowed` is kept from one run to the next, since it depends only on the serial numbers' size.
+fn matches_in_run(
+  records: Catalog,
+  index: Size,
+  said: [Answer],
+  edit allowed: List<CharSet>,
+) -> List<Match> {
   require index < records.runs.size
-  proved require has_one_choice_each(said)
+  proved require has_one_choice_each(said), sums_up(allowed, said, allowed.size)
 
+  claim sums_up(allowed, said, allowed.size)
   claim every found in result { found.is_sound(records, said) }
   claim miss_nothing(result, records, index, said)
 
   run = records.runs[index]
   if not said.all(answer => answer.admits(run)) { return [] }
-  allowed = allowed_chars(said, run.serials.shape.size)
+  size = run.serials.shape.size
+  if allowed.size != size { allowed = allowed_chars(said, size) }
   prove every number in run.serials.first..=run.serials.last {
     could_be(said, run, number) == is_allowed(spelled(run.serials.shape, number), allowed)
   } by {
