@@ -146,13 +146,13 @@ A case that a build from before CALL saved with a WAS line is owed a call too. T
 
 ## What's proved
 
-These hold for any catalog, any saved cases and anything that an operator types.
+These hold for any catalog, any saved cases and anything that an operator types. A unit is *on record* if it's in one of the catalog's runs, and only those units can fit. A case's *outcome* is its verdict, with its recalls or its reason, or else the question that's waiting.
 
 **The verdict**
 
 - It's unaffected exactly when some unit on record fits all the answers and no recalled unit does. So true answers about a recalled unit on record never clear it.
 - It's affected exactly when some unit fits and all that fit are recalled.
-- A unit that fits the answers still fits if any of their zeros are given as O, or any of their ones as I. So that never gets it the opposite verdict, `no_record` or `contradiction`.
+- Saying O for 0, or I for 1, in a serial number, a character or a model never rules out a unit that would otherwise fit. So it never gets that unit a wrong verdict, `no_record` or `contradiction`. This doesn't apply to answers about features.
 - If no unit fits, as when two answers contradict each other, it's unresolved. An unresolved case is marked for review when it's new, and again whenever its answers or its outcome change.
 - An affected case names exactly the recalls that cover a unit that fits, and one is certain exactly when it covers them all. So an affected caller whose answers are true of a unit on record hears of each of its recalls, and no other is called certain.
 - A question is asked only while both recalled and other units fit. It's about the model, a feature or a character that a reading marked as unclear, and never about a topic that has an answer.
@@ -169,31 +169,42 @@ These hold for any catalog, any saved cases and anything that an operator types.
 - TELL and ANSWER add one answer to the current case. `CORRECT n` replaces just its answer n. The form stays as it was, and any review lapses.
 - The outcome that's saved and shown is worked out from the case's answers as they now are, so a correction gives the same outcome as a case that had those answers from the start. Only REVIEWED, CALLER and CALL keep the outcome that was saved.
 - A change is made to the case as it's stored at that moment, so it keeps whatever else another operator has changed. If two correct the same answer or fill in the same field, the later one stands. The reply is made only once the store has the case.
-- A review is saved only if the case has just the answers that its operator was last shown. If the case is unreachable, that reply must also have had `CALLBACK unreachable`.
+- A review is saved only if the case has just the answers that this connection was last shown. An unreachable case must also have been shown then as `CALLBACK unreachable`.
 - A reply's CASE and SAID lines number that case and its answers. Its ASK, VERDICT and RECALL lines give that case's outcome and no other, with the catalog's remedy for each recall.
-- A form can be filled in exactly when the appliance is affected, and submitted exactly when it's also complete and hasn't been submitted before. FORM changes just the field that it names.
-- No command removes a case, drops an answer, empties a field or undoes a submission.
-- REVIEWS holds exactly the cases without a review that are unresolved, that have a WAS line, that are unreachable, or whose recalls aren't those that their form was submitted for. FORMS holds exactly the affected cases with a submitted form. UNFINISHED holds exactly the other affected cases and those with a question waiting. Every case is on one of them, unless it's unaffected or has a review. CALLBACKS holds exactly the cases that are due. The lists go by each case's saved outcome. A page has the first 100 after the number given, and MORE if there are others.
+- FORM is accepted exactly when the appliance is affected, and changes just the field that it names. SUBMIT is accepted exactly when the form is also complete and hasn't been submitted before.
+- No command removes a case, empties a field or undoes a submission, and none drops an answer, other than the one that CORRECT replaces.
+
+**The lists**
+
+- REVIEWS holds exactly the cases without a review that are unresolved, that have a WAS line, that are unreachable, or whose recalls aren't those that their form was submitted for.
+- FORMS holds exactly the affected cases with a submitted form.
+- UNFINISHED holds exactly the other affected cases and those with a question waiting.
+- Every case is on one of those three, unless it's unaffected or has a review.
+- CALLBACKS holds exactly the cases that are owed a call and aren't unreachable.
+- The lists go by each case's saved outcome. A page has the next cases after the number given, in order and with none skipped, and MORE if there are others. That a page holds 100 is only tested.
 
 **Calling back**
 
-- A case becomes owed a call by a promise, or a reassessment that changes its verdict or its recalls, and by no other command. It stays owed until `CALL reached` is saved with no question waiting, from a connection that was last shown its present answers and contact.
+- A case becomes owed a call only by a promise, or when reassessing it against the catalog changes its verdict or its recalls. It stays owed until `CALL reached` is saved with no question waiting, from a connection that was last shown its present answers and contact.
 - A case that's owed a call is on CALLBACKS or REVIEWS, unless it has been reviewed since it became unreachable.
-- CALLER and CALL change no answer or outcome, and submit no form. CALLER changes just the field that it names.
+- CALLER and CALL change no answer or outcome, and submit no form. CALLER changes just the name or the contact, which are the form's too, whatever the verdict.
 - A CALL is accepted exactly when none of `no_call`, `no_contact` and `changed` applies. It adds one entry with its operator, kind and note, and drops only what's older than the latest 20. No other command touches the entries.
 - Misses are counted and go back to zero just as described above.
 
 **A changed catalog**
 
-- No command runs until a start has found this catalog's digest in the store, or has reassessed every case, saved those that changed, and then saved the digest. A start that finds the digest saves nothing, and any other removes the old one before it touches a case.
-- Reassessing keeps a case's answers and form. If it changes the verdict or the set of recalls, the case waits for review and keeps its old outcome, unless it's keeping one already. Nothing else makes a case keep one, and only REVIEWED changes what's kept.
-- A case that's keeping an old outcome ends its reply with its WAS line and `REVIEW waiting`.
+The server saves a *digest*, or fingerprint, of the catalog that its cases go by.
+
+- A start that finds this catalog's digest saves nothing.
+- Any other start removes the old digest, reassesses every case, saves those that changed and then saves the new digest. No command runs until it has.
+- Reassessing keeps a case's answers and form. If it changes the verdict or the set of recalls, the case takes the new outcome, waits for review and remembers the old one for its WAS line. Nothing else makes a case remember one.
+- Until REVIEWED, such a case remembers the first outcome that was overturned, and its reply ends with its WAS line and `REVIEW waiting`.
 
 ### Where the proofs stop
 
-- They don't show that a request finishes without a panic, or that a valid one is carried out. They cover what's saved, and the reply to a request that succeeds. Where they say "exactly when" something is accepted, that's of the label's parser and of the case, and the server may still fail to save it.
-- They take the store's word that it keeps what it's given, and that its index has each case under the lists that it was filed under.
-- Each is about one run of the server, so they don't show that a digest from an earlier run means that the cases go by this catalog, or that the digest changes when the catalog does. That an operator who has seen a case's answers has seen its verdict rests on those.
+- They don't show that a request finishes without a panic, or that a valid one is carried out. They cover what's saved, and the reply to a request that succeeds. So even where they say "accepted exactly when", a command may still be refused for its field or its text, for having no current case, or because it can't be saved.
+- They take the store's word that it keeps what it's given, and that its index has each case under the lists that it was filed under. They don't cover converting a case that an earlier build saved.
+- They don't show that a restart always notices a changed catalog, or a build with new rules such as the one for O and I. If it didn't, the lists would give old verdicts, and no call would be owed for a new one until its case was opened. That an operator who has seen a case's answers has seen its present verdict rests on this too.
 - They end at a reply's lines, before those are joined and sent.
 
 ## What's only tested
@@ -204,7 +215,7 @@ These hold for any catalog, any saved cases and anything that an operator types.
 - That the lists say what OPEN would, after any series of restarts. The same plain list is restarted on five catalogs.
 - That a start which is cut short loses nothing, and that an earlier build's saved cases open, are reassessed even on the same catalog, and are owed a call if they have a WAS line.
 - That a whole reply to a span is the same as one to its characters typed out, and that a SAID line means what was saved.
-- The rest of a reply's wording, including how it spells topics and answers, its FORM, CALLER, CALL, `CALLBACK due`, WAS and REVIEW lines and an ITEM's summary, and that outside text can't start a line of its own.
+- The rest of a reply's wording, including how it spells topics and answers, its REASON, FORM, CALLER, CALL, `CALLBACK due`, WAS and REVIEW lines and an ITEM's summary, and that outside text can't start a line of its own.
 - Reading the catalog's JSON, and which catalogs are refused.
 - Checking tokens, the limits on a connection, operators acting at once, and that what was confirmed survives a crash, a power failure or a bad disk.
 
