@@ -27,3 +27,29 @@ README.md or NOTES.md allows each of these, but each could hurt a caller. The wo
 7. **Questions that can't settle a case are asked on smaller catalogs than NOTES.md describes.** Take 20 features of 10 choices, and 15 runs of 1,000 units from K000000 on, with units 200 to 499 of each recalled. For feature j, run i has every choice but number (i + j) mod 10. No answers could settle `NEW K*`, yet a caller who can't tell is asked 14 questions. Is that acceptable? If so, rule 5's exception should name many features too.
 8. **A slip in the catalog makes work that undoing it doesn't remove.** Renaming `colour` to `color` made a cleared case with a colour answer unresolved and owed a call. Starts on a changed catalog that were killed, followed by one on the old catalog, left 2,634 cleared cases on REVIEWS. Is a way to preview a new catalog wanted?
 9. **One appliance can get two remedies.** Two cases for KT24-4103, with the same name and contact, both submit, and FORMS lists both with no hint of a repeat. Should the second go to review?
+
+## 2027-01-08, a second review, at fabf08e
+
+**No bug found.**
+
+### What was tried
+All of it was on the built server, over TCP, where the review above hadn't looked.
+
+- About 90,000 random commands from three operators taking turns, against a new model of the forms, reviews, calls, refusals and lists. They ran across 480 starts on five catalogs, with kills and clean stops between. All agreed.
+- About 2,800 truthful calls on 12 catalogs, with up to 10,000 runs, week codes, 18-digit numbers, or 10,000 single units recalled from one run. None got a wrong verdict or missed a recall. The slowest reply took 4.5 s, and some took 2 s with only 500 runs.
+- Input that was built to be slow. A contradiction among 10 of 99 answers took 5.2 s on 10,000 runs. A vague label took 7.5 s on five runs with 20 features of 50 choices.
+- Going back to an earlier build, and forward again. Cases that 6474fa9 saved in between were reassessed, and 4074d43 refused the data.
+- 45,000 long notes and then a kill, a store that fills the memory limit, and a shutdown during a slow answer. Nothing confirmed was lost.
+- Paging through 1,000 cases while another operator reviewed them, and 600 commands sent at once before a half-close.
+- Ordinary words in answers, invisible and Persian text in forms, and models that are spelt almost alike.
+
+### For the owner to decide
+README.md or NOTES.md allows each of these too. The worst come first, the numbers go on from the list above, and the catalog is the example unless another is given.
+
+10. **A word in square brackets can clear a recalled kettle.** KT24-3103 and KT24-4103 are recalled, but `NEW KT24-[illegible]103` is unaffected, with no question or review, since its I counts as a 1. So is the same label with `[worn]`, `[missing]`, `[unknown]`, `[not 2]` or `[2 to 5]`, and so is `ANSWER [unknown]` after `NEW KT24-?103`. Before O and I were taken for digits, `[illegible]` was `no_record` and went to review. A case saved that way with a contact is now on CALLBACKS as `unaffected`, as well as on REVIEWS. The ticket says to refuse nothing new. Should brackets that look like words be refused?
+11. **A run with a misspelt model drops out of its recall.** Split KT24-4000 to KT24-4999 off the first run, and give it the model `K2OO`. The server starts with no warning about it, and the fully readable `NEW KT24-4103` is unaffected, though it's in the handle recall's range. Should a range that names one model, and takes in units of another, get a warning?
+12. **CORRECT with the wrong number can erase the serial number and clear the case.** Send `NEW KT24-4103`, `TELL colour ?` and `CORRECT 1 colour black`, with 1 typed for 2. The case is unaffected on its colour alone, is on no list, and no longer shows the serial number anywhere. With 2, it's a contradiction and goes to review. Should a correction that changes the topic, or removes the only serial number, be refused?
+13. **A recall's new remedy or advice reaches nobody.** Submit a form for `KT25-0700`, whose remedy is a repair. Restart with the cord recall's remedy as `refund`, and advice that warns of fire. REVIEWS and CALLBACKS are empty, and the submitted case shows a refund, with no sign that the caller was told of a repair. Should such a change owe a call?
+14. **Two models that differ only in a separator become one.** Give `K1.5` and `K15` each the run A000 to A999, and recall only K1.5's. The catalog is accepted, and `NEW A123` with `TELL model K15` is affected, with the recall as `certain`. Should that catalog be refused?
+15. **A late `CALL reached` ends a promise that its operator never saw.** ann is shown a case as `CALLBACK due`. bob then records `CALL reached x` and `CALL promised ring tomorrow`. ann's `CALL reached x` is accepted, and the case leaves CALLBACKS. Should a newer promise refuse it with `ERR changed`?
+16. **A `possible` recall is never settled.** `NEW KT24-4?03` has the cord recall as `possible`, and isn't asked for character 6, which would decide it. Once its form is submitted, FORMS shows `affected handle cord`, just as if both were certain. Should the hotline go on asking while the remedy is in doubt?
