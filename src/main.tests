@@ -333,6 +333,29 @@ test "a model can have a span" {
   })
 }
 
+// ## Words in brackets
+
+test "a word in brackets is refused, and starts no case" {
+  with_operator(() => {
+    for listed in ["illegible", "worn", "not 2", "2 to 5", "3 or 4", "B D", "A-CX-Z"] {
+      expect say("NEW KT24-[{listed}]103").starts_with("ERR notation ")
+    }
+
+    expect say("OPEN 1").starts_with("ERR no_case ")
+  })
+}
+
+test "a word in brackets adds no answer, and corrects none" {
+  with_operator(() => {
+    _ = say("NEW KT24-?103")
+    expect say("ANSWER [unknown]").starts_with("ERR one_mark ")
+    expect say("TELL model K[two]00").starts_with("ERR notation ")
+    expect say("CORRECT 1 serial KT24-[worn]103").starts_with("ERR notation ")
+    expect say("ANSWER [3 4]")
+      .contains("\nSAID 1 serial KT24?103\nSAID 2 #5 [34]\nVERDICT affected\n")
+  })
+}
+
 // ## The remedy form
 
 fn fill_in_form() {
