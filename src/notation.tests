@@ -52,6 +52,7 @@ fn spell_out(typed: Str) -> Text? {
   listed = typed.upper_ascii().replace(" ", "")
   var named = List<u8>()
   for at, c in listed.bytes {
+    if at > 0 and c.is_letter() and listed[at - 1].is_letter() { return none }
     if c == '-' {
       first = try listed.get(at - 1)
       last = try listed.get(at + 1)
@@ -105,6 +106,21 @@ test "whatever is in brackets is refused, or keeps just what it names and spans"
   for start in 0..typed.size {
     for size in 1..=5 {
       expect_as_spelled_out(records, typed[start..].first_items(size).join(""))
+    }
+  }
+}
+
+test "any two letters in a row are refused, wherever they are in whichever brackets" {
+  records = kettles()
+  (before, after) = each(("[", "]"), ("k[38]-[2 ", " 5]1"), ("7*[a-", "-z]"), ("[b/", "/9]*"))
+  for first in "abcdefghijklmnopqrstuvwxyz".chars {
+    for second in alphabet[10..].chars {
+      for gap in ["", " ", "   "] {
+        typed = "{before}{first}{gap}{second}{after}"
+        expect parse_statement(records, "serial", typed) fails :notation
+        expect parse_statement(records, "model", typed) fails :notation
+        expect parse_statement(records, "#5", typed) fails :one_mark
+      }
     }
   }
 }
