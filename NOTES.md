@@ -11,7 +11,7 @@
 5. I'm asked only questions that could settle the matter, and the hotline doesn't give up while there is one.
 6. Only an affected appliance gets a remedy form, and a case submits it only once.
 7. An answer or a form that the hotline has confirmed is never lost.
-8. A span gets the same reply as typing out each of its characters in the brackets.
+8. A span gets the same reply as typing out each of its characters in the brackets, with `/` between letters.
 9. What I type in brackets is either refused, or keeps every character that it names or spans as a possibility.
 10. Unless my appliance is unaffected or my case has been reviewed, it's on REVIEWS, FORMS or UNFINISHED.
 11. What a list says of a case is what I'd see if I opened it. So a build that changes how outcomes or questions are chosen must also raise `catalog_file.rules_version`, to have the saved cases reassessed.
@@ -21,6 +21,7 @@
 15. Taking my details or ringing me never changes my answers or my verdict, and never submits a form.
 16. Saying O for a zero, or I for a one, never rules out my own appliance.
 17. An unreachable case is reviewed only by an operator who was shown that it's unreachable.
+18. Square brackets with two letters in a row are always refused in an answer.
 
 ## Other rules
 - A doubtful character rules nothing out, since a wrong guess could clear a recalled appliance.
@@ -44,6 +45,7 @@
 - Contacts are compared as typed, apart from the spaces around them. So `555 0101` is a change from `555-0101`.
 - Two cases for one appliance may each submit a form, and FORMS lists both.
 - Spans may overlap if each has its own two ends, so `[1-3 3-5]` is 1 to 5. Brackets that name no character are refused.
+- Square brackets are notation only in a serial number, a model or a character. For a feature they get `ERR choice`, and in a name, a contact, an address or a note they're plain text.
 - A saved answer means what its SAID line shows, however it was typed. So for a serial number, a model or a character, `?.` means "can't tell", as `?` does. But a `?.` that an earlier build saved means exactly one character, though it's shown as `?`, until it's corrected.
 - After a refused NEW or OPEN, the connection has no current case. That goes for any line that begins with those letters, however garbled the rest is. No other mistyped command ends the current case.
 - A connection is closed after 30 idle minutes, or a line of over 1,024 bytes. That counts what was typed, so spans can fit where their characters typed out wouldn't.

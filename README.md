@@ -52,12 +52,15 @@ A serial number or a model is typed with these marks. Case and spaces are ignore
 |-|-|
 | `7` | A clear character |
 | `[38]` | Certainly one of these |
+| `[B/D]` | B or D. Letters need a `/` between them |
 | `[2-5]` | A span, which is the same as `[2345]` |
 | `(8)` | A doubtful guess, which is noted but rules nothing out |
 | `?` | One unreadable character. As a whole answer, it means that the caller can't tell |
 | `*` | A missing stretch of any length, at most once |
 
 A span runs between two digits or two letters, and its first end may not come after its second. Spans and single characters can be mixed, so `[0-27]` is 0, 1, 2 or 7, and `[3/8]` is 3 or 8. Any other hyphen in square brackets is refused, as are two spans that share an end (`[1-3-5]`) and any full stop.
+
+**Two letters in a row in square brackets are refused,** even with spaces between, so that `[worn]` or `[2 to 5]` isn't taken for a choice of characters. That goes for `[B D]` and `[A-CX-Z]` too, which are written `[B/D]` and `[A-C/X-Z]`. The refusal is `ERR notation`, or `ERR one_mark` for a character. A lone letter is still a character, so `[x]` is X and `[n/a]` is N or A. A SAID line puts `/` between the letters, as in `[0D/O]`, so it can be typed back if it fits in a line's 1,024 bytes. An answer that was saved with a word in brackets still means a choice of its letters, until it's corrected.
 
 **O is taken for 0, and I for 1,** in any answer about the serial number, one of its characters or the model. That holds in square brackets too, even within a span. So `KT24-41O3` finds KT24-4103, and its SAID line still shows the O. No other letter is taken for a digit, and as the end of a span they're still letters, so `[O-5]` is refused. If the catalog really has an O or an I there, the letter fits that unit as well.
 

@@ -83,6 +83,11 @@ pub fn CharSet.with_lookalike_digits(self) -> CharSet {
 
 pub CharSet is Bytes
 
+// Letters have a slash between them, as they must when they're typed in brackets.
 pub CharSet is Shown {
-  fn text(self) -> Text { alphabet.bytes.filter(c => @has(c)).utf8_lossy() }
+  fn text(self) -> Text {
+    symbols = alphabet.bytes.filter(c => @has(c))
+    letters = symbols.filter(c => c.is_letter()).map(c => "{Char(c)}")
+    symbols.filter(c => c.is_digit()).utf8_lossy() + letters.join("/")
+  }
 }

@@ -98,8 +98,8 @@ pub spec fn is_listing(listed: [u8]) -> Bool {
   any c in listed { is_symbol(c) } and every index in 0..listed.size { is_in_place(listed, index) }
 }
 
-// Two letters in a row may be a word, such as "worn", and not a choice of characters. A hyphen needs
-// two ends of its own, which are of one kind and in order.
+// Two letters in a row may be a word, such as "worn", and not a choice of characters. A hyphen
+// needs two ends of its own, which are of one kind and in order.
 pub spec fn is_in_place(listed: [u8], index: Int) -> Bool {
   c = listed.get(index) else return false
   if c is 'A'..='Z' and listed.get(index + 1) is some('A'..='Z') { return false }

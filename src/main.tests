@@ -298,7 +298,7 @@ test "a correction can widen a span" {
 test "brackets hold spans of letters or of digits, and single characters" {
   with_operator(() => {
     (typed, shown, verdict) = each(
-      ("k[r-u]24-[3-3]123", "K[RSTU]24[3]123", "affected"),
+      ("k[r-u]24-[3-3]123", "K[R/S/T/U]24[3]123", "affected"),
       ("KT24-[0-27]123", "KT24[0127]123", "unaffected"),
       ("KT24-[2/5]123", "KT24[25]123", "unaffected"),
       ("KT24-[2 5]123", "KT24[25]123", "unaffected"),
@@ -353,6 +353,29 @@ test "a word in brackets adds no answer, and corrects none" {
     expect say("CORRECT 1 serial KT24-[worn]103").starts_with("ERR notation ")
     expect say("ANSWER [3 4]")
       .contains("\nSAID 1 serial KT24?103\nSAID 2 #5 [34]\nVERDICT affected\n")
+  })
+}
+
+test "letters in brackets are shown with slashes between them, which can be typed back" {
+  with_operator(() => {
+    for (typed, shown, verdict) in [
+      ("k[r-u]24-3123", "K[R/S/T/U]243123", "affected"),
+      ("K[U/T/S/R]24-3123", "K[R/S/T/U]243123", "affected"),
+      ("K[R-S/T-U]24-3123", "K[R/S/T/U]243123", "affected"),
+      ("KT24-4[O0D]03", "KT244[0D/O]03", "affected"),
+      ("KT24-[B8]103", "KT24[8B]103", "unaffected"),
+    ] {
+      reply = say("NEW {typed}")
+      expect reply.contains("\nSAID 1 serial {shown}\nVERDICT {verdict}\n")
+      expect say("CORRECT 1 serial {shown}") == reply
+    }
+  })
+}
+
+test "HELP and the advice for bad brackets show a span and a choice of letters" {
+  with_operator(() => {
+    reply = say(each("HELP", "NEW [worn]", "TELL #5 [worn]"))
+    expect reply.contains("[2-5]") and reply.contains("[B/D]")
   })
 }
 

@@ -24,7 +24,7 @@ test "a ? with only separators beside it is shown as a lone ?, and means the sam
 }
 
 test "an answer means what its SAID line shows" (picks: List<u8>) {
-  pieces: List<Text> = ["k", "7", "?", "*", "[8-9]", "(b)", "-", "."]
+  pieces: List<Text> = ["k", "7", "?", "*", "[8-9]", "[d3p-r]", "(b)", "-", "."]
   records = kettles()
   typed = picks.map(pick => pieces[Int(pick) % pieces.size])
   for topic in ["serial", "model", "#2", "#-2"] {
@@ -46,8 +46,8 @@ test "a typing mistake is refused" {
 
 // ## Brackets
 
-// A slow model of what brackets hold: each character that's named or spanned, in order. Returns
-// none if they should be refused.
+// A slow model of what brackets hold: each character that's named or spanned, in order, with a
+// slash between neighbouring letters. Returns none if they should be refused.
 fn spell_out(typed: Str) -> Text? {
   listed = typed.upper_ascii().replace(" ", "")
   var named = List<u8>()
@@ -66,7 +66,13 @@ fn spell_out(typed: Str) -> Text? {
     }
   }
 
-  if named.is_empty() { none } else { alphabet.bytes.filter(c => named.has(c)).utf8_lossy() }
+  var spelled = List<u8>()
+  for c in alphabet.bytes.filter(each => named.has(each)) {
+    if spelled.last() is some(previous) and previous.is_letter() { spelled.push('/') }
+    spelled.push(c)
+  }
+
+  if named.is_empty() { none } else { spelled.utf8_lossy() }
 }
 
 // Types this in brackets, in each place that takes them.

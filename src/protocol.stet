@@ -21,8 +21,8 @@ pub type Request =
 
 pub const help = """
   HELP NEW serial             Start a case. Write ? for an unreadable character, (8) for a doubtful
-  HELP                        one, [38] for one of several, [2-5] for one from 2 to 5, and * for a
-  HELP                        missing stretch.
+  HELP                        one, [38] for one of several, [2-5] for one from 2 to 5, [B/D] for B or
+  HELP                        D, and * for a missing stretch.
   HELP ANSWER value           Answer the question. A lone ? means that the caller can't tell.
   HELP TELL topic value       Add what's known of the serial, the model, a feature or a character.
   HELP CORRECT n topic value  Replace answer n.

@@ -3,6 +3,7 @@
 //     7      a character that's clear          (7)   a doubtful guess
 //     [38]   one of these, for certain         ?     one character that can't be read
 //     [2-5]  the same as [2345]                *     a missing stretch of any length, at most once
+//     [B/D]  B or D. Letters need the slash, so that a word such as [worn] is refused
 //
 // A mark keeps the letter that was typed, though an O allows a 0 too, and an I allows a 1.
 import bytes { Bytes }
@@ -183,6 +184,7 @@ fn parse_set(listed: [u8]) -> CharSet? {
     every c: Symbol { kept.has(c) == grammar.lists(listed, c) }
   }
 
+  if has_letters_in_a_row(listed) { return none }
   var set = CharSet.empty(), at = 0
   while at < listed.size {
     invariant listed.get(at) == '-' or every index in 0..at { is_in_place(listed, index) }
@@ -203,4 +205,8 @@ fn parse_set(listed: [u8]) -> CharSet? {
   }
 
   if set == CharSet.empty() { none } else { set }
+}
+
+fn has_letters_in_a_row(listed: [u8]) -> Bool {
+  any at in 1..listed.size { listed[at - 1].is_letter() and listed[at].is_letter() }
 }

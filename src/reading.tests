@@ -35,7 +35,7 @@ test "O also allows 0, and I also allows 1, but no other character allows anothe
 
 test "a span that takes in O or I allows its digit" {
   expect could_be("[H-J][n-p]", each("10", "IO", "HP"))
-  expect not could_be("[A-HJ-NP-Z]", each("0", "1"))
+  expect not could_be("[A-H/J-N/P-Z]", each("0", "1"))
 }
 
 test "a missing stretch has any length, but the marks on its two sides can't overlap" {

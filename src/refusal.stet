@@ -3,10 +3,10 @@ pub table Refusal | advice: Str {
   unknown         | "That isn't a command, or isn't in UTF-8. HELP lists the commands."
   sign_in         | "Begin with LOGIN and your token."
   try_later       | "There have been too many wrong tokens. Try again later."
-  notation        | "Use up to 32 marks: letters, digits, ?, (8) or [38], and at most one *."
+  notation        | "Use up to 32 marks: letters, digits, ?, (8), [38], [2-5] or [B/D], and at most one *. Put no word in brackets."
   topic           | "A topic is serial, model, one of the catalog's features, or a position such as #5 or #-2."
   choice          | "Give one of the feature's choices, or other, or ? if the caller can't tell."
-  one_mark        | "Give one letter or digit, (8) or [38], or ? if the caller can't tell."
+  one_mark        | "Give one letter or digit, (8), [38], [2-5] or [B/D], or ? if the caller can't tell. Put no word in brackets."
   number          | "That isn't a number."
   no_case         | "There's no such case. Start one with NEW, or take one up with OPEN."
   no_answer       | "The case has no answer with that number."
