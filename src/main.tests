@@ -172,6 +172,28 @@ test "if an answer was put under the wrong topic, correcting it reopens that que
   })
 }
 
+test "a correction with the wrong number doesn't put a colour in place of the serial number" {
+  with_operator(() => {
+    _ = say("NEW KT24-4103")
+    refusal = say("CORRECT 1 colour black")
+    expect refusal.starts_with("ERR other_topic ") and refusal.contains("check the number")
+
+    _ = say("TELL colour ?")
+    before = say("TELL plug uk")
+    for line in ["1 colour black", "3 colour black", "2 serial KT24-4104"] {
+      expect say("CORRECT {line}") == refusal
+    }
+
+    expect say("CORRECT 1 colour pink").starts_with("ERR choice ")
+    expect say("CORRECT 9 colour black").starts_with("ERR no_answer ")
+    expect say("OPEN 1") == before
+    expect say("CORRECT 3 model K200")
+      .contains("\nSAID 1 serial KT244103\nSAID 2 colour ?\nSAID 3 model K200\nVERDICT affected\n")
+    _ = say("TELL colour ?")
+    expect say("CORRECT 2 colour black").contains("\nVERDICT unresolved\nREASON contradiction ")
+  })
+}
+
 test "an answer about a character stands when the serial number is retyped" {
   with_operator(() => {
     _ = say("NEW KT24-?123")
