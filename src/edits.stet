@@ -86,10 +86,25 @@ spec fn Edit.turns_calls(self, was: Case, now: Case) -> Bool {
       == if is_overturned or now.form.contact != was.form.contact { 0 } else { was.misses }
 }
 
+// A correction may change an answer's topic only to one that has no answer, and may take away a
+// serial number only if there's another.
+spec fn may_replace(said: [Answer], index: Int, answer: Answer) -> Bool {
+  replaced = said.get(index) else return false
+  if replaced.is_about(answer.topic()) { return true }
+  if any other in said { other.is_about(answer.topic()) } { return false }
+  not replaced.is_about(:serial)
+    or any at, other in said { at != index and other.is_about(:serial) }
+}
+
 pub fn Edit.applied_to(self, records: Catalog, was: Case) -> Case {
   claim if succeeds { @turns(records, was, result) }
   claim if self is :reassess | :set_detail(_, _) { succeeds }
-  claim if self is :correct(index, _) { succeeds == (0 <= index < was.said.size) }
+  claim if self is :correct(index, answer) { succeeds == may_replace(was.said, index, answer) }
+
+  // Whatever edits are added, none leaves a case without an answer about its serial number.
+  claim if succeeds and any answer in was.said { answer.is_about(:serial) } {
+    any answer in result.said { answer.is_about(:serial) }
+  }
 
   // Whatever edits are added, none loses an answer or a field, or undoes or repeats a submission.
   claim if succeeds {
