@@ -22,6 +22,7 @@
 16. Saying O for a zero, or I for a one, never rules out my own appliance.
 17. An unreachable case is reviewed only by an operator who was shown that it's unreachable.
 18. Square brackets with two letters in a row are always refused in an answer.
+19. A correction never puts another topic in place of my only answer about the serial number.
 
 ## Other rules
 - A doubtful character rules nothing out, since a wrong guess could clear a recalled appliance.

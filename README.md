@@ -87,6 +87,8 @@ A span runs between two digits or two letters, and its first end may not come af
 
 A topic is `serial`, `model`, one of the catalog's features, or a character: `#5` is the fifth, and `#-2` the second from the end.
 
+**A CORRECT that changes an answer's topic** gets `ERR other_topic`, and changes nothing, if it would replace the case's only `serial` answer, or if another answer already has the new topic. A `?` counts as an answer, and CORRECT's other refusals come first. Any other wrong number is still accepted, such as that of one of two `serial` answers, so check the SAID lines.
+
 Lines are in UTF-8. A reply ends with `OK`, or is the one line `ERR code advice`. `BYE` comes before the server hangs up. A recall is `certain` if it covers every unit that fits, and otherwise `possible`. A case is unresolved because of `no_record`, `contradiction` or `ambiguous`. A list has up to 100 `ITEM` lines, and then `MORE n` if you should ask again after n.
 
 ### Calling people back
@@ -170,6 +172,7 @@ These hold for any catalog, any saved cases and anything that an operator types.
 
 - A command saves at most one case, once, and nothing else saves one but a start on a changed catalog. Only NEW and OPEN change which case is the current one, and there's none after either is refused, however garbled the rest of its line is.
 - TELL and ANSWER add one answer to the current case. `CORRECT n` replaces just its answer n. The form stays as it was, and any review lapses.
+- CORRECT is accepted exactly when the case has that answer and `other_topic` doesn't apply. No command takes away a case's last `serial` answer, though CORRECT may change its value, even to `?`.
 - The outcome that's saved and shown is worked out from the case's answers as they now are, so a correction gives the same outcome as a case that had those answers from the start. Only REVIEWED, CALLER and CALL keep the outcome that was saved.
 - A change is made to the case as it's stored at that moment, so it keeps whatever else another operator has changed. If two correct the same answer or fill in the same field, the later one stands. The reply is made only once the store has the case.
 - A review is saved only if the case has just the answers that this connection was last shown. An unreachable case must also have been shown then as `CALLBACK unreachable`.

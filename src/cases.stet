@@ -1,7 +1,7 @@
 // One caller's appliance. Other modules can't write a case's fields, and every method that changes
 // the answers works the outcome out again from all of them.
 import server/store
-import ./answers { Answer }
+import ./answers { Answer, Topic }
 import ./calls { Call, CallLog, Callback }
 import ./catalog { Catalog }
 import ./forms { Field, Form }
@@ -125,12 +125,26 @@ pub fn Case.add(edit self, records: Catalog, take answer: Answer) {
 pub fn Case.correct(edit self, records: Catalog, index: Size, take answer: Answer) {
   require index < @said.size
 
-  claim @said == (old @said).with_item_at(index, answer) and @outcome == assess(records, @said)
+  claim if succeeds {
+    @said == (old @said).with_item_at(index, answer) and @outcome == assess(records, @said)
+  }
+
   claim @form == old @form
+
+  // These changes of topic most likely come from a mistyped number.
+  replaced = @said[index].topic()
+  if answer.topic() != replaced {
+    is_only_serial = replaced is :serial and not @has_other_answer(:serial, index)
+    if is_only_serial or @has_other_answer(answer.topic(), index) { fail Refusal.other_topic }
+  }
 
   @said[index] = answer
   @review = none
   @outcome = assess(records, @said)
+}
+
+fn Case.has_other_answer(self, topic: Topic, index: Size) -> Bool {
+  any at, answer in @said { at != index and answer.topic() == topic }
 }
 
 // The catalog may have changed since the case was saved.

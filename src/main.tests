@@ -194,6 +194,31 @@ test "a correction with the wrong number doesn't put a colour in place of the se
   })
 }
 
+test "a ? counts as an answer on its topic, and each position is a topic of its own" {
+  with_operator(() => {
+    for line in ["NEW ?", "TELL #5 ?", "TELL plug uk"] { _ = say(line) }
+
+    expect say(each("CORRECT 1 model K200", "CORRECT 3 #5 4")).starts_with("ERR other_topic ")
+    expect say("CORRECT 3 #-4 4").contains("\nSAID 1 serial ?\nSAID 2 #5 ?\nSAID 3 #-4 4\n")
+  })
+}
+
+test "when two operators each replace one of two serial numbers at once, one is kept" {
+  with_operator(() => {
+    _ = say("NEW KT24-4103")
+    _ = say("TELL serial KT24-4*")
+    sign_in("bob", "bob")
+    _ = send("bob", "OPEN 1")
+    (first, second) = simulate(only: [], () => {
+      tasks.all(() => say("CORRECT 1 colour white"), () => send("bob", "CORRECT 2 plug uk"))
+    })
+
+    expect first.starts_with("ERR other_topic ") != second.starts_with("ERR other_topic ")
+    saved = say("OPEN 1")
+    expect saved.count(" serial ") == 1 and saved.contains("\nVERDICT affected\n")
+  })
+}
+
 test "an answer about a character stands when the serial number is retyped" {
   with_operator(() => {
     _ = say("NEW KT24-?123")

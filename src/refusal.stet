@@ -10,6 +10,7 @@ pub table Refusal | advice: Str {
   number          | "That isn't a number."
   no_case         | "There's no such case. Start one with NEW, or take one up with OPEN."
   no_answer       | "The case has no answer with that number."
+  other_topic     | "That answer has another topic, so check the number against the SAID lines."
   no_question     | "No question is waiting. TELL adds an answer that wasn't asked for."
   too_many        | "The case has as many answers as it can hold."
   field           | "The form's fields are name, contact and address."
