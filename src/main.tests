@@ -1334,6 +1334,40 @@ test "that call is owed just once, and stays owed after its WAS line is reviewed
   })
 }
 
+// ## Ranges that miss a serial number
+
+fn warnings_on(catalog: Str) -> List<Text> {
+  since = scenarios.checkpoint()
+  restart_on(catalog)
+  since.log_lines().filter(line => line.starts_with("WARNING recall"))
+}
+
+test "every start warns of a run with a misspelt model, and of one that stops short" {
+  with_operator(() => {
+    misspelt_run = `{"model": "K20", "first": "KT24-4000", "last": "KT24-4999", `
+    slips = kettles_json
+      .replace(`"KT24-4999", `, `"KT24-3999"}, ` + misspelt_run)
+      .replace("KT25-1499", "KT25-2999")
+    for _ in 0..2 {
+      expect warnings_on(slips) == [
+        "WARNING recall handle range 1 misses KT244000",
+        "WARNING recall cord range 2 misses KT252000",
+      ]
+    }
+
+    expect_end("NEW KT24-4103", ["VERDICT unaffected"])
+    expect_end("NEW KT2?-2500", ["VERDICT unaffected"])
+  })
+}
+
+test "a range that's all in one run, or in two, gets no warning" {
+  with_operator(() => {
+    across_two_runs =
+      kettles_json.replace(`"KT24-3000", "last": "KT24-4999"`, `"KT24-3000", "last": "KT24-5999"`)
+    expect warnings_on(each(kettles_json, across_two_runs)) == []
+  })
+}
+
 // ## Four callers who are rung back
 
 // Each argument has the numbers of the cases on that list.
