@@ -1,4 +1,5 @@
 // These tests run the real main on a simulated network, disk and clock.
+import json
 import random { Rng }
 import tasks
 import server/scenarios {
@@ -6,8 +7,9 @@ import server/scenarios {
 }
 import ./calls { CallKind }
 import ./forms { Field }
+import ./model { warnings_for }
 import ./samples { kettles_json }
-import ./worlds { pick }
+import ./worlds { draw_crowded_file, draw_file, pick }
 
 with scenarios
 
@@ -1365,6 +1367,16 @@ test "a range that's all in one run, or in two, gets no warning" {
     across_two_runs =
       kettles_json.replace(`"KT24-3000", "last": "KT24-4999"`, `"KT24-3000", "last": "KT24-5999"`)
     expect warnings_on(each(kettles_json, across_two_runs)) == []
+  })
+}
+
+test "the warnings agree with looking up each serial number of each range" (seed: u64) {
+  set_time_limit(120s)
+  var rng = random.new(seed)
+  with_operator(() => {
+    for file in [draw_file(edit rng), draw_crowded_file(edit rng)] {
+      expect warnings_on(json.encode(file)) == warnings_for(file)
+    }
   })
 }
 

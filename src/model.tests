@@ -42,15 +42,36 @@ fn meanings(topic: Str, reply: Str) -> List<Text> {
 pub fn units_of(file: CatalogFile) -> List<Unit> {
   var units = List<Unit>()
   for run in file.runs {
-    var serial = copy run.first
-    loop {
-      units.append(variants(file, run, serial))
-      if serial == run.last { break }
-      serial = next_serial(serial)
-    }
+    for serial in serials_between(run.first, run.last) { units.append(variants(file, run, serial)) }
   }
 
   units
+}
+
+// What a start on this catalog should warn of.
+pub fn warnings_for(file: CatalogFile) -> List<Text> {
+  units = units_of(file)
+  var warnings = List<Text>()
+  for recall in file.recalls {
+    for index, range in recall.ranges {
+      made = Set.of(units.filter_map(unit => {
+        if range.model is none or range.model == unit.model { unit.serial } else { none }
+      }))
+
+      taken_in = serials_between(range.first, range.last)
+      missed = taken_in.first_where(serial => not made.has(serial)) else continue
+      warnings.push("WARNING recall {recall.id} range {index + 1} misses {missed.upper_ascii()}")
+    }
+  }
+
+  warnings
+}
+
+fn serials_between(first: Str, last: Str) -> List<Text> {
+  var serials: List<Text> = [first]
+  while serials.last() != last { serials.push(next_serial(serials[serials.size - 1])) }
+
+  serials
 }
 
 fn next_serial(serial: Str) -> Text {

@@ -70,6 +70,31 @@ pub fn draw_lookalike_file(edit rng: Rng) -> CatalogFile {
   file
 }
 
+// Has short runs close together, so that they often meet, overlap or leave a gap of one.
+pub fn draw_crowded_file(edit rng: Rng) -> CatalogFile {
+  var file = CatalogFile { runs: [], recalls: [] }
+  for _ in 0..rng.between(1, 24) {
+    shape = pick(edit rng, ["a###", "#a#"])
+    first = rng.between(8, 22)
+    file.runs.push(RunEntry {
+      model: pick(edit rng, ["m0", "mo"]),
+      first: spell(shape, first),
+      last: spell(shape, first + rng.below(6)),
+    })
+  }
+
+  for index in 0..3 {
+    var ranges = List<RangeEntry>()
+    for _ in 0..rng.between(1, 5) {
+      ranges.push(draw_range(edit rng, pick(edit rng, file.runs), max_reach: 5))
+    }
+
+    file.recalls.push(RecallEntry { id: "r{index}", remedy: "refund", advice: "Stop.", ranges })
+  }
+
+  file
+}
+
 fn draw_run(edit rng: Rng, shape: Str) -> RunEntry {
   round_number = 10.pow(shape.count("#") - 1) * rng.between(1, 2)
   first = round_number - rng.between(-10, 60)
