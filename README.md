@@ -127,7 +127,13 @@ See [example/catalog.json](example/catalog.json). It's read at startup.
 - `features` are what a caller can be asked to look at. If a run leaves one out, its units may have any of the choices.
 - `recalls` have ranges, which apply to every model unless they name one.
 
-**The runs must be complete.** Only units in a run count, so a worn label from a run that was left out can be cleared by the other units that it fits, even if the appliance is recalled. A recalled range that touches no run is refused, but the server can't otherwise tell that a run is missing.
+**The runs must be complete.** Only units in a run count, so a worn label from a run that was left out can be cleared by the other units that it fits, even if the appliance is recalled. A recalled range that touches no run is refused.
+
+**Read the warnings after each edit.** A range *misses* a serial number that it takes in, if no run has that number. If the range names a model, only that model's runs count. At every start, before it listens, the server writes a line on standard error for each range that misses any, in the catalog's order:
+
+    WARNING recall handle range 1 misses KT244000
+
+That's the lowest such number, without separators, and each recall's ranges count from 1. A run may stop short or have a misspelt model, or those numbers may never have been made. The server can't tell which, so it starts anyway, and such a slip can clear a recalled appliance until the catalog is mended. There's no warning for a range that's too short, or for a run that was left out if other runs that count have its numbers.
 
 The catalog may have 10,000 runs and 10,000 ranges that cut them into 50,000 pieces, and 20 features of 50 choices. A serial number may have 32 characters, of which 1 to 18 are digits. At those limits, a wholly unreadable label takes about two seconds, and a mostly readable one under 10 ms.
 
@@ -167,6 +173,7 @@ These hold for any catalog, any saved cases and anything that an operator types.
 - A serial number or a model is accepted exactly when it follows the notation above and has at most 32 marks besides a `*`. It gets just the marks that were typed. Square brackets stand for exactly the characters that they name or span.
 - The answer that's saved has the topic and the value of the operator's line. For ANSWER, the topic is the question that this connection was last shown.
 - Once its JSON is read, a catalog that's accepted has exactly the file's runs, with their choices of features, and its recalls and their ranges.
+- A range is found to miss a serial number exactly when it does, and the one that's found is the lowest. Writing the WARNING lines is only tested.
 
 **The commands**
 
@@ -222,7 +229,7 @@ The server saves a *digest*, or fingerprint, of the catalog that its cases go by
 - That a start which is cut short loses nothing, and that an earlier build's saved cases open, are reassessed even on the same catalog, and are owed a call if they have a WAS line.
 - That a whole reply to a span is the same as one to its characters typed out, and that a SAID line means what was saved.
 - The rest of a reply's wording, including how it spells topics and answers, its REASON, FORM, CALLER, CALL, `CALLBACK due`, WAS and REVIEW lines and an ITEM's summary, and that outside text can't start a line of its own.
-- Reading the catalog's JSON, and which catalogs are refused.
+- Reading the catalog's JSON, and which catalogs are refused. A start's WARNING lines are compared with looking up each serial number of each range.
 - Checking tokens, the limits on a connection, operators acting at once, and that what was confirmed survives a crash, a power failure or a bad disk.
 
 That no case is removed is also checked on every change.

@@ -11,6 +11,7 @@ import server/listener
 import server/saved_state
 import ./catalog { Catalog }
 import ./catalog_file { CatalogFile, Digest }
+import ./gaps
 import ./session { Session }
 import ./startup
 import ./state { database }
@@ -48,6 +49,7 @@ fn main() {
   tokens = config.tokens_from_env("TOKENS")
   (records, digest) = load_catalog(options.catalog.path())
   Log.line("loaded {records.runs.size} runs and {records.recalls.size} recalls")
+  gaps.warn(records)
   with saved_state.Store = database.open() {
     database.upkeep().run(() => {
       startup.adopt_catalog(records, digest)

@@ -82,6 +82,17 @@ pub spec fn spelled(shape: [u8], number: Int) -> [u8] {
   spelled(rest, number.floor_div(10)) + [u8('0' + number.floor_mod(10))]
 }
 
+// allow(deep-input): it goes one level down for each character of a serial number.
+pub fn spell(shape: [u8], number: Number) -> List<u8> {
+  claim terminates
+  claim result == spelled(shape, number)
+
+  last = shape.last() else return []
+  rest = shape[..shape.size - 1]
+  if last != '#' { return spell(rest, number) + [last] }
+  spell(rest, number / 10) + [u8('0' + number % 10)]
+}
+
 // Whether each character of the serial number is in the set for its position.
 pub spec fn is_allowed(serial: [u8], allowed: [CharSet]) -> Bool {
   serial.size <= allowed.size and every index, c in serial { allowed[index].has(c) }
