@@ -1336,6 +1336,59 @@ test "that call is owed just once, and stays owed after its WAS line is reviewed
   })
 }
 
+// ## A changed remedy
+
+// The cord recall's remedy is a refund.
+const refund_json: Text = kettles_json.replace(`"repair"`, `"refund"`)
+
+fn change_a_repair_to_a_refund() {
+  _ = say("NEW KT25-0700")
+  submit_form()
+  expect say("NEW KT24-4?03").contains("\nRECALL cord possible ")
+  third = say("NEW KT24-4103")
+  restart_on(kettles_json.replace("Unplug the kettle.", "It can catch fire."))
+  expect_lists(forms: [1], unfinished: [2, 3])
+
+  restart_on(refund_json)
+  expect_list("CALLBACKS", ["1 affected cord"])
+  expect_list("REVIEWS", ["1 affected cord", "2 affected handle cord"])
+  expect_list("FORMS", ["1 affected cord"])
+  remedy = "REMEDY cord was repair"
+  expect_end("OPEN 1", ["CALLBACK due", remedy, "WAS affected cord", "REVIEW waiting"])
+  expect_end("OPEN 2", [
+    "CALLBACK unreachable",
+    remedy,
+    "WAS affected handle cord",
+    "REVIEW waiting",
+  ])
+  expect say("OPEN 3") == third
+}
+
+fn tell_one_caller_and_change_it_back() {
+  for line in ["OPEN 1", "CALL reached told"] { _ = say(line) }
+
+  told = ["CALL 1 ann reached told", "REVIEW done ann seen"]
+  expect_end("REVIEWED seen", told)
+  restart_on(refund_json)
+  expect_end("OPEN 1", told)
+
+  restart_on(kettles_json)
+  expect_end("OPEN 1", [
+    "CALLBACK due",
+    "REMEDY cord was refund",
+    "WAS affected cord",
+    "REVIEW waiting",
+  ])
+  expect_end("OPEN 2", ["CALLBACK unreachable", "WAS affected handle cord", "REVIEW waiting"])
+}
+
+test "a changed remedy owes a call and a review, with or without a form, but changed advice doesn't" {
+  with_operator(() => {
+    change_a_repair_to_a_refund()
+    tell_one_caller_and_change_it_back()
+  })
+}
+
 // ## Ranges that miss a serial number
 
 fn warnings_on(catalog: Str) -> List<Text> {
