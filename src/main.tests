@@ -1683,7 +1683,14 @@ table Kettle | serial: Str {
 }
 
 // The catalogs that the server may be started on.
-type Edition = example | moved | ids_swapped | toasters_recalled | toasters_renumbered
+type Edition =
+  | example
+  | moved
+  | ids_swapped
+  | toasters_recalled
+  | toasters_renumbered
+  | cord_refunded
+  | both_refunded
 
 fn Edition.json(self) -> Text {
   match self {
@@ -1694,7 +1701,18 @@ fn Edition.json(self) -> Text {
     :toasters_recalled =>
       kettles_json.replace("KT25-0500", "TS-0000").replace("KT25-1499", "TS-0999")
     :toasters_renumbered => kettles_json.replace("TS-0000", "X0").replace("TS-7999", "X9")
+    :cord_refunded => refund_json
+    :both_refunded => refund_json.replace("replacement", "refund")
   }
+}
+
+table remedy_in(edition: Edition, recall: Str) -> Str {
+  :both_refunded | _      => "refund"
+  :cord_refunded | "cord" => "refund"
+  :ids_swapped   | "cord" => "replacement"
+  :ids_swapped   | _      => "repair"
+  _              | "cord" => "repair"
+  _              | _      => "replacement"
 }
 
 // What a list says of a case that has just this serial number.
@@ -1773,13 +1791,23 @@ fn draw_callback_command(edit rng: Rng) -> Command {
   }
 }
 
+// What a case was before a catalog changed it.
+data Was { edition: Edition, verdict: Text, recalls: List<Text> }
+
+fn Was.lines(self, now: Edition) -> List<Text> {
+  changed = @recalls.filter(recall => remedy_in(@edition, recall) != remedy_in(now, recall))
+  var lines = changed.map(recall => "REMEDY {recall} was {remedy_in(@edition, recall)}")
+  lines.push("WAS {@verdict} {@recalls.join(" ")}".trim())
+  lines
+}
+
 data PlainCase {
   edition: Edition,
   said: List<Kettle>,
   fields: [Few?; 3] = [none; 3],
   submitted_for: List<Text>? = none,
   reviewer: Desk? = none,
-  was_line: Text? = none,
+  was: Was? = none,
   call_lines: List<Text> = [],
   is_owed: Bool = false,
   misses: Int = 0,
@@ -1821,18 +1849,22 @@ fn PlainCase.is_on(self, list: Str) -> Bool {
   if list == "CALLBACKS" { return @is_owed and not @is_unreachable() }
   if @is_unreachable() and @reviewer is none { return true }
   is_stale = @submitted_for is some(ids) and ids.sorted() != @recalls().sorted()
-  @was_line is not none or (@reviewer is none and (@verdict() == "unresolved" or is_stale))
+  @was is not none or (@reviewer is none and (@verdict() == "unresolved" or is_stale))
 }
 
 fn PlainCase.restart_on(edit self, edition: Edition) {
   before = copy self
   @edition = edition
   if @summary() != before.summary() { @reviewer = none }
-  if @verdict() != before.verdict() or @recalls().sorted() != before.recalls().sorted() {
+  has_new_remedy =
+    @recalls().any(recall => remedy_in(edition, recall) != remedy_in(before.edition, recall))
+  if @verdict() != before.verdict()
+      or @recalls().sorted() != before.recalls().sorted()
+      or has_new_remedy {
     @is_owed = true
     @misses = 0
-    if @was_line is none {
-      @was_line = "WAS {before.verdict()} {before.recalls().join(" ")}".trim()
+    if @was is none {
+      @was = Was { edition: before.edition, verdict: before.verdict(), recalls: before.recalls() }
     }
   }
 }
@@ -1864,7 +1896,7 @@ fn PlainCase.run(edit self, desk: Desk, seen: PlainCase, command: Command) -> Te
     :reviewed if @is_unreachable() and not seen.is_unreachable() => return "changed"
     :reviewed => {
       @reviewer = desk
-      @was_line = none
+      @was = none
     }
   }
 
@@ -1881,7 +1913,9 @@ fn PlainCase.lines(self, number: Int) -> List<Text> {
   for index, kettle in @said { lines.push("SAID {index + 1} serial {kettle.serial}") }
 
   lines.push(if @is_asking() { "ASK #5" } else { "VERDICT {@verdict()}" })
-  for recall in @recalls() { lines.push("RECALL {recall} certain") }
+  for recall in @recalls() {
+    lines.push("RECALL {recall} certain {remedy_in(@edition, recall)}")
+  }
 
   if @verdict() == "unresolved" { lines.push("REASON") }
   if @submitted_for is not none {
@@ -1905,7 +1939,7 @@ fn PlainCase.lines(self, number: Int) -> List<Text> {
     lines.push(if @is_unreachable() { "CALLBACK unreachable" } else { "CALLBACK due" })
   }
 
-  if @was_line is some(line) { lines.push(line) }
+  if @was is some(was) { lines.append(was.lines(@edition)) }
   if @is_on("REVIEWS") { lines.push("REVIEW waiting") }
   if @reviewer is some(desk) { lines.push("REVIEW done {desk.name} Seen.") }
   lines + ["OK"]
