@@ -15,7 +15,7 @@
 9. What I type in brackets is either refused, or keeps every character that it names or spans as a possibility.
 10. Unless my appliance is unaffected or my case has been reviewed, it's on REVIEWS, FORMS or UNFINISHED.
 11. What a list says of a case is what I'd see if I opened it. So a build that changes how outcomes or questions are chosen must also raise `catalog_file.rules_version`, to have the saved cases reassessed.
-12. If a changed catalog changes my verdict or my recalls, my case waits for review until someone has reviewed it.
+12. If a changed catalog changes my verdict, my recalls or my remedy, I'm owed a call, and my case waits for review until someone has reviewed it.
 13. Once I'm owed a call, I stay owed until an operator who has seen my present verdict records reaching me.
 14. While I'm owed a call, my case is on CALLBACKS or REVIEWS, unless it has been reviewed since it became unreachable.
 15. Taking my details or ringing me never changes my answers or my verdict, and never submits a form.
@@ -38,7 +38,7 @@
 - A topic isn't asked about once it has an answer, even a partial one or "can't tell". Nor is a clear character or a missing stretch. `#5` and `#-4` are two topics even if they're one character, so with two readings a caller who can't tell one may be asked the other.
 - A second answer on a topic is added to the first, and has to agree with it. Only CORRECT replaces one. A case holds 100 answers.
 - Answers that each fit some unit, but no unit together, count as contradictory.
-- Every unresolved case goes to review. So does one whose recalls are no longer those that its form was submitted for. A review never changes the verdict, and its note lapses when the outcome changes, or an answer is added or corrected, even to what it was.
+- Every unresolved case goes to review. So does one whose recalls are no longer those that its form was submitted for, whatever their remedies. A review never changes the verdict, and its note lapses when the outcome changes, or an answer is added or corrected, even to what it was.
 - REVIEWED goes by the last reply that showed the case on this connection, and a list doesn't count. If that showed it as unreachable, it doesn't matter that the case has been due in between.
 - While a case isn't affected, its submitted form is held and left out of FORMS, and an unsubmitted one is hidden, apart from the caller's name and contact. A submitted form's address can be mended only while it's affected.
 - An answer or a correction never makes a call owed, or ends what's owed, even if it changes the verdict.

@@ -104,7 +104,7 @@ Lines are in UTF-8. A reply ends with `OK`, or is the one line `ERR code advice`
 
 A case has one name and one contact, which are also its form's, even if that's submitted or held. They're shown as FIELD lines if the reply has a FORM line, and otherwise as CALLER lines. Each CALL adds a numbered entry, and a case keeps its latest 20.
 
-A call becomes owed by `CALL promised`, and each time a changed catalog changes the case's verdict or its set of recalls. Only `CALL reached` ends that, and only if no question is waiting. It doesn't count as a review.
+A call becomes owed by `CALL promised`, and each time a changed catalog changes the case's verdict, its set of recalls or one of their remedies. Only `CALL reached` ends that, and only if no question is waiting. It doesn't count as a review.
 
 A case that's owed a call shows `CALLBACK unreachable` if it has no contact or at least three misses, and otherwise `CALLBACK due`. The misses go back to zero on `promised`, on `reached`, on another such change of catalog, and when the contact changes. An unreachable case waits for review, and becoming unreachable lapses an earlier review's note. REVIEWED takes it off REVIEWS, and leaves it unreachable. If it wasn't unreachable when you were last shown it, and no other refusal applies, you get `ERR changed` and have to OPEN it again.
 
@@ -141,7 +141,9 @@ The catalog may have 10,000 runs and 10,000 ranges that cut them into 50,000 pie
 
 Restart the server. It reassesses every saved case before it listens, so from the first reply, every case and every list goes by the new catalog.
 
-A case waits for review, and is owed a call, if that changes its verdict or its set of recalls, and having a question waiting counts as a verdict. Just above `REVIEW waiting`, it shows `WAS unaffected`, `WAS unresolved`, `WAS asking`, or `WAS affected` and its old recalls. Only REVIEWED ends the wait and removes the line. Until then the line stays as it first was, even if an answer or another catalog changes the verdict back. A lesser change, such as another question or reason, `possible` becoming `certain`, or the order of the recalls, only updates the case and lapses its review's note.
+A case waits for review, and is owed a call, if that changes its verdict, its set of recalls, or the remedy of any of them, certain or possible. It needn't have a form, and having a question waiting counts as a verdict. Just above `REVIEW waiting`, it shows `WAS unaffected`, `WAS unresolved`, `WAS asking`, or `WAS affected` and its old recalls. Only REVIEWED ends the wait and removes the line. Until then the line stays as it first was, even if an answer or another catalog changes the verdict back. A lesser change, such as another question or reason, `possible` becoming `certain`, or the order of the recalls, only updates the case and lapses its review's note. Changing only a recall's advice owes no call or review.
+
+Just above the WAS line, `REMEDY cord was repair` is shown for each recall on that line, in order, that now has another remedy than it had then. These lines go when the WAS line does. So there's none for a recall that the catalog no longer has, or that the case gained after its WAS line, and a remedy that came and went in between isn't shown.
 
 **What it costs.** Each saved case takes about as long as a reply about it does, shared among the cores, and no operator can connect meanwhile. These were measured on four cores:
 
@@ -151,13 +153,13 @@ A case waits for review, and is owed a call, if that changes its verdict or its 
 | The largest | 5,000 mostly readable labels and 8 unreadable ones | 14 s | 0.2 s |
 | The largest | 64 wholly unreadable labels | 30 s, and 640 MB | 0.2 s |
 
-A slow disk adds to that, since up to 64 changed cases share a sync. Any edit to the catalog counts as a change, other than to its spacing, and so does the first start on cases that a build from before O and I were taken for digits saved. So their answers go by that rule too, with a WAS line and a call owed if it changes the verdict or the recalls. If such a start is cut short, what it saved stands, and the next one goes through all the cases again.
+A slow disk adds to that, since up to 64 changed cases share a sync. Any edit to the catalog counts as a change, other than to its spacing, and so does the first start on cases that a build from before REMEDY lines saved. So their O and I count as digits too, if they didn't yet, with a WAS line and a call owed if it changes the verdict or the recalls. If such a start is cut short, what it saved stands, and the next one goes through all the cases again.
 
-A case that a build from before CALL saved with a WAS line is owed a call too. Those builds can't open the data once this one has saved a case, as a start may, so back it up first if you may go back.
+**Builds from before REMEDY lines saved no remedies.** Their cases count as having those of the first catalog that this build starts on, so start it once on the catalog in use before you change a remedy. A WAS line that they saved gets no REMEDY lines. A case that a build from before CALL saved with a WAS line is owed a call too. Earlier builds can't open the data once this one has started on it, so back it up first if you may go back.
 
 ## What's proved
 
-These hold for any catalog, any saved cases and anything that an operator types. A unit is *on record* if it's in one of the catalog's runs, and only those units can fit. A case's *outcome* is its verdict, with its recalls or its reason, or else the question that's waiting.
+These hold for any catalog, any saved cases and anything that an operator types. A unit is *on record* if it's in one of the catalog's runs, and only those units can fit. A case's *outcome* is its verdict, with its recalls and their remedies or with its reason, or else the question that's waiting.
 
 **The verdict**
 
@@ -198,7 +200,7 @@ These hold for any catalog, any saved cases and anything that an operator types.
 
 **Calling back**
 
-- A case becomes owed a call only by a promise, or when reassessing it against the catalog changes its verdict or its recalls. It stays owed until `CALL reached` is saved with no question waiting, from a connection that was last shown its present answers and contact.
+- A case becomes owed a call only by a promise, or when reassessing it against the catalog changes its verdict, its recalls or their remedies. It stays owed until `CALL reached` is saved with no question waiting, from a connection that was last shown its present answers and contact.
 - A case that's owed a call is on CALLBACKS or REVIEWS, unless it has been reviewed since it became unreachable.
 - CALLER and CALL change no answer or outcome, and submit no form. CALLER changes just the name or the contact, which are the form's too, whatever the verdict.
 - A CALL is accepted exactly when none of `no_call`, `no_contact` and `changed` applies. It adds one entry with its operator, kind and note, and drops only what's older than the latest 20. No other command touches the entries.
@@ -210,7 +212,7 @@ The server saves a *digest*, or fingerprint, of the catalog that its cases go by
 
 - A start that finds this catalog's digest saves nothing.
 - Any other start removes the old digest, reassesses every case, saves those that changed and then saves the new digest. No command runs until it has.
-- Reassessing keeps a case's answers and form. If it changes the verdict or the set of recalls, the case takes the new outcome, waits for review and remembers the old one for its WAS line. Nothing else makes a case remember one.
+- Reassessing keeps a case's answers and form. If it changes the verdict, the set of recalls or one of their remedies, the case takes the new outcome, is owed a call, waits for review and remembers the old one for its WAS line. Nothing else makes a case remember one.
 - Until REVIEWED, such a case remembers the first outcome that was overturned, and its reply ends with its WAS line and `REVIEW waiting`.
 
 ### Where the proofs stop
@@ -225,10 +227,10 @@ The server saves a *digest*, or fingerprint, of the catalog that its cases go by
 - That each question could settle the case and is the best one, how ties go, and that none is left when the hotline gives up. Whole calls are compared with a model that lists every unit, in catalogs of up to ten runs, five digits, three features and four overlapping recalls, with the label read once or twice. Some callers say O and I for digits, and some catalogs have those letters. Where no question would settle the case alone, the model accepts any that could with others. NOTES.md has the one exception.
 - Which answers are blamed for a contradiction, and that recalls are named once each and in the catalog's order. These are compared with the same model.
 - That valid commands are accepted, and which refusal the others get. Two operators' commands are compared with a plain list of cases.
-- That the lists say what OPEN would, after any series of restarts. The same plain list is restarted on five catalogs.
-- That a start which is cut short loses nothing, and that an earlier build's saved cases open, are reassessed even on the same catalog, and are owed a call if they have a WAS line.
+- That the lists say what OPEN would, after any series of restarts. The same plain list is restarted on seven catalogs.
+- That a start which is cut short loses nothing, and that an earlier build's saved cases open, are reassessed even on the same catalog, take the first catalog's remedies, and are owed a call if they have a WAS line.
 - That a whole reply to a span is the same as one to its characters typed out, and that a SAID line means what was saved.
-- The rest of a reply's wording, including how it spells topics and answers, its REASON, FORM, CALLER, CALL, `CALLBACK due`, WAS and REVIEW lines and an ITEM's summary, and that outside text can't start a line of its own.
+- The rest of a reply's wording, including how it spells topics and answers, its REASON, FORM, CALLER, CALL, `CALLBACK due`, REMEDY, WAS and REVIEW lines and an ITEM's summary, and that outside text can't start a line of its own.
 - Reading the catalog's JSON, and which catalogs are refused. A start's WARNING lines are compared with looking up each serial number of each range.
 - Checking tokens, the limits on a connection, operators acting at once, and that what was confirmed survives a crash, a power failure or a bad disk.
 

@@ -6,7 +6,7 @@ import ./calls { Call, CallLog, Callback }
 import ./catalog { Catalog }
 import ./forms { Field, Form }
 import ./refusal { Refusal }
-import ./verdict { Outcome, assess }
+import ./verdict { Notice, Outcome, assess }
 import ./words { Line }
 
 const max_answers = 100
@@ -22,8 +22,8 @@ pub type Case {
   // It lapses when an answer or the outcome changes, or the caller becomes unreachable.
   pub readonly review: Review? = none,
 
-  // The outcome from before a catalog first changed the verdict or the recalls, until it's
-  // reviewed.
+  // The outcome from before a catalog first changed the verdict, the recalls or a remedy, until
+  // it's reviewed.
   pub readonly overturned: Outcome? = none,
 
   pub readonly calls: CallLog = CallLog(),
@@ -161,6 +161,34 @@ pub fn Case.reassess(edit self, records: Catalog) {
   }
 
   @outcome = outcome
+}
+
+// An earlier build saved no remedies, so its cases count as having had these, by recall. The
+// outcome behind a WAS line is older, and gets none.
+pub fn Case.assuming(self, remedies: Map<Text, Text>) -> Case {
+  claim result == Case { ..self, outcome: result.outcome }
+  claim if @outcome is :affected(saved) {
+    result.outcome is :affected(listed)
+      and listed.size == saved.size
+      and every at, notice in saved {
+        listed[at]
+          == if notice.remedy is none {
+            Notice { ..notice, remedy: remedies.get(notice.recall) }
+          } else {
+            notice
+          }
+      }
+  } else {
+    result == self
+  }
+
+  :affected(notices) = @outcome else return self
+  filled = notices.map(notice => Notice {
+    ..notice,
+    remedy: notice.remedy else remedies.get(notice.recall),
+  })
+
+  Case { ..self, outcome: :affected(filled) }
 }
 
 // ## The remedy form

@@ -4,7 +4,6 @@ import random { Rng }
 import ./catalog_file { CatalogFile, FeatureEntry, RangeEntry, RecallEntry, RunEntry }
 import ./notation { parse_answer, parse_statement, show_topic }
 import ./samples { kettles, label }
-import ./verdict { Notice }
 import ./worlds { draw_file, draw_lookalike_file, draw_uneven_file, pick }
 import ./model { Unit, best_topic, could_settle, settled_by, units_of, weight_settled }
 
@@ -247,6 +246,7 @@ fn compare_with_model(file: CatalogFile, caller: Caller, second_tear: [u8; 2]? =
     notices = named.map(recall => Notice {
       recall: recall.id,
       is_certain: units.all(unit => unit.recalls.has(recall.id)),
+      remedy: recall.remedy,
     })
 
     expect case.outcome == :affected(notices)

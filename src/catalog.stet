@@ -105,6 +105,11 @@ pub fn Catalog.feature(self, name: Str) -> read Feature? {
   @features.first_where(feature => feature.name == name)
 }
 
+// Each recall's remedy, by its id.
+pub fn Catalog.remedies(self) -> Map<Text, Text> {
+  Map.of(@recalls, recall => (recall.id, recall.remedy))
+}
+
 fn divide(run: Run, ranges: [RecalledRange]) -> List<Lot> {
   claim divides(result, run, ranges)
 

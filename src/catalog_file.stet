@@ -28,7 +28,7 @@ pub data RangeEntry { model: Text? = none, first: Text, last: Text }
 pub type Digest = [u8; 32]
 
 // A build that gives the same answers another outcome has to raise this.
-const rules_version = 2
+const rules_version = 3
 
 // A start reassesses the saved cases only if this has changed.
 pub fn CatalogFile.digest(self) -> Digest { sha256.sha256("{rules_version} {json.encode(self)}") }

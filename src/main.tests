@@ -1389,6 +1389,59 @@ test "a changed remedy owes a call and a review, with or without a form, but cha
   })
 }
 
+test "REMEDY lines follow the WAS line's recalls, even once the case has left them" {
+  with_operator(() => {
+    _ = say("NEW KT24-4600")
+    restart_on(refund_json.replace("replacement", "voucher"))
+    _ = say("OPEN 1")
+    expect_end("CORRECT 1 serial TS-0001", [
+      "VERDICT unaffected",
+      "CALLBACK unreachable",
+      "REMEDY handle was replacement",
+      "REMEDY cord was repair",
+      "WAS affected handle cord",
+      "REVIEW waiting",
+    ])
+
+    restart_on(refund_json.replace("handle", "grip"))
+    expect say("OPEN 1").contains("unreachable\nREMEDY cord was repair\nWAS affected handle cord\n")
+  })
+}
+
+// What the last build that saved no remedies saved on the example catalog: KT25-0700 with a
+// contact, K[ST]24-3123, a KT24-4103 that was corrected to "colour black", and a KT24-3103 that was
+// reviewed as unreachable.
+const remedyless_data = embed "../test/remedyless-data/"
+
+test "the cases that an earlier build saved have the remedies of this build's first catalog" {
+  with_saved_data(remedyless_data, kettles_json, () => {
+    expect_lists(unfinished: [1, 2, 4])
+    restart_on(refund_json)
+    for list in ["REVIEWS", "CALLBACKS"] { expect_list(list, ["1 affected cord"]) }
+
+    expect_end("OPEN 1", ["REMEDY cord was repair", "WAS affected cord", "REVIEW waiting"])
+    expect say("OPEN 2").contains("\nSAID 1 serial K[S/T]243123\nVERDICT affected\n")
+    _ = say("OPEN 3")
+    expect say("CORRECT 1 serial KT24-4103").contains("\nVERDICT affected\n")
+    expect_end("OPEN 4", ["CALLBACK unreachable", "REVIEW done ann wrote"])
+  })
+}
+
+test "they have those remedies even if that catalog changes their recalls" {
+  with_saved_data(earlier_data, moved_json.replace("replacement", "voucher"), () => {
+    expect_end("OPEN 2", ["CALLBACK due", "WAS affected handle", "REVIEW waiting"])
+    restart_on(moved_json)
+    expect_end("OPEN 2", ["REMEDY handle was voucher", "WAS affected handle", "REVIEW waiting"])
+  })
+}
+
+test "a WAS line that an earlier build saved gets no REMEDY lines" {
+  with_saved_data(overturned_data, moved_json, () => {
+    restart_on(moved_json.replace("replacement", "voucher"))
+    expect_end("OPEN 3", ["CALLBACK due", "WAS affected handle", "REVIEW waiting"])
+  })
+}
+
 // ## Ranges that miss a serial number
 
 fn warnings_on(catalog: Str) -> List<Text> {

@@ -81,7 +81,11 @@ pub fn show_case(records: Catalog, id: CaseId, case: Case) -> List<Text> {
   lines.append(show_outcome(records, case.outcome))
   lines.append(show_form(case))
   lines.append(show_calls(case))
-  if case.overturned is some(earlier) { lines.push(show_overturned(earlier)) }
+  if case.overturned is some(earlier) {
+    lines.append(show_old_remedies(records, earlier))
+    lines.push(show_overturned(earlier))
+  }
+
   if case.needs_review() { lines.push("REVIEW waiting") }
   if case.review is some(review) { lines.push("REVIEW done {review.operator} {review.note}") }
   lines
@@ -132,6 +136,22 @@ fn summarize(outcome: Outcome) -> Text {
 
 fn show_overturned(earlier: Outcome) -> Text {
   "WAS {if earlier is :affected(_) { summarize(earlier) } else { earlier.verdict() }}"
+}
+
+// Leaves out a recall that the catalog no longer has, or whose remedy wasn't saved.
+fn show_old_remedies(records: Catalog, earlier: Outcome) -> List<Text> {
+  claim have_no_outcome(result)
+
+  :affected(notices) = earlier else return []
+  remedies = records.remedies()
+  var lines = List<Text>()
+  for notice in notices {
+    if notice.remedy is some(was) and remedies.get(notice.recall) is some(now) and now != was {
+      lines.push("REMEDY {notice.recall} was {was}")
+    }
+  }
+
+  lines
 }
 
 fn show_form(case: Case) -> List<Text> {

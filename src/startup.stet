@@ -34,17 +34,18 @@ pub fn adopt_catalog(records: Catalog, digest: Digest) {
 
 fn reassess_all(records: Catalog) {
   claim if succeeds {
-    last State.case_ids returned ids and every id in ids { reassess(_, id) returned _ }
+    last State.case_ids returned ids and every id in ids { reassess(_, id, _) returned _ }
   }
 
   ids = database.state().case_ids()
   Log.line("reassessing {ids.size} cases against this catalog")
-  _ = tasks.map(ids, max_tasks: cases_at_once, id => reassess(records, id))
+  remedies = records.remedies()
+  _ = tasks.map(ids, max_tasks: cases_at_once, id => reassess(records, id, remedies))
 }
 
-fn reassess(records: Catalog, id: CaseId) {
+fn reassess(records: Catalog, id: CaseId, remedies: Map<Text, Text>) {
   claim before state.save_edit(key, was, now) {
-    key == id and Edit.reassess.turns(records, was, now)
+    key == id and Edit.reassess.turns(records, was.assuming(remedies), now)
   }
 
   claim if succeeds {
@@ -53,9 +54,10 @@ fn reassess(records: Catalog, id: CaseId) {
   }
 
   before = database.state().case(id) else panic("a case is never removed")
-  after = cores.compute(() => Edit.reassess.applied_to(records, before))
+  assumed = before.assuming(remedies)
+  after = cores.compute(() => Edit.reassess.applied_to(records, assumed))
     else fail config.exit_error(1, "stopped before every case was reassessed")
-  prove Edit.reassess.turns(records, before, after)
+  prove Edit.reassess.turns(records, assumed, after)
   if after != before and not state.save_edit(id, before, after) {
     panic("nobody else is changing cases yet")
   }

@@ -7,8 +7,9 @@ import ./serials { spelled }
 
 pub type Outcome = asking(Topic) | affected(List<Notice>) | unaffected | unresolved(Reason)
 
-// A recall of one of the matching units. It's certain if it covers all of them.
-pub data Notice { recall: Text, is_certain: Bool }
+// A recall of one of the matching units. It's certain if it covers all of them. Its remedy is none
+// only if an earlier build saved it.
+pub data Notice { recall: Text, is_certain: Bool, remedy: Text? = none }
 
 // These hold indexes of answers.
 pub type Reason =
@@ -26,11 +27,27 @@ pub fn Outcome.recalls(self) -> List<Text> {
   if self is :affected(listed) { listed.map(notice => notice.recall) } else { [] }
 }
 
-// Whether the two have the same verdict and name the same recalls. Any question counts as one
-// verdict, and so does any reason.
+spec fn Outcome.offers(self, id: Text, remedy: Text?) -> Bool {
+  self is :affected(listed)
+    and any notice in listed { notice.recall == id and notice.remedy == remedy }
+}
+
+fn Outcome.remedies(self) -> Set<(Text, Text?)> {
+  claim every id: Text {
+    every remedy: Text? { result.has((id, remedy)) == @offers(id, remedy) }
+  }
+
+  :affected(listed) = self else return Set()
+  Set.of(listed.map(notice => (notice.recall, notice.remedy)))
+}
+
+// Whether the two have the same verdict and name the same recalls, with the same remedies. Any
+// question counts as one verdict, and so does any reason.
 pub spec fn Outcome.agrees_with(self, other: Outcome) -> Bool {
   match (self, other) {
-    (:affected(_), :affected(_)) => every id: Text { @names(id) == other.names(id) }
+    (:affected(_), :affected(_)) => every id: Text {
+      every remedy: Text? { @offers(id, remedy) == other.offers(id, remedy) }
+    }
     (:asking(_), :asking(_)) | (:unaffected, :unaffected) | (:unresolved(_), :unresolved(_)) => true
     else => false
   }
@@ -39,7 +56,7 @@ pub spec fn Outcome.agrees_with(self, other: Outcome) -> Bool {
 pub fn Outcome.overturns(self, earlier: Outcome) -> Bool {
   claim result == not @agrees_with(earlier)
 
-  @verdict() != earlier.verdict() or Set.of(@recalls()) != Set.of(earlier.recalls())
+  @verdict() != earlier.verdict() or @remedies() != earlier.remedies()
 }
 
 pub fn Outcome.verdict(self) -> Text {
@@ -65,7 +82,8 @@ pub spec fn are_due(listed: [Notice], records: Catalog, said: [Answer]) -> Bool 
 spec fn due_notice(records: Catalog, said: [Answer], index: Int) -> Notice? {
   recall = records.recalls.get(index) else return none
   if not could_be_under(said, records, index, true) { return none }
-  Notice { recall: recall.id, is_certain: not could_be_under(said, records, index, false) }
+  is_certain = not could_be_under(said, records, index, false)
+  Notice { recall: recall.id, is_certain, remedy: recall.remedy }
 }
 
 pub fn assess(records: Catalog, said: [Answer]) -> Outcome {
@@ -214,7 +232,11 @@ fn notices(records: Catalog, matches: [Match], said: ProofOnly<List<Answer>>) ->
     proof lots_decide(records, said, matches, recall, true)
     proof lots_decide(records, said, matches, recall, false)
     if count == 0 { continue }
-    listed.push(Notice { recall: records.recalls[recall].id, is_certain: count == matches.size })
+    listed.push(Notice {
+      recall: records.recalls[recall].id,
+      is_certain: count == matches.size,
+      remedy: records.recalls[recall].remedy,
+    })
   }
 
   listed

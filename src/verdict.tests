@@ -6,7 +6,7 @@ fn outcome(notation: Str, more: [Answer] = []) -> Outcome {
   assess(kettles(), said)
 }
 
-const handle: Notice = Notice { recall: "handle", is_certain: true }
+const handle: Notice = Notice { recall: "handle", is_certain: true, remedy: "replacement" }
 
 test "a recall's first and last units are affected, and their neighbours aren't" {
   expect outcome(each("KT25-0500", "KT25-1499")) is :affected(_)
@@ -31,7 +31,7 @@ test "a letter O or I in the catalog still fits, so a recalled unit that has one
   records = samples.load("""
     \{"runs": [\{"model": "MI", "first": "KO-10", "last": "KO-29"},
               \{"model": "M1", "first": "K0-20", "last": "K0-39"}],
-     "recalls": [\{"id": "handle", "remedy": "refund", "advice": "Stop.",
+     "recalls": [\{"id": "handle", "remedy": "replacement", "advice": "Stop.",
                   "ranges": [\{"first": "KO-10", "last": "KO-29"}]}]}
     """)
   expect assess(records, [:serial(label(each("KO-15", "KO-I5")))]) == :affected([handle])
@@ -45,7 +45,8 @@ test "a letter O or I in the catalog still fits, so a recalled unit that has one
 }
 
 test "a recall that covers only some of the matches isn't certain" {
-  expect outcome("KT24-4*") == :affected([handle, Notice { recall: "cord", is_certain: false }])
+  expect outcome("KT24-4*")
+    == :affected([handle, Notice { recall: "cord", is_certain: false, remedy: "repair" }])
 }
 
 test "a serial number that isn't on record isn't unaffected" {
