@@ -30,7 +30,7 @@
 - An O or an I that's typed by itself is a clear character, so it isn't asked about, even if both the letter and the digit fit. Questions are ranked as if each caller will answer with just what's on their label.
 - Later answers stand after a correction. That includes "character 5 is a 3" after the serial number is retyped.
 - If a start on a changed catalog can't save the cases, as on a full disk, the server exits and takes no calls.
-- A start that's cut short counts as a change of catalog for the cases that it had reached. They wait for review, and are owed a call, even if the next start is on the earlier catalog.
+- A start that's cut short counts as a change of catalog for the cases that it had reached. They wait for review, and are owed a call, even if the next start is on the earlier catalog. If it was this build's first, and had saved anything, all of an earlier build's cases count as having its remedies.
 - A case that an earlier build saved is compared with the outcome that it was last saved with. If that build's OPEN had already changed its verdict, it gets no WAS line for that, and is owed no call.
 - Only units in a production run count, so an exact serial number outside every run is unresolved, and a recalled one that's in no run doesn't stop an all-clear. A recalled range that touches no run is refused, and the server won't start.
 - The best question is the one whose answer would settle the case for the most units. If none would alone, it's one of a set that would together, with none to spare. Ties go to the question that leaves the units least mixed, and then to the model, the features and the characters from left to right. Scores that agree to 11 digits are tied.

@@ -1166,19 +1166,20 @@ test "after a start that changed only some cases, they all go by the next start'
     for _ in 0..99 { _ = say("NEW KT24-2500") }
 
     send_sigterm()
-    write_file("catalog.json", moved_json)
+    renamed = moved_json.replace("handle", "grip")  // Only a changed case will have this name.
+    write_file("catalog.json", renamed)
     set_disk_fault(:slow(1s))
     starting = scenarios.start_command("--listen 127.0.0.1:8090 --catalog catalog.json")
-    expect scenarios.becomes_true(1m, () => scenarios.count_writes_containing("handle") > 0)
+    expect scenarios.becomes_true(1m, () => scenarios.count_writes_containing("grip") > 0)
     starting.signal(:kill)
     set_disk_fault(:ok)
 
-    (catalog, summary) = each((kettles_json, "unaffected"), (moved_json, "affected handle"))
+    (catalog, summary) = each((kettles_json, "unaffected"), (renamed, "affected grip"))
     restart_on(catalog)
     reviews = say("REVIEWS")
     waiting = reviews.count("ITEM")
     expect reviews.count(" {summary}\n") == waiting
-    if catalog == moved_json {
+    if catalog == renamed {
       expect waiting == 99 and say("UNFINISHED") == reviews
     } else {
       expect 0 < waiting < 99 and say("UNFINISHED") == "OK"
@@ -1424,6 +1425,27 @@ test "the cases that an earlier build saved have the remedies of this build's fi
     _ = say("OPEN 3")
     expect say("CORRECT 1 serial KT24-4103").contains("\nVERDICT affected\n")
     expect_end("OPEN 4", ["CALLBACK unreachable", "REVIEW done ann wrote"])
+  })
+}
+
+test "they have those remedies even if that start is killed before it reaches them" {
+  scenarios.run(main, autostart: false, settings: [tokens], () => {
+    for (name, contents) in remedyless_data { write_file("data/{name}", contents) }
+
+    write_file("catalog.json", kettles_json)
+    writes = scenarios.count_writes_containing("repair")
+    set_disk_fault(:slow(1s))
+    starting = scenarios.start_command("--listen 127.0.0.1:8090 --catalog catalog.json")
+    expect scenarios.becomes_true(1m, () => scenarios.count_writes_containing("repair") > writes)
+    starting.signal(:kill)
+    expect not starting.stderr().contains("reassessing")
+    set_disk_fault(:ok)
+
+    write_file("catalog.json", refund_json)
+    start(["--listen", "127.0.0.1:8090", "--catalog", "catalog.json"])
+    sign_in("ann")
+    expect_list("CALLBACKS", ["1 affected cord"])
+    expect_end("OPEN 1", ["REMEDY cord was repair", "WAS affected cord", "REVIEW waiting"])
   })
 }
 

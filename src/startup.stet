@@ -14,6 +14,7 @@ const cases_at_once = 64
 pub fn adopt_catalog(records: Catalog, digest: Digest) {
   // A restart on the same catalog saves nothing.
   claim before state.save_catalog { last State.catalog returned found and found != digest }
+  claim before state.save_first_remedies { last State.catalog returned found and found != digest }
 
   // The store names no catalog while the cases may go by several.
   claim before reassess { last state.save_catalog(saved) returned _ and saved is none }
@@ -27,6 +28,7 @@ pub fn adopt_catalog(records: Catalog, digest: Digest) {
   }
 
   if database.state().catalog() == digest { return }
+  state.save_first_remedies(records.remedies())
   state.save_catalog(none)
   reassess_all(records)
   state.save_catalog(digest)
@@ -39,7 +41,7 @@ fn reassess_all(records: Catalog) {
 
   ids = database.state().case_ids()
   Log.line("reassessing {ids.size} cases against this catalog")
-  remedies = records.remedies()
+  remedies = database.state().assumed_remedies()
   _ = tasks.map(ids, max_tasks: cases_at_once, id => reassess(records, id, remedies))
 }
 

@@ -53,6 +53,10 @@ pub type State {
 
   // The catalog that every case goes by, if one is known to.
   catalog_digest: Digest? = none,
+
+  // Each recall's remedy in the first catalog since remedies have been saved. Older cases count as
+  // having had these, even if that start was cut short before it reached them.
+  first_remedies: store.Table<Text, Text> = store.Table(),
 }
 
 pub State is store.Tables
@@ -67,7 +71,7 @@ pub State is saved_state.Stored {
   }
 }
 
-// These three return once the change is on disk.
+// These four return once the change is on disk.
 pub fn save_new(case: Case) -> CaseId {
   claim before State.add_case(_, added) { added == case }
   claim if succeeds {
@@ -98,6 +102,25 @@ pub fn save_catalog(digest: Digest?) {
   }
 
   database.change(rules.no_caller(), (state, _) => state.set_catalog(digest))
+}
+
+// Saves nothing if the store has some already.
+pub fn save_first_remedies(remedies: Map<Text, Text>) {
+  claim State.add_case never called and State.replace_case never called
+  claim State.set_catalog never called
+
+  database.change(rules.no_caller(), (state, _) => state.keep_first_remedies(remedies))
+}
+
+fn State.keep_first_remedies(edit self, remedies: Map<Text, Text>) {
+  claim @catalog() == old @catalog() and identical(@cases, old @cases)
+
+  if @first_remedies.size() > 0 { return }
+  for recall, remedy in remedies { @first_remedies.put(recall, remedy) }
+}
+
+pub fn State.assumed_remedies(self) -> Map<Text, Text> {
+  Map.of_pairs(@first_remedies.all().to_list())
 }
 
 fn State.set_catalog(edit self, digest: Digest?) {
