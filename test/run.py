@@ -1,6 +1,6 @@
 #!/usr/bin/env python3
 """Runs the built server on the largest catalog that it allows, with the vaguest labels, the most
-answers and many operators at once, and then on a changed one. The test runner sets PROGRAM and PORT.
+answers and many operators at once, and then on changed ones. The test runner sets PROGRAM and PORT.
 """
 import json
 import os
@@ -14,6 +14,7 @@ PORT = int(os.environ["PORT"])
 TOKEN = "0123456789abcdef0123"
 RUNS, RECALLS, FEATURES, CHOICES = 10_000, 200, 20, 50
 LETTERS = "ABCDEFGHIJKLMN"
+ONES = 11_111_111_111_111
 
 
 def serial(batch, unit):
@@ -21,22 +22,21 @@ def serial(batch, unit):
     return f"{LETTERS}{batch:04}{unit:014}"
 
 
-def write_catalog(id_prefix="r"):
+def write_catalog(id_prefix="r", remedy="refund", run_size=8 * ONES):
     """Two models share each batch's serial numbers, and two ranges cut each run into five lots."""
-    ones = 11_111_111_111_111
     choices = [f"c{n}" for n in range(CHOICES)]
     features = [{"name": f"f{n}", "question": "Which?", "choices": choices} for n in range(FEATURES)]
     runs = [
-        {"model": f"M{n}", "first": serial(n // 2, 1), "last": serial(n // 2, 8 * ones)}
+        {"model": f"M{n}", "first": serial(n // 2, 1), "last": serial(n // 2, run_size)}
         for n in range(RUNS)
     ]
     ranges = [
-        {"first": serial(batch, start * ones), "last": serial(batch, (start + 1) * ones)}
+        {"first": serial(batch, start * ONES), "last": serial(batch, (start + 1) * ONES)}
         for batch in range(RUNS // 2)
         for start in (2, 5)
     ]
     recalls = [
-        {"id": f"{id_prefix}{n}", "remedy": "refund", "advice": "Stop.", "ranges": ranges[n::RECALLS]}
+        {"id": f"{id_prefix}{n}", "remedy": remedy, "advice": "Stop.", "ranges": ranges[n::RECALLS]}
         for n in range(RECALLS)
     ]
     with open("catalog.json", "w") as file:
@@ -47,13 +47,20 @@ def write_catalog(id_prefix="r"):
 def running_server():
     command = [os.environ["PROGRAM"], "--listen", f"127.0.0.1:{PORT}", "--catalog", "catalog.json"]
     environment = {**os.environ, "TOKENS": f"ann:{TOKEN}", "DATA": "data"}
-    with subprocess.Popen(command, env=environment, stdout=subprocess.PIPE) as server:
+    with open("server.log", "w") as log:
+        server = subprocess.Popen(command, env=environment, stdout=subprocess.PIPE, stderr=log)
+    with server:
         try:
             with timed("starting"):
-                assert server.stdout.readline().startswith(b"listening"), "the server didn't start"
+                assert server.stdout.readline().startswith(b"listening"), logged("")
             yield server
         finally:
             server.kill()
+
+
+def logged(start):
+    with open("server.log") as log:
+        return [line.rstrip() for line in log if line.startswith(start)]
 
 
 @contextmanager
@@ -88,7 +95,10 @@ def make_hard_calls():
         operator.expect(f"NEW {spans}", "ASK #19")
         operator.expect("ANSWER [" + "0-9" * 338 + "]", "SAID 2 #19 [0123456789]")
         operator.expect(f"TELL serial {spans}", "SAID 3 serial [0123")
-        operator.expect(f"CORRECT 2 serial {spans}", "ASK #19")
+        operator.expect(f"CORRECT 2 serial {spans}", "ERR other_topic")
+        operator.expect("CORRECT 2 #32 [0-9A-Z]", "ASK #19")
+        operator.expect(f"CORRECT 3 serial {spans}", "ASK #19")
+        operator.expect("CORRECT 2 #19 [" + "A/" * 502 + "BC]", "ERR one_mark")
     with timed("the whole label is missing"):
         operator.expect("NEW *", "REASON ambiguous")
     with timed("the lookahead runs out of steps"):
@@ -103,6 +113,7 @@ def make_hard_calls():
             operator.expect(f"TELL f{n % FEATURES} c49", "VERDICT unaffected")
     with timed("finding the two that contradict each other"):
         operator.expect("TELL #19 2", "fits answers 1 and 100 together")
+    operator.expect("CORRECT 99 #19 2", "ERR other_topic")
 
 
 def claim_remedy(batch):
@@ -125,6 +136,7 @@ def ring_back(case):
 
 write_catalog()
 with running_server() as server:
+    assert logged("WARNING recall") == []
     make_hard_calls()
     with timed("eight unreadable labels at once"), ThreadPoolExecutor(8) as pool:
         list(pool.map(lambda _: Operator().expect("NEW " + "?" * 32, "ASK #19"), range(8)))
@@ -151,3 +163,13 @@ with running_server():
     with timed("ringing a hundred callers at once"), ThreadPoolExecutor(100) as pool:
         list(pool.map(ring_back, (reply.split()[1] for reply in submitted)))
     assert operator.expect("CALLBACKS", "OK").count(" affected new") == 100
+
+# The recalls get their names back with another remedy, and every run stops in its second range.
+write_catalog(remedy="repair", run_size=5 * ONES)
+with running_server():
+    warnings = logged("WARNING recall")
+    assert len(warnings) == RUNS // 2
+    assert warnings[-1] == f"WARNING recall r199 range 50 misses {serial(4999, 5 * ONES + 1)}"
+    operator = Operator()
+    for reply in submitted:
+        operator.expect(f"OPEN {reply.split()[1]}", " was refund\nWAS affected r")
