@@ -172,7 +172,7 @@ These hold for any catalog, any saved cases and anything that an operator types.
 
 **What's typed and supplied**
 
-- A serial number or a model is accepted exactly when it follows the notation above and has at most 32 marks besides a `*`. It gets just the marks that were typed. Square brackets stand for exactly the characters that they name or span.
+- A serial number or a model is accepted exactly when it follows the notation above and has at most 32 marks besides a `*`. It gets just the marks that were typed. A character has to follow the notation too, so none of the three is accepted with two letters in a row in square brackets. Square brackets stand for exactly the characters that they name or span.
 - The answer that's saved has the topic and the value of the operator's line. For ANSWER, the topic is the question that this connection was last shown.
 - Once its JSON is read, a catalog that's accepted has exactly the file's runs, with their choices of features, and its recalls and their ranges.
 - A range is found to miss a serial number exactly when it does, and the one that's found is the lowest. Writing the WARNING lines is only tested.
@@ -217,7 +217,7 @@ The server saves a *digest*, or fingerprint, of the catalog that its cases go by
 
 ### Where the proofs stop
 
-- They don't show that a request finishes without a panic, or that a valid one is carried out. They cover what's saved, and the reply to a request that succeeds. So even where they say "accepted exactly when", a command may still be refused for its field or its text, for having no current case, or because it can't be saved.
+- They don't show that a request finishes without a panic, or that a valid one is carried out. They cover what's saved, and the reply to a request that succeeds. So even where they say "accepted exactly when", a command may still be refused for its topic, its field or its text, for having no current case, or because it can't be saved.
 - They take the store's word that it keeps what it's given, and that its index has each case under the lists that it was filed under. They don't cover converting a case that an earlier build saved.
 - They don't show that a restart always notices a changed catalog, or a build with new rules such as the one for O and I. If it didn't, the lists would give old verdicts, and no call would be owed for a new one until its case was opened. That an operator who has seen a case's answers has seen its present verdict rests on this too.
 - They end at a reply's lines, before those are joined and sent.

@@ -41,6 +41,7 @@ pub fn show_topic(topic: Topic) -> Text {
 pub fn parse_answer(records: Catalog, topic: Topic, text: Str) -> Answer {
   claim if succeeds { result.is_about(topic) and says(text, result) }
   claim if topic is :serial | :model { succeeds == grammar.is_reading(text) }
+  claim if topic is :character(_) and succeeds { grammar.is_reading(text) }
 
   // As a reading, "?." would say that there's exactly one character, and yet be shown as "?".
   cannot_tell = if topic is :feature(_) { text == "?" } else { reading.is_question_mark(text) }
