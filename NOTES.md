@@ -1,7 +1,7 @@
 # Notes
 
 ## Open questions
-- Should a typed O or I still fit a real letter O or I in the catalog? For now it fits the letter as well as the digit. Taking it as the digit alone would clear a recalled KO-15 if K0-15 were sound, against rules 1 and 9. But then nobody can say "the letter, not the digit", so if only that tells a recalled unit from a sound one, the case is unresolved and goes to review. Is a way to say it wanted?
+- Should `serial ?` count as a second serial answer for CORRECT? For now it does, like any `serial` answer. So after `NEW KT24-4103` and `TELL serial ?`, a mistyped `CORRECT 1 colour black` is accepted, and clears the kettle.
 
 ## What must always hold
 1. I'm told that my appliance is unaffected only if production records match what I said, and none of them is recalled.
@@ -26,6 +26,7 @@
 
 ## Other rules
 - A doubtful character rules nothing out, since a wrong guess could clear a recalled appliance.
+- There's no way to say just the letter O or I. If only that tells a recalled unit from a sound one, the case is unresolved and goes to review.
 - A span that takes in O or I, such as `[A-Z]`, allows 0 or 1 too, by rule 8. A typed 0 or 1 never fits a letter.
 - An O or an I that's typed by itself is a clear character, so it isn't asked about, even if both the letter and the digit fit. Questions are ranked as if each caller will answer with just what's on their label.
 - Later answers stand after a correction. That includes "character 5 is a 3" after the serial number is retyped.
