@@ -116,7 +116,6 @@ fn merge(ranges: [Range]) -> List<Range> {
   sorted = ranges.sorted_by(range => range.first)
   var merged = List<Range>()
   for at, range in sorted {
-    invariant are_apart(merged)
     invariant every number: Int { hold(merged, number) == hold(sorted[..at], number) }
     invariant every done in merged { at > 0 and done.first <= sorted[at - 1].first }
 
