@@ -1930,9 +1930,9 @@ fn PlainCase.is_on(self, list: Str) -> Bool {
 fn PlainCase.restart_on(edit self, edition: Edition) {
   before = copy self
   @edition = edition
-  if @summary() != before.summary() { @reviewer = none }
   has_new_remedy =
     @recalls().any(recall => remedy_in(edition, recall) != remedy_in(before.edition, recall))
+  if @summary() != before.summary() or has_new_remedy { @reviewer = none }
   if @verdict() != before.verdict()
       or @recalls().sorted() != before.recalls().sorted()
       or has_new_remedy {
