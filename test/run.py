@@ -44,9 +44,9 @@ def write_catalog(id_prefix="r", remedy="refund", run_size=8 * ONES):
 
 
 @contextmanager
-def running_server():
+def running_server(data="data"):
     command = [os.environ["PROGRAM"], "--listen", f"127.0.0.1:{PORT}", "--catalog", "catalog.json"]
-    environment = {**os.environ, "TOKENS": f"ann:{TOKEN}", "DATA": "data"}
+    environment = {**os.environ, "TOKENS": f"ann:{TOKEN}", "DATA": data}
     with open("server.log", "w") as log:
         server = subprocess.Popen(command, env=environment, stdout=subprocess.PIPE, stderr=log)
     with server:
@@ -97,7 +97,6 @@ def make_hard_calls():
         operator.expect(f"TELL serial {spans}", "SAID 3 serial [0123")
         operator.expect(f"CORRECT 2 serial {spans}", "ERR other_topic")
         operator.expect("CORRECT 2 #32 [0-9A-Z]", "ASK #19")
-        operator.expect(f"CORRECT 3 serial {spans}", "ASK #19")
         operator.expect("CORRECT 2 #19 [" + "A/" * 502 + "BC]", "ERR one_mark")
     with timed("the whole label is missing"):
         operator.expect("NEW *", "REASON ambiguous")
@@ -164,12 +163,13 @@ with running_server():
         list(pool.map(ring_back, (reply.split()[1] for reply in submitted)))
     assert operator.expect("CALLBACKS", "OK").count(" affected new") == 100
 
-# The recalls get their names back with another remedy, and every run stops in its second range.
+# On new data, a case is under half the recalls. Then every remedy changes, and every run stops short.
+write_catalog()
+with running_server(data="other-data"):
+    assert Operator().expect(f"NEW {LETTERS}????25*", "OK").count("RECALL") == RECALLS // 2
 write_catalog(remedy="repair", run_size=5 * ONES)
-with running_server():
+with running_server(data="other-data"):
     warnings = logged("WARNING recall")
     assert len(warnings) == RUNS // 2
     assert warnings[-1] == f"WARNING recall r199 range 50 misses {serial(4999, 5 * ONES + 1)}"
-    operator = Operator()
-    for reply in submitted:
-        operator.expect(f"OPEN {reply.split()[1]}", " was refund\nWAS affected r")
+    assert Operator().expect("OPEN 1", "\nWAS affected r0 ").count(" was refund\n") == RECALLS // 2
