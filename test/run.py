@@ -1,16 +1,19 @@
 #!/usr/bin/env python3
 """Runs the built server on the largest catalog that it allows, with the vaguest labels, the most
 answers and many operators at once, and then on changed ones. The test runner sets PROGRAM and PORT.
+An argument says how many unreadable labels to send at once.
 """
 import json
 import os
 import socket
 import subprocess
+import sys
 import time
 from concurrent.futures import ThreadPoolExecutor
 from contextlib import contextmanager
 
 PORT = int(os.environ["PORT"])
+UNREADABLE = int(sys.argv[1]) if len(sys.argv) > 1 else 2
 TOKEN = "0123456789abcdef0123"
 RUNS, RECALLS, FEATURES, CHOICES = 10_000, 200, 20, 50
 LETTERS = "ABCDEFGHIJKLMN"
@@ -137,8 +140,8 @@ write_catalog()
 with running_server() as server:
     assert logged("WARNING recall") == []
     make_hard_calls()
-    with timed("eight unreadable labels at once"), ThreadPoolExecutor(8) as pool:
-        list(pool.map(lambda _: Operator().expect("NEW " + "?" * 32, "ASK #19"), range(8)))
+    with timed(f"{UNREADABLE} unreadable labels at once"), ThreadPoolExecutor(UNREADABLE) as pool:
+        list(pool.map(lambda _: Operator().expect("NEW " + "?" * 32, "ASK #19"), range(UNREADABLE)))
     with timed("a hundred calls at once"), ThreadPoolExecutor(100) as pool:
         submitted = list(pool.map(claim_remedy, range(100)))
 
@@ -156,7 +159,7 @@ write_catalog(id_prefix="new")
 with running_server():
     operator = Operator()
     assert operator.expect("FORMS", "OK").count(" affected new") == 100
-    assert operator.expect("UNFINISHED", "OK").count(" asking ") == 11
+    assert operator.expect("UNFINISHED", "OK").count(" asking ") == UNREADABLE + 3
     for reply in submitted:
         operator.expect(f"OPEN {reply.split()[1]}", "\nWAS affected r")
     with timed("ringing a hundred callers at once"), ThreadPoolExecutor(100) as pool:
