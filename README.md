@@ -54,11 +54,11 @@ A serial number or a model is typed with these marks. Case and spaces are ignore
 | `[38]` | Certainly one of these |
 | `[B/D]` | B or D. Letters need a `/` between them |
 | `[2-5]` | A span, which is the same as `[2345]` |
-| `(8)` | A doubtful guess, which is noted but rules nothing out |
+| `(8)` | A doubtful guess, which rules nothing out, since a wrong guess could clear a recalled appliance |
 | `?` | One unreadable character. As a whole answer, it means that the caller can't tell |
 | `*` | A missing stretch of any length, at most once |
 
-A span runs between two digits or two letters, and its first end may not come after its second. Spans and single characters can be mixed, so `[0-27]` is 0, 1, 2 or 7, and `[3/8]` is 3 or 8. Any other hyphen in square brackets is refused, as are two spans that share an end (`[1-3-5]`) and any full stop.
+A span runs between two digits or two letters, and its first end may not come after its second. Spans and single characters can be mixed, so `[0-27]` is 0, 1, 2 or 7, and `[3/8]` is 3 or 8. Any other hyphen in square brackets is refused, as are two spans that share an end (`[1-3-5]`) and any full stop. Square brackets are notation only in a serial number, a model or a character. For a feature they get `ERR choice`, and in a name, a contact, an address or a note they're plain text.
 
 **Two letters in a row in square brackets are refused,** even with spaces between, so that `[worn]` or `[2 to 5]` isn't taken for a choice of characters. That goes for `[B D]` and `[A-CX-Z]` too, which are written `[B/D]` and `[A-C/X-Z]`. The refusal is `ERR notation`, or `ERR one_mark` for a character. A lone letter is still a character, so `[x]` is X and `[n/a]` is N or A. A SAID line puts `/` between the letters, as in `[0D/O]`, so it can be typed back if it fits in a line's 1,024 bytes. An answer that was saved with a word in brackets still means a choice of its letters, until it's corrected.
 
@@ -87,7 +87,9 @@ A span runs between two digits or two letters, and its first end may not come af
 
 A topic is `serial`, `model`, one of the catalog's features, or a character: `#5` is the fifth, and `#-2` the second from the end.
 
-**A CORRECT that changes an answer's topic** gets `ERR other_topic`, and changes nothing, if it would replace the case's only `serial` answer, or if another answer already has the new topic. A `?` counts as an answer, and CORRECT's other refusals come first. Any other wrong number is still accepted, such as that of one of two `serial` answers, so check the SAID lines.
+**A CORRECT that changes an answer's topic** gets `ERR other_topic`, and changes nothing, if it would replace the case's only `serial` answer, or if another answer already has the new topic. CORRECT's other refusals come first. Any other wrong number is accepted, such as that of one of two `serial` answers, so check the SAID lines.
+
+**`serial ?` counts as a `serial` answer for CORRECT,** as a `?` does on any topic. So after `NEW KT24-4103` and `TELL serial ?`, a mistyped `CORRECT 1 colour black` is accepted, and clears a recalled kettle.
 
 Lines are in UTF-8. A reply ends with `OK`, or is the one line `ERR code advice`. `BYE` comes before the server hangs up. A recall is `certain` if it covers every unit that fits, and otherwise `possible`. A case is unresolved because of `no_record`, `contradiction` or `ambiguous`. A list has up to 100 `ITEM` lines, and then `MORE n` if you should ask again after n.
 
@@ -104,7 +106,7 @@ Lines are in UTF-8. A reply ends with `OK`, or is the one line `ERR code advice`
 
 A case has one name and one contact, which are also its form's, even if that's submitted or held. They're shown as FIELD lines if the reply has a FORM line, and otherwise as CALLER lines. Each CALL adds a numbered entry, and a case keeps its latest 20.
 
-A call becomes owed by `CALL promised`, and each time a changed catalog changes the case's verdict, its set of recalls or one of their remedies. Only `CALL reached` ends that, and only if no question is waiting. It doesn't count as a review.
+A call becomes owed by `CALL promised`, and each time a changed catalog changes the case's verdict, its set of recalls or one of their remedies. Only `CALL reached` ends that, and only if no question is waiting. It doesn't count as a review. An answer or a correction never makes a call owed, or ends what's owed, even if it changes the verdict.
 
 A case that's owed a call shows `CALLBACK unreachable` if it has no contact or at least three misses, and otherwise `CALLBACK due`. The misses go back to zero on `promised`, on `reached`, on another such change of catalog, and when the contact changes. An unreachable case waits for review, and becoming unreachable lapses an earlier review's note. REVIEWED takes it off REVIEWS, and leaves it unreachable. If it wasn't unreachable when you were last shown it, and no other refusal applies, you get `ERR changed` and have to OPEN it again.
 
@@ -191,7 +193,7 @@ These hold for any catalog, any saved cases and anything that an operator types.
 
 **The lists**
 
-- REVIEWS holds exactly the cases without a review that are unresolved, that have a WAS line, that are unreachable, or whose recalls aren't those that their form was submitted for.
+- REVIEWS holds exactly the cases without a review that are unresolved, that have a WAS line, that are unreachable, or whose recalls aren't those that their form was submitted for, whatever their remedies.
 - FORMS holds exactly the affected cases with a submitted form.
 - UNFINISHED holds exactly the other affected cases and those with a question waiting.
 - Every case is on one of those three, unless it's unaffected or has a review.
