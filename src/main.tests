@@ -8,30 +8,14 @@ import server/scenarios {
 import ./calls { CallKind }
 import ./forms { Field }
 import ./model { warnings_for }
-import ./samples { kettles_json }
+import ./samples { kettles_json, moved_json, refund_json }
+import ./scenes/hotline {
+  expect_end, expect_list, expect_lists, expect_was, fill_in_form, miss_three_times, numbers_on,
+  promise_call, restart_on, say, send, sign_in, submit_form, tokens, with_operator, with_server,
+}
 import ./worlds { draw_crowded_file, draw_file, pick }
 
 with scenarios
-
-const tokens = "TOKENS=ann:ann-0123456789abcdef,bob:bob-0123456789abcdef"
-
-fn with_server(scenario: fn()) {
-  scenarios.run(
-    main,
-    settings: ["--listen", "127.0.0.1:8090", "--catalog", "catalog.json", tokens],
-    files: [("catalog.json", kettles_json.bytes)],
-    scenario,
-  )
-}
-
-// Sends a line on the named connection, which stays open. The reply is empty if there wasn't one.
-fn send(connection: Str, line: [u8]) -> Text {
-  write_bytes(connection, concat([line, "\n"]), 10s).bytes().utf8_lossy().trim_end()
-}
-
-fn sign_in(connection: Str, operator: Str = "ann") {
-  expect send(connection, "LOGIN {operator}-0123456789abcdef") == "HELLO {operator}\nOK"
-}
 
 test "nothing runs on a connection that doesn't begin with a valid token" {
   with_server(() => {
@@ -45,16 +29,6 @@ test "nothing runs on a connection that doesn't begin with a valid token" {
     expect send("ann", "NEW KT0100").starts_with("CASE 1\n")
   })
 }
-
-// Starts the server, with Ann signed in.
-fn with_operator(scenario: fn()) {
-  with_server(() => {
-    sign_in("ann")
-    scenario()
-  })
-}
-
-fn say(line: [u8]) -> Text { send("ann", line) }
 
 test "what's known of the model can settle a worn label" {
   with_operator(() => {
@@ -430,13 +404,6 @@ test "HELP and the advice for bad brackets show a span and a choice of letters" 
 
 // ## The remedy form
 
-fn fill_in_form() {
-  _ = say("NEW KT25-0777")
-  _ = say("FORM name Zoë Park")
-  _ = say("FORM contact 555 0100")
-  expect say("FORM address 4 Mill Lane").contains("FORM ready\n")
-}
-
 test "an affected appliance's form is submitted once it's complete, and can still be mended" {
   with_operator(() => {
     _ = say("NEW KT25-0777")
@@ -701,15 +668,6 @@ test "CALLER is refused for its field, then its text, then for want of a case" {
 
 // ## Calling back
 
-fn expect_end(line: Str, lines: [Str]) { expect say(line).ends_with("\n{lines.join("\n")}\nOK") }
-
-fn promise_call(serial: Str) {
-  _ = say("NEW {serial}")
-  _ = say("CALLER contact 555 0100")
-  expect say("call PROMISED  After six. ")
-    .contains("CALL 1 ann promised After six.\nCALLBACK due\n")
-}
-
 test "CALL gets the first refusal that applies, which changes nothing" {
   with_operator(() => {
     for line in ["CALL", "CALL rang", "CALL name x"] {
@@ -761,13 +719,6 @@ test "a case keeps its latest 20 calls, under the numbers that they were given" 
       expect_end("CALL promised n{number}", ["CALLER contact 555 0100", shown, "CALLBACK due"])
     }
   })
-}
-
-fn miss_three_times() {
-  for _ in 0..2 { expect say("CALL missed x").contains("\nCALLBACK due\n") }
-
-  third = say("CALL missed x")
-  expect third.contains("\nCALLBACK unreachable\n") and third.ends_with("\nREVIEW waiting\nOK")
 }
 
 test "the third miss makes a case unreachable, until the count goes back to zero" {
@@ -1034,24 +985,6 @@ test "whatever fails, a try or a contact is saved with all that follows from it,
 
 // ## A changed catalog
 
-// The handle recall covers KT24-2000 to KT24-3999.
-const moved_json: Text =
-  kettles_json.replace(`"KT24-3000", "last": "KT24-4999"`, `"KT24-2000", "last": "KT24-3999"`)
-
-// Ann is signed in again afterwards.
-fn restart_on(catalog: Str) {
-  scenarios.close("ann")
-  write_file("catalog.json", catalog)
-  start([])
-  sign_in("ann")
-}
-
-fn submit_form() {
-  for field in Field.all { _ = say("FORM {field.name} x") }
-
-  expect say("SUBMIT").contains("FORM submitted")
-}
-
 test "when a recall moves, a wrong all-clear and a form that isn't owed both wait for review" {
   with_operator(() => {
     _ = say("NEW KT24-2500")
@@ -1201,14 +1134,6 @@ fn start_seven_cases() {
   _ = say("NEW KT24-[23]500")
 }
 
-fn expect_list(command: Str, items: [Str]) {
-  expect say(command) == items.map(item => "ITEM {item}\n").join("") + "OK"
-}
-
-fn expect_was(number: Int, was: Str) {
-  expect say("OPEN {number}").ends_with("\nWAS {was}\nREVIEW waiting\nOK")
-}
-
 fn expect_seven_as_started() {
   expect_list("REVIEWS", [])
   expect_list("FORMS", ["2 affected handle"])
@@ -1338,9 +1263,6 @@ test "that call is owed just once, and stays owed after its WAS line is reviewed
 }
 
 // ## A changed remedy
-
-// The cord recall's remedy is a refund.
-const refund_json: Text = kettles_json.replace(`"repair"`, `"refund"`)
 
 fn change_a_repair_to_a_refund() {
   _ = say("NEW KT25-0700")
@@ -1509,23 +1431,6 @@ test "the warnings agree with looking up each serial number of each range" (seed
 }
 
 // ## Four callers who are rung back
-
-// Each argument has the numbers of the cases on that list.
-fn expect_lists(
-  callbacks: [Int] = [],
-  reviews: [Int] = [],
-  forms: [Int] = [],
-  unfinished: [Int] = [],
-) {
-  expect numbers_on("CALLBACKS") == callbacks and numbers_on("REVIEWS") == reviews
-  expect numbers_on("FORMS") == forms and numbers_on("UNFINISHED") == unfinished
-}
-
-fn numbers_on(list: Str) -> List<Int> {
-  reply = say(list)
-  expect reply.ends_with("OK")
-  reply.lines().filter_map(line => line.words().get(1)?.to_int())
-}
 
 fn take_a_cleared_callers_details() {
   expect say("CALLER name N1").starts_with("ERR no_case ")

@@ -6,6 +6,13 @@ import ./reading { Reading }
 
 pub const kettles_json: Str = embed "../example/catalog.json"
 
+// The handle recall covers KT24-2000 to KT24-3999.
+pub const moved_json: Text =
+  kettles_json.replace(`"KT24-3000", "last": "KT24-4999"`, `"KT24-2000", "last": "KT24-3999"`)
+
+// The cord recall's remedy is a refund.
+pub const refund_json: Text = kettles_json.replace(`"repair"`, `"refund"`)
+
 pub fn load(text: Str) -> Catalog { json.decode_strict<CatalogFile>(text).to_catalog() }
 
 pub fn kettles() -> Catalog {
