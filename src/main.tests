@@ -10,9 +10,11 @@ import ./forms { Field }
 import ./model { warnings_for }
 import ./samples { kettles_json, moved_json, refund_json }
 import ./scenes/hotline {
-  expect_end, expect_list, expect_lists, expect_was, fill_in_form, miss_three_times, numbers_on,
-  promise_call, restart_on, say, send, sign_in, submit_form, tokens, with_operator, with_server,
+  bob_opens_case, expect_end, expect_list, expect_lists, expect_was, fill_in_and_submit,
+  fill_in_form, miss_three_times, numbers_on, promise_call, restart_on, say, send, sign_in, tokens,
+  with_operator, with_server,
 }
+import ./state { Worklist }
 import ./worlds { draw_crowded_file, draw_file, pick }
 
 with scenarios
@@ -120,8 +122,7 @@ test "HELP lists the commands, and a line that isn't text is refused" {
 test "an answer is to the question that its operator saw" {
   with_operator(() => {
     expect say("NEW KT24-????").contains("ASK #5")
-    sign_in("bob", "bob")
-    _ = send("bob", "OPEN 1")
+    bob_opens_case(1)
     expect send("bob", "CORRECT 1 serial KT25-0???").contains("ASK #6")
     expect say("ANSWER 0").contains("SAID 2 #5 0\nASK #6")
   })
@@ -183,8 +184,7 @@ test "when two operators each replace one of two serial numbers at once, one is 
   with_operator(() => {
     _ = say("NEW KT24-4103")
     _ = say("TELL serial KT24-4*")
-    sign_in("bob", "bob")
-    _ = send("bob", "OPEN 1")
+    bob_opens_case(1)
     (first, second) = simulate(only: [], () => {
       tasks.all(() => say("CORRECT 1 colour white"), () => send("bob", "CORRECT 2 plug uk"))
     })
@@ -217,9 +217,8 @@ test "an answer can be taken back, and a refused correction changes nothing" {
 
 test "when two operators add to a case at once, the verdict takes in both answers" {
   with_operator(() => {
-    sign_in("bob", "bob")
     _ = say("NEW KT24*")
-    _ = send("bob", "OPEN 1")
+    bob_opens_case(1)
     _ = simulate(only: [], () => {
       tasks.all(() => say("TELL colour black"), () => send("bob", "TELL colour white"))
     })
@@ -412,7 +411,7 @@ test "an affected appliance's form is submitted once it's complete, and can stil
     expect say("FORM age 40").starts_with("ERR field")
     expect say(each("FORM name", "FORM name a\rOK")).starts_with("ERR text")
 
-    fill_in_form()
+    fill_in_form("KT25-0777")
     expect say("SUBMIT") == """
       CASE 2
       SAID 1 serial KT250777
@@ -440,7 +439,7 @@ test "an operator whose terminal doesn't send UTF-8 is told so" {
 
 test "no other case has a form, even if one was filled in before a correction" {
   with_operator(() => {
-    fill_in_form()
+    fill_in_form("KT25-0777")
     expect not say("CORRECT 1 serial {each("TS-0001", "KT25-0?77", "KT25*", "X1")}")
       .contains("FORM")
     expect say(each("SUBMIT", "FORM name Ann")).starts_with("ERR no_form")
@@ -449,7 +448,7 @@ test "no other case has a form, even if one was filled in before a correction" {
 
 test "a submitted form is held while a correction leaves the appliance unaffected" {
   with_operator(() => {
-    fill_in_form()
+    fill_in_form("KT25-0777")
     submitted = say("SUBMIT")
     expect say("CORRECT 1 serial KT25-0111").contains("VERDICT unaffected\nFORM held\n")
     expect say("CORRECT 1 serial KT25-0777") == submitted
@@ -458,10 +457,7 @@ test "a submitted form is held while a correction leaves the appliance unaffecte
 
 test "two cases for one appliance may each submit a form" {
   with_operator(() => {
-    for _ in 0..2 {
-      fill_in_form()
-      _ = say("SUBMIT")
-    }
+    for _ in 0..2 { fill_in_and_submit("KT25-0777") }
 
     expect say("FORMS") == "ITEM 1 affected cord\nITEM 2 affected cord\nOK"
     expect say("REVIEWS") == "OK"
@@ -470,9 +466,8 @@ test "two cases for one appliance may each submit a form" {
 
 test "when two operators submit a form at once, only one does" {
   with_operator(() => {
-    fill_in_form()
-    sign_in("bob", "bob")
-    _ = send("bob", "OPEN 1")
+    fill_in_form("KT25-0777")
+    bob_opens_case(1)
     replies = simulate(only: [], () => tasks.map(["ann", "bob"], name => send(name, "SUBMIT")))
     expect replies.count(reply => reply.contains("FORM submitted")) == 1
     expect replies.count(reply => reply.starts_with("ERR submitted")) == 1
@@ -481,11 +476,8 @@ test "when two operators submit a form at once, only one does" {
 
 test "a form that's submitted during a correction and a change of address loses neither" {
   with_operator(() => {
-    fill_in_form()
-    for connection in ["second", "third"] {
-      sign_in(connection, "bob")
-      _ = send(connection, "OPEN 1")
-    }
+    fill_in_form("KT25-0777")
+    for connection in ["second", "third"] { bob_opens_case(1, connection) }
 
     (submitted, corrected, moved) = simulate(
       only: [],
@@ -554,7 +546,7 @@ test "a contradiction isn't taken off the list by a reviewer who hasn't seen it"
 
 test "a submitted form goes to review if a correction changes its recalls" {
   with_operator(() => {
-    fill_in_form()
+    fill_in_form("KT25-0777")
     expect say("FORMS") == "OK"
     _ = say("SUBMIT")
     expect say("FORMS") == "ITEM 1 affected cord\nOK" and say("REVIEWS") == "OK"
@@ -569,23 +561,33 @@ test "a submitted form goes to review if a correction changes its recalls" {
 
 test "a submitted form is held for review while a correction has reopened the questions" {
   with_operator(() => {
-    fill_in_form()
-    _ = say("SUBMIT")
+    fill_in_and_submit("KT25-0777")
     expect say("CORRECT 1 serial KT25-0?77").contains("FORM held\n")
     expect say(each("REVIEWED", "REVIEWED a\rVERDICT unaffected")).starts_with("ERR text")
     expect say("FORMS") == "OK" and say("REVIEWS") == "ITEM 1 asking #6\nOK"
   })
 }
 
+// Each call of `start_case` has to put a case on the list, with this summary.
+fn expect_pages(list: Str, summary: Str, start_case: fn()) {
+  for _ in 0..101 { start_case() }
+
+  first_page = say(list.lower_ascii())
+  expect first_page.count("ITEM") == 100 and first_page.ends_with("MORE 100\nOK")
+  expect not say("{list} 1").contains("MORE")
+  expect_list("{list} 100", ["101 {summary}"])
+  expect say("{list} x") == "ERR number That isn't a number."
+}
+
 test "a long list comes in pages" {
   with_operator(() => {
-    for _ in 0..101 { _ = say("NEW X1") }
-
-    first_page = say("REVIEWS")
-    expect first_page.count("ITEM") == 100 and first_page.ends_with("MORE 100\nOK")
-    expect not say("REVIEWS 1").contains("MORE")
-    expect say("REVIEWS 100")
-      == "ITEM 101 unresolved no_record No unit on record fits answer 1.\nOK"
+    no_record = "unresolved no_record No unit on record fits answer 1."
+    match each(Worklist.all) {
+      :reviews => expect_pages("REVIEWS", no_record, () => { _ = say("NEW X1") })
+      :forms => expect_pages("FORMS", "affected cord", () => fill_in_and_submit("KT25-0777"))
+      :unfinished => expect_pages("UNFINISHED", "asking #5", () => { _ = say("NEW KT24-[23]500") })
+      :callbacks => expect_pages("CALLBACKS", "unaffected", () => promise_call("TS-0001"))
+    }
   })
 }
 
@@ -618,23 +620,12 @@ test "a call that's still going on is unfinished until its form is submitted" {
 
 test "an unfinished case can be waiting for review too, and a review doesn't finish it" {
   with_operator(() => {
-    fill_in_form()
-    _ = say("SUBMIT")
+    fill_in_and_submit("KT25-0777")
     _ = say("CORRECT 1 serial KT25-0?77")
     expect say(each("REVIEWS", "UNFINISHED")) == "ITEM 1 asking #6\nOK"
 
     _ = say("REVIEWED Left a message.")
     expect say("REVIEWS") == "OK" and say("UNFINISHED") == "ITEM 1 asking #6\nOK"
-  })
-}
-
-test "the unfinished cases come in pages" {
-  with_operator(() => {
-    for _ in 0..101 { _ = say("NEW KT24-[23]500") }
-
-    first_page = say("UNFINISHED")
-    expect first_page.count("ITEM") == 100 and first_page.ends_with("MORE 100\nOK")
-    expect say("UNFINISHED 100") == "ITEM 101 asking #5\nOK"
   })
 }
 
@@ -689,8 +680,7 @@ test "CALL gets the first refusal that applies, which changes nothing" {
 test "a try is refused until its operator has seen a new answer or contact, but not a new name" {
   with_operator(() => {
     promise_call("TS-0001")
-    sign_in("bob", "bob")
-    _ = send("bob", "OPEN 1")
+    bob_opens_case(1)
     change = each("CALLER name Zoë", "CALLER contact 555 0199", "CORRECT 1 serial KT25-0777")
     _ = say(change)
 
@@ -765,8 +755,7 @@ const now_unreachable =
 test "a review is refused until its operator has been shown that the case is unreachable" {
   with_operator(() => {
     promise_call(each("X1", "TS-0001"))
-    sign_in("bob", "bob")
-    _ = send("bob", "OPEN 1")
+    bob_opens_case(1)
     miss_three_times()
     before = say("OPEN 1")
     for _ in 0..2 {
@@ -783,8 +772,7 @@ test "a review is refused until its operator has been shown that the case is unr
 test "REVIEWED's other refusals come before that one" {
   with_operator(() => {
     promise_call("X1")
-    sign_in("bob", "bob")
-    _ = send("bob", "OPEN 1")
+    bob_opens_case(1)
     miss_three_times()
     expect send("bob", "REVIEWED").starts_with("ERR text ")
     _ = say("REVIEWED Wrote.")
@@ -799,8 +787,7 @@ test "a review that races the third miss leaves the case waiting, whichever is s
     promise_call("X1")
     for _ in 0..2 { _ = say("CALL missed x") }
 
-    sign_in("bob", "bob")
-    _ = send("bob", "OPEN 1")
+    bob_opens_case(1)
     (_, reviewed) = simulate(only: [], () => {
       tasks.all(() => say("CALL missed x"), () => send("bob", "REVIEWED x"))
     })
@@ -814,10 +801,7 @@ test "a review that races the third miss leaves the case waiting, whichever is s
 test "three misses that are recorded at once all count" {
   with_operator(() => {
     promise_call("TS-0001")
-    for connection in ["second", "third"] {
-      sign_in(connection, "bob")
-      _ = send(connection, "OPEN 1")
-    }
+    for connection in ["second", "third"] { bob_opens_case(1, connection) }
 
     replies = simulate(only: [], () => {
       tasks.map(["ann", "second", "third"], name => send(name, "CALL missed {name}"))
@@ -831,8 +815,7 @@ test "three misses that are recorded at once all count" {
 test "a caller who's reached during a correction stays owed, unless the call was saved first" {
   with_operator(() => {
     promise_call("TS-0001")
-    sign_in("bob", "bob")
-    _ = send("bob", "OPEN 1")
+    bob_opens_case(1)
     (reached, corrected) = simulate(only: [], () => {
       tasks.all(
         () => say("CALL reached All clear."),
@@ -844,17 +827,6 @@ test "a caller who's reached during a correction stays owed, unless the call was
     expect reached.contains(if is_owed { "ERR changed " } else { "\nVERDICT unaffected\n" })
     expect corrected.contains("\nVERDICT affected\n") and say("OPEN 1") == corrected
     expect say("CALLBACKS") == if is_owed { "ITEM 1 affected cord\nOK" } else { "OK" }
-  })
-}
-
-test "the calls that are due come in pages" {
-  with_operator(() => {
-    for _ in 0..101 { promise_call("TS-0001") }
-
-    first_page = say("callbacks")
-    expect first_page.count("ITEM") == 100 and first_page.ends_with("MORE 100\nOK")
-    expect say("CALLBACKS 100") == "ITEM 101 unaffected\nOK"
-    expect say("CALLBACKS x") == say("REVIEWS x")
   })
 }
 
@@ -923,7 +895,7 @@ fn say_with_faults(line: Str) -> Text {
 
 test "whatever fails, a change is saved whole or not at all, and a confirmed one is kept" {
   with_operator(() => {
-    fill_in_form()
+    fill_in_form("KT25-0777")
     before = say("OPEN 1")
     (request, after) = each(
       ("SUBMIT", before.replace("FORM ready", "FORM submitted")),
@@ -988,8 +960,7 @@ test "whatever fails, a try or a contact is saved with all that follows from it,
 test "when a recall moves, a wrong all-clear and a form that isn't owed both wait for review" {
   with_operator(() => {
     _ = say("NEW KT24-2500")
-    _ = say("NEW KT24-4123")
-    submit_form()
+    fill_in_and_submit("KT24-4123")
 
     restart_on(moved_json)
     expect say("FORMS") == "OK"
@@ -999,8 +970,7 @@ test "when a recall moves, a wrong all-clear and a form that isn't owed both wai
 
 test "a case that was reviewed waits again if a new run changes its verdict" {
   with_operator(() => {
-    fill_in_form()
-    _ = say("SUBMIT")
+    fill_in_and_submit("KT25-0777")
     _ = say("NEW KT25-2000")
     _ = say("REVIEWED Not ours.")
 
@@ -1126,8 +1096,7 @@ test "after a start that changed only some cases, they all go by the next start'
 
 fn start_seven_cases() {
   _ = say("NEW KT24-2500")
-  _ = say("NEW KT24-4123")
-  submit_form()
+  fill_in_and_submit("KT24-4123")
   for serial in ["KT24-[12]500", "KT24-4600", "TS-0001", "ZZ1"] { _ = say("NEW {serial}") }
 
   _ = say("REVIEWED seen")
@@ -1265,8 +1234,7 @@ test "that call is owed just once, and stays owed after its WAS line is reviewed
 // ## A changed remedy
 
 fn change_a_repair_to_a_refund() {
-  _ = say("NEW KT25-0700")
-  submit_form()
+  fill_in_and_submit("KT25-0700")
   expect say("NEW KT24-4?03").contains("\nRECALL cord possible ")
   third = say("NEW KT24-4103")
   restart_on(kettles_json.replace("Unplug the kettle.", "It can catch fire."))

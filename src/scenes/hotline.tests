@@ -1,7 +1,6 @@
 // What the scenes share. A scene runs the real main on a simulated network, disk and clock. Ann is
 // the operator, and Bob joins her where it takes two.
 import server/scenarios { start, write_bytes, write_file }
-import ../forms { Field }
 import ../main
 import ../samples { kettles_json }
 
@@ -48,19 +47,25 @@ pub fn sign_in(connection: Str, operator: Str = "ann") {
   expect send(connection, "LOGIN {operator}-0123456789abcdef") == "HELLO {operator}\nOK"
 }
 
-pub fn fill_in_form() {
-  _ = say("NEW KT25-0777")
+pub fn bob_opens_case(number: Int, connection: Str = "bob") {
+  sign_in(connection, "bob")
+  expect send(connection, "OPEN {number}").starts_with("CASE {number}\n")
+}
+
+// Ann starts a case, and leaves its form ready to submit.
+pub fn fill_in_form(serial: Str) {
+  _ = say("NEW {serial}")
   _ = say("FORM name Zoë Park")
   _ = say("FORM contact 555 0100")
   expect say("FORM address 4 Mill Lane").contains("FORM ready\n")
 }
 
-pub fn submit_form() {
-  for field in Field.all { _ = say("FORM {field.name} x") }
-
+pub fn fill_in_and_submit(serial: Str) {
+  fill_in_form(serial)
   expect say("SUBMIT").contains("FORM submitted")
 }
 
+// Ann starts a case, and leaves it due for a call.
 pub fn promise_call(serial: Str) {
   _ = say("NEW {serial}")
   _ = say("CALLER contact 555 0100")
