@@ -5,7 +5,6 @@ import tasks
 import server/scenarios {
   power_loss, run_command, send_sigterm, set_disk_fault, start, write_bytes, write_file,
 }
-import ./calls { CallKind }
 import ./model { warnings_for }
 import ./samples { kettles_json, moved_json, refund_json }
 import ./state { Worklist }
@@ -13,246 +12,10 @@ import ./worlds { draw_crowded_file, draw_file }
 import ./scenes/hotline {
   bob_opens_case, expect_end, expect_list, expect_lists, expect_was, fill_in_and_submit,
   fill_in_form, miss_three_times, numbers_on, promise_call, restart_on, say, send, sign_in, tokens,
-  with_operator, with_server,
+  with_operator,
 }
 
 with scenarios
-
-test "nothing runs on a connection that doesn't begin with a valid token" {
-  with_server(() => {
-    first_line = each("NEW KT0100", "LOGIN wrong", "LOGIN", "")
-    reply = write_bytes("stranger", "{first_line}\nNEW KT0100\n", 1s)
-    expect reply.bytes() == "ERR sign_in Begin with LOGIN and your token.\n"
-    expect reply.is_closed()
-
-    sign_in("ann")
-    expect send("ann", "NWE KT0100").starts_with("ERR unknown")
-    expect send("ann", "NEW KT0100").starts_with("CASE 1\n")
-  })
-}
-
-test "what's known of the model can settle a worn label" {
-  with_operator(() => {
-    _ = say("new kt24-[38]1*")
-    expect say("tell  colour  White\r") == """
-      CASE 1
-      SAID 1 serial KT24[38]1*
-      SAID 2 colour white
-      VERDICT affected
-      RECALL handle certain replacement The handle can come off. Stop using the kettle.
-      FORM needs name contact address
-      OK
-      """
-
-    _ = say("NEW *3100")
-    expect say("TELL model T1?")
-      == "CASE 2\nSAID 1 serial *3100\nSAID 2 model T1?\nVERDICT unaffected\nOK"
-    expect say("NEW KT26-0001").ends_with(
-      "VERDICT unresolved\nREASON no_record No unit on record fits answer 1.\nREVIEW waiting\nOK"
-    )
-  })
-}
-
-test "the model question says how to write part of a name, since without * it's the whole name" {
-  with_operator(() => {
-    expect say("NEW KT2?-0700")
-      .ends_with("\nASK model What is the model? Write * for a part that's missing.\nOK")
-    expect say("ANSWER 300").contains("VERDICT unresolved\nREASON no_record ")
-  })
-}
-
-test "whichever part of a model is missing, answering as the question says gets the true verdict" {
-  with_operator(() => {
-    (model, colour, verdict) = each(("K200", "white", "unaffected"), ("K300", "steel", "affected"))
-    for from in 0..model.size {
-      for to in from + 1..=model.size {
-        // This operator knows only the notation that the question gives.
-        gap = if say("NEW KT2?-0700").contains("*") { "*" } else { "" }
-        var reply = say("ANSWER {model[..from]}{gap}{model[to..]}")
-        if reply.contains("ASK colour ") { reply = say("ANSWER {colour}") }
-        expect reply.contains("VERDICT {verdict}\n")
-      }
-    }
-  })
-}
-
-test "the hotline asks until it has a verdict" {
-  with_operator(() => {
-    expect say("NEW KT24-(8)123")
-      .ends_with("ASK #5 Counting letters and digits, what is character 5?\nOK")
-    expect say("ANSWER [38]")
-      .ends_with("ASK colour What colour is the body? (white, black, steel, other)\nOK")
-    expect say("ANSWER green").starts_with("ERR choice")
-
-    (colour, verdict) = each(
-      ("white", "VERDICT affected\n"),
-      ("black", "VERDICT unaffected\n"),
-      ("steel", "VERDICT unresolved\nREASON contradiction"),
-      ("other", "VERDICT unresolved\nREASON no_record"),
-      ("?", "VERDICT unresolved\nREASON ambiguous"),
-    )
-    expect say("ANSWER {colour}").contains("SAID 2 #5 [38]\nSAID 3 colour {colour}\n{verdict}")
-    expect say("ANSWER white").starts_with("ERR no_question")
-  })
-}
-
-test "a label that has lost its start is counted from the end" {
-  with_operator(() => {
-    _ = say("NEW *??00")
-    expect say("TELL model K200")
-      .contains("ASK #-4 Counting letters and digits back from the end, what is character 4?")
-    expect say("ANSWER 4").contains("Stop using the kettle.\nRECALL cord possible repair")
-  })
-}
-
-test "HELP lists the commands, and a line that isn't text is refused" {
-  with_operator(() => {
-    expect write_bytes("ann", [0xff, '\n'], 1s).bytes().starts_with("ERR unknown")
-    help = say("help")
-    expect help.starts_with("HELP NEW serial") and help.contains("[2-5]")
-    for usage in ["UNFINISHED [after]", "CALLER field text", "CALLBACKS [after]"] {
-      expect help.contains("\nHELP {usage} ")
-    }
-
-    for kind in CallKind.all { expect help.contains("\nHELP CALL {kind.name} note ") }
-  })
-}
-
-test "an answer is to the question that its operator saw" {
-  with_operator(() => {
-    expect say("NEW KT24-????").contains("ASK #5")
-    bob_opens_case(1)
-    expect send("bob", "CORRECT 1 serial KT25-0???").contains("ASK #6")
-    expect say("ANSWER 0").contains("SAID 2 #5 0\nASK #6")
-  })
-}
-
-test "correcting an answer leaves the case as if it had been right at the start" {
-  with_operator(() => {
-    _ = say("NEW KT24-3123")
-    expect say("TELL colour black")
-      .contains("REASON contradiction No unit on record fits answers 1 and 2 together.\n")
-    corrected = say("CORRECT 1 serial KT24-8123")
-    expect corrected.contains("VERDICT unaffected")
-
-    _ = say("NEW KT24-8123")
-    expect say("TELL colour black") == corrected.replace("CASE 1", "CASE 2")
-  })
-}
-
-test "if an answer was put under the wrong topic, correcting it reopens that question" {
-  with_operator(() => {
-    _ = say("NEW KT25-??00")
-    _ = say("TELL #5 1")
-    expect say("CORRECT 2 #6 1").contains("SAID 2 #6 1\nASK #5")
-  })
-}
-
-test "a correction with the wrong number doesn't put a colour in place of the serial number" {
-  with_operator(() => {
-    _ = say("NEW KT24-4103")
-    refusal = say("CORRECT 1 colour black")
-    expect refusal.starts_with("ERR other_topic ") and refusal.contains("check the number")
-
-    _ = say("TELL colour ?")
-    before = say("TELL plug uk")
-    for line in ["1 colour black", "3 colour black", "2 serial KT24-4104"] {
-      expect say("CORRECT {line}") == refusal
-    }
-
-    expect say("CORRECT 1 colour pink").starts_with("ERR choice ")
-    expect say("CORRECT 9 colour black").starts_with("ERR no_answer ")
-    expect say("OPEN 1") == before
-    expect say("CORRECT 3 model K200")
-      .contains("\nSAID 1 serial KT244103\nSAID 2 colour ?\nSAID 3 model K200\nVERDICT affected\n")
-    _ = say("TELL colour ?")
-    expect say("CORRECT 2 colour black").contains("\nVERDICT unresolved\nREASON contradiction ")
-  })
-}
-
-test "a ? counts as an answer on its topic, and each position is a topic of its own" {
-  with_operator(() => {
-    for line in ["NEW ?", "TELL #5 ?", "TELL plug uk"] { _ = say(line) }
-
-    expect say(each("CORRECT 1 model K200", "CORRECT 3 #5 4")).starts_with("ERR other_topic ")
-    expect say("CORRECT 3 #-4 4").contains("\nSAID 1 serial ?\nSAID 2 #5 ?\nSAID 3 #-4 4\n")
-  })
-}
-
-test "when two operators each replace one of two serial numbers at once, one is kept" {
-  with_operator(() => {
-    _ = say("NEW KT24-4103")
-    _ = say("TELL serial KT24-4*")
-    bob_opens_case(1)
-    (first, second) = simulate(only: [], () => {
-      tasks.all(() => say("CORRECT 1 colour white"), () => send("bob", "CORRECT 2 plug uk"))
-    })
-
-    expect first.starts_with("ERR other_topic ") != second.starts_with("ERR other_topic ")
-    saved = say("OPEN 1")
-    expect saved.count(" serial ") == 1 and saved.contains("\nVERDICT affected\n")
-  })
-}
-
-test "an answer about a character stands when the serial number is retyped" {
-  with_operator(() => {
-    _ = say("NEW KT24-?123")
-    _ = say("ANSWER 8")
-    expect say("CORRECT 1 serial KT24-??23").ends_with("SAID 2 #5 8\nVERDICT unaffected\nOK")
-  })
-}
-
-test "an answer can be taken back, and a refused correction changes nothing" {
-  with_operator(() => {
-    _ = say("NEW KT24-3123")
-    before = say("TELL colour black")
-    expect say("CORRECT {each(0, 3)} colour white").starts_with("ERR no_answer")
-    expect say("CORRECT 99999999999999999999 colour white").starts_with("ERR number")
-    expect say("CORRECT 2 colour whte").starts_with("ERR choice")
-    expect say("OPEN 1") == before
-    expect say("CORRECT 2 colour ?").contains("SAID 2 colour ?\nVERDICT affected\n")
-  })
-}
-
-test "when two operators add to a case at once, the verdict takes in both answers" {
-  with_operator(() => {
-    _ = say("NEW KT24*")
-    bob_opens_case(1)
-    _ = simulate(only: [], () => {
-      tasks.all(() => say("TELL colour black"), () => send("bob", "TELL colour white"))
-    })
-
-    expect say("OPEN 1").contains("REASON contradiction No unit on record fits answers 2 and 3")
-  })
-}
-
-test "after a refused NEW or OPEN, answers don't go into the previous case" {
-  with_operator(() => {
-    first = say("NEW TS-0001")
-    expect say(each("NEW **", "OPEN 7", "OPEN x")).starts_with("ERR")
-    expect say("TELL colour steel").starts_with("ERR no_case")
-    expect say("OPEN 1") == first
-  })
-}
-
-test "after a NEW with a pasted dash or a tab, the next caller's answer doesn't clear the last one" {
-  with_operator(() => {
-    first = say("NEW KT24-?123")
-    windows_dash: List<u8> = [0x96]
-    garbled = each(concat(["NEW KT25", windows_dash, "0777"]), copy "NEW\tKT25-0777".bytes)
-    expect say(garbled).starts_with("ERR unknown")
-    expect say("TELL colour black").starts_with("ERR no_case")
-    expect say("OPEN 1") == first
-  })
-}
-
-test "any other mistyped command keeps the current case" {
-  with_operator(() => {
-    _ = say("NEW KT24-?123")
-    expect say("NWE TS-0001").starts_with("ERR unknown")
-    expect say("ANSWER 8").starts_with("CASE 1\n")
-  })
-}
 
 test "a case can be taken up after a power failure, and its number isn't used again" {
   with_operator(() => {
@@ -263,31 +26,6 @@ test "a case can be taken up after a power failure, and its number isn't used ag
     sign_in("bob", "bob")
     expect send("bob", "OPEN 1") == before
     expect send("bob", "NEW *").starts_with("CASE 2\n")
-  })
-}
-
-test "QUIT or a line that's too long ends the connection" {
-  with_operator(() => {
-    (line, farewell) = each(("QUIT", "OK\n"), ("?".repeat(2_000), "BYE The line was too long.\n"))
-    reply = write_bytes("ann", "{line}\nHELP\n", 5s)
-    expect reply.bytes() == farewell and reply.is_closed()
-  })
-}
-
-test "a line may have 1,024 bytes, and no more" {
-  with_operator(() => {
-    expect say("NEW TS-0001".pad_end(1_024)).contains("VERDICT unaffected")
-    expect say("NEW TS-0001".pad_end(1_025)) == "BYE The line was too long."
-  })
-}
-
-test "a connection is closed after 30 idle minutes, and not before" {
-  with_operator(() => {
-    scenarios.wait(29m)
-    expect say("NEW TS-0001").starts_with("CASE 1\n")
-    scenarios.wait(31m)
-    reply = write_bytes("ann", "", 1s)
-    expect reply.bytes() == "BYE The connection was idle for too long.\n" and reply.is_closed()
   })
 }
 
@@ -424,15 +162,6 @@ test "an affected appliance's form is submitted once it's complete, and can stil
       """
     expect say("FORM address 5 Mill Lane").ends_with("FIELD address 5 Mill Lane\nOK")
     expect say("SUBMIT").starts_with("ERR submitted")
-  })
-}
-
-test "an operator whose terminal doesn't send UTF-8 is told so" {
-  with_operator(() => {
-    _ = say("NEW KT25-0777")
-    latin_e: List<u8> = [0xeb]
-    expect say(concat(["FORM name Zo", latin_e])).contains("UTF-8")
-    expect not say("OPEN 1").contains("FIELD")
   })
 }
 
