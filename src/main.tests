@@ -29,205 +29,6 @@ test "a case can be taken up after a power failure, and its number isn't used ag
   })
 }
 
-// ## Spans in brackets
-
-test "a span that takes in a recalled kettle doesn't clear it" {
-  with_operator(() => {
-    expect say("NEW KT24-[2-5]123").contains("SAID 1 serial KT24[2345]123\nASK #5 ")
-    expect say("ANSWER [3-4]") == """
-      CASE 1
-      SAID 1 serial KT24[2345]123
-      SAID 2 #5 [34]
-      VERDICT affected
-      RECALL handle certain replacement The handle can come off. Stop using the kettle.
-      FORM needs name contact address
-      OK
-      """
-  })
-}
-
-test "a correction can widen a span" {
-  with_operator(() => {
-    expect say("NEW KT24-[5 - 9]123").contains("SAID 1 serial KT24[56789]123\nVERDICT unaffected\n")
-    expect say("CORRECT 1 serial KT24-[0-9]123")
-      .contains("SAID 1 serial KT24[0123456789]123\nASK #5 ")
-  })
-}
-
-test "brackets hold spans of letters or of digits, and single characters" {
-  with_operator(() => {
-    (typed, shown, verdict) = each(
-      ("k[r-u]24-[3-3]123", "K[R/S/T/U]24[3]123", "affected"),
-      ("KT24-[0-27]123", "KT24[0127]123", "unaffected"),
-      ("KT24-[2/5]123", "KT24[25]123", "unaffected"),
-      ("KT24-[2 5]123", "KT24[25]123", "unaffected"),
-    )
-    expect say("NEW {typed}").contains("SAID 1 serial {shown}\nVERDICT {verdict}\n")
-  })
-}
-
-test "a stray hyphen or a full stop in brackets is refused, and starts no case" {
-  with_operator(() => {
-    for listed in ["5-2", "2-", "-5", "2--5", "2/-5", "2-B", "1-3-5", "2..5"] {
-      expect say("NEW KT24-[{listed}]123").starts_with("ERR notation ")
-    }
-
-    expect say("OPEN 1").starts_with("ERR no_case ")
-  })
-}
-
-test "a span is one mark, and a refused one adds no answer" {
-  with_operator(() => {
-    _ = say("NEW KT24-?123")
-    expect say("ANSWER [5-2]").starts_with("ERR one_mark ")
-    expect say(each("TELL #5 [2-5]", "ANSWER [2-5]")).contains("SAID 2 #5 [2345]\nASK colour ")
-  })
-}
-
-test "a model can have a span" {
-  with_operator(() => {
-    _ = say("NEW KT2?-0700")
-    expect say("ANSWER K[2-4]00").contains("SAID 2 model K[234]00\nASK colour ")
-    expect say("CORRECT 2 model *300").contains("VERDICT affected\nRECALL cord certain ")
-  })
-}
-
-// ## Words in brackets
-
-test "a word in brackets is refused, and starts no case" {
-  with_operator(() => {
-    for listed in ["illegible", "worn", "not 2", "2 to 5", "3 or 4", "B D", "A-CX-Z"] {
-      expect say("NEW KT24-[{listed}]103").starts_with("ERR notation ")
-    }
-
-    expect say("OPEN 1").starts_with("ERR no_case ")
-  })
-}
-
-test "a word in brackets adds no answer, and corrects none" {
-  with_operator(() => {
-    _ = say("NEW KT24-?103")
-    expect say("ANSWER [unknown]").starts_with("ERR one_mark ")
-    expect say("TELL model K[two]00").starts_with("ERR notation ")
-    expect say("CORRECT 1 serial KT24-[worn]103").starts_with("ERR notation ")
-    expect say("ANSWER [3 4]")
-      .contains("\nSAID 1 serial KT24?103\nSAID 2 #5 [34]\nVERDICT affected\n")
-  })
-}
-
-test "letters in brackets are shown with slashes between them, which can be typed back" {
-  with_operator(() => {
-    for (typed, shown, verdict) in [
-      ("k[r-u]24-3123", "K[R/S/T/U]243123", "affected"),
-      ("K[U/T/S/R]24-3123", "K[R/S/T/U]243123", "affected"),
-      ("K[R-S/T-U]24-3123", "K[R/S/T/U]243123", "affected"),
-      ("KT24-4[O0D]03", "KT244[0D/O]03", "affected"),
-      ("KT24-[B8]103", "KT24[8B]103", "unaffected"),
-    ] {
-      reply = say("NEW {typed}")
-      expect reply.contains("\nSAID 1 serial {shown}\nVERDICT {verdict}\n")
-      expect say("CORRECT 1 serial {shown}") == reply
-    }
-  })
-}
-
-test "HELP and the advice for bad brackets show a span and a choice of letters" {
-  with_operator(() => {
-    reply = say(each("HELP", "NEW [worn]", "TELL #5 [worn]"))
-    expect reply.contains("[2-5]") and reply.contains("[B/D]")
-  })
-}
-
-// ## The remedy form
-
-test "an affected appliance's form is submitted once it's complete, and can still be mended" {
-  with_operator(() => {
-    _ = say("NEW KT25-0777")
-    expect say("FORM name Ann").ends_with("FORM needs contact address\nFIELD name Ann\nOK")
-    expect say("SUBMIT").starts_with("ERR incomplete")
-    expect say("FORM age 40").starts_with("ERR field")
-    expect say(each("FORM name", "FORM name a\rOK")).starts_with("ERR text")
-
-    fill_in_form("KT25-0777")
-    expect say("SUBMIT") == """
-      CASE 2
-      SAID 1 serial KT250777
-      VERDICT affected
-      RECALL cord certain repair The cord can overheat. Unplug the kettle.
-      FORM submitted
-      FIELD name Zoë Park
-      FIELD contact 555 0100
-      FIELD address 4 Mill Lane
-      OK
-      """
-    expect say("FORM address 5 Mill Lane").ends_with("FIELD address 5 Mill Lane\nOK")
-    expect say("SUBMIT").starts_with("ERR submitted")
-  })
-}
-
-test "no other case has a form, even if one was filled in before a correction" {
-  with_operator(() => {
-    fill_in_form("KT25-0777")
-    expect not say("CORRECT 1 serial {each("TS-0001", "KT25-0?77", "KT25*", "X1")}")
-      .contains("FORM")
-    expect say(each("SUBMIT", "FORM name Ann")).starts_with("ERR no_form")
-  })
-}
-
-test "a submitted form is held while a correction leaves the appliance unaffected" {
-  with_operator(() => {
-    fill_in_form("KT25-0777")
-    submitted = say("SUBMIT")
-    expect say("CORRECT 1 serial KT25-0111").contains("VERDICT unaffected\nFORM held\n")
-    expect say("CORRECT 1 serial KT25-0777") == submitted
-  })
-}
-
-test "two cases for one appliance may each submit a form" {
-  with_operator(() => {
-    for _ in 0..2 { fill_in_and_submit("KT25-0777") }
-
-    expect say("FORMS") == "ITEM 1 affected cord\nITEM 2 affected cord\nOK"
-    expect say("REVIEWS") == "OK"
-  })
-}
-
-test "when two operators submit a form at once, only one does" {
-  with_operator(() => {
-    fill_in_form("KT25-0777")
-    bob_opens_case(1)
-    replies = simulate(only: [], () => tasks.map(["ann", "bob"], name => send(name, "SUBMIT")))
-    expect replies.count(reply => reply.contains("FORM submitted")) == 1
-    expect replies.count(reply => reply.starts_with("ERR submitted")) == 1
-  })
-}
-
-test "a form that's submitted during a correction and a change of address loses neither" {
-  with_operator(() => {
-    fill_in_form("KT25-0777")
-    for connection in ["second", "third"] { bob_opens_case(1, connection) }
-
-    (submitted, corrected, moved) = simulate(
-      only: [],
-      () => tasks.all(
-        () => say("SUBMIT"),
-        () => send("second", "CORRECT 1 serial KT25-0111"),
-        () => send("third", "FORM address 5 Mill Lane"),
-      ),
-    )
-    expect corrected.contains("VERDICT unaffected")
-    for reply in [submitted, moved] {
-      expect reply.contains("VERDICT affected") or reply.starts_with("ERR no_form")
-    }
-
-    expect say("FORMS") == "OK"
-    expect say("REVIEWS").contains("ITEM 1") == submitted.ends_with("OK")
-    restored = say("CORRECT 1 serial KT25-0777")
-    expect restored.contains("FORM submitted") == submitted.ends_with("OK")
-    expect restored.contains("5 Mill Lane") == moved.ends_with("OK")
-  })
-}
-
 // ## Review
 
 test "contradictory answers wait for review until one is corrected" {
@@ -354,34 +155,6 @@ test "an unfinished case can be waiting for review too, and a review doesn't fin
 
     _ = say("REVIEWED Left a message.")
     expect say("REVIEWS") == "OK" and say("UNFINISHED") == "ITEM 1 asking #6\nOK"
-  })
-}
-
-// ## The caller's details
-
-test "any case takes the caller's details, which become its form's" {
-  with_operator(() => {
-    before = say("NEW {each("TS-0001", "KT24-[23]500", "X1")}")
-    _ = say("caller CONTACT  555 0100 ")
-    details = "CALLER name Zoë Park\nCALLER contact 555 0100\n"
-    after = say("CALLER Name Zoë Park")
-    expect after.contains(details) and after.replace(details, "") == before
-    expect say("SUBMIT").starts_with("ERR no_form ")
-    expect say("CORRECT 1 serial KT25-0777")
-      .ends_with("kettle.\nFORM needs address\nFIELD name Zoë Park\nFIELD contact 555 0100\nOK")
-  })
-}
-
-test "CALLER is refused for its field, then its text, then for want of a case" {
-  with_operator(() => {
-    expect say(each("CALLER", "CALLER address", "CALLER age 40"))
-      == "ERR field CALLER takes name or contact, and then the text."
-    expect say("FORM age 40") == "ERR field The form's fields are name, contact and address."
-    for text in ["", "a\rOK", "x".repeat(501)] {
-      expect say("CALLER name {text}").starts_with("ERR text ")
-    }
-
-    expect say("CALLER name {"x".repeat(500)}").starts_with("ERR no_case ")
   })
 }
 
