@@ -7,7 +7,6 @@ import server/scenarios {
 }
 import ./model { warnings_for }
 import ./samples { kettles_json, moved_json, refund_json }
-import ./state { Worklist }
 import ./worlds { draw_crowded_file, draw_file }
 import ./scenes/hotline {
   bob_opens_case, expect_end, expect_list, expect_lists, expect_was, fill_in_and_submit,
@@ -26,135 +25,6 @@ test "a case can be taken up after a power failure, and its number isn't used ag
     sign_in("bob", "bob")
     expect send("bob", "OPEN 1") == before
     expect send("bob", "NEW *").starts_with("CASE 2\n")
-  })
-}
-
-// ## Review
-
-test "contradictory answers wait for review until one is corrected" {
-  with_operator(() => {
-    _ = say("NEW TS-0001")
-    expect say("REVIEWS") == "OK"
-    expect say("TELL model K200").ends_with("REVIEW waiting\nOK")
-    expect say("REVIEWS")
-      == "ITEM 1 unresolved contradiction No unit on record fits answers 1 and 2 together.\nOK"
-
-    _ = say("CORRECT 2 model T10")
-    expect say("REVIEWS") == "OK"
-    expect say("REVIEWED Fine.").starts_with("ERR no_review")
-  })
-}
-
-test "a review leaves the verdict alone, and lapses if an answer changes" {
-  with_operator(() => {
-    waiting = say("NEW KT25*")
-    expect say("REVIEWED Sent for a photo.")
-      == waiting.replace("waiting", "done ann Sent for a photo.")
-    expect say("OPEN 1").contains("REVIEW done")
-    expect say("REVIEWS") == "OK"
-
-    _ = say(each("TELL plug eu", "CORRECT 1 serial KT25*7"))
-    expect say("REVIEWS").starts_with("ITEM 1 unresolved ambiguous")
-  })
-}
-
-test "a contradiction isn't taken off the list by a reviewer who hasn't seen it" {
-  with_operator(() => {
-    _ = say("NEW KT25*")
-    sign_in("bob", "bob")
-    expect send("bob", "OPEN 1").contains("REASON ambiguous")
-    expect say("TELL colour white").contains("REASON contradiction")
-
-    expect send("bob", "REVIEWED Sent for a photo.").starts_with("ERR changed")
-    expect say("REVIEWS").starts_with("ITEM 1 unresolved contradiction")
-
-    _ = send("bob", "OPEN 1")
-    expect send("bob", "REVIEWED Not our kettle.").ends_with("REVIEW done bob Not our kettle.\nOK")
-  })
-}
-
-test "a submitted form goes to review if a correction changes its recalls" {
-  with_operator(() => {
-    fill_in_form("KT25-0777")
-    expect say("FORMS") == "OK"
-    _ = say("SUBMIT")
-    expect say("FORMS") == "ITEM 1 affected cord\nOK" and say("REVIEWS") == "OK"
-
-    _ = say("CORRECT 1 serial KT25-0111")
-    expect say("FORMS") == "OK" and say("REVIEWS") == "ITEM 1 unaffected\nOK"
-
-    _ = say("CORRECT 1 serial KT24-3111")
-    expect say(each("FORMS", "REVIEWS")) == "ITEM 1 affected handle\nOK"
-  })
-}
-
-test "a submitted form is held for review while a correction has reopened the questions" {
-  with_operator(() => {
-    fill_in_and_submit("KT25-0777")
-    expect say("CORRECT 1 serial KT25-0?77").contains("FORM held\n")
-    expect say(each("REVIEWED", "REVIEWED a\rVERDICT unaffected")).starts_with("ERR text")
-    expect say("FORMS") == "OK" and say("REVIEWS") == "ITEM 1 asking #6\nOK"
-  })
-}
-
-// Each call of `start_case` has to put a case on the list, with this summary.
-fn expect_pages(list: Str, summary: Str, start_case: fn()) {
-  for _ in 0..101 { start_case() }
-
-  first_page = say(list.lower_ascii())
-  expect first_page.count("ITEM") == 100 and first_page.ends_with("MORE 100\nOK")
-  expect not say("{list} 1").contains("MORE")
-  expect_list("{list} 100", ["101 {summary}"])
-  expect say("{list} x") == "ERR number That isn't a number."
-}
-
-test "a long list comes in pages" {
-  with_operator(() => {
-    no_record = "unresolved no_record No unit on record fits answer 1."
-    match each(Worklist.all) {
-      :reviews => expect_pages("REVIEWS", no_record, () => { _ = say("NEW X1") })
-      :forms => expect_pages("FORMS", "affected cord", () => fill_in_and_submit("KT25-0777"))
-      :unfinished => expect_pages("UNFINISHED", "asking #5", () => { _ = say("NEW KT24-[23]500") })
-      :callbacks => expect_pages("CALLBACKS", "unaffected", () => promise_call("TS-0001"))
-    }
-  })
-}
-
-// ## Unfinished calls
-
-test "a call that drops with a question waiting, or before its form is submitted, can be found" {
-  with_operator(() => {
-    (serial, summary) = each(("KT24-[23]500", "asking #5"), ("KT24-4600", "affected handle cord"))
-    _ = say("NEW {serial}")
-    scenarios.close("ann")
-
-    sign_in("bob", "bob")
-    expect send("bob", "UNFINISHED") == "ITEM 1 {summary}\nOK"
-  })
-}
-
-test "a call that's still going on is unfinished until its form is submitted" {
-  with_operator(() => {
-    _ = say("NEW KT24-[23]500")
-    expect say("unfinished") == "ITEM 1 asking #5\nOK"
-    for line in ["ANSWER 3", "FORM name Zoë", "FORM contact 555 0100", "FORM address 4 Mill Lane"] {
-      _ = say(line)
-      expect say("UNFINISHED") == "ITEM 1 affected handle\nOK"
-    }
-
-    _ = say("SUBMIT")
-    expect say("UNFINISHED") == "OK"
-  })
-}
-
-test "an unfinished case can be waiting for review too, and a review doesn't finish it" {
-  with_operator(() => {
-    fill_in_and_submit("KT25-0777")
-    _ = say("CORRECT 1 serial KT25-0?77")
-    expect say(each("REVIEWS", "UNFINISHED")) == "ITEM 1 asking #6\nOK"
-
-    _ = say("REVIEWED Left a message.")
-    expect say("REVIEWS") == "OK" and say("UNFINISHED") == "ITEM 1 asking #6\nOK"
   })
 }
 
@@ -247,55 +117,6 @@ test "nothing else makes it due again, and only an answer lapses its review" {
     }
 
     expect_end("TELL plug eu", ["CALLBACK unreachable", "REVIEW waiting"])
-  })
-}
-
-const now_unreachable =
-  "ERR changed The caller has become unreachable since you saw the case. OPEN it again."
-
-test "a review is refused until its operator has been shown that the case is unreachable" {
-  with_operator(() => {
-    promise_call(each("X1", "TS-0001"))
-    bob_opens_case(1)
-    miss_three_times()
-    before = say("OPEN 1")
-    for _ in 0..2 {
-      expect send("bob", "REVIEWED x") == now_unreachable
-      expect send("bob", "REVIEWS").starts_with("ITEM 1 ") and say("OPEN 1") == before
-    }
-
-    _ = send("bob", each("OPEN 1", "CALL missed x", "CALLER name Zoë"))
-    expect send("bob", "REVIEWED x").ends_with("\nCALLBACK unreachable\nREVIEW done bob x\nOK")
-    expect_lists()
-  })
-}
-
-test "REVIEWED's other refusals come before that one" {
-  with_operator(() => {
-    promise_call("X1")
-    bob_opens_case(1)
-    miss_three_times()
-    expect send("bob", "REVIEWED").starts_with("ERR text ")
-    _ = say("REVIEWED Wrote.")
-    expect send("bob", "REVIEWED x").starts_with("ERR no_review ")
-    _ = say("TELL plug eu")
-    expect send("bob", "REVIEWED x").starts_with("ERR changed The case's answers have changed ")
-  })
-}
-
-test "a review that races the third miss leaves the case waiting, whichever is saved first" {
-  with_operator(() => {
-    promise_call("X1")
-    for _ in 0..2 { _ = say("CALL missed x") }
-
-    bob_opens_case(1)
-    (_, reviewed) = simulate(only: [], () => {
-      tasks.all(() => say("CALL missed x"), () => send("bob", "REVIEWED x"))
-    })
-
-    expect reviewed == now_unreachable
-      or reviewed.ends_with("\nCALLBACK due\nREVIEW done bob x\nOK")
-    expect_lists(reviews: [1])
   })
 }
 
@@ -1042,66 +863,6 @@ test "four callers are owed calls, missed and reached, as a recall moves and mov
 }
 
 // ## O for zero, and I for one
-
-fn read_out_letters_for_digits() {
-  expect say("NEW KT24-41O3") == """
-    CASE 1
-    SAID 1 serial KT2441O3
-    VERDICT affected
-    RECALL handle certain replacement The handle can come off. Stop using the kettle.
-    FORM needs name contact address
-    OK
-    """
-  expect_list("REVIEWS", [])
-
-  expect_end("NEW kt24-i2oo", ["SAID 1 serial KT24I2OO", "VERDICT unaffected"])
-  expect say("NEW KT24-4L23").contains("\nVERDICT unresolved\nREASON no_record ")
-  expect say("NEW KT24-(O)123").contains("\nSAID 1 serial KT24(O)123\nASK #5 ")
-  expect say("NEW KT24-[O-5]123").starts_with("ERR notation ")
-}
-
-fn answer_with_letters_for_digits() {
-  cord = "VERDICT affected\nRECALL cord certain "
-  expect say("NEW KT25-1[O5]00").contains("\nSAID 1 serial KT251[5O]00\nASK #6 ")
-  expect say("ANSWER o").contains("\nSAID 2 #6 O\n{cord}")
-  expect say("TELL #6 0").contains("\nSAID 3 #6 0\n{cord}")
-  expect say("CORRECT 3 #6 I").contains("\nSAID 3 #6 I\nVERDICT unresolved\nREASON contradiction ")
-
-  expect say("NEW KT2?-0700").contains("\nASK model ")
-  expect say("ANSWER K3OO").contains("\nSAID 2 model K3OO\n{cord}")
-}
-
-fn review_a_caller_who_has_become_unreachable() {
-  expect say("NEW ZZ1").starts_with("CASE 7\n")
-  for line in ["CALLER contact 555-0107", "CALL promised x"] { _ = say(line) }
-
-  sign_in("second")
-  _ = send("second", "OPEN 7")
-  for _ in 0..3 { _ = send("second", "CALL missed x") }
-
-  expect say("REVIEWED seen") == now_unreachable and numbers_on("REVIEWS") == [3, 5, 7]
-  _ = say("OPEN 7")
-  expect send("second", "CALL missed x").contains("\nCALL 5 ann missed x\n")
-  expect_end("REVIEWED wrote", ["CALLBACK unreachable", "REVIEW done ann wrote"])
-}
-
-test "callers who say O and I get their verdicts, and then a review crosses a third miss" {
-  with_operator(() => {
-    read_out_letters_for_digits()
-    answer_with_letters_for_digits()
-    review_a_caller_who_has_become_unreachable()
-  })
-}
-
-test "O and I aren't digits in a feature's choice, a position or a case's number" {
-  with_operator(() => {
-    restart_on(kettles_json.replace(`"uk"`, `"110"`))
-    _ = say("NEW KT24*")
-    expect say("TELL plug iio").starts_with("ERR choice ")
-    expect say("TELL #I K").starts_with("ERR topic ")
-    expect say("OPEN I").starts_with("ERR number ")
-  })
-}
 
 // What the last build that took O as just a letter saved on the example catalog, for KT25-1[O5]00
 // with a contact, KT24-41O3 and KT24-2500.

@@ -1,6 +1,7 @@
 // What the marks that an operator types do to a case.
 import server/scenarios
-import ./hotline { say, with_operator }
+import ../samples { kettles_json }
+import ./hotline { expect_end, expect_list, expect_lists, restart_on, say, with_operator }
 
 with scenarios
 
@@ -110,5 +111,53 @@ test "HELP and the advice for bad brackets show a span and a choice of letters" 
   with_operator(() => {
     reply = say(each("HELP", "NEW [worn]", "TELL #5 [worn]"))
     expect reply.contains("[2-5]") and reply.contains("[B/D]")
+  })
+}
+
+// ## O for zero, and I for one
+
+test "O and I are digits in a serial number, but L isn't, and nor is the end of a span" {
+  with_operator(() => {
+    expect say("NEW KT24-41O3") == """
+      CASE 1
+      SAID 1 serial KT2441O3
+      VERDICT affected
+      RECALL handle certain replacement The handle can come off. Stop using the kettle.
+      FORM needs name contact address
+      OK
+      """
+    expect_list("REVIEWS", [])
+
+    expect_end("NEW kt24-i2oo", ["SAID 1 serial KT24I2OO", "VERDICT unaffected"])
+    expect say("NEW KT24-4L23").contains("\nVERDICT unresolved\nREASON no_record ")
+    expect say("NEW KT24-(O)123").contains("\nSAID 1 serial KT24(O)123\nASK #5 ")
+    expect say("NEW KT24-[O-5]123").starts_with("ERR notation ")
+    expect say("NEW TS-0001").starts_with("CASE 5\n")
+    expect_lists(reviews: [3], unfinished: [1, 4])
+  })
+}
+
+test "O and I are digits in an answer about a character or the model" {
+  with_operator(() => {
+    cord = "VERDICT affected\nRECALL cord certain "
+    expect say("NEW KT25-1[O5]00").contains("\nSAID 1 serial KT251[5O]00\nASK #6 ")
+    expect say("ANSWER o").contains("\nSAID 2 #6 O\n{cord}")
+    expect say("TELL #6 0").contains("\nSAID 3 #6 0\n{cord}")
+    expect say("CORRECT 3 #6 I")
+      .contains("\nSAID 3 #6 I\nVERDICT unresolved\nREASON contradiction ")
+
+    expect say("NEW KT2?-0700").contains("\nASK model ")
+    expect say("ANSWER K3OO").contains("\nSAID 2 model K3OO\n{cord}")
+    expect_lists(reviews: [1], unfinished: [2])
+  })
+}
+
+test "O and I aren't digits in a feature's choice, a position or a case's number" {
+  with_operator(() => {
+    restart_on(kettles_json.replace(`"uk"`, `"110"`))
+    _ = say("NEW KT24*")
+    expect say("TELL plug iio").starts_with("ERR choice ")
+    expect say("TELL #I K").starts_with("ERR topic ")
+    expect say("OPEN I").starts_with("ERR number ")
   })
 }
