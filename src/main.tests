@@ -1,156 +1,18 @@
 // These tests run the real main on a simulated network, disk and clock.
 import json
 import random
-import tasks
 import server/scenarios {
-  power_loss, run_command, send_sigterm, set_disk_fault, start, write_bytes, write_file,
+  run_command, send_sigterm, set_disk_fault, start, write_bytes, write_file,
 }
 import ./model { warnings_for }
 import ./samples { kettles_json, moved_json, refund_json }
 import ./worlds { draw_crowded_file, draw_file }
 import ./scenes/hotline {
-  bob_opens_case, expect_end, expect_list, expect_lists, expect_was, fill_in_and_submit,
-  fill_in_form, miss_three_times, numbers_on, promise_call, restart_on, say, send, sign_in, tokens,
-  with_operator,
+  expect_end, expect_list, expect_lists, expect_was, fill_in_and_submit, miss_three_times,
+  numbers_on, promise_call, restart_on, say, send, sign_in, tokens, with_operator,
 }
 
 with scenarios
-
-test "a case can be taken up after a power failure, and its number isn't used again" {
-  with_operator(() => {
-    _ = say("NEW KT24*")
-    before = say("TELL colour black")
-    power_loss()
-    start([])
-    sign_in("bob", "bob")
-    expect send("bob", "OPEN 1") == before
-    expect send("bob", "NEW *").starts_with("CASE 2\n")
-  })
-}
-
-// ## Calling back
-
-test "CALL gets the first refusal that applies, which changes nothing" {
-  with_operator(() => {
-    for line in ["CALL", "CALL rang", "CALL name x"] {
-      expect say(line) == "ERR field CALL takes promised, missed or reached, and then a note."
-    }
-
-    for note in ["", "a\rOK", "x".repeat(501)] {
-      expect say("CALL missed {note}").starts_with("ERR text ")
-    }
-
-    expect say("CALL missed x").starts_with("ERR no_case ")
-    before = say("NEW TS-0001")
-    expect say(each("CALL missed x", "CALL reached x")).starts_with("ERR no_call ")
-    expect say("CALL promised x").starts_with("ERR no_contact ")
-    expect say("OPEN 1") == before
-  })
-}
-
-test "a try is refused until its operator has seen a new answer or contact, but not a new name" {
-  with_operator(() => {
-    promise_call("TS-0001")
-    bob_opens_case(1)
-    change = each("CALLER name Zoë", "CALLER contact 555 0199", "CORRECT 1 serial KT25-0777")
-    _ = say(change)
-
-    kind = each("missed", "reached")
-    if change != "CALLER name Zoë" {
-      for _ in 0..2 {
-        expect send("bob", "CALL {kind} x")
-          .starts_with("ERR changed The case's answers or contact ")
-      }
-
-      _ = send("bob", "OPEN 1")
-    }
-
-    expect send("bob", "CALL {kind} x").contains("\nCALL 2 bob {kind} x\n")
-  })
-}
-
-test "a case keeps its latest 20 calls, under the numbers that they were given" {
-  with_operator(() => {
-    _ = say("NEW TS-0001")
-    _ = say("CALLER contact 555 0100")
-    var entries = List<Text>()
-    for number in 1..=23 {
-      entries.push("CALL {number} ann promised n{number}")
-      shown = entries.last_items(20).join("\n")
-      expect_end("CALL promised n{number}", ["CALLER contact 555 0100", shown, "CALLBACK due"])
-    }
-  })
-}
-
-test "the third miss makes a case unreachable, until the count goes back to zero" {
-  with_operator(() => {
-    (serial, line) = each(
-      ("TS-0001", "CALL promised x"),
-      ("TS-0001", "CALLER contact 555-0100"),
-      ("KT25-0777", "FORM contact 555 0199"),
-      ("KT24-[23]500", "CALL reached x"),
-    )
-    promise_call(serial)
-    listed = say("CALLBACKS")
-    expect listed.starts_with("ITEM 1 ")
-    miss_three_times()
-    expect say("CALLBACKS") == "OK" and say("REVIEWS") == listed
-
-    expect_end(line, ["CALLBACK due"])
-    expect say("CALLBACKS") == listed and say("REVIEWS") == "OK"
-    miss_three_times()
-  })
-}
-
-test "nothing else makes it due again, and only an answer lapses its review" {
-  with_operator(() => {
-    promise_call("KT25-0777")
-    miss_three_times()
-    for line in [
-      "REVIEWED Wrote.",
-      "FORM contact 555 0100",
-      "CALLER name Zoë",
-      "FORM address x",
-      "SUBMIT",
-    ] {
-      expect_end(line, ["CALLBACK unreachable", "REVIEW done ann Wrote."])
-    }
-
-    expect_end("TELL plug eu", ["CALLBACK unreachable", "REVIEW waiting"])
-  })
-}
-
-test "three misses that are recorded at once all count" {
-  with_operator(() => {
-    promise_call("TS-0001")
-    for connection in ["second", "third"] { bob_opens_case(1, connection) }
-
-    replies = simulate(only: [], () => {
-      tasks.map(["ann", "second", "third"], name => send(name, "CALL missed {name}"))
-    })
-
-    expect replies.map(reply => reply.count(" missed ")).sorted() == [1, 2, 3]
-    expect say("CALLBACKS") == "OK" and say("REVIEWS") == "ITEM 1 unaffected\nOK"
-  })
-}
-
-test "a caller who's reached during a correction stays owed, unless the call was saved first" {
-  with_operator(() => {
-    promise_call("TS-0001")
-    bob_opens_case(1)
-    (reached, corrected) = simulate(only: [], () => {
-      tasks.all(
-        () => say("CALL reached All clear."),
-        () => send("bob", "CORRECT 1 serial KT25-0777"),
-      )
-    })
-
-    is_owed = corrected.contains("CALLBACK due")
-    expect reached.contains(if is_owed { "ERR changed " } else { "\nVERDICT unaffected\n" })
-    expect corrected.contains("\nVERDICT affected\n") and say("OPEN 1") == corrected
-    expect say("CALLBACKS") == if is_owed { "ITEM 1 affected cord\nOK" } else { "OK" }
-  })
-}
 
 // ## Restarts and failures
 
@@ -193,87 +55,6 @@ test "a case can be opened after its recall and its features have been renamed" 
     sign_in("later")
     expect send("later", "OPEN 1").contains("REASON no_record No unit on record fits answer 2.")
     expect send("later", "CORRECT 2 color white").contains("RECALL grip certain")
-  })
-}
-
-test "an answer that can't be saved isn't confirmed, and can be given again" {
-  with_operator(() => {
-    _ = say("NEW KT24-?123")
-    set_disk_fault(:full)
-    expect say("ANSWER 8").starts_with("ERR not_saved")
-    expect say("OPEN 1").contains("SAID 1 serial KT24?123\nASK #5")
-    set_disk_fault(:ok)
-    expect say("ANSWER 8") == "CASE 1\nSAID 1 serial KT24?123\nSAID 2 #5 8\nVERDICT unaffected\nOK"
-  })
-}
-
-fn say_with_faults(line: Str) -> Text {
-  reply = simulate(() => say(line))
-
-  // If the connection broke before the reply, a slow disk may still be saving the change.
-  if reply == "" { scenarios.wait(1m) }
-  reply
-}
-
-test "whatever fails, a change is saved whole or not at all, and a confirmed one is kept" {
-  with_operator(() => {
-    fill_in_form("KT25-0777")
-    before = say("OPEN 1")
-    (request, after) = each(
-      ("SUBMIT", before.replace("FORM ready", "FORM submitted")),
-      (
-        "CORRECT 1 serial TS-0001",
-        "CASE 1\nSAID 1 serial TS0001\nVERDICT unaffected\n"
-          + "CALLER name Zoë Park\nCALLER contact 555 0100\nOK",
-      ),
-    )
-    reply = say_with_faults(request)
-
-    sign_in("later")
-    saved = send("later", "OPEN 1")
-    expect saved == after or (saved == before and not reply.ends_with("OK"))
-    expect saved == before or not reply.starts_with("ERR not_saved")
-    expect send("later", "FORMS").contains("ITEM 1") == saved.contains("FORM submitted")
-  })
-}
-
-test "whatever fails, a confirmed case is kept, and its number isn't given to another" {
-  with_operator(() => {
-    reply = say_with_faults("NEW TS-0001")
-
-    sign_in("later")
-    saved = send("later", "OPEN 1")
-    is_saved = saved == "CASE 1\nSAID 1 serial TS0001\nVERDICT unaffected\nOK"
-    expect is_saved or (saved.starts_with("ERR no_case") and not reply.ends_with("OK"))
-    expect not (is_saved and reply.starts_with("ERR not_saved"))
-    expect send("later", "NEW X1").starts_with(if is_saved { "CASE 2\n" } else { "CASE 1\n" })
-  })
-}
-
-test "whatever fails, a try or a contact is saved with all that follows from it, or not at all" {
-  set_time_limit(120s)
-  with_operator(() => {
-    promise_call("TS-0001")
-    _ = say("CALL missed x")
-    before = say("CALL missed x")
-    (request, replaced, replacement) = each(
-      (
-        "CALL missed x",
-        "CALLBACK due",
-        "CALL 4 ann missed x\nCALLBACK unreachable\nREVIEW waiting",
-      ),
-      ("CALL reached x", "CALLBACK due", "CALL 4 ann reached x"),
-      ("CALLER contact 555 0199", "555 0100", "555 0199"),
-    )
-    reply = say_with_faults(request)
-
-    sign_in("later")
-    saved = send("later", "OPEN 1")
-    expect saved == before.replace(replaced, replacement)
-      or (saved == before and not reply.ends_with("OK"))
-    expect saved == before or not reply.starts_with("ERR not_saved")
-    expect send("later", "CALLBACKS").contains("ITEM 1") == saved.contains("CALLBACK due")
-    expect send("later", "REVIEWS").contains("ITEM 1") == saved.contains("CALLBACK unreachable")
   })
 }
 

@@ -1,0 +1,98 @@
+// What's kept of an operator's changes through crashes, power failures and a bad disk.
+import server/scenarios { power_loss, set_disk_fault, start }
+import ./hotline { fill_in_form, promise_call, say, send, sign_in, with_operator }
+
+with scenarios
+
+test "a case can be taken up after a power failure, and its number isn't used again" {
+  with_operator(() => {
+    _ = say("NEW KT24*")
+    before = say("TELL colour black")
+    power_loss()
+    start([])
+    sign_in("bob", "bob")
+    expect send("bob", "OPEN 1") == before
+    expect send("bob", "NEW *").starts_with("CASE 2\n")
+  })
+}
+
+test "an answer that can't be saved isn't confirmed, and can be given again" {
+  with_operator(() => {
+    _ = say("NEW KT24-?123")
+    set_disk_fault(:full)
+    expect say("ANSWER 8").starts_with("ERR not_saved")
+    expect say("OPEN 1").contains("SAID 1 serial KT24?123\nASK #5")
+    set_disk_fault(:ok)
+    expect say("ANSWER 8") == "CASE 1\nSAID 1 serial KT24?123\nSAID 2 #5 8\nVERDICT unaffected\nOK"
+  })
+}
+
+fn say_with_faults(line: Str) -> Text {
+  reply = simulate(() => say(line))
+
+  // If the connection broke before the reply, a slow disk may still be saving the change.
+  if reply == "" { scenarios.wait(1m) }
+  reply
+}
+
+test "whatever fails, a change is saved whole or not at all, and a confirmed one is kept" {
+  with_operator(() => {
+    fill_in_form("KT25-0777")
+    before = say("OPEN 1")
+    (request, after) = each(
+      ("SUBMIT", before.replace("FORM ready", "FORM submitted")),
+      (
+        "CORRECT 1 serial TS-0001",
+        "CASE 1\nSAID 1 serial TS0001\nVERDICT unaffected\n"
+          + "CALLER name Zoë Park\nCALLER contact 555 0100\nOK",
+      ),
+    )
+    reply = say_with_faults(request)
+
+    sign_in("later")
+    saved = send("later", "OPEN 1")
+    expect saved == after or (saved == before and not reply.ends_with("OK"))
+    expect saved == before or not reply.starts_with("ERR not_saved")
+    expect send("later", "FORMS").contains("ITEM 1") == saved.contains("FORM submitted")
+  })
+}
+
+test "whatever fails, a confirmed case is kept, and its number isn't given to another" {
+  with_operator(() => {
+    reply = say_with_faults("NEW TS-0001")
+
+    sign_in("later")
+    saved = send("later", "OPEN 1")
+    is_saved = saved == "CASE 1\nSAID 1 serial TS0001\nVERDICT unaffected\nOK"
+    expect is_saved or (saved.starts_with("ERR no_case") and not reply.ends_with("OK"))
+    expect not (is_saved and reply.starts_with("ERR not_saved"))
+    expect send("later", "NEW X1").starts_with(if is_saved { "CASE 2\n" } else { "CASE 1\n" })
+  })
+}
+
+test "whatever fails, a try or a contact is saved with all that follows from it, or not at all" {
+  set_time_limit(120s)
+  with_operator(() => {
+    promise_call("TS-0001")
+    _ = say("CALL missed x")
+    before = say("CALL missed x")
+    (request, replaced, replacement) = each(
+      (
+        "CALL missed x",
+        "CALLBACK due",
+        "CALL 4 ann missed x\nCALLBACK unreachable\nREVIEW waiting",
+      ),
+      ("CALL reached x", "CALLBACK due", "CALL 4 ann reached x"),
+      ("CALLER contact 555 0199", "555 0100", "555 0199"),
+    )
+    reply = say_with_faults(request)
+
+    sign_in("later")
+    saved = send("later", "OPEN 1")
+    expect saved == before.replace(replaced, replacement)
+      or (saved == before and not reply.ends_with("OK"))
+    expect saved == before or not reply.starts_with("ERR not_saved")
+    expect send("later", "CALLBACKS").contains("ITEM 1") == saved.contains("CALLBACK due")
+    expect send("later", "REVIEWS").contains("ITEM 1") == saved.contains("CALLBACK unreachable")
+  })
+}
