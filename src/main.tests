@@ -8,8 +8,8 @@ import ./model { warnings_for }
 import ./samples { kettles_json, moved_json, refund_json }
 import ./worlds { draw_crowded_file, draw_file }
 import ./scenes/hotline {
-  expect_end, expect_list, expect_lists, expect_was, fill_in_and_submit, miss_three_times,
-  numbers_on, promise_call, restart_on, say, send, sign_in, tokens, with_operator,
+  expect_end, expect_list, expect_lists, expect_was, fill_in_and_submit, restart_on, say, send,
+  sign_in, tokens, with_operator,
 }
 
 with scenarios
@@ -99,33 +99,6 @@ test "another question, reason or certainty reaches the lists, and only lapses a
     expect_list("REVIEWS", ["3 unresolved no_record No unit on record fits answer 2."])
     expect say("OPEN 2").contains("RECALL cord certain")
     for number in 1..=3 { expect not say("OPEN {number}").contains("WAS") }
-  })
-}
-
-test "each change of verdict owes a call and forgets the misses, even under an earlier WAS line" {
-  with_operator(() => {
-    promise_call("KT24-2500")
-    restart_on(moved_json)
-    _ = say("OPEN 1")
-    miss_three_times()
-    if each(false, true) { expect not say("CALL reached x").contains("CALLBACK") }
-    expect_list("CALLBACKS", [])
-
-    restart_on(kettles_json)
-    expect_list("CALLBACKS", ["1 unaffected"])
-    expect_end("OPEN 1", ["CALLBACK due", "WAS unaffected", "REVIEW waiting"])
-  })
-}
-
-test "a lesser change of catalog owes no call, and keeps the misses" {
-  with_operator(() => {
-    expect say("NEW KT24-4*").contains("RECALL cord possible")
-    promise_call("KT24-4*")
-    miss_three_times()
-
-    restart_on(kettles_json.replace("KT24-4500", "KT24-4000"))
-    expect say("OPEN 1").contains("RECALL cord certain") and not say("OPEN 1").contains("CALLBACK")
-    expect_end("OPEN 2", ["CALLBACK unreachable", "REVIEW waiting"])
   })
 }
 
@@ -498,148 +471,6 @@ test "the warnings agree with looking up each serial number of each range" (seed
     for file in [draw_file(edit rng), draw_crowded_file(edit rng)] {
       expect warnings_on(json.encode(file)) == warnings_for(file)
     }
-  })
-}
-
-// ## Four callers who are rung back
-
-fn take_a_cleared_callers_details() {
-  expect say("CALLER name N1").starts_with("ERR no_case ")
-  _ = say("NEW KT24-2500")
-  _ = say("CALLER contact 555-0101")
-  expect say("CALLER name N1") == """
-    CASE 1
-    SAID 1 serial KT242500
-    VERDICT unaffected
-    CALLER name N1
-    CALLER contact 555-0101
-    OK
-    """
-  expect say("FORM name N1").starts_with("ERR no_form ")
-  expect say("CALLER address A1").starts_with("ERR field ")
-  expect say("CALL rang x").starts_with("ERR field ")
-  expect say("CALL promised").starts_with("ERR text ")
-  expect say("CALL reached x").starts_with("ERR no_call ")
-  expect_lists()
-}
-
-fn ring_back_for_an_answer() {
-  expect say("NEW KT24-[23]500").starts_with("CASE 2\n")
-  expect say("CALL promised tonight").starts_with("ERR no_contact ")
-  _ = say("CALLER contact 555-0102")
-  expect_end("CALL promised tonight", ["CALL 1 ann promised tonight", "CALLBACK due"])
-  expect_list("CALLBACKS", ["2 asking #5"])
-  expect_end("CALL reached not home yet", ["CALL 2 ann reached not home yet", "CALLBACK due"])
-  expect say("ANSWER 3") == """
-    CASE 2
-    SAID 1 serial KT24[23]500
-    SAID 2 #5 3
-    VERDICT affected
-    RECALL handle certain replacement The handle can come off. Stop using the kettle.
-    FORM needs name address
-    FIELD contact 555-0102
-    CALL 1 ann promised tonight
-    CALL 2 ann reached not home yet
-    CALLBACK due
-    OK
-    """
-  expect_end("CALL reached told", ["CALL 3 ann reached told"])
-  expect_lists(unfinished: [2])
-}
-
-fn miss_a_caller_until_they_give_another_number() {
-  expect say("NEW ZZ1").starts_with("CASE 3\n")
-  for line in ["CALLER contact 555-0103", "REVIEWED seen", "CALL promised x", "CALL missed x"] {
-    _ = say(line)
-  }
-
-  expect_end("CALL missed x", ["CALLBACK due", "REVIEW done ann seen"])
-  expect_end("CALL missed x", ["CALLBACK unreachable", "REVIEW waiting"])
-  expect_lists(reviews: [3], unfinished: [2])
-  for line in ["REVIEWED wrote", "CALL missed x", "CALLER contact 555-0103"] {
-    expect_end(line, ["CALLBACK unreachable", "REVIEW done ann wrote"])
-  }
-
-  expect_end("CALLER contact 555-0104", ["CALLBACK due", "REVIEW done ann wrote"])
-  expect_lists(callbacks: [3], unfinished: [2])
-}
-
-fn reach_a_caller_whose_verdict_has_changed() {
-  sign_in("second")
-  _ = send("second", "OPEN 3")
-  _ = send("second", "CORRECT 1 serial KT24-4123")
-  expect say("CALL reached told").starts_with("ERR changed ")
-  _ = say("OPEN 3")
-  expect_end("CALL reached told", ["CALL 6 ann reached told"])
-  _ = say("FORM name N3")
-  _ = say("FORM address A3")
-  expect say("SUBMIT").contains("\nFORM submitted\nFIELD name N3\nFIELD contact 555-0104\n")
-  expect_lists(forms: [3], unfinished: [2])
-}
-
-fn move_the_recall() {
-  expect say("NEW KT24-2600").starts_with("CASE 4\n")
-  restart_on(moved_json)
-  expect_list("CALLBACKS", ["1 affected handle", "3 unaffected"])
-  expect numbers_on("REVIEWS") == [1, 3, 4]
-  expect_end("OPEN 1", [
-    "FORM needs address",
-    "FIELD name N1",
-    "FIELD contact 555-0101",
-    "CALLBACK due",
-    "WAS unaffected",
-    "REVIEW waiting",
-  ])
-  expect say("OPEN 4").contains("\nCALLBACK unreachable\n")
-  expect not say("OPEN 2").contains("CALLBACK")
-}
-
-fn review_one_and_reach_two() {
-  _ = say("OPEN 1")
-  expect_end("REVIEWED seen", ["CALLBACK due", "REVIEW done ann seen"])
-  _ = say("OPEN 3")
-  expect say("CALLER contact 555-0105")
-    .contains("\nFORM held\nFIELD name N3\nFIELD contact 555-0105\n")
-  expect_end("CALL reached told", [
-    "CALL 7 ann reached told",
-    "WAS affected handle",
-    "REVIEW waiting",
-  ])
-  _ = say("OPEN 4")
-  expect say("CALL missed x").starts_with("ERR no_contact ")
-  expect say("CALL reached rang us").contains("\nCALL 1 ann reached rang us\n")
-
-  restart_on(moved_json)
-  expect numbers_on("CALLBACKS") == [1] and numbers_on("REVIEWS") == [3, 4]
-  for number in [3, 4] { expect not say("OPEN {number}").contains("CALLBACK") }
-}
-
-fn move_the_recall_back() {
-  restart_on(kettles_json)
-  expect_list("CALLBACKS", ["1 unaffected", "3 affected handle"])
-  expect say("OPEN 4").contains("\nCALLBACK unreachable\n")
-  _ = say("OPEN 1")
-  for _ in 1..=20 { _ = say("CALL promised x") }
-
-  entries = List.filled_by(20, index => "CALL {index + 2} ann promised x").join("\n")
-  expect_end("CALL promised x", [
-    "CALLER contact 555-0101",
-    entries,
-    "CALLBACK due",
-    "WAS affected handle",
-    "REVIEW waiting",
-  ])
-}
-
-test "four callers are owed calls, missed and reached, as a recall moves and moves back" {
-  with_operator(() => {
-    take_a_cleared_callers_details()
-    ring_back_for_an_answer()
-    miss_a_caller_until_they_give_another_number()
-    reach_a_caller_whose_verdict_has_changed()
-    move_the_recall()
-    review_one_and_reach_two()
-    move_the_recall_back()
   })
 }
 

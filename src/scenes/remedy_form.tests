@@ -1,7 +1,9 @@
 // Filling in and submitting the remedy form, which also holds the caller's details.
 import tasks
 import server/scenarios
-import ./hotline { bob_opens_case, fill_in_and_submit, fill_in_form, say, send, with_operator }
+import ./hotline {
+  bob_opens_case, expect_lists, fill_in_and_submit, fill_in_form, say, send, with_operator,
+}
 
 with scenarios
 
@@ -118,5 +120,27 @@ test "CALLER is refused for its field, then its text, then for want of a case" {
     }
 
     expect say("CALLER name {"x".repeat(500)}").starts_with("ERR no_case ")
+  })
+}
+
+test "taking a cleared caller's details opens no form, owes no call and puts them on no list" {
+  with_operator(() => {
+    expect say("CALLER name N1").starts_with("ERR no_case ")
+    _ = say("NEW KT24-2500")
+    _ = say("CALLER contact 555-0101")
+    expect say("CALLER name N1") == """
+      CASE 1
+      SAID 1 serial KT242500
+      VERDICT unaffected
+      CALLER name N1
+      CALLER contact 555-0101
+      OK
+      """
+    expect say("FORM name N1").starts_with("ERR no_form ")
+    expect say("CALLER address A1").starts_with("ERR field ")
+    expect say("CALL rang x").starts_with("ERR field ")
+    expect say("CALL promised").starts_with("ERR text ")
+    expect say("CALL reached x").starts_with("ERR no_call ")
+    expect_lists()
   })
 }
