@@ -8,8 +8,11 @@ import ./model { warnings_for }
 import ./samples { kettles_json, moved_json, refund_json }
 import ./worlds { draw_crowded_file, draw_file }
 import ./scenes/hotline {
-  expect_end, expect_list, expect_lists, expect_was, fill_in_and_submit, restart_on, say, send,
-  sign_in, tokens, with_operator,
+  expect_end, expect_list, expect_lists, expect_was, fill_in_and_submit, flags, restart_on, say,
+  send, sign_in, with_operator, with_stopped_server,
+}
+import ./scenes/seven_cases {
+  expect_seven_as_moved, expect_seven_as_started, expect_was_lines_after_case_1, start_seven_cases,
 }
 
 with scenarios
@@ -17,18 +20,12 @@ with scenarios
 // ## Restarts and failures
 
 test "a catalog with a mistake stops the server from starting" {
-  (spoiled, place) = each(("KT25-1499", "recalls[1].ranges[1]"), ("ranges", `"bad.json":17`))
-  catalog = kettles_json.replace(spoiled, "oops")
-  scenarios.run(
-    main,
-    autostart: false,
-    settings: [tokens],
-    files: [("bad.json", catalog.bytes)],
-    () => {
-      result = run_command("--listen 127.0.0.1:8090 --catalog bad.json")
-      expect result.exit_code == 2 and result.stderr.contains(place)
-    },
-  )
+  with_stopped_server(() => {
+    (spoiled, place) = each(("KT25-1499", "recalls[1].ranges[1]"), ("ranges", `"catalog.json":17`))
+    write_file("catalog.json", kettles_json.replace(spoiled, "oops"))
+    result = run_command(flags)
+    expect result.exit_code == 2 and result.stderr.contains(place)
+  })
 }
 
 test "a case that's opened after a recall has grown gets the new verdict" {
@@ -131,7 +128,7 @@ test "a start that can't save the changed cases takes no calls" {
     send_sigterm()
     write_file("catalog.json", moved_json)
     set_disk_fault(:full)
-    result = run_command("--listen 127.0.0.1:8090 --catalog catalog.json")
+    result = run_command(flags)
     expect result.exit_code == 1 and result.stdout == ""
 
     set_disk_fault(:ok)
@@ -148,7 +145,7 @@ test "after a start that changed only some cases, they all go by the next start'
     renamed = moved_json.replace("handle", "grip")  // Only a changed case will have this name.
     write_file("catalog.json", renamed)
     set_disk_fault(:slow(1s))
-    starting = scenarios.start_command("--listen 127.0.0.1:8090 --catalog catalog.json")
+    starting = scenarios.start_command(flags)
     expect scenarios.becomes_true(1m, () => scenarios.count_writes_containing("grip") > 0)
     starting.signal(:kill)
     set_disk_fault(:ok)
@@ -168,51 +165,6 @@ test "after a start that changed only some cases, they all go by the next start'
       expect say("OPEN {number}").contains("WAS unaffected\n") == reviews.contains("ITEM {number} ")
     }
   })
-}
-
-fn start_seven_cases() {
-  _ = say("NEW KT24-2500")
-  fill_in_and_submit("KT24-4123")
-  for serial in ["KT24-[12]500", "KT24-4600", "TS-0001", "ZZ1"] { _ = say("NEW {serial}") }
-
-  _ = say("REVIEWED seen")
-  _ = say("NEW KT24-[23]500")
-}
-
-fn expect_seven_as_started() {
-  expect_list("REVIEWS", [])
-  expect_list("FORMS", ["2 affected handle"])
-  expect_list("UNFINISHED", ["4 affected handle cord", "7 asking #5"])
-  expect_list("UNFINISHED 4", ["7 asking #5"])
-  expect say("UNFINISHED x") == say("REVIEWS x") and say("REVIEWS x").starts_with("ERR number")
-  for number in 1..=7 { expect not say("OPEN {number}").contains("WAS") }
-}
-
-fn expect_moved_lists() {
-  expect_list("FORMS", [])
-  expect_list("REVIEWS", [
-    "1 affected handle", "2 unaffected", "3 asking #5", "4 affected cord", "7 affected handle",
-  ])
-  expect_list("UNFINISHED", [
-    "1 affected handle", "3 asking #5", "4 affected cord", "7 affected handle",
-  ])
-}
-
-fn expect_later_was_lines() {
-  expect_was(2, "affected handle")
-  expect_was(3, "unaffected")
-  expect_was(4, "affected handle cord")
-  expect_was(7, "asking")
-}
-
-fn expect_seven_as_moved() {
-  expect_moved_lists()
-  expect_was(1, "unaffected")
-  expect_later_was_lines()
-  expect say("OPEN 2").contains("\nFORM held\n")
-  expect say("OPEN 5").ends_with("\nVERDICT unaffected\nOK")
-  expect say("OPEN 6").ends_with("fits answer 1.\nREVIEW done ann seen\nOK")
-  expect_moved_lists()
 }
 
 test "seven cases follow a recall that moves and moves back, and only REVIEWED ends a wait" {
@@ -250,60 +202,7 @@ test "seven cases follow a recall that moves and moves back, and only REVIEWED e
       "7 asking #5",
     ])
     expect_was(1, "affected handle")
-    expect_later_was_lines()
-  })
-}
-
-// What the last build without a WAS line saved for `start_seven_cases`.
-const earlier_data = embed "../test/earlier-data/"
-
-fn with_saved_data(files: [(Str, [u8])], catalog: Str, scenario: fn()) {
-  scenarios.run(main, autostart: false, settings: [tokens], () => {
-    for (name, contents) in files { write_file("data/{name}", contents) }
-
-    write_file("catalog.json", catalog)
-    start(["--listen", "127.0.0.1:8090", "--catalog", "catalog.json"])
-    sign_in("ann")
-    scenario()
-  })
-}
-
-test "the cases that an earlier build saved go by the catalog in use too" {
-  is_moved = each(false, true)
-  with_saved_data(earlier_data, if is_moved { moved_json } else { kettles_json }, () => {
-    if is_moved { expect_seven_as_moved() } else { expect_seven_as_started() }
-    expect say("CALLBACKS") == if is_moved { "ITEM 2 unaffected\nOK" } else { "OK" }
-  })
-}
-
-// What the last build without CALL saved for four cases, after a restart on the moved catalog.
-const overturned_data = embed "../test/overturned-data/"
-
-test "a case that an earlier build saved with a WAS line is owed a call" {
-  with_saved_data(overturned_data, moved_json, () => {
-    expect_list("CALLBACKS", ["1 unaffected", "3 unaffected"])
-    expect_end("OPEN 2", ["CALLBACK unreachable", "WAS unaffected", "REVIEW waiting"])
-    expect say("OPEN 3") == """
-      CASE 3
-      SAID 1 serial KT244124
-      VERDICT unaffected
-      CALLER contact 555-0106
-      CALLBACK due
-      WAS affected handle
-      REVIEW waiting
-      OK
-      """
-    expect say("OPEN 4") == "CASE 4\nSAID 1 serial TS0001\nVERDICT unaffected\nOK"
-  })
-}
-
-test "that call is owed just once, and stays owed after its WAS line is reviewed" {
-  with_saved_data(overturned_data, moved_json, () => {
-    for line in ["OPEN 1", "CALL reached told", "OPEN 3", "REVIEWED seen"] { _ = say(line) }
-
-    restart_on(moved_json)
-    expect_list("CALLBACKS", ["3 unaffected"])
-    expect_end("OPEN 1", ["CALL 1 ann reached told", "WAS affected handle", "REVIEW waiting"])
+    expect_was_lines_after_case_1()
   })
 }
 
@@ -375,61 +274,6 @@ test "REMEDY lines follow the WAS line's recalls, even once the case has left th
   })
 }
 
-// What the last build that saved no remedies saved on the example catalog: KT25-0700 with a
-// contact, K[ST]24-3123, a KT24-4103 that was corrected to "colour black", and a KT24-3103 that was
-// reviewed as unreachable.
-const remedyless_data = embed "../test/remedyless-data/"
-
-test "the cases that an earlier build saved have the remedies of this build's first catalog" {
-  with_saved_data(remedyless_data, kettles_json, () => {
-    expect_lists(unfinished: [1, 2, 4])
-    restart_on(refund_json)
-    for list in ["REVIEWS", "CALLBACKS"] { expect_list(list, ["1 affected cord"]) }
-
-    expect_end("OPEN 1", ["REMEDY cord was repair", "WAS affected cord", "REVIEW waiting"])
-    expect say("OPEN 2").contains("\nSAID 1 serial K[S/T]243123\nVERDICT affected\n")
-    _ = say("OPEN 3")
-    expect say("CORRECT 1 serial KT24-4103").contains("\nVERDICT affected\n")
-    expect_end("OPEN 4", ["CALLBACK unreachable", "REVIEW done ann wrote"])
-  })
-}
-
-test "they have those remedies even if that start is killed before it reaches them" {
-  scenarios.run(main, autostart: false, settings: [tokens], () => {
-    for (name, contents) in remedyless_data { write_file("data/{name}", contents) }
-
-    write_file("catalog.json", kettles_json)
-    writes = scenarios.count_writes_containing("repair")
-    set_disk_fault(:slow(1s))
-    starting = scenarios.start_command("--listen 127.0.0.1:8090 --catalog catalog.json")
-    expect scenarios.becomes_true(1m, () => scenarios.count_writes_containing("repair") > writes)
-    starting.signal(:kill)
-    expect not starting.stderr().contains("reassessing")
-    set_disk_fault(:ok)
-
-    write_file("catalog.json", refund_json)
-    start(["--listen", "127.0.0.1:8090", "--catalog", "catalog.json"])
-    sign_in("ann")
-    expect_list("CALLBACKS", ["1 affected cord"])
-    expect_end("OPEN 1", ["REMEDY cord was repair", "WAS affected cord", "REVIEW waiting"])
-  })
-}
-
-test "they have those remedies even if that catalog changes their recalls" {
-  with_saved_data(earlier_data, moved_json.replace("replacement", "voucher"), () => {
-    expect_end("OPEN 2", ["CALLBACK due", "WAS affected handle", "REVIEW waiting"])
-    restart_on(moved_json)
-    expect_end("OPEN 2", ["REMEDY handle was voucher", "WAS affected handle", "REVIEW waiting"])
-  })
-}
-
-test "a WAS line that an earlier build saved gets no REMEDY lines" {
-  with_saved_data(overturned_data, moved_json, () => {
-    restart_on(moved_json.replace("replacement", "voucher"))
-    expect_end("OPEN 3", ["CALLBACK due", "WAS affected handle", "REVIEW waiting"])
-  })
-}
-
 // ## Ranges that miss a serial number
 
 fn warnings_on(catalog: Str) -> List<Text> {
@@ -471,24 +315,5 @@ test "the warnings agree with looking up each serial number of each range" (seed
     for file in [draw_file(edit rng), draw_crowded_file(edit rng)] {
       expect warnings_on(json.encode(file)) == warnings_for(file)
     }
-  })
-}
-
-// ## O for zero, and I for one
-
-// What the last build that took O as just a letter saved on the example catalog, for KT25-1[O5]00
-// with a contact, KT24-41O3 and KT24-2500.
-const lookalike_data = embed "../test/lookalike-data/"
-
-test "an O that an earlier build saved is taken for zero, though the catalog hasn't changed" {
-  with_saved_data(lookalike_data, kettles_json, () => {
-    expect_list("CALLBACKS", ["1 asking #6"])
-    for list in ["REVIEWS", "UNFINISHED"] {
-      expect_list(list, ["1 asking #6", "2 affected handle"])
-    }
-
-    expect_end("OPEN 1", ["CALLBACK due", "WAS unaffected", "REVIEW waiting"])
-    expect_end("OPEN 2", ["CALLBACK unreachable", "WAS unresolved", "REVIEW waiting"])
-    expect say("OPEN 3") == "CASE 3\nSAID 1 serial KT242500\nVERDICT unaffected\nOK"
   })
 }

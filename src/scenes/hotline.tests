@@ -6,12 +6,20 @@ import ../samples { kettles_json }
 
 // ## The server
 
-pub const tokens = "TOKENS=ann:ann-0123456789abcdef,bob:bob-0123456789abcdef"
+const tokens = "TOKENS=ann:ann-0123456789abcdef,bob:bob-0123456789abcdef"
+
+pub const flags = "--listen 127.0.0.1:8090 --catalog catalog.json"
+
+// The disk is empty, and the scene starts the server itself. Don't start it inside `simulate`,
+// which waits for it to listen only under `with_server`.
+pub fn with_stopped_server(scenario: fn()) {
+  scenarios.run(main.main, autostart: false, settings: [tokens], scenario)
+}
 
 pub fn with_server(scenario: fn()) {
   scenarios.run(
     main.main,
-    settings: ["--listen", "127.0.0.1:8090", "--catalog", "catalog.json", tokens],
+    settings: "{flags} {tokens}".words().list(),
     files: [("catalog.json", kettles_json.bytes)],
     scenario,
   )
@@ -25,11 +33,16 @@ pub fn with_operator(scenario: fn()) {
   })
 }
 
+// Stops the server first, if it's running.
+pub fn start_on(catalog: Str) {
+  write_file("catalog.json", catalog)
+  start(flags.words().map(word => "{word}"))
+}
+
 // Ann is signed in again afterwards.
 pub fn restart_on(catalog: Str) {
   scenarios.close("ann")
-  write_file("catalog.json", catalog)
-  start([])
+  start_on(catalog)
   sign_in("ann")
 }
 

@@ -1,9 +1,9 @@
 // Two operators send drawn commands, and every reply and list is compared with a `PlainHotline`.
 import random { Rng }
-import server/scenarios { power_loss, start, write_file }
+import server/scenarios { power_loss }
 import ../forms { Field }
 import ../worlds { pick }
-import ./hotline { send, sign_in, with_server }
+import ./hotline { send, sign_in, start_on, with_server }
 import ./plain_hotline { Command, Desk, Edition, Kettle, PlainHotline }
 
 with scenarios
@@ -64,8 +64,7 @@ fn compare_with_plain_list(seed: u64, shifts: Int, steps: Int, draw: fn(edit Rng
 
       power_loss()
       model.restart_on(pick(edit rng, Edition.all))
-      write_file("catalog.json", model.edition.json())
-      start([])
+      start_on(model.edition.json())
     }
   })
 }
