@@ -1,23 +1,14 @@
-// These tests run the real main on a simulated network, disk and clock.
+// What stops the server from starting, and what it warns of. The tests of a running server are in
+// scenes/.
 import json
 import random
-import server/scenarios {
-  run_command, send_sigterm, set_disk_fault, start, write_bytes, write_file,
-}
+import server/scenarios { run_command, write_file }
 import ./model { warnings_for }
-import ./samples { kettles_json, moved_json, refund_json }
+import ./samples { kettles_json }
 import ./worlds { draw_crowded_file, draw_file }
-import ./scenes/hotline {
-  expect_end, expect_list, expect_lists, expect_was, fill_in_and_submit, flags, restart_on, say,
-  send, sign_in, with_operator, with_stopped_server,
-}
-import ./scenes/seven_cases {
-  expect_seven_as_moved, expect_seven_as_started, expect_was_lines_after_case_1, start_seven_cases,
-}
+import ./scenes/hotline { expect_end, flags, restart_on, with_operator, with_stopped_server }
 
 with scenarios
-
-// ## Restarts and failures
 
 test "a catalog with a mistake stops the server from starting" {
   with_stopped_server(() => {
@@ -25,252 +16,6 @@ test "a catalog with a mistake stops the server from starting" {
     write_file("catalog.json", kettles_json.replace(spoiled, "oops"))
     result = run_command(flags)
     expect result.exit_code == 2 and result.stderr.contains(place)
-  })
-}
-
-test "a case that's opened after a recall has grown gets the new verdict" {
-  with_operator(() => {
-    expect say("NEW KT25-1600").contains("VERDICT unaffected")
-    send_sigterm()
-    expect write_bytes("ann", "", 1s).bytes() == "BYE The hotline is shutting down.\n"
-
-    write_file("catalog.json", kettles_json.replace("KT25-1499", "KT25-1699"))
-    start([])
-    sign_in("later")
-    expect send("later", "OPEN 1").contains("VERDICT affected")
-  })
-}
-
-test "a case can be opened after its recall and its features have been renamed" {
-  with_operator(() => {
-    _ = say("NEW KT24-3*")
-    _ = say("TELL colour white")
-    send_sigterm()
-    write_file("catalog.json", kettles_json.replace("colour", "color").replace("handle", "grip"))
-    start([])
-
-    sign_in("later")
-    expect send("later", "OPEN 1").contains("REASON no_record No unit on record fits answer 2.")
-    expect send("later", "CORRECT 2 color white").contains("RECALL grip certain")
-  })
-}
-
-// ## A changed catalog
-
-test "when a recall moves, a wrong all-clear and a form that isn't owed both wait for review" {
-  with_operator(() => {
-    _ = say("NEW KT24-2500")
-    fill_in_and_submit("KT24-4123")
-
-    restart_on(moved_json)
-    expect say("FORMS") == "OK"
-    expect say("REVIEWS") == "ITEM 1 affected handle\nITEM 2 unaffected\nOK"
-  })
-}
-
-test "a case that was reviewed waits again if a new run changes its verdict" {
-  with_operator(() => {
-    fill_in_and_submit("KT25-0777")
-    _ = say("NEW KT25-2000")
-    _ = say("REVIEWED Not ours.")
-
-    restart_on(kettles_json.replace("KT25-0500", "KT25-0800").replace("KT25-1999", "KT25-2999"))
-    expect say("FORMS") == "OK" and say("REVIEWS") == "ITEM 1 unaffected\nITEM 2 unaffected\nOK"
-    expect say("OPEN 1").contains("VERDICT unaffected\nFORM held\n")
-    expect say("OPEN 2")
-      == "CASE 2\nSAID 1 serial KT252000\nVERDICT unaffected\n"
-        + "CALLBACK unreachable\nWAS unresolved\nREVIEW waiting\nOK"
-  })
-}
-
-test "another question, reason or certainty reaches the lists, and only lapses a review's note" {
-  with_operator(() => {
-    expect say("NEW KT24-[38]123").contains("ASK colour")
-    expect say("NEW KT24-4*").contains("RECALL cord possible")
-    _ = say("NEW KT25-0777")
-    expect say("TELL colour white").contains("REASON contradiction")
-    _ = say("REVIEWED seen")
-
-    restart_on(kettles_json.replace("colour", "color").replace("KT24-4500", "KT24-4000"))
-    expect_list("UNFINISHED", ["1 asking color", "2 affected handle cord"])
-    expect_list("REVIEWS", ["3 unresolved no_record No unit on record fits answer 2."])
-    expect say("OPEN 2").contains("RECALL cord certain")
-    for number in 1..=3 { expect not say("OPEN {number}").contains("WAS") }
-  })
-}
-
-test "a restart reassesses the cases only if more than the catalog's spacing has changed" {
-  with_operator(() => {
-    catalog = each(kettles_json, kettles_json.replace("\n", " "), moved_json)
-    since = scenarios.checkpoint()
-    restart_on(catalog)
-    expect since.was_logged("reassessing") == (catalog == moved_json)
-  })
-}
-
-test "whatever fails during a start on a changed catalog, no case misses the change" {
-  set_time_limit(120s)
-  with_operator(() => {
-    start_seven_cases()
-    scenarios.close("ann")
-    send_sigterm()
-    write_file("catalog.json", moved_json)
-    simulate(() => start([]))
-
-    sign_in("ann")
-    expect_seven_as_moved()
-  })
-}
-
-test "a start that can't save the changed cases takes no calls" {
-  with_operator(() => {
-    start_seven_cases()
-    send_sigterm()
-    write_file("catalog.json", moved_json)
-    set_disk_fault(:full)
-    result = run_command(flags)
-    expect result.exit_code == 1 and result.stdout == ""
-
-    set_disk_fault(:ok)
-    restart_on(moved_json)
-    expect_seven_as_moved()
-  })
-}
-
-test "after a start that changed only some cases, they all go by the next start's catalog" {
-  with_operator(() => {
-    for _ in 0..99 { _ = say("NEW KT24-2500") }
-
-    send_sigterm()
-    renamed = moved_json.replace("handle", "grip")  // Only a changed case will have this name.
-    write_file("catalog.json", renamed)
-    set_disk_fault(:slow(1s))
-    starting = scenarios.start_command(flags)
-    expect scenarios.becomes_true(1m, () => scenarios.count_writes_containing("grip") > 0)
-    starting.signal(:kill)
-    set_disk_fault(:ok)
-
-    (catalog, summary) = each((kettles_json, "unaffected"), (renamed, "affected grip"))
-    restart_on(catalog)
-    reviews = say("REVIEWS")
-    waiting = reviews.count("ITEM")
-    expect reviews.count(" {summary}\n") == waiting
-    if catalog == renamed {
-      expect waiting == 99 and say("UNFINISHED") == reviews
-    } else {
-      expect 0 < waiting < 99 and say("UNFINISHED") == "OK"
-    }
-
-    for number in 1..=99 {
-      expect say("OPEN {number}").contains("WAS unaffected\n") == reviews.contains("ITEM {number} ")
-    }
-  })
-}
-
-test "seven cases follow a recall that moves and moves back, and only REVIEWED ends a wait" {
-  with_operator(() => {
-    start_seven_cases()
-    expect_seven_as_started()
-    restart_on(kettles_json)
-    expect_seven_as_started()
-    restart_on(moved_json)
-    expect_seven_as_moved()
-
-    _ = say("OPEN 3")
-    expect say("ANSWER 1")
-      .ends_with("\nVERDICT unaffected\nCALLBACK unreachable\nWAS unaffected\nREVIEW waiting\nOK")
-    _ = say("OPEN 1")
-    expect say("REVIEWED told")
-      .ends_with("FORM needs name contact address\nCALLBACK unreachable\nREVIEW done ann told\nOK")
-    told = say("TELL colour white")
-    expect told.contains("VERDICT affected")
-      and told.ends_with(
-        "FORM needs name contact address\nCALLBACK unreachable\nREVIEW waiting\nOK"
-      )
-    expect_end("CALLER contact 555 0100", ["FIELD contact 555 0100", "CALLBACK due"])
-    expect_list("FORMS", [])
-    expect_list("REVIEWS", ["2 unaffected", "3 unaffected", "4 affected cord", "7 affected handle"])
-    expect_list("UNFINISHED", ["1 affected handle", "4 affected cord", "7 affected handle"])
-
-    restart_on(kettles_json)
-    expect_list("FORMS", ["2 affected handle"])
-    expect_list("REVIEWS", [
-      "1 unaffected",
-      "2 affected handle",
-      "3 unaffected",
-      "4 affected handle cord",
-      "7 asking #5",
-    ])
-    expect_was(1, "affected handle")
-    expect_was_lines_after_case_1()
-  })
-}
-
-// ## A changed remedy
-
-fn change_a_repair_to_a_refund() {
-  fill_in_and_submit("KT25-0700")
-  expect say("NEW KT24-4?03").contains("\nRECALL cord possible ")
-  third = say("NEW KT24-4103")
-  restart_on(kettles_json.replace("Unplug the kettle.", "It can catch fire."))
-  expect_lists(forms: [1], unfinished: [2, 3])
-
-  restart_on(refund_json)
-  expect_list("CALLBACKS", ["1 affected cord"])
-  expect_list("REVIEWS", ["1 affected cord", "2 affected handle cord"])
-  expect_list("FORMS", ["1 affected cord"])
-  remedy = "REMEDY cord was repair"
-  expect_end("OPEN 1", ["CALLBACK due", remedy, "WAS affected cord", "REVIEW waiting"])
-  expect_end("OPEN 2", [
-    "CALLBACK unreachable",
-    remedy,
-    "WAS affected handle cord",
-    "REVIEW waiting",
-  ])
-  expect say("OPEN 3") == third
-}
-
-fn tell_one_caller_and_change_it_back() {
-  for line in ["OPEN 1", "CALL reached told"] { _ = say(line) }
-
-  told = ["CALL 1 ann reached told", "REVIEW done ann seen"]
-  expect_end("REVIEWED seen", told)
-  restart_on(refund_json)
-  expect_end("OPEN 1", told)
-
-  restart_on(kettles_json)
-  expect_end("OPEN 1", [
-    "CALLBACK due",
-    "REMEDY cord was refund",
-    "WAS affected cord",
-    "REVIEW waiting",
-  ])
-  expect_end("OPEN 2", ["CALLBACK unreachable", "WAS affected handle cord", "REVIEW waiting"])
-}
-
-test "a changed remedy owes a call and a review, with or without a form, but changed advice doesn't" {
-  with_operator(() => {
-    change_a_repair_to_a_refund()
-    tell_one_caller_and_change_it_back()
-  })
-}
-
-test "REMEDY lines follow the WAS line's recalls, even once the case has left them" {
-  with_operator(() => {
-    _ = say("NEW KT24-4600")
-    restart_on(refund_json.replace("replacement", "voucher"))
-    _ = say("OPEN 1")
-    expect_end("CORRECT 1 serial TS-0001", [
-      "VERDICT unaffected",
-      "CALLBACK unreachable",
-      "REMEDY handle was replacement",
-      "REMEDY cord was repair",
-      "WAS affected handle cord",
-      "REVIEW waiting",
-    ])
-
-    restart_on(refund_json.replace("handle", "grip"))
-    expect say("OPEN 1").contains("unreachable\nREMEDY cord was repair\nWAS affected handle cord\n")
   })
 }
 

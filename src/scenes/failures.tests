@@ -1,8 +1,14 @@
-// What's kept of an operator's changes through crashes, power failures and a bad disk.
-import server/scenarios { power_loss, set_disk_fault, start }
-import ./hotline { fill_in_form, promise_call, say, send, sign_in, with_operator }
+// What's kept through crashes, power failures and a bad disk.
+import server/scenarios { power_loss, run_command, send_sigterm, set_disk_fault, start, write_file }
+import ../samples { kettles_json, moved_json }
+import ./hotline {
+  fill_in_form, flags, promise_call, restart_on, say, send, sign_in, with_operator,
+}
+import ./seven_cases { expect_seven_as_moved, start_seven_cases }
 
 with scenarios
+
+// ## During a command
 
 test "a case can be taken up after a power failure, and its number isn't used again" {
   with_operator(() => {
@@ -94,5 +100,66 @@ test "whatever fails, a try or a contact is saved with all that follows from it,
     expect saved == before or not reply.starts_with("ERR not_saved")
     expect send("later", "CALLBACKS").contains("ITEM 1") == saved.contains("CALLBACK due")
     expect send("later", "REVIEWS").contains("ITEM 1") == saved.contains("CALLBACK unreachable")
+  })
+}
+
+// ## During a start on a changed catalog
+
+test "whatever fails during a start on a changed catalog, no case misses the change" {
+  set_time_limit(120s)
+  with_operator(() => {
+    start_seven_cases()
+    scenarios.close("ann")
+    send_sigterm()
+    write_file("catalog.json", moved_json)
+    simulate(() => start([]))
+
+    sign_in("ann")
+    expect_seven_as_moved()
+  })
+}
+
+test "a start that can't save the changed cases takes no calls" {
+  with_operator(() => {
+    start_seven_cases()
+    send_sigterm()
+    write_file("catalog.json", moved_json)
+    set_disk_fault(:full)
+    result = run_command(flags)
+    expect result.exit_code == 1 and result.stdout == ""
+
+    set_disk_fault(:ok)
+    restart_on(moved_json)
+    expect_seven_as_moved()
+  })
+}
+
+test "after a start that changed only some cases, they all go by the next start's catalog" {
+  with_operator(() => {
+    for _ in 0..99 { _ = say("NEW KT24-2500") }
+
+    send_sigterm()
+    renamed = moved_json.replace("handle", "grip")  // Only a changed case will have this name.
+    write_file("catalog.json", renamed)
+    set_disk_fault(:slow(1s))
+    starting = scenarios.start_command(flags)
+    expect scenarios.becomes_true(1m, () => scenarios.count_writes_containing("grip") > 0)
+    starting.signal(:kill)
+    set_disk_fault(:ok)
+
+    (catalog, summary) = each((kettles_json, "unaffected"), (renamed, "affected grip"))
+    restart_on(catalog)
+    reviews = say("REVIEWS")
+    waiting = reviews.count("ITEM")
+    expect reviews.count(" {summary}\n") == waiting
+    if catalog == renamed {
+      expect waiting == 99 and say("UNFINISHED") == reviews
+    } else {
+      expect 0 < waiting < 99 and say("UNFINISHED") == "OK"
+    }
+
+    for number in 1..=99 {
+      expect say("OPEN {number}").contains("WAS unaffected\n") == reviews.contains("ITEM {number} ")
+    }
   })
 }
