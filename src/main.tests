@@ -6,7 +6,7 @@ import server/scenarios { run_command, write_file }
 import ./model { warnings_for }
 import ./samples { kettles_json }
 import ./worlds { draw_crowded_file, draw_file }
-import ./scenes/hotline { expect_end, flags, restart_on, with_operator, with_stopped_server }
+import ./scenes/hotline { expect_end, flags, restart_on, say, with_operator, with_stopped_server }
 
 with scenarios
 
@@ -16,6 +16,15 @@ test "a catalog with a mistake stops the server from starting" {
     write_file("catalog.json", kettles_json.replace(spoiled, "oops"))
     result = run_command(flags)
     expect result.exit_code == 2 and result.stderr.contains(place)
+  })
+}
+
+test "a second server on the same data exits, and leaves the first one working" {
+  with_operator(() => {
+    _ = say("NEW TS-0001")
+    second = run_command(flags.replace("8090", "8091"))
+    expect second.exit_code == 3 and second.stdout == ""
+    expect say("NEW TS-0002") == "CASE 2\nSAID 1 serial TS0002\nVERDICT unaffected\nOK"
   })
 }
 

@@ -177,6 +177,19 @@ test "a remedy that changes back gets a REMEDY line only on a case that was revi
   })
 }
 
+test "once a changed remedy is reviewed, a later answer doesn't send its form back to review" {
+  with_operator(() => {
+    fill_in_and_submit("KT25-0700")
+    restart_on(refund_json)
+    for line in ["OPEN 1", "REVIEWED seen"] { _ = say(line) }
+
+    told = say("TELL plug eu")
+    expect told.contains("\nFORM submitted\n") and told.ends_with("\nCALLBACK due\nOK")
+    expect_list("REVIEWS", [])
+    for list in ["FORMS", "CALLBACKS"] { expect_list(list, ["1 affected cord"]) }
+  })
+}
+
 test "REMEDY lines follow the WAS line's recalls, even once the case has left them" {
   with_operator(() => {
     _ = say("NEW KT24-4600")

@@ -1,7 +1,7 @@
 // Asking questions, answering them and correcting the answers.
 import tasks
 import server/scenarios
-import ./hotline { bob_opens_case, say, send, with_operator }
+import ./hotline { bob_opens_case, expect_end, say, send, with_operator }
 
 with scenarios
 
@@ -78,6 +78,15 @@ test "a label that has lost its start is counted from the end" {
     expect say("TELL model K200")
       .contains("ASK #-4 Counting letters and digits back from the end, what is character 4?")
     expect say("ANSWER 4").contains("Stop using the kettle.\nRECALL cord possible repair")
+  })
+}
+
+test "a character that the caller can't tell may be asked for again, counted from the end" {
+  with_operator(() => {
+    _ = say("NEW KT24-?123")
+    expect say("ANSWER ?").contains("\nSAID 2 #5 ?\nASK colour ")
+    expect say("TELL serial *?123").contains("\nASK #-4 ")
+    expect say("ANSWER 3").contains("\nSAID 4 #-4 3\nVERDICT affected\n")
   })
 }
 
@@ -173,6 +182,21 @@ test "a ? counts as an answer on its topic, and each position is a topic of its 
 
     expect say(each("CORRECT 1 model K200", "CORRECT 3 #5 4")).starts_with("ERR other_topic ")
     expect say("CORRECT 3 #-4 4").contains("\nSAID 1 serial ?\nSAID 2 #5 ?\nSAID 3 #-4 4\n")
+  })
+}
+
+test "serial ? counts as a second serial number, so a correction may replace the first" {
+  with_operator(() => {
+    for line in ["NEW KT24-4103", "TELL serial ?"] { _ = say(line) }
+
+    expect say("CORRECT 1 colour black")
+      == "CASE 1\nSAID 1 colour black\nSAID 2 serial ?\nVERDICT unaffected\nOK"
+    expect say("CORRECT 2 plug uk").starts_with("ERR other_topic ")
+    expect_end("CORRECT 2 serial KT24-4103", [
+      "VERDICT unresolved",
+      "REASON contradiction No unit on record fits answers 1 and 2 together.",
+      "REVIEW waiting",
+    ])
   })
 }
 

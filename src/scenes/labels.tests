@@ -91,6 +91,20 @@ test "a word in brackets adds no answer, and corrects none" {
   })
 }
 
+test "brackets may hold lone letters or overlapping spans, and are plain text in a name or a note" {
+  with_operator(() => {
+    expect say("NEW KT24-[n/a]103")
+      .contains("\nSAID 1 serial KT24[A/N]103\nVERDICT unresolved\nREASON no_record ")
+    expect say("TELL colour [white]").starts_with("ERR choice ")
+    expect say("CALLER name Jo [surname unclear]").contains("\nCALLER name Jo [surname unclear]\n")
+    expect_end("REVIEWED [see photo]", ["REVIEW done ann [see photo]"])
+
+    corrected = say("CORRECT 1 serial KT24-[1-3 3-5]103")
+    expect corrected.contains("\nSAID 1 serial KT24[12345]103\nASK #5 ")
+    expect not corrected.contains("REVIEW")
+  })
+}
+
 test "letters in brackets are shown with slashes between them, which can be typed back" {
   with_operator(() => {
     for (typed, shown, verdict) in [

@@ -2,7 +2,8 @@
 import tasks
 import server/scenarios
 import ./hotline {
-  bob_opens_case, expect_lists, fill_in_and_submit, fill_in_form, say, send, with_operator,
+  bob_opens_case, expect_end, expect_lists, fill_in_and_submit, fill_in_form, say, send,
+  with_operator,
 }
 
 with scenarios
@@ -47,6 +48,22 @@ test "a submitted form is held while a correction leaves the appliance unaffecte
     submitted = say("SUBMIT")
     expect say("CORRECT 1 serial KT25-0111").contains("VERDICT unaffected\nFORM held\n")
     expect say("CORRECT 1 serial KT25-0777") == submitted
+  })
+}
+
+test "a hidden form keeps its address, and a held form's address can't be mended" {
+  with_operator(() => {
+    for line in ["NEW KT25-0777", "FORM address A1"] { _ = say(line) }
+
+    expect_end("CORRECT 1 serial TS-0001", ["VERDICT unaffected"])
+    for line in ["CALLER name N", "CALLER contact C"] { _ = say(line) }
+
+    fields = "FIELD name N\nFIELD contact C\nFIELD address A1"
+    expect_end("CORRECT 1 serial KT25-0777", ["FORM ready", fields])
+    for line in ["SUBMIT", "CORRECT 1 serial TS-0001"] { _ = say(line) }
+
+    expect say("FORM address A2").starts_with("ERR no_form ")
+    expect_end("OPEN 1", ["FORM held", fields, "REVIEW waiting"])
   })
 }
 

@@ -114,6 +114,23 @@ test "a review goes by what its own connection was shown, and needn't have seen 
   })
 }
 
+test "a reviewer who was shown CALLBACK unreachable needn't have seen the case due in between" {
+  with_operator(() => {
+    promise_call("TS-0001")
+    miss_three_times()
+    bob_opens_case(1)
+    expect send("bob", "CALL promised x").ends_with("\nCALLBACK due\nOK")
+    for _ in 0..3 { _ = send("bob", "CALL missed x") }
+
+    expect_end("REVIEWED wrote", [
+      "CALL 8 bob missed x",
+      "CALLBACK unreachable",
+      "REVIEW done ann wrote",
+    ])
+    expect_lists()
+  })
+}
+
 test "a review is refused for an unseen CALLBACK unreachable only if no other refusal applies" {
   with_operator(() => {
     promise_call("X1")

@@ -140,3 +140,30 @@ test "a WAS line from before REMEDY lines never gets any" {
     expect_end("OPEN 3", ["CALLBACK due", "WAS affected handle", "REVIEW waiting"])
   })
 }
+
+// ## In the present form
+
+// This has KT25-0700 with a submitted form, and KT24-?123 with a promised call, after a restart on
+// `refund_json`. Its `rules_version` is 3, so a build that raises that will reassess it.
+const present_form = embed "../../test/old-stores/present-form/"
+
+test "cases that were saved under the same rules and catalog open as they were" {
+  with_stopped_server(() => {
+    restore(present_form)
+    since = scenarios.checkpoint()
+    start_on(refund_json)
+    expect since.was_logged("loaded 4 runs") and not since.was_logged("reassessing")
+
+    sign_in("ann")
+    expect_list("CALLBACKS", ["1 affected cord", "2 asking #5"])
+    for list in ["REVIEWS", "FORMS"] { expect_list(list, ["1 affected cord"]) }
+
+    expect_list("UNFINISHED", ["2 asking #5"])
+    expect_end("OPEN 1", [
+      "CALLBACK due",
+      "REMEDY cord was repair",
+      "WAS affected cord",
+      "REVIEW waiting",
+    ])
+  })
+}
