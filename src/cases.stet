@@ -14,6 +14,15 @@ const misses_until_unreachable = 3
 
 pub data Review { operator: Text, note: Line }
 
+// What an operator was last shown of a case, which another may have changed since. Their ANSWER is
+// to this question, and their review or their try at ringing vouches for nothing but the rest.
+pub data Seen {
+  answers: List<Answer> = [],
+  question: Topic? = none,
+  contact: Line? = none,
+  is_unreachable: Bool = false,
+}
+
 pub type Case {
   pub readonly said: List<Answer>,
   pub readonly outcome: Outcome,
@@ -163,6 +172,15 @@ pub fn Case.reassess(edit self, records: Catalog) {
   @outcome = outcome
 }
 
+pub fn Case.as_seen(self) -> Seen {
+  Seen {
+    answers: @said,
+    question: if @outcome is :asking(topic) { topic } else { none },
+    contact: @form.contact,
+    is_unreachable: @callback() == :unreachable,
+  }
+}
+
 // An earlier build saved no remedies, so its cases count as having had these, by recall. The
 // outcome behind a WAS line is older, and gets none.
 pub fn Case.assuming(self, remedies: Map<Text, Text>) -> Case {
@@ -252,9 +270,8 @@ pub fn Case.callback(self) -> Callback? {
   if @form.contact is none or @misses >= misses_until_unreachable { :unreachable } else { :due }
 }
 
-// `seen` and `seen_contact` are the answers and the contact that the operator was shown.
-pub fn Case.record_call(edit self, take call: Call, seen: [Answer], seen_contact: Line?) {
-  spec has_seen = old @said == seen and old @form.contact == seen_contact
+pub fn Case.record_call(edit self, take call: Call, seen: Seen) {
+  spec has_seen = old @said == seen.answers and old @form.contact == seen.contact
 
   claim succeeds == match call.kind {
     :promised => @form.contact is not none
@@ -265,7 +282,9 @@ pub fn Case.record_call(edit self, take call: Call, seen: [Answer], seen_contact
   is_try = call.kind is :missed | :reached
   if is_try and not @is_owed_call { fail Refusal.no_call }
   if call.kind is not :reached and @form.contact is none { fail Refusal.no_contact }
-  if is_try and (@said != seen or @form.contact != seen_contact) { fail Refusal.call_changed }
+  if is_try and (@said != seen.answers or @form.contact != seen.contact) {
+    fail Refusal.call_changed
+  }
 
   was_unreachable = @callback() == :unreachable
   @misses = if call.kind is :missed { @misses + 1 } else { 0 }
@@ -301,17 +320,18 @@ pub fn Case.needs_review(self) -> Bool {
       or @callback() == :unreachable)
 }
 
-// A review takes the case off the list. It doesn't change the verdict. `seen` has the
-// answers that the reviewer was shown, and `seen_unreachable` is whether it was unreachable then.
-pub fn Case.mark_reviewed(edit self, take review: Review, seen: [Answer], seen_unreachable: Bool) {
+// A review takes the case off the list. It doesn't change the verdict.
+pub fn Case.mark_reviewed(edit self, take review: Review, seen: Seen) {
   claim @said == old @said and @outcome == old @outcome and @form == old @form
   claim succeeds
-    == (old @is_due_for_review() and @said == seen and (seen_unreachable or not @is_unreachable()))
+    == (old @is_due_for_review()
+      and @said == seen.answers
+      and (seen.is_unreachable or not @is_unreachable()))
   claim if succeeds { @review == review }
 
   if not @needs_review() { fail Refusal.no_review }
-  if @said != seen { fail Refusal.changed }
-  if @callback() == :unreachable and not seen_unreachable { fail Refusal.now_unreachable }
+  if @said != seen.answers { fail Refusal.changed }
+  if @callback() == :unreachable and not seen.is_unreachable { fail Refusal.now_unreachable }
   @review = review
   @overturned = none
 }

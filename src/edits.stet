@@ -1,7 +1,7 @@
 // The changes that an operator can make to a saved case, and what each one must do to it.
 import ./answers { Answer }
 import ./calls { Call }
-import ./cases { Case, Review }
+import ./cases { Case, Review, Seen }
 import ./catalog { Catalog }
 import ./forms { Field, Form }
 import ./refusal { Refusal }
@@ -14,8 +14,8 @@ pub type Edit =
   | fill_in(field: Field, value: Line)
   | submit
   | set_detail(field: Field, value: Line)
-  | record_call(call: Call, seen: List<Answer>, seen_contact: Line?)
-  | mark_reviewed(review: Review, seen: List<Answer>, seen_unreachable: Bool)
+  | record_call(call: Call, seen: Seen)
+  | mark_reviewed(review: Review, seen: Seen)
 
 // Whether the edit turns the case `was` into `now`.
 pub spec fn Edit.turns(self, records: Catalog, was: Case, now: Case) -> Bool {
@@ -27,8 +27,7 @@ pub spec fn Edit.turns(self, records: Catalog, was: Case, now: Case) -> Bool {
   }
 
   has_outcome = match self {
-    :mark_reviewed(_, _, _) | :set_detail(_, _) | :record_call(_, _, _) =>
-      now.outcome == was.outcome
+    :mark_reviewed(_, _) | :set_detail(_, _) | :record_call(_, _) => now.outcome == was.outcome
     else => now.is_assessed(records)
   }
 
@@ -43,15 +42,16 @@ pub spec fn Edit.turns(self, records: Catalog, was: Case, now: Case) -> Bool {
   }
 
   has_review = match self {
-    :mark_reviewed(review, seen, seen_unreachable) =>
-      now.review == review and now.said == seen and (seen_unreachable or not now.is_unreachable())
+    :mark_reviewed(review, seen) => now.review == review
+      and now.said == seen.answers
+      and (seen.is_unreachable or not now.is_unreachable())
     :add(_) | :correct(_, _) => now.review is none
-    :record_call(_, _, _) if now.is_unreachable() and not was.is_unreachable() => now.review is none
+    :record_call(_, _) if now.is_unreachable() and not was.is_unreachable() => now.review is none
     else => if now.outcome == was.outcome { now.review == was.review } else { now.review is none }
   }
 
   has_overturned = match self {
-    :mark_reviewed(_, _, _) => now.overturned is none
+    :mark_reviewed(_, _) => now.overturned is none
     :add(_) | :correct(_, _) => now.overturned == was.overturned
     else => if was.overturned is none and not now.outcome.agrees_with(was.outcome) {
       now.overturned == was.outcome
@@ -70,8 +70,8 @@ pub spec fn Edit.turns(self, records: Catalog, was: Case, now: Case) -> Bool {
 
 // Whether the edit leaves `now` with the right calls, what's owed and the count of misses.
 spec fn Edit.turns_calls(self, was: Case, now: Case) -> Bool {
-  if self is :record_call(call, seen, seen_contact) {
-    may_try = was.is_owed_call and was.said == seen and was.form.contact == seen_contact
+  if self is :record_call(call, seen) {
+    may_try = was.is_owed_call and was.said == seen.answers and was.form.contact == seen.contact
     return now.calls.follows(was.calls, call) and match call.kind {
       :promised => now.is_owed_call and now.misses == 0
       :missed => may_try and now.is_owed_call and now.misses == was.misses + 1
@@ -126,17 +126,18 @@ pub fn Edit.applied_to(self, records: Catalog, was: Case) -> Case {
   // Whatever edits are added, a caller stays owed until someone who has seen their answers has
   // reached them.
   claim if succeeds and was.is_owed_call and not result.is_owed_call {
-    self is :record_call(call, seen, _) and call.kind is :reached and seen == result.said
+    self is :record_call(call, seen) and call.kind is :reached and seen.answers == result.said
   }
 
   // Whatever edits are added, a caller who's owed a call drops off both CALLBACKS and REVIEWS only
   // at the hands of a reviewer who knew that they were unreachable.
   claim if succeeds and result.is_unreachable() and not result.is_due_for_review() {
-    (was.is_unreachable() and result.review == was.review) or self is :mark_reviewed(_, _, true)
+    (was.is_unreachable() and result.review == was.review)
+      or (self is :mark_reviewed(_, seen) and seen.is_unreachable)
   }
 
   // Taking a caller's details or ringing them changes no answer or verdict, and submits no form.
-  claim if succeeds and self is :set_detail(_, _) | :record_call(_, _, _) {
+  claim if succeeds and self is :set_detail(_, _) | :record_call(_, _) {
     result.said == was.said
       and result.outcome == was.outcome
       and result.form.submitted_for == was.form.submitted_for
@@ -153,9 +154,8 @@ pub fn Edit.applied_to(self, records: Catalog, was: Case) -> Case {
     :fill_in(field, value) => case.fill_in(records, field, value)
     :submit => case.submit(records)
     :set_detail(field, value) => case.set_field(field, value)
-    :record_call(call, seen, seen_contact) => case.record_call(call, seen, seen_contact)
-    :mark_reviewed(review, seen, seen_unreachable) =>
-      case.mark_reviewed(review, seen, seen_unreachable)
+    :record_call(call, seen) => case.record_call(call, seen)
+    :mark_reviewed(review, seen) => case.mark_reviewed(review, seen)
   }
 
   case

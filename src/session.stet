@@ -1,9 +1,8 @@
 // Carries out an operator's requests. Each one that changes a case is one change to the store, and
 // its reply shows the case as that change left it.
 import cores
-import ./answers { Answer, Topic }
 import ./calls { Call, CallKind, CallLog }
-import ./cases { Case, Review }
+import ./cases { Case, Review, Seen }
 import ./catalog { Catalog }
 import ./edits { Edit }
 import ./forms { Field, Form }
@@ -14,19 +13,7 @@ import ./replies
 import ./state { CaseId, State, database }
 import ./words { Line }
 
-pub type Session {
-  operator: Text,
-  case: CaseId? = none,
-
-  // The question that this operator was last shown. It's the one that ANSWER is about, even if
-  // another operator has moved the case on since.
-  question: Topic? = none,
-
-  // What this operator was last shown of the case. REVIEWED and a try vouch for nothing else.
-  seen: List<Answer> = [],
-  seen_contact: Line? = none,
-  seen_unreachable: Bool = false,
-}
+pub type Session { operator: Text, case: CaseId? = none, seen: Seen = Seen {} }
 
 pub fn Session.new(take operator: Text) -> Session { Session { operator } }
 
@@ -61,16 +48,13 @@ pub fn Session.run(edit self, records: Catalog, request: Request) -> List<Text> 
   }
 
   // Only NEW and OPEN change which case is the current one.
-  claim if fails and request.leaves_case() { @case is none and @question is none }
+  claim if fails and request.leaves_case() { @case is none and @seen.question is none }
   claim if request is :garbled { fails }
   claim if not request.leaves_case() { @case == old @case }
 
   // If the reply doesn't show a case, the next request is still about the last one that did.
   claim if not request.leaves_case() and (fails or (old self).target(request) is none) {
-    @question == old @question
-      and @seen == old @seen
-      and @seen_contact == old @seen_contact
-      and @seen_unreachable == old @seen_unreachable
+    @seen == old @seen
   }
 
   match request {
@@ -93,7 +77,7 @@ pub fn Session.run(edit self, records: Catalog, request: Request) -> List<Text> 
     }
     :tell(topic, value) => @update(records, :add(parse_statement(records, topic, value)))
     :answer(value) => {
-      topic = @question else fail Refusal.no_question
+      topic = @seen.question else fail Refusal.no_question
       @update(records, :add(parse_answer(records, topic, value)))
     }
     :correct(number, topic, value) => {
@@ -115,7 +99,7 @@ pub fn Session.run(edit self, records: Catalog, request: Request) -> List<Text> 
     :call(name, note) => {
       kind = CallKind.from_name(name.lower_ascii()) else fail Refusal.call_kind
       call = Call { operator: @operator, kind, note: Line.of(note) else fail Refusal.text }
-      @update(records, :record_call(call, @seen, @seen_contact))
+      @update(records, :record_call(call, @seen))
     }
     :list(worklist, number) => {
       after = CaseId(if number == "" { 0 } else { parse_number(number) })
@@ -123,7 +107,7 @@ pub fn Session.run(edit self, records: Catalog, request: Request) -> List<Text> 
     }
     :reviewed(note) => {
       review = Review { operator: @operator, note: Line.of(note) else fail Refusal.text }
-      @update(records, :mark_reviewed(review, @seen, @seen_unreachable))
+      @update(records, :mark_reviewed(review, @seen))
     }
   }
 }
@@ -169,10 +153,7 @@ fn Session.present(edit self, records: Catalog, id: CaseId, case: Case) -> List<
   claim @shows(records, id, case, result)
 
   @case = id
-  @seen = case.said
-  @seen_contact = case.form.contact
-  @seen_unreachable = case.callback() == :unreachable
-  @question = if case.outcome is :asking(topic) { topic } else { none }
+  @seen = case.as_seen()
   replies.show_case(records, id, case)
 }
 
@@ -193,22 +174,19 @@ spec fn Session.asks_for(self, request: Request, change: Edit) -> Bool {
     (:open(_), :reassess) | (:submit, :submit) => true
     (:tell(topic, value), :add(answer)) => is_statement(topic, value, answer)
     (:answer(value), :add(answer)) =>
-      @question is some(topic) and answer.is_about(topic) and says(value, answer)
+      @seen.question is some(topic) and answer.is_about(topic) and says(value, answer)
     (:correct(number, topic, value), :correct(index, answer)) =>
       number.parse_digits(10) == index + 1 and is_statement(topic, value, answer)
     (:form(name, text), :fill_in(field, value)) =>
       name.lower_ascii() == field.name and value == text
     (:caller(name, text), :set_detail(field, value)) =>
       name.lower_ascii() == field.name and field is :name | :contact and value == text
-    (:call(name, note), :record_call(call, seen, seen_contact)) => call.operator == @operator
+    (:call(name, note), :record_call(call, seen)) => call.operator == @operator
       and name.lower_ascii() == call.kind.name
       and call.note == note
       and seen == @seen
-      and seen_contact == @seen_contact
-    (:reviewed(note), :mark_reviewed(review, seen, seen_unreachable)) => seen == @seen
-      and seen_unreachable == @seen_unreachable
-      and review.operator == @operator
-      and review.note == note
+    (:reviewed(note), :mark_reviewed(review, seen)) =>
+      seen == @seen and review.operator == @operator and review.note == note
     else => false
   }
 }
@@ -229,9 +207,13 @@ spec fn starts(records: Catalog, request: Request, case: Case) -> Bool {
 spec fn Session.shows(self, records: Catalog, id: CaseId, case: Case, lines: [Text]) -> Bool {
   replies.are_about(lines, records, id, case)
     and @case == id
-    and @seen == case.said
-    and @seen_contact == case.form.contact
-    and @seen_unreachable == case.is_unreachable()
-    and (not @seen_unreachable or lines.has("CALLBACK unreachable"))
-    and if case.outcome is :asking(topic) { @question == topic } else { @question is none }
+    and @seen.answers == case.said
+    and @seen.contact == case.form.contact
+    and @seen.is_unreachable == case.is_unreachable()
+    and (not @seen.is_unreachable or lines.has("CALLBACK unreachable"))
+    and if case.outcome is :asking(topic) {
+      @seen.question == topic
+    } else {
+      @seen.question is none
+    }
 }
