@@ -106,7 +106,7 @@ pub fn Catalog.feature(self, name: Str) -> read Feature? {
 }
 
 // Each recall's remedy, by its id.
-pub fn Catalog.remedies(self) -> Map<Text, Text> {
+pub fn Catalog.remedy_by_recall(self) -> Map<Text, Text> {
   Map.of(@recalls, recall => (recall.id, recall.remedy))
 }
 

@@ -22,7 +22,7 @@ import ./talk
 claim never uses saved_state.Database.change except [
   state.save_new,
   state.save_edit,
-  state.save_catalog,
+  state.save_digest,
   state.save_first_remedies,
 ]
 
@@ -30,7 +30,7 @@ claim never uses state.save_new except [Session.run]
 claim never uses state.save_edit except [Session.run, startup.reassess]
 claim never uses startup.reassess except [startup.adopt_catalog]
 claim before startup.adopt_catalog { not serve called }
-claim never uses state.save_catalog except [startup.adopt_catalog]
+claim never uses state.save_digest except [startup.adopt_catalog]
 claim never uses state.save_first_remedies except [startup.adopt_catalog]
 
 // No operator gets a reply while a case may go by another catalog.

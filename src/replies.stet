@@ -143,7 +143,7 @@ fn show_old_remedies(records: Catalog, earlier: Outcome) -> List<Text> {
   claim have_no_outcome(result)
 
   :affected(notices) = earlier else return []
-  remedies = records.remedies()
+  remedies = records.remedy_by_recall()
   var lines = List<Text>()
   for notice in notices {
     if notice.remedy is some(was) and remedies.get(notice.recall) is some(now) and now != was {

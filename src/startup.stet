@@ -13,25 +13,25 @@ const cases_at_once = 64
 // If this is cut short, the next start goes through the cases again, whichever catalog it has.
 pub fn adopt_catalog(records: Catalog, digest: Digest) {
   // A restart on the same catalog saves nothing.
-  claim before state.save_catalog { last State.catalog returned found and found != digest }
-  claim before state.save_first_remedies { last State.catalog returned found and found != digest }
+  claim before state.save_digest { last State.digest returned found and found != digest }
+  claim before state.save_first_remedies { last State.digest returned found and found != digest }
 
   // The store names no catalog while the cases may go by several.
-  claim before reassess { last state.save_catalog(saved) returned _ and saved is none }
-  claim before state.save_catalog(saved) {
+  claim before reassess { last state.save_digest(saved) returned _ and saved is none }
+  claim before state.save_digest(saved) {
     saved is none or (saved == digest and reassess_all returned _)
   }
 
   claim if succeeds {
-    (last State.catalog returned found and found == digest)
-      or (last state.save_catalog(saved) returned _ and saved == digest)
+    (last State.digest returned found and found == digest)
+      or (last state.save_digest(saved) returned _ and saved == digest)
   }
 
-  if database.state().catalog() == digest { return }
-  state.save_first_remedies(records.remedies())
-  state.save_catalog(none)
+  if database.state().digest() == digest { return }
+  state.save_first_remedies(records.remedy_by_recall())
+  state.save_digest(none)
   reassess_all(records)
-  state.save_catalog(digest)
+  state.save_digest(digest)
 }
 
 fn reassess_all(records: Catalog) {

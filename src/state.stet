@@ -51,7 +51,7 @@ CaseIndexes is store.Indexes<CaseId, Case> {
 pub type State {
   cases: store.Table<CaseId, Case, store.InMemory, CaseIndexes> = store.Table(),
 
-  // The catalog that every case goes by, if one is known to.
+  // The digest of the catalog that every case goes by, if one is known to.
   catalog_digest: Digest? = none,
 
   // Each recall's remedy in the first catalog since remedies have been saved. Older cases count as
@@ -94,26 +94,26 @@ pub fn save_edit(id: CaseId, before: Case, after: Case) -> Bool {
   database.change(rules.no_caller(), (state, _) => state.replace_case(id, before, after))
 }
 
-pub fn save_catalog(digest: Digest?) {
-  claim before State.set_catalog(_, saved) { saved == digest }
+pub fn save_digest(digest: Digest?) {
+  claim before State.set_digest(_, saved) { saved == digest }
   claim State.add_case never called and State.replace_case never called
   claim if succeeds {
-    State.set_catalog returned _ and saved_state.Database.change returned _
+    State.set_digest returned _ and saved_state.Database.change returned _
   }
 
-  database.change(rules.no_caller(), (state, _) => state.set_catalog(digest))
+  database.change(rules.no_caller(), (state, _) => state.set_digest(digest))
 }
 
 // Saves nothing if the store has some already.
 pub fn save_first_remedies(remedies: Map<Text, Text>) {
   claim State.add_case never called and State.replace_case never called
-  claim State.set_catalog never called
+  claim State.set_digest never called
 
   database.change(rules.no_caller(), (state, _) => state.keep_first_remedies(remedies))
 }
 
 fn State.keep_first_remedies(edit self, remedies: Map<Text, Text>) {
-  claim @catalog() == old @catalog() and identical(@cases, old @cases)
+  claim @digest() == old @digest() and identical(@cases, old @cases)
 
   if @first_remedies.size() > 0 { return }
   for recall, remedy in remedies { @first_remedies.put(recall, remedy) }
@@ -123,13 +123,13 @@ pub fn State.assumed_remedies(self) -> Map<Text, Text> {
   Map.of_pairs(@first_remedies.all().to_list())
 }
 
-fn State.set_catalog(edit self, digest: Digest?) {
-  claim @catalog() == digest and identical(@cases, old @cases)
+fn State.set_digest(edit self, digest: Digest?) {
+  claim @digest() == digest and identical(@cases, old @cases)
 
   @catalog_digest = digest
 }
 
-pub fn State.catalog(self) -> Digest? { @catalog_digest }
+pub fn State.digest(self) -> Digest? { @catalog_digest }
 
 pub fn State.case_ids(self) -> List<CaseId> {
   claim every id: CaseId { result.has(id) == (@cases.row(id) is not none) }

@@ -32,7 +32,8 @@ spec fn Outcome.offers(self, id: Text, remedy: Text?) -> Bool {
     and any notice in listed { notice.recall == id and notice.remedy == remedy }
 }
 
-fn Outcome.remedies(self) -> Set<(Text, Text?)> {
+// Each recall that it names, paired with its remedy.
+fn Outcome.offered(self) -> Set<(Text, Text?)> {
   claim every id: Text {
     every remedy: Text? { result.has((id, remedy)) == @offers(id, remedy) }
   }
@@ -56,7 +57,7 @@ pub spec fn Outcome.agrees_with(self, other: Outcome) -> Bool {
 pub fn Outcome.overturns(self, earlier: Outcome) -> Bool {
   claim result == not @agrees_with(earlier)
 
-  @verdict() != earlier.verdict() or @remedies() != earlier.remedies()
+  @verdict() != earlier.verdict() or @offered() != earlier.offered()
 }
 
 pub fn Outcome.verdict(self) -> Text {
