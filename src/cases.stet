@@ -9,6 +9,8 @@ import ./refusal { Refusal }
 import ./verdict { Notice, Outcome, assess }
 import ./words { Line }
 
+part old_data/old_cases
+
 const max_answers = 100
 const misses_until_unreachable = 3
 
@@ -74,33 +76,6 @@ pub type Case {
         and @outcome is not :asking(_)
     }
   }
-
-pub Case is store.Row {
-  version = 2
-
-  // A case with a WAS line is owed a call, though the build that saved it couldn't record that.
-  fn upgrade(take saved: CaseV1) -> Case {
-    Case {
-      said: saved.said,
-      outcome: saved.outcome,
-      form: saved.form,
-      review: saved.review,
-      is_owed_call: saved.overturned is not none,
-      overturned: saved.overturned,
-    }
-  }
-}
-
-// A case as the builds before CALL saved it.
-data CaseV1 {
-  said: List<Answer>,
-  outcome: Outcome,
-  form: Form = Form {},
-  review: Review? = none,
-  overturned: Outcome? = none,
-} where overturned is none or review is none
-
-pub CaseV1 is store.Row
 
 // Whether the outcome is the one that these answers get from this catalog.
 pub spec fn Case.is_assessed(self, records: Catalog) -> Bool {
@@ -179,34 +154,6 @@ pub fn Case.as_seen(self) -> Seen {
     contact: @form.contact,
     is_unreachable: @callback() == :unreachable,
   }
-}
-
-// An earlier build saved no remedies, so its cases count as having had these, by recall. The
-// outcome behind a WAS line is older, and gets none.
-pub fn Case.assuming(self, remedies: Map<Text, Text>) -> Case {
-  claim result == Case { ..self, outcome: result.outcome }
-  claim if @outcome is :affected(saved) {
-    result.outcome is :affected(listed)
-      and listed.size == saved.size
-      and every at, notice in saved {
-        listed[at]
-          == if notice.remedy is none {
-            Notice { ..notice, remedy: remedies.get(notice.recall) }
-          } else {
-            notice
-          }
-      }
-  } else {
-    result == self
-  }
-
-  :affected(notices) = @outcome else return self
-  filled = notices.map(notice => Notice {
-    ..notice,
-    remedy: notice.remedy else remedies.get(notice.recall),
-  })
-
-  Case { ..self, outcome: :affected(filled) }
 }
 
 // ## The remedy form

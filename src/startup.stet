@@ -41,13 +41,13 @@ fn reassess_all(records: Catalog) {
 
   ids = database.state().case_ids()
   Log.line("reassessing {ids.size} cases against this catalog")
-  remedies = database.state().assumed_remedies()
-  _ = tasks.map(ids, max_tasks: cases_at_once, id => reassess(records, id, remedies))
+  first_remedies = database.state().saved_first_remedies()
+  _ = tasks.map(ids, max_tasks: cases_at_once, id => reassess(records, id, first_remedies))
 }
 
-fn reassess(records: Catalog, id: CaseId, remedies: Map<Text, Text>) {
+fn reassess(records: Catalog, id: CaseId, first_remedies: Map<Text, Text>) {
   claim before state.save_edit(key, was, now) {
-    key == id and Edit.reassess.turns(records, was.assuming(remedies), now)
+    key == id and Edit.reassess.turns(records, was.with_first_remedies(first_remedies), now)
   }
 
   claim if succeeds {
@@ -56,10 +56,10 @@ fn reassess(records: Catalog, id: CaseId, remedies: Map<Text, Text>) {
   }
 
   before = database.state().case(id) else panic("a case is never removed")
-  assumed = before.assuming(remedies)
-  after = cores.compute(() => Edit.reassess.applied_to(records, assumed))
+  upgraded = before.with_first_remedies(first_remedies)
+  after = cores.compute(() => Edit.reassess.applied_to(records, upgraded))
     else fail config.exit_error(1, "stopped before every case was reassessed")
-  prove Edit.reassess.turns(records, assumed, after)
+  prove Edit.reassess.turns(records, upgraded, after)
   if after != before and not state.save_edit(id, before, after) {
     panic("nobody else is changing cases yet")
   }

@@ -5,6 +5,8 @@ import server/store
 import ./cases { Case }
 import ./catalog_file { Digest }
 
+part old_data/first_remedies
+
 // Cases count from 1, so that a number is easy to read out to a caller. It isn't a secret.
 pub type CaseId = distinct Int
 
@@ -54,8 +56,7 @@ pub type State {
   // The digest of the catalog that every case goes by, if one is known to.
   catalog_digest: Digest? = none,
 
-  // Each recall's remedy in the first catalog since remedies have been saved. Older cases count as
-  // having had these, even if that start was cut short before it reached them.
+  // Each recall's remedy, for the cases from before REMEDY lines. See old_data/first_remedies.stet.
   first_remedies: store.Table<Text, Text> = store.Table(),
 }
 
@@ -71,7 +72,7 @@ pub State is saved_state.Stored {
   }
 }
 
-// These four return once the change is on disk.
+// These three return once the change is on disk.
 pub fn save_new(case: Case) -> CaseId {
   claim before State.add_case(_, added) { added == case }
   claim if succeeds {
@@ -102,25 +103,6 @@ pub fn save_digest(digest: Digest?) {
   }
 
   database.change(rules.no_caller(), (state, _) => state.set_digest(digest))
-}
-
-// Saves nothing if the store has some already.
-pub fn save_first_remedies(remedies: Map<Text, Text>) {
-  claim State.add_case never called and State.replace_case never called
-  claim State.set_digest never called
-
-  database.change(rules.no_caller(), (state, _) => state.keep_first_remedies(remedies))
-}
-
-fn State.keep_first_remedies(edit self, remedies: Map<Text, Text>) {
-  claim @digest() == old @digest() and identical(@cases, old @cases)
-
-  if @first_remedies.size() > 0 { return }
-  for recall, remedy in remedies { @first_remedies.put(recall, remedy) }
-}
-
-pub fn State.assumed_remedies(self) -> Map<Text, Text> {
-  Map.of_pairs(@first_remedies.all().to_list())
 }
 
 fn State.set_digest(edit self, digest: Digest?) {

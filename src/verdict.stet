@@ -8,7 +8,7 @@ import ./serials { spelled }
 pub type Outcome = asking(Topic) | affected(List<Notice>) | unaffected | unresolved(Reason)
 
 // A recall of one of the matching units. It's certain if it covers all of them. Its remedy is none
-// only if an earlier build saved it.
+// only if a build from before REMEDY lines saved it.
 pub data Notice { recall: Text, is_certain: Bool, remedy: Text? = none }
 
 // These hold indexes of answers.
