@@ -11,7 +11,7 @@
 8. Square brackets in an answer are either refused, as they always are with two letters in a row, or keep every character that they name or span as a possibility. A span gets the same reply as its characters typed out, with `/` between letters.
 9. Saying O for a zero, or I for a one, never rules out my own appliance.
 10. Unless my appliance is unaffected or my case has been reviewed, it's on REVIEWS, FORMS or UNFINISHED.
-11. What a list says of a case is what I'd see if I opened it. So a build that changes how outcomes or questions are chosen must also raise `catalog_file.rules_version`, to have the saved cases reassessed.
+11. What a list says of a case is what I'd see if I opened it. So a build that changes how outcomes or questions are chosen must also raise `verdict.rules_version`, to have the saved cases reassessed.
 12. If a changed catalog changes my verdict, my recalls or my remedy, I'm owed a call, and my case waits for review until someone has reviewed it.
 13. Once I'm owed a call, I stay owed until an operator who has seen my present verdict records reaching me.
 14. While I'm owed a call, my case is on CALLBACKS or REVIEWS, unless it has been reviewed since it became unreachable. Only an operator who was shown that it's unreachable can review it then.

@@ -5,6 +5,7 @@ import sha256
 import ./catalog { Catalog, Feature, Recall, RecalledRange, Run }
 import ./chars
 import ./serials { Range }
+import ./verdict { rules_version }
 import ./words { Line, Word }
 
 const max_features = 20
@@ -26,9 +27,6 @@ pub data RecallEntry { id: Word, remedy: Word, advice: Line, ranges: List<RangeE
 pub data RangeEntry { model: Text? = none, first: Text, last: Text }
 
 pub type Digest = [u8; 32]
-
-// A build that gives the same answers another outcome has to raise this.
-const rules_version = 3
 
 // A start reassesses the saved cases only if this has changed.
 pub fn CatalogFile.digest(self) -> Digest { sha256.sha256("{rules_version} {json.encode(self)}") }

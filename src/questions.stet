@@ -1,4 +1,7 @@
 // Chooses what to ask when both recalled and other units fit the answers so far.
+//
+// A waiting question is saved with its case. If you change which one is chosen, raise
+// `verdict.rules_version`.
 import ./answers { Answer, Position, Topic }
 import ./catalog { Catalog, Run }
 import ./chars

@@ -5,6 +5,11 @@ import ./matching { Match, are_matches, could_be, could_be_one, could_be_under, 
 import ./questions { is_open, next_question }
 import ./serials { spelled }
 
+// Raise this if a change could give the same answers another outcome, even just another question.
+// That goes for this file and all that `assess` calls. It's part of the catalog's digest, so the
+// next start then reassesses the saved cases, whose lists would otherwise go by the old rules.
+pub const rules_version = 3
+
 pub type Outcome = asking(Topic) | affected(List<Notice>) | unaffected | unresolved(Reason)
 
 // A recall of one of the matching units. It's certain if it covers all of them. Its remedy is none
