@@ -79,11 +79,11 @@ table Subject | topics: Str {
   sixth       | "#6 #-4"
 }
 
-fn Caller.reply(self, unit: Unit, topic: Str) -> Text {
+fn Caller.answer(self, unit: Unit, topic: Str) -> Text {
   if @cannot_tell.any(subject => subject.topics.words().has(topic)) {
     "?"
   } else {
-    @say(unit.reply(topic))
+    @say(unit.value(topic))
   }
 }
 
@@ -235,9 +235,9 @@ fn compare_with_model(file: CatalogFile, caller: Caller, second_tear: [u8; 2]? =
     expect weight_settled(units, topic) == open.map(each => weight_settled(units, each)).max()
     if best_topic(units, open) is some(best) { expect topic == best }
 
-    reply = caller.reply(mine, topic)
-    case.add(records, parse_answer(records, asked, reply))
-    units.retain(unit => reply == "?" or unit.fits(topic, reply))
+    value = caller.answer(mine, topic)
+    case.add(records, parse_answer(records, asked, value))
+    units.retain(unit => value == "?" or unit.fits(topic, value))
     open.retain(each => each != topic)
   }
 
@@ -271,14 +271,14 @@ test "answers about different appliances are blamed if no unit fits them, with n
   var case = Case(records, :unknown(:serial))
   for _ in 0..8 {
     topic = pick(edit rng, topics)
-    reply = if topic == "model" and rng.chance(0.2) {
+    value = if topic == "model" and rng.chance(0.2) {
       "m9"
     } else {
-      pick(edit rng, units).reply(topic)
+      pick(edit rng, units).value(topic)
     }
 
-    said.push((topic, reply))
-    case.add(records, parse_statement(records, topic, reply))
+    said.push((topic, value))
+    case.add(records, parse_statement(records, topic, value))
 
     blamed: List<Size> = match case.outcome {
       :unresolved(:no_record(index)) => [index]
@@ -299,12 +299,12 @@ test "answers about different appliances are blamed if no unit fits them, with n
 }
 
 fn some_unit_fits(units: [Unit], said: [(Text, Text)]) -> Bool {
-  units.any(unit => said.all(((topic, reply)) => reply == "?" or unit.reply(topic) == reply))
+  units.any(unit => said.all(((topic, value)) => value == "?" or unit.value(topic) == value))
 }
 
 fn Caller.finish_call(self, edit case: Case, records: Catalog, unit: Unit) {
   while case.outcome is :asking(topic) {
-    case.add(records, parse_answer(records, topic, @reply(unit, show_topic(topic))))
+    case.add(records, parse_answer(records, topic, @answer(unit, show_topic(topic))))
   }
 }
 

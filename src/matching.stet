@@ -35,9 +35,9 @@ pub spec fn could_be_under(said: [Answer], records: Catalog, recall: Int, covere
 // `allowed` has the characters that the answers allow at each position of the serial number.
 pub data Match { run: Size, lot: Lot, allowed: List<CharSet>, units: Int }
 
-// Visits each reply that the owner of one of these units could give, with the number of units that
-// would give it. A run that has several choices for a feature is taken to be evenly divided.
-pub fn Match.for_each_reply(self, records: Catalog, topic: Topic, visit: fn(Str, F64)) {
+// Visits each value that the owner of one of these units could give for the topic, with the number
+// of units that have it. A run with several choices for a feature is taken to be evenly divided.
+pub fn Match.for_each_value(self, records: Catalog, topic: Topic, visit: fn(Str, F64)) {
   run = records.runs[@run]
   match topic {
     :serial => panic("the whole serial number is never asked for")

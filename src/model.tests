@@ -16,20 +16,20 @@ const whole_weight = 6 * 6 * 6
 
 pub fn Unit.is_recalled(self) -> Bool { not @recalls.is_empty() }
 
-pub fn Unit.reply(self, topic: Str) -> Text {
+pub fn Unit.value(self, topic: Str) -> Text {
   if topic == "model" { return @model }
   if @features.first_where(((name, _)) => name == topic) is some((_, choice)) { return choice }
   n = topic[1..].to_int() else panic("not a position")
   "{Char(@serial.get(if n > 0 { n - 1 } else { @serial.size + n }) else return "")}"
 }
 
-pub fn Unit.fits(self, topic: Str, reply: Str) -> Bool { meanings(topic, reply).has(@reply(topic)) }
+pub fn Unit.fits(self, topic: Str, value: Str) -> Bool { meanings(topic, value).has(@value(topic)) }
 
 // Except in a feature, an o may be the letter or a zero, and an i may be the letter or a one.
-fn meanings(topic: Str, reply: Str) -> List<Text> {
-  var meant: List<Text> = [reply]
+fn meanings(topic: Str, value: Str) -> List<Text> {
+  var meant: List<Text> = [value]
   if topic != "model" and not topic.starts_with("#") { return meant }
-  for at, c in reply.bytes {
+  for at, c in value.bytes {
     if c is not 'o' | 'i' { continue }
     digit = if c == 'o' { 0 } else { 1 }
     meant.append(meant.map(text => "{text[..at]}{digit}{text[at + 1..]}"))
@@ -118,13 +118,13 @@ fn takes_in(range: RangeEntry, model: Str, serial: Str) -> Bool {
 
 // ## Questions
 
-// For each unit, whether its replies on these topics would settle the matter.
+// For each unit, whether its values for these topics would settle the matter.
 pub fn settled_by(units: [Unit], topics: [Text]) -> List<Bool> {
-  seen = Set.of(units.map(unit => (topics.map(topic => unit.reply(topic)), unit.is_recalled())))
+  seen = Set.of(units.map(unit => (topics.map(topic => unit.value(topic)), unit.is_recalled())))
   units.map(unit => {
     var rows: List<List<Text>> = [[]]
     for topic in topics {
-      rows = meanings(topic, unit.reply(topic)).flat_map(meant => rows.map(row => row + [meant]))
+      rows = meanings(topic, unit.value(topic)).flat_map(meant => rows.map(row => row + [meant]))
     }
 
     not rows.any(row => seen.has((row, not unit.is_recalled())))
@@ -155,11 +155,11 @@ pub fn best_topic(units: [Unit], open: [Text]) -> Text? {
   (try tied.first_where(((_, mixed)) => mixed <= least * (1.0 + 1e-12))).0
 }
 
-// The Gini impurity of what each reply leaves, weighted by the units that would give it.
+// The Gini impurity of what each value leaves, weighted by the units that would give it.
 fn mixture(units: [Unit], topic: Str) -> F64 {
   var total = 0.0
-  for reply, group in units.group_by(unit => unit.reply(topic)) {
-    left = units.filter(unit => unit.fits(topic, reply))
+  for value, group in units.group_by(unit => unit.value(topic)) {
+    left = units.filter(unit => unit.fits(topic, value))
     weight = left.sum(unit => unit.weight)
     recalled = left.sum(unit => if unit.is_recalled() { unit.weight } else { 0 })
     impurity = F64(recalled * (weight - recalled)) / F64(weight * weight)
@@ -169,7 +169,7 @@ fn mixture(units: [Unit], topic: Str) -> F64 {
   total
 }
 
-// Whether the topic would ever make the difference, after replies to any of the others.
+// Whether the topic would ever make the difference, after answers to any of the others.
 pub fn could_settle(units: [Unit], topic: Str, open: [Text]) -> Bool {
   var subsets: List<List<Text>> = [[]]
   for other in open.filter(each => each != topic) {

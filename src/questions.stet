@@ -46,7 +46,7 @@ pub fn next_question(
   shares = matches.map(found => share_with_features(records.runs[found.run], said))
   splits = open_topics(records, said)
     .map(topic => weigh(records, matches, shares, topic))
-    .filter(split => split.replies > 1)
+    .filter(split => split.values > 1)
 
   // The sort is stable, so a tie goes to the question that's easier to answer.
   ranked = with_exact_ties(splits).sorted_by(split => (-split.settled, split.confusion))
@@ -121,8 +121,8 @@ fn add_unclear(edit positions: List<Position>, head: [Mark], tail: [Mark]) {
 // How well a question separates the recalled units from the rest.
 data Split {
   topic: Topic,
-  replies: Size,   // How many different replies it could get.
-  settled: F64,    // The units whose reply would bring a verdict at once.
+  values: Size,    // How many different values its answer could have.
+  settled: F64,    // The units whose value would bring a verdict at once.
   confusion: F64,  // How mixed the others would still be, as a Gini impurity.
 }
 
@@ -169,14 +169,14 @@ fn weigh(records: Catalog, matches: [Match], shares: [F64], topic: Topic) -> Spl
 
   var tallies = Map<Text, Tally>()
   for index, found in matches {
-    found.for_each_reply(records, topic, (reply, count) => {
+    found.for_each_value(records, topic, (value, count) => {
       units = count * shares[index]
-      edit tally = tallies.get_or_insert(reply, Tally {})
+      edit tally = tallies.get_or_insert(value, Tally {})
       if found.lot.is_recalled() { tally.recalled += units } else { tally.safe += units }
     })
   }
 
-  // For each reply, the units whose owners would give it, and the units that it would leave.
+  // For each value, the units whose owners would give it, and the units that it would leave.
   giving = tallies.values()
   var leaving = copy giving
   lookalikes.for_each_pair(topic, tallies.keys(), (said, meant) => {
@@ -184,7 +184,7 @@ fn weigh(records: Catalog, matches: [Match], shares: [F64], topic: Topic) -> Spl
     leaving[said].safe += giving[meant].safe
   })
 
-  var split = Split { topic, replies: tallies.size, settled: 0.0, confusion: 0.0 }
+  var split = Split { topic, values: tallies.size, settled: 0.0, confusion: 0.0 }
   for index, left in leaving {
     units = giving[index].units()
     if left.recalled == 0.0 or left.safe == 0.0 { split.settled += units }

@@ -110,7 +110,7 @@ test "a character from the end is asked for, though a shorter serial number has 
   expect question(records, "??*", said + [:character(:from_start(2), :clear('9'))]) == "#-1"
 }
 
-test "two replies that differ rule out the serial numbers in which they're one character" {
+test "two answers that differ rule out the serial numbers in which they're one character" {
   // Nothing tells A's three-digit units from B's. But 01 has a 1 under #2 and a 0 under #-2.
   records = load("""
     \{"runs": [\{"model": "A", "first": "00", "last": "09"},
