@@ -131,7 +131,10 @@ fn Case.has_other_answer(self, topic: Topic, index: Size) -> Bool {
   any at, answer in @said { at != index and answer.topic() == topic }
 }
 
-// The catalog may have changed since the case was saved.
+// A start does this to every case if the catalog's digest has changed. OPEN, `fill_in` and `submit`
+// do it again, and should find nothing new. But it isn't proved that a start notices every change,
+// and it would miss new rules if `rules_version` weren't raised. This way, what OPEN shows and who
+// gets a remedy form are proved to go by the catalog in use, whatever the start did.
 pub fn Case.reassess(edit self, records: Catalog) {
   claim @said == old @said and @outcome == assess(records, @said)
   claim @form == old @form
@@ -164,7 +167,7 @@ pub fn Case.fill_in(edit self, records: Catalog, field: Field, take value: Line)
   claim @form == if succeeds { (old @form).with_field(field, value) } else { old @form }
   claim @said == old @said and @outcome == assess(records, @said)
 
-  @reassess(records)
+  @reassess(records)  // In case the start missed a change.
   if @outcome is not :affected(_) { fail Refusal.no_form }
   @set_field(field, value)
 }
@@ -186,7 +189,7 @@ pub fn Case.submit(edit self, records: Catalog) {
     == if succeeds { Form { ..before, submitted_for: @outcome.recalls() } } else { before }
   claim @said == old @said and @outcome == assess(records, @said)
 
-  @reassess(records)
+  @reassess(records)  // In case the start missed a change.
   if @outcome is not :affected(_) { fail Refusal.no_form }
   if @form.is_submitted() { fail Refusal.submitted }
   if not @form.missing().is_empty() { fail Refusal.incomplete }

@@ -1,5 +1,6 @@
-// The catalog as it's supplied. A slip in it could clear a recalled appliance, so anything that
-// looks like one is refused.
+// The catalog as it's supplied. A slip in it could clear a recalled appliance, so most things that
+// look like one are refused. A recalled range that's only partly in the runs may be right, so it's
+// accepted, and gaps.stet warns of it.
 import json { Json }
 import sha256
 import ./catalog { Catalog, Feature, Recall, RecalledRange, Run }

@@ -1,4 +1,5 @@
-// The changes that an operator can make to a saved case, and what each one must do to it.
+// The changes that can be made to a saved case, and what each one must do to it. Operators ask for
+// them, and a start on a changed catalog also makes `reassess` to every case.
 import ./answers { Answer }
 import ./calls { Call }
 import ./cases { Case, Review, Seen }

@@ -69,6 +69,8 @@ pub fn Session.run(edit self, records: Catalog, request: Request) -> List<Text> 
     }
     :open(number) => {
       @leave_case()
+
+      // The start should have reassessed it. `Case.reassess` says why that's done again.
       @update_case(records, CaseId(parse_number(number)), :reassess)
     }
     :garbled => {
