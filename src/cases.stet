@@ -106,17 +106,18 @@ pub fn Case.add(edit self, records: Catalog, take answer: Answer) {
 }
 
 // The outcome is then just what it would be if this had been the answer all along.
-pub fn Case.correct(edit self, records: Catalog, index: Size, take answer: Answer) {
-  require index < @said.size
-
+pub fn Case.correct(edit self, records: Catalog, index: Int, take answer: Answer) {
   claim if succeeds {
-    @said == (old @said).with_item_at(index, answer) and @outcome == assess(records, @said)
+    0 <= index < @said.size
+      and @said == (old @said).with_item_at(index, answer)
+      and @outcome == assess(records, @said)
   }
 
   claim @form == old @form
 
+  replaced = @said.get(index)?.topic() else fail Refusal.no_answer
+
   // These changes of topic most likely come from a mistyped number.
-  replaced = @said[index].topic()
   if answer.topic() != replaced {
     is_only_serial = replaced is :serial and not @has_other_answer(:serial, index)
     if is_only_serial or @has_other_answer(answer.topic(), index) { fail Refusal.other_topic }

@@ -5,7 +5,6 @@ import ./calls { Call }
 import ./cases { Case, Review, Seen }
 import ./catalog { Catalog }
 import ./forms { Field, Form }
-import ./refusal { Refusal }
 import ./words { Line }
 
 pub type Edit =
@@ -148,10 +147,7 @@ pub fn Edit.applied_to(self, records: Catalog, was: Case) -> Case {
   match self {
     :reassess => case.reassess(records)
     :add(answer) => case.add(records, answer)
-    :correct(index, answer) => {
-      if not 0 <= index < case.said.size { fail Refusal.no_answer }
-      case.correct(records, index, answer)
-    }
+    :correct(index, answer) => case.correct(records, index, answer)
     :fill_in(field, value) => case.fill_in(records, field, value)
     :submit => case.submit(records)
     :set_detail(field, value) => case.set_field(field, value)
