@@ -94,16 +94,17 @@ pub fn show_case(records: Catalog, id: CaseId, case: Case) -> List<Text> {
 fn show_outcome(records: Catalog, outcome: Outcome) -> List<Text> {
   claim report(result, outcome, records)
 
+  verdict_line = "VERDICT {outcome.verdict().name}"
   match outcome {
     :asking(topic) => ["ASK {show_topic(topic)} {word_question(records, topic)}"]
     :affected(notices) => {
-      var lines: List<Text> = ["VERDICT affected"]
+      var lines: List<Text> = [verdict_line]
       for notice in notices { lines.push(show_notice(records, notice)) }
 
       lines
     }
-    :unaffected => ["VERDICT unaffected"]
-    :unresolved(reason) => ["VERDICT unresolved", "REASON {explain(reason)}"]
+    :unaffected => [verdict_line]
+    :unresolved(reason) => [verdict_line, "REASON {explain(reason)}"]
   }
 }
 
@@ -126,17 +127,22 @@ pub fn show_list(listed: [(CaseId, Case)]) -> List<Text> {
 }
 
 fn summarize(outcome: Outcome) -> Text {
+  brief = show_verdict_and_recalls(outcome)
   match outcome {
-    :asking(topic) => "asking {show_topic(topic)}"
-    :affected(_) => "affected {outcome.recalls().join(" ")}"
-    :unaffected => "unaffected"
-    :unresolved(reason) => "unresolved {explain(reason)}"
+    :asking(topic) => "{brief} {show_topic(topic)}"
+    :unresolved(reason) => "{brief} {explain(reason)}"
+    :affected(_) | :unaffected => brief
   }
 }
 
-fn show_overturned(earlier: Outcome) -> Text {
-  "WAS {if earlier is :affected(_) { summarize(earlier) } else { earlier.verdict() }}"
+fn show_verdict_and_recalls(outcome: Outcome) -> Text {
+  var text: Text = outcome.verdict().name
+  for recall in outcome.recalls() { text += " {recall}" }
+
+  text
 }
+
+fn show_overturned(earlier: Outcome) -> Text { "WAS {show_verdict_and_recalls(earlier)}" }
 
 // Leaves out a recall that the catalog no longer has, or whose remedy wasn't saved.
 fn show_old_remedies(records: Catalog, earlier: Outcome) -> List<Text> {

@@ -22,6 +22,19 @@ pub type Reason =
   | contradiction(List<Size>)  // No unit fits all of these, but some do if any is left out.
   | ambiguous  // Both recalled and other units fit, and no question could settle it.
 
+// An outcome without its details. Having a question waiting counts as a verdict. Replies show these
+// by their names.
+pub type Verdict = asking | affected | unaffected | unresolved
+
+pub fn Outcome.verdict(self) -> Verdict {
+  match self {
+    :asking(_) => :asking
+    :affected(_) => :affected
+    :unaffected => :unaffected
+    :unresolved(_) => :unresolved
+  }
+}
+
 pub spec fn Outcome.names(self, id: Text) -> Bool {
   self is :affected(listed) and any notice in listed { notice.recall == id }
 }
@@ -63,15 +76,6 @@ pub fn Outcome.overturns(self, earlier: Outcome) -> Bool {
   claim result == not @agrees_with(earlier)
 
   @verdict() != earlier.verdict() or @offered() != earlier.offered()
-}
-
-pub fn Outcome.verdict(self) -> Text {
-  match self {
-    :asking(_) => "asking"
-    :affected(_) => "affected"
-    :unaffected => "unaffected"
-    :unresolved(_) => "unresolved"
-  }
 }
 
 // Whether these are just the notices that the caller should get.
