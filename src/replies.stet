@@ -160,36 +160,34 @@ fn show_old_remedies(records: Catalog, earlier: Outcome) -> List<Text> {
   lines
 }
 
+// Without a FORM line, only the caller's details are shown.
 fn show_form(case: Case) -> List<Text> {
   claim have_no_outcome(result)
 
-  missing = case.form.missing().map(field => field.name)
-  status = match (case.outcome is :affected(_), case.form.is_submitted()) {
-    (false, false) => return show_details(case.form)
-    (false, true) => "held"
-    (true, true) => "submitted"
-    (true, false) => if missing.is_empty() { "ready" } else { "needs {missing.join(" ")}" }
-  }
-
-  var lines: List<Text> = ["FORM {status}"]
-  for field in Field.all {
-    if case.form.get(field) is some(value) { lines.push("FIELD {field.name} {value}") }
-  }
-
-  lines
-}
-
-fn show_details(form: Form) -> List<Text> {
-  claim have_no_outcome(result)
-
+  status = form_status(case)
   var lines = List<Text>()
+  if status is some(words) { lines.push("FORM {words}") }
   for field in Field.all {
-    if field.is_detail() and form.get(field) is some(value) {
+    value = case.form.get(field) else continue
+    if status is not none {
+      lines.push("FIELD {field.name} {value}")
+    } else if field.is_detail() {
       lines.push("CALLER {field.name} {value}")
     }
   }
 
   lines
+}
+
+// Returns none if the case has no form to show.
+fn form_status(case: Case) -> Text? {
+  missing = case.form.missing().map(field => field.name)
+  match (case.outcome is :affected(_), case.form.is_submitted()) {
+    (false, false) => none
+    (false, true) => "held"
+    (true, true) => "submitted"
+    (true, false) => if missing.is_empty() { "ready" } else { "needs {missing.join(" ")}" }
+  }
 }
 
 fn show_calls(case: Case) -> List<Text> {
