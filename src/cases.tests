@@ -1,57 +1,11 @@
 // Plays whole calls in generated worlds. Each step is compared with a slow model, which is a
 // plain list of every unit that the caller could have.
 import random { Rng }
-import ./catalog_file { CatalogFile, FeatureEntry, RangeEntry, RecallEntry, RunEntry }
+import ./catalog_file { CatalogFile }
 import ./notation { parse_answer, parse_statement, show_topic }
 import ./samples { kettles, label }
-import ./worlds { draw_file, draw_lookalike_file, draw_uneven_file, pick }
+import ./worlds { Batch, draw_file, draw_lookalike_file, draw_uneven_file, file_of, pick }
 import ./model { Unit, best_topic, could_settle, settled_by, units_of, weight_settled }
-
-// ## A small world
-
-type Prefix = a | b | ab
-type Model = m1 | m2
-type Colours = white | black | both
-
-// A run has the numbers from one of `ends` to the other, each taken modulo 100.
-data Batch { prefix: Prefix, model: Model, colours: Colours, ends: [u8; 2], recalled: [u8; 2]? }
-
-fn Batch.first(self) -> Int { min(@ends[0] % 100, 99 - @ends[1] % 100) }
-fn Batch.last(self) -> Int { max(@ends[0] % 100, 99 - @ends[1] % 100) }
-fn Batch.serial(self, number: Int) -> Text { "{@prefix.name}{number.zero_pad(2)}" }
-
-fn Batch.colour_names(self) -> List<Text> {
-  if @colours is :both { ["white", "black"] } else { [@colours.name] }
-}
-
-// Returns the first and the last serial number that are recalled.
-fn Batch.recalled_serials(self) -> (Text, Text)? {
-  numbers = (try @recalled).map(n => @first() + Int(n) * 7 % (@last() - @first() + 1)).sorted()
-  (@serial(numbers[0]), @serial(numbers[1]))
-}
-
-fn file_of(batches: [Batch]) -> CatalogFile {
-  var file = CatalogFile {
-    features: [FeatureEntry { name: "colour", question: "Colour?", choices: ["white", "black"] }],
-    runs: [],
-    recalls: [],
-  }
-
-  for index, batch in batches {
-    file.runs.push(RunEntry {
-      model: batch.model.name,
-      first: batch.serial(batch.first()),
-      last: batch.serial(batch.last()),
-      features: Map.of_pairs([("colour", batch.colour_names())]),
-    })
-
-    (first, last) = batch.recalled_serials() else continue
-    ranges: List<RangeEntry> = [RangeEntry { model: batch.model.name, first, last }]
-    file.recalls.push(RecallEntry { id: "r{index}", remedy: "refund", advice: "Stop.", ranges })
-  }
-
-  file
-}
 
 // ## A caller
 

@@ -1,7 +1,59 @@
-// Draws tangled catalogs. Their runs overlap, cross round numbers and have several shapes, and
-// their recalls overlap too, and reach from one run into another.
+// Generates the catalogs for the tests that compare the code with a slow model.
 import random { Rng }
 import ./catalog_file { CatalogFile, FeatureEntry, RangeEntry, RecallEntry, RunEntry }
+
+pub fn numbered_recall(number: Int, ranges: [RangeEntry]) -> RecallEntry {
+  RecallEntry { id: "r{number}", remedy: "refund", advice: "Stop.", ranges }
+}
+
+// ## Small catalogs
+
+pub type Prefix = a | b | ab
+pub type Model = m1 | m2
+pub type Colours = white | black | both
+
+// A run and the part of it that's recalled. A test can take these as generated inputs, so that a
+// failure shrinks. The run has the numbers from one of `ends` to the other, each taken modulo 100.
+pub data Batch { prefix: Prefix, model: Model, colours: Colours, ends: [u8; 2], recalled: [u8; 2]? }
+
+fn Batch.first(self) -> Int { min(@ends[0] % 100, 99 - @ends[1] % 100) }
+fn Batch.last(self) -> Int { max(@ends[0] % 100, 99 - @ends[1] % 100) }
+fn Batch.serial(self, number: Int) -> Text { "{@prefix.name}{number.zero_pad(2)}" }
+
+fn Batch.colour_names(self) -> List<Text> {
+  if @colours is :both { ["white", "black"] } else { [@colours.name] }
+}
+
+// Returns the first and the last serial number that are recalled.
+fn Batch.recalled_serials(self) -> (Text, Text)? {
+  numbers = (try @recalled).map(n => @first() + Int(n) * 7 % (@last() - @first() + 1)).sorted()
+  (@serial(numbers[0]), @serial(numbers[1]))
+}
+
+pub fn file_of(batches: [Batch]) -> CatalogFile {
+  var file = CatalogFile {
+    features: [FeatureEntry { name: "colour", question: "Colour?", choices: ["white", "black"] }],
+    runs: [],
+    recalls: [],
+  }
+
+  for index, batch in batches {
+    file.runs.push(RunEntry {
+      model: batch.model.name,
+      first: batch.serial(batch.first()),
+      last: batch.serial(batch.last()),
+      features: Map.of_pairs([("colour", batch.colour_names())]),
+    })
+
+    (first, last) = batch.recalled_serials() else continue
+    ranges: List<RangeEntry> = [RangeEntry { model: batch.model.name, first, last }]
+    file.recalls.push(numbered_recall(index, ranges))
+  }
+
+  file
+}
+
+// ## Catalogs drawn from a seed
 
 const shapes: List<Text> = ["a####", "b####", "ab###", "##a##", "a##b##", "####", "###c", "a#####"]
 const models: List<Text> = ["m1", "m2", "m10"]
@@ -12,6 +64,8 @@ const features: List<FeatureEntry> = [
   FeatureEntry { name: "lid", question: "Lid?", choices: ["flat", "domed", "hinged"] },
 ]
 
+// Draws a tangled catalog. Its runs overlap, cross round numbers and have several shapes, and its
+// recalls overlap too, and reach from one run into another.
 pub fn draw_file(edit rng: Rng) -> CatalogFile {
   var file = CatalogFile { features, runs: [], recalls: [] }
   used_shapes = rng.sample(shapes, rng.between(1, 3))
@@ -23,7 +77,7 @@ pub fn draw_file(edit rng: Rng) -> CatalogFile {
     var ranges = List<RangeEntry>()
     for _ in 0..rng.between(1, 2) { ranges.push(draw_range(edit rng, pick(edit rng, file.runs))) }
 
-    file.recalls.push(RecallEntry { id: "r{index}", remedy: "refund", advice: "Stop.", ranges })
+    file.recalls.push(numbered_recall(index, ranges))
   }
 
   file
@@ -43,7 +97,7 @@ pub fn draw_uneven_file(edit rng: Rng) -> CatalogFile {
 
     ranges: List<RangeEntry> = [draw_range(edit rng, run, max_reach: 10)]
     file.runs.push(run)
-    file.recalls.push(RecallEntry { id: "r{index}", remedy: "refund", advice: "Stop.", ranges })
+    file.recalls.push(numbered_recall(index, ranges))
   }
 
   file
@@ -64,7 +118,7 @@ pub fn draw_lookalike_file(edit rng: Rng) -> CatalogFile {
     ranges: List<RangeEntry> = [
       RangeEntry { model, first: spell(shape, from), last: spell(shape, last) },
     ]
-    file.recalls.push(RecallEntry { id: "r{index}", remedy: "refund", advice: "Stop.", ranges })
+    file.recalls.push(numbered_recall(index, ranges))
   }
 
   file
@@ -89,7 +143,7 @@ pub fn draw_crowded_file(edit rng: Rng) -> CatalogFile {
       ranges.push(draw_range(edit rng, pick(edit rng, file.runs), max_reach: 5))
     }
 
-    file.recalls.push(RecallEntry { id: "r{index}", remedy: "refund", advice: "Stop.", ranges })
+    file.recalls.push(numbered_recall(index, ranges))
   }
 
   file
