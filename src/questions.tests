@@ -1,6 +1,26 @@
+import ./catalog_file { CatalogFile, FeatureEntry, RangeEntry, RunEntry }
 import ./matching { find_matches }
 import ./notation { show_topic }
-import ./samples { kettles, label, load }
+import ./samples { kettles, label }
+import ./words { Word }
+import ./worlds { numbered_recall }
+
+// The catalog has one recall.
+fn catalog_of(runs: [RunEntry], recalled: [RangeEntry], features: [FeatureEntry] = []) -> Catalog {
+  CatalogFile { features, runs, recalls: [numbered_recall(0, recalled)] }.to_catalog()
+}
+
+fn run(model: Str, first: Str, last: Str, features: [(Text, List<Text>)] = []) -> RunEntry {
+  RunEntry { model, first, last, features: Map.of_pairs(features) }
+}
+
+fn range(first: Str, last: Str, model: Text? = none) -> RangeEntry {
+  RangeEntry { model, first, last }
+}
+
+fn feature(name: Word, choices: [Word]) -> FeatureEntry {
+  FeatureEntry { name, question: "Which?", choices }
+}
 
 fn question(records: Catalog, serial: Str, more: [Answer] = []) -> Text {
   var said: List<Answer> = [:serial(label(serial))]
@@ -19,30 +39,29 @@ test "a tie goes to the model before the label" { expect question(kettles(), "?*
 
 test "a tie goes to the model before a feature, however the feature's shares are rounded" {
   for last in 10..100 {
-    records = load("""
-      \{"features": [\{"name": "lid", "question": "Lid?", "choices": ["a", "b", "c", "d"]}],
-       "runs": [\{"model": "A", "first": "00", "last": "00", "features": \{"lid": ["a"]}},
-                \{"model": "B", "first": "01", "last": "{last}",
-                 "features": \{"lid": ["b", "c", "d"]}}],
-       "recalls": [\{"id": "r", "remedy": "refund", "advice": "Stop.",
-                    "ranges": [\{"first": "00", "last": "00"}]}]}
-      """)
+    records = catalog_of(
+      runs: [
+        run("A", "00", "00", [("lid", ["a"])]),
+        run("B", "01", "{last}", [("lid", ["b", "c", "d"])]),
+      ],
+      recalled: [range("00", "00")],
+      features: [feature("lid", ["a", "b", "c", "d"])],
+    )
     expect question(records, "*") == "model"
   }
 }
 
 test "a run that was made in two colours and with two plugs counts for a quarter once both are known" {
   // The model would settle the first run's 30 units, and the first character the second run's 10.
-  records = load("""
-    \{"features": [\{"name": "colour", "question": "Colour?", "choices": ["white", "black"]},
-                  \{"name": "plug", "question": "Plug?", "choices": ["uk", "eu"]}],
-     "runs": [\{"model": "A", "first": "X00", "last": "X29"},
-              \{"model": "B", "first": "Y00", "last": "Y09",
-               "features": \{"colour": ["white"], "plug": ["uk"]}},
-              \{"model": "B", "first": "X50", "last": "X51"}],
-     "recalls": [\{"id": "r", "remedy": "refund", "advice": "Stop.",
-                  "ranges": [\{"first": "X50", "last": "X50"}]}]}
-    """)
+  records = catalog_of(
+    runs: [
+      run("A", "X00", "X29"),
+      run("B", "Y00", "Y09", [("colour", ["white"]), ("plug", ["uk"])]),
+      run("B", "X50", "X51"),
+    ],
+    recalled: [range("X50", "X50")],
+    features: [feature("colour", ["white", "black"]), feature("plug", ["uk", "eu"])],
+  )
   white = Answer.feature("colour", "white")
   expect question(records, "?*", [white]) == "model"
   expect question(records, "?*", [white, :feature("plug", "uk")]) == "#1"
@@ -63,18 +82,15 @@ test "two characters that only settle it together are asked for in turn" {
   expect question(kettles(), "??25-????", [:character(:from_start(5), :clear('1'))]) == "#6"
 }
 
-test "if one of the two can't be read, the other isn't asked for" {
+test "if it takes two characters to settle it and one can't be read, the other isn't asked for" {
   expect question(kettles(), "KT25-????", [:unknown(:character(:from_start(each(5, 6))))]) == "none"
 }
 
 test "a long serial number's digits aren't tried one by one" {
   zeros = "0".repeat(17)
   nines = "9".repeat(17)
-  records = load("""
-    \{"runs": [\{"model": "A", "first": "0{zeros}", "last": "9{nines}"}],
-     "recalls": [\{"id": "r", "remedy": "refund", "advice": "Stop.",
-                  "ranges": [\{"first": "5{zeros}", "last": "9{nines}"}]}]}
-    """)
+  records =
+    catalog_of(runs: [run("A", "0{zeros}", "9{nines}")], recalled: [range("5{zeros}", "9{nines}")])
   expect question(records, "*" + "?".repeat(17)) == "none"
 }
 
@@ -87,24 +103,19 @@ test "a search that runs out of steps asks, and doesn't give up" {
 
 test "a character that's counted from both ends is still one character" {
   // 00 to 09 are in a recalled run and in another, and no model can be read to tell them apart.
-  records = load("""
-    \{"runs": [\{"model": "A", "first": "00", "last": "09"},
-              \{"model": "B", "first": "00", "last": "04"},
-              \{"model": "B", "first": "05", "last": "09"}],
-     "recalls": [\{"id": "r", "remedy": "refund", "advice": "Stop.",
-                  "ranges": [\{"model": "A", "first": "00", "last": "09"}]}]}
-    """)
+  records = catalog_of(
+    runs: [run("A", "00", "09"), run("B", "00", "04"), run("B", "05", "09")],
+    recalled: [range("00", "09", model: "A")],
+  )
   expect question(records, "0?", [:serial(label("*?")), :unknown(:model)]) == "none"
 }
 
 test "a character from the end is asked for, though a shorter serial number has it under #2" {
   // Only X95 has a 9 second and a 5 last, and neither of those says anything alone.
-  records = load("""
-    \{"runs": [\{"model": "A", "first": "00", "last": "99"},
-              \{"model": "A", "first": "X80", "last": "X99"}],
-     "recalls": [\{"id": "r", "remedy": "refund", "advice": "Stop.",
-                  "ranges": [\{"first": "32", "last": "59"}, \{"first": "X85", "last": "X99"}]}]}
-    """)
+  records = catalog_of(runs: [run("A", "00", "99"), run("A", "X80", "X99")], recalled: [
+    range("32", "59"),
+    range("X85", "X99"),
+  ])
   said: List<Answer> = [:serial(label("*?")), :unknown(:character(:from_start(1)))]
   expect question(records, "??*", said) is "#2" | "#-1"
   expect question(records, "??*", said + [:character(:from_start(2), :clear('9'))]) == "#-1"
@@ -112,14 +123,10 @@ test "a character from the end is asked for, though a shorter serial number has 
 
 test "two answers that differ rule out the serial numbers in which they're one character" {
   // Nothing tells A's three-digit units from B's. But 01 has a 1 under #2 and a 0 under #-2.
-  records = load("""
-    \{"runs": [\{"model": "A", "first": "00", "last": "09"},
-              \{"model": "A", "first": "000", "last": "099"},
-              \{"model": "B", "first": "000", "last": "099"}],
-     "recalls": [\{"id": "r", "remedy": "refund", "advice": "Stop.",
-                  "ranges": [\{"model": "A", "first": "00", "last": "09"},
-                             \{"model": "A", "first": "000", "last": "099"}]}]}
-    """)
+  records = catalog_of(
+    runs: [run("A", "00", "09"), run("A", "000", "099"), run("B", "000", "099")],
+    recalled: [range("00", "09", model: "A"), range("000", "099", model: "A")],
+  )
   no_last_digit = Answer.unknown(:character(:from_end(1)))
   expect question(records, "0?*", [:serial(label("*??")), :unknown(:model), no_last_digit]) is "#2"
     | "#-2"
@@ -127,13 +134,10 @@ test "two answers that differ rule out the serial numbers in which they're one c
 
 // A's units are recalled, and B's aren't.
 fn with_a_run_of(first: Str, last: Str) -> Catalog {
-  load("""
-    \{"runs": [\{"model": "A", "first": "00", "last": "09"},
-              \{"model": "B", "first": "00", "last": "09"},
-              \{"model": "B", "first": "{first}", "last": "{last}"}],
-     "recalls": [\{"id": "r", "remedy": "refund", "advice": "Stop.",
-                  "ranges": [\{"model": "A", "first": "00", "last": "09"}]}]}
-    """)
+  catalog_of(
+    runs: [run("A", "00", "09"), run("B", "00", "09"), run("B", "{first}", "{last}")],
+    recalled: [range("00", "09", model: "A")],
+  )
 }
 
 test "a character isn't asked for if only an O would settle it, since that may be a zero" {
@@ -143,15 +147,15 @@ test "a character isn't asked for if only an O would settle it, since that may b
 
 test "an O and a 0 for one character, counted from both ends, leave the units that have a zero" {
   // If they ruled out 000 to 009, they'd seem to settle it for 00.
-  records = load("""
-    \{"runs": [\{"model": "A", "first": "00", "last": "00"},
-              \{"model": "A", "first": "000", "last": "009"},
-              \{"model": "B", "first": "000", "last": "009"},
-              \{"model": "B", "first": "0O0", "last": "0O9"}],
-     "recalls": [\{"id": "r", "remedy": "refund", "advice": "Stop.",
-                  "ranges": [\{"model": "A", "first": "00", "last": "00"},
-                             \{"model": "A", "first": "000", "last": "009"}]}]}
-    """)
+  records = catalog_of(
+    runs: [
+      run("A", "00", "00"),
+      run("A", "000", "009"),
+      run("B", "000", "009"),
+      run("B", "0O0", "0O9"),
+    ],
+    recalled: [range("00", "00", model: "A"), range("000", "009", model: "A")],
+  )
   no_last_digit = Answer.unknown(:character(:from_end(1)))
   said: List<Answer> = [:serial(label("*??")), :unknown(:model), no_last_digit]
   expect question(records, "0?*", said) == "none"
