@@ -18,6 +18,7 @@ TOKEN = "0123456789abcdef0123"
 RUNS, RECALLS, FEATURES, CHOICES = 10_000, 200, 20, 50
 LETTERS = "ABCDEFGHIJKLMN"
 ONES = 11_111_111_111_111
+MAX_LINE_SIZE = 1_024
 
 
 def serial(batch, unit):
@@ -89,6 +90,15 @@ class Operator:
         return reply
 
 
+def longest_line(start, filler, end):
+    """Repeats the filler as often as a line has room for."""
+    return start + filler * ((MAX_LINE_SIZE - len(start + end)) // len(filler)) + end
+
+
+# These are the unreadable label, the widest spans and the one that the lookahead can't finish.
+HARD_CALLS_LEFT_ASKING = 3
+
+
 def make_hard_calls():
     operator = Operator()
     with timed("no character is readable"):
@@ -96,11 +106,11 @@ def make_hard_calls():
     with timed("every character is the widest span"):
         spans = "[0-9A-Z]" * 32
         operator.expect(f"NEW {spans}", "ASK #19")
-        operator.expect("ANSWER [" + "0-9" * 338 + "]", "SAID 2 #19 [0123456789]")
+        operator.expect(longest_line("ANSWER [", "0-9", "]"), "SAID 2 #19 [0123456789]")
         operator.expect(f"TELL serial {spans}", "SAID 3 serial [0123")
         operator.expect(f"CORRECT 2 serial {spans}", "ERR other_topic")
         operator.expect("CORRECT 2 #32 [0-9A-Z]", "ASK #19")
-        operator.expect("CORRECT 2 #19 [" + "A/" * 502 + "BC]", "ERR one_mark")
+        operator.expect(longest_line("CORRECT 2 #19 [", "A/", "BC]"), "ERR one_mark")
     with timed("the whole label is missing"):
         operator.expect("NEW *", "REASON ambiguous")
     with timed("the lookahead runs out of steps"):
@@ -136,43 +146,62 @@ def ring_back(case):
         operator.expect(f"CALL {kind} {'z' * 500}", f"CALL {number} ann {kind} z")
 
 
-write_catalog()
-with running_server() as server:
-    assert logged("WARNING recall") == []
-    make_hard_calls()
-    with timed(f"{UNREADABLE} unreadable labels at once"), ThreadPoolExecutor(UNREADABLE) as pool:
-        list(pool.map(lambda _: Operator().expect("NEW " + "?" * 32, "ASK #19"), range(UNREADABLE)))
-    with timed("a hundred calls at once"), ThreadPoolExecutor(100) as pool:
-        submitted = list(pool.map(claim_remedy, range(100)))
+def take_hard_and_many_calls():
+    """Returns the replies to a hundred SUBMITs, by case number. The server is then killed."""
+    write_catalog()
+    with running_server():
+        assert logged("WARNING recall") == []
+        make_hard_calls()
+        with timed(f"{UNREADABLE} unreadable labels at once"), ThreadPoolExecutor(UNREADABLE) as pool:
+            list(pool.map(lambda _: Operator().expect("NEW " + "?" * 32, "ASK #19"), range(UNREADABLE)))
+        with timed("a hundred calls at once"), ThreadPoolExecutor(100) as pool:
+            return {reply.split()[1]: reply for reply in pool.map(claim_remedy, range(100))}
 
-# That server was killed, and the next one has all that it confirmed.
-with running_server() as server:
-    operator = Operator()
-    assert operator.expect("FORMS", "OK").count("ITEM") == 100
-    for reply in submitted:
-        operator.expect(f"OPEN {reply.split()[1]}", reply)
-    server.terminate()
-    assert server.wait(10) == 0, "the server didn't stop cleanly"
 
-# Every recall is renamed, so each submitted form is for the wrong one.
-write_catalog(id_prefix="new")
-with running_server():
-    operator = Operator()
-    assert operator.expect("FORMS", "OK").count(" affected new") == 100
-    assert operator.expect("UNFINISHED", "OK").count(" asking ") == UNREADABLE + 3
-    for reply in submitted:
-        operator.expect(f"OPEN {reply.split()[1]}", "\nWAS affected r")
-    with timed("ringing a hundred callers at once"), ThreadPoolExecutor(100) as pool:
-        list(pool.map(ring_back, (reply.split()[1] for reply in submitted)))
-    assert operator.expect("CALLBACKS", "OK").count(" affected new") == 100
+def check_that_a_kill_lost_nothing(submitted):
+    with running_server() as server:
+        operator = Operator()
+        assert operator.expect("FORMS", "OK").count("ITEM") == len(submitted) == 100
+        for case, reply in submitted.items():
+            operator.expect(f"OPEN {case}", reply)
+        server.terminate()
+        assert server.wait(10) == 0, "the server didn't stop cleanly"
 
-# On new data, a case is under half the recalls. Then every remedy changes, and every run stops short.
-write_catalog()
-with running_server(data="other-data"):
-    assert Operator().expect(f"NEW {LETTERS}????25*", "OK").count("RECALL") == RECALLS // 2
-write_catalog(remedy="repair", run_size=5 * ONES)
-with running_server(data="other-data"):
-    warnings = logged("WARNING recall")
-    assert len(warnings) == RUNS // 2
-    assert warnings[-1] == f"WARNING recall r199 range 50 misses {serial(4999, 5 * ONES + 1)}"
-    assert Operator().expect("OPEN 1", "\nWAS affected r0 ").count(" was refund\n") == RECALLS // 2
+
+def rename_every_recall_and_ring_back(submitted):
+    """Each submitted form is then for the wrong recall."""
+    write_catalog(id_prefix="new")
+    with running_server():
+        operator = Operator()
+        assert operator.expect("FORMS", "OK").count(" affected new") == 100
+        asking = operator.expect("UNFINISHED", "OK").count(" asking ")
+        assert asking == UNREADABLE + HARD_CALLS_LEFT_ASKING
+        for case in submitted:
+            operator.expect(f"OPEN {case}", "\nWAS affected r")
+        with timed("ringing a hundred callers at once"), ThreadPoolExecutor(100) as pool:
+            list(pool.map(ring_back, submitted))
+        assert operator.expect("CALLBACKS", "OK").count(" affected new") == 100
+
+
+def change_every_remedy_and_cut_every_run_short():
+    """Has data of its own, with one case that's under half the recalls."""
+    write_catalog()
+    with running_server(data="other-data"):
+        assert Operator().expect(f"NEW {LETTERS}????25*", "OK").count("RECALL") == RECALLS // 2
+    write_catalog(remedy="repair", run_size=5 * ONES)
+    with running_server(data="other-data"):
+        warnings = logged("WARNING recall")
+        assert len(warnings) == RUNS // 2
+        assert warnings[-1] == f"WARNING recall r199 range 50 misses {serial(4999, 5 * ONES + 1)}"
+        reply = Operator().expect("OPEN 1", "\nWAS affected r0 ")
+        assert reply.count(" was refund\n") == RECALLS // 2
+
+
+def main():
+    submitted = take_hard_and_many_calls()
+    check_that_a_kill_lost_nothing(submitted)
+    rename_every_recall_and_ring_back(submitted)
+    change_every_remedy_and_cut_every_run_short()
+
+
+main()
