@@ -1,15 +1,28 @@
 # Worn Label Recall Check
 
-A TCP hotline dialogue that decides whether an appliance is recalled from a partly readable serial number. It asks only questions that could settle the matter, ends with affected, unaffected or unresolved, and opens a remedy form for an affected appliance. It also keeps track of who's owed a call.
+This is the server for a recall hotline. People who ring it often have a label that is scratched or half missing. An operator connects over TCP and types what the caller can read, and the server asks only questions that could settle whether the appliance is recalled. If it is, the server opens a remedy form. It also keeps track of what needs a review, and of who is owed a call.
+
+This page uses these words:
+
+- A *unit* is one appliance that was made, with its serial number.
+- A *run* is a production record. It covers the units of one model, from a first serial number to a last.
+- A *recall* covers some ranges of serial numbers, and offers a *remedy*, such as a repair.
+- The *catalog* is the file that lists the runs and the recalls.
+- A *case* is what the server saves about one caller's appliance: their answers, the verdict, the form and any calls back.
+- The *verdict* is *affected* if every unit that fits the answers is recalled, and *unaffected* if none of them is. It's *unresolved* if no unit fits at all, or if no question could settle the matter, and then the case waits for a person to review it.
 
 ## Running it
+
+Build the server and start it on the example catalog, from the project's top:
 
     stet build
     TOKENS=ann:change-me-0123456789 tmp/main --listen 127.0.0.1:9000 --catalog example/catalog.json
 
-TOKENS has a `name:token` pair for each operator, with commas between them. Cases are saved in the folder that DATA names, or in `data`. The connection isn't encrypted, and any operator can open any case, so keep it on a private network.
+Once it says that it's listening, connect from a second terminal with any line client:
 
-Connect with a line client, such as `nc 127.0.0.1 9000`. Here the operator types what follows each `>`:
+    nc 127.0.0.1 9000
+
+Type what follows each `>`. This caller thinks that the fifth character is an 8, and the end of their label is missing. On a second look, they're sure that it's a 3 or an 8.
 
     > LOGIN change-me-0123456789
     HELLO ann
@@ -19,22 +32,13 @@ Connect with a line client, such as `nc 127.0.0.1 9000`. Here the operator types
     SAID 1 serial KT24(8)1*
     ASK #5 Counting letters and digits, what is character 5?
     OK
-    > ANSWER ?
+    > ANSWER [38]
     CASE 1
     SAID 1 serial KT24(8)1*
-    SAID 2 #5 ?
+    SAID 2 #5 [38]
     ASK colour What colour is the body? (white, black, steel, other)
     OK
     > ANSWER white
-    CASE 1
-    SAID 1 serial KT24(8)1*
-    SAID 2 #5 ?
-    SAID 3 colour white
-    VERDICT unresolved
-    REASON ambiguous Some of the units that fit are recalled, and some aren't.
-    REVIEW waiting
-    OK
-    > CORRECT 2 #5 [38]
     CASE 1
     SAID 1 serial KT24(8)1*
     SAID 2 #5 [38]
@@ -43,6 +47,77 @@ Connect with a line client, such as `nc 127.0.0.1 9000`. Here the operator types
     RECALL handle certain replacement The handle can come off. Stop using the kettle.
     FORM needs name contact address
     OK
+    > FORM name Zoe Park
+    CASE 1
+    SAID 1 serial KT24(8)1*
+    SAID 2 #5 [38]
+    SAID 3 colour white
+    VERDICT affected
+    RECALL handle certain replacement The handle can come off. Stop using the kettle.
+    FORM needs contact address
+    FIELD name Zoe Park
+    OK
+    > FORM contact 555-0101
+    CASE 1
+    SAID 1 serial KT24(8)1*
+    SAID 2 #5 [38]
+    SAID 3 colour white
+    VERDICT affected
+    RECALL handle certain replacement The handle can come off. Stop using the kettle.
+    FORM needs address
+    FIELD name Zoe Park
+    FIELD contact 555-0101
+    OK
+    > FORM address 4 Mill Lane
+    CASE 1
+    SAID 1 serial KT24(8)1*
+    SAID 2 #5 [38]
+    SAID 3 colour white
+    VERDICT affected
+    RECALL handle certain replacement The handle can come off. Stop using the kettle.
+    FORM ready
+    FIELD name Zoe Park
+    FIELD contact 555-0101
+    FIELD address 4 Mill Lane
+    OK
+    > SUBMIT
+    CASE 1
+    SAID 1 serial KT24(8)1*
+    SAID 2 #5 [38]
+    SAID 3 colour white
+    VERDICT affected
+    RECALL handle certain replacement The handle can come off. Stop using the kettle.
+    FORM submitted
+    FIELD name Zoe Park
+    FIELD contact 555-0101
+    FIELD address 4 Mill Lane
+    OK
+    > FORMS
+    ITEM 1 affected handle
+    OK
+    > QUIT
+    OK
+
+Ctrl-C stops the server. Cases are saved in the folder that DATA names, or else in `data`, so the next one will be case 2.
+
+TOKENS has a `name:token` pair for each operator, with commas between them. The connection isn't encrypted, and any operator can open any case, so keep the server on a private network. If it can't start, its exit code is 2 for a bad setting or catalog, 3 if another server is using the data, 4 if the data is damaged, and otherwise 1.
+
+## What's proved and what's tested, in short
+
+The compiler proves these things for any catalog and anything that an operator types:
+
+- An appliance is called unaffected only if some unit fits the answers and none that fits is recalled. It's called affected only if some unit fits and all that fit are recalled. Answers that contradict each other go to review.
+- Correcting an answer gives the same verdict as having the corrected answers from the start.
+- A command saves just the change that it asks for. Only an affected case can submit a form, and only once.
+- A case that needs work is on a list, and a caller who is owed a call stays owed until an operator records reaching them.
+
+These things are only tested:
+
+- Each question is the best one, and the hotline doesn't give up while one could help.
+- A valid command is carried out, and the details of its reply are worded as this page says.
+- A restart notices a changed catalog, and what was confirmed survives a crash.
+
+Nothing can show that the catalog itself is right. [What's proved](#whats-proved) and [What's only tested](#whats-only-tested) give the full account.
 
 ## The dialogue
 
@@ -91,10 +166,23 @@ A topic is `serial`, `model`, one of the catalog's features, or a character: `#5
 
 **`serial ?` counts as a `serial` answer for CORRECT,** as a `?` does on any topic. So after `NEW KT24-4103` and `TELL serial ?`, a mistyped `CORRECT 1 colour black` is accepted, and clears a recalled kettle.
 
-Lines are in UTF-8. A reply ends with `OK`, or is the one line `ERR code advice`. `BYE` comes before the server hangs up. A recall is `certain` if it covers every unit that fits, and otherwise `possible`. A case is unresolved because of `no_record`, `contradiction` or `ambiguous`. A list has up to 100 `ITEM` lines, and then `MORE n` if you should ask again after n.
+Lines are in UTF-8. A reply ends with `OK`, or is the one line `ERR code advice`. `BYE` comes before the server hangs up. A recall is `certain` if it covers every unit that fits, and otherwise `possible`. The questions end with the verdict, even if one more could make a recall certain. A case is unresolved because of `no_record`, `contradiction` or `ambiguous`. A list has up to 100 `ITEM` lines, and then `MORE n` if you should ask again after n.
 
 ### Calling people back
 
+This caller can't look at the label again until they're home:
+
+    > NEW KT24-[23]500
+    CASE 2
+    SAID 1 serial KT24[23]500
+    ASK #5 Counting letters and digits, what is character 5?
+    OK
+    > CALLER contact 555-0102
+    CASE 2
+    SAID 1 serial KT24[23]500
+    ASK #5 Counting letters and digits, what is character 5?
+    CALLER contact 555-0102
+    OK
     > CALL promised After six.
     CASE 2
     SAID 1 serial KT24[23]500
@@ -123,7 +211,7 @@ CALLER and CALL get the first of these refusals that applies:
 
 ## The catalog
 
-See [example/catalog.json](example/catalog.json). It's read at startup.
+The catalog is a JSON file, such as [example/catalog.json](example/catalog.json), which the server reads when it starts.
 
 - `runs` are the production records. `first` and `last` are both included, and may differ only in their digits, which count up as one number.
 - `features` are what a caller can be asked to look at. If a run leaves one out, its units may have any of the choices.
@@ -226,14 +314,14 @@ The server saves a *digest*, or fingerprint, of the catalog that its cases go by
 
 ## What's only tested
 
-- That each question could settle the case and is the best one, how ties go, and that none is left when the hotline gives up. Whole calls are compared with a model that lists every unit, in catalogs of up to ten runs, five digits, three features and four overlapping recalls, with the label read once or twice. Some callers say O and I for digits, and some catalogs have those letters. Where no question would settle the case alone, the model accepts any that could with others. NOTES.md has the one exception.
-- Which answers are blamed for a contradiction, and that recalls are named once each and in the catalog's order. These are compared with the same model.
-- That valid commands are accepted, and which refusal the others get. Two operators' commands are compared with a plain list of cases.
-- That the lists say what OPEN would, after any series of restarts. The same plain list is restarted on seven catalogs.
-- That a start which is cut short loses nothing, and that an earlier build's saved cases open, are reassessed even on the same catalog, take the first catalog's remedies, and are owed a call if they have a WAS line.
-- That a whole reply to a span is the same as one to its characters typed out, and that a SAID line means what was saved.
-- The rest of a reply's wording, including how it spells topics and answers, its REASON, FORM, CALLER, CALL, `CALLBACK due`, REMEDY, WAS and REVIEW lines and an ITEM's summary, and that outside text can't start a line of its own.
-- Reading the catalog's JSON, and which catalogs are refused. A start's WARNING lines are compared with looking up each serial number of each range.
-- Checking tokens, the limits on a connection, operators acting at once, and that what was confirmed survives a crash, a power failure or a bad disk.
+- Whole calls are compared with a model that lists every unit. That tests that each question could settle the case and is the best one, how ties go, and that none is left when the hotline gives up. The catalogs have up to ten runs, five digits, three features and four overlapping recalls, and the label is read once or twice. Some callers say O and I for digits, and some catalogs have those letters. Where no question would settle the case alone, the model accepts any that could with others. NOTES.md has the one exception.
+- The same model tests which answers are blamed for a contradiction, and that recalls are named once each and in the catalog's order.
+- Two operators' commands are compared with a plain list of cases. That tests that valid commands are accepted, and which refusal the others get.
+- The same plain list is restarted on seven catalogs, to test that the lists say what OPEN would after any series of restarts.
+- Tests cut a start short, and check that it loses nothing. Others open the data that four earlier builds saved, and check that their cases are reassessed even on the same catalog, take the first catalog's remedies, and are owed a call if they have a WAS line.
+- Tests check that a whole reply to a span is the same as one to its characters typed out, and that a SAID line means what was saved.
+- The rest of a reply's wording is tested, including how it spells topics and answers, its REASON, FORM, CALLER, CALL, `CALLBACK due`, REMEDY, WAS and REVIEW lines and an ITEM's summary. So is the rule that outside text can't start a line of its own.
+- Tests cover reading the catalog's JSON, and which catalogs are refused. A start's WARNING lines are compared with looking up each serial number of each range.
+- The whole server is run on a simulated network and disk. That tests the tokens, the limits on a connection, operators acting at once, and that what was confirmed survives a crash, a power failure or a bad disk.
 
-That no case is removed is also checked on every change.
+The server also checks on every change that no case is removed.
