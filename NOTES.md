@@ -24,7 +24,7 @@
 - A second answer on a topic is added to the first, and has to agree with it. Answers that each fit some unit, but no unit together, count as contradictory.
 - A case holds 100 answers.
 - Later answers stand after a correction. That includes "character 5 is a 3" after the serial number is retyped.
-- A saved answer means what its SAID line shows, however it was typed. So for a serial number, a model or a character, `?.` means "can't tell", as `?` does. But a `?.` that an earlier build saved means exactly one character, though it's shown as `?`, until it's corrected.
+- A saved answer means what its SAID line shows, however it was typed. So for a serial number, a model or a character, `?.` means "can't tell", as `?` does.
 - Spans may overlap if each has its own two ends, so `[1-3 3-5]` is 1 to 5. Brackets that name no character are refused.
 - There's no way to say just the letter O or I, so if only that tells a recalled unit from a sound one, the case is unresolved. A typed 0 or 1 never fits a letter.
 - Separators are ignored in the catalog too, so `K1.5` and `K15` are one model.
@@ -49,5 +49,4 @@
 - Any line that begins with the letters NEW or OPEN leaves the current case. After any other mistyped command, such as `NWE`, the next one is still about that case.
 - A connection is closed after 30 idle minutes, or a line of over 1,024 bytes. That counts what was typed, so spans can fit where their characters typed out wouldn't.
 - If a start on a changed catalog can't save the cases, as on a full disk, the server exits and takes no calls.
-- A start that's cut short counts as a change of catalog for the cases that it had reached. They wait for review, and are owed a call, even if the next start is on the earlier catalog. If it was this build's first, and had saved anything, all of an earlier build's cases count as having its remedies.
-- A case that an earlier build saved is compared with the outcome that it was last saved with. If that build's OPEN had already changed its verdict, it gets no WAS line for that, and is owed no call.
+- A start that's cut short counts as a change of catalog for the cases that it had reached. They wait for review, and are owed a call, even if the next start is on the earlier catalog.

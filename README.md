@@ -135,7 +135,7 @@ A serial number or a model is typed with these marks. Case and spaces are ignore
 
 A span runs between two digits or two letters, and its first end may not come after its second. Spans and single characters can be mixed, so `[0-27]` is 0, 1, 2 or 7, and `[3/8]` is 3 or 8. Any other hyphen in square brackets is refused, as are two spans that share an end (`[1-3-5]`) and any full stop. Square brackets are notation only in a serial number, a model or a character. For a feature they get `ERR choice`, and in a name, a contact, an address or a note they're plain text.
 
-**Two letters in a row in square brackets are refused,** even with spaces between, so that `[worn]` or `[2 to 5]` isn't taken for a choice of characters. That goes for `[B D]` and `[A-CX-Z]` too, which are written `[B/D]` and `[A-C/X-Z]`. The refusal is `ERR notation`, or `ERR one_mark` for a character. A lone letter is still a character, so `[x]` is X and `[n/a]` is N or A. A SAID line puts `/` between the letters, as in `[0D/O]`, so it can be typed back if it fits in a line's 1,024 bytes. An answer that was saved with a word in brackets still means a choice of its letters, until it's corrected.
+**Two letters in a row in square brackets are refused,** even with spaces between, so that `[worn]` or `[2 to 5]` isn't taken for a choice of characters. That goes for `[B D]` and `[A-CX-Z]` too, which are written `[B/D]` and `[A-C/X-Z]`. The refusal is `ERR notation`, or `ERR one_mark` for a character. A lone letter is still a character, so `[x]` is X and `[n/a]` is N or A. A SAID line puts `/` between the letters, as in `[0D/O]`, so it can be typed back if it fits in a line's 1,024 bytes.
 
 **O is taken for 0, and I for 1,** in any answer about the serial number, one of its characters or the model. That holds in square brackets too, even within a span. So `KT24-41O3` finds KT24-4103, and its SAID line still shows the O. No other letter is taken for a digit, and as the end of a span they're still letters, so `[O-5]` is refused. If the catalog really has an O or an I there, the letter fits that unit as well.
 
@@ -243,9 +243,21 @@ Just above the WAS line, `REMEDY cord was repair` is shown for each recall on th
 | The largest | 5,000 mostly readable labels and 8 unreadable ones | 14 s | 0.2 s |
 | The largest | 64 wholly unreadable labels | 30 s, and 640 MB | 0.2 s |
 
-A slow disk adds to that, since up to 64 changed cases share a sync. Any edit to the catalog counts as a change, other than to its spacing, and so does the first start on cases that a build from before REMEDY lines saved. So their O and I count as digits too, if they didn't yet, with a WAS line and a call owed if it changes the verdict or the recalls. If such a start is cut short, what it saved stands, and the next one goes through all the cases again.
+A slow disk adds to that, since up to 64 changed cases share a sync. Any edit to the catalog counts as a change, other than to its spacing. If such a start is cut short, what it saved stands, and the next one goes through all the cases again.
 
-**Builds from before REMEDY lines saved no remedies.** Their cases count as having those of the first catalog that this build starts on, so start it once on the catalog in use before you change a remedy. A WAS line that they saved gets no REMEDY lines. A case that a build from before CALL saved with a WAS line is owed a call too. Earlier builds can't open the data once this one has started on it, so back it up first if you may go back.
+## Upgrading
+
+Earlier builds are named here for what they lacked. WAS lines came first, then CALL, then taking O and I for digits, and then REMEDY lines. This build opens the data of them all, and data that was saved since REMEDY lines needs nothing done. For anything older:
+
+1. Back up the data if you may go back, since those builds can't open it once this one has started on it.
+2. Start this build once on the catalog in use, before you change a remedy. That start reassesses every case, just as if the catalog had changed.
+
+Each case is compared with the outcome that it was last saved with. Each of these also applies to data that's old enough:
+
+- **Before REMEDY lines,** no remedies were saved. Those cases count as having had the remedies of the first catalog that a later build starts on, even if that start is cut short, so long as it saved anything. A WAS line from then gets no REMEDY lines. An answer that was saved with a word in brackets still means a choice of its letters, until it's corrected.
+- **Before O and I were taken for digits,** they were just letters. They now count as digits in saved answers too. If that changes a case's verdict or recalls, it gets a WAS line and is owed a call.
+- **Before CALL,** no call could be owed. A case that was saved with a WAS line is now owed one.
+- **Before WAS lines,** OPEN could change a verdict and keep no record of it. Such a case gets no WAS line for that change, and is owed no call. The very first builds also saved `?.` as exactly one character. It still means that until it's corrected, though it's shown as `?`.
 
 ## What's proved
 
