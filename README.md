@@ -108,8 +108,8 @@ The compiler proves these things for any catalog and anything that an operator t
 
 - An appliance is called unaffected only if some unit fits the answers and none that fits is recalled. It's called affected only if some unit fits and all that fit are recalled. Answers that contradict each other go to review.
 - Correcting an answer gives the same verdict as having the corrected answers from the start.
-- A command saves just the change that it asks for. Only an affected case can submit a form, and only once.
-- A case that needs work is on a list, and a caller who is owed a call stays owed until an operator records reaching them.
+- No command removes a case, or drops an answer other than the one that it corrects. Only an affected case can submit a form, and only once.
+- Every case is on one of the operators' lists, unless it's unaffected or has been reviewed. A caller who is owed a call stays owed until an operator records reaching them.
 
 These things are only tested:
 
